@@ -1,0 +1,49 @@
+fn along(line: [F64], steps: Size) -> Chain? {
+  best_chain(line.size, steps, (from, to) => line[to] - line[from])
+}
+
+test "the largest jump is as small as it can be" {
+  line = [0.0, 1.0, 4.0, 6.0, 7.0, 10.0]
+  expect along(line, 1) == Chain { positions: [0, 5], largest_jump: 10.0 }
+  expect along(line, 3) == Chain { positions: [0, 2, 4, 5], largest_jump: 4.0 }
+}
+
+test "a chain needs a position for each step" {
+  expect along([0.0, 1.0, 2.0], 3) is none
+  expect along([0.0, 1.0, 2.0], 0) is none
+}
+
+test "a jump that isn't a distance is reported" {
+  bad = each(-1.0, F64.nan(), F64.infinity())
+  expect best_chain(4, 2, (from, to) => if (from, to) == (1, 2) {
+    bad
+  } else {
+    1.0
+  }) fails BadJump { from: 1, to: 2 }
+}
+
+// Jumps have few sizes, so that they often tie, and follow no geometry.
+type SmallJump = Int where 0 <= it <= 6
+type Count = Int where 2 <= it <= 8
+
+fn every_chain(count: Count, steps: Size) -> List<List<Int>> {
+  var chains: List<List<Int>> = [[0]]
+  for position in 1..count - 1 { chains += chains.map(chain => chain + [position]) }
+  chains.map(chain => chain + [count - 1]).filter(chain => chain.size == steps + 1)
+}
+
+fn jumps_of(chain: [Int], sizes: [[SmallJump; 8]; 8]) -> List<Int> {
+  List.filled_by(chain.size - 1, step => Int(sizes[chain[step]][chain[step + 1]]))
+}
+
+test "no other chain is better" (count: Count, sizes: [[SmallJump; 8]; 8]) {
+  for steps in 1..count {
+    found = best_chain(count, steps, (from, to) => F64(sizes[from][to])) else panic("no chain")
+    chains = every_chain(count, steps)
+    expect chains.has(found.positions)
+
+    largest = jumps_of(found.positions, sizes).max()
+    expect largest == chains.filter_map(chain => jumps_of(chain, sizes).max()).min()
+    expect found.largest_jump.to_int() == largest
+  }
+}
