@@ -9,10 +9,23 @@ pub data Chain { positions: List<Int>, largest_jump: F64 }
 // Marks a position that no chain reaches in some number of steps. No real jump is this large.
 const unreachable = F64.infinity()
 
+// A sum of squared jumps. It's a wide integer because in a float, the square of one huge jump
+// would swallow the others, and they wouldn't be evened out.
+type Roughness = i128
+
+// Jumps are squared in units of this much of the largest one.
+const units_in_largest_jump = 1 << 48
+
+// Like unreachable, this is more than any chain that fits in memory can have.
+const too_rough: Roughness = 1 << 126
+
 pub fn is_distance(size: F64) -> Bool { 0.0 <= size < F64.infinity() }
 
 // Returns a chain of exactly this many steps whose largest jump is as small as it can be, or none
-// if there's no chain of that length.
+// if there's no chain of that length. Of those chains, it has the least sum of squared jumps.
+//
+// That takes two passes. One pass can't do both, since the way to a position that has the smallest
+// largest jump needn't be the evenest one once a larger jump comes after it.
 pub fn best_chain(count: Size, steps: Size, jump: pure fn(Int, Int) -> F64) -> Chain? {
   require count > 0
 
@@ -20,13 +33,19 @@ pub fn best_chain(count: Size, steps: Size, jump: pure fn(Int, Int) -> F64) -> C
   largest_jump = limits[count - 1][steps]
   if largest_jump == unreachable { return none }
 
+  roughness = least_roughness(count, steps, largest_jump, jump)
+
   // Walk back from the end, through positions that the start can reach within the limit.
   var positions = List.filled(steps + 1, count - 1)
   for step in reverse 0..steps {
     to = positions[step + 1]
-    var chosen: Int? = none
+    var chosen: Int? = none, least = too_rough
     for from in 0..to {
-      if limits[from][step] <= largest_jump and jump(from, to) <= largest_jump { chosen = from }
+      size = jump(from, to)
+      if limits[from][step] <= largest_jump and size <= largest_jump {
+        total = roughness[from][step] + squared(size, largest_jump)
+        if chosen is none or total < least { (chosen, least) = (from, total) }
+      }
     }
 
     positions[step] = chosen else panic("some jump gave this position its limit")
@@ -64,4 +83,43 @@ simd fn lower_limits(edit row: [F64], source: [F64], size: F64) {
     limit = if source[step - 1] > size { source[step - 1] } else { size }
     row[step] = if limit < row[step] { limit } else { row[step] }
   }
+}
+
+// Returns a table whose [position][step] is the least roughness with which the start can reach that
+// position in exactly that many steps, none of them larger than largest_jump.
+fn least_roughness(
+  count: Size,
+  steps: Size,
+  largest_jump: F64,
+  jump: pure fn(Int, Int) -> F64,
+) -> List<List<Roughness>> {
+  var roughness = List<List<Roughness>>()
+  for to in 0..count {
+    var row = List.filled(steps + 1, too_rough)
+    if to == 0 { row[0] = 0 }
+    for from in 0..to {
+      size = jump(from, to)
+      if size <= largest_jump {
+        lower_roughness(edit row, roughness[from], squared(size, largest_jump))
+      }
+    }
+
+    roughness.push(row)
+  }
+
+  roughness
+}
+
+fn lower_roughness(edit row: [Roughness], source: [Roughness], added: Roughness) {
+  require source.size == row.size
+
+  for step in 1..row.size { row[step] = min(row[step], source[step - 1] + added) }
+}
+
+fn squared(size: F64, largest_jump: F64) -> Roughness {
+  share = if largest_jump > 0.0 { size / largest_jump } else { 0.0 }
+  units = (share * F64(units_in_largest_jump)).to_int(0, units_in_largest_jump)
+    else panic("no jump is larger than the largest")
+
+  i128(units) * i128(units)
 }

@@ -8,6 +8,20 @@ test "the largest jump is as small as it can be" {
   expect along(line, 3) == Chain { positions: [0, 2, 4, 5], largest_jump: 4.0 }
 }
 
+test "the rest is evened out, however large the jump that can't be avoided" {
+  far = each(100.0, 1e12)
+  expect along([0.0, 1.0, 2.0, 3.0, 4.0, 5.0, 6.0, far], 4)?.positions == [0, 2, 4, 6, 7]
+}
+
+test "the size of the unit doesn't matter" {
+  unit = each(5e-324, 1.0, 1e307)
+  expect along(List.filled_by(7, i => F64(i) * unit), 3)?.positions == [0, 2, 4, 6]
+}
+
+test "every jump may be zero" {
+  expect along([3.0, 3.0, 3.0], 2) == Chain { positions: [0, 1, 2], largest_jump: 0.0 }
+}
+
 test "a chain needs a position for each step" {
   expect along([0.0, 1.0, 2.0], 3) is none
   expect along([0.0, 1.0, 2.0], 0) is none
@@ -45,5 +59,9 @@ test "no other chain is better" (count: Count, sizes: [[SmallJump; 8]; 8]) {
     largest = jumps_of(found.positions, sizes).max()
     expect largest == chains.filter_map(chain => jumps_of(chain, sizes).max()).min()
     expect found.largest_jump.to_int() == largest
+
+    rivals = chains.map(chain => jumps_of(chain, sizes)).filter(jumps => jumps.max() == largest)
+    expect jumps_of(found.positions, sizes).sum(size => size * size)
+      == rivals.map(jumps => jumps.sum(size => size * size)).min()
   }
 }
