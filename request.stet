@@ -1,0 +1,48 @@
+// What a caller asks for, and why it may be refused. Items are named by their indexes.
+
+pub data Request {
+  from: Int,
+  to: Int,
+  steps: Int,  // This counts jumps, so the chain has one more item than this.
+  excluded: List<Int> = [],
+}
+
+pub type Refusal =
+  | no_such_item(Int)
+  | repeated_item(Int)      // The chain would have to visit this item twice.
+  | excluded_item(Int)      // The chain has to visit this item, but it's excluded.
+  | too_few_steps(Int)      // This holds the fewest steps that would work.
+  | too_many_steps(Int)     // This holds the most steps that would work.
+  | bad_distance(Int, Int)  // The distance between these items is negative, infinite or NaN.
+
+pub Refusal is Shown {
+  fn text(self) -> Text {
+    match self {
+      :no_such_item(item) => "there's no item {item}"
+      :repeated_item(item) => "the chain would visit item {item} twice"
+      :excluded_item(item) => "the chain has to visit item {item}, but it's excluded"
+      :too_few_steps(fewest) => "the chain needs at least {fewest.with_noun("step", "steps")}"
+      :too_many_steps(most) => "there are only enough items for {most.with_noun("step", "steps")}"
+      :bad_distance(from, to) =>
+        "the distance from item {from} to item {to} is negative, infinite or not a number"
+    }
+  }
+}
+
+// Returns the items that the chain has to visit, in order.
+pub fn Request.anchors(self) -> List<Int> { [@from, @to] }
+
+// Fails if the request makes no sense for this many items, whatever their distances.
+pub fn Request.check(self, item_count: Size) fails Refusal {
+  anchors = @anchors()
+  for item in anchors + @excluded {
+    if not 0 <= item < item_count { fail :no_such_item(item) }
+  }
+
+  for at, item in anchors {
+    if anchors[..at].has(item) { fail :repeated_item(item) }
+    if @excluded.has(item) { fail :excluded_item(item) }
+  }
+
+  if @steps < anchors.size - 1 { fail :too_few_steps(anchors.size - 1) }
+}

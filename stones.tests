@@ -1,0 +1,68 @@
+fn on_line(values: [Int], request: Request) -> Plan {
+  plan(values, request, (a, b) => F64((a - b).abs()))
+}
+
+fn values_visited(values: [Int], request: Request) -> List<Int> {
+  on_line(values, request).indexes().map(item => values[item])
+}
+
+test "a chain is made from unsorted items" {
+  found = on_line([70, 0, 100, 45, 10, 30, 95], Request { from: 1, to: 2, steps: 3 })
+  expect found.indexes() == [1, 5, 0, 2]
+  expect found.chain.map(stone => stone.jump) == [0.0, 30.0, 40.0, 30.0]
+  expect found.chain.map(stone => stone.progress) == [0.0, 0.3, 0.7, 1.0]
+  expect found.largest_jump == 40.0
+}
+
+test "one step goes straight there" {
+  expect values_visited([0, 5, 9], Request { from: 2, to: 0, steps: 1 }) == [9, 0]
+}
+
+test "an excluded item isn't used" {
+  request = Request { from: 0, to: 3, steps: 2, excluded: [1, 1] }
+  expect values_visited([0, 5, 7, 10], request) == [0, 7, 10]
+}
+
+test "items that are alike are still different items" {
+  expect on_line([4, 4, 4, 4], Request { from: 3, to: 0, steps: 3 }).indexes() == [3, 1, 2, 0]
+}
+
+test "a distance may depend on the direction" {
+  // Going up a level feels twice as large as going down one.
+  levels = [0, 2, 4, -1, 5]
+  found = plan(levels, Request { from: 0, to: 2, steps: 2 }, (a, b) => F64(max(2 * (b - a), a - b)))
+  expect found.indexes() == [0, 1, 2] and found.largest_jump == 4.0
+}
+
+test "a request that makes no sense is refused" {
+  values = [0, 5, 10]
+  expect on_line([], Request { from: 0, to: 1, steps: 1 }) fails :no_such_item(0)
+  expect on_line(values, Request { from: -1, to: 2, steps: 1 }) fails :no_such_item(-1)
+  expect on_line(values, Request { from: 0, to: 2, steps: 1, excluded: [3] }) fails :no_such_item(3)
+  expect on_line(values, Request { from: 1, to: 1, steps: 1 }) fails :repeated_item(1)
+  expect on_line(values, Request { from: 0, to: 2, steps: 1, excluded: [2] }) fails :excluded_item(
+    2
+  )
+
+  steps = each(0, -1, Int.min_value())
+  expect on_line(values, Request { from: 0, to: 2, steps }) fails :too_few_steps(1)
+}
+
+test "items outside the endpoints don't make up the length" {
+  steps = each(3, Int.max_value())
+  expect on_line([0, 5, 10, -1, 11], Request { from: 0, to: 2, steps }) fails :too_many_steps(2)
+}
+
+test "a bad distance is refused, and its items are named" {
+  values = [9, 6, 3, 0]
+  bad = each(-1.0, F64.nan(), F64.infinity())
+  (from, to) = each((3, 0), (3, 1), (2, 0), (2, 1))
+  expect plan_by_index(4, Request { from: 3, to: 0, steps: 2 }, (a, b) => {
+    if (a, b) == (from, to) { bad } else { F64((values[a] - values[b]).abs()) }
+  }) fails :bad_distance(a, b) and (a, b) == (from, to)
+}
+
+test "a refusal says what would work" {
+  expect "{Refusal.too_few_steps(1)}" == "the chain needs at least 1 step"
+  expect "{Refusal.too_many_steps(4)}" == "there are only enough items for 4 steps"
+}
