@@ -1,5 +1,10 @@
+fn open_course(count: Size, steps: Size) -> Course {
+  roles = List.filled_by(count, at => if at == 0 { Role.required } else { Role.optional })
+  Course { roles, start: 0, end: count - 1, steps }
+}
+
 fn along(line: [F64], steps: Size) -> Chain? {
-  best_chain(line.size, steps, (from, to) => line[to] - line[from])
+  best_chain(open_course(line.size, steps), (from, to) => line[to] - line[from])
 }
 
 test "the largest jump is as small as it can be" {
@@ -27,9 +32,15 @@ test "a chain needs a position for each step" {
   expect along([0.0, 1.0, 2.0], 0) is none
 }
 
+test "a chain lands on each required position, and on no closed one" {
+  roles: List<Role> = [:required, :required, :optional, :closed, :optional, :required]
+  found = best_chain(Course { roles, start: 0, end: 5, steps: 3 }, (from, to) => F64(to - from))
+  expect found == Chain { positions: [0, 1, 2, 5], largest_jump: 3.0 }
+}
+
 test "a jump that isn't a distance is reported" {
   bad = each(-1.0, F64.nan(), F64.infinity())
-  expect best_chain(4, 2, (from, to) => if (from, to) == (1, 2) {
+  expect best_chain(open_course(4, 2), (from, to) => if (from, to) == (1, 2) {
     bad
   } else {
     1.0
@@ -38,30 +49,56 @@ test "a jump that isn't a distance is reported" {
 
 // Jumps have few sizes, so that they often tie, and follow no geometry.
 type SmallJump = Int where 0 <= it <= 6
-type Count = Int where 2 <= it <= 8
+type Position = Int where 0 <= it < 8
 
-fn every_chain(count: Count, steps: Size) -> List<List<Int>> {
-  var chains: List<List<Int>> = [[0]]
-  for position in 1..count - 1 { chains += chains.map(chain => chain + [position]) }
-  chains.map(chain => chain + [count - 1]).filter(chain => chain.size == steps + 1)
+fn every_chain(course: Course) -> List<List<Int>> {
+  var chains: List<List<Int>> = [[course.start]]
+  for position in course.start + 1..=course.end {
+    longer = chains.map(chain => chain + [position])
+    match course.roles[position] {
+      :required => chains = longer
+      :optional => chains += longer
+      :closed => {}
+    }
+  }
+
+  chains.filter(chain => chain.size == course.steps + 1 and chain.last() == course.end)
 }
 
 fn jumps_of(chain: [Int], sizes: [[SmallJump; 8]; 8]) -> List<Int> {
   List.filled_by(chain.size - 1, step => Int(sizes[chain[step]][chain[step + 1]]))
 }
 
-test "no other chain is better" (count: Count, sizes: [[SmallJump; 8]; 8]) {
-  for steps in 1..count {
-    found = best_chain(count, steps, (from, to) => F64(sizes[from][to])) else panic("no chain")
-    chains = every_chain(count, steps)
-    expect chains.has(found.positions)
+fn expect_best(course: Course, sizes: [[SmallJump; 8]; 8]) {
+  chains = every_chain(course)
+  found = best_chain(course, (from, to) => F64(sizes[from][to])) else {
+    expect chains.is_empty()
+    return
+  }
 
-    largest = jumps_of(found.positions, sizes).max()
-    expect largest == chains.filter_map(chain => jumps_of(chain, sizes).max()).min()
-    expect found.largest_jump.to_int() == largest
+  expect chains.has(found.positions)
 
-    rivals = chains.map(chain => jumps_of(chain, sizes)).filter(jumps => jumps.max() == largest)
-    expect jumps_of(found.positions, sizes).sum(size => size * size)
-      == rivals.map(jumps => jumps.sum(size => size * size)).min()
+  largest = jumps_of(found.positions, sizes).max()
+  expect largest == chains.filter_map(chain => jumps_of(chain, sizes).max()).min()
+  expect found.largest_jump.to_int() == (largest else 0)
+
+  rivals = chains.map(chain => jumps_of(chain, sizes)).filter(jumps => jumps.max() == largest)
+  expect jumps_of(found.positions, sizes).sum(size => size * size)
+    == rivals.map(jumps => jumps.sum(size => size * size)).min()
+}
+
+test "no other chain is better" (sizes: [[SmallJump; 8]; 8]) {
+  for count in 2..=8 {
+    for steps in 1..count { expect_best(open_course(count, steps), sizes) }
+  }
+}
+
+test "nor is one with any roles" (roles: [Role; 8], start: Position, sizes: [[SmallJump; 8]; 8]) {
+  var chosen = roles.list()
+  chosen[start] = :required
+  for end in start..8 {
+    for steps in 0..8 {
+      expect_best(Course { roles: chosen, start, end, steps }, sizes)
+    }
   }
 }

@@ -4,7 +4,7 @@
 pub module
 
 import ./request as requests
-import ./search
+import ./search { Course, Role }
 import ./track as tracks
 
 pub type Request = requests.Request
@@ -34,7 +34,9 @@ pub fn plan_by_index(item_count: Size, request: Request, distance: pure fn(Int, 
   track = tracks.lay_out(item_count, request, distance)
   if request.steps >= track.size { fail :too_many_steps(track.size - 1) }
 
-  found = search.best_chain(track.size, request.steps, (from, to) => {
+  roles = List.filled_by(track.size, at => if at == 0 { Role.required } else { Role.optional })
+  course = Course { roles, start: 0, end: track.size - 1, steps: request.steps }
+  found = search.best_chain(course, (from, to) => {
     distance(track[from].item, track[to].item)
   }) catch e {
     fail :bad_distance(track[e.from].item, track[e.to].item)
