@@ -3,7 +3,8 @@
 pub data Request {
   from: Int,
   to: Int,
-  steps: Int,  // This counts jumps, so the chain has one more item than this.
+  steps: Int,                 // This counts jumps, so the chain has one more item than this.
+  waypoints: List<Int> = [],  // The chain visits these in this order.
   excluded: List<Int> = [],
 }
 
@@ -29,8 +30,8 @@ pub Refusal is Shown {
   }
 }
 
-// Returns the items that the chain has to visit, in order.
-pub fn Request.anchors(self) -> List<Int> { [@from, @to] }
+// Returns the items that the chain has to visit, in order. A leg goes from each to the next.
+pub fn Request.anchors(self) -> List<Int> { [@from] + @waypoints + [@to] }
 
 // Fails if the request makes no sense for this many items, whatever their distances.
 pub fn Request.check(self, item_count: Size) fails Refusal {

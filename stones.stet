@@ -4,7 +4,7 @@
 pub module
 
 import ./request as requests
-import ./search { Course, Role }
+import ./sharing
 import ./track as tracks
 
 pub type Request = requests.Request
@@ -13,7 +13,8 @@ pub type Refusal = requests.Refusal
 // One position in the chain.
 pub data Stone {
   item: Int,      // This is an index into the items.
-  progress: F64,  // This goes from 0 to 1.
+  leg: Int,       // This counts the waypoints before this stone.
+  progress: F64,  // This goes from 0 to 1 on each leg.
   jump: F64,      // This is the distance from the stone before, or 0 for the first.
 }
 
@@ -32,20 +33,19 @@ pub fn plan_by_index(item_count: Size, request: Request, distance: pure fn(Int, 
     fails Refusal {
   request.check(item_count)
   track = tracks.lay_out(item_count, request, distance)
-  if request.steps >= track.size { fail :too_many_steps(track.size - 1) }
+  most_steps = tracks.most_steps(track)
+  if request.steps > most_steps { fail :too_many_steps(most_steps) }
 
-  roles = List.filled_by(track.size, at => if at == 0 { Role.required } else { Role.optional })
-  course = Course { roles, start: 0, end: track.size - 1, steps: request.steps }
-  found = search.best_chain(course, (from, to) => {
+  chain = sharing.share_out(track, request.steps, (from, to) => {
     distance(track[from].item, track[to].item)
   }) catch e {
     fail :bad_distance(track[e.from].item, track[e.to].item)
   }
 
-  chain = found else panic("there are enough stops for the steps")
   stops = chain.positions.map(position => track[position])
   stones = List.filled_by(stops.size, at => Stone {
     item: stops[at].item,
+    leg: stops[at].leg,
     progress: stops[at].progress,
     jump: if at == 0 { 0.0 } else { distance(stops[at - 1].item, stops[at].item) },
   })

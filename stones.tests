@@ -34,6 +34,34 @@ test "a distance may depend on the direction" {
   expect found.indexes() == [0, 1, 2] and found.largest_jump == 4.0
 }
 
+fn counting_to(last: Int) -> List<Int> { List.filled_by(last + 1, i => i) }
+
+test "steps go to the leg that needs them" {
+  found = on_line(counting_to(12), Request { from: 0, to: 12, steps: 4, waypoints: [3] })
+  expect found.indexes() == [0, 3, 6, 9, 12]
+  expect found.chain.map(stone => stone.leg) == [0, 0, 1, 1, 1]
+}
+
+test "a chain that doubles back shares the items between its legs" {
+  request = Request { from: 0, to: 1, steps: 10, waypoints: [10] }
+  expect values_visited(counting_to(10), request) == [0, 2, 4, 6, 8, 10, 9, 7, 5, 3, 1]
+}
+
+test "an item counts once toward the length, however many legs it's on" {
+  request = Request { from: 0, to: 1, steps: 11, waypoints: [10] }
+  expect on_line(counting_to(10), request) fails :too_many_steps(10)
+}
+
+test "waypoints that make no sense are refused" {
+  values = counting_to(5)
+  base = Request { from: 0, to: 5, steps: 3 }
+  expect on_line(values, Request { ..base, waypoints: [6] }) fails :no_such_item(6)
+  expect on_line(values, Request { ..base, waypoints: [2, 2] }) fails :repeated_item(2)
+  expect on_line(values, Request { ..base, waypoints: [5] }) fails :repeated_item(5)
+  expect on_line(values, Request { ..base, waypoints: [2], excluded: [2] }) fails :excluded_item(2)
+  expect on_line(values, Request { ..base, waypoints: [1, 2, 3] }) fails :too_few_steps(4)
+}
+
 test "a request that makes no sense is refused" {
   values = [0, 5, 10]
   expect on_line([], Request { from: 0, to: 1, steps: 1 }) fails :no_such_item(0)

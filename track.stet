@@ -1,10 +1,11 @@
-// Lays the eligible items out in order of their progress. That row of stops is the track, and a
-// forward chain is one that keeps to its order.
+// Lays the eligible items out leg by leg, in order of their progress. That row of stops is the
+// track, and a forward chain is one that keeps to its order.
 
 import ./request { Refusal, Request }
 import ./search { is_distance }
 
-pub data Stop { item: Int, progress: F64 }
+// An anchor is an endpoint or a waypoint. A waypoint counts as the end of the leg that leads to it.
+pub data Stop { item: Int, leg: Int, progress: F64, is_anchor: Bool }
 
 // Progress is rounded to this many parts, so that the noise in a square root doesn't put an item
 // that's level with an end just outside the leg, or split a tie.
@@ -27,14 +28,22 @@ pub fn progress_of(from_start: F64, to_end: F64, length: F64) -> F64? {
 
 pub fn lay_out(item_count: Size, request: Request, distance: pure fn(Int, Int) -> F64) -> List<Stop>
     fails Refusal {
+  anchors = request.anchors()
   var is_free = List.filled(item_count, true)
-  for item in request.anchors() + request.excluded { is_free[item] = false }
+  for item in anchors + request.excluded { is_free[item] = false }
 
-  var track: List<Stop> = [Stop { item: request.from, progress: 0.0 }]
-  track.append(stops_between(request.from, request.to, is_free, distance))
-  track.push(Stop { item: request.to, progress: 1.0 })
+  var track: List<Stop> = [Stop { item: request.from, leg: 0, progress: 0.0, is_anchor: true }]
+  for leg in 0..anchors.size - 1 {
+    track.append(stops_between(anchors[leg], anchors[leg + 1], leg, is_free, distance))
+    track.push(Stop { item: anchors[leg + 1], leg, progress: 1.0, is_anchor: true })
+  }
+
   track
 }
+
+// Returns the most steps that a chain can take, which is by visiting each of the track's items
+// once.
+pub fn most_steps(track: [Stop]) -> Int { Set.of(track.map(stop => stop.item)).size - 1 }
 
 // Of items with equal progress, the one that leans further toward the start comes first. So a chain
 // that has to leave the direct line works outward in the first half, and inward in the second.
@@ -43,6 +52,7 @@ data Candidate { stop: Stop, lean: F64 }
 fn stops_between(
   start: Int,
   end: Int,
+  leg: Int,
   is_free: [Bool],
   distance: pure fn(Int, Int) -> F64,
 ) -> List<Stop> {
@@ -53,7 +63,8 @@ fn stops_between(
     from_start = measure(start, item, distance)
     to_end = measure(item, end, distance)
     if progress_of(from_start, to_end, length) is some(progress) {
-      candidates.push(Candidate { stop: Stop { item, progress }, lean: from_start - to_end })
+      stop = Stop { item, leg, progress, is_anchor: false }
+      candidates.push(Candidate { stop, lean: from_start - to_end })
     }
   }
 
