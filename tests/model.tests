@@ -1,0 +1,128 @@
+// Compares the package with a model that lists every forward chain. Items are points on a small
+// grid, where ties are common and the model can work out progress exactly, from the coordinates.
+
+import stones { Plan, Request, plan }
+
+type Coordinate = Int where 0 <= it <= 5
+data Point { x: Coordinate, y: Coordinate }
+
+fn dot(origin: Point, a: Point, b: Point) -> Int {
+  (a.x - origin.x) * (b.x - origin.x) + (a.y - origin.y) * (b.y - origin.y)
+}
+
+fn distance(a: Point, b: Point) -> F64 { F64(dot(a, b, b)).sqrt() }
+
+// Returns the items that are eligible between two others, in forward order.
+fn eligible(points: [Point], request: Request, from: Int, to: Int) -> List<Int> {
+  (start, end) = (points[from], points[to])
+  length = dot(start, end, end)
+  taken = anchors_of(request) + request.excluded
+  items = List.filled_by(points.size, item => item).filter(item => {
+    point = points[item]
+    is_between = if length == 0 { point == start } else { 0 <= dot(start, end, point) <= length }
+    is_between and not taken.has(item)
+  })
+
+  items.sorted_by(item => {
+    along = dot(start, end, points[item])
+    (along, (length - 2 * along).sign() * dot(start, points[item], points[item]), item)
+  })
+}
+
+fn anchors_of(request: Request) -> List<Int> { [request.from] + request.waypoints + [request.to] }
+
+// Returns the forward chains of every length.
+fn every_chain(points: [Point], request: Request) -> List<List<Int>> {
+  var chains: List<List<Int>> = [[request.from]], from = request.from
+  for to in request.waypoints + [request.to] {
+    for item in eligible(points, request, from, to) {
+      chains += chains.filter(chain => not chain.has(item)).map(chain => chain + [item])
+    }
+
+    for edit chain in chains { chain.push(to) }
+    from = to
+  }
+
+  chains
+}
+
+fn jumps_of(points: [Point], chain: [Int]) -> List<F64> {
+  List.filled_by(chain.size - 1, at => distance(points[chain[at]], points[chain[at + 1]]))
+}
+
+fn largest_jump(points: [Point], chain: [Int]) -> F64 {
+  jumps_of(points, chain).max() else panic("a chain has a step")
+}
+
+fn roughness(points: [Point], chain: [Int]) -> Int {
+  List
+    .filled_by(chain.size - 1, at => {
+      dot(points[chain[at]], points[chain[at + 1]], points[chain[at + 1]])
+    })
+    .sum()
+}
+
+fn expect_described(points: [Point], request: Request, found: Plan) {
+  expect found.chain.map(stone => stone.jump) == [0.0] + jumps_of(points, found.indexes())
+  expect found.largest_jump == largest_jump(points, found.indexes())
+
+  anchors = anchors_of(request)
+  for at, stone in found.chain {
+    expect stone.leg == found.chain[..at].count(earlier => request.waypoints.has(earlier.item))
+    (start, end) = (points[anchors[stone.leg]], points[anchors[stone.leg + 1]])
+    progress = if start == end {
+      if stone.item == anchors[stone.leg + 1] { 1.0 } else { 0.0 }
+    } else {
+      F64(dot(start, end, points[stone.item])) / F64(dot(start, end, end))
+    }
+
+    expect (stone.progress - progress).abs() <= 1e-12
+  }
+}
+
+fn expect_like_model(points: [Point], base: Request) {
+  chains = every_chain(points, base)
+  lengths = chains.map(chain => chain.size - 1)
+  for steps in 0..=points.size {
+    request = Request { ..base, steps }
+    rivals = chains.filter(chain => chain.size == steps + 1)
+    found = plan(points, request, distance) catch refusal {
+      expect rivals.is_empty()
+      expect match refusal {
+        :too_few_steps(fewest) => steps < fewest and lengths.min() == fewest
+        :too_many_steps(most) => steps > most and lengths.max() == most
+        else => false
+      }
+
+      continue
+    }
+
+    expect rivals.has(found.indexes())
+    expect_described(points, request, found)
+
+    if request.waypoints.is_empty() {
+      expect rivals.all(rival => largest_jump(points, rival) >= found.largest_jump)
+      for rival in rivals.filter(chain => largest_jump(points, chain) == found.largest_jump) {
+        expect roughness(points, rival) >= roughness(points, found.indexes())
+      }
+    }
+  }
+}
+
+type WaypointCount = Int where 0 <= it <= 3
+
+fn request_with(waypoint_count: WaypointCount, excluded: List<Int>) -> Request {
+  waypoints = List.filled_by(waypoint_count, at => 2 + at)
+  Request { from: 0, to: 1, steps: 0, waypoints, excluded }
+}
+
+test "it agrees with the model" (points: [Point; 9], waypoints: WaypointCount, excludes: Bool) {
+  expect_like_model(points, request_with(waypoints, if excludes { [6] } else { [] }))
+}
+
+// With its anchors in opposite corners, nearly every item is eligible for every leg.
+test "it agrees with the model when legs overlap" (others: [Point; 6], count: WaypointCount) {
+  corners: List<Point> = [Point { x: 0, y: 0 }, Point { x: 5, y: 5 }, Point { x: 5, y: 4 }]
+  points = corners + [Point { x: 1, y: 0 }] + others.list()
+  expect_like_model(points, request_with(count, []))
+}
