@@ -18,7 +18,14 @@ pub data Stone {
   jump: F64,      // This is the distance from the stone before, or 0 for the first.
 }
 
-pub data Plan { chain: List<Stone>, largest_jump: F64 }
+pub data Plan {
+  chain: List<Stone>,
+  largest_jump: F64,
+
+  // No forward chain has a largest jump below this. It equals largest_jump, unless legs wanted the
+  // same items and the request's sharing_effort ran out.
+  lower_bound: F64,
+}
 
 // Returns the smoothest chain that meets the request.
 //
@@ -36,13 +43,13 @@ pub fn plan_by_index(item_count: Size, request: Request, distance: pure fn(Int, 
   most_steps = tracks.most_steps(track)
   if request.steps > most_steps { fail :too_many_steps(most_steps) }
 
-  chain = sharing.share_out(track, request.steps, (from, to) => {
+  shared = sharing.share_out(track, request.steps, request.sharing_effort, (from, to) => {
     distance(track[from].item, track[to].item)
   }) catch e {
     fail :bad_distance(track[e.from].item, track[e.to].item)
   }
 
-  stops = chain.positions.map(position => track[position])
+  stops = shared.chain.positions.map(position => track[position])
   stones = List.filled_by(stops.size, at => Stone {
     item: stops[at].item,
     leg: stops[at].leg,
@@ -50,7 +57,7 @@ pub fn plan_by_index(item_count: Size, request: Request, distance: pure fn(Int, 
     jump: if at == 0 { 0.0 } else { distance(stops[at - 1].item, stops[at].item) },
   })
 
-  Plan { chain: stones, largest_jump: chain.largest_jump }
+  Plan { chain: stones, largest_jump: shared.chain.largest_jump, lower_bound: shared.lower_bound }
 }
 
 // Returns the chain's items, as indexes.

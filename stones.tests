@@ -47,6 +47,17 @@ test "a chain that doubles back shares the items between its legs" {
   expect values_visited(counting_to(10), request) == [0, 2, 4, 6, 8, 10, 9, 7, 5, 3, 1]
 }
 
+test "a plan says so if its effort ran out before it could rule out a better sharing" {
+  // Both legs would like to cross by way of 50, and one has to make do with 60.
+  values = [0, 100, 1, 50, 60]
+  request = Request { from: 0, to: 2, steps: 4, waypoints: [1] }
+  hurried = on_line(values, Request { ..request, sharing_effort: 0 })
+  expect hurried.largest_jump == 59.0 and hurried.lower_bound == 50.0
+
+  found = on_line(values, request)
+  expect found.largest_jump == 59.0 and found.lower_bound == 59.0
+}
+
 test "an item counts once toward the length, however many legs it's on" {
   request = Request { from: 0, to: 1, steps: 11, waypoints: [10] }
   expect on_line(counting_to(10), request) fails :too_many_steps(10)

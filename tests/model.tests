@@ -6,6 +6,8 @@ import stones { Plan, Request, plan }
 type Coordinate = Int where 0 <= it <= 5
 data Point { x: Coordinate, y: Coordinate }
 
+const ample_effort = 1_000_000_000
+
 fn dot(origin: Point, a: Point, b: Point) -> Int {
   (a.x - origin.x) * (b.x - origin.x) + (a.y - origin.y) * (b.y - origin.y)
 }
@@ -81,6 +83,12 @@ fn expect_described(points: [Point], request: Request, found: Plan) {
 }
 
 fn expect_like_model(points: [Point], base: Request) {
+  for sharing_effort in [0, 15_000, ample_effort] {
+    expect_every_length(points, Request { ..base, sharing_effort })
+  }
+}
+
+fn expect_every_length(points: [Point], base: Request) {
   chains = every_chain(points, base)
   lengths = chains.map(chain => chain.size - 1)
   for steps in 0..=points.size {
@@ -100,8 +108,13 @@ fn expect_like_model(points: [Point], base: Request) {
     expect rivals.has(found.indexes())
     expect_described(points, request, found)
 
+    expect rivals.all(rival => largest_jump(points, rival) >= found.lower_bound)
+    expect found.lower_bound <= found.largest_jump
+    if request.waypoints.is_empty() or request.sharing_effort == ample_effort {
+      expect found.lower_bound == found.largest_jump
+    }
+
     if request.waypoints.is_empty() {
-      expect rivals.all(rival => largest_jump(points, rival) >= found.largest_jump)
       for rival in rivals.filter(chain => largest_jump(points, chain) == found.largest_jump) {
         expect roughness(points, rival) >= roughness(points, found.indexes())
       }
