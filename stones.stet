@@ -3,9 +3,10 @@
 
 pub module
 
+import ./legs
 import ./request as requests
-import ./sharing
-import ./track as tracks
+import ./sharing { Outcome }
+import ./track as tracks { Stop }
 
 pub type Request = requests.Request
 pub type Refusal = requests.Refusal
@@ -43,13 +44,13 @@ pub fn plan_by_index(item_count: Size, request: Request, distance: pure fn(Int, 
   most_steps = tracks.most_steps(track)
   if request.steps > most_steps { fail :too_many_steps(most_steps) }
 
-  shared = sharing.share_out(track, request.steps, request.sharing_effort, (from, to) => {
+  found = choose(track, request, (from, to) => {
     distance(track[from].item, track[to].item)
   }) catch e {
     fail :bad_distance(track[e.from].item, track[e.to].item)
   }
 
-  stops = shared.chain.positions.map(position => track[position])
+  stops = found.chain.positions.map(position => track[position])
   stones = List.filled_by(stops.size, at => Stone {
     item: stops[at].item,
     leg: stops[at].leg,
@@ -57,7 +58,13 @@ pub fn plan_by_index(item_count: Size, request: Request, distance: pure fn(Int, 
     jump: if at == 0 { 0.0 } else { distance(stops[at - 1].item, stops[at].item) },
   })
 
-  Plan { chain: stones, largest_jump: shared.chain.largest_jump, lower_bound: shared.lower_bound }
+  Plan { chain: stones, largest_jump: found.chain.largest_jump, lower_bound: found.lower_bound }
+}
+
+fn choose(track: [Stop], request: Request, jump: pure fn(Int, Int) -> F64) -> Outcome {
+  shared = sharing.share_out(track, request.steps, request.sharing_effort, jump)
+  if request.waypoints.is_empty() { return shared }
+  Outcome { ..shared, chain: legs.smooth(shared.chain, track, jump) }
 }
 
 // Returns the chain's items, as indexes.

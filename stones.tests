@@ -42,6 +42,14 @@ test "steps go to the leg that needs them" {
   expect found.chain.map(stone => stone.leg) == [0, 0, 1, 1, 1]
 }
 
+test "a leg is as smooth as it can be, even if another has a larger jump" {
+  // By way of item 1 the first leg's squares add up to less, but its largest jump is 7 and not 6.
+  points = [(0.0, 0.0), (3.0, 0.0), (5.0, 11.0.sqrt()), (10.0, 0.0), (99.0, 0.0)]
+  request = Request { from: 0, to: 4, steps: 3, waypoints: [3] }
+  found = plan(points, request, (a, b) => (a.0 - b.0).hypot(a.1 - b.1))
+  expect found.indexes() == [0, 2, 3, 4]
+}
+
 test "a chain that doubles back shares the items between its legs" {
   request = Request { from: 0, to: 1, steps: 10, waypoints: [10] }
   expect values_visited(counting_to(10), request) == [0, 2, 4, 6, 8, 10, 9, 7, 5, 3, 1]

@@ -82,6 +82,20 @@ fn expect_described(points: [Point], request: Request, found: Plan) {
   }
 }
 
+// Checks each leg against the chains that differ from the plan's only there.
+fn expect_best_legs(points: [Point], request: Request, chain: [Int], rivals: [List<Int>]) {
+  places = anchors_of(request).filter_map(anchor => chain.find(anchor))
+  for leg in 1..places.size {
+    (first, last) = (places[leg - 1], places[leg])
+    for rival in rivals {
+      if rival[..=first] == chain[..=first] and rival[last..] == chain[last..] {
+        expect largest_jump(points, rival[first..=last])
+          >= largest_jump(points, chain[first..=last])
+      }
+    }
+  }
+}
+
 fn expect_like_model(points: [Point], base: Request) {
   for sharing_effort in [0, 15_000, ample_effort] {
     expect_every_length(points, Request { ..base, sharing_effort })
@@ -107,6 +121,7 @@ fn expect_every_length(points: [Point], base: Request) {
 
     expect rivals.has(found.indexes())
     expect_described(points, request, found)
+    expect_best_legs(points, request, found.indexes(), rivals)
 
     expect rivals.all(rival => largest_jump(points, rival) >= found.lower_bound)
     expect found.lower_bound <= found.largest_jump
