@@ -6,6 +6,7 @@ pub data Request {
   steps: Int,                 // This counts jumps, so the chain has one more item than this.
   waypoints: List<Int> = [],  // The chain visits these in this order.
   excluded: List<Int> = [],
+  max_substitutes: Size = 3,  // This is for each position.
 
   // Limits the search for the best way to share items that several legs want. One try costs
   // steps + 50 for each pair of items on a leg. With a cheap distance, this takes under a second.

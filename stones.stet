@@ -3,6 +3,7 @@
 
 pub module
 
+import ./advice
 import ./legs
 import ./request as requests
 import ./sharing { Outcome }
@@ -10,6 +11,7 @@ import ./track as tracks { Stop }
 
 pub type Request = requests.Request
 pub type Refusal = requests.Refusal
+pub type Substitute = advice.Substitute
 
 // One position in the chain.
 pub data Stone {
@@ -17,6 +19,10 @@ pub data Stone {
   leg: Int,       // This counts the waypoints before this stone.
   progress: F64,  // This goes from 0 to 1 on each leg.
   jump: F64,      // This is the distance from the stone before, or 0 for the first.
+
+  // Unused items that could take this one's place and keep the chain going forward, best first.
+  // Each assumes that the rest of the chain stays as it is. Endpoints and waypoints have none.
+  substitutes: List<Substitute>,
 }
 
 pub data Plan {
@@ -44,21 +50,28 @@ pub fn plan_by_index(item_count: Size, request: Request, distance: pure fn(Int, 
   most_steps = tracks.most_steps(track)
   if request.steps > most_steps { fail :too_many_steps(most_steps) }
 
-  found = choose(track, request, (from, to) => {
-    distance(track[from].item, track[to].item)
-  }) catch e {
+  plan_along(track, request, (from, to) => distance(track[from].item, track[to].item)) catch e {
     fail :bad_distance(track[e.from].item, track[e.to].item)
   }
+}
 
-  stops = found.chain.positions.map(position => track[position])
-  stones = List.filled_by(stops.size, at => Stone {
-    item: stops[at].item,
-    leg: stops[at].leg,
-    progress: stops[at].progress,
-    jump: if at == 0 { 0.0 } else { distance(stops[at - 1].item, stops[at].item) },
+// From here on, jumps are between positions on the track.
+fn plan_along(track: [Stop], request: Request, jump: pure fn(Int, Int) -> F64) -> Plan {
+  found = choose(track, request, jump)
+  positions = found.chain.positions
+  substitutes = advice.substitutes(positions, track, request.max_substitutes, jump)
+  chain = List.filled_by(positions.size, step => {
+    stop = track[positions[step]]
+    Stone {
+      item: stop.item,
+      leg: stop.leg,
+      progress: stop.progress,
+      jump: if step == 0 { 0.0 } else { jump(positions[step - 1], positions[step]) },
+      substitutes: substitutes[step],
+    }
   })
 
-  Plan { chain: stones, largest_jump: found.chain.largest_jump, lower_bound: found.lower_bound }
+  Plan { chain, largest_jump: found.chain.largest_jump, lower_bound: found.lower_bound }
 }
 
 fn choose(track: [Stop], request: Request, jump: pure fn(Int, Int) -> F64) -> Outcome {

@@ -81,6 +81,18 @@ test "waypoints that make no sense are refused" {
   expect on_line(values, Request { ..base, waypoints: [1, 2, 3] }) fails :too_few_steps(4)
 }
 
+test "substitutes come best first, up to the limit" {
+  request = Request { from: 0, to: 10, steps: 2, excluded: [4], max_substitutes: 2 }
+  expect on_line(counting_to(10), request).chain.map(stone => stone.substitutes) == [
+    [],
+    [Substitute { item: 6, larger_jump: 6.0 }, Substitute { item: 3, larger_jump: 7.0 }],
+    [],
+  ]
+
+  expect on_line(counting_to(10), Request { ..request, max_substitutes: 0 }).chain[1].substitutes
+    == []
+}
+
 test "a request that makes no sense is refused" {
   values = [0, 5, 10]
   expect on_line([], Request { from: 0, to: 1, steps: 1 }) fails :no_such_item(0)

@@ -96,6 +96,22 @@ fn expect_best_legs(points: [Point], request: Request, chain: [Int], rivals: [Li
   }
 }
 
+// A substitute is the one item by which another forward chain differs from the plan's.
+fn expect_substitutes(points: [Point], request: Request, found: Plan, rivals: [List<Int>]) {
+  chain = found.indexes()
+  for at, stone in found.chain {
+    swaps = rivals.filter(rival => {
+      rival[at] != stone.item and rival[..at] == chain[..at] and rival[at + 1..] == chain[at + 1..]
+    })
+
+    offers = swaps.map(swap => (swap[at], largest_jump(points, swap[at - 1..=at + 1])))
+    expect stone.substitutes.all(given => offers.has((given.item, given.larger_jump)))
+    expect Set.of(stone.substitutes.map(given => given.item)).size == stone.substitutes.size
+    expect stone.substitutes.map(given => given.larger_jump)
+      == offers.map(offer => offer.1).sorted().first_items(request.max_substitutes)
+  }
+}
+
 fn expect_like_model(points: [Point], base: Request) {
   for sharing_effort in [0, 15_000, ample_effort] {
     expect_every_length(points, Request { ..base, sharing_effort })
@@ -122,6 +138,7 @@ fn expect_every_length(points: [Point], base: Request) {
     expect rivals.has(found.indexes())
     expect_described(points, request, found)
     expect_best_legs(points, request, found.indexes(), rivals)
+    expect_substitutes(points, request, found, rivals)
 
     expect rivals.all(rival => largest_jump(points, rival) >= found.lower_bound)
     expect found.lower_bound <= found.largest_jump

@@ -1,0 +1,43 @@
+// Says what else could go in a finished chain. A spare is a stop whose item the chain doesn't use.
+
+import ./track { Stop }
+
+pub data Substitute {
+  item: Int,
+  larger_jump: F64,  // This is the larger of the two jumps that it would make with its neighbors.
+}
+
+// Returns the best substitutes for each step of a chain, best first. An anchor has none.
+pub fn substitutes(
+  positions: [Int],
+  track: [Stop],
+  limit: Size,
+  jump: pure fn(Int, Int) -> F64,
+) -> List<List<Substitute>> {
+  used = items_at(positions, track)
+  List.filled_by(positions.size, step => {
+    if track[positions[step]].is_anchor { return List<Substitute>() }
+    (before, after) = (positions[step - 1], positions[step + 1])
+    var found = spares_between(before, after, used, track).map(spare => Substitute {
+      item: track[spare].item,
+      larger_jump: max(jump(before, spare), jump(spare, after)),
+    })
+
+    found.sort_by(substitute => substitute.larger_jump)
+    found.truncate(limit)
+    found
+  })
+}
+
+fn items_at(positions: [Int], track: [Stop]) -> Set<Int> {
+  Set.of(positions.map(position => track[position].item))
+}
+
+fn spares_between(before: Int, after: Int, used: Set<Int>, track: [Stop]) -> List<Int> {
+  var spares = List<Int>()
+  for position in before + 1..after {
+    if not used.has(track[position].item) { spares.push(position) }
+  }
+
+  spares
+}
