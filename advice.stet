@@ -1,10 +1,22 @@
-// Says what else could go in a finished chain. A spare is a stop whose item the chain doesn't use.
+// Says what else could go in a finished chain, and what's missing from it. A spare is a stop whose
+// item the chain doesn't use.
 
 import ./track { Stop }
 
 pub data Substitute {
   item: Int,
   larger_jump: F64,  // This is the larger of the two jumps that it would make with its neighbors.
+}
+
+// The jump that new material would help most: the largest, or of several, the emptiest.
+pub data Gap {
+  after: Int,  // This is the place in the chain that the jump leaves from.
+  from: Int,
+  to: Int,
+  size: F64,
+
+  // How many unused items already lie in the gap. If there are some, more steps may also close it.
+  spare_items: Int,
 }
 
 // Returns the best substitutes for each step of a chain, best first. An anchor has none.
@@ -27,6 +39,22 @@ pub fn substitutes(
     found.truncate(limit)
     found
   })
+}
+
+pub fn widest_gap(positions: [Int], track: [Stop], jump: pure fn(Int, Int) -> F64) -> Gap {
+  used = items_at(positions, track)
+  gaps = List.filled_by(positions.size - 1, after => {
+    (from, to) = (positions[after], positions[after + 1])
+    Gap {
+      after,
+      from: track[from].item,
+      to: track[to].item,
+      size: jump(from, to),
+      spare_items: spares_between(from, to, used, track).size,
+    }
+  })
+
+  gaps.min_by(gap => (-gap.size, gap.spare_items)) else panic("a chain has at least one step")
 }
 
 fn items_at(positions: [Int], track: [Stop]) -> Set<Int> {

@@ -12,6 +12,7 @@ import ./track as tracks { Stop }
 pub type Request = requests.Request
 pub type Refusal = requests.Refusal
 pub type Substitute = advice.Substitute
+pub type Gap = advice.Gap
 
 // One position in the chain.
 pub data Stone {
@@ -28,6 +29,7 @@ pub data Stone {
 pub data Plan {
   chain: List<Stone>,
   largest_jump: F64,
+  gap: Gap,
 
   // No forward chain has a largest jump below this. It equals largest_jump, unless legs wanted the
   // same items and the request's sharing_effort ran out.
@@ -71,7 +73,8 @@ fn plan_along(track: [Stop], request: Request, jump: pure fn(Int, Int) -> F64) -
     }
   })
 
-  Plan { chain, largest_jump: found.chain.largest_jump, lower_bound: found.lower_bound }
+  gap = advice.widest_gap(positions, track, jump)
+  Plan { chain, largest_jump: found.chain.largest_jump, gap, lower_bound: found.lower_bound }
 }
 
 fn choose(track: [Stop], request: Request, jump: pure fn(Int, Int) -> F64) -> Outcome {

@@ -93,6 +93,16 @@ test "substitutes come best first, up to the limit" {
     == []
 }
 
+test "the gap is the largest jump" {
+  found = on_line([0, 2, 9, 10], Request { from: 0, to: 3, steps: 3 })
+  expect found.gap == Gap { after: 1, from: 1, to: 2, size: 7.0, spare_items: 0 }
+}
+
+test "of equal jumps, the gap is the one with the fewest items in it" {
+  found = on_line([0, 1, 2, 3, 4, 7, 8], Request { from: 0, to: 6, steps: 2 })
+  expect found.gap == Gap { after: 1, from: 4, to: 6, size: 4.0, spare_items: 1 }
+}
+
 test "a request that makes no sense is refused" {
   values = [0, 5, 10]
   expect on_line([], Request { from: 0, to: 1, steps: 1 }) fails :no_such_item(0)

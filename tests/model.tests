@@ -1,7 +1,7 @@
 // Compares the package with a model that lists every forward chain. Items are points on a small
 // grid, where ties are common and the model can work out progress exactly, from the coordinates.
 
-import stones { Plan, Request, plan }
+import stones { Gap, Plan, Request, plan }
 
 type Coordinate = Int where 0 <= it <= 5
 data Point { x: Coordinate, y: Coordinate }
@@ -112,6 +112,20 @@ fn expect_substitutes(points: [Point], request: Request, found: Plan, rivals: [L
   }
 }
 
+// An item lies in a gap if putting it there makes a forward chain.
+fn expect_gap(points: [Point], found: Plan, chains: [List<Int>]) {
+  chain = found.indexes()
+  longer = chains.filter(other => other.size == chain.size + 1)
+  gaps = List.filled_by(chain.size - 1, after => {
+    (from, to) = (chain[after], chain[after + 1])
+    spare_items = longer.count(other => other[..=after] + other[after + 2..] == chain)
+    Gap { after, from, to, size: distance(points[from], points[to]), spare_items }
+  })
+
+  widest = gaps.filter(gap => gap.size == found.largest_jump)
+  expect widest.has(found.gap) and widest.all(gap => gap.spare_items >= found.gap.spare_items)
+}
+
 fn expect_like_model(points: [Point], base: Request) {
   for sharing_effort in [0, 15_000, ample_effort] {
     expect_every_length(points, Request { ..base, sharing_effort })
@@ -139,6 +153,7 @@ fn expect_every_length(points: [Point], base: Request) {
     expect_described(points, request, found)
     expect_best_legs(points, request, found.indexes(), rivals)
     expect_substitutes(points, request, found, rivals)
+    expect_gap(points, found, chains)
 
     expect rivals.all(rival => largest_jump(points, rival) >= found.lower_bound)
     expect found.lower_bound <= found.largest_jump
