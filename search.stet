@@ -1,6 +1,8 @@
 // Chooses a chain through a row of positions. It knows nothing of items or progress: each jump is
 // to a later position, and each position's role says whether a chain must, may or can't land there.
 
+part proofs/search
+
 pub type Role = required | optional | closed
 
 // The chains that go from start to end in exactly this many steps. Roles are indexed by position.
@@ -25,7 +27,11 @@ const units_in_largest_jump = 1 << 48
 // Like unreachable, this is more than any chain that fits in memory can have.
 const too_rough: Roughness = 1 << 126
 
-pub fn is_distance(size: F64) -> Bool { 0.0 <= size < F64.infinity() }
+// Returns the size of a jump, or none if it's negative, infinite or not a number.
+pub fn measure(from: Int, to: Int, jump: pure fn(Int, Int) -> F64) -> F64? {
+  size = jump(from, to)
+  if 0.0 <= size < F64.infinity() { size } else { none }
+}
 
 // Returns a chain whose largest jump is as small as it can be, or none if the course has no chain.
 // Of those chains, it has the least sum of squared jumps.
@@ -33,20 +39,54 @@ pub fn is_distance(size: F64) -> Bool { 0.0 <= size < F64.infinity() }
 // That takes two passes. One pass can't do both, since the way to a position that has the smallest
 // largest jump needn't be the evenest one once a larger jump comes after it.
 pub fn best_chain(course: Course, jump: pure fn(Int, Int) -> F64) -> Chain? {
+  claim if succeeds and result is some(chain) {
+    course.allows(chain.positions) and stays_within(chain.positions, chain.largest_jump, jump)
+  }
+
+  claim if succeeds {
+    every rival: List<Int> {
+      if course.allows(rival) {
+        result is some(chain) and not stays_below(rival, chain.largest_jump, jump)
+      }
+    }
+  }
+
   limits = jump_limits(course, jump)
   largest_jump = limits[course.end - course.start][course.steps]
+  prove every rival: List<Int> {
+    if course.allows(rival) {
+      largest_jump < unreachable and not stays_below(rival, largest_jump, jump)
+    }
+  } by {
+    limits_bound_chain(course, limits, rival, course.steps, largest_jump, jump)
+    limits_bound_chain(course, limits, rival, course.steps, unreachable, jump)
+  }
+
   if largest_jump == unreachable { return none }
   roughness = least_roughness(course, largest_jump, jump)
 
   // Walk back from the end, through positions that the start can reach within the limit.
   var positions = List.filled(course.steps + 1, Int(course.end))
   for step in reverse 0..course.steps {
+    invariant positions.size == course.steps + 1 and positions[course.steps] == course.end
+    invariant course.start <= positions[step] <= course.end
+    invariant limits[positions[step] - course.start][step] <= largest_jump
+    invariant every at in step..course.steps {
+      course.allows_jump(positions[at], positions[at + 1])
+        and is_within(positions[at], positions[at + 1], largest_jump, jump)
+    }
+
     to = positions[step + 1]
     var chosen: Int? = none, least = too_rough
     for from in course.earliest_source(to)..to {
+      invariant if chosen is some(source) {
+        course.allows_jump(source, to)
+          and is_within(source, to, largest_jump, jump)
+          and limits[source - course.start][step] <= largest_jump
+      }
+
       if limits[from - course.start][step] > largest_jump { continue }
-      size = jump(from, to)
-      if size <= largest_jump {
+      if measure(from, to, jump) is some(size) and size <= largest_jump {
         total = roughness[from - course.start][step] + squared(size, largest_jump)
         if chosen is none or total < least { (chosen, least) = (from, total) }
       }
@@ -61,6 +101,13 @@ pub fn best_chain(course: Course, jump: pure fn(Int, Int) -> F64) -> Chain? {
 // Returns the earliest position that can jump here without passing a required one. Nothing can jump
 // to a closed position, so that gives itself.
 fn Course.earliest_source(self, to: Int) -> Int {
+  require @start <= to <= @end
+
+  claim @start <= result <= to
+  claim every from in @start..to {
+    @allows_jump(from, to) == (result <= from and @roles[from] is not :closed)
+  }
+
   if to == @start or @roles[to] is :closed { return to }
   var from = to - 1
   while from > @start and @roles[from] is not :required { from -= 1 }
@@ -72,14 +119,26 @@ fn Course.earliest_source(self, to: Int) -> Int {
 //
 // Steps are the inner loop, so that each pair is measured once and no distance has to be stored.
 fn jump_limits(course: Course, jump: pure fn(Int, Int) -> F64) -> List<List<F64>> {
+  claim if succeeds {
+    result.size == course.end + 1 - course.start and are_limits(course, result, jump)
+  }
+
   var limits = List<List<F64>>()
   for to in course.start..course.end + 1 {
+    invariant limits.size == to - course.start and are_limits(course, limits, jump)
+
     var row = List.filled(course.steps + 1, unreachable)
     if to == course.start { row[0] = 0.0 }
     for from in course.earliest_source(to)..to {
+      invariant is_row(course, row, to)
+      invariant every source in course.start..from {
+        if course.allows_jump(source, to) {
+          is_lowered(row, limits[source - course.start], measure(source, to, jump))
+        }
+      }
+
       if course.roles[from] is :closed { continue }
-      size = jump(from, to)
-      if not is_distance(size) { fail BadJump { from, to } }
+      size = measure(from, to, jump) else fail BadJump { from, to }
       lower_limits(edit row, limits[from - course.start], size)
     }
 
@@ -92,6 +151,13 @@ fn jump_limits(course: Course, jump: pure fn(Int, Int) -> F64) -> List<List<F64>
 // Lowers a position's limits wherever it's better to arrive by one jump from the source.
 simd fn lower_limits(edit row: [F64], source: [F64], size: F64) {
   require source.size == row.size
+
+  claim every step in 0..row.size {
+    identical(
+      row[step],
+      if step == 0 { (old row)[0] } else { lowered((old row)[step], source[step - 1], size) },
+    )
+  }
 
   for step in 1..row.size {
     limit = if source[step - 1] > size { source[step - 1] } else { size }
@@ -136,4 +202,36 @@ fn squared(size: F64, largest_jump: F64) -> Roughness {
     else panic("no jump is larger than the largest")
 
   i128(units) * i128(units)
+}
+
+// The claims are written in these terms.
+
+pub spec fn Course.allows(self, positions: [Int]) -> Bool {
+  positions.size == @steps + 1
+    and positions[0] == @start
+    and positions[@steps] == @end
+    and every step in 0..@steps { @allows_jump(positions[step], positions[step + 1]) }
+}
+
+pub spec fn Course.allows_jump(self, from: Int, to: Int) -> Bool {
+  @start <= from < to <= @end
+    and @roles[from] is not :closed
+    and @roles[to] is not :closed
+    and every passed in from + 1..to { @roles[passed] is not :required }
+}
+
+pub spec fn is_within(from: Int, to: Int, limit: F64, jump: pure fn(Int, Int) -> F64) -> Bool {
+  measure(from, to, jump) is some(size) and size <= limit
+}
+
+pub spec fn stays_within(positions: [Int], limit: F64, jump: pure fn(Int, Int) -> F64) -> Bool {
+  every step in 0..positions.size - 1 {
+    is_within(positions[step], positions[step + 1], limit, jump)
+  }
+}
+
+pub spec fn stays_below(positions: [Int], limit: F64, jump: pure fn(Int, Int) -> F64) -> Bool {
+  limit > 0.0 and every step in 0..positions.size - 1 {
+    measure(positions[step], positions[step + 1], jump) is some(size) and size < limit
+  }
 }

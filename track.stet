@@ -2,7 +2,7 @@
 // track, and a forward chain is one that keeps to its order.
 
 import ./request { Refusal, Request }
-import ./search { is_distance }
+import ./search
 
 // An anchor is an endpoint or a waypoint. A waypoint counts as the end of the leg that leads to it.
 pub data Stop { item: Int, leg: Int, progress: F64, is_anchor: Bool }
@@ -73,7 +73,5 @@ fn stops_between(
 }
 
 fn measure(from: Int, to: Int, distance: pure fn(Int, Int) -> F64) -> F64 {
-  size = distance(from, to)
-  if not is_distance(size) { fail Refusal.bad_distance(from, to) }
-  size
+  search.measure(from, to, distance) else fail Refusal.bad_distance(from, to)
 }
