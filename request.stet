@@ -36,10 +36,17 @@ pub Refusal is Shown {
 }
 
 // Returns the items that the chain has to visit, in order. A leg goes from each to the next.
-pub fn Request.anchors(self) -> List<Int> { [@from] + @waypoints + [@to] }
+pub fn Request.anchors(self) -> List<Int> {
+  claim result.size == @waypoints.size + 2
+    and every at in 0..result.size { result[at] == @anchor(at) }
+
+  [@from] + @waypoints + [@to]
+}
 
 // Fails if the request makes no sense for this many items, whatever their distances.
 pub fn Request.check(self, item_count: Size) fails Refusal {
+  claim succeeds == @makes_sense(item_count)
+
   anchors = @anchors()
   for item in anchors + @excluded {
     if not 0 <= item < item_count { fail :no_such_item(item) }
@@ -51,4 +58,20 @@ pub fn Request.check(self, item_count: Size) fails Refusal {
   }
 
   if @steps < anchors.size - 1 { fail :too_few_steps(anchors.size - 1) }
+}
+
+pub spec fn Request.makes_sense(self, item_count: Int) -> Bool {
+  legs = @waypoints.size + 1
+  @steps >= legs
+    and (every item in @excluded { 0 <= item < item_count })
+    and every at in 0..legs + 1 {
+      0 <= @anchor(at) < item_count
+        and not @excluded.has(@anchor(at))
+        and every earlier in 0..at { @anchor(earlier) != @anchor(at) }
+    }
+}
+
+// A leg goes from the anchor with its number to the next.
+pub spec fn Request.anchor(self, at: Int) -> Int {
+  if at <= 0 { @from } else if at <= @waypoints.size { @waypoints[at - 1] } else { @to }
 }

@@ -1,6 +1,8 @@
 // Lays the eligible items out leg by leg, in order of their progress. That row of stops is the
 // track, and a forward chain is one that keeps to its order.
 
+part proofs/track
+
 import ./request { Refusal, Request }
 import ./search
 
@@ -14,6 +16,8 @@ const progress_parts = 1e12
 // Returns how far along a leg an item lies, from 0 to 1, or none if it's behind the start or past
 // the end. For points in space, that's where its shadow falls on the line between the ends.
 pub fn progress_of(from_start: F64, to_end: F64, length: F64) -> F64? {
+  claim if result is some(progress) { 0.0 <= progress <= 1.0 }
+
   // Such a leg has no direction, so only an item in the same place is on it.
   if length == 0.0 {
     return if from_start == 0.0 and to_end == 0.0 { 0.0 } else { none }
@@ -28,14 +32,27 @@ pub fn progress_of(from_start: F64, to_end: F64, length: F64) -> F64? {
 
 pub fn lay_out(item_count: Size, request: Request, distance: pure fn(Int, Int) -> F64) -> List<Stop>
     fails Refusal {
+  proved require request.makes_sense(item_count)
+
+  claim if succeeds {
+    is_laid_out(result, request.waypoints.size + 1, item_count, request, distance)
+  }
+
   anchors = request.anchors()
   var is_free = List.filled(item_count, true)
   for item in anchors + request.excluded { is_free[item] = false }
+  prove is_free.size == item_count
+    and every item in 0..item_count { is_free[item] == may_choose(item, item_count, request) }
 
   var track: List<Stop> = [Stop { item: request.from, leg: 0, progress: 0.0, is_anchor: true }]
   for leg in 0..anchors.size - 1 {
-    track.append(stops_between(anchors[leg], anchors[leg + 1], leg, is_free, distance))
-    track.push(Stop { item: anchors[leg + 1], leg, progress: 1.0, is_anchor: true })
+    invariant is_laid_out(track, leg, item_count, request, distance)
+
+    stops = stops_between(anchors[leg], anchors[leg + 1], leg, is_free, distance)
+    end = Stop { item: anchors[leg + 1], leg, progress: 1.0, is_anchor: true }
+    proof add_leg(track, stops, end, item_count, request, distance)
+    track.append(stops)
+    track.push(end)
   }
 
   track
@@ -56,9 +73,49 @@ fn stops_between(
   is_free: [Bool],
   distance: pure fn(Int, Int) -> F64,
 ) -> List<Stop> {
+  claim if succeeds {
+    every stop in result {
+      0 <= stop.item < is_free.size
+        and is_free[stop.item]
+        and is_between(stop, start, end, distance)
+        and stop.leg == leg
+    }
+  }
+
+  claim if succeeds {
+    every item in 0..is_free.size {
+      if is_free[item] and progress_between(start, end, item, distance) is not none {
+        any stop in result { stop.item == item }
+      }
+    }
+  }
+
+  claim if succeeds {
+    every b in 0..result.size {
+      every a in 0..b {
+        result[a].progress <= result[b].progress and result[a].item != result[b].item
+      }
+    }
+  }
+
   length = measure(start, end, distance)
   var candidates = List<Candidate>()
   for item in 0..is_free.size {
+    invariant every each in candidates {
+      0 <= each.stop.item < item
+        and is_free[each.stop.item]
+        and is_between(each.stop, start, end, distance)
+        and each.stop.leg == leg
+        and not each.lean.is_nan()
+    }
+
+    invariant candidates.all_distinct(each => each.stop.item)
+    invariant every done in 0..item {
+      if is_free[done] and progress_between(start, end, done, distance) is not none {
+        any each in candidates { each.stop.item == done }
+      }
+    }
+
     if not is_free[item] { continue }
     from_start = measure(start, item, distance)
     to_end = measure(item, end, distance)
@@ -74,4 +131,106 @@ fn stops_between(
 
 fn measure(from: Int, to: Int, distance: pure fn(Int, Int) -> F64) -> F64 {
   search.measure(from, to, distance) else fail Refusal.bad_distance(from, to)
+}
+
+// The claims are written in these terms.
+
+// The track has this many of the request's legs. Each has every item that's eligible for it and no
+// other, in order of progress, and then its end.
+pub spec fn is_laid_out(
+  track: [Stop],
+  legs: Int,
+  item_count: Int,
+  request: Request,
+  distance: pure fn(Int, Int) -> F64,
+) -> Bool {
+  track.size > 0
+    and track[0].is_anchor
+    and track[0].item == request.from
+    and track[0].leg == 0
+    and track[0].progress == 0.0
+    and track[track.size - 1].is_anchor
+    and track[track.size - 1].item == request.anchor(legs)
+    and (every at in 1..track.size {
+      0 <= track[at].leg < legs and belongs(track[at], item_count, request, distance)
+    })
+    and is_in_order(track)
+    and (every leg in 0..legs {
+      any at in 1..track.size { track[at].leg == leg and track[at].is_anchor }
+    })
+    and every leg in 0..legs {
+      every item in 0..item_count {
+        if is_eligible(item, leg, item_count, request, distance) { has_stop(track, leg, item) }
+      }
+    }
+}
+
+pub spec fn has_stop(track: [Stop], leg: Int, item: Int) -> Bool {
+  any stop in track { stop.leg == leg and stop.item == item }
+}
+
+pub spec fn belongs(
+  stop: Stop,
+  item_count: Int,
+  request: Request,
+  distance: pure fn(Int, Int) -> F64,
+) -> Bool {
+  (start, end) = (request.anchor(stop.leg), request.anchor(stop.leg + 1))
+  if stop.is_anchor { return stop.item == end and stop.progress == 1.0 }
+  may_choose(stop.item, item_count, request) and is_between(stop, start, end, distance)
+}
+
+pub spec fn is_in_order(track: [Stop]) -> Bool {
+  every b in 0..track.size {
+    every a in 0..b {
+      track[a].leg < track[b].leg
+        or (track[a].leg == track[b].leg
+          and track[a].progress <= track[b].progress
+          and track[a].item != track[b].item
+          and (a == 0 or not track[a].is_anchor))
+    }
+  }
+}
+
+pub spec fn is_eligible(
+  item: Int,
+  leg: Int,
+  item_count: Int,
+  request: Request,
+  distance: pure fn(Int, Int) -> F64,
+) -> Bool {
+  may_choose(item, item_count, request)
+    and progress_between(request.anchor(leg), request.anchor(leg + 1), item, distance) is not none
+}
+
+pub spec fn may_choose(item: Int, item_count: Int, request: Request) -> Bool {
+  0 <= item < item_count
+    and item != request.from
+    and item != request.to
+    and not request.waypoints.has(item)
+    and not request.excluded.has(item)
+}
+
+pub spec fn is_between(
+  stop: Stop,
+  start: Int,
+  end: Int,
+  distance: pure fn(Int, Int) -> F64,
+) -> Bool {
+  not stop.is_anchor
+    and 0.0 <= stop.progress <= 1.0
+    and identical(progress_between(start, end, stop.item, distance), some(stop.progress))
+}
+
+pub spec fn progress_between(
+  start: Int,
+  end: Int,
+  item: Int,
+  distance: pure fn(Int, Int) -> F64,
+) -> F64? {
+  progress_of(
+    try search.measure(start, item, distance),
+    try search.measure(item, end, distance),
+    try search.measure(start, end, distance),
+  )
 }

@@ -1,0 +1,48 @@
+// Why the track stays well laid out as each leg is added.
+
+part of track
+
+proof fn add_leg(
+  track: [Stop],
+  stops: [Stop],
+  end: Stop,
+  item_count: Int,
+  request: Request,
+  distance: pure fn(Int, Int) -> F64,
+) {
+  require request.makes_sense(item_count), 0 <= end.leg <= request.waypoints.size
+  require is_laid_out(track, end.leg, item_count, request, distance)
+  require end.is_anchor, belongs(end, item_count, request, distance)
+  require every stop in stops {
+    stop.leg == end.leg and not stop.is_anchor and belongs(stop, item_count, request, distance)
+  }
+
+  require every b in 0..stops.size {
+    every a in 0..b {
+      stops[a].progress <= stops[b].progress and stops[a].item != stops[b].item
+    }
+  }
+
+  require every item in 0..item_count {
+    if is_eligible(item, end.leg, item_count, request, distance) {
+      any stop in stops { stop.item == item }
+    }
+  }
+
+  claim is_laid_out(track + stops + [end], end.leg + 1, item_count, request, distance)
+
+  longer = track + stops + [end]
+  prove every at in 1..longer.size {
+    0 <= longer[at].leg <= end.leg and belongs(longer[at], item_count, request, distance)
+  }
+
+  prove every stop in stops {
+    stop.item != end.item and stop.item != request.from and 0.0 <= stop.progress <= 1.0
+  }
+
+  prove is_in_order(longer)
+  prove longer[longer.size - 1].leg == end.leg
+  prove every leg in 0..end.leg + 1 {
+    any at in 1..longer.size { longer[at].leg == leg and longer[at].is_anchor }
+  }
+}
