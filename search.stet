@@ -40,7 +40,9 @@ pub fn measure(from: Int, to: Int, jump: pure fn(Int, Int) -> F64) -> F64? {
 // largest jump needn't be the evenest one once a larger jump comes after it.
 pub fn best_chain(course: Course, jump: pure fn(Int, Int) -> F64) -> Chain? {
   claim if succeeds and result is some(chain) {
-    course.allows(chain.positions) and stays_within(chain.positions, chain.largest_jump, jump)
+    course.allows(chain.positions)
+      and stays_within(chain.positions, chain.largest_jump, jump)
+      and chain.largest_jump >= 0.0
   }
 
   claim if succeeds {

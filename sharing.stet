@@ -1,8 +1,10 @@
 // Keeps a chain from repeating an item. An item that's eligible for several legs has a stop on each
 // of them, so the best chain along the track may land on it twice. One leg then has to give it up.
 
-import ./search { Chain, Course, Role, best_chain }
-import ./track { Stop }
+part proofs/sharing
+
+import ./search { Chain, Course, Role, best_chain, stays_below, stays_within }
+import ./track { Stop, has_unique_anchors, is_chain, is_forward, is_same_item, repeats_nothing }
 
 // Measuring a pair of items is taken to cost as much as trying it at this many steps.
 const cost_of_measuring = 50
@@ -25,33 +27,88 @@ pub fn share_out(
   effort: Size,
   jump: pure fn(Int, Int) -> F64,
 ) -> Outcome {
+  proved require has_unique_anchors(track)
+
+  claim if succeeds {
+    is_chain(result.chain.positions, track, steps)
+      and stays_within(result.chain.positions, result.chain.largest_jump, jump)
+  }
+
+  claim if succeeds {
+    every rival: List<Int> {
+      if is_chain(rival, track, steps) { not stays_below(rival, result.lower_bound, jump) }
+    }
+  }
+
+  claim if succeeds and track.all_distinct(stop => stop.item) {
+    result.lower_bound == result.chain.largest_jump
+  }
+
   roles = track.map(stop => if stop.is_anchor { Role.required } else { Role.optional })
   whole = Course { roles, start: 0, end: track.size - 1, steps }
   ideal = solve(whole, jump)
+  prove keeps_anchors(whole, track, steps)
+  prove every rival: List<Int> {
+    if is_chain(rival, track, steps) { whole.allows(rival) }
+  }
+
+  proof allowed_is_forward(whole, track, steps, ideal.positions)
+  prove if track.all_distinct(stop => stop.item) { repeats_nothing(ideal.positions, track) }
+  if contests_in(ideal.positions, track, jump).is_empty() {
+    return Outcome { chain: ideal, lower_bound: ideal.largest_jump }
+  }
+
   var best = settle_greedily(whole, ideal, track, jump)
 
   // This is a branch and bound. A course's best chain bounds all that's left in it, and if that
   // repeats an item, any chain that doesn't has to do without one of the two stops.
   var branches: List<Branch> = [Branch { course: whole, lower_bound: ideal.largest_jump }]
   for _ in 0..Int(effort / cost_of_try(track, steps)) {
+    invariant is_chain(best.positions, track, steps)
+      and stays_within(best.positions, best.largest_jump, jump)
+    invariant best.largest_jump >= 0.0
+    invariant every open in branches {
+      keeps_anchors(open.course, track, steps) and is_bounded(open, jump)
+    }
+
+    invariant every rival: List<Int> {
+      if is_chain(rival, track, steps) and stays_below(rival, best.largest_jump, jump) {
+        is_covered(rival, branches)
+      }
+    }
+
+    spec before = branches
     branch = branches.pop() else break
+    prove every rival: List<Int> {
+      if is_covered(rival, before) { is_covered(rival, branches) or branch.course.allows(rival) }
+    }
+
     if branch.lower_bound >= best.largest_jump { continue }
     chain = solve(branch.course, jump)
     if chain.largest_jump >= best.largest_jump { continue }
 
+    proof allowed_is_forward(branch.course, track, steps, chain.positions)
+
     // The hardest contest goes first, as it's the likeliest to rule out both of its branches.
     contests = contests_in(chain.positions, track, jump)
     if contests.max_by(contest => contest.loser_need) is some(contest) {
+      spec parent = branch
       lower_bound = chain.largest_jump
-      branches.push(Branch { course: closing(branch.course, contest.keeper), lower_bound })
-      branches.push(Branch { course: closing(branch.course, contest.loser), lower_bound })
+      without_keeper = Branch { course: closing(branch.course, contest.keeper), lower_bound }
+      without_loser = Branch { course: closing(branch.course, contest.loser), lower_bound }
+      proof split_covers(branches, parent, without_keeper, without_loser, contest, track, steps)
+      branches.push(without_keeper)
+      branches.push(without_loser)
     } else {
       best = chain
     }
   }
 
   var lower_bound = best.largest_jump
-  for branch in branches {
+  for at, branch in branches {
+    invariant lower_bound <= best.largest_jump
+      and every done in branches[..at] { lower_bound <= done.lower_bound }
+
     if branch.lower_bound < lower_bound { lower_bound = branch.lower_bound }
   }
 
@@ -65,14 +122,34 @@ fn settle_greedily(
   track: [Stop],
   jump: pure fn(Int, Int) -> F64,
 ) -> Chain {
+  proved require has_unique_anchors(track), keeps_anchors(whole, track, whole.steps)
+  proved require is_forward(ideal.positions, track, whole.steps),
+    stays_within(ideal.positions, ideal.largest_jump, jump),
+    ideal.largest_jump >= 0.0
+
+  claim if succeeds {
+    is_chain(result.positions, track, whole.steps)
+      and stays_within(result.positions, result.largest_jump, jump)
+      and result.largest_jump >= 0.0
+  }
+
   var course = whole, chain = ideal
   loop {
+    invariant keeps_anchors(course, track, whole.steps)
+    invariant is_forward(chain.positions, track, whole.steps)
+      and stays_within(chain.positions, chain.largest_jump, jump)
+      and chain.largest_jump >= 0.0
+
     contests = contests_in(chain.positions, track, jump)
     if contests.is_empty() { return chain }
     for contest in contests {
+      invariant keeps_anchors(course, track, whole.steps)
+
       // A keeper may have lost its item to a third leg in this round.
       if course.roles[contest.keeper] is :closed { continue }
       for position, stop in track {
+        invariant keeps_anchors(course, track, whole.steps)
+
         if stop.item == track[contest.keeper].item and position != contest.keeper {
           course.roles[position] = :closed
         }
@@ -80,6 +157,7 @@ fn settle_greedily(
     }
 
     chain = solve(course, jump)
+    proof allowed_is_forward(course, track, whole.steps, chain.positions)
   }
 }
 
@@ -99,9 +177,34 @@ fn cost_of_try(track: [Stop], steps: Size) -> i128 {
 }
 
 fn contests_in(positions: [Int], track: [Stop], jump: pure fn(Int, Int) -> F64) -> List<Contest> {
+  proved require every step in 1..positions.size { positions[step - 1] < positions[step] }
+
+  claim result.is_empty() == repeats_nothing(positions, track)
+  claim every contest in result {
+    contest.keeper != contest.loser and is_same_item(contest.keeper, contest.loser, track)
+  }
+
+  prove every later in 0..positions.size {
+    every earlier in 0..later { positions[earlier] < positions[later] }
+  }
+
   var contests = List<Contest>()
   for later in 0..positions.size {
+    invariant contests.is_empty() == repeats_nothing(positions[..later], track)
+    invariant every contest in contests {
+      contest.keeper != contest.loser and is_same_item(contest.keeper, contest.loser, track)
+    }
+
     for earlier in 0..later {
+      invariant contests.is_empty()
+        == (repeats_nothing(positions[..later], track) and every done in 0..earlier {
+          not is_same_item(positions[done], positions[later], track)
+        })
+
+      invariant every contest in contests {
+        contest.keeper != contest.loser and is_same_item(contest.keeper, contest.loser, track)
+      }
+
       if track[positions[earlier]].item != track[positions[later]].item { continue }
       (first, second) = (need(positions, earlier, jump), need(positions, later, jump))
       contests.push(

@@ -38,6 +38,8 @@ pub fn lay_out(item_count: Size, request: Request, distance: pure fn(Int, Int) -
     is_laid_out(result, request.waypoints.size + 1, item_count, request, distance)
   }
 
+  claim if succeeds { has_unique_anchors(result) }
+
   anchors = request.anchors()
   var is_free = List.filled(item_count, true)
   for item in anchors + request.excluded { is_free[item] = false }
@@ -55,6 +57,7 @@ pub fn lay_out(item_count: Size, request: Request, distance: pure fn(Int, Int) -
     track.push(end)
   }
 
+  proof anchors_are_unique(track, item_count, request, distance)
   track
 }
 
@@ -233,4 +236,43 @@ pub spec fn progress_between(
     try search.measure(item, end, distance),
     try search.measure(start, end, distance),
   )
+}
+
+// These positions go from one end of the track to the other in this many steps. They keep to its
+// order, pass no anchor by, and repeat no item.
+pub spec fn is_chain(positions: [Int], track: [Stop], steps: Int) -> Bool {
+  is_forward(positions, track, steps) and repeats_nothing(positions, track)
+}
+
+pub spec fn is_forward(positions: [Int], track: [Stop], steps: Int) -> Bool {
+  steps >= 0
+    and positions.size == steps + 1
+    and positions[0] == 0
+    and positions[steps] == track.size - 1
+    and (every position in positions { 0 <= position < track.size })
+    and every step in 0..steps { is_forward_jump(positions[step], positions[step + 1], track) }
+}
+
+pub spec fn is_forward_jump(from: Int, to: Int, track: [Stop]) -> Bool {
+  0 <= from < to < track.size and every passed in from + 1..to { not track[passed].is_anchor }
+}
+
+pub spec fn repeats_nothing(positions: [Int], track: [Stop]) -> Bool {
+  every later in 0..positions.size {
+    every earlier in 0..later {
+      not is_same_item(positions[earlier], positions[later], track)
+    }
+  }
+}
+
+pub spec fn is_same_item(a: Int, b: Int, track: [Stop]) -> Bool {
+  0 <= a < track.size and 0 <= b < track.size and track[a].item == track[b].item
+}
+
+pub spec fn has_unique_anchors(track: [Stop]) -> Bool {
+  every a in 0..track.size {
+    every b in 0..track.size {
+      if a != b and track[a].is_anchor { track[a].item != track[b].item }
+    }
+  }
 }

@@ -46,3 +46,27 @@ proof fn add_leg(
     any at in 1..longer.size { longer[at].leg == leg and longer[at].is_anchor }
   }
 }
+
+proof fn anchors_are_unique(
+  track: [Stop],
+  item_count: Int,
+  request: Request,
+  distance: pure fn(Int, Int) -> F64,
+) {
+  require request.makes_sense(item_count)
+  require is_laid_out(track, request.waypoints.size + 1, item_count, request, distance)
+
+  claim has_unique_anchors(track)
+
+  prove every a in 0..track.size {
+    if track[a].is_anchor {
+      track[a].item == request.anchor(if a == 0 { 0 } else { track[a].leg + 1 })
+    } else {
+      may_choose(track[a].item, item_count, request)
+    }
+  }
+
+  prove every a in 0..track.size {
+    if track[a].is_anchor { not may_choose(track[a].item, item_count, request) }
+  }
+}

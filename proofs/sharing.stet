@@ -1,0 +1,67 @@
+// Why the branches between them hold every chain that could beat the best so far.
+
+part of sharing
+
+// The course runs along the whole track, and requires just its anchors.
+spec fn keeps_anchors(course: Course, track: [Stop], steps: Int) -> Bool {
+  course.roles.size == track.size
+    and course.start == 0
+    and course.end == track.size - 1
+    and course.steps == steps
+    and every position, stop in track { (course.roles[position] is :required) == stop.is_anchor }
+}
+
+spec fn is_bounded(branch: Branch, jump: pure fn(Int, Int) -> F64) -> Bool {
+  branch.lower_bound >= 0.0 and every rival: List<Int> {
+    if branch.course.allows(rival) { not stays_below(rival, branch.lower_bound, jump) }
+  }
+}
+
+spec fn is_covered(rival: [Int], branches: [Branch]) -> Bool {
+  any branch in branches { branch.course.allows(rival) }
+}
+
+proof fn allowed_is_forward(course: Course, track: [Stop], steps: Int, positions: [Int]) {
+  require keeps_anchors(course, track, steps), course.allows(positions)
+
+  claim is_forward(positions, track, steps)
+  claim every later in 0..positions.size {
+    every earlier in 0..later { positions[earlier] < positions[later] }
+  }
+}
+
+// A chain that repeats nothing can't use both of a contest's stops.
+proof fn split_covers(
+  others: [Branch],
+  branch: Branch,
+  first: Branch,
+  second: Branch,
+  contest: Contest,
+  track: [Stop],
+  steps: Int,
+) {
+  require contest.keeper != contest.loser, is_same_item(contest.keeper, contest.loser, track)
+  require keeps_anchors(branch.course, track, steps),
+    keeps_anchors(first.course, track, steps),
+    keeps_anchors(second.course, track, steps)
+  require first.course.roles == branch.course.roles.with_item_at(contest.keeper, :closed)
+  require second.course.roles == branch.course.roles.with_item_at(contest.loser, :closed)
+
+  claim every rival: List<Int> {
+    if is_chain(rival, track, steps)
+        and (is_covered(rival, others) or branch.course.allows(rival)) {
+      is_covered(rival, others + [first] + [second])
+    }
+  } by {
+    all = others + [first] + [second]
+    prove identical(all[others.size], first) and identical(all[others.size + 1], second)
+    prove not (rival.has(contest.keeper) and rival.has(contest.loser))
+    prove if branch.course.allows(rival) and not rival.has(contest.keeper) {
+      first.course.allows(rival)
+    }
+
+    prove if branch.course.allows(rival) and not rival.has(contest.loser) {
+      second.course.allows(rival)
+    }
+  }
+}
