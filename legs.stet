@@ -1,23 +1,63 @@
 // Smooths each leg by itself. The search along the whole track only minimizes the largest jump of
 // all, and may have closed stops whose items it ended up not using.
 
-import ./search { Chain, Course, Role, best_chain }
-import ./track { Stop }
+part proofs/legs
+
+import ./search { Chain, Course, Role, best_chain, measure, stays_below, stays_within }
+import ./track {
+  Stop, is_chain, is_forward, is_forward_jump, repeats_nothing, repeats_only_across_legs, rises,
+  visits_anchors,
+}
 
 // Reroutes legs until none can have a smaller largest jump, with the steps that it has and any
 // items that the other legs don't use.
 pub fn smooth(chain: Chain, track: [Stop], jump: pure fn(Int, Int) -> F64) -> Chain {
+  proved require repeats_only_across_legs(track),
+    is_sound(chain.positions, chain.largest_jump, track, jump)
+
+  claim if succeeds {
+    result.positions.size == chain.positions.size
+      and is_sound(result.positions, result.largest_jump, track, jump)
+  }
+
+  claim if succeeds {
+    result.largest_jump <= chain.largest_jump
+      and not stays_below(result.positions, result.largest_jump, jump)
+  }
+
+  claim if succeeds {
+    has_best_legs(result.positions, result.positions.size, track, jump)
+  }
+
   var positions = copy chain.positions
 
   // A leg that's rerouted frees items, which an earlier leg may want.
-  while reroute_each(edit positions, track, jump) {}
+  loop {
+    invariant positions.size == chain.positions.size
+      and is_sound(positions, chain.largest_jump, track, jump)
+
+    if not reroute_each(edit positions, track, jump) { break }
+  }
+
   Chain { positions, largest_jump: largest_jump(positions, jump) }
 }
 
 // Returns whether any leg got better.
 fn reroute_each(edit positions: List<Int>, track: [Stop], jump: pure fn(Int, Int) -> F64) -> Bool {
+  proved require repeats_only_across_legs(track), is_chain(positions, track, positions.size - 1)
+
+  claim positions.size == (old positions).size
+  claim if succeeds { is_no_worse(positions, old positions, track, jump) }
+  claim if succeeds and not result { has_best_legs(positions, positions.size, track, jump) }
+
   var has_changed = false, first = 0
   for last in 1..positions.size {
+    invariant positions.size == (old positions).size
+      and is_no_worse(positions, old positions, track, jump)
+    invariant 0 <= first < last and track[positions[first]].is_anchor
+    invariant every step in first + 1..last { not track[positions[step]].is_anchor }
+    invariant has_changed or has_best_legs(positions, last, track, jump)
+
     if not track[positions[last]].is_anchor { continue }
     if reroute(edit positions, first, last, track, jump) { has_changed = true }
     first = last
@@ -34,6 +74,18 @@ fn reroute(
   track: [Stop],
   jump: pure fn(Int, Int) -> F64,
 ) -> Bool {
+  proved require repeats_only_across_legs(track), is_chain(positions, track, positions.size - 1)
+  proved require is_leg(positions, first, last, track)
+
+  claim positions.size == (old positions).size
+  claim if succeeds {
+    is_no_worse(positions, old positions, track, jump) and positions[last] == (old positions)[last]
+  }
+
+  claim if succeeds and not result {
+    positions == old positions and is_best_leg(positions, first, last, track, jump)
+  }
+
   (before, after) = (positions[..first], positions[last + 1..])
   taken = Set.of((before + after).map(position => track[position].item))
   roles = track.map(stop => {
@@ -42,17 +94,108 @@ fn reroute(
 
   course = Course { roles, start: positions[first], end: positions[last], steps: last - first }
   best = best_chain(course, jump) else panic("the leg's own stops are open")
+  prove is_leg_course(course, positions, first, last, track)
+  prove every rival: List<Int> {
+    if is_rerouting(rival, positions, first, last, track) { course.allows(rival[first..last + 1]) }
+  } by {
+    rerouting_is_allowed(rival, course, positions, first, last, track)
+  }
+
   if best.largest_jump >= largest_jump(positions[first..last + 1], jump) { return false }
+  proof allowed_is_chain(best.positions, course, positions, first, last, track)
   positions = before + best.positions + after
   true
 }
 
 fn largest_jump(positions: [Int], jump: pure fn(Int, Int) -> F64) -> F64 {
+  claim result >= 0.0 and not stays_below(positions, result, jump)
+  claim every step in 0..positions.size - 1 {
+    if measure(positions[step], positions[step + 1], jump) is some(size) { size <= result }
+  }
+
+  claim every limit: F64 {
+    if limit >= 0.0 and stays_within(positions, limit, jump) { result <= limit }
+  }
+
   var largest = 0.0
   for step in 1..positions.size {
+    invariant every done in 0..step - 1 {
+      if measure(positions[done], positions[done + 1], jump) is some(size) { size <= largest }
+    }
+
+    invariant every limit: F64 {
+      if limit >= 0.0 and stays_within(positions, limit, jump) { largest <= limit }
+    }
+
     size = jump(positions[step - 1], positions[step])
     if size > largest { largest = size }
   }
 
   largest
+}
+
+// The claims are written in these terms.
+
+pub spec fn is_sound(
+  positions: [Int],
+  limit: F64,
+  track: [Stop],
+  jump: pure fn(Int, Int) -> F64,
+) -> Bool {
+  is_chain(positions, track, positions.size - 1)
+    and limit >= 0.0
+    and stays_within(positions, limit, jump)
+}
+
+// Each leg that ends before this step is as good as any rerouting of it.
+pub spec fn has_best_legs(
+  positions: [Int],
+  upto: Int,
+  track: [Stop],
+  jump: pure fn(Int, Int) -> F64,
+) -> Bool {
+  every last in 0..upto {
+    every first in 0..last {
+      if is_leg(positions, first, last, track) { is_best_leg(positions, first, last, track, jump) }
+    }
+  }
+}
+
+pub spec fn is_leg(positions: [Int], first: Int, last: Int, track: [Stop]) -> Bool {
+  0 <= first < last < positions.size and every step in first..last + 1 {
+    0 <= positions[step] < track.size
+      and track[positions[step]].is_anchor == (step == first or step == last)
+  }
+}
+
+// No rerouting has only jumps that are smaller than one of this leg's.
+pub spec fn is_best_leg(
+  positions: [Int],
+  first: Int,
+  last: Int,
+  track: [Stop],
+  jump: pure fn(Int, Int) -> F64,
+) -> Bool {
+  every rival: List<Int> {
+    if is_rerouting(rival, positions, first, last, track) {
+      every step in first..last {
+        if measure(positions[step], positions[step + 1], jump) is some(size) {
+          not stays_below(rival[first..last + 1], size, jump)
+        }
+      }
+    }
+  }
+}
+
+// The rival is a chain that's the same as this one, except between these two steps.
+pub spec fn is_rerouting(
+  rival: [Int],
+  positions: [Int],
+  first: Int,
+  last: Int,
+  track: [Stop],
+) -> Bool {
+  0 <= first < last < positions.size
+    and is_chain(rival, track, positions.size - 1)
+    and every step in 0..positions.size { first < step < last or rival[step] == positions[step] }
 }

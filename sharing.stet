@@ -4,7 +4,9 @@
 part proofs/sharing
 
 import ./search { Chain, Course, Role, best_chain, stays_below, stays_within }
-import ./track { Stop, has_unique_anchors, is_chain, is_forward, is_same_item, repeats_nothing }
+import ./track {
+  Stop, repeats_only_across_legs, is_chain, is_forward, is_same_item, repeats_nothing,
+}
 
 // Measuring a pair of items is taken to cost as much as trying it at this many steps.
 const cost_of_measuring = 50
@@ -27,7 +29,7 @@ pub fn share_out(
   effort: Size,
   jump: pure fn(Int, Int) -> F64,
 ) -> Outcome {
-  proved require has_unique_anchors(track)
+  proved require repeats_only_across_legs(track)
 
   claim if succeeds {
     is_chain(result.chain.positions, track, steps)
@@ -122,7 +124,7 @@ fn settle_greedily(
   track: [Stop],
   jump: pure fn(Int, Int) -> F64,
 ) -> Chain {
-  proved require has_unique_anchors(track), keeps_anchors(whole, track, whole.steps)
+  proved require repeats_only_across_legs(track), keeps_anchors(whole, track, whole.steps)
   proved require is_forward(ideal.positions, track, whole.steps),
     stays_within(ideal.positions, ideal.largest_jump, jump),
     ideal.largest_jump >= 0.0

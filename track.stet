@@ -38,7 +38,7 @@ pub fn lay_out(item_count: Size, request: Request, distance: pure fn(Int, Int) -
     is_laid_out(result, request.waypoints.size + 1, item_count, request, distance)
   }
 
-  claim if succeeds { has_unique_anchors(result) }
+  claim if succeeds { repeats_only_across_legs(result) }
 
   anchors = request.anchors()
   var is_free = List.filled(item_count, true)
@@ -57,7 +57,7 @@ pub fn lay_out(item_count: Size, request: Request, distance: pure fn(Int, Int) -
     track.push(end)
   }
 
-  proof anchors_are_unique(track, item_count, request, distance)
+  proof repeats_are_across_legs(track, item_count, request, distance)
   track
 }
 
@@ -248,6 +248,8 @@ pub spec fn is_forward(positions: [Int], track: [Stop], steps: Int) -> Bool {
   steps >= 0
     and positions.size == steps + 1
     and positions[0] == 0
+    and track.size > 0
+    and track[0].is_anchor
     and positions[steps] == track.size - 1
     and (every position in positions { 0 <= position < track.size })
     and every step in 0..steps { is_forward_jump(positions[step], positions[step + 1], track) }
@@ -269,10 +271,13 @@ pub spec fn is_same_item(a: Int, b: Int, track: [Stop]) -> Bool {
   0 <= a < track.size and 0 <= b < track.size and track[a].item == track[b].item
 }
 
-pub spec fn has_unique_anchors(track: [Stop]) -> Bool {
-  every a in 0..track.size {
-    every b in 0..track.size {
-      if a != b and track[a].is_anchor { track[a].item != track[b].item }
+// An anchor's item has no other stop, and no item has two stops on one leg.
+pub spec fn repeats_only_across_legs(track: [Stop]) -> Bool {
+  every b in 0..track.size {
+    every a in 0..b {
+      if track[a].item == track[b].item {
+        not track[a].is_anchor and not track[b].is_anchor and not is_forward_jump(a, b, track)
+      }
     }
   }
 }

@@ -47,7 +47,7 @@ proof fn add_leg(
   }
 }
 
-proof fn anchors_are_unique(
+proof fn repeats_are_across_legs(
   track: [Stop],
   item_count: Int,
   request: Request,
@@ -56,7 +56,7 @@ proof fn anchors_are_unique(
   require request.makes_sense(item_count)
   require is_laid_out(track, request.waypoints.size + 1, item_count, request, distance)
 
-  claim has_unique_anchors(track)
+  claim repeats_only_across_legs(track)
 
   prove every a in 0..track.size {
     if track[a].is_anchor {
@@ -68,5 +68,33 @@ proof fn anchors_are_unique(
 
   prove every a in 0..track.size {
     if track[a].is_anchor { not may_choose(track[a].item, item_count, request) }
+  }
+
+  prove every b in 0..track.size {
+    every a in 0..b {
+      if not track[a].is_anchor and track[a].leg < track[b].leg { not is_forward_jump(a, b, track) }
+    }
+  }
+}
+
+// A forward chain passes no anchor by, so it lands on each one.
+pub proof fn visits_anchors(positions: [Int], track: [Stop], steps: Int, upto: Int) {
+  require is_forward(positions, track, steps), 0 <= upto <= steps
+  decreases upto
+
+  claim every anchor in 0..positions[upto] + 1 {
+    if track[anchor].is_anchor {
+      any step in 0..upto + 1 { positions[step] == anchor }
+    }
+  }
+
+  if upto > 0 { visits_anchors(positions, track, steps, upto - 1) }
+}
+
+pub proof fn rises(positions: [Int], track: [Stop], steps: Int) {
+  require is_forward(positions, track, steps)
+
+  claim every later in 0..positions.size {
+    every earlier in 0..later { positions[earlier] < positions[later] }
   }
 }
