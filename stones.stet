@@ -3,11 +3,14 @@
 
 pub module
 
+part proofs/stones
+
 import ./advice
 import ./legs
 import ./request as requests
+import ./search { stays_below, stays_within }
 import ./sharing { Outcome }
-import ./track as tracks { Stop }
+import ./track as tracks { Stop, is_chain }
 
 pub type Request = requests.Request
 pub type Refusal = requests.Refusal
@@ -47,18 +50,51 @@ pub fn plan<T>(items: [T], request: Request, distance: pure fn(T, T) -> F64) -> 
 // The same as plan, for distances that are looked up by index, as in a table.
 pub fn plan_by_index(item_count: Size, request: Request, distance: pure fn(Int, Int) -> F64) -> Plan
     fails Refusal {
+  // The claim that the chain is the smoothest is on plan_along.
+  claim if succeeds { meets_request(result.chain, item_count, request) }
+  claim if succeeds { goes_forward(result.chain, request, distance) }
+  claim if succeeds {
+    every step in 1..result.chain.size {
+      distance(result.chain[step - 1].item, result.chain[step].item) <= result.largest_jump
+    }
+  }
+
+  claim if succeeds and request.waypoints.is_empty() { result.lower_bound == result.largest_jump }
+
   request.check(item_count)
   track = tracks.lay_out(item_count, request, distance)
   most_steps = tracks.most_steps(track)
   if request.steps > most_steps { fail :too_many_steps(most_steps) }
 
-  plan_along(track, request, (from, to) => distance(track[from].item, track[to].item)) catch e {
+  found = plan_along(
+    track,
+    request,
+    (from, to) => distance(track[from].item, track[to].item),
+  ) catch e {
     fail :bad_distance(track[e.from].item, track[e.to].item)
   }
+
+  prove every positions: List<Int> {
+    if follows(found.chain, positions, track, request.steps) {
+      meets_request(found.chain, item_count, request)
+        and goes_forward(found.chain, request, distance)
+    }
+  } by {
+    keeps_rules(found.chain, positions, track, item_count, request, distance)
+  }
+
+  found
 }
 
 // From here on, jumps are between positions on the track.
 fn plan_along(track: [Stop], request: Request, jump: pure fn(Int, Int) -> F64) -> Plan {
+  proved require tracks.repeats_only_across_legs(track)
+
+  claim if succeeds { is_smoothest(result, track, request, jump) }
+  claim if succeeds and request.waypoints.is_empty() and track.all_distinct(stop => stop.item) {
+    result.lower_bound == result.largest_jump
+  }
+
   found = choose(track, request, jump)
   positions = found.chain.positions
   substitutes = advice.substitutes(positions, track, request.max_substitutes, jump)
@@ -73,6 +109,7 @@ fn plan_along(track: [Stop], request: Request, jump: pure fn(Int, Int) -> F64) -
     }
   })
 
+  prove follows(chain, positions, track, request.steps)
   gap = advice.widest_gap(positions, track, jump)
   Plan { chain, largest_jump: found.chain.largest_jump, gap, lower_bound: found.lower_bound }
 }
@@ -85,3 +122,68 @@ fn choose(track: [Stop], request: Request, jump: pure fn(Int, Int) -> F64) -> Ou
 
 // Returns the chain's items, as indexes.
 pub fn Plan.indexes(self) -> List<Int> { @chain.map(stone => stone.item) }
+
+// The claims are written in these terms.
+
+spec fn meets_request(chain: [Stone], item_count: Int, request: Request) -> Bool {
+  request.steps >= 1
+    and chain.size == request.steps + 1
+    and chain[0].item == request.from
+    and chain[request.steps].item == request.to
+    and chain.all_distinct(stone => stone.item)
+    and (every stone in chain {
+      0 <= stone.item < item_count and not request.excluded.has(stone.item)
+    })
+    and every leg, waypoint in request.waypoints {
+      any stone in chain { stone.item == waypoint and stone.leg == leg }
+    }
+}
+
+// Each waypoint starts the next leg. Within a leg, progress is as the distances say, and never
+// falls.
+spec fn goes_forward(chain: [Stone], request: Request, distance: pure fn(Int, Int) -> F64) -> Bool {
+  every step in 1..chain.size {
+    (before, stone) = (chain[step - 1], chain[step])
+    (start, end) = (request.anchor(stone.leg), request.anchor(stone.leg + 1))
+    progress = if stone.item == end {
+      some(1.0)
+    } else {
+      tracks.progress_between(start, end, stone.item, distance)
+    }
+
+    progress == stone.progress
+      and if request.waypoints.has(before.item) {
+        stone.leg == before.leg + 1
+      } else {
+        stone.leg == before.leg and stone.progress >= before.progress
+      }
+  }
+}
+
+// The plan is a chain along the track. No chain beats its lower bound, and if it has waypoints, no
+// rerouting beats any of its legs.
+spec fn is_smoothest(
+  found: Plan,
+  track: [Stop],
+  request: Request,
+  jump: pure fn(Int, Int) -> F64,
+) -> Bool {
+  (every rival: List<Int> {
+    if is_chain(rival, track, request.steps) { not stays_below(rival, found.lower_bound, jump) }
+  })
+    and any positions: List<Int> {
+      follows(found.chain, positions, track, request.steps)
+        and stays_within(positions, found.largest_jump, jump)
+        and (request.waypoints.is_empty()
+          or legs.has_best_legs(positions, positions.size, track, jump))
+    }
+}
+
+spec fn follows(chain: [Stone], positions: [Int], track: [Stop], steps: Int) -> Bool {
+  is_chain(positions, track, steps)
+    and chain.size == positions.size
+    and every step, stone in chain {
+      stop = track[positions[step]]
+      stone.item == stop.item and stone.leg == stop.leg and identical(stone.progress, stop.progress)
+    }
+}

@@ -1,0 +1,75 @@
+// Why a chain along a well laid out track keeps the rules that a caller sees.
+
+part of stones
+
+proof fn keeps_rules(
+  chain: [Stone],
+  positions: [Int],
+  track: [Stop],
+  item_count: Int,
+  request: Request,
+  distance: pure fn(Int, Int) -> F64,
+) {
+  require request.makes_sense(item_count), follows(chain, positions, track, request.steps)
+  require tracks.is_laid_out(track, request.waypoints.size + 1, item_count, request, distance)
+
+  claim meets_request(chain, item_count, request)
+  claim goes_forward(chain, request, distance)
+
+  tracks.visits_anchors(positions, track, request.steps, request.steps)
+  prove every stop in track {
+    0 <= stop.item < item_count and not request.excluded.has(stop.item)
+  }
+
+  prove every leg, waypoint in request.waypoints { request.anchor(leg + 1) == waypoint }
+  prove every leg in 0..request.waypoints.size {
+    any stone in chain { stone.item == request.anchor(leg + 1) and stone.leg == leg }
+  } by {
+    if range_list(1, track.size).first_where(at => track[at].leg == leg and track[at].is_anchor)
+        is some(at) {
+      if positions.find(at) is some(step) {
+        prove chain[step].item == request.anchor(leg + 1) and chain[step].leg == leg
+      }
+    }
+  }
+
+  prove every step in 1..chain.size {
+    (from, to) = (track[positions[step - 1]], track[positions[step]])
+    if request.waypoints.has(from.item) {
+      to.leg == from.leg + 1
+    } else {
+      to.leg == from.leg and to.progress >= from.progress
+    }
+  } by {
+    jump_keeps_leg(positions[step - 1], positions[step], track, item_count, request, distance)
+  }
+}
+
+proof fn jump_keeps_leg(
+  from: Int,
+  to: Int,
+  track: [Stop],
+  item_count: Int,
+  request: Request,
+  distance: pure fn(Int, Int) -> F64,
+) {
+  require request.makes_sense(item_count), tracks.is_forward_jump(from, to, track)
+  require tracks.is_laid_out(track, request.waypoints.size + 1, item_count, request, distance)
+
+  claim if request.waypoints.has(track[from].item) {
+    track[to].leg == track[from].leg + 1
+  } else {
+    track[to].leg == track[from].leg and track[to].progress >= track[from].progress
+  }
+
+  is_waypoint = from > 0 and track[from].is_anchor
+  next_leg = track[from].leg + if is_waypoint { 1 } else { 0 }
+  prove track[to].leg >= next_leg
+  prove any at in 1..track.size { track[at].leg == next_leg and track[at].is_anchor }
+  prove track[to].leg == next_leg
+  prove every at, waypoint in request.waypoints {
+    request.anchor(at + 1) == waypoint and request.anchor(0) != waypoint
+  }
+
+  prove request.waypoints.has(track[from].item) == is_waypoint
+}
