@@ -119,10 +119,6 @@ fn largest_jump(positions: [Int], jump: pure fn(Int, Int) -> F64) -> F64 {
 
   var largest = 0.0
   for step in 1..positions.size {
-    invariant every done in 0..step - 1 {
-      if measure(positions[done], positions[done + 1], jump) is some(size) { size <= largest }
-    }
-
     invariant every limit: F64 {
       if limit >= 0.0 and stays_within(positions, limit, jump) { largest <= limit }
     }

@@ -54,12 +54,9 @@ proof fn rerouting_is_allowed(
 
   claim course.allows(rival[first..last + 1])
 
-  rises(rival, track, positions.size - 1)
   prove every step in first..last + 1 {
     not is_taken(track[rival[step]].item, positions, first, last, track)
   }
-
-  prove every step in first..last { course.allows_jump(rival[step], rival[step + 1]) }
 }
 
 proof fn allowed_is_chain(
@@ -83,18 +80,12 @@ proof fn allowed_is_chain(
   }
 
   prove every step in 0..steps { is_forward_jump(rerouted[step], rerouted[step + 1], track) }
-  prove is_forward(rerouted, track, steps)
-  rises(positions, track, steps)
   rises(rerouted, track, steps)
   visits_anchors(positions, track, steps, steps)
   prove is_forward_jump(positions[first], positions[last], track)
   prove every step in first + 1..last {
     positions[first] < rerouted[step] < positions[last]
       and not is_taken(track[rerouted[step]].item, positions, first, last, track)
-  }
-
-  prove every later in first..last + 1 {
-    every earlier in first..later { is_forward_jump(rerouted[earlier], rerouted[later], track) }
   }
 
   prove repeats_nothing(rerouted, track)

@@ -61,7 +61,6 @@ proof fn limits_bound_chain(
   if step > 0 {
     limits_bound_chain(course, limits, chain, step - 1, bound, jump)
     (from, to) = (chain[step - 1], chain[step])
-    prove course.allows_jump(from, to)
     prove is_lowered(
       limits[to - course.start],
       limits[from - course.start],

@@ -53,9 +53,6 @@ proof fn split_covers(
       is_covered(rival, others + [first] + [second])
     }
   } by {
-    all = others + [first] + [second]
-    prove identical(all[others.size], first) and identical(all[others.size + 1], second)
-    prove not (rival.has(contest.keeper) and rival.has(contest.loser))
     prove if branch.course.allows(rival) and not rival.has(contest.keeper) {
       first.course.allows(rival)
     }

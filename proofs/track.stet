@@ -36,12 +36,7 @@ proof fn add_leg(
     0 <= longer[at].leg <= end.leg and belongs(longer[at], item_count, request, distance)
   }
 
-  prove every stop in stops {
-    stop.item != end.item and stop.item != request.from and 0.0 <= stop.progress <= 1.0
-  }
-
   prove is_in_order(longer)
-  prove longer[longer.size - 1].leg == end.leg
   prove every leg in 0..end.leg + 1 {
     any at in 1..longer.size { longer[at].leg == leg and longer[at].is_anchor }
   }
@@ -57,24 +52,6 @@ proof fn repeats_are_across_legs(
   require is_laid_out(track, request.waypoints.size + 1, item_count, request, distance)
 
   claim repeats_only_across_legs(track)
-
-  prove every a in 0..track.size {
-    if track[a].is_anchor {
-      track[a].item == request.anchor(if a == 0 { 0 } else { track[a].leg + 1 })
-    } else {
-      may_choose(track[a].item, item_count, request)
-    }
-  }
-
-  prove every a in 0..track.size {
-    if track[a].is_anchor { not may_choose(track[a].item, item_count, request) }
-  }
-
-  prove every b in 0..track.size {
-    every a in 0..b {
-      if not track[a].is_anchor and track[a].leg < track[b].leg { not is_forward_jump(a, b, track) }
-    }
-  }
 }
 
 // A forward chain passes no anchor by, so it lands on each one.
