@@ -55,6 +55,13 @@ test "a chain that doubles back shares the items between its legs" {
   expect values_visited(counting_to(10), request) == [0, 2, 4, 6, 8, 10, 9, 7, 5, 3, 1]
 }
 
+test "a leg isn't left uneven while a better item lies unused" {
+  sharing_effort = each(0, 1_000_000_000)
+  request = Request { from: 0, to: 1, steps: 7, waypoints: [2], sharing_effort }
+  visited = values_visited([0, 5, 30, 17, 7, 27, 18, 15, 10], request)
+  expect visited == [0, 7, 17, 27, 30, 18, 10, 5] or visited == [0, 7, 18, 30, 27, 17, 10, 5]
+}
+
 test "a plan says so if its effort ran out before it could rule out a better sharing" {
   // Both legs would like to cross by way of 50, and one has to make do with 60.
   values = [0, 100, 1, 50, 60]
