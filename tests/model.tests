@@ -82,17 +82,26 @@ fn expect_described(points: [Point], request: Request, found: Plan) {
   }
 }
 
+// Checks that no rival is better than the chain, from its first step here to its last.
+fn expect_best(points: [Point], chain: [Int], rivals: [List<Int>], first: Int, last: Int) {
+  ours = chain[first..=last]
+  for rival in rivals {
+    theirs = rival[first..=last]
+    expect (largest_jump(points, theirs), roughness(points, theirs))
+      >= (largest_jump(points, ours), roughness(points, ours))
+  }
+}
+
 // Checks each leg against the chains that differ from the plan's only there.
 fn expect_best_legs(points: [Point], request: Request, chain: [Int], rivals: [List<Int>]) {
   places = anchors_of(request).filter_map(anchor => chain.find(anchor))
   for leg in 1..places.size {
     (first, last) = (places[leg - 1], places[leg])
-    for rival in rivals {
-      if rival[..=first] == chain[..=first] and rival[last..] == chain[last..] {
-        expect largest_jump(points, rival[first..=last])
-          >= largest_jump(points, chain[first..=last])
-      }
-    }
+    reroutings = rivals.filter(rival => {
+      rival[..=first] == chain[..=first] and rival[last..] == chain[last..]
+    })
+
+    expect_best(points, chain, reroutings, first, last)
   }
 }
 
@@ -161,11 +170,7 @@ fn expect_every_length(points: [Point], base: Request) {
       expect found.lower_bound == found.largest_jump
     }
 
-    if request.waypoints.is_empty() {
-      for rival in rivals.filter(chain => largest_jump(points, chain) == found.largest_jump) {
-        expect roughness(points, rival) >= roughness(points, found.indexes())
-      }
-    }
+    if request.waypoints.is_empty() { expect_best(points, found.indexes(), rivals, 0, steps) }
   }
 }
 
