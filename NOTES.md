@@ -16,6 +16,7 @@
 4. Between waypoints, no other forward chain through the eligible items has a smaller largest jump. Nor does any whole chain, unless the plan's lower bound says that one might.
 5. A sound request is refused only if there's no such chain.
 6. I can swap in any one substitute, and rules 1 to 3 still hold.
+7. No leg of my chain can be made evener at no cost, with the steps that it has and the items that the other legs leave, whatever the sharing effort.
 
 ## Other rules
 - A chain can't end where it starts, as that repeats an item. Two items at distance 0 are still different items.
@@ -23,6 +24,6 @@
 - Progress is rounded to 12 decimal places. Of items with equal progress, the one whose distance from the start less its distance to the end is smaller comes first, and then the one with the lower index.
 - If a leg's ends are at distance 0, only items at distance 0 from both are eligible for it.
 - A distance that's negative, infinite or not a number refuses the request, if it's one that gets measured. Excluded items are never measured.
-- When legs have had to share items, the largest jumps come first, and the rest may not be the evenest possible.
+- When legs have had to share items, the largest jumps come first, and the whole chain may not be the evenest possible.
 - Substitutes are ranked by the larger of the two jumps that they'd make. Ties keep their forward order.
 - Of gaps that tie in size and in unused items, the first is reported.

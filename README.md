@@ -41,7 +41,7 @@ A request that can't be met fails with a `Refusal` that says why. For example, `
 ## How it chooses
 An item's *progress* on a leg is how far along it lies, from 0 to 1: `(a² - b² + d²) / 2d²`, where `a` is its distance from the leg's start, `b` is its distance to the end, and `d` is the leg's length. For points in space, that's where its shadow falls on the line between the ends. An item is *eligible* for a leg if it's in that range and isn't excluded. A *forward* chain takes each leg's items in order of progress, and takes ties in one fixed order.
 
-Of the forward chains with the smallest largest jump, it picks the one with the least sum of squared jumps. With waypoints, it then lowers each leg's own largest jump as far as it can.
+Of the forward chains with the smallest largest jump, it picks the one with the least sum of squared jumps. With waypoints, it then lowers each leg's own largest jump as far as it can, and then each leg's own sum.
 
 If a route doubles back, several legs may want the same item, and only one can have it. Sharing such items in the best way is NP-hard, so that search stops after `sharing_effort`. Each leg is still the best there is with the items that the others leave, but if `lower_bound` is less than `largest_jump`, another sharing might do better. Otherwise the two are equal, and the whole chain is the best there is.
 
@@ -60,5 +60,5 @@ The tests compare plans with a model that lists every forward chain through smal
 - The formula for progress and the order of ties, which the proofs take as given, and the line that looks up the search's jumps in your distance.
 - That a sound request is only refused when it has no chain, and that a call ends without a panic.
 - That with waypoints and enough effort, `lower_bound` equals `largest_jump`.
-- The evening out, for chains without waypoints.
+- The evening out, of each leg and of a chain without waypoints.
 - The substitutes, the gap and each position's `jump`.

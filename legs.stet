@@ -3,15 +3,20 @@
 
 part proofs/legs
 
-import ./search { Chain, Course, Role, best_chain, measure, stays_below, stays_within }
+import ./search {
+  Chain, Course, Role, Roughness, best_chain, measure, roughness_of, stays_below, stays_within,
+}
 import ./track {
   Stop, is_chain, is_forward, is_forward_jump, repeats_nothing, repeats_only_across_legs, rises,
   visits_anchors,
 }
 
-// Reroutes legs until none can have a smaller largest jump, with the steps that it has and any
-// items that the other legs don't use.
-pub fn smooth(chain: Chain, track: [Stop], jump: pure fn(Int, Int) -> F64) -> Chain {
+// The least gain that a leg is rerouted for. Each aim includes those before it.
+pub type Aim = smaller_jump | evener
+
+// Reroutes legs until none can get better in the way that's aimed for, with the steps that it has
+// and any items that the other legs don't use.
+pub fn smooth(chain: Chain, track: [Stop], aim: Aim, jump: pure fn(Int, Int) -> F64) -> Chain {
   proved require repeats_only_across_legs(track),
     is_sound(chain.positions, chain.largest_jump, track, jump)
 
@@ -36,14 +41,19 @@ pub fn smooth(chain: Chain, track: [Stop], jump: pure fn(Int, Int) -> F64) -> Ch
     invariant positions.size == chain.positions.size
       and is_sound(positions, chain.largest_jump, track, jump)
 
-    if not reroute_each(edit positions, track, jump) { break }
+    if not reroute_each(edit positions, track, aim, jump) { break }
   }
 
   Chain { positions, largest_jump: largest_jump(positions, jump) }
 }
 
 // Returns whether any leg got better.
-fn reroute_each(edit positions: List<Int>, track: [Stop], jump: pure fn(Int, Int) -> F64) -> Bool {
+fn reroute_each(
+  edit positions: List<Int>,
+  track: [Stop],
+  aim: Aim,
+  jump: pure fn(Int, Int) -> F64,
+) -> Bool {
   proved require repeats_only_across_legs(track), is_chain(positions, track, positions.size - 1)
 
   claim positions.size == (old positions).size
@@ -59,7 +69,7 @@ fn reroute_each(edit positions: List<Int>, track: [Stop], jump: pure fn(Int, Int
     invariant has_changed or has_best_legs(positions, last, track, jump)
 
     if not track[positions[last]].is_anchor { continue }
-    if reroute(edit positions, first, last, track, jump) { has_changed = true }
+    if reroute(edit positions, first, last, track, aim, jump) { has_changed = true }
     first = last
   }
 
@@ -72,6 +82,7 @@ fn reroute(
   first: Size,
   last: Size,
   track: [Stop],
+  aim: Aim,
   jump: pure fn(Int, Int) -> F64,
 ) -> Bool {
   proved require repeats_only_across_legs(track), is_chain(positions, track, positions.size - 1)
@@ -101,10 +112,20 @@ fn reroute(
     rerouting_is_allowed(rival, course, positions, first, last, track)
   }
 
-  if best.largest_jump >= largest_jump(positions[first..last + 1], jump) { return false }
+  if score(best.positions, aim, jump) >= score(positions[first..last + 1], aim, jump) {
+    return false
+  }
+
   proof allowed_is_chain(best.positions, course, positions, first, last, track)
   positions = before + best.positions + after
   true
+}
+
+// The lower score is the better. A leg's score depends on that leg alone, and each rerouting lowers
+// one, so the rerouting comes to an end.
+fn score(positions: [Int], aim: Aim, jump: pure fn(Int, Int) -> F64) -> (F64, Roughness) {
+  largest = largest_jump(positions, jump)
+  (largest, if aim is :smaller_jump { 0 } else { roughness_of(positions, largest, jump) })
 }
 
 fn largest_jump(positions: [Int], jump: pure fn(Int, Int) -> F64) -> F64 {

@@ -19,7 +19,7 @@ const unreachable = F64.infinity()
 
 // A sum of squared jumps. It's a wide integer because in a float, the square of one huge jump
 // would swallow the others, and they wouldn't be evened out.
-type Roughness = i128
+pub type Roughness = i128
 
 // Jumps are squared in units of this much of the largest one.
 const units_in_largest_jump = 1 << 48
@@ -98,6 +98,21 @@ pub fn best_chain(course: Course, jump: pure fn(Int, Int) -> F64) -> Chain? {
   }
 
   Chain { positions, largest_jump }
+}
+
+// Returns the roughness that the search gives these positions. It's in units that depend on the
+// largest jump, so it only compares chains for which that's the same.
+pub fn roughness_of(
+  positions: [Int],
+  largest_jump: F64,
+  jump: pure fn(Int, Int) -> F64,
+) -> Roughness {
+  var total: Roughness = 0
+  for step in 1..positions.size {
+    total += squared(jump(positions[step - 1], positions[step]), largest_jump)
+  }
+
+  total
 }
 
 // Returns the earliest position that can jump here without passing a required one. Nothing can jump

@@ -117,7 +117,10 @@ fn plan_along(track: [Stop], request: Request, jump: pure fn(Int, Int) -> F64) -
 fn choose(track: [Stop], request: Request, jump: pure fn(Int, Int) -> F64) -> Outcome {
   shared = sharing.share_out(track, request.steps, request.sharing_effort, jump)
   if request.waypoints.is_empty() { return shared }
-  Outcome { ..shared, chain: legs.smooth(shared.chain, track, jump) }
+
+  // One aim at a time, or a leg could take for a lesser gain an item that another needs more.
+  lowered = legs.smooth(shared.chain, track, :smaller_jump, jump)
+  Outcome { ..shared, chain: legs.smooth(lowered, track, :evener, jump) }
 }
 
 // Returns the chain's items, as indexes.

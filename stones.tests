@@ -62,6 +62,12 @@ test "a leg isn't left uneven while a better item lies unused" {
   expect visited == [0, 7, 17, 27, 30, 18, 10, 5] or visited == [0, 7, 18, 30, 27, 17, 10, 5]
 }
 
+test "a leg isn't evened out with an item that another needs for a smaller jump" {
+  points = [(0, 2), (0, 7), (4, 5), (5, 4), (1, 9), (5, 7), (8, 4), (8, 5), (7, 7)]
+  request = Request { from: 0, to: 1, steps: 6, waypoints: [8], sharing_effort: 0 }
+  expect plan(points, request, (a, b) => F64(a.0 - b.0).hypot(F64(a.1 - b.1))).largest_jump == 5.0
+}
+
 test "a plan says so if its effort ran out before it could rule out a better sharing" {
   // Both legs would like to cross by way of 50, and one has to make do with 60.
   values = [0, 100, 1, 50, 60]
