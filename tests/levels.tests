@@ -1,0 +1,57 @@
+// Plans courses of graded exercises, where many chains have the same jumps and steadiness decides.
+
+import stones { Plan, Request, plan }
+
+// Returns this many items at each level. The first ones are one of each level, in order.
+fn graded(levels: [Int], count: Size) -> List<Int> {
+  List.filled_by(levels.size * count, item => levels[item % levels.size])
+}
+
+fn course(items: [Int], request: Request) -> Plan {
+  plan(items, request, (a, b) => F64((a - b).abs()))
+}
+
+fn levels_visited(items: [Int], request: Request) -> List<Int> {
+  course(items, request).indexes().map(item => items[item])
+}
+
+test "a course climbs steadily" {
+  expect levels_visited(graded([1, 2, 3, 4, 5], 20), Request { from: 0, to: 4, steps: 14 })
+    == [1, 1, 2, 2, 2, 2, 3, 3, 3, 4, 4, 4, 4, 5, 5]
+}
+
+test "a course comes down steadily" {
+  expect levels_visited(graded([1, 2, 3, 4, 5], 20), Request { from: 4, to: 0, steps: 9 })
+    == [5, 5, 4, 4, 3, 3, 2, 2, 1, 1]
+}
+
+test "a waypoint on the way doesn't change the pace" {
+  sharing_effort = each(0, 1_000_000_000)
+  request = Request { from: 0, to: 4, steps: 14, waypoints: [1], sharing_effort }
+  expect levels_visited(graded([1, 2, 3, 4, 5], 20), request)
+    == [1, 1, 2, 2, 2, 2, 3, 3, 3, 4, 4, 4, 4, 5, 5]
+}
+
+test "a course goes up and back at one pace" {
+  sharing_effort = each(0, 1_000_000_000)
+  request = Request { from: 0, to: 3, steps: 10, waypoints: [2], sharing_effort }
+  expect levels_visited(graded([1, 2, 3], 10), request) == [1, 1, 2, 2, 3, 3, 3, 2, 2, 1, 1]
+}
+
+test "the levels around a scarce one make up for it" {
+  expect levels_visited(graded([1, 3, 4], 10) + [2], Request { from: 0, to: 2, steps: 11 })
+    == [1, 1, 1, 1, 2, 3, 3, 3, 3, 3, 4, 4]
+}
+
+test "missing levels are crossed when the pace gets to them" {
+  (items, request) = (graded([1, 2, 5], 10), Request { from: 0, to: 2, steps: 9 })
+  expect levels_visited(items, request) == [1, 1, 2, 2, 2, 2, 5, 5, 5, 5]
+
+  gap = course(items, request).gap
+  expect (items[gap.from], items[gap.to]) == (2, 5)
+}
+
+test "an even chain beats a steady one" {
+  expect levels_visited(graded([0, 10], 5) + [1, 2, 3], Request { from: 0, to: 1, steps: 4 })
+    == [0, 1, 2, 3, 10]
+}
