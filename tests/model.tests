@@ -64,6 +64,39 @@ fn roughness(points: [Point], chain: [Int]) -> Int {
     .sum()
 }
 
+// Returns the sum of squared differences between the items' places and a perfectly steady chain's.
+fn unsteadiness(points: [Point], request: Request, chain: [Int]) -> F64 {
+  anchors = anchors_of(request)
+  lengths = jumps_of(points, anchors)
+  whole = lengths.sum()
+  if whole == 0.0 { return 0.0 }
+
+  var total = 0.0
+  for step, item in chain {
+    leg = chain[..step].count(earlier => request.waypoints.has(earlier))
+    (start, end) = (points[anchors[leg]], points[anchors[leg + 1]])
+    along = if start == end { 0.0 } else { F64(dot(start, end, points[item])) / lengths[leg] }
+    place = (lengths[..leg].sum() + along) / whole
+    total += (place - F64(step) / F64(chain.size - 1)).powi(2)
+  }
+
+  total
+}
+
+// Progress is rounded to 12 decimal places, so smaller differences than this don't count.
+fn is_steadier(points: [Point], request: Request, rival: [Int], chain: [Int]) -> Bool {
+  unsteadiness(points, request, rival) < unsteadiness(points, request, chain) - 1e-10
+}
+
+// Equal sums of squares may be told apart by the rounding of their jumps, unless the jumps are the
+// same ones or are whole numbers.
+fn ties(points: [Point], a: [Int], b: [Int]) -> Bool {
+  (ours, theirs) = (jumps_of(points, a), jumps_of(points, b))
+  ours.max() == theirs.max()
+    and roughness(points, a) == roughness(points, b)
+    and (ours.sorted() == theirs.sorted() or (ours + theirs).all(jump => jump == jump.floor()))
+}
+
 fn expect_described(points: [Point], request: Request, found: Plan) {
   expect found.chain.map(stone => stone.jump) == [0.0] + jumps_of(points, found.indexes())
   expect found.largest_jump == largest_jump(points, found.indexes())
@@ -82,26 +115,58 @@ fn expect_described(points: [Point], request: Request, found: Plan) {
   }
 }
 
-// Checks that no rival is better than the chain, from its first step here to its last.
-fn expect_best(points: [Point], chain: [Int], rivals: [List<Int>], first: Int, last: Int) {
-  ours = chain[first..=last]
-  for rival in rivals {
-    theirs = rival[first..=last]
-    expect (largest_jump(points, theirs), roughness(points, theirs))
-      >= (largest_jump(points, ours), roughness(points, ours))
-  }
+// Judges two chains by their parts from the first of these steps to the last.
+fn is_better(
+  points: [Point],
+  request: Request,
+  rival: [Int],
+  chain: [Int],
+  first: Int,
+  last: Int,
+) -> Bool {
+  (theirs, ours) = (rival[first..=last], chain[first..=last])
+  if ties(points, theirs, ours) { return is_steadier(points, request, rival, chain) }
+  (largest_jump(points, theirs), roughness(points, theirs))
+    < (largest_jump(points, ours), roughness(points, ours))
 }
 
-// Checks each leg against the chains that differ from the plan's only there.
-fn expect_best_legs(points: [Point], request: Request, chain: [Int], rivals: [List<Int>]) {
+// Returns the rivals that differ from the chain on just one leg, and are better there.
+fn better_reroutings(
+  points: [Point],
+  request: Request,
+  chain: [Int],
+  rivals: [List<Int>],
+) -> List<List<Int>> {
   places = anchors_of(request).filter_map(anchor => chain.find(anchor))
+  var better = List<List<Int>>()
   for leg in 1..places.size {
     (first, last) = (places[leg - 1], places[leg])
-    reroutings = rivals.filter(rival => {
-      rival[..=first] == chain[..=first] and rival[last..] == chain[last..]
+    better += rivals.filter(rival => {
+      rival[..=first] == chain[..=first]
+        and rival[last..] == chain[last..]
+        and is_better(points, request, rival, chain, first, last)
     })
+  }
 
-    expect_best(points, chain, reroutings, first, last)
+  better
+}
+
+fn legs_overlap(points: [Point], request: Request) -> Bool {
+  anchors = anchors_of(request)
+  items = List
+    .filled_by(anchors.size - 1, leg => eligible(points, request, anchors[leg], anchors[leg + 1]))
+    .flat_map(leg => leg)
+
+  Set.of(items).size < items.size
+}
+
+// Sharing the steps out in another way can't make a steadier chain that ties with this one, except
+// by leaving a leg worse than it could be.
+fn expect_steady_steps(points: [Point], request: Request, chain: [Int], rivals: [List<Int>]) {
+  for rival in rivals {
+    if ties(points, rival, chain) and is_steadier(points, request, rival, chain) {
+      expect not better_reroutings(points, request, rival, rivals).is_empty()
+    }
   }
 }
 
@@ -160,7 +225,11 @@ fn expect_every_length(points: [Point], base: Request) {
 
     expect rivals.has(found.indexes())
     expect_described(points, request, found)
-    expect_best_legs(points, request, found.indexes(), rivals)
+    expect better_reroutings(points, request, found.indexes(), rivals) == []
+    if not legs_overlap(points, request) {
+      expect_steady_steps(points, request, found.indexes(), rivals)
+    }
+
     expect_substitutes(points, request, found, rivals)
     expect_gap(points, found, chains)
 
@@ -169,8 +238,6 @@ fn expect_every_length(points: [Point], base: Request) {
     if request.waypoints.is_empty() or request.sharing_effort == ample_effort {
       expect found.lower_bound == found.largest_jump
     }
-
-    if request.waypoints.is_empty() { expect_best(points, found.indexes(), rivals, 0, steps) }
   }
 }
 
@@ -190,4 +257,16 @@ test "it agrees with the model when legs overlap" (others: [Point; 6], count: Wa
   corners: List<Point> = [Point { x: 0, y: 0 }, Point { x: 5, y: 5 }, Point { x: 5, y: 4 }]
   points = corners + [Point { x: 1, y: 0 }] + others.list()
   expect_like_model(points, request_with(count, []))
+}
+
+// On a line, items share levels and every jump is a whole number, so steadiness often decides.
+test "it agrees with the model on graded items" (levels: [Coordinate; 9], count: WaypointCount) {
+  expect_like_model(levels.list().map(x => Point { x, y: 0 }), request_with(count, []))
+}
+
+// The route never turns back and no item is level with a waypoint, so legs only compete for steps.
+test "it agrees with the model when legs are apart" (levels: [Coordinate; 7], turn: Coordinate) {
+  anchors: List<Coordinate> = [0, 5, turn]
+  others = levels.list().filter(level => level != turn)
+  expect_like_model((anchors + others).map(x => Point { x, y: 0 }), request_with(1, []))
 }
