@@ -4,7 +4,7 @@
 part proofs/legs
 
 import ./search {
-  Chain, Course, Role, Roughness, best_chain, measure, roughness_of, stays_below, stays_within,
+  Chain, Course, Pace, Role, best_chain, cost_of, measure, stays_below, stays_within,
 }
 import ./track {
   Stop, is_chain, is_forward, is_forward_jump, repeats_nothing, repeats_only_across_legs, rises,
@@ -12,7 +12,7 @@ import ./track {
 }
 
 // The least gain that a leg is rerouted for. Each aim includes those before it.
-pub type Aim = smaller_jump | evener
+pub type Aim = smaller_jump | evener | steadier(Pace)
 
 // Reroutes legs until none can get better in the way that's aimed for, with the steps that it has
 // and any items that the other legs don't use.
@@ -104,7 +104,8 @@ fn reroute(
   })
 
   course = Course { roles, start: positions[first], end: positions[last], steps: last - first }
-  best = best_chain(course, jump) else panic("the leg's own stops are open")
+  pace = aim.pace_from(first)
+  best = best_chain(course, pace, jump) else panic("the leg's own stops are open")
   prove is_leg_course(course, positions, first, last, track)
   prove every rival: List<Int> {
     if is_rerouting(rival, positions, first, last, track) { course.allows(rival[first..last + 1]) }
@@ -112,20 +113,27 @@ fn reroute(
     rerouting_is_allowed(rival, course, positions, first, last, track)
   }
 
-  if score(best.positions, aim, jump) >= score(positions[first..last + 1], aim, jump) {
-    return false
-  }
-
+  current = positions[first..last + 1]
+  if aim is :smaller_jump and best.largest_jump >= largest_jump(current, jump) { return false }
+  if not is_better(best.positions, current, pace, jump) { return false }
   proof allowed_is_chain(best.positions, course, positions, first, last, track)
   positions = before + best.positions + after
   true
 }
 
-// The lower score is the better. A leg's score depends on that leg alone, and each rerouting lowers
-// one, so the rerouting comes to an end.
-fn score(positions: [Int], aim: Aim, jump: pure fn(Int, Int) -> F64) -> (F64, Roughness) {
-  largest = largest_jump(positions, jump)
-  (largest, if aim is :smaller_jump { 0 } else { roughness_of(positions, largest, jump) })
+// Returns the pace for a leg that starts at this step of the chain, if steadiness counts.
+fn Aim.pace_from(self, first: Size) -> Pace? {
+  :steadier(pace) = self else return none
+  Pace { ..pace, targets: pace.targets[first..] }
+}
+
+// Ranks chains by their largest jump, then their sum of squared jumps, and then any pace. A leg's
+// rank depends on that leg alone, and each rerouting improves one, so the rerouting comes to an
+// end.
+pub fn is_better(rival: [Int], chain: [Int], pace: Pace?, jump: pure fn(Int, Int) -> F64) -> Bool {
+  (theirs, ours) = (largest_jump(rival, jump), largest_jump(chain, jump))
+  if theirs != ours { return theirs < ours }
+  cost_of(rival, ours, pace, jump) < cost_of(chain, ours, pace, jump)
 }
 
 fn largest_jump(positions: [Int], jump: pure fn(Int, Int) -> F64) -> F64 {

@@ -12,6 +12,10 @@ pub data Course { roles: List<Role>, start: Size, end: Size, steps: Size }
 // The size of the jump between these two positions was negative, infinite or not a number.
 pub data BadJump { from: Int, to: Int }
 
+// A perfectly steady chain would land, at each step, on a position whose place is that step's
+// target.
+pub data Pace { places: List<F64>, targets: List<F64> }
+
 pub data Chain { positions: List<Int>, largest_jump: F64 }
 
 // Marks a position that no chain reaches in some number of steps. No real jump is this large.
@@ -19,13 +23,16 @@ const unreachable = F64.infinity()
 
 // A sum of squared jumps. It's a wide integer because in a float, the square of one huge jump
 // would swallow the others, and they wouldn't be evened out.
-pub type Roughness = i128
+type Roughness = i128
 
-// Jumps are squared in units of this much of the largest one.
-const units_in_largest_jump = 1 << 48
+// Chains with the same largest jump are ranked by their roughness, and then their unsteadiness.
+pub type Cost = (Roughness, F64)
+
+// Jumps are squared in units of this much of their scale, which is about the largest one.
+const units_in_scale = 1 << 48
 
 // Like unreachable, this is more than any chain that fits in memory can have.
-const too_rough: Roughness = 1 << 126
+const too_costly: Cost = (1 << 126, 0.0)
 
 // Returns the size of a jump, or none if it's negative, infinite or not a number.
 pub fn measure(from: Int, to: Int, jump: pure fn(Int, Int) -> F64) -> F64? {
@@ -34,11 +41,12 @@ pub fn measure(from: Int, to: Int, jump: pure fn(Int, Int) -> F64) -> F64? {
 }
 
 // Returns a chain whose largest jump is as small as it can be, or none if the course has no chain.
-// Of those chains, it has the least sum of squared jumps.
+// Of those chains, it has the least sum of squared jumps, and of those, it keeps closest to any
+// pace.
 //
 // That takes two passes. One pass can't do both, since the way to a position that has the smallest
 // largest jump needn't be the evenest one once a larger jump comes after it.
-pub fn best_chain(course: Course, jump: pure fn(Int, Int) -> F64) -> Chain? {
+pub fn best_chain(course: Course, pace: Pace?, jump: pure fn(Int, Int) -> F64) -> Chain? {
   claim if succeeds and result is some(chain) {
     course.allows(chain.positions)
       and stays_within(chain.positions, chain.largest_jump, jump)
@@ -65,7 +73,8 @@ pub fn best_chain(course: Course, jump: pure fn(Int, Int) -> F64) -> Chain? {
   }
 
   if largest_jump == unreachable { return none }
-  roughness = least_roughness(course, largest_jump, jump)
+  costs = least_costs(course, largest_jump, pace, jump)
+  scale = scale_of(largest_jump, pace)
 
   // Walk back from the end, through positions that the start can reach within the limit.
   var positions = List.filled(course.steps + 1, Int(course.end))
@@ -79,7 +88,7 @@ pub fn best_chain(course: Course, jump: pure fn(Int, Int) -> F64) -> Chain? {
     }
 
     to = positions[step + 1]
-    var chosen: Int? = none, least = too_rough
+    var chosen: Int? = none, least = too_costly
     for from in course.earliest_source(to)..to {
       invariant if chosen is some(source) {
         course.allows_jump(source, to)
@@ -89,7 +98,7 @@ pub fn best_chain(course: Course, jump: pure fn(Int, Int) -> F64) -> Chain? {
 
       if limits[from - course.start][step] > largest_jump { continue }
       if measure(from, to, jump) is some(size) and size <= largest_jump {
-        total = roughness[from - course.start][step] + squared(size, largest_jump)
+        total = rougher(costs[from - course.start][step], squared(size, scale))
         if chosen is none or total < least { (chosen, least) = (from, total) }
       }
     }
@@ -100,19 +109,22 @@ pub fn best_chain(course: Course, jump: pure fn(Int, Int) -> F64) -> Chain? {
   Chain { positions, largest_jump }
 }
 
-// Returns the roughness that the search gives these positions. It's in units that depend on the
-// largest jump, so it only compares chains for which that's the same.
-pub fn roughness_of(
+// Returns the cost that the search gives these positions. Its units depend on the largest jump, so
+// it only compares chains for which that's the same.
+pub fn cost_of(
   positions: [Int],
   largest_jump: F64,
+  pace: Pace?,
   jump: pure fn(Int, Int) -> F64,
-) -> Roughness {
-  var total: Roughness = 0
+) -> Cost {
+  scale = scale_of(largest_jump, pace)
+  var cost: Cost = (0, 0.0)
   for step in 1..positions.size {
-    total += squared(jump(positions[step - 1], positions[step]), largest_jump)
+    cost.0 += squared(jump(positions[step - 1], positions[step]), scale)
+    cost.1 += unsteadiness(positions[step], step, pace)
   }
 
-  total
+  cost
 }
 
 // Returns the earliest position that can jump here without passing a required one. Nothing can jump
@@ -182,43 +194,63 @@ simd fn lower_limits(edit row: [F64], source: [F64], size: F64) {
   }
 }
 
-// Returns a table whose [position - start][step] is the least roughness with which the start can
-// reach that position in exactly that many steps, none of them larger than largest_jump.
-fn least_roughness(
+// Returns a table whose [position - start][step] is the least cost with which the start can reach
+// that position in exactly that many steps, none of them larger than largest_jump.
+fn least_costs(
   course: Course,
   largest_jump: F64,
+  pace: Pace?,
   jump: pure fn(Int, Int) -> F64,
-) -> List<List<Roughness>> {
-  var roughness = List<List<Roughness>>()
+) -> List<List<Cost>> {
+  scale = scale_of(largest_jump, pace)
+  var costs = List<List<Cost>>()
   for to in course.start..course.end + 1 {
-    var row = List.filled(course.steps + 1, too_rough)
-    if to == course.start { row[0] = 0 }
+    var row = List.filled(course.steps + 1, too_costly)
+    if to == course.start { row[0] = (0, 0.0) }
     for from in course.earliest_source(to)..to {
       if course.roles[from] is :closed { continue }
       size = jump(from, to)
       if size <= largest_jump {
-        lower_roughness(edit row, roughness[from - course.start], squared(size, largest_jump))
+        lower_costs(edit row, costs[from - course.start], squared(size, scale))
       }
     }
 
-    roughness.push(row)
+    // Landing here is just as unsteady from every source, so that's added once.
+    for step in 1..row.size { row[step].1 += unsteadiness(to, step, pace) }
+    costs.push(row)
   }
 
-  roughness
+  costs
 }
 
-fn lower_roughness(edit row: [Roughness], source: [Roughness], added: Roughness) {
+fn lower_costs(edit row: [Cost], source: [Cost], added: Roughness) {
   require source.size == row.size
 
-  for step in 1..row.size { row[step] = min(row[step], source[step - 1] + added) }
+  for step in 1..row.size {
+    cost = rougher(source[step - 1], added)
+    if cost < row[step] { row[step] = cost }
+  }
 }
 
-fn squared(size: F64, largest_jump: F64) -> Roughness {
-  share = if largest_jump > 0.0 { size / largest_jump } else { 0.0 }
-  units = (share * F64(units_in_largest_jump)).to_int(0, units_in_largest_jump)
-    else panic("no jump is larger than the largest")
+fn rougher(cost: Cost, added: Roughness) -> Cost { (cost.0 + added, cost.1) }
+
+// With a pace, the scale is a power of two. Dividing by that doesn't round, so jumps such as 0, 3,
+// 3 and 1, 1, 4 tie, and it's steadiness that decides between them.
+fn scale_of(largest_jump: F64, pace: Pace?) -> F64 {
+  if pace is none { largest_jump } else { 0.5.ldexp(largest_jump.frexp().1) }
+}
+
+fn squared(size: F64, scale: F64) -> Roughness {
+  share = if scale > 0.0 { size / scale } else { 0.0 }
+  units = (share * F64(units_in_scale)).to_int(0, 2 * units_in_scale)
+    else panic("no jump is more than twice the scale")
 
   i128(units) * i128(units)
+}
+
+fn unsteadiness(position: Int, step: Int, pace: Pace?) -> F64 {
+  steady = pace else return 0.0
+  (steady.places[position] - steady.targets[step]).powi(2)
 }
 
 // The claims are written in these terms.

@@ -4,7 +4,7 @@ fn open_course(count: Size, steps: Size) -> Course {
 }
 
 fn along(line: [F64], steps: Size) -> Chain? {
-  best_chain(open_course(line.size, steps), (from, to) => line[to] - line[from])
+  best_chain(open_course(line.size, steps), none, (from, to) => line[to] - line[from])
 }
 
 test "the largest jump is as small as it can be" {
@@ -34,13 +34,14 @@ test "a chain needs a position for each step" {
 
 test "a chain lands on each required position, and on no closed one" {
   roles: List<Role> = [:required, :required, :optional, :closed, :optional, :required]
-  found = best_chain(Course { roles, start: 0, end: 5, steps: 3 }, (from, to) => F64(to - from))
+  found =
+    best_chain(Course { roles, start: 0, end: 5, steps: 3 }, none, (from, to) => F64(to - from))
   expect found == Chain { positions: [0, 1, 2, 5], largest_jump: 3.0 }
 }
 
 test "a jump that isn't a distance is reported" {
   bad = each(-1.0, F64.nan(), F64.infinity())
-  expect best_chain(open_course(4, 2), (from, to) => if (from, to) == (1, 2) {
+  expect best_chain(open_course(4, 2), none, (from, to) => if (from, to) == (1, 2) {
     bad
   } else {
     1.0
@@ -71,7 +72,7 @@ fn jumps_of(chain: [Int], sizes: [[SmallJump; 8]; 8]) -> List<Int> {
 
 fn expect_best(course: Course, sizes: [[SmallJump; 8]; 8]) {
   chains = every_chain(course)
-  found = best_chain(course, (from, to) => F64(sizes[from][to])) else {
+  found = best_chain(course, none, (from, to) => F64(sizes[from][to])) else {
     expect chains.is_empty()
     return
   }

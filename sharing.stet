@@ -3,7 +3,7 @@
 
 part proofs/sharing
 
-import ./search { Chain, Course, Role, best_chain, stays_below, stays_within }
+import ./search { Chain, Course, Pace, Role, best_chain, stays_below, stays_within }
 import ./track {
   Stop, repeats_only_across_legs, is_chain, is_forward, is_same_item, repeats_nothing,
 }
@@ -12,7 +12,11 @@ import ./track {
 const cost_of_measuring = 50
 
 // No chain along the track that repeats no item has a largest jump below lower_bound.
-pub data Outcome { chain: Chain, lower_bound: F64 }
+pub data Outcome {
+  chain: Chain,
+  lower_bound: F64,
+  ideal: List<Int>,  // These positions would be the best if an item could be repeated.
+}
 
 // Two positions in a chain that have the same item. The keeper would miss it more than the loser.
 data Contest { keeper: Int, loser: Int, loser_need: F64 }
@@ -27,6 +31,7 @@ pub fn share_out(
   track: [Stop],
   steps: Size,
   effort: Size,
+  pace: Pace?,
   jump: pure fn(Int, Int) -> F64,
 ) -> Outcome {
   proved require repeats_only_across_legs(track)
@@ -46,9 +51,8 @@ pub fn share_out(
     result.lower_bound == result.chain.largest_jump
   }
 
-  roles = track.map(stop => if stop.is_anchor { Role.required } else { Role.optional })
-  whole = Course { roles, start: 0, end: track.size - 1, steps }
-  ideal = solve(whole, jump)
+  whole = whole_course(track, steps)
+  ideal = solve(whole, pace, jump)
   prove keeps_anchors(whole, track, steps)
   prove every rival: List<Int> {
     if is_chain(rival, track, steps) { whole.allows(rival) }
@@ -57,10 +61,10 @@ pub fn share_out(
   proof allowed_is_forward(whole, track, steps, ideal.positions)
   prove if track.all_distinct(stop => stop.item) { repeats_nothing(ideal.positions, track) }
   if contests_in(ideal.positions, track, jump).is_empty() {
-    return Outcome { chain: ideal, lower_bound: ideal.largest_jump }
+    return Outcome { chain: ideal, lower_bound: ideal.largest_jump, ideal: ideal.positions }
   }
 
-  var best = settle_greedily(whole, ideal, track, jump)
+  var best = settle_greedily(whole, ideal, [], track, pace, jump)
 
   // This is a branch and bound. A course's best chain bounds all that's left in it, and if that
   // repeats an item, any chain that doesn't has to do without one of the two stops.
@@ -86,7 +90,7 @@ pub fn share_out(
     }
 
     if branch.lower_bound >= best.largest_jump { continue }
-    chain = solve(branch.course, jump)
+    chain = solve(branch.course, pace, jump)
     if chain.largest_jump >= best.largest_jump { continue }
 
     proof allowed_is_forward(branch.course, track, steps, chain.positions)
@@ -114,14 +118,47 @@ pub fn share_out(
     if branch.lower_bound < lower_bound { lower_bound = branch.lower_bound }
   }
 
-  Outcome { chain: best, lower_bound }
+  Outcome { chain: best, lower_bound, ideal: ideal.positions }
 }
 
-// Gives each contested item to its keeper until the chain repeats nothing, which takes few rounds.
+// Shares out the steps and the items again, this time with steadiness to break ties, or returns
+// none if that makes no difference to the ideal. A contested item stays on the leg that has it in
+// the held positions, so the new chain is at least as good as those.
+pub fn share_steadily(
+  held: [Int],
+  old_ideal: [Int],
+  track: [Stop],
+  pace: Pace,
+  jump: pure fn(Int, Int) -> F64,
+) -> Chain? {
+  proved require repeats_only_across_legs(track), held.size > 0
+
+  claim if succeeds and result is some(chain) {
+    is_chain(chain.positions, track, held.size - 1)
+      and stays_within(chain.positions, chain.largest_jump, jump)
+      and chain.largest_jump >= 0.0
+  }
+
+  whole = whole_course(track, held.size - 1)
+  ideal = solve(whole, pace, jump)
+  if ideal.positions == old_ideal { return none }
+  proof allowed_is_forward(whole, track, whole.steps, ideal.positions)
+  settle_greedily(whole, ideal, held, track, pace, jump)
+}
+
+fn whole_course(track: [Stop], steps: Size) -> Course {
+  roles = track.map(stop => if stop.is_anchor { Role.required } else { Role.optional })
+  Course { roles, start: 0, end: track.size - 1, steps }
+}
+
+// Gives each contested item to the held position that has it, or else to its keeper, until the
+// chain repeats nothing, which takes few rounds.
 fn settle_greedily(
   whole: Course,
   ideal: Chain,
+  held: [Int],
   track: [Stop],
+  pace: Pace?,
   jump: pure fn(Int, Int) -> F64,
 ) -> Chain {
   proved require repeats_only_across_legs(track), keeps_anchors(whole, track, whole.steps)
@@ -149,16 +186,16 @@ fn settle_greedily(
 
       // A keeper may have lost its item to a third leg in this round.
       if course.roles[contest.keeper] is :closed { continue }
+      item = track[contest.keeper].item
+      keeper = held.first_where(position => track[position].item == item) else contest.keeper
       for position, stop in track {
         invariant keeps_anchors(course, track, whole.steps)
 
-        if stop.item == track[contest.keeper].item and position != contest.keeper {
-          course.roles[position] = :closed
-        }
+        if stop.item == item and position != keeper { course.roles[position] = :closed }
       }
     }
 
-    chain = solve(course, jump)
+    chain = solve(course, pace, jump)
     proof allowed_is_forward(course, track, whole.steps, chain.positions)
   }
 }
@@ -168,8 +205,8 @@ fn closing(take course: Course, position: Int) -> Course {
   course
 }
 
-fn solve(course: Course, jump: pure fn(Int, Int) -> F64) -> Chain {
-  best_chain(course, jump)
+fn solve(course: Course, pace: Pace?, jump: pure fn(Int, Int) -> F64) -> Chain {
+  best_chain(course, pace, jump)
     else panic("a stop is only closed while its item has another that's open")
 }
 

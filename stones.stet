@@ -115,12 +115,25 @@ fn plan_along(track: [Stop], request: Request, jump: pure fn(Int, Int) -> F64) -
 }
 
 fn choose(track: [Stop], request: Request, jump: pure fn(Int, Int) -> F64) -> Outcome {
-  shared = sharing.share_out(track, request.steps, request.sharing_effort, jump)
-  if request.waypoints.is_empty() { return shared }
+  pace = tracks.pace_of(track, request.steps, jump)
+  if request.waypoints.is_empty() {
+    return sharing.share_out(track, request.steps, request.sharing_effort, pace, jump)
+  }
 
   // One aim at a time, or a leg could take for a lesser gain an item that another needs more.
+  shared = sharing.share_out(track, request.steps, request.sharing_effort, none, jump)
   lowered = legs.smooth(shared.chain, track, :smaller_jump, jump)
-  Outcome { ..shared, chain: legs.smooth(lowered, track, :evener, jump) }
+  even = legs.smooth(lowered, track, :evener, jump)
+  var chain = legs.smooth(even, track, :steadier(pace), jump)
+
+  // Steadiness may also move steps between legs. Lowering those legs' own largest jumps can then
+  // leave the chain rougher than it was, so the two are compared.
+  if sharing.share_steadily(chain.positions, shared.ideal, track, pace, jump) is some(moved) {
+    rival = legs.smooth(moved, track, :steadier(pace), jump)
+    if legs.is_better(rival.positions, chain.positions, pace, jump) { chain = rival }
+  }
+
+  Outcome { ..shared, chain }
 }
 
 // Returns the chain's items, as indexes.

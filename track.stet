@@ -4,7 +4,7 @@
 part proofs/track
 
 import ./request { Refusal, Request }
-import ./search
+import ./search { Pace }
 
 // An anchor is an endpoint or a waypoint. A waypoint counts as the end of the leg that leads to it.
 pub data Stop { item: Int, leg: Int, progress: F64, is_anchor: Bool }
@@ -64,6 +64,36 @@ pub fn lay_out(item_count: Size, request: Request, distance: pure fn(Int, Int) -
 // Returns the most steps that a chain can take, which is by visiting each of the track's items
 // once.
 pub fn most_steps(track: [Stop]) -> Int { Set.of(track.map(stop => stop.item)).size - 1 }
+
+// A stop's place is how far along all the legs together it lies, from 0 to 1. After k of n steps, a
+// perfectly steady chain is at k / n. If no leg has any length, every chain is as steady as
+// another.
+pub fn pace_of(track: [Stop], steps: Int, jump: pure fn(Int, Int) -> F64) -> Pace {
+  var lengths = List<F64>(), start = 0
+  for end in 1..track.size {
+    if not track[end].is_anchor { continue }
+    lengths.push(jump(start, end))
+    start = end
+  }
+
+  // Lengths are taken as shares of the longest, since their plain sum could overflow.
+  longest = lengths.max() else panic("a track has a leg")
+  shares = lengths.map(length => if longest > 0.0 { length / longest } else { 0.0 })
+  var before: List<F64> = [0.0]
+  for leg, share in shares { before.push(before[leg] + share) }
+  whole = before[shares.size]
+
+  Pace {
+    places: track.map(stop => {
+      if whole > 0.0 {
+        (before[stop.leg] + stop.progress * shares[stop.leg]) / whole
+      } else {
+        0.0
+      }
+    }),
+    targets: List.filled_by(steps + 1, step => F64(step) / F64(steps)),
+  }
+}
 
 // Of items with equal progress, the one that leans further toward the start comes first. So a chain
 // that has to leave the direct line works outward in the first half, and inward in the second.

@@ -55,3 +55,25 @@ test "an even chain beats a steady one" {
   expect levels_visited(graded([0, 10], 5) + [1, 2, 3], Request { from: 0, to: 1, steps: 4 })
     == [0, 1, 2, 3, 10]
 }
+
+test "a leg doesn't steady itself with items that another needs" {
+  // The way up would be steadier with both 2s, but then the way down would jump from 3 to 1.
+  sharing_effort = each(0, 1_000_000_000)
+  request = Request { from: 0, to: 2, steps: 12, waypoints: [1], sharing_effort }
+  visited = levels_visited(graded([1, 3], 10) + [2, 2], request)
+  expect visited == [1, 1, 1, 2, 3, 3, 3, 3, 3, 2, 1, 1, 1]
+}
+
+test "different jumps whose squares add up alike are a tie" {
+  // A step saves as much by splitting 4 into 2 and 2 as by splitting 5 into 1 and 4.
+  last = each(14..40)
+  request = Request { from: 0, to: 1, steps: 4, waypoints: [2, 3] }
+  expect levels_visited([0, last, 4, 9, 2, 5], request) == [0, 4, 5, 9, last]
+}
+
+test "legs are paced even if their lengths are too large to add up" {
+  items = graded([1, 2, 3], 10)
+  request = Request { from: 0, to: 3, steps: 10, waypoints: [2] }
+  found = plan(items, request, (a, b) => F64((a - b).abs()) * 8e307)
+  expect found.indexes().map(item => items[item]) == [1, 1, 2, 2, 3, 3, 3, 2, 2, 1, 1]
+}
