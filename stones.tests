@@ -2,6 +2,10 @@ fn on_line(values: [Int], request: Request) -> Plan {
   plan(values, request, (a, b) => F64((a - b).abs()))
 }
 
+fn in_plane(points: [(Int, Int)], request: Request) -> Plan {
+  plan(points, request, (a, b) => F64(a.0 - b.0).hypot(F64(a.1 - b.1)))
+}
+
 fn values_visited(values: [Int], request: Request) -> List<Int> {
   on_line(values, request).indexes().map(item => values[item])
 }
@@ -65,7 +69,14 @@ test "a leg isn't left uneven while a better item lies unused" {
 test "a leg isn't evened out with an item that another needs for a smaller jump" {
   points = [(0, 2), (0, 7), (4, 5), (5, 4), (1, 9), (5, 7), (8, 4), (8, 5), (7, 7)]
   request = Request { from: 0, to: 1, steps: 6, waypoints: [8], sharing_effort: 0 }
-  expect plan(points, request, (a, b) => F64(a.0 - b.0).hypot(F64(a.1 - b.1))).largest_jump == 5.0
+  expect in_plane(points, request).largest_jump == 5.0
+}
+
+test "a spare step goes where it's steadiest once the legs' own jumps are lowered" {
+  // Visiting (3, 4) twice or (0, 2) twice makes the same jumps.
+  points = [(3, 5), (0, 2), (2, 3), (0, 2), (3, 3), (0, 3), (3, 4), (3, 4)]
+  found = in_plane(points, Request { from: 0, to: 1, steps: 6, waypoints: [2] })
+  expect found.indexes() == [0, 6, 7, 4, 2, 5, 1]
 }
 
 test "a plan says so if its effort ran out before it could rule out a better sharing" {
