@@ -146,6 +146,25 @@ pub fn share_steadily(
   settle_greedily(whole, ideal, held, track, pace, jump)
 }
 
+// Returns the best chain along the whole track, or none if that repeats an item.
+pub fn uncontested_ideal(
+  track: [Stop],
+  steps: Size,
+  pace: Pace,
+  jump: pure fn(Int, Int) -> F64,
+) -> Chain? {
+  claim if succeeds and result is some(chain) {
+    is_chain(chain.positions, track, steps)
+      and stays_within(chain.positions, chain.largest_jump, jump)
+      and chain.largest_jump >= 0.0
+  }
+
+  whole = whole_course(track, steps)
+  ideal = solve(whole, pace, jump)
+  proof allowed_is_forward(whole, track, steps, ideal.positions)
+  if contests_in(ideal.positions, track, jump).is_empty() { ideal } else { none }
+}
+
 fn whole_course(track: [Stop], steps: Size) -> Course {
   roles = track.map(stop => if stop.is_anchor { Role.required } else { Role.optional })
   Course { roles, start: 0, end: track.size - 1, steps }

@@ -10,6 +10,7 @@ import ./legs
 import ./request as requests
 import ./search { stays_below, stays_within }
 import ./sharing { Outcome }
+import ./steadying
 import ./track as tracks { Stop, is_chain }
 
 pub type Request = requests.Request
@@ -124,16 +125,7 @@ fn choose(track: [Stop], request: Request, jump: pure fn(Int, Int) -> F64) -> Ou
   shared = sharing.share_out(track, request.steps, request.sharing_effort, none, jump)
   lowered = legs.smooth(shared.chain, track, :smaller_jump, jump)
   even = legs.smooth(lowered, track, :evener, jump)
-  var chain = legs.smooth(even, track, :steadier(pace), jump)
-
-  // Steadiness may also move steps between legs. Lowering those legs' own largest jumps can then
-  // leave the chain rougher than it was, so the two are compared.
-  if sharing.share_steadily(chain.positions, shared.ideal, track, pace, jump) is some(moved) {
-    rival = legs.smooth(moved, track, :steadier(pace), jump)
-    if legs.is_better(rival.positions, chain.positions, pace, jump) { chain = rival }
-  }
-
-  Outcome { ..shared, chain }
+  Outcome { ..shared, chain: steadying.steady(even, shared.ideal, track, pace, jump) }
 }
 
 // Returns the chain's items, as indexes.

@@ -137,10 +137,10 @@ fn better_reroutings(
   chain: [Int],
   rivals: [List<Int>],
 ) -> List<List<Int>> {
-  places = anchors_of(request).filter_map(anchor => chain.find(anchor))
+  ends = anchor_steps(request, chain)
   var better = List<List<Int>>()
-  for leg in 1..places.size {
-    (first, last) = (places[leg - 1], places[leg])
+  for leg in 1..ends.size {
+    (first, last) = (ends[leg - 1], ends[leg])
     better += rivals.filter(rival => {
       rival[..=first] == chain[..=first]
         and rival[last..] == chain[last..]
@@ -160,13 +160,36 @@ fn legs_overlap(points: [Point], request: Request) -> Bool {
   Set.of(items).size < items.size
 }
 
-// Sharing the steps out in another way can't make a steadier chain that ties with this one, except
-// by leaving a leg worse than it could be.
-fn expect_steady_steps(points: [Point], request: Request, chain: [Int], rivals: [List<Int>]) {
-  for rival in rivals {
-    if ties(points, rival, chain) and is_steadier(points, request, rival, chain) {
-      expect not better_reroutings(points, request, rival, rivals).is_empty()
+// Returns the steps at which the chain is on an endpoint or a waypoint.
+fn anchor_steps(request: Request, chain: [Int]) -> List<Int> {
+  anchors_of(request).filter_map(anchor => chain.find(anchor))
+}
+
+fn has_smaller_leg(points: [Point], request: Request, a: [Int], b: [Int]) -> Bool {
+  (ours, theirs) = (anchor_steps(request, a), anchor_steps(request, b))
+  for leg in 1..ours.size {
+    if largest_jump(points, a[ours[leg - 1]..=ours[leg]])
+        < largest_jump(points, b[theirs[leg - 1]..=theirs[leg]]) {
+      return true
     }
+  }
+
+  false
+}
+
+// No other way to share out the steps is better. But a leg's own largest jump comes first, so the
+// evenest chains may be given up if one of them has a leg on which that could be smaller.
+fn expect_best_steps(points: [Point], request: Request, chain: [Int], rivals: [List<Int>]) {
+  as_even = rivals.filter(rival => {
+    largest_jump(points, rival) <= largest_jump(points, chain)
+      and roughness(points, rival) <= roughness(points, chain)
+  })
+
+  if as_even.any(rival => is_better(points, request, rival, chain, 0, request.steps)) {
+    expect as_even.any(even => rivals.any(other => {
+      anchor_steps(request, other) == anchor_steps(request, even)
+        and has_smaller_leg(points, request, other, even)
+    }))
   }
 }
 
@@ -227,7 +250,10 @@ fn expect_every_length(points: [Point], base: Request) {
     expect_described(points, request, found)
     expect better_reroutings(points, request, found.indexes(), rivals) == []
     if not legs_overlap(points, request) {
-      expect_steady_steps(points, request, found.indexes(), rivals)
+      // Among the chains whose legs jump no further than the plan's, that excuse is a narrower one.
+      within = rivals.filter(rival => not has_smaller_leg(points, request, found.indexes(), rival))
+      expect_best_steps(points, request, found.indexes(), rivals)
+      expect_best_steps(points, request, found.indexes(), within)
     }
 
     expect_substitutes(points, request, found, rivals)

@@ -1,0 +1,100 @@
+// Steadies a chain with waypoints, once its jumps are settled. Each change is only taken if it's
+// for the better, so the chain's largest jump never grows.
+
+import ./legs
+import ./search { Chain, Pace }
+import ./sharing
+import ./track { Stop, repeats_only_across_legs }
+
+// Steadies each leg, and then looks for a better way to share out the steps. The old ideal is that
+// of the sharing that the chain came from.
+pub fn steady(
+  even: Chain,
+  old_ideal: [Int],
+  track: [Stop],
+  pace: Pace,
+  jump: pure fn(Int, Int) -> F64,
+) -> Chain {
+  proved require repeats_only_across_legs(track),
+    legs.is_sound(even.positions, even.largest_jump, track, jump)
+
+  claim if succeeds { is_finished(result, even.positions.size, track, jump) }
+
+  var chain = legs.smooth(even, track, :steadier(pace), jump)
+  if sharing.share_steadily(chain.positions, old_ideal, track, pace, jump) is some(shared) {
+    _ = offer(edit chain, shared, track, pace, jump)
+  }
+
+  // That search let each leg jump as far as the whole chain does, so it missed ties between legs
+  // whose own largest jumps have been lowered.
+  loop {
+    invariant is_finished(chain, even.positions.size, track, jump)
+
+    rival = best_within_legs(chain.positions, track, pace, jump) else return chain
+    if not offer(edit chain, rival, track, pace, jump) { return chain }
+  }
+}
+
+// Takes the rival in place of the chain if it's better once its legs are smoothed, which can make
+// it rougher. Returns whether it did.
+fn offer(
+  edit chain: Chain,
+  rival: Chain,
+  track: [Stop],
+  pace: Pace,
+  jump: pure fn(Int, Int) -> F64,
+) -> Bool {
+  proved require repeats_only_across_legs(track),
+    legs.is_sound(rival.positions, rival.largest_jump, track, jump)
+
+  claim if succeeds {
+    identical(chain, old chain) or is_finished(chain, rival.positions.size, track, jump)
+  }
+
+  if not legs.is_better(rival.positions, chain.positions, pace, jump) { return false }
+  smoothed = legs.smooth(rival, track, :steadier(pace), jump)
+  if not legs.is_better(smoothed.positions, chain.positions, pace, jump) { return false }
+  chain = smoothed
+  true
+}
+
+// Returns the best chain in which no leg jumps further than it does now, unless that repeats an
+// item.
+fn best_within_legs(
+  positions: [Int],
+  track: [Stop],
+  pace: Pace,
+  jump: pure fn(Int, Int) -> F64,
+) -> Chain? {
+  proved require positions.size > 0
+
+  claim if succeeds and result is some(chain) {
+    chain.positions.size == positions.size
+      and legs.is_sound(chain.positions, chain.largest_jump, track, jump)
+  }
+
+  var limits = List.filled(track[track.size - 1].leg + 1, 0.0)
+  for step in 1..positions.size {
+    leg = track[positions[step]].leg
+    limits[leg] = max(limits[leg], jump(positions[step - 1], positions[step]))
+  }
+
+  // The search keeps the largest jump small, so it avoids any that's made to look huge.
+  sharing.uncontested_ideal(track, positions.size - 1, pace, (from, to) => {
+    size = jump(from, to)
+    if limits[track[to].leg] < size < F64.max_value() { F64.max_value() } else { size }
+  })
+}
+
+// The claims are written in these terms.
+
+pub spec fn is_finished(
+  chain: Chain,
+  size: Int,
+  track: [Stop],
+  jump: pure fn(Int, Int) -> F64,
+) -> Bool {
+  chain.positions.size == size
+    and legs.is_sound(chain.positions, chain.largest_jump, track, jump)
+    and legs.has_best_legs(chain.positions, size, track, jump)
+}
