@@ -73,7 +73,7 @@ pub fn best_chain(course: Course, pace: Pace?, jump: pure fn(Int, Int) -> F64) -
   }
 
   if largest_jump == unreachable { return none }
-  costs = least_costs(course, largest_jump, pace, jump)
+  costs = least_costs(narrowed(course, limits, largest_jump, jump), largest_jump, pace, jump)
   scale = scale_of(largest_jump, pace)
 
   // Walk back from the end, through positions that the start can reach within the limit.
@@ -192,6 +192,33 @@ simd fn lower_limits(edit row: [F64], source: [F64], size: F64) {
     limit = if source[step - 1] > size { source[step - 1] } else { size }
     row[step] = if limit < row[step] { limit } else { row[step] }
   }
+}
+
+// Closes the positions that are too many steps out of the way for a chain that stays within
+// largest_jump. That's often most of them, and their pairs then needn't be measured again.
+fn narrowed(
+  course: Course,
+  limits: [List<F64>],
+  largest_jump: F64,
+  jump: pure fn(Int, Int) -> F64,
+) -> Course {
+  var roles = copy course.roles, steps_to_end = List.filled(course.end + 1, course.steps + 1)
+  steps_to_end[course.end] = 0
+  for to in reverse course.start + 1..course.end + 1 {
+    soonest = limits[to - course.start].find_where(limit => limit <= largest_jump)
+    if not (soonest is some(step) and step + steps_to_end[to] <= course.steps) {
+      roles[to] = :closed
+      continue
+    }
+
+    by_here = steps_to_end[to] + 1
+    for from in course.earliest_source(to)..to {
+      if roles[from] is :closed or steps_to_end[from] <= by_here { continue }
+      if jump(from, to) <= largest_jump { steps_to_end[from] = by_here }
+    }
+  }
+
+  Course { ..course, roles }
 }
 
 // Returns a table whose [position - start][step] is the least cost with which the start can reach
