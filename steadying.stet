@@ -79,11 +79,16 @@ fn best_within_legs(
     limits[leg] = max(limits[leg], jump(positions[step - 1], positions[step]))
   }
 
-  // The search keeps the largest jump small, so it avoids any that's made to look huge.
   sharing.uncontested_ideal(track, positions.size - 1, pace, (from, to) => {
-    size = jump(from, to)
-    if limits[track[to].leg] < size < F64.max_value() { F64.max_value() } else { size }
+    inflated(jump(from, to), limits[track[to].leg])
   })
+}
+
+// Makes a jump that's over its limit look huge, so that the search avoids it.
+fn inflated(size: F64, limit: F64) -> F64 {
+  claim if 0.0 <= result < F64.infinity() { 0.0 <= size <= result }
+
+  if size > limit and 0.0 < size < F64.max_value() { F64.max_value() } else { size }
 }
 
 // The claims are written in these terms.

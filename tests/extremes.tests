@@ -64,3 +64,19 @@ test "a chain can zigzag through every item" {
 
   expect_sound(plan(values, request, (a, b) => F64((a - b).abs())), request)
 }
+
+test "no substitute is smoother than its song, in playlists that rise and come back down" {
+  for seed in 0..200 {
+    var rng = random.new(u64(seed))
+    songs = List.filled_by(80, _ => rng.below(1_000)).sorted()
+    request = Request { from: 0, to: 1, steps: 16, waypoints: [79], sharing_effort: 0 }
+    found = plan(songs, request, (a, b) => F64((a - b).abs()))
+    expect_sound(found, request)
+
+    // On a line, an item that makes a smaller jump with its neighbors also makes a smaller sum.
+    for step in 1..16 {
+      larger_jump = max(found.chain[step].jump, found.chain[step + 1].jump)
+      expect found.chain[step].substitutes.all(other => other.larger_jump >= larger_jump)
+    }
+  }
+}

@@ -20,6 +20,14 @@ test "a course climbs steadily" {
     == [1, 1, 2, 2, 2, 2, 3, 3, 3, 4, 4, 4, 4, 5, 5]
 }
 
+test "a long course is always at the level nearest to its pace" {
+  expect levels_visited(graded([1, 2, 3, 4, 5, 6, 7, 8, 9, 10], 30), Request {
+    from: 0,
+    to: 9,
+    steps: 29,
+  }) == List.filled_by(30, step => 1 + (18 * step + 29) / 58)
+}
+
 test "a course comes down steadily" {
   expect levels_visited(graded([1, 2, 3, 4, 5], 20), Request { from: 4, to: 0, steps: 9 })
     == [5, 5, 4, 4, 3, 3, 2, 2, 1, 1]
