@@ -53,10 +53,6 @@ proof fn rerouting_is_allowed(
     is_rerouting(rival, positions, first, last, track)
 
   claim course.allows(rival[first..last + 1])
-
-  prove every step in first..last + 1 {
-    not is_taken(track[rival[step]].item, positions, first, last, track)
-  }
 }
 
 proof fn allowed_is_chain(
@@ -79,7 +75,6 @@ proof fn allowed_is_chain(
     rerouted[step] == if first < step < last { leg[step - first] } else { positions[step] }
   }
 
-  prove every step in 0..steps { is_forward_jump(rerouted[step], rerouted[step + 1], track) }
   rises(rerouted, track, steps)
   visits_anchors(positions, track, steps, steps)
   prove is_forward_jump(positions[first], positions[last], track)
