@@ -1,5 +1,5 @@
 # stones
-Builds a gradual chain of real items from one choice to another, such as a playlist that drifts from calm to lively, or a course of graded exercises. You give it items, a distance, the endpoints and a number of steps. It keeps the largest jump as small as it can be, and then evens out the rest.
+Builds a gradual chain of real items from one choice to another, such as a playlist that drifts from calm to lively, or a course of graded exercises. You give it items, a distance, the endpoints and a number of steps. It keeps the largest jump as small as it can be, evens out the rest, and then makes the progress as steady as it can.
 
 Add it to your project with `stet add PATH_TO_THIS_FOLDER local/stones`, and then:
 
@@ -41,11 +41,18 @@ A request that can't be met fails with a `Refusal` that says why. For example, `
 ## How it chooses
 An item's *progress* on a leg is how far along it lies, from 0 to 1: `(a² - b² + d²) / 2d²`, where `a` is its distance from the leg's start, `b` is its distance to the end, and `d` is the leg's length. For points in space, that's where its shadow falls on the line between the ends. An item is *eligible* for a leg if it's in that range and isn't excluded. A *forward* chain takes each leg's items in order of progress, and takes ties in one fixed order.
 
-Of the forward chains with the smallest largest jump, it picks the one with the least sum of squared jumps. With waypoints, it then lowers each leg's own largest jump as far as it can, and then each leg's own sum.
+Forward chains are ranked by three measures, and each only decides where those before it tie:
+1. The smallest **largest jump**.
+2. The **evenest**, which has the least sum of squared jumps.
+3. The **steadiest**. An item's *place* is the lengths of the legs before it, plus its progress times its own leg's length, as a share of all the legs' lengths. After k of n steps, a perfectly steady chain is at place k/n, and the steadiest has the least sum of squared differences from that.
 
-If a route doubles back, several legs may want the same item, and only one can have it. Sharing such items in the best way is NP-hard, so that search stops after `sharing_effort`. Each leg is still the best there is with the items that the others leave, but if `lower_bound` is less than `largest_jump`, another sharing might do better. Otherwise the two are equal, and the whole chain is the best there is.
+So with plenty of exercises at each of five levels, 14 steps go `1 1 2 2 2 2 3 3 3 4 4 4 4 5 5`.
 
-Time grows as steps × items², and memory as steps × items, where an item counts once for each leg that it's eligible for. With points in a plane and 30 steps, 1,000 items took 7 ms, 10,000 took 0.7 s and 70,000 took a minute. Going out and back through 10,000 took 9 s.
+With waypoints, the same measures decide how many steps each leg gets. Each leg is then made the best that it can be by all three, with the steps that it has and the items that the other legs leave. Lowering a leg's own largest jump in that way can add to the whole chain's sum of squares.
+
+If a route doubles back, several legs may want the same item, and only one can have it. Sharing such items in the best way is NP-hard, so that search stops after `sharing_effort`. Each leg is still the best there is with the items that the others leave, but if `lower_bound` is less than `largest_jump`, another sharing might do better. Otherwise the two are equal, and no chain has a smaller largest jump. Either way, when legs want the same items, the whole chain may not be the evenest or steadiest possible.
+
+Time grows as steps × items², and memory as steps × items, where an item counts once for each leg that it's eligible for. With points in a plane and 30 steps, 1,000 items took 14 ms, 10,000 took 0.9 s and 70,000 took 45 s. Going out and back through 10,000 took 17 s. Items that share a few levels are slower: 10,000 on five levels took 4 s, and a minute out and back.
 
 ## What's proved
 These hold of every plan that's returned, for any table of distances:
@@ -60,5 +67,5 @@ The tests compare plans with a model that lists every forward chain through smal
 - The formula for progress and the order of ties, which the proofs take as given, and the line that looks up the search's jumps in your distance.
 - That a sound request is only refused when it has no chain, and that a call ends without a panic.
 - That with waypoints and enough effort, `lower_bound` equals `largest_jump`.
-- The evening out, of each leg and of a chain without waypoints.
+- That each leg, or a chain without waypoints, is the evenest and then the steadiest that it can be, and how the steps are shared between legs.
 - The substitutes, the gap and each position's `jump`.
