@@ -261,8 +261,8 @@ fn lower_costs(edit row: [Cost], source: [Cost], added: Roughness) {
 
 fn rougher(cost: Cost, added: Roughness) -> Cost { (cost.0 + added, cost.1) }
 
-// With a pace, the scale is a power of two. Dividing by that doesn't round, so jumps such as 0, 3,
-// 3 and 1, 1, 4 tie, and it's steadiness that decides between them.
+// With a pace, the scale is a power of two, so dividing by it doesn't round. Whole-number jumps
+// whose squares add up alike then tie exactly, and it's steadiness that decides between them.
 fn scale_of(largest_jump: F64, pace: Pace?) -> F64 {
   if pace is none { largest_jump } else { 0.5.ldexp(largest_jump.frexp().1) }
 }

@@ -98,6 +98,10 @@ fn plan_along(track: [Stop], request: Request, jump: pure fn(Int, Int) -> F64) -
 
   found = choose(track, request, jump)
   positions = found.chain.positions
+
+  // This keeps the proof below from having to search through each way that choose can end.
+  prove is_chain(positions, track, request.steps)
+
   substitutes = advice.substitutes(positions, track, request.max_substitutes, jump)
   chain = List.filled_by(positions.size, step => {
     stop = track[positions[step]]
