@@ -1,7 +1,7 @@
 // Tries what the model's small grid can't: many items, and distances that follow no geometry.
 
 import random
-import stones { Plan, Request, plan, plan_by_index }
+import stones { Plan, Refusal, Request, plan, plan_by_index }
 
 fn expect_sound(found: Plan, request: Request) {
   chain = found.indexes()
@@ -40,9 +40,78 @@ test "any table of distances gives a chain" (sizes: [[Magnitude; 8]; 8], count: 
   }
 }
 
-test "no request or distance causes a panic" (sizes: [[F64; 4]; 4], request: Request) {
-  found = plan_by_index(4, request, (from, to) => sizes[from][to]) catch _ { return }
+// Expects either a sound plan, or a refusal whose reason is true.
+fn expect_answer(count: Size, request: Request, distance: pure fn(Int, Int) -> F64) {
+  found = plan_by_index(count, request, distance) catch refusal {
+    expect is_true(refusal, count, request, distance)
+    return
+  }
+
   expect_sound(found, request)
+}
+
+fn is_true(
+  refusal: Refusal,
+  count: Size,
+  request: Request,
+  distance: pure fn(Int, Int) -> F64,
+) -> Bool {
+  anchors = [request.from] + request.waypoints + [request.to]
+  match refusal {
+    :no_such_item(item) => (anchors + request.excluded).has(item) and not 0 <= item < count
+    :repeated_item(item) => anchors.count(anchor => anchor == item) > 1
+    :excluded_item(item) => anchors.has(item) and request.excluded.has(item)
+    :too_few_steps(fewest) => request.steps < fewest and fewest == anchors.size - 1
+    :too_many_steps(most) => request.steps > most and anchors.size - 1 <= most < count
+    :bad_distance(from, to) => not request.excluded.has(from)
+      and not request.excluded.has(to)
+      and not 0.0 <= distance(from, to) < F64.infinity()
+  }
+}
+
+test "no request or distance causes a panic" (sizes: [[F64; 4]; 4], request: Request) {
+  expect_answer(4, request, (from, to) => sizes[from][to])
+}
+
+type Item = Int where 0 <= it < 7
+
+// Most of the requests above are refused at once. These make sense, and have at most one bad
+// distance, so they reach the search.
+test "no sound request causes a panic" (
+  sizes: [[F64; 7]; 7],
+  odd: (Item, Item, F64),
+  seed: u64,
+  limits: (Size, Size),
+) {
+  var items = List.filled_by(7, item => item), rng = random.new(seed)
+  rng.shuffle(edit items)
+
+  // Distances that are all over the place leave few items eligible, unless the legs are long.
+  anchors = items[..2 + rng.below(3)]
+  excluded = items[7 - rng.below(2)..]
+  stretches = rng.below(2) == 0
+  longest = sizes.list().flat_map(row => row.list()).map(as_distance).max() else 0.0
+  for steps in anchors.size - 1..=7 {
+    request = Request {
+      from: anchors[0],
+      to: anchors[anchors.size - 1],
+      steps,
+      waypoints: anchors[1..anchors.size - 1],
+      excluded,
+      max_substitutes: limits.0,
+      sharing_effort: limits.1,
+    }
+
+    expect_answer(7, request, (from, to) => {
+      if (from, to) == (odd.0, odd.1) { return odd.2 }
+      if stretches and anchors.has(from) and anchors.has(to) { return longest }
+      as_distance(sizes[from][to])
+    })
+  }
+}
+
+fn as_distance(size: F64) -> F64 {
+  if size.is_finite() { size.abs() } else { F64.max_value() }
 }
 
 test "the one even chain is found among a thousand items" {
