@@ -1,43 +1,54 @@
-// Compares the package with a model that lists every forward chain. Items are points on a small
-// grid, where ties are common and the model can work out progress exactly, from the coordinates.
+// Compares the package with a model that lists every forward chain. Each distance is the square
+// root of a small whole number, so ties are common and the model can work out progress exactly.
 
-import stones { Gap, Plan, Request, plan }
+import random
+import stones { Gap, Plan, Request, plan_by_index }
 
-type Coordinate = Int where 0 <= it <= 5
-data Point { x: Coordinate, y: Coordinate }
+// Holds the square of the distance from each item to each other one.
+data Space { squares: List<List<Int>> }
 
 const ample_effort = 1_000_000_000
 
-fn dot(origin: Point, a: Point, b: Point) -> Int {
-  (a.x - origin.x) * (b.x - origin.x) + (a.y - origin.y) * (b.y - origin.y)
+fn Space.distance(self, from: Int, to: Int) -> F64 { F64(@squares[from][to]).sqrt() }
+
+// An item's progress is this, divided by twice the square of the leg's length.
+fn Space.along(self, start: Int, end: Int, item: Int) -> Int {
+  @squares[start][item] - @squares[item][end] + @squares[start][end]
 }
 
-fn distance(a: Point, b: Point) -> F64 { F64(dot(a, b, b)).sqrt() }
+fn Space.progress(self, start: Int, end: Int, item: Int) -> F64 {
+  if item == end { return 1.0 }
+  if item == start or @squares[start][end] == 0 { return 0.0 }
+  F64(@along(start, end, item)) / F64(2 * @squares[start][end])
+}
 
 // Returns the items that are eligible between two others, in forward order.
-fn eligible(points: [Point], request: Request, from: Int, to: Int) -> List<Int> {
-  (start, end) = (points[from], points[to])
-  length = dot(start, end, end)
+fn eligible(space: Space, request: Request, start: Int, end: Int) -> List<Int> {
+  length = space.squares[start][end]
   taken = anchors_of(request) + request.excluded
-  items = List.filled_by(points.size, item => item).filter(item => {
-    point = points[item]
-    is_between = if length == 0 { point == start } else { 0 <= dot(start, end, point) <= length }
+  items = List.filled_by(space.squares.size, item => item).filter(item => {
+    is_between = if length == 0 {
+      space.squares[start][item] == 0 and space.squares[item][end] == 0
+    } else {
+      0 <= space.along(start, end, item) <= 2 * length
+    }
+
     is_between and not taken.has(item)
   })
 
   items.sorted_by(item => {
-    along = dot(start, end, points[item])
-    (along, (length - 2 * along).sign() * dot(start, points[item], points[item]), item)
+    along = space.along(start, end, item)
+    (along, (length - along).sign() * space.squares[start][item], item)
   })
 }
 
 fn anchors_of(request: Request) -> List<Int> { [request.from] + request.waypoints + [request.to] }
 
 // Returns the forward chains of every length.
-fn every_chain(points: [Point], request: Request) -> List<List<Int>> {
+fn every_chain(space: Space, request: Request) -> List<List<Int>> {
   var chains: List<List<Int>> = [[request.from]], from = request.from
   for to in request.waypoints + [request.to] {
-    for item in eligible(points, request, from, to) {
+    for item in eligible(space, request, from, to) {
       chains += chains.filter(chain => not chain.has(item)).map(chain => chain + [item])
     }
 
@@ -48,34 +59,29 @@ fn every_chain(points: [Point], request: Request) -> List<List<Int>> {
   chains
 }
 
-fn jumps_of(points: [Point], chain: [Int]) -> List<F64> {
-  List.filled_by(chain.size - 1, at => distance(points[chain[at]], points[chain[at + 1]]))
+fn jumps_of(space: Space, chain: [Int]) -> List<F64> {
+  List.filled_by(chain.size - 1, at => space.distance(chain[at], chain[at + 1]))
 }
 
-fn largest_jump(points: [Point], chain: [Int]) -> F64 {
-  jumps_of(points, chain).max() else panic("a chain has a step")
+fn largest_jump(space: Space, chain: [Int]) -> F64 {
+  jumps_of(space, chain).max() else panic("a chain has a step")
 }
 
-fn roughness(points: [Point], chain: [Int]) -> Int {
-  List
-    .filled_by(chain.size - 1, at => {
-      dot(points[chain[at]], points[chain[at + 1]], points[chain[at + 1]])
-    })
-    .sum()
+fn roughness(space: Space, chain: [Int]) -> Int {
+  List.filled_by(chain.size - 1, at => space.squares[chain[at]][chain[at + 1]]).sum()
 }
 
 // Returns the sum of squared differences between the items' places and a perfectly steady chain's.
-fn unsteadiness(points: [Point], request: Request, chain: [Int]) -> F64 {
+fn unsteadiness(space: Space, request: Request, chain: [Int]) -> F64 {
   anchors = anchors_of(request)
-  lengths = jumps_of(points, anchors)
+  lengths = jumps_of(space, anchors)
   whole = lengths.sum()
   if whole == 0.0 { return 0.0 }
 
   var total = 0.0
   for step, item in chain {
     leg = chain[..step].count(earlier => request.waypoints.has(earlier))
-    (start, end) = (points[anchors[leg]], points[anchors[leg + 1]])
-    along = if start == end { 0.0 } else { F64(dot(start, end, points[item])) / lengths[leg] }
+    along = space.progress(anchors[leg], anchors[leg + 1], item) * lengths[leg]
     place = (lengths[..leg].sum() + along) / whole
     total += (place - F64(step) / F64(chain.size - 1)).powi(2)
   }
@@ -84,40 +90,34 @@ fn unsteadiness(points: [Point], request: Request, chain: [Int]) -> F64 {
 }
 
 // Progress is rounded to 12 decimal places, so smaller differences than this don't count.
-fn is_steadier(points: [Point], request: Request, rival: [Int], chain: [Int]) -> Bool {
-  unsteadiness(points, request, rival) < unsteadiness(points, request, chain) - 1e-10
+fn is_steadier(space: Space, request: Request, rival: [Int], chain: [Int]) -> Bool {
+  unsteadiness(space, request, rival) < unsteadiness(space, request, chain) - 1e-10
 }
 
 // Equal sums of squares may be told apart by the rounding of their jumps, unless the jumps are the
 // same ones or are whole numbers.
-fn ties(points: [Point], a: [Int], b: [Int]) -> Bool {
-  (ours, theirs) = (jumps_of(points, a), jumps_of(points, b))
+fn ties(space: Space, a: [Int], b: [Int]) -> Bool {
+  (ours, theirs) = (jumps_of(space, a), jumps_of(space, b))
   ours.max() == theirs.max()
-    and roughness(points, a) == roughness(points, b)
+    and roughness(space, a) == roughness(space, b)
     and (ours.sorted() == theirs.sorted() or (ours + theirs).all(jump => jump == jump.floor()))
 }
 
-fn expect_described(points: [Point], request: Request, found: Plan) {
-  expect found.chain.map(stone => stone.jump) == [0.0] + jumps_of(points, found.indexes())
-  expect found.largest_jump == largest_jump(points, found.indexes())
+fn expect_described(space: Space, request: Request, found: Plan) {
+  expect found.chain.map(stone => stone.jump) == [0.0] + jumps_of(space, found.indexes())
+  expect found.largest_jump == largest_jump(space, found.indexes())
 
   anchors = anchors_of(request)
   for at, stone in found.chain {
     expect stone.leg == found.chain[..at].count(earlier => request.waypoints.has(earlier.item))
-    (start, end) = (points[anchors[stone.leg]], points[anchors[stone.leg + 1]])
-    progress = if start == end {
-      if stone.item == anchors[stone.leg + 1] { 1.0 } else { 0.0 }
-    } else {
-      F64(dot(start, end, points[stone.item])) / F64(dot(start, end, end))
-    }
-
+    progress = space.progress(anchors[stone.leg], anchors[stone.leg + 1], stone.item)
     expect (stone.progress - progress).abs() <= 1e-12
   }
 }
 
 // Judges two chains by their parts from the first of these steps to the last.
 fn is_better(
-  points: [Point],
+  space: Space,
   request: Request,
   rival: [Int],
   chain: [Int],
@@ -125,14 +125,14 @@ fn is_better(
   last: Int,
 ) -> Bool {
   (theirs, ours) = (rival[first..=last], chain[first..=last])
-  if ties(points, theirs, ours) { return is_steadier(points, request, rival, chain) }
-  (largest_jump(points, theirs), roughness(points, theirs))
-    < (largest_jump(points, ours), roughness(points, ours))
+  if ties(space, theirs, ours) { return is_steadier(space, request, rival, chain) }
+  (largest_jump(space, theirs), roughness(space, theirs))
+    < (largest_jump(space, ours), roughness(space, ours))
 }
 
 // Returns the rivals that differ from the chain on just one leg, and are better there.
 fn better_reroutings(
-  points: [Point],
+  space: Space,
   request: Request,
   chain: [Int],
   rivals: [List<Int>],
@@ -144,17 +144,17 @@ fn better_reroutings(
     better += rivals.filter(rival => {
       rival[..=first] == chain[..=first]
         and rival[last..] == chain[last..]
-        and is_better(points, request, rival, chain, first, last)
+        and is_better(space, request, rival, chain, first, last)
     })
   }
 
   better
 }
 
-fn legs_overlap(points: [Point], request: Request) -> Bool {
+fn legs_overlap(space: Space, request: Request) -> Bool {
   anchors = anchors_of(request)
   items = List
-    .filled_by(anchors.size - 1, leg => eligible(points, request, anchors[leg], anchors[leg + 1]))
+    .filled_by(anchors.size - 1, leg => eligible(space, request, anchors[leg], anchors[leg + 1]))
     .flat_map(leg => leg)
 
   Set.of(items).size < items.size
@@ -165,11 +165,11 @@ fn anchor_steps(request: Request, chain: [Int]) -> List<Int> {
   anchors_of(request).filter_map(anchor => chain.find(anchor))
 }
 
-fn has_smaller_leg(points: [Point], request: Request, a: [Int], b: [Int]) -> Bool {
+fn has_smaller_leg(space: Space, request: Request, a: [Int], b: [Int]) -> Bool {
   (ours, theirs) = (anchor_steps(request, a), anchor_steps(request, b))
   for leg in 1..ours.size {
-    if largest_jump(points, a[ours[leg - 1]..=ours[leg]])
-        < largest_jump(points, b[theirs[leg - 1]..=theirs[leg]]) {
+    if largest_jump(space, a[ours[leg - 1]..=ours[leg]])
+        < largest_jump(space, b[theirs[leg - 1]..=theirs[leg]]) {
       return true
     }
   }
@@ -179,29 +179,29 @@ fn has_smaller_leg(points: [Point], request: Request, a: [Int], b: [Int]) -> Boo
 
 // No other way to share out the steps is better. But a leg's own largest jump comes first, so the
 // evenest chains may be given up if one of them has a leg on which that could be smaller.
-fn expect_best_steps(points: [Point], request: Request, chain: [Int], rivals: [List<Int>]) {
+fn expect_best_steps(space: Space, request: Request, chain: [Int], rivals: [List<Int>]) {
   as_even = rivals.filter(rival => {
-    largest_jump(points, rival) <= largest_jump(points, chain)
-      and roughness(points, rival) <= roughness(points, chain)
+    largest_jump(space, rival) <= largest_jump(space, chain)
+      and roughness(space, rival) <= roughness(space, chain)
   })
 
-  if as_even.any(rival => is_better(points, request, rival, chain, 0, request.steps)) {
+  if as_even.any(rival => is_better(space, request, rival, chain, 0, request.steps)) {
     expect as_even.any(even => rivals.any(other => {
       anchor_steps(request, other) == anchor_steps(request, even)
-        and has_smaller_leg(points, request, other, even)
+        and has_smaller_leg(space, request, other, even)
     }))
   }
 }
 
 // A substitute is the one item by which another forward chain differs from the plan's.
-fn expect_substitutes(points: [Point], request: Request, found: Plan, rivals: [List<Int>]) {
+fn expect_substitutes(space: Space, request: Request, found: Plan, rivals: [List<Int>]) {
   chain = found.indexes()
   for at, stone in found.chain {
     swaps = rivals.filter(rival => {
       rival[at] != stone.item and rival[..at] == chain[..at] and rival[at + 1..] == chain[at + 1..]
     })
 
-    offers = swaps.map(swap => (swap[at], largest_jump(points, swap[at - 1..=at + 1])))
+    offers = swaps.map(swap => (swap[at], largest_jump(space, swap[at - 1..=at + 1])))
     expect stone.substitutes.all(given => offers.has((given.item, given.larger_jump)))
     expect Set.of(stone.substitutes.map(given => given.item)).size == stone.substitutes.size
     expect stone.substitutes.map(given => given.larger_jump)
@@ -210,32 +210,36 @@ fn expect_substitutes(points: [Point], request: Request, found: Plan, rivals: [L
 }
 
 // An item lies in a gap if putting it there makes a forward chain.
-fn expect_gap(points: [Point], found: Plan, chains: [List<Int>]) {
+fn expect_gap(space: Space, found: Plan, chains: [List<Int>]) {
   chain = found.indexes()
   longer = chains.filter(other => other.size == chain.size + 1)
   gaps = List.filled_by(chain.size - 1, after => {
     (from, to) = (chain[after], chain[after + 1])
     spare_items = longer.count(other => other[..=after] + other[after + 2..] == chain)
-    Gap { after, from, to, size: distance(points[from], points[to]), spare_items }
+    Gap { after, from, to, size: space.distance(from, to), spare_items }
   })
 
   widest = gaps.filter(gap => gap.size == found.largest_jump)
   expect widest.has(found.gap) and widest.all(gap => gap.spare_items >= found.gap.spare_items)
 }
 
-fn expect_like_model(points: [Point], base: Request) {
+fn plan_in(space: Space, request: Request) -> Plan {
+  plan_by_index(space.squares.size, request, (from, to) => space.distance(from, to))
+}
+
+fn expect_like_model(space: Space, base: Request) {
   for sharing_effort in [0, 15_000, ample_effort] {
-    expect_every_length(points, Request { ..base, sharing_effort })
+    expect_every_length(space, Request { ..base, sharing_effort })
   }
 }
 
-fn expect_every_length(points: [Point], base: Request) {
-  chains = every_chain(points, base)
+fn expect_every_length(space: Space, base: Request) {
+  chains = every_chain(space, base)
   lengths = chains.map(chain => chain.size - 1)
-  for steps in 0..=points.size {
+  for steps in 0..=space.squares.size {
     request = Request { ..base, steps }
     rivals = chains.filter(chain => chain.size == steps + 1)
-    found = plan(points, request, distance) catch refusal {
+    found = plan_in(space, request) catch refusal {
       expect rivals.is_empty()
       expect match refusal {
         :too_few_steps(fewest) => steps < fewest and lengths.min() == fewest
@@ -247,19 +251,19 @@ fn expect_every_length(points: [Point], base: Request) {
     }
 
     expect rivals.has(found.indexes())
-    expect_described(points, request, found)
-    expect better_reroutings(points, request, found.indexes(), rivals) == []
-    if not legs_overlap(points, request) {
+    expect_described(space, request, found)
+    expect better_reroutings(space, request, found.indexes(), rivals) == []
+    if not legs_overlap(space, request) {
       // Among the chains whose legs jump no further than the plan's, that excuse is a narrower one.
-      within = rivals.filter(rival => not has_smaller_leg(points, request, found.indexes(), rival))
-      expect_best_steps(points, request, found.indexes(), rivals)
-      expect_best_steps(points, request, found.indexes(), within)
+      within = rivals.filter(rival => not has_smaller_leg(space, request, found.indexes(), rival))
+      expect_best_steps(space, request, found.indexes(), rivals)
+      expect_best_steps(space, request, found.indexes(), within)
     }
 
-    expect_substitutes(points, request, found, rivals)
-    expect_gap(points, found, chains)
+    expect_substitutes(space, request, found, rivals)
+    expect_gap(space, found, chains)
 
-    expect rivals.all(rival => largest_jump(points, rival) >= found.lower_bound)
+    expect rivals.all(rival => largest_jump(space, rival) >= found.lower_bound)
     expect found.lower_bound <= found.largest_jump
     if request.waypoints.is_empty() or request.sharing_effort == ample_effort {
       expect found.lower_bound == found.largest_jump
@@ -267,32 +271,106 @@ fn expect_every_length(points: [Point], base: Request) {
   }
 }
 
-type WaypointCount = Int where 0 <= it <= 3
+type Coordinate = Int where 0 <= it <= 5
+data Point { x: Coordinate, y: Coordinate }
 
-fn request_with(waypoint_count: WaypointCount, excluded: List<Int>) -> Request {
-  waypoints = List.filled_by(waypoint_count, at => 2 + at)
-  Request { from: 0, to: 1, steps: 0, waypoints, excluded }
+fn dot(origin: Point, a: Point, b: Point) -> Int {
+  (a.x - origin.x) * (b.x - origin.x) + (a.y - origin.y) * (b.y - origin.y)
 }
 
-test "it agrees with the model" (points: [Point; 9], waypoints: WaypointCount, excludes: Bool) {
-  expect_like_model(points, request_with(waypoints, if excludes { [6] } else { [] }))
+fn plane(points: [Point]) -> Space {
+  Space { squares: points.map(from => points.map(to => dot(from, to, to))) }
+}
+
+fn line(levels: [Coordinate]) -> Space { plane(levels.map(x => Point { x, y: 0 })) }
+
+test "in a plane, the model's progress is where a point's shadow falls" (points: [Point; 3]) {
+  expect plane(points).along(0, 1, 2) == 2 * dot(points[0], points[1], points[2])
+}
+
+type WaypointCount = Int where 0 <= it <= 3
+
+// Goes from item 0 to item 1, by way of the next few. The items are then numbered afresh, so that
+// any of them may be an endpoint, a waypoint or excluded.
+fn expect_route(space: Space, waypoint_count: WaypointCount, excluded: [Int], seed: u64) {
+  var old_numbers = List.filled_by(space.squares.size, item => item), rng = random.new(seed)
+  rng.shuffle(edit old_numbers)
+  numbers = List.filled_by(old_numbers.size, item => item).sorted_by(item => old_numbers[item])
+  squares = old_numbers.map(from => old_numbers.map(to => space.squares[from][to]))
+  expect_like_model(
+    Space { squares },
+    Request {
+      from: numbers[0],
+      to: numbers[1],
+      steps: 0,
+      waypoints: numbers[2..2 + waypoint_count],
+      excluded: excluded.map(item => numbers[item]),
+      max_substitutes: 1 + rng.below(4),
+    },
+  )
+}
+
+test "it agrees with the model" (
+  points: [Point; 9],
+  count: WaypointCount,
+  excludes: Bool,
+  seed: u64,
+) {
+  expect_route(plane(points), count, if excludes { [6] } else { [] }, seed)
 }
 
 // With its anchors in opposite corners, nearly every item is eligible for every leg.
-test "it agrees with the model when legs overlap" (others: [Point; 6], count: WaypointCount) {
+test "it agrees with the model when legs overlap" (
+  others: [Point; 6],
+  count: WaypointCount,
+  seed: u64,
+) {
   corners: List<Point> = [Point { x: 0, y: 0 }, Point { x: 5, y: 5 }, Point { x: 5, y: 4 }]
-  points = corners + [Point { x: 1, y: 0 }] + others.list()
-  expect_like_model(points, request_with(count, []))
+  expect_route(plane(corners + [Point { x: 1, y: 0 }] + others.list()), count, [], seed)
 }
 
 // On a line, items share levels and every jump is a whole number, so steadiness often decides.
-test "it agrees with the model on graded items" (levels: [Coordinate; 9], count: WaypointCount) {
-  expect_like_model(levels.list().map(x => Point { x, y: 0 }), request_with(count, []))
+test "it agrees with the model on graded items" (
+  levels: [Coordinate; 9],
+  count: WaypointCount,
+  seed: u64,
+) {
+  expect_route(line(levels), count, [], seed)
 }
 
 // The route never turns back and no item is level with a waypoint, so legs only compete for steps.
-test "it agrees with the model when legs are apart" (levels: [Coordinate; 7], turn: Coordinate) {
+test "it agrees with the model when legs are apart" (
+  levels: [Coordinate; 7],
+  turn: Coordinate,
+  seed: u64,
+) {
   anchors: List<Coordinate> = [0, 5, turn]
-  others = levels.list().filter(level => level != turn)
-  expect_like_model((anchors + others).map(x => Point { x, y: 0 }), request_with(1, []))
+  expect_route(line(anchors + levels.list().filter(level => level != turn)), 1, [], seed)
+}
+
+test "it agrees with the model when going up feels twice as large as going down" (
+  levels: [Coordinate; 9],
+  count: WaypointCount,
+  seed: u64,
+) {
+  squares =
+    levels.list().map(from => levels.list().map(to => { max(2 * (to - from), from - to).pow(2) }))
+
+  expect_route(Space { squares }, count, [], seed)
+}
+
+type Square = Int where 0 <= it <= 16
+
+// These distances differ by direction, and a way round is often shorter than the direct one. Legs
+// are made longer than the rest, so that most items are eligible for them.
+test "it agrees with the model on distances that follow no geometry" (
+  drawn: [[Square; 9]; 9],
+  count: WaypointCount,
+  seed: u64,
+) {
+  squares = List.filled_by(9, from => List.filled_by(9, to => {
+    drawn[from][to] + if max(from, to) < 2 + count { 9 } else { 0 }
+  }))
+
+  expect_route(Space { squares }, count, [8], seed)
 }
