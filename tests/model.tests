@@ -1,48 +1,13 @@
-// Compares the package with a model that lists every forward chain. Each distance is the square
-// root of a small whole number, so ties are common and the model can work out progress exactly.
+// Compares the package with a model that lists every forward chain through a few items.
 
 import random
-import stones { Gap, Plan, Request, plan_by_index }
-
-// Holds the square of the distance from each item to each other one.
-data Space { squares: List<List<Int>> }
+import stones { Gap, Plan, Request }
+import ./spaces {
+  Space, anchor_steps, anchors_of, eligible, jumps_of, largest_jump, plan_in, roughness,
+  unsteadiness,
+}
 
 const ample_effort = 1_000_000_000
-
-fn Space.distance(self, from: Int, to: Int) -> F64 { F64(@squares[from][to]).sqrt() }
-
-// An item's progress is this, divided by twice the square of the leg's length.
-fn Space.along(self, start: Int, end: Int, item: Int) -> Int {
-  @squares[start][item] - @squares[item][end] + @squares[start][end]
-}
-
-fn Space.progress(self, start: Int, end: Int, item: Int) -> F64 {
-  if item == end { return 1.0 }
-  if item == start or @squares[start][end] == 0 { return 0.0 }
-  F64(@along(start, end, item)) / F64(2 * @squares[start][end])
-}
-
-// Returns the items that are eligible between two others, in forward order.
-fn eligible(space: Space, request: Request, start: Int, end: Int) -> List<Int> {
-  length = space.squares[start][end]
-  taken = anchors_of(request) + request.excluded
-  items = List.filled_by(space.squares.size, item => item).filter(item => {
-    is_between = if length == 0 {
-      space.squares[start][item] == 0 and space.squares[item][end] == 0
-    } else {
-      0 <= space.along(start, end, item) <= 2 * length
-    }
-
-    is_between and not taken.has(item)
-  })
-
-  items.sorted_by(item => {
-    along = space.along(start, end, item)
-    (along, (length - along).sign() * space.squares[start][item], item)
-  })
-}
-
-fn anchors_of(request: Request) -> List<Int> { [request.from] + request.waypoints + [request.to] }
 
 // Returns the forward chains of every length.
 fn every_chain(space: Space, request: Request) -> List<List<Int>> {
@@ -57,36 +22,6 @@ fn every_chain(space: Space, request: Request) -> List<List<Int>> {
   }
 
   chains
-}
-
-fn jumps_of(space: Space, chain: [Int]) -> List<F64> {
-  List.filled_by(chain.size - 1, at => space.distance(chain[at], chain[at + 1]))
-}
-
-fn largest_jump(space: Space, chain: [Int]) -> F64 {
-  jumps_of(space, chain).max() else panic("a chain has a step")
-}
-
-fn roughness(space: Space, chain: [Int]) -> Int {
-  List.filled_by(chain.size - 1, at => space.squares[chain[at]][chain[at + 1]]).sum()
-}
-
-// Returns the sum of squared differences between the items' places and a perfectly steady chain's.
-fn unsteadiness(space: Space, request: Request, chain: [Int]) -> F64 {
-  anchors = anchors_of(request)
-  lengths = jumps_of(space, anchors)
-  whole = lengths.sum()
-  if whole == 0.0 { return 0.0 }
-
-  var total = 0.0
-  for step, item in chain {
-    leg = chain[..step].count(earlier => request.waypoints.has(earlier))
-    along = space.progress(anchors[leg], anchors[leg + 1], item) * lengths[leg]
-    place = (lengths[..leg].sum() + along) / whole
-    total += (place - F64(step) / F64(chain.size - 1)).powi(2)
-  }
-
-  total
 }
 
 // Progress is rounded to 12 decimal places, so smaller differences than this don't count.
@@ -160,11 +95,6 @@ fn legs_overlap(space: Space, request: Request) -> Bool {
   Set.of(items).size < items.size
 }
 
-// Returns the steps at which the chain is on an endpoint or a waypoint.
-fn anchor_steps(request: Request, chain: [Int]) -> List<Int> {
-  anchors_of(request).filter_map(anchor => chain.find(anchor))
-}
-
 fn has_smaller_leg(space: Space, request: Request, a: [Int], b: [Int]) -> Bool {
   (ours, theirs) = (anchor_steps(request, a), anchor_steps(request, b))
   for leg in 1..ours.size {
@@ -221,10 +151,6 @@ fn expect_gap(space: Space, found: Plan, chains: [List<Int>]) {
 
   widest = gaps.filter(gap => gap.size == found.largest_jump)
   expect widest.has(found.gap) and widest.all(gap => gap.spare_items >= found.gap.spare_items)
-}
-
-fn plan_in(space: Space, request: Request) -> Plan {
-  plan_by_index(space.squares.size, request, (from, to) => space.distance(from, to))
 }
 
 fn expect_like_model(space: Space, base: Request) {
