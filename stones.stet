@@ -6,11 +6,10 @@ pub module
 part proofs/stones
 
 import ./advice
+import ./choosing
 import ./legs
 import ./request as requests
 import ./search { stays_below, stays_within }
-import ./sharing { Outcome }
-import ./steadying
 import ./track as tracks { Stop, is_chain }
 
 pub type Request = requests.Request
@@ -96,7 +95,7 @@ fn plan_along(track: [Stop], request: Request, jump: pure fn(Int, Int) -> F64) -
     result.lower_bound == result.largest_jump
   }
 
-  found = choose(track, request, jump)
+  found = choosing.choose(track, request, jump)
   positions = found.chain.positions
 
   // This keeps the proof below from having to search through each way that choose can end.
@@ -117,19 +116,6 @@ fn plan_along(track: [Stop], request: Request, jump: pure fn(Int, Int) -> F64) -
   prove follows(chain, positions, track, request.steps)
   gap = advice.widest_gap(positions, track, jump)
   Plan { chain, largest_jump: found.chain.largest_jump, gap, lower_bound: found.lower_bound }
-}
-
-fn choose(track: [Stop], request: Request, jump: pure fn(Int, Int) -> F64) -> Outcome {
-  pace = tracks.pace_of(track, request.steps, jump)
-  if request.waypoints.is_empty() {
-    return sharing.share_out(track, request.steps, request.sharing_effort, pace, jump)
-  }
-
-  // One aim at a time, or a leg could take for a lesser gain an item that another needs more.
-  shared = sharing.share_out(track, request.steps, request.sharing_effort, none, jump)
-  lowered = legs.smooth(shared.chain, track, :smaller_jump, jump)
-  even = legs.smooth(lowered, track, :evener, jump)
-  Outcome { ..shared, chain: steadying.steady(even, shared.ideal, track, pace, jump) }
 }
 
 // Returns the chain's items, as indexes.
