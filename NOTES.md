@@ -2,7 +2,6 @@
 
 ## Open questions about the spec
 - **Are steps shared out before or after each leg's own largest jump is lowered?** Before, and then once more within the legs' lowered jumps. So where that lowering changes a leg, a chain that jumps further on one leg and less far on another is now and then evener, or ties and is steadier, and is missed. Ruling that out would take a search for every way to share the steps.
-- **What if steadying one leg frees an item that lowers another's largest jump, but adds to its sum of squares?** Rules 7 and 9 clash there. The item is taken, since the largest jumps come first.
 
 ## Rules that must always hold
 1. My chain has exactly the steps that I asked for, starts and ends where I said, and visits my waypoints in order.
@@ -11,7 +10,7 @@
 4. Between waypoints, no other forward chain through the eligible items has a smaller largest jump. Nor does any whole chain, unless the plan's lower bound says that one might.
 5. A sound request is refused only if there's no such chain.
 6. I can swap in any one substitute, and rules 1 to 3 still hold.
-7. Steadiness never costs me a larger jump or a larger sum of squared jumps.
+7. Steadiness never costs me a larger jump or a larger sum of squared jumps. If steadying frees an item that lowers a leg's own largest jump, that comes first, and only then may the sum grow.
 8. Without waypoints, no forward chain that ties with mine on those two is steadier.
 9. No leg of my chain can be made evener or steadier at no cost, with the steps that it has and the items that the other legs leave, whatever the sharing effort.
 

@@ -49,3 +49,29 @@ test "steadiness costs nothing when a route goes back and forth" (seed: u64) {
     expect_no_cost(plane(points), request) catch :too_many_steps(_) { return }
   }
 }
+
+fn points_at(xs: [Int], ys: [Int]) -> Space { plane(List.filled_by(xs.size, i => (xs[i], ys[i]))) }
+
+test "a leg's own largest jump comes before the sum of squares" {
+  // Steadying the second leg frees item 7, with which the first leg's largest jump is 3 and not
+  // √10.
+  space = points_at([1, 6, 1, 6, 0, 4, 3, 4, 7], [2, 0, 4, 3, 0, 1, 2, 2, 3])
+  request = Request { from: 0, to: 2, steps: 4, waypoints: [1], sharing_effort: 0 }
+  (steady, even) = (plan_in(space, request).indexes(), unsteadied(space, request))
+  expect even == [0, 5, 1, 7, 2] and roughness(space, even) == 36
+  expect steady == [0, 7, 1, 6, 2] and roughness(space, steady) == 38
+}
+
+// Here too, steadying lowers a leg's largest jump and adds to the sum of squares. Sharing the steps
+// out again would give that lowering up, and win back only some of the sum.
+test "a rougher chain isn't kept without the smaller jump that paid for it" {
+  expect_no_cost(
+    points_at([1, 4, 1, 3, 1, 4, 1, 1, 0, 1, 0, 3], [1, 0, 0, 2, 1, 2, 1, 2, 1, 1, 2, 2]),
+    Request { from: 0, to: 2, steps: 8, waypoints: [1], sharing_effort: 0 },
+  )
+
+  expect_no_cost(
+    points_at([1, 5, 0, 6, 1, 2, 3, 2, 2, 4, 3, 5], [5, 2, 0, 0, 0, 5, 5, 5, 4, 3, 3, 2]),
+    Request { from: 0, to: 3, steps: 10, waypoints: [1, 2] },
+  )
+}

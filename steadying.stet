@@ -2,7 +2,7 @@
 // for the better, so the chain's largest jump never grows.
 
 import ./legs
-import ./search { Chain, Pace }
+import ./search { Chain, Pace, cost_of }
 import ./sharing
 import ./track { Stop, repeats_only_across_legs }
 
@@ -22,7 +22,7 @@ pub fn steady(
 
   var chain = legs.smooth(even, track, :steadier(pace), jump)
   if sharing.share_steadily(chain.positions, old_ideal, track, pace, jump) is some(shared) {
-    _ = offer(edit chain, shared, track, pace, jump)
+    _ = offer(edit chain, shared, even, track, pace, jump)
   }
 
   // That search let each leg jump as far as the whole chain does, so it missed ties between legs
@@ -31,7 +31,7 @@ pub fn steady(
     invariant is_finished(chain, even.positions.size, track, jump)
 
     rival = best_within_legs(chain.positions, track, pace, jump) else return chain
-    if not offer(edit chain, rival, track, pace, jump) { return chain }
+    if not offer(edit chain, rival, even, track, pace, jump) { return chain }
   }
 }
 
@@ -40,6 +40,7 @@ pub fn steady(
 fn offer(
   edit chain: Chain,
   rival: Chain,
+  even: Chain,
   track: [Stop],
   pace: Pace,
   jump: pure fn(Int, Int) -> F64,
@@ -54,8 +55,43 @@ fn offer(
   if not legs.is_better(rival.positions, chain.positions, pace, jump) { return false }
   smoothed = legs.smooth(rival, track, :steadier(pace), jump)
   if not legs.is_better(smoothed.positions, chain.positions, pace, jump) { return false }
+
+  // A smaller jump on some leg may have made the chain rougher than it was before steadying. A
+  // rival that gives that up has to win all the evenness back, or steadiness would have cost some.
+  if has_smaller_leg(chain.positions, even.positions, track, jump)
+      and not has_smaller_leg(smoothed.positions, even.positions, track, jump)
+      and is_rougher(smoothed.positions, even, pace, jump) {
+    return false
+  }
+
   chain = smoothed
   true
+}
+
+fn has_smaller_leg(
+  positions: [Int],
+  other: [Int],
+  track: [Stop],
+  jump: pure fn(Int, Int) -> F64,
+) -> Bool {
+  (ours, theirs) = (largest_by_leg(positions, track, jump), largest_by_leg(other, track, jump))
+  any leg in 0..ours.size { ours[leg] < theirs[leg] }
+}
+
+// None of these positions' jumps may be larger than the other chain's largest.
+fn is_rougher(positions: [Int], other: Chain, pace: Pace, jump: pure fn(Int, Int) -> F64) -> Bool {
+  cost_of(positions, other.largest_jump, pace, jump).0
+    > cost_of(other.positions, other.largest_jump, pace, jump).0
+}
+
+fn largest_by_leg(positions: [Int], track: [Stop], jump: pure fn(Int, Int) -> F64) -> List<F64> {
+  var largest = List.filled(track[track.size - 1].leg + 1, 0.0)
+  for step in 1..positions.size {
+    leg = track[positions[step]].leg
+    largest[leg] = max(largest[leg], jump(positions[step - 1], positions[step]))
+  }
+
+  largest
 }
 
 // Returns the best chain in which no leg jumps further than it does now, unless that repeats an
@@ -73,12 +109,7 @@ fn best_within_legs(
       and legs.is_sound(chain.positions, chain.largest_jump, track, jump)
   }
 
-  var limits = List.filled(track[track.size - 1].leg + 1, 0.0)
-  for step in 1..positions.size {
-    leg = track[positions[step]].leg
-    limits[leg] = max(limits[leg], jump(positions[step - 1], positions[step]))
-  }
-
+  limits = largest_by_leg(positions, track, jump)
   sharing.uncontested_ideal(track, positions.size - 1, pace, (from, to) => {
     inflated(jump(from, to), limits[track[to].leg])
   })
