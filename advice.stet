@@ -42,6 +42,15 @@ pub fn substitutes(
 }
 
 pub fn widest_gap(positions: [Int], track: [Stop], jump: pure fn(Int, Int) -> F64) -> Gap {
+  claim 0 <= result.after < positions.size - 1
+  claim result.from == track[positions[result.after]].item
+    and result.to == track[positions[result.after + 1]].item
+    and identical(result.size, jump(positions[result.after], positions[result.after + 1]))
+
+  claim every after in 0..positions.size - 1 {
+    not jump(positions[after], positions[after + 1]) > result.size
+  }
+
   used = items_at(positions, track)
   gaps = List.filled_by(positions.size - 1, after => {
     (from, to) = (positions[after], positions[after + 1])

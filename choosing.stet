@@ -2,11 +2,20 @@
 
 import ./legs
 import ./request { Request }
+import ./search { stays_below, stays_within }
 import ./sharing { Outcome }
 import ./steadying
-import ./track as tracks { Stop }
+import ./track as tracks { Stop, is_chain, repeats_only_across_legs }
 
 pub fn choose(track: [Stop], request: Request, jump: pure fn(Int, Int) -> F64) -> Outcome {
+  proved require repeats_only_across_legs(track)
+  proved require if request.waypoints.is_empty() { track.all_distinct(stop => stop.item) }
+
+  claim if succeeds { is_smoothest(result, track, request.steps, jump) }
+  claim if succeeds and not request.waypoints.is_empty() {
+    legs.has_best_legs(result.chain.positions, result.chain.positions.size, track, jump)
+  }
+
   pace = tracks.pace_of(track, request.steps, jump)
   if request.waypoints.is_empty() {
     return sharing.share_out(track, request.steps, request.sharing_effort, pace, jump)
@@ -18,8 +27,32 @@ pub fn choose(track: [Stop], request: Request, jump: pure fn(Int, Int) -> F64) -
 
 // Returns the chain that would be chosen if steadiness didn't count.
 fn choose_by_jumps(track: [Stop], request: Request, jump: pure fn(Int, Int) -> F64) -> Outcome {
+  proved require repeats_only_across_legs(track)
+
+  claim if succeeds { is_smoothest(result, track, request.steps, jump) }
+
   // One aim at a time, or a leg could take for a lesser gain an item that another needs more.
   shared = sharing.share_out(track, request.steps, request.sharing_effort, none, jump)
   lowered = legs.smooth(shared.chain, track, :smaller_jump, jump)
   Outcome { ..shared, chain: legs.smooth(lowered, track, :evener, jump) }
+}
+
+// The claims are written in these terms.
+
+// The chain goes along the track, and its largest jump is as it says. No chain beats the lower
+// bound, and unless legs have an item in common, this one meets it.
+pub spec fn is_smoothest(
+  found: Outcome,
+  track: [Stop],
+  steps: Int,
+  jump: pure fn(Int, Int) -> F64,
+) -> Bool {
+  is_chain(found.chain.positions, track, steps)
+    and stays_within(found.chain.positions, found.chain.largest_jump, jump)
+    and not stays_below(found.chain.positions, found.chain.largest_jump, jump)
+    and 0.0 <= found.lower_bound <= found.chain.largest_jump
+    and (found.lower_bound == found.chain.largest_jump or not track.all_distinct(stop => stop.item))
+    and every rival: List<Int> {
+      if is_chain(rival, track, steps) { not stays_below(rival, found.lower_bound, jump) }
+    }
 }

@@ -47,6 +47,7 @@ pub fn share_out(
     }
   }
 
+  claim if succeeds { 0.0 <= result.lower_bound <= result.chain.largest_jump }
   claim if succeeds and track.all_distinct(stop => stop.item) {
     result.lower_bound == result.chain.largest_jump
   }
@@ -112,7 +113,7 @@ pub fn share_out(
 
   var lower_bound = best.largest_jump
   for at, branch in branches {
-    invariant lower_bound <= best.largest_jump
+    invariant 0.0 <= lower_bound <= best.largest_jump
       and every done in branches[..at] { lower_bound <= done.lower_bound }
 
     if branch.lower_bound < lower_bound { lower_bound = branch.lower_bound }

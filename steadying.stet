@@ -2,7 +2,7 @@
 // for the better, so the chain's largest jump never grows.
 
 import ./legs
-import ./search { Chain, Pace, cost_of }
+import ./search { Chain, Pace, cost_of, stays_below }
 import ./sharing
 import ./track { Stop, repeats_only_across_legs }
 
@@ -20,6 +20,9 @@ pub fn steady(
 
   claim if succeeds { is_finished(result, even.positions.size, track, jump) }
 
+  // Steadiness never costs a larger jump.
+  claim if succeeds { result.largest_jump <= even.largest_jump }
+
   var chain = legs.smooth(even, track, :steadier(pace), jump)
   if sharing.share_steadily(chain.positions, old_ideal, track, pace, jump) is some(shared) {
     _ = offer(edit chain, shared, even, track, pace, jump)
@@ -29,6 +32,7 @@ pub fn steady(
   // whose own largest jumps have been lowered.
   loop {
     invariant is_finished(chain, even.positions.size, track, jump)
+    invariant chain.largest_jump <= even.largest_jump
 
     rival = best_within_legs(chain.positions, track, pace, jump) else return chain
     if not offer(edit chain, rival, even, track, pace, jump) { return chain }
@@ -46,8 +50,10 @@ fn offer(
   jump: pure fn(Int, Int) -> F64,
 ) -> Bool {
   proved require repeats_only_across_legs(track),
-    legs.is_sound(rival.positions, rival.largest_jump, track, jump)
+    legs.is_sound(rival.positions, rival.largest_jump, track, jump),
+    legs.is_sound(chain.positions, chain.largest_jump, track, jump)
 
+  claim if succeeds { chain.largest_jump <= (old chain).largest_jump }
   claim if succeeds {
     identical(chain, old chain) or is_finished(chain, rival.positions.size, track, jump)
   }
@@ -132,5 +138,6 @@ pub spec fn is_finished(
 ) -> Bool {
   chain.positions.size == size
     and legs.is_sound(chain.positions, chain.largest_jump, track, jump)
+    and not stays_below(chain.positions, chain.largest_jump, jump)
     and legs.has_best_legs(chain.positions, size, track, jump)
 }

@@ -54,9 +54,7 @@ pub fn plan_by_index(item_count: Size, request: Request, distance: pure fn(Int, 
   claim if succeeds { meets_request(result.chain, item_count, request) }
   claim if succeeds { goes_forward(result.chain, request, distance) }
   claim if succeeds {
-    every step in 1..result.chain.size {
-      distance(result.chain[step - 1].item, result.chain[step].item) <= result.largest_jump
-    }
+    reports_jumps(result.chain, distance) and reports_largest_jump(result)
   }
 
   claim if succeeds and request.waypoints.is_empty() { result.lower_bound == result.largest_jump }
@@ -88,10 +86,14 @@ pub fn plan_by_index(item_count: Size, request: Request, distance: pure fn(Int, 
 
 // From here on, jumps are between positions on the track.
 fn plan_along(track: [Stop], request: Request, jump: pure fn(Int, Int) -> F64) -> Plan {
-  proved require tracks.repeats_only_across_legs(track)
+  proved require tracks.repeats_only_across_legs(track), request.steps >= 1
+  proved require if request.waypoints.is_empty() { track.all_distinct(stop => stop.item) }
 
-  claim if succeeds { is_smoothest(result, track, request, jump) }
-  claim if succeeds and request.waypoints.is_empty() and track.all_distinct(stop => stop.item) {
+  claim if succeeds {
+    is_smoothest(result, track, request, jump) and reports_largest_jump(result)
+  }
+
+  claim if succeeds and track.all_distinct(stop => stop.item) {
     result.lower_bound == result.largest_jump
   }
 
@@ -158,6 +160,24 @@ spec fn goes_forward(chain: [Stone], request: Request, distance: pure fn(Int, In
   }
 }
 
+// Each stone's jump is the distance from the one before.
+spec fn reports_jumps(chain: [Stone], distance: pure fn(Int, Int) -> F64) -> Bool {
+  every step, stone in chain {
+    stone.jump == if step == 0 { 0.0 } else { distance(chain[step - 1].item, stone.item) }
+  }
+}
+
+// No jump is over largest_jump, and the gap is a jump of just that size.
+spec fn reports_largest_jump(found: Plan) -> Bool {
+  (chain, gap) = (found.chain, found.gap)
+  (every stone in chain { 0.0 <= stone.jump <= found.largest_jump })
+    and 0 <= gap.after < chain.size - 1
+    and gap.from == chain[gap.after].item
+    and gap.to == chain[gap.after + 1].item
+    and gap.size == chain[gap.after + 1].jump
+    and gap.size == found.largest_jump
+}
+
 // The plan is a chain along the track. No chain beats its lower bound, and if it has waypoints, no
 // rerouting beats any of its legs.
 spec fn is_smoothest(
@@ -172,6 +192,9 @@ spec fn is_smoothest(
     and any positions: List<Int> {
       follows(found.chain, positions, track, request.steps)
         and stays_within(positions, found.largest_jump, jump)
+        and (every step, stone in found.chain {
+          stone.jump == if step == 0 { 0.0 } else { jump(positions[step - 1], positions[step]) }
+        })
         and (request.waypoints.is_empty()
           or legs.has_best_legs(positions, positions.size, track, jump))
     }
