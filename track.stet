@@ -38,6 +38,7 @@ pub fn lay_out(item_count: Size, request: Request, distance: pure fn(Int, Int) -
     is_laid_out(result, request.waypoints.size + 1, item_count, request, distance)
   }
 
+  claim if succeeds { breaks_ties(result, request, distance) }
   claim if succeeds { repeats_only_across_legs(result) }
 
   anchors = request.anchors()
@@ -49,10 +50,12 @@ pub fn lay_out(item_count: Size, request: Request, distance: pure fn(Int, Int) -
   var track: List<Stop> = [Stop { item: request.from, leg: 0, progress: 0.0, is_anchor: true }]
   for leg in 0..anchors.size - 1 {
     invariant is_laid_out(track, leg, item_count, request, distance)
+    invariant breaks_ties(track, request, distance)
 
     stops = stops_between(anchors[leg], anchors[leg + 1], leg, is_free, distance)
     end = Stop { item: anchors[leg + 1], leg, progress: 1.0, is_anchor: true }
     proof add_leg(track, stops, end, item_count, request, distance)
+    proof add_ties(track, stops, end, item_count, request, distance)
     track.append(stops)
     track.push(end)
   }
@@ -131,6 +134,16 @@ fn stops_between(
     }
   }
 
+  claim if succeeds {
+    every b in 0..result.size {
+      every a in 0..b {
+        if result[a].progress == result[b].progress {
+          wins_tie(result[a].item, result[b].item, start, end, distance)
+        }
+      }
+    }
+  }
+
   length = measure(start, end, distance)
   var candidates = List<Candidate>()
   for item in 0..is_free.size {
@@ -140,6 +153,7 @@ fn stops_between(
         and is_between(each.stop, start, end, distance)
         and each.stop.leg == leg
         and not each.lean.is_nan()
+        and each.lean == lean_of(each.stop.item, start, end, distance)
     }
 
     invariant candidates.all_distinct(each => each.stop.item)
@@ -158,7 +172,7 @@ fn stops_between(
     }
   }
 
-  candidates.sort_by(candidate => (candidate.stop.progress, candidate.lean))
+  candidates.sort_by(candidate => (candidate.stop.progress, candidate.lean, candidate.stop.item))
   candidates.map(candidate => candidate.stop)
 }
 
@@ -223,6 +237,47 @@ pub spec fn is_in_order(track: [Stop]) -> Bool {
           and (a == 0 or not track[a].is_anchor))
     }
   }
+}
+
+pub spec fn breaks_ties(
+  track: [Stop],
+  request: Request,
+  distance: pure fn(Int, Int) -> F64,
+) -> Bool {
+  every b in 0..track.size {
+    every a in 0..b {
+      leg = track[a].leg
+      if track[b].leg == leg
+          and not track[a].is_anchor
+          and not track[b].is_anchor
+          and track[a].progress == track[b].progress {
+        wins_tie(
+          track[a].item,
+          track[b].item,
+          request.anchor(leg),
+          request.anchor(leg + 1),
+          distance,
+        )
+      }
+    }
+  }
+}
+
+// Says whether the first item comes before the second, if their progress is the same.
+pub spec fn wins_tie(
+  first: Int,
+  second: Int,
+  start: Int,
+  end: Int,
+  distance: pure fn(Int, Int) -> F64,
+) -> Bool {
+  lean_of(first, start, end, distance) is some(ours)
+    and lean_of(second, start, end, distance) is some(theirs)
+    and (ours < theirs or (ours == theirs and first < second))
+}
+
+pub spec fn lean_of(item: Int, start: Int, end: Int, distance: pure fn(Int, Int) -> F64) -> F64? {
+  (try search.measure(start, item, distance)) - (try search.measure(item, end, distance))
 }
 
 pub spec fn is_eligible(

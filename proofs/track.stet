@@ -42,6 +42,34 @@ proof fn add_leg(
   }
 }
 
+proof fn add_ties(
+  track: [Stop],
+  stops: [Stop],
+  end: Stop,
+  item_count: Int,
+  request: Request,
+  distance: pure fn(Int, Int) -> F64,
+) {
+  require is_laid_out(track, end.leg, item_count, request, distance)
+  require breaks_ties(track, request, distance), end.is_anchor
+  require every stop in stops { stop.leg == end.leg }
+  require every b in 0..stops.size {
+    every a in 0..b {
+      if stops[a].progress == stops[b].progress {
+        wins_tie(
+          stops[a].item,
+          stops[b].item,
+          request.anchor(end.leg),
+          request.anchor(end.leg + 1),
+          distance,
+        )
+      }
+    }
+  }
+
+  claim breaks_ties(track + stops + [end], request, distance)
+}
+
 proof fn repeats_are_across_legs(
   track: [Stop],
   item_count: Int,
