@@ -61,6 +61,14 @@ pub fn best_chain(course: Course, pace: Pace?, jump: pure fn(Int, Int) -> F64) -
     }
   }
 
+  claim if succeeds {
+    every to in course.start..course.end + 1 {
+      every from in course.start..to {
+        if course.allows_jump(from, to) { measure(from, to, jump) is not none }
+      }
+    }
+  }
+
   limits = jump_limits(course, jump)
   largest_jump = limits[course.end - course.start][course.steps]
   prove every rival: List<Int> {

@@ -5,7 +5,7 @@ part proofs/sharing
 
 import ./search { Chain, Course, Pace, Role, best_chain, stays_below, stays_within }
 import ./track {
-  Stop, repeats_only_across_legs, is_chain, is_forward, is_same_item, repeats_nothing,
+  Stop, repeats_only_across_legs, is_chain, is_forward, is_measured, is_same_item, repeats_nothing,
 }
 
 // Measuring a pair of items is taken to cost as much as trying it at this many steps.
@@ -47,6 +47,7 @@ pub fn share_out(
     }
   }
 
+  claim if succeeds { is_measured(track, jump) }
   claim if succeeds { 0.0 <= result.lower_bound <= result.chain.largest_jump }
   claim if succeeds and track.all_distinct(stop => stop.item) {
     result.lower_bound == result.chain.largest_jump

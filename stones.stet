@@ -7,6 +7,7 @@ part proofs/stones
 
 import ./advice
 import ./choosing
+import ./forward { is_forward_chain, legs_are_apart }
 import ./legs
 import ./request as requests
 import ./search { stays_below, stays_within }
@@ -50,14 +51,28 @@ pub fn plan<T>(items: [T], request: Request, distance: pure fn(T, T) -> F64) -> 
 // The same as plan, for distances that are looked up by index, as in a table.
 pub fn plan_by_index(item_count: Size, request: Request, distance: pure fn(Int, Int) -> F64) -> Plan
     fails Refusal {
-  // The claim that the chain is the smoothest is on plan_along.
   claim if succeeds { meets_request(result.chain, item_count, request) }
   claim if succeeds { goes_forward(result.chain, request, distance) }
   claim if succeeds {
     reports_jumps(result.chain, distance) and reports_largest_jump(result)
   }
 
-  claim if succeeds and request.waypoints.is_empty() { result.lower_bound == result.largest_jump }
+  claim if succeeds {
+    is_forward_chain(items_in(result.chain), item_count, request, distance)
+  }
+
+  claim if succeeds {
+    every rival: List<Int> {
+      if is_forward_chain(rival, item_count, request, distance) {
+        has_jump_of(result.lower_bound, rival, distance)
+      }
+    }
+  }
+
+  claim if succeeds { result.lower_bound <= result.largest_jump }
+  claim if succeeds and legs_are_apart(item_count, request, distance) {
+    result.lower_bound == result.largest_jump
+  }
 
   request.check(item_count)
   track = tracks.lay_out(item_count, request, distance)
@@ -76,11 +91,34 @@ pub fn plan_by_index(item_count: Size, request: Request, distance: pure fn(Int, 
     if follows(found.chain, positions, track, request.steps) {
       meets_request(found.chain, item_count, request)
         and goes_forward(found.chain, request, distance)
+        and is_forward_chain(items_in(found.chain), item_count, request, distance)
     }
   } by {
     keeps_rules(found.chain, positions, track, item_count, request, distance)
+    forward.track_chain_is_forward(
+      items_in(found.chain),
+      positions,
+      track,
+      item_count,
+      request,
+      distance,
+    )
   }
 
+  prove every rival: List<Int> {
+    if is_forward_chain(rival, item_count, request, distance) {
+      has_jump_of(found.lower_bound, rival, distance)
+    }
+  } by {
+    forward.forward_chain_is_on_track(rival, track, item_count, request, distance)
+    prove every positions: List<Int> {
+      if forward.lies_at(rival, positions, track) and is_chain(positions, track, request.steps) {
+        has_jump_of(found.lower_bound, rival, distance)
+      }
+    }
+  }
+
+  proof forward.apart_legs_share_nothing(track, item_count, request, distance)
   found
 }
 
@@ -93,6 +131,7 @@ fn plan_along(track: [Stop], request: Request, jump: pure fn(Int, Int) -> F64) -
     is_smoothest(result, track, request, jump) and reports_largest_jump(result)
   }
 
+  claim if succeeds { 0.0 <= result.lower_bound <= result.largest_jump }
   claim if succeeds and track.all_distinct(stop => stop.item) {
     result.lower_bound == result.largest_jump
   }
@@ -102,6 +141,12 @@ fn plan_along(track: [Stop], request: Request, jump: pure fn(Int, Int) -> F64) -
 
   // This keeps the proof below from having to search through each way that choose can end.
   prove is_chain(positions, track, request.steps)
+
+  prove every rival: List<Int> {
+    if is_chain(rival, track, request.steps) { has_jump_of(found.lower_bound, rival, jump) }
+  } by {
+    reaches(found.lower_bound, rival, track, request.steps, jump)
+  }
 
   substitutes = advice.substitutes(positions, track, request.max_substitutes, jump)
   chain = List.filled_by(positions.size, step => {
@@ -117,6 +162,8 @@ fn plan_along(track: [Stop], request: Request, jump: pure fn(Int, Int) -> F64) -
 
   prove follows(chain, positions, track, request.steps)
   gap = advice.widest_gap(positions, track, jump)
+  proof reaches(found.chain.largest_jump, positions, track, request.steps, jump)
+  prove gap.size == found.chain.largest_jump
   Plan { chain, largest_jump: found.chain.largest_jump, gap, lower_bound: found.lower_bound }
 }
 
@@ -124,6 +171,13 @@ fn plan_along(track: [Stop], request: Request, jump: pure fn(Int, Int) -> F64) -
 pub fn Plan.indexes(self) -> List<Int> { @chain.map(stone => stone.item) }
 
 // The claims are written in these terms.
+
+spec fn items_in(chain: [Stone]) -> [Int] { chain.map(stone => stone.item) }
+
+// The chain has a jump of at least this size.
+spec fn has_jump_of(size: F64, chain: [Int], distance: pure fn(Int, Int) -> F64) -> Bool {
+  any step in 0..chain.size - 1 { distance(chain[step], chain[step + 1]) >= size }
+}
 
 spec fn meets_request(chain: [Stone], item_count: Int, request: Request) -> Bool {
   request.steps >= 1
@@ -187,7 +241,7 @@ spec fn is_smoothest(
   jump: pure fn(Int, Int) -> F64,
 ) -> Bool {
   (every rival: List<Int> {
-    if is_chain(rival, track, request.steps) { not stays_below(rival, found.lower_bound, jump) }
+    if is_chain(rival, track, request.steps) { has_jump_of(found.lower_bound, rival, jump) }
   })
     and any positions: List<Int> {
       follows(found.chain, positions, track, request.steps)

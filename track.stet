@@ -344,6 +344,15 @@ pub spec fn is_forward_jump(from: Int, to: Int, track: [Stop]) -> Bool {
   0 <= from < to < track.size and every passed in from + 1..to { not track[passed].is_anchor }
 }
 
+// Every jump that a chain could make has a size that's finite and not negative.
+pub spec fn is_measured(track: [Stop], jump: pure fn(Int, Int) -> F64) -> Bool {
+  every to in 0..track.size {
+    every from in 0..to {
+      if is_forward_jump(from, to, track) { search.measure(from, to, jump) is not none }
+    }
+  }
+}
+
 pub spec fn repeats_nothing(positions: [Int], track: [Stop]) -> Bool {
   every later in 0..positions.size {
     every earlier in 0..later {

@@ -73,3 +73,25 @@ proof fn jump_keeps_leg(
 
   prove request.waypoints.has(track[from].item) == is_waypoint
 }
+
+proof fn reaches(
+  bound: F64,
+  positions: [Int],
+  track: [Stop],
+  steps: Int,
+  jump: pure fn(Int, Int) -> F64,
+) {
+  require steps >= 1, tracks.is_forward(positions, track, steps), tracks.is_measured(track, jump)
+  require bound >= 0.0, not stays_below(positions, bound, jump)
+
+  claim has_jump_of(bound, positions, jump)
+
+  prove every step in 0..steps {
+    search.measure(positions[step], positions[step + 1], jump) is not none
+  }
+
+  prove search.measure(positions[0], positions[1], jump) is some(size) and size >= 0.0
+  prove any step in 0..steps {
+    search.measure(positions[step], positions[step + 1], jump) is some(size) and size >= bound
+  }
+}

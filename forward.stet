@@ -1,0 +1,84 @@
+// Says what a forward chain is, in the caller's terms: a list of items, a request and a distance.
+// Only claims use this. The search works on the track, and proofs/forward.stet links the two.
+
+part proofs/forward
+
+import ./request { Request }
+import ./track {
+  Stop, breaks_ties, is_chain, is_eligible, is_forward, is_forward_jump, is_laid_out,
+  progress_between, repeats_only_across_legs, wins_tie,
+}
+
+// The chain has the requested steps and endpoints, repeats no item, and only moves forward.
+pub spec fn is_forward_chain(
+  chain: [Int],
+  item_count: Int,
+  request: Request,
+  distance: pure fn(Int, Int) -> F64,
+) -> Bool {
+  request.steps >= 1
+    and chain.size == request.steps + 1
+    and chain[0] == request.from
+    and chain[request.steps] == request.to
+    and chain.all_distinct(item => item)
+    and every step in 1..chain.size {
+      may_follow(
+        chain[step - 1],
+        chain[step],
+        leg_at(chain, step, request),
+        item_count,
+        request,
+        distance,
+      )
+    }
+}
+
+// An item's leg is the number of waypoints before it.
+pub spec fn leg_at(chain: [Int], step: Int, request: Request) -> Int {
+  if step <= 0 or step > chain.size { return 0 }
+  leg_at(chain, step - 1, request) + if request.waypoints.has(chain[step - 1]) { 1 } else { 0 }
+}
+
+// A jump goes to the end of its leg, or else to an eligible item that's further along it.
+pub spec fn may_follow(
+  before: Int,
+  item: Int,
+  leg: Int,
+  item_count: Int,
+  request: Request,
+  distance: pure fn(Int, Int) -> F64,
+) -> Bool {
+  (start, end) = (request.anchor(leg), request.anchor(leg + 1))
+  0 <= leg <= request.waypoints.size
+    and (item == end
+      or (is_eligible(item, leg, item_count, request, distance)
+        and (before == start or comes_before(before, item, start, end, distance))))
+}
+
+pub spec fn comes_before(
+  first: Int,
+  second: Int,
+  start: Int,
+  end: Int,
+  distance: pure fn(Int, Int) -> F64,
+) -> Bool {
+  progress_between(start, end, first, distance) is some(ours)
+    and progress_between(start, end, second, distance) is some(theirs)
+    and (ours < theirs or (ours == theirs and wins_tie(first, second, start, end, distance)))
+}
+
+// No item is eligible for two legs. That's always so without waypoints.
+pub spec fn legs_are_apart(
+  item_count: Int,
+  request: Request,
+  distance: pure fn(Int, Int) -> F64,
+) -> Bool {
+  every later in 0..request.waypoints.size + 1 {
+    every earlier in 0..later {
+      every item in 0..item_count {
+        not is_eligible(item, earlier, item_count, request, distance)
+          or not is_eligible(item, later, item_count, request, distance)
+      }
+    }
+  }
+}
