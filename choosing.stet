@@ -16,6 +16,8 @@ pub fn choose(track: [Stop], request: Request, jump: pure fn(Int, Int) -> F64) -
     legs.has_best_legs(result.chain.positions, result.chain.positions.size, track, jump)
   }
 
+  claim if fails bad { bad.is_real(track.size, jump) }
+
   pace = tracks.pace_of(track, request.steps, jump)
   if request.waypoints.is_empty() {
     return sharing.share_out(track, request.steps, request.sharing_effort, pace, jump)
@@ -30,6 +32,7 @@ fn choose_by_jumps(track: [Stop], request: Request, jump: pure fn(Int, Int) -> F
   proved require repeats_only_across_legs(track)
 
   claim if succeeds { is_smoothest(result, track, request.steps, jump) }
+  claim if fails bad { bad.is_real(track.size, jump) }
 
   // One aim at a time, or a leg could take for a lesser gain an item that another needs more.
   shared = sharing.share_out(track, request.steps, request.sharing_effort, none, jump)

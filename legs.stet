@@ -34,6 +34,8 @@ pub fn smooth(chain: Chain, track: [Stop], aim: Aim, jump: pure fn(Int, Int) -> 
     has_best_legs(result.positions, result.positions.size, track, jump)
   }
 
+  claim if fails bad { bad.is_real(track.size, jump) }
+
   var positions = copy chain.positions
 
   // A leg that's rerouted frees items, which an earlier leg may want.
@@ -59,6 +61,7 @@ fn reroute_each(
   claim positions.size == (old positions).size
   claim if succeeds { is_no_worse(positions, old positions, track, jump) }
   claim if succeeds and not result { has_best_legs(positions, positions.size, track, jump) }
+  claim if fails bad { bad.is_real(track.size, jump) }
 
   var has_changed = false, first = 0
   for last in 1..positions.size {
@@ -96,6 +99,8 @@ fn reroute(
   claim if succeeds and not result {
     positions == old positions and is_best_leg(positions, first, last, track, jump)
   }
+
+  claim if fails bad { bad.is_real(track.size, jump) }
 
   (before, after) = (positions[..first], positions[last + 1..])
   taken = Set.of((before + after).map(position => track[position].item))

@@ -75,3 +75,7 @@ pub spec fn Request.makes_sense(self, item_count: Int) -> Bool {
 pub spec fn Request.anchor(self, at: Int) -> Int {
   if at <= 0 { @from } else if at <= @waypoints.size { @waypoints[at - 1] } else { @to }
 }
+
+pub spec fn Request.may_use(self, item: Int, item_count: Int) -> Bool {
+  0 <= item < item_count and not @excluded.has(item)
+}

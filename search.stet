@@ -69,6 +69,8 @@ pub fn best_chain(course: Course, pace: Pace?, jump: pure fn(Int, Int) -> F64) -
     }
   }
 
+  claim if fails bad { bad.is_real(course.roles.size, jump) }
+
   limits = jump_limits(course, jump)
   largest_jump = limits[course.end - course.start][course.steps]
   prove every rival: List<Int> {
@@ -302,6 +304,15 @@ pub spec fn Course.allows_jump(self, from: Int, to: Int) -> Bool {
     and @roles[from] is not :closed
     and @roles[to] is not :closed
     and every passed in from + 1..to { @roles[passed] is not :required }
+}
+
+pub spec fn is_bad(from: Int, to: Int, jump: pure fn(Int, Int) -> F64) -> Bool {
+  not 0.0 <= jump(from, to) < F64.infinity()
+}
+
+// The jump is between two of this many positions, and really is bad.
+pub spec fn BadJump.is_real(self, count: Int, jump: pure fn(Int, Int) -> F64) -> Bool {
+  0 <= @from < @to < count and is_bad(@from, @to, jump)
 }
 
 pub spec fn is_within(from: Int, to: Int, limit: F64, jump: pure fn(Int, Int) -> F64) -> Bool {

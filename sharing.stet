@@ -53,6 +53,8 @@ pub fn share_out(
     result.lower_bound == result.chain.largest_jump
   }
 
+  claim if fails bad { bad.is_real(track.size, jump) }
+
   whole = whole_course(track, steps)
   ideal = solve(whole, pace, jump)
   prove keeps_anchors(whole, track, steps)
@@ -141,6 +143,8 @@ pub fn share_steadily(
       and chain.largest_jump >= 0.0
   }
 
+  claim if fails bad { bad.is_real(track.size, jump) }
+
   whole = whole_course(track, held.size - 1)
   ideal = solve(whole, pace, jump)
   if ideal.positions == old_ideal { return none }
@@ -160,6 +164,8 @@ pub fn uncontested_ideal(
       and stays_within(chain.positions, chain.largest_jump, jump)
       and chain.largest_jump >= 0.0
   }
+
+  claim if fails bad { bad.is_real(track.size, jump) }
 
   whole = whole_course(track, steps)
   ideal = solve(whole, pace, jump)
@@ -192,6 +198,8 @@ fn settle_greedily(
       and stays_within(result.positions, result.largest_jump, jump)
       and result.largest_jump >= 0.0
   }
+
+  claim if fails bad { bad.is_real(track.size, jump) }
 
   var course = whole, chain = ideal
   loop {

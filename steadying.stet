@@ -22,6 +22,7 @@ pub fn steady(
 
   // Steadiness never costs a larger jump.
   claim if succeeds { result.largest_jump <= even.largest_jump }
+  claim if fails bad { bad.is_real(track.size, jump) }
 
   var chain = legs.smooth(even, track, :steadier(pace), jump)
   if sharing.share_steadily(chain.positions, old_ideal, track, pace, jump) is some(shared) {
@@ -57,6 +58,8 @@ fn offer(
   claim if succeeds {
     identical(chain, old chain) or is_finished(chain, rival.positions.size, track, jump)
   }
+
+  claim if fails bad { bad.is_real(track.size, jump) }
 
   if not legs.is_better(rival.positions, chain.positions, pace, jump) { return false }
   smoothed = legs.smooth(rival, track, :steadier(pace), jump)
@@ -115,6 +118,8 @@ fn best_within_legs(
       and legs.is_sound(chain.positions, chain.largest_jump, track, jump)
   }
 
+  claim if fails bad { bad.is_real(track.size, jump) }
+
   limits = largest_by_leg(positions, track, jump)
   sharing.uncontested_ideal(track, positions.size - 1, pace, (from, to) => {
     inflated(jump(from, to), limits[track[to].leg])
@@ -124,6 +129,7 @@ fn best_within_legs(
 // Makes a jump that's over its limit look huge, so that the search avoids it.
 fn inflated(size: F64, limit: F64) -> F64 {
   claim if 0.0 <= result < F64.infinity() { 0.0 <= size <= result }
+  claim if 0.0 <= size < F64.infinity() { 0.0 <= result < F64.infinity() }
 
   if size > limit and 0.0 < size < F64.max_value() { F64.max_value() } else { size }
 }

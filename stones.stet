@@ -74,10 +74,18 @@ pub fn plan_by_index(item_count: Size, request: Request, distance: pure fn(Int, 
     result.lower_bound == result.largest_jump
   }
 
+  claim if fails refusal { is_justified(refusal, item_count, request, distance) }
+
   request.check(item_count)
   track = tracks.lay_out(item_count, request, distance)
   most_steps = tracks.most_steps(track)
-  if request.steps > most_steps { fail :too_many_steps(most_steps) }
+  if request.steps > most_steps {
+    prove every rival: List<Int> { not is_forward_chain(rival, item_count, request, distance) } by {
+      forward.forward_chain_is_on_track(rival, track, item_count, request, distance)
+    }
+
+    fail :too_many_steps(most_steps)
+  }
 
   found = plan_along(
     track,
@@ -136,6 +144,8 @@ fn plan_along(track: [Stop], request: Request, jump: pure fn(Int, Int) -> F64) -
     result.lower_bound == result.largest_jump
   }
 
+  claim if fails bad { bad.is_real(track.size, jump) }
+
   found = choosing.choose(track, request, jump)
   positions = found.chain.positions
 
@@ -177,6 +187,26 @@ spec fn items_in(chain: [Stone]) -> [Int] { chain.map(stone => stone.item) }
 // The chain has a jump of at least this size.
 spec fn has_jump_of(size: F64, chain: [Int], distance: pure fn(Int, Int) -> F64) -> Bool {
   any step in 0..chain.size - 1 { distance(chain[step], chain[step + 1]) >= size }
+}
+
+// A request that makes sense is only refused for a distance that really is bad, or if it has no
+// forward chain.
+spec fn is_justified(
+  refusal: Refusal,
+  item_count: Int,
+  request: Request,
+  distance: pure fn(Int, Int) -> F64,
+) -> Bool {
+  match refusal {
+    :no_such_item(_) | :repeated_item(_) | :excluded_item(_) | :too_few_steps(_) =>
+      not request.makes_sense(item_count)
+    :too_many_steps(_) => every rival: List<Int> {
+      not is_forward_chain(rival, item_count, request, distance)
+    }
+    :bad_distance(from, to) => request.may_use(from, item_count)
+      and request.may_use(to, item_count)
+      and search.is_bad(from, to, distance)
+  }
 }
 
 spec fn meets_request(chain: [Stone], item_count: Int, request: Request) -> Bool {

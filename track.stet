@@ -40,6 +40,12 @@ pub fn lay_out(item_count: Size, request: Request, distance: pure fn(Int, Int) -
 
   claim if succeeds { breaks_ties(result, request, distance) }
   claim if succeeds { repeats_only_across_legs(result) }
+  claim if fails refusal {
+    refusal is :bad_distance(from, to)
+      and request.may_use(from, item_count)
+      and request.may_use(to, item_count)
+      and search.is_bad(from, to, distance)
+  }
 
   anchors = request.anchors()
   var is_free = List.filled(item_count, true)
@@ -66,7 +72,24 @@ pub fn lay_out(item_count: Size, request: Request, distance: pure fn(Int, Int) -
 
 // Returns the most steps that a chain can take, which is by visiting each of the track's items
 // once.
-pub fn most_steps(track: [Stop]) -> Int { Set.of(track.map(stop => stop.item)).size - 1 }
+pub fn most_steps(track: [Stop]) -> Int {
+  claim every positions: List<Int> {
+    if is_chain(positions, track, positions.size - 1) { positions.size - 1 <= result }
+  }
+
+  items = Set.of(track.map(stop => stop.item))
+  prove every positions: List<Int> {
+    if is_chain(positions, track, positions.size - 1) { positions.size <= items.size }
+  } by {
+    pigeonhole(
+      positions.map(position => track[position].item),
+      item => item,
+      items.items().map(entry => entry.key),
+    )
+  }
+
+  items.size - 1
+}
 
 // A stop's place is how far along all the legs together it lies, from 0 to 1. After k of n steps, a
 // perfectly steady chain is at k / n. If no leg has any length, every chain is as steady as
@@ -142,6 +165,13 @@ fn stops_between(
         }
       }
     }
+  }
+
+  claim if fails refusal {
+    refusal is :bad_distance(from, to)
+      and (from == start or is_free.get(from) == true)
+      and (to == end or is_free.get(to) == true)
+      and search.is_bad(from, to, distance)
   }
 
   length = measure(start, end, distance)
