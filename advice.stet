@@ -26,19 +26,38 @@ pub fn substitutes(
   limit: Size,
   jump: pure fn(Int, Int) -> F64,
 ) -> List<List<Substitute>> {
-  used = items_at(positions, track)
-  List.filled_by(positions.size, step => {
-    if track[positions[step]].is_anchor { return List<Substitute>() }
-    (before, after) = (positions[step - 1], positions[step + 1])
-    var found = spares_between(before, after, used, track).map(spare => Substitute {
-      item: track[spare].item,
-      larger_jump: max(jump(before, spare), jump(spare, after)),
-    })
+  claim result.size == positions.size and every step, found in result {
+    every substitute in found { fits(substitute, step, positions, track, jump) }
+  }
 
-    found.sort_by(substitute => substitute.larger_jump)
-    found.truncate(limit)
-    found
+  used = items_at(positions, track)
+  List.filled_by(positions.size, step => substitutes_at(step, positions, used, track, limit, jump))
+}
+
+fn substitutes_at(
+  step: Int,
+  positions: [Int],
+  used: Set<Int>,
+  track: [Stop],
+  limit: Size,
+  jump: pure fn(Int, Int) -> F64,
+) -> List<Substitute> {
+  claim if every position in positions {
+    0 <= position < track.size and used.has(track[position].item)
+  } {
+    every substitute in result { fits(substitute, step, positions, track, jump) }
+  }
+
+  if track[positions[step]].is_anchor { return [] }
+  (before, after) = (positions[step - 1], positions[step + 1])
+  var found = spares_between(before, after, used, track).map(spare => Substitute {
+    item: track[spare].item,
+    larger_jump: max(jump(before, spare), jump(spare, after)),
   })
+
+  found.sort_by(substitute => substitute.larger_jump)
+  found.truncate(limit)
+  found
 }
 
 pub fn widest_gap(positions: [Int], track: [Stop], jump: pure fn(Int, Int) -> F64) -> Gap {
@@ -71,10 +90,43 @@ fn items_at(positions: [Int], track: [Stop]) -> Set<Int> {
 }
 
 fn spares_between(before: Int, after: Int, used: Set<Int>, track: [Stop]) -> List<Int> {
+  claim every spare in result {
+    before < spare < after and 0 <= spare < track.size and not used.has(track[spare].item)
+  }
+
   var spares = List<Int>()
   for position in before + 1..after {
     if not used.has(track[position].item) { spares.push(position) }
   }
 
   spares
+}
+
+// The claims are written in these terms.
+
+pub spec fn fits(
+  substitute: Substitute,
+  step: Int,
+  positions: [Int],
+  track: [Stop],
+  jump: pure fn(Int, Int) -> F64,
+) -> Bool {
+  is_spare(substitute.item, step, positions, track)
+    and any spare in positions[step - 1] + 1..positions[step + 1] {
+      track[spare].item == substitute.item
+        and identical(
+          substitute.larger_jump,
+          max(jump(positions[step - 1], spare), jump(spare, positions[step + 1])),
+        )
+    }
+}
+
+// The item is unused and has a stop between this step's neighbors, and the step isn't on an anchor.
+pub spec fn is_spare(item: Int, step: Int, positions: [Int], track: [Stop]) -> Bool {
+  0 < step < positions.size - 1
+    and (every position in positions {
+      0 <= position < track.size and track[position].item != item
+    })
+    and not track[positions[step]].is_anchor
+    and any spare in positions[step - 1] + 1..positions[step + 1] { track[spare].item == item }
 }

@@ -74,6 +74,9 @@ pub fn plan_by_index(item_count: Size, request: Request, distance: pure fn(Int, 
     result.lower_bound == result.largest_jump
   }
 
+  claim if succeeds { can_swap_any(result.chain, item_count, request, distance) }
+
+  claim if succeeds { reports_larger_jumps(result.chain, distance) }
   claim if fails refusal { is_justified(refusal, item_count, request, distance) }
 
   request.check(item_count)
@@ -124,6 +127,14 @@ pub fn plan_by_index(item_count: Size, request: Request, distance: pure fn(Int, 
         has_jump_of(found.lower_bound, rival, distance)
       }
     }
+  }
+
+  prove every positions: List<Int> {
+    if follows(found.chain, positions, track, request.steps) {
+      can_swap_any(found.chain, item_count, request, distance)
+    }
+  } by {
+    spares_can_swap(found.chain, positions, track, item_count, request, distance)
   }
 
   proof forward.apart_legs_share_nothing(track, item_count, request, distance)
@@ -209,6 +220,45 @@ spec fn is_justified(
   }
 }
 
+spec fn can_swap_any(
+  chain: [Stone],
+  item_count: Int,
+  request: Request,
+  distance: pure fn(Int, Int) -> F64,
+) -> Bool {
+  every step, stone in chain {
+    every other in stone.substitutes {
+      can_swap(step, other.item, chain, item_count, request, distance)
+    }
+  }
+}
+
+spec fn reports_larger_jumps(chain: [Stone], distance: pure fn(Int, Int) -> F64) -> Bool {
+  every step in 1..chain.size - 1 {
+    every other in chain[step].substitutes {
+      identical(
+        other.larger_jump,
+        max(distance(chain[step - 1].item, other.item), distance(other.item, chain[step + 1].item)),
+      )
+    }
+  }
+}
+
+// The item is a new one, it doesn't replace an endpoint or a waypoint, and the chain stays forward.
+spec fn can_swap(
+  step: Int,
+  item: Int,
+  chain: [Stone],
+  item_count: Int,
+  request: Request,
+  distance: pure fn(Int, Int) -> F64,
+) -> Bool {
+  0 < step < chain.size - 1
+    and item != chain[step].item
+    and not request.waypoints.has(chain[step].item)
+    and is_forward_chain(items_in(chain).with_item_at(step, item), item_count, request, distance)
+}
+
 spec fn meets_request(chain: [Stone], item_count: Int, request: Request) -> Bool {
   request.steps >= 1
     and chain.size == request.steps + 1
@@ -275,6 +325,11 @@ spec fn is_smoothest(
   })
     and any positions: List<Int> {
       follows(found.chain, positions, track, request.steps)
+        and (every step, stone in found.chain {
+          every substitute in stone.substitutes {
+            advice.fits(substitute, step, positions, track, jump)
+          }
+        })
         and stays_within(positions, found.largest_jump, jump)
         and (every step, stone in found.chain {
           stone.jump == if step == 0 { 0.0 } else { jump(positions[step - 1], positions[step]) }
@@ -289,6 +344,9 @@ spec fn follows(chain: [Stone], positions: [Int], track: [Stop], steps: Int) -> 
     and chain.size == positions.size
     and every step, stone in chain {
       stop = track[positions[step]]
-      stone.item == stop.item and stone.leg == stop.leg and identical(stone.progress, stop.progress)
+      stone.item == stop.item
+        and stone.leg == stop.leg
+        and identical(stone.progress, stop.progress)
+        and every other in stone.substitutes { advice.is_spare(other.item, step, positions, track) }
     }
 }

@@ -25,7 +25,7 @@ spec fn leg_after(stop: Stop, request: Request) -> Int {
   stop.leg + if request.waypoints.has(stop.item) { 1 } else { 0 }
 }
 
-proof fn knows_anchors(
+pub proof fn knows_anchors(
   at: Int,
   track: [Stop],
   item_count: Int,

@@ -95,3 +95,37 @@ proof fn reaches(
     search.measure(positions[step], positions[step + 1], jump) is some(size) and size >= bound
   }
 }
+
+proof fn spares_can_swap(
+  chain: [Stone],
+  positions: [Int],
+  track: [Stop],
+  item_count: Int,
+  request: Request,
+  distance: pure fn(Int, Int) -> F64,
+) {
+  require forward.is_track(track, item_count, request, distance),
+    follows(chain, positions, track, request.steps)
+
+  claim can_swap_any(chain, item_count, request, distance)
+
+  prove every step in 1..positions.size - 1 {
+    every spare in positions[step - 1] + 1..positions[step + 1] {
+      if advice.is_spare(track[spare].item, step, positions, track) {
+        can_swap(step, track[spare].item, chain, item_count, request, distance)
+      }
+    }
+  } by {
+    swapped = positions.with_item_at(step, spare)
+    prove is_chain(swapped, track, request.steps)
+    forward.knows_anchors(positions[step], track, item_count, request, distance)
+    forward.track_chain_is_forward(
+      items_in(chain).with_item_at(step, track[spare].item),
+      swapped,
+      track,
+      item_count,
+      request,
+      distance,
+    )
+  }
+}
