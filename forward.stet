@@ -3,6 +3,7 @@
 
 part proofs/forward
 
+import ./legs { is_leg, is_rerouting }
 import ./request { Request }
 import ./track {
   Stop, breaks_ties, is_chain, is_eligible, is_forward, is_forward_jump, is_laid_out,
@@ -81,4 +82,14 @@ pub spec fn legs_are_apart(
       }
     }
   }
+}
+
+// These two steps are the ends of one of the chain's legs, and the rival only differs between them.
+pub spec fn reroutes(rival: [Int], chain: [Int], first: Int, last: Int, request: Request) -> Bool {
+  0 <= first < last < chain.size
+    and rival.size == chain.size
+    and (every step in first..last + 1 {
+      request.is_anchor(chain[step]) == (step == first or step == last)
+    })
+    and every step in 0..chain.size { first < step < last or rival[step] == chain[step] }
 }

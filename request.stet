@@ -46,6 +46,7 @@ pub fn Request.anchors(self) -> List<Int> {
 // Fails if the request makes no sense for this many items, whatever their distances.
 pub fn Request.check(self, item_count: Size) fails Refusal {
   claim succeeds == @makes_sense(item_count)
+  claim if fails refusal { refusal is not :too_many_steps(_) | :bad_distance(_, _) }
 
   anchors = @anchors()
   for item in anchors + @excluded {
@@ -78,4 +79,8 @@ pub spec fn Request.anchor(self, at: Int) -> Int {
 
 pub spec fn Request.may_use(self, item: Int, item_count: Int) -> Bool {
   0 <= item < item_count and not @excluded.has(item)
+}
+
+pub spec fn Request.is_anchor(self, item: Int) -> Bool {
+  item == @from or item == @to or @waypoints.has(item)
 }

@@ -36,6 +36,7 @@ pub proof fn knows_anchors(
 
   claim 0 <= track[at].leg <= request.waypoints.size
   claim (track[at].item == request.to) == (at == track.size - 1)
+  claim request.is_anchor(track[at].item) == track[at].is_anchor
   claim request.waypoints.has(track[at].item) == (0 < at < track.size - 1 and track[at].is_anchor)
   claim (track[at].item == request.anchor(leg_after(track[at], request)))
     == (track[at].is_anchor and at < track.size - 1)
@@ -212,7 +213,7 @@ pub proof fn forward_chain_is_on_track(
   prove lies_at(chain, positions, track) and is_chain(positions, track, request.steps)
 }
 
-pub proof fn apart_legs_share_nothing(
+pub proof fn knows_track(
   track: [Stop],
   item_count: Int,
   request: Request,
@@ -220,6 +221,11 @@ pub proof fn apart_legs_share_nothing(
 ) {
   require is_track(track, item_count, request, distance), repeats_only_across_legs(track)
 
+  claim every at in 0..track.size { request.is_anchor(track[at].item) == track[at].is_anchor } by {
+    knows_anchors(at, track, item_count, request, distance)
+  }
+
+  claim every stop in track { request.may_use(stop.item, item_count) }
   claim if legs_are_apart(item_count, request, distance) { track.all_distinct(stop => stop.item) }
 
   prove every at in 0..track.size {
@@ -232,5 +238,48 @@ pub proof fn apart_legs_share_nothing(
         0 <= track[a].leg < track[b].leg <= request.waypoints.size
       }
     }
+  }
+}
+
+pub proof fn rerouting_is_on_track(
+  rival: [Int],
+  theirs: [Int],
+  chain: [Int],
+  ours: [Int],
+  first: Int,
+  last: Int,
+  track: [Stop],
+  request: Request,
+) {
+  require repeats_only_across_legs(track)
+  require every stop in track { request.is_anchor(stop.item) == stop.is_anchor }
+  require is_chain(ours, track, request.steps), lies_at(chain, ours, track)
+  require is_chain(theirs, track, request.steps), lies_at(rival, theirs, track)
+  require reroutes(rival, chain, first, last, request)
+
+  claim is_leg(ours, first, last, track) and is_rerouting(theirs, ours, first, last, track)
+
+  prove track[ours[last]].is_anchor and theirs[last] == ours[last]
+
+  stops_agree(0, first, theirs, ours, track, request.steps)
+  stops_agree(last, request.steps, theirs, ours, track, request.steps)
+}
+
+// Two chains that are at the same stop stay together for as long as they have the same items.
+proof fn stops_agree(first: Int, last: Int, theirs: [Int], ours: [Int], track: [Stop], steps: Int) {
+  require repeats_only_across_legs(track),
+    is_forward(theirs, track, steps),
+    is_forward(ours, track, steps)
+  require 0 <= first <= last <= steps, theirs[first] == ours[first]
+  require every step in first..last + 1 { track[theirs[step]].item == track[ours[step]].item }
+  decreases last
+
+  claim every step in first..last + 1 { theirs[step] == ours[step] }
+
+  if first < last {
+    stops_agree(first, last - 1, theirs, ours, track, steps)
+    prove is_forward_jump(ours[last - 1], ours[last], track)
+      and is_forward_jump(ours[last - 1], theirs[last], track)
+    prove theirs[last] == ours[last]
   }
 }

@@ -2,7 +2,127 @@
 
 part of stones
 
-proof fn keeps_rules(
+// This is what the search needs to know of a track that's laid out for this request.
+spec fn suits(track: [Stop], request: Request) -> Bool {
+  request.steps >= 1
+    and tracks.repeats_only_across_legs(track)
+    and (every stop in track { request.is_anchor(stop.item) == stop.is_anchor })
+    and (not request.waypoints.is_empty() or track.all_distinct(stop => stop.item))
+}
+
+// This is what can be said of a plan without measuring anything.
+spec fn is_well_formed(found: Plan, track: [Stop], request: Request) -> Bool {
+  reports_largest_jump(found)
+    and found.lower_bound <= found.largest_jump
+    and (found.lower_bound == found.largest_jump or not track.all_distinct(stop => stop.item))
+    and any positions: List<Int> { follows(found.chain, positions, track, request.steps) }
+}
+
+// The plan's stones and advice are those of a chain along the track.
+spec fn describes_chain(
+  found: Plan,
+  track: [Stop],
+  request: Request,
+  jump: pure fn(Int, Int) -> F64,
+) -> Bool {
+  any positions: List<Int> {
+    follows(found.chain, positions, track, request.steps) and every step, stone in found.chain {
+      stone.jump == (if step == 0 { 0.0 } else { jump(positions[step - 1], positions[step]) })
+        and every other in stone.substitutes { advice.fits(other, step, positions, track, jump) }
+    }
+  }
+}
+
+spec fn follows(chain: [Stone], positions: [Int], track: [Stop], steps: Int) -> Bool {
+  is_chain(positions, track, steps)
+    and chain.size == positions.size
+    and every step, stone in chain {
+      stop = track[positions[step]]
+      stone.item == stop.item
+        and stone.leg == stop.leg
+        and identical(stone.progress, stop.progress)
+        and every other in stone.substitutes { advice.is_spare(other.item, step, positions, track) }
+    }
+}
+
+spec fn beats_rivals(
+  found: Plan,
+  track: [Stop],
+  request: Request,
+  jump: pure fn(Int, Int) -> F64,
+) -> Bool {
+  every rival: List<Int> {
+    every theirs: List<Int> {
+      if forward.lies_at(rival, theirs, track) and is_chain(theirs, track, request.steps) {
+        is_no_better(rival, theirs, found, request, jump)
+      }
+    }
+  }
+}
+
+spec fn beats_items(
+  found: Plan,
+  track: [Stop],
+  request: Request,
+  distance: pure fn(Int, Int) -> F64,
+) -> Bool {
+  every rival: List<Int> {
+    every theirs: List<Int> {
+      if forward.lies_at(rival, theirs, track) and is_chain(theirs, track, request.steps) {
+        is_no_better(rival, rival, found, request, distance)
+      }
+    }
+  }
+}
+
+proof fn promises_are_kept(
+  found: Plan,
+  track: [Stop],
+  item_count: Int,
+  request: Request,
+  distance: pure fn(Int, Int) -> F64,
+) {
+  require forward.is_track(track, item_count, request, distance), track.size <= 1 << 48
+  require is_well_formed(found, track, request)
+
+  claim keeps_rules(found.chain, item_count, request, distance)
+  claim every rival: List<Int> {
+    if beats_items(found, track, request, distance)
+        and is_forward_chain(rival, item_count, request, distance) {
+      is_no_better(rival, rival, found, request, distance)
+    }
+  } by {
+    forward.forward_chain_is_on_track(rival, track, item_count, request, distance)
+  }
+
+  prove every positions: List<Int> {
+    if follows(found.chain, positions, track, request.steps) {
+      keeps_rules(found.chain, item_count, request, distance)
+    }
+  } by {
+    follower_keeps_rules(found.chain, positions, track, item_count, request, distance)
+  }
+}
+
+proof fn follower_keeps_rules(
+  chain: [Stone],
+  positions: [Int],
+  track: [Stop],
+  item_count: Int,
+  request: Request,
+  distance: pure fn(Int, Int) -> F64,
+) {
+  require forward.is_track(track, item_count, request, distance),
+    follows(chain, positions, track, request.steps)
+
+  claim keeps_rules(chain, item_count, request, distance)
+
+  follower_meets_request(chain, positions, track, item_count, request, distance)
+  forward.track_chain_is_forward(items_in(chain), positions, track, item_count, request, distance)
+  spares_can_swap(chain, positions, track, item_count, request, distance)
+}
+
+proof fn follower_meets_request(
   chain: [Stone],
   positions: [Int],
   track: [Stop],
@@ -127,5 +247,68 @@ proof fn spares_can_swap(
       request,
       distance,
     )
+  }
+}
+
+proof fn no_rival_is_better(
+  found: Plan,
+  chosen: Outcome,
+  track: [Stop],
+  request: Request,
+  jump: pure fn(Int, Int) -> F64,
+) {
+  spec ours = chosen.chain.positions
+
+  require suits(track, request)
+  require choosing.is_smoothest(chosen, track, request.steps, jump)
+  require request.waypoints.is_empty() or legs.has_best_legs(ours, ours.size, track, jump)
+  require follows(found.chain, ours, track, request.steps), found.lower_bound == chosen.lower_bound
+  require every step in 1..ours.size {
+    search.measure(ours[step - 1], ours[step], jump) == found.chain[step].jump
+  }
+
+  claim beats_rivals(found, track, request, jump)
+
+  prove every rival: List<Int> {
+    every theirs: List<Int> {
+      if forward.lies_at(rival, theirs, track) and is_chain(theirs, track, request.steps) {
+        is_no_better(rival, theirs, found, request, jump)
+      }
+    }
+  } by {
+    reaches(found.lower_bound, theirs, track, request.steps, jump)
+    prove every last in 0..ours.size {
+      every first in 0..last {
+        if not request.waypoints.is_empty()
+            and forward.reroutes(rival, items_in(found.chain), first, last, request) {
+          is_no_smoother(theirs, found.chain, first, last, jump)
+        }
+      }
+    } by {
+      forward.rerouting_is_on_track(
+        rival,
+        theirs,
+        items_in(found.chain),
+        ours,
+        first,
+        last,
+        track,
+        request,
+      )
+      prove legs.is_best_leg(ours, first, last, track, jump)
+      prove every step in first..last {
+        search.measure(theirs[step], theirs[step + 1], jump) is some(size) and size >= 0.0
+      }
+
+      prove every step in first + 1..last + 1 {
+        any other in first..last {
+          search.measure(theirs[other], theirs[other + 1], jump) is some(size)
+            and size >= found.chain[step].jump
+        }
+      } by {
+        prove not stays_below(theirs[first..last + 1], found.chain[step].jump, jump)
+        prove search.measure(theirs[first], theirs[first + 1], jump) is some(size) and size >= 0.0
+      }
+    }
   }
 }

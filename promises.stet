@@ -1,0 +1,190 @@
+// What plan and plan_by_index claim, in terms of the caller's items and distance.
+
+part of stones
+
+spec fn keeps_promises(
+  found: Plan,
+  item_count: Int,
+  request: Request,
+  distance: pure fn(Int, Int) -> F64,
+) -> Bool {
+  keeps_rules(found.chain, item_count, request, distance)
+    and reports_jumps(found.chain, distance)
+    and reports_larger_jumps(found.chain, distance)
+    and reports_largest_jump(found)
+    and found.lower_bound <= found.largest_jump
+    and (found.lower_bound == found.largest_jump
+      or not legs_are_apart(item_count, request, distance))
+    and every rival: List<Int> {
+      if is_forward_chain(rival, item_count, request, distance) {
+        is_no_better(rival, rival, found, request, distance)
+      }
+    }
+}
+
+spec fn keeps_rules(
+  chain: [Stone],
+  item_count: Int,
+  request: Request,
+  distance: pure fn(Int, Int) -> F64,
+) -> Bool {
+  meets_request(chain, item_count, request)
+    and goes_forward(chain, request, distance)
+    and is_forward_chain(items_in(chain), item_count, request, distance)
+    and can_swap_any(chain, item_count, request, distance)
+}
+
+// The rival has a jump of at least the plan's lower bound. And if it only takes one leg another
+// way, it's no smoother there. Its jumps are measured between its stops, which are either the items
+// themselves or their positions on the track.
+spec fn is_no_better(
+  rival: [Int],
+  stops: [Int],
+  found: Plan,
+  request: Request,
+  distance: pure fn(Int, Int) -> F64,
+) -> Bool {
+  has_jump_of(found.lower_bound, stops, distance)
+    and (request.waypoints.is_empty() or every last in 0..found.chain.size {
+      every first in 0..last {
+        if forward.reroutes(rival, items_in(found.chain), first, last, request) {
+          is_no_smoother(stops, found.chain, first, last, distance)
+        }
+      }
+    })
+}
+
+// The chain has a jump of at least this size.
+spec fn has_jump_of(size: F64, chain: [Int], distance: pure fn(Int, Int) -> F64) -> Bool {
+  any step in 0..chain.size - 1 { distance(chain[step], chain[step + 1]) >= size }
+}
+
+spec fn is_no_smoother(
+  rival: [Int],
+  chain: [Stone],
+  first: Int,
+  last: Int,
+  distance: pure fn(Int, Int) -> F64,
+) -> Bool {
+  0 <= first < last < chain.size
+    and rival.size == chain.size
+    and every ours in first + 1..last + 1 {
+      chain[ours].jump >= 0.0 and any theirs in first..last {
+        distance(rival[theirs], rival[theirs + 1]) >= chain[ours].jump
+      }
+    }
+}
+
+// A request that makes sense is only refused for a distance that really is bad, or if it has no
+// forward chain.
+spec fn is_justified(
+  refusal: Refusal,
+  item_count: Int,
+  request: Request,
+  distance: pure fn(Int, Int) -> F64,
+) -> Bool {
+  match refusal {
+    :no_such_item(_) | :repeated_item(_) | :excluded_item(_) | :too_few_steps(_) =>
+      not request.makes_sense(item_count)
+    :too_many_steps(_) => every rival: List<Int> {
+      not is_forward_chain(rival, item_count, request, distance)
+    }
+    :bad_distance(from, to) => request.may_use(from, item_count)
+      and request.may_use(to, item_count)
+      and search.is_bad(from, to, distance)
+  }
+}
+
+spec fn meets_request(chain: [Stone], item_count: Int, request: Request) -> Bool {
+  request.steps >= 1
+    and chain.size == request.steps + 1
+    and chain[0].item == request.from
+    and chain[request.steps].item == request.to
+    and chain.all_distinct(stone => stone.item)
+    and (every stone in chain {
+      0 <= stone.item < item_count and not request.excluded.has(stone.item)
+    })
+    and every leg, waypoint in request.waypoints {
+      any stone in chain { stone.item == waypoint and stone.leg == leg }
+    }
+}
+
+// Each waypoint starts the next leg. Within a leg, progress is as the distances say, and never
+// falls.
+spec fn goes_forward(chain: [Stone], request: Request, distance: pure fn(Int, Int) -> F64) -> Bool {
+  every step in 1..chain.size {
+    (before, stone) = (chain[step - 1], chain[step])
+    (start, end) = (request.anchor(stone.leg), request.anchor(stone.leg + 1))
+    progress = if stone.item == end {
+      some(1.0)
+    } else {
+      tracks.progress_between(start, end, stone.item, distance)
+    }
+
+    progress == stone.progress
+      and if request.waypoints.has(before.item) {
+        stone.leg == before.leg + 1
+      } else {
+        stone.leg == before.leg and stone.progress >= before.progress
+      }
+  }
+}
+
+spec fn can_swap_any(
+  chain: [Stone],
+  item_count: Int,
+  request: Request,
+  distance: pure fn(Int, Int) -> F64,
+) -> Bool {
+  every step, stone in chain {
+    every other in stone.substitutes {
+      can_swap(step, other.item, chain, item_count, request, distance)
+    }
+  }
+}
+
+// The item is a new one, it doesn't replace an endpoint or a waypoint, and the chain stays forward.
+spec fn can_swap(
+  step: Int,
+  item: Int,
+  chain: [Stone],
+  item_count: Int,
+  request: Request,
+  distance: pure fn(Int, Int) -> F64,
+) -> Bool {
+  0 < step < chain.size - 1
+    and item != chain[step].item
+    and not request.waypoints.has(chain[step].item)
+    and is_forward_chain(items_in(chain).with_item_at(step, item), item_count, request, distance)
+}
+
+// Each stone's jump is the distance from the one before.
+spec fn reports_jumps(chain: [Stone], distance: pure fn(Int, Int) -> F64) -> Bool {
+  every step, stone in chain {
+    stone.jump == if step == 0 { 0.0 } else { distance(chain[step - 1].item, stone.item) }
+  }
+}
+
+spec fn reports_larger_jumps(chain: [Stone], distance: pure fn(Int, Int) -> F64) -> Bool {
+  every step in 1..chain.size - 1 {
+    every other in chain[step].substitutes {
+      identical(
+        other.larger_jump,
+        max(distance(chain[step - 1].item, other.item), distance(other.item, chain[step + 1].item)),
+      )
+    }
+  }
+}
+
+// No jump is over largest_jump, and the gap is a jump of just that size.
+spec fn reports_largest_jump(found: Plan) -> Bool {
+  (chain, gap) = (found.chain, found.gap)
+  (every stone in chain { 0.0 <= stone.jump <= found.largest_jump })
+    and 0 <= gap.after < chain.size - 1
+    and gap.from == chain[gap.after].item
+    and gap.to == chain[gap.after + 1].item
+    and gap.size == chain[gap.after + 1].jump
+    and gap.size == found.largest_jump
+}
+
+spec fn items_in(chain: [Stone]) -> [Int] { chain.map(stone => stone.item) }
