@@ -17,21 +17,24 @@ pub spec fn is_forward_chain(
   request: Request,
   distance: pure fn(Int, Int) -> F64,
 ) -> Bool {
+  is_route(chain, request) and every step in 1..chain.size {
+    may_follow(
+      chain[step - 1],
+      chain[step],
+      leg_at(chain, step, request),
+      item_count,
+      request,
+      distance,
+    )
+  }
+}
+
+pub spec fn is_route(chain: [Int], request: Request) -> Bool {
   request.steps >= 1
     and chain.size == request.steps + 1
     and chain[0] == request.from
     and chain[request.steps] == request.to
     and chain.all_distinct(item => item)
-    and every step in 1..chain.size {
-      may_follow(
-        chain[step - 1],
-        chain[step],
-        leg_at(chain, step, request),
-        item_count,
-        request,
-        distance,
-      )
-    }
 }
 
 // An item's leg is the number of waypoints before it.

@@ -8,7 +8,9 @@ spec fn keeps_promises(
   request: Request,
   distance: pure fn(Int, Int) -> F64,
 ) -> Bool {
-  keeps_rules(found.chain, item_count, request, distance)
+  request.makes_sense(item_count)
+    and tracks.are_measured(request.waypoints.size + 1, item_count, request, distance)
+    and keeps_rules(found.chain, item_count, request, distance)
     and reports_jumps(found.chain, distance)
     and reports_larger_jumps(found.chain, distance)
     and reports_largest_jump(found)
@@ -16,7 +18,8 @@ spec fn keeps_promises(
     and (found.lower_bound == found.largest_jump
       or not legs_are_apart(item_count, request, distance))
     and every rival: List<Int> {
-      if is_forward_chain(rival, item_count, request, distance) {
+      // A forward chain is always a route. The proof of plan needs a term here without a distance.
+      if is_route(rival, request) and is_forward_chain(rival, item_count, request, distance) {
         is_no_better(rival, rival, found, request, distance)
       }
     }

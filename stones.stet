@@ -7,7 +7,7 @@ part promises, proofs/stones
 
 import ./advice
 import ./choosing
-import ./forward { is_forward_chain, legs_are_apart }
+import ./forward { is_forward_chain, is_route, legs_are_apart }
 import ./legs
 import ./request as requests
 import ./search { stays_below }
@@ -46,7 +46,46 @@ pub data Plan {
 // distance(a, b) is how large it feels to go from a to b. It has to be finite and not negative, but
 // needn't be the same in both directions. It's called a few times for each pair of eligible items.
 pub fn plan<T>(items: [T], request: Request, distance: pure fn(T, T) -> F64) -> Plan fails Refusal {
-  plan_by_index(items.size, request, (from, to) => distance(items[from], items[to]))
+  // The claims about substitutes and each leg are on plan_by_index.
+  claim if succeeds { meets_request(result.chain, items.size, request) }
+  claim if succeeds {
+    goes_forward(result.chain, request, (a, b) => between(a, b, items, distance))
+  }
+
+  claim if succeeds {
+    reports_jumps(result.chain, (a, b) => between(a, b, items, distance))
+      and reports_largest_jump(result)
+  }
+
+  // No forward chain beats the lower bound, and unless legs want the same items, the plan meets it.
+  claim if succeeds {
+    every rival: List<Int> {
+      if is_route(rival, request)
+          and is_forward_chain(
+            rival,
+            items.size,
+            request,
+            (a, b) => between(a, b, items, distance),
+          ) {
+        has_jump_of(result.lower_bound, rival, (a, b) => between(a, b, items, distance))
+      }
+    }
+  }
+
+  claim if succeeds
+      and legs_are_apart(items.size, request, (a, b) => between(a, b, items, distance)) {
+    result.lower_bound == result.largest_jump
+  }
+
+  claim if fails refusal {
+    is_justified(refusal, items.size, request, (a, b) => between(a, b, items, distance))
+  }
+
+  plan_by_index(items.size, request, (a, b) => between(a, b, items, distance))
+}
+
+fn between<T>(from: Int, to: Int, items: [T], distance: pure fn(T, T) -> F64) -> F64 {
+  distance(items[from], items[to])
 }
 
 // The same as plan, for distances that are looked up by index, as in a table.

@@ -47,6 +47,10 @@ pub fn lay_out(item_count: Size, request: Request, distance: pure fn(Int, Int) -
       and search.is_bad(from, to, distance)
   }
 
+  claim if succeeds {
+    are_measured(request.waypoints.size + 1, item_count, request, distance)
+  }
+
   anchors = request.anchors()
   var is_free = List.filled(item_count, true)
   for item in anchors + request.excluded { is_free[item] = false }
@@ -57,6 +61,7 @@ pub fn lay_out(item_count: Size, request: Request, distance: pure fn(Int, Int) -
   for leg in 0..anchors.size - 1 {
     invariant is_laid_out(track, leg, item_count, request, distance)
     invariant breaks_ties(track, request, distance)
+    invariant are_measured(leg, item_count, request, distance)
 
     stops = stops_between(anchors[leg], anchors[leg + 1], leg, is_free, distance)
     end = Stop { item: anchors[leg + 1], leg, progress: 1.0, is_anchor: true }
@@ -174,6 +179,12 @@ fn stops_between(
       and search.is_bad(from, to, distance)
   }
 
+  claim if succeeds {
+    every item in 0..is_free.size {
+      if is_free[item] { is_placed(item, start, end, distance) }
+    }
+  }
+
   length = measure(start, end, distance)
   var candidates = List<Candidate>()
   for item in 0..is_free.size {
@@ -184,6 +195,10 @@ fn stops_between(
         and each.stop.leg == leg
         and not each.lean.is_nan()
         and each.lean == lean_of(each.stop.item, start, end, distance)
+    }
+
+    invariant every done in 0..item {
+      if is_free[done] { is_placed(done, start, end, distance) }
     }
 
     invariant candidates.all_distinct(each => each.stop.item)
@@ -308,6 +323,28 @@ pub spec fn wins_tie(
 
 pub spec fn lean_of(item: Int, start: Int, end: Int, distance: pure fn(Int, Int) -> F64) -> F64? {
   (try search.measure(start, item, distance)) - (try search.measure(item, end, distance))
+}
+
+// No item is left off one of this many legs just because a distance that places it is bad.
+pub spec fn are_measured(
+  legs: Int,
+  item_count: Int,
+  request: Request,
+  distance: pure fn(Int, Int) -> F64,
+) -> Bool {
+  every leg in 0..legs {
+    every item in 0..item_count {
+      if may_choose(item, item_count, request) {
+        is_placed(item, request.anchor(leg), request.anchor(leg + 1), distance)
+      }
+    }
+  }
+}
+
+pub spec fn is_placed(item: Int, start: Int, end: Int, distance: pure fn(Int, Int) -> F64) -> Bool {
+  search.measure(start, item, distance) is not none
+    and search.measure(item, end, distance) is not none
+    and search.measure(start, end, distance) is not none
 }
 
 pub spec fn is_eligible(
