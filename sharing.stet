@@ -54,6 +54,7 @@ pub fn share_out(
   }
 
   claim if fails bad { bad.is_real(track.size, jump) }
+  claim terminates
 
   whole = whole_course(track, steps)
   ideal = solve(whole, pace, jump)
@@ -192,6 +193,7 @@ fn settle_greedily(
   proved require is_forward(ideal.positions, track, whole.steps),
     stays_within(ideal.positions, ideal.largest_jump, jump),
     ideal.largest_jump >= 0.0
+  proved require is_open(ideal.positions, whole)
 
   claim if succeeds {
     is_chain(result.positions, track, whole.steps)
@@ -200,25 +202,44 @@ fn settle_greedily(
   }
 
   claim if fails bad { bad.is_real(track.size, jump) }
+  claim terminates
 
   var course = whole, chain = ideal
   loop {
+    decreases open_count(course)
     invariant keeps_anchors(course, track, whole.steps)
+    invariant is_open(chain.positions, course)
     invariant is_forward(chain.positions, track, whole.steps)
       and stays_within(chain.positions, chain.largest_jump, jump)
       and chain.largest_jump >= 0.0
 
     contests = contests_in(chain.positions, track, jump)
     if contests.is_empty() { return chain }
-    for contest in contests {
+    spec before = course
+    for at, contest in contests {
       invariant keeps_anchors(course, track, whole.steps)
+      invariant if at == 0 {
+        course.roles == before.roles
+      } else {
+        open_count(course) < open_count(before)
+      }
 
       // A keeper may have lost its item to a third leg in this round.
       if course.roles[contest.keeper] is :closed { continue }
       item = track[contest.keeper].item
       keeper = held.first_where(position => track[position].item == item) else contest.keeper
+      spec earlier = course
+      spec closed = if keeper == contest.keeper { contest.loser } else { contest.keeper }
       for position, stop in track {
         invariant keeps_anchors(course, track, whole.steps)
+        invariant open_count(course) <= open_count(earlier)
+        invariant every later in position..track.size {
+          course.roles[later] == earlier.roles[later]
+        }
+
+        invariant if closed < position and earlier.roles[closed] is not :closed {
+          open_count(course) < open_count(earlier)
+        }
 
         if stop.item == item and position != keeper { course.roles[position] = :closed }
       }
@@ -248,9 +269,7 @@ fn contests_in(positions: [Int], track: [Stop], jump: pure fn(Int, Int) -> F64) 
   proved require every step in 1..positions.size { positions[step - 1] < positions[step] }
 
   claim result.is_empty() == repeats_nothing(positions, track)
-  claim every contest in result {
-    contest.keeper != contest.loser and is_same_item(contest.keeper, contest.loser, track)
-  }
+  claim every contest in result { contest.is_in(positions, track) }
 
   prove every later in 0..positions.size {
     every earlier in 0..later { positions[earlier] < positions[later] }
@@ -259,9 +278,7 @@ fn contests_in(positions: [Int], track: [Stop], jump: pure fn(Int, Int) -> F64) 
   var contests = List<Contest>()
   for later in 0..positions.size {
     invariant contests.is_empty() == repeats_nothing(positions[..later], track)
-    invariant every contest in contests {
-      contest.keeper != contest.loser and is_same_item(contest.keeper, contest.loser, track)
-    }
+    invariant every contest in contests { contest.is_in(positions, track) }
 
     for earlier in 0..later {
       invariant contests.is_empty()
@@ -269,9 +286,7 @@ fn contests_in(positions: [Int], track: [Stop], jump: pure fn(Int, Int) -> F64) 
           not is_same_item(positions[done], positions[later], track)
         })
 
-      invariant every contest in contests {
-        contest.keeper != contest.loser and is_same_item(contest.keeper, contest.loser, track)
-      }
+      invariant every contest in contests { contest.is_in(positions, track) }
 
       if track[positions[earlier]].item != track[positions[later]].item { continue }
       (first, second) = (need(positions, earlier, jump), need(positions, later, jump))

@@ -11,6 +11,23 @@ spec fn keeps_anchors(course: Course, track: [Stop], steps: Int) -> Bool {
     and every position, stop in track { (course.roles[position] is :required) == stop.is_anchor }
 }
 
+// Both stops are in the chain, and have the same item.
+spec fn Contest.is_in(self, positions: [Int], track: [Stop]) -> Bool {
+  @keeper != @loser
+    and is_same_item(@keeper, @loser, track)
+    and positions.has(@keeper)
+    and positions.has(@loser)
+}
+
+spec fn is_open(positions: [Int], course: Course) -> Bool {
+  every position in positions {
+    0 <= position < course.roles.size and course.roles[position] is not :closed
+  }
+}
+
+// Each round of settling closes a stop, so this falls.
+spec fn open_count(course: Course) -> Int { course.roles.count(role => role is not :closed) }
+
 spec fn is_bounded(branch: Branch, jump: pure fn(Int, Int) -> F64) -> Bool {
   branch.lower_bound >= 0.0 and every rival: List<Int> {
     if branch.course.allows(rival) { not stays_below(rival, branch.lower_bound, jump) }
@@ -24,7 +41,7 @@ spec fn is_covered(rival: [Int], branches: [Branch]) -> Bool {
 proof fn allowed_is_forward(course: Course, track: [Stop], steps: Int, positions: [Int]) {
   require keeps_anchors(course, track, steps), course.allows(positions)
 
-  claim is_forward(positions, track, steps)
+  claim is_forward(positions, track, steps) and is_open(positions, course)
   claim every later in 0..positions.size {
     every earlier in 0..later { positions[earlier] < positions[later] }
   }
