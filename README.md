@@ -55,17 +55,31 @@ If a route doubles back, several legs may want the same item, and only one can h
 Time grows as steps × items², and memory as steps × items, where an item counts once for each leg that it's eligible for. With points in a plane and 30 steps, 1,000 items took 14 ms, 10,000 took 0.9 s and 70,000 took 45 s. Going out and back through 10,000 took 17 s. Items that share a few levels are slower: 10,000 on five levels took 4 s, and a minute out and back.
 
 ## What's proved
-These hold of every plan that's returned, for any table of distances:
-- The chain has exactly the requested steps, keeps its endpoints, and visits the waypoints in order.
-- It repeats no item, and has none that was excluded.
-- Between waypoints, progress never goes backward.
-- No jump is larger than `largest_jump`, and no forward chain of that length through the eligible items has a largest jump below `lower_bound`. Without waypoints, those two are equal.
+These hold for any table of distances. `plan_by_index` claims them all, in the words of promises.stet and forward.stet. `plan` is a one-line call of it, and claims those marked * again in terms of its own items.
+
+Of every plan that's returned:
+- \* The chain has exactly the requested steps, keeps its endpoints, and visits the waypoints in order. It repeats no item, and has none that was excluded.
+- \* Between waypoints, progress never goes backward.
+- \* Every forward chain of that length through the eligible items has a jump of at least `lower_bound`. That equals `largest_jump` if no item is eligible for two legs, as is always so without waypoints.
+- \* Each position's `jump` is the distance from the item before. `largest_jump` is the largest of them, and the gap is a jump of just that size.
 - No leg could have a smaller largest jump with the same number of steps, using any eligible items that the other legs don't.
+- Any one substitute can be swapped in, and the chain is still a forward one, with its endpoints and waypoints and no item twice. The substitute's `larger_jump` is the one that it makes.
+- With waypoints, steadying a chain never adds to its largest jump. That claim is on `steady`, in steadying.stet.
+
+Of every refusal:
+- \* A request that makes sense is only refused if it has no forward chain, or for a distance that really is negative, infinite or not a number, between items that weren't excluded.
+
+The proofs stop here:
+- They take the formula for progress as given, and so which items are eligible. The code and the claims share it.
+- A forward chain takes ties in one order, which NOTES.md gives. A chain that takes items of equal progress in another order isn't compared, and may have a smaller largest jump.
+- They say nothing of a call that panics.
 
 ## What's only tested
-The tests compare plans with a model that lists every forward chain through small sets of points, and try odd tables of distances. Only they cover:
-- The formula for progress and the order of ties, which the proofs take as given, and the line that looks up the search's jumps in your distance.
-- That a sound request is only refused when it has no chain, and that a call ends without a panic.
-- That with waypoints and enough effort, `lower_bound` equals `largest_jump`.
+The tests compare plans with a model that lists every forward chain through up to 10 items, and with a plain search through 60. They try any endpoints, distances that differ by direction, and odd tables of distances. Only they cover:
+- The formula for progress.
+- That a call ends without a panic. A few of the search's own assumptions are checked on every call, and would panic if they were false.
+- That when legs want the same items, enough effort makes `lower_bound` equal `largest_jump`.
 - That each leg, or a chain without waypoints, is the evenest and then the steadiest that it can be, and how the steps are shared between legs.
-- The substitutes, the gap and each position's `jump`.
+- That steadying only adds to the whole chain's sum of squares if it lowers some leg's own largest jump.
+- That the substitutes are the best ones and come best first, which of several largest jumps is the gap, and its count of spare items.
+- Which reason a request that makes no sense is given, and the numbers in a refusal about steps or items.
