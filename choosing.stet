@@ -17,6 +17,7 @@ pub fn choose(track: [Stop], request: Request, jump: pure fn(Int, Int) -> F64) -
   }
 
   claim if fails bad { bad.is_real(track.size, jump) }
+  claim terminates
 
   pace = tracks.pace_of(track, request.steps, jump)
   if request.waypoints.is_empty() {
@@ -33,6 +34,7 @@ fn choose_by_jumps(track: [Stop], request: Request, jump: pure fn(Int, Int) -> F
 
   claim if succeeds { is_smoothest(result, track, request.steps, jump) }
   claim if fails bad { bad.is_real(track.size, jump) }
+  claim terminates
 
   // One aim at a time, or a leg could take for a lesser gain an item that another needs more.
   shared = sharing.share_out(track, request.steps, request.sharing_effort, none, jump)

@@ -4,7 +4,7 @@
 part proofs/legs
 
 import ./search {
-  Chain, Course, Pace, Role, best_chain, cost_of, measure, stays_below, stays_within,
+  Chain, Cost, Course, Pace, Role, best_chain, cost_of, measure, stays_below, stays_within,
 }
 import ./track {
   Stop, is_chain, is_forward, is_forward_jump, repeats_nothing, repeats_only_across_legs, rises,
@@ -13,6 +13,9 @@ import ./track {
 
 // The least gain that a leg is rerouted for. Each aim includes those before it.
 pub type Aim = smaller_jump | evener | steadier(Pace)
+
+// Chains are ranked by their largest jump, then their sum of squared jumps, and then any pace.
+pub type Rank = (F64, Cost)
 
 // Reroutes legs until none can get better in the way that's aimed for, with the steps that it has
 // and any items that the other legs don't use.
@@ -35,15 +38,22 @@ pub fn smooth(chain: Chain, track: [Stop], aim: Aim, jump: pure fn(Int, Int) -> 
   }
 
   claim if fails bad { bad.is_real(track.size, jump) }
+  claim terminates
 
   var positions = copy chain.positions
 
+  // Once a leg has been rerouted, its rank is kept here, at its last step. It has to beat that the
+  // next time, so the rerouting comes to an end.
+  var ranks = List<Rank?>.filled(positions.size, none)
+
   // A leg that's rerouted frees items, which an earlier leg may want.
   loop {
+    decreases total_score(ranks)
+    invariant are_ranks(ranks, positions, track, jump)
     invariant positions.size == chain.positions.size
       and is_sound(positions, chain.largest_jump, track, jump)
 
-    if not reroute_each(edit positions, track, aim, jump) { break }
+    if not reroute_each(edit positions, edit ranks, track, aim, jump) { break }
   }
 
   Chain { positions, largest_jump: largest_jump(positions, jump) }
@@ -52,16 +62,20 @@ pub fn smooth(chain: Chain, track: [Stop], aim: Aim, jump: pure fn(Int, Int) -> 
 // Returns whether any leg got better.
 fn reroute_each(
   edit positions: List<Int>,
+  edit ranks: List<Rank?>,
   track: [Stop],
   aim: Aim,
   jump: pure fn(Int, Int) -> F64,
 ) -> Bool {
   proved require repeats_only_across_legs(track), is_chain(positions, track, positions.size - 1)
+  proved require are_ranks(ranks, positions, track, jump)
 
   claim positions.size == (old positions).size
   claim if succeeds { is_no_worse(positions, old positions, track, jump) }
   claim if succeeds and not result { has_best_legs(positions, positions.size, track, jump) }
   claim if fails bad { bad.is_real(track.size, jump) }
+  claim if succeeds { are_ranks(ranks, positions, track, jump) }
+  claim if succeeds and result { total_score(ranks) < total_score(old ranks) }
 
   var has_changed = false, first = 0
   for last in 1..positions.size {
@@ -69,10 +83,12 @@ fn reroute_each(
       and is_no_worse(positions, old positions, track, jump)
     invariant 0 <= first < last and track[positions[first]].is_anchor
     invariant every step in first + 1..last { not track[positions[step]].is_anchor }
+    invariant are_ranks(ranks, positions, track, jump)
+    invariant total_score(ranks) + (if has_changed { 1 } else { 0 }) <= total_score(old ranks)
     invariant has_changed or has_best_legs(positions, last, track, jump)
 
     if not track[positions[last]].is_anchor { continue }
-    if reroute(edit positions, first, last, track, aim, jump) { has_changed = true }
+    if reroute(edit positions, edit ranks, first, last, track, aim, jump) { has_changed = true }
     first = last
   }
 
@@ -82,6 +98,7 @@ fn reroute_each(
 // Reroutes the leg between these two steps if that makes it better, and returns whether it did.
 fn reroute(
   edit positions: List<Int>,
+  edit ranks: List<Rank?>,
   first: Size,
   last: Size,
   track: [Stop],
@@ -89,7 +106,7 @@ fn reroute(
   jump: pure fn(Int, Int) -> F64,
 ) -> Bool {
   proved require repeats_only_across_legs(track), is_chain(positions, track, positions.size - 1)
-  proved require is_leg(positions, first, last, track)
+  proved require is_leg(positions, first, last, track), are_ranks(ranks, positions, track, jump)
 
   claim positions.size == (old positions).size
   claim if succeeds {
@@ -101,6 +118,10 @@ fn reroute(
   }
 
   claim if fails bad { bad.is_real(track.size, jump) }
+  claim if succeeds { are_ranks(ranks, positions, track, jump) }
+  claim if succeeds {
+    if result { total_score(ranks) < total_score(old ranks) } else { identical(ranks, old ranks) }
+  }
 
   (before, after) = (positions[..first], positions[last + 1..])
   taken = Set.of((before + after).map(position => track[position].item))
@@ -120,9 +141,15 @@ fn reroute(
 
   current = positions[first..last + 1]
   if aim is :smaller_jump and best.largest_jump >= largest_jump(current, jump) { return false }
-  if not is_better(best.positions, current, pace, jump) { return false }
+  (theirs, ours) =
+    (rank_of(best.positions, pace, jump), ranks[last] else rank_of(current, pace, jump))
+  prove is_largest(ours.0, current, jump)
+  if not theirs < ours { return false }
+  proof better_rank_lowers(ranks, last, theirs, ours)
+  proof ranks_stay_true(ranks, theirs, best.positions, course, positions, first, last, track, jump)
   proof allowed_is_chain(best.positions, course, positions, first, last, track)
   positions = before + best.positions + after
+  ranks[last] = theirs
   true
 }
 
@@ -132,13 +159,21 @@ fn Aim.pace_from(self, first: Size) -> Pace? {
   Pace { ..pace, targets: pace.targets[first..] }
 }
 
-// Ranks chains by their largest jump, then their sum of squared jumps, and then any pace. A leg's
-// rank depends on that leg alone, and each rerouting improves one, so the rerouting comes to an
-// end.
 pub fn is_better(rival: [Int], chain: [Int], pace: Pace?, jump: pure fn(Int, Int) -> F64) -> Bool {
-  (theirs, ours) = (largest_jump(rival, jump), largest_jump(chain, jump))
-  if theirs != ours { return theirs < ours }
-  cost_of(rival, ours, pace, jump) < cost_of(chain, ours, pace, jump)
+  claim if result {
+    score_of(rank_of(rival, pace, jump)) < score_of(rank_of(chain, pace, jump))
+  }
+
+  claim if result { jumps_no_further(rival, chain, jump) }
+
+  rank_of(rival, pace, jump) < rank_of(chain, pace, jump)
+}
+
+pub fn rank_of(positions: [Int], pace: Pace?, jump: pure fn(Int, Int) -> F64) -> Rank {
+  claim is_largest(result.0, positions, jump) and not result.1.1 < 0.0
+
+  largest = largest_jump(positions, jump)
+  (largest, cost_of(positions, largest, pace, jump))
 }
 
 fn largest_jump(positions: [Int], jump: pure fn(Int, Int) -> F64) -> F64 {

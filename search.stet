@@ -70,6 +70,7 @@ pub fn best_chain(course: Course, pace: Pace?, jump: pure fn(Int, Int) -> F64) -
   }
 
   claim if fails bad { bad.is_real(course.roles.size, jump) }
+  claim terminates
 
   limits = jump_limits(course, jump)
   largest_jump = limits[course.end - course.start][course.steps]
@@ -127,9 +128,13 @@ pub fn cost_of(
   pace: Pace?,
   jump: pure fn(Int, Int) -> F64,
 ) -> Cost {
+  claim not result.1 < 0.0
+
   scale = scale_of(largest_jump, pace)
   var cost: Cost = (0, 0.0)
   for step in 1..positions.size {
+    invariant not cost.1 < 0.0
+
     cost.0 += squared(jump(positions[step - 1], positions[step]), scale)
     cost.1 += unsteadiness(positions[step], step, pace)
   }

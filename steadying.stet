@@ -23,6 +23,7 @@ pub fn steady(
   // Steadiness never costs a larger jump.
   claim if succeeds { result.largest_jump <= even.largest_jump }
   claim if fails bad { bad.is_real(track.size, jump) }
+  claim terminates
 
   var chain = legs.smooth(even, track, :steadier(pace), jump)
   if sharing.share_steadily(chain.positions, old_ideal, track, pace, jump) is some(shared) {
@@ -32,6 +33,7 @@ pub fn steady(
   // That search let each leg jump as far as the whole chain does, so it missed ties between legs
   // whose own largest jumps have been lowered.
   loop {
+    decreases legs.score_of(legs.rank_of(chain.positions, pace, jump))
     invariant is_finished(chain, even.positions.size, track, jump)
     invariant chain.largest_jump <= even.largest_jump
 
@@ -60,6 +62,10 @@ fn offer(
   }
 
   claim if fails bad { bad.is_real(track.size, jump) }
+  claim if succeeds and result {
+    legs.score_of(legs.rank_of(chain.positions, pace, jump))
+      < legs.score_of(legs.rank_of((old chain).positions, pace, jump))
+  }
 
   if not legs.is_better(rival.positions, chain.positions, pace, jump) { return false }
   smoothed = legs.smooth(rival, track, :steadier(pace), jump)

@@ -81,6 +81,8 @@ pub fn plan<T>(items: [T], request: Request, distance: pure fn(T, T) -> F64) -> 
     is_justified(refusal, items.size, request, (a, b) => between(a, b, items, distance))
   }
 
+  claim terminates
+
   plan_by_index(items.size, request, (a, b) => between(a, b, items, distance))
 }
 
@@ -93,6 +95,7 @@ pub fn plan_by_index(item_count: Size, request: Request, distance: pure fn(Int, 
     fails Refusal {
   claim if succeeds { keeps_promises(result, item_count, request, distance) }
   claim if fails refusal { is_justified(refusal, item_count, request, distance) }
+  claim terminates
 
   request.check(item_count)
   track = tracks.lay_out(item_count, request, distance)
@@ -178,6 +181,7 @@ fn plan_along(track: [Stop], request: Request, jump: pure fn(Int, Int) -> F64) -
   claim if succeeds { describes_chain(result, track, request, jump) }
   claim if succeeds { beats_rivals(result, track, request, jump) }
   claim if fails bad { bad.is_real(track.size, jump) }
+  claim terminates
 
   found = choosing.choose(track, request, jump)
   positions = found.chain.positions
