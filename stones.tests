@@ -117,6 +117,11 @@ test "substitutes come best first, up to the limit" {
     == []
 }
 
+test "substitutes that tie keep their forward order" {
+  found = on_line([0, 10, 6, 5, 4], Request { from: 0, to: 1, steps: 2 })
+  expect found.chain[1].substitutes.map(other => other.item) == [4, 2]
+}
+
 test "the gap is the largest jump" {
   found = on_line([0, 2, 9, 10], Request { from: 0, to: 3, steps: 3 })
   expect found.gap == Gap { after: 1, from: 1, to: 2, size: 7.0, spare_items: 0 }
@@ -125,6 +130,10 @@ test "the gap is the largest jump" {
 test "of equal jumps, the gap is the one with the fewest items in it" {
   found = on_line([0, 1, 2, 3, 4, 7, 8], Request { from: 0, to: 6, steps: 2 })
   expect found.gap == Gap { after: 1, from: 4, to: 6, size: 4.0, spare_items: 1 }
+}
+
+test "of gaps that are alike, the first is reported" {
+  expect on_line([0, 1, 5, 9], Request { from: 0, to: 3, steps: 3 }).gap.after == 1
 }
 
 test "a request that makes no sense is refused" {
@@ -153,6 +162,24 @@ test "a bad distance is refused, and its items are named" {
   expect plan_by_index(4, Request { from: 3, to: 0, steps: 2 }, (a, b) => {
     if (a, b) == (from, to) { bad } else { F64((values[a] - values[b]).abs()) }
   }) fails :bad_distance(a, b) and (a, b) == (from, to)
+}
+
+test "an excluded item is never measured" {
+  request = Request { from: 0, to: 1, steps: 6, waypoints: each([], [8]), excluded: [4] }
+  found = plan([0, 9, 2, 3, 4, 5, 6, 7, 10], request, (a, b) => {
+    if a == 4 or b == 4 { panic("an excluded item was measured") }
+    F64((a - b).abs())
+  })
+
+  expect not found.indexes().has(4)
+}
+
+test "a refusal names the items at fault" {
+  expect "{Refusal.no_such_item(7)}" == "there's no item 7"
+  expect "{Refusal.repeated_item(2)}" == "the chain would visit item 2 twice"
+  expect "{Refusal.excluded_item(2)}" == "the chain has to visit item 2, but it's excluded"
+  expect "{Refusal.bad_distance(3, 1)}"
+    == "the distance from item 3 to item 1 is negative, infinite or not a number"
 }
 
 test "a refusal says what would work" {
