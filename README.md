@@ -66,18 +66,19 @@ Of every plan that's returned:
 - Any one substitute can be swapped in, and the chain is still a forward one, with its endpoints and waypoints and no item twice. The substitute's `larger_jump` is the one that it makes.
 - With waypoints, steadying a chain never adds to its largest jump. That claim is on `steady`, in steadying.stet.
 
-Of every refusal:
+Of every call:
+- \* It comes to an end, as long as your distance does.
 - \* A request that makes sense is only refused if it has no forward chain, or for a distance that really is negative, infinite or not a number, between items that weren't excluded.
 
 The proofs stop here:
 - They take the formula for progress as given, and so which items are eligible. The code and the claims share it.
 - A forward chain takes ties in one order, which NOTES.md gives. A chain that takes items of equal progress in another order isn't compared, and may have a smaller largest jump.
-- They say nothing of a call that panics.
+- They don't rule out a panic, or say how long a call takes.
 
 ## What's only tested
 The tests compare plans with a model that lists every forward chain through up to 10 items, and with a plain search through 60. They try any endpoints, distances that differ by direction, and odd tables of distances. Only they cover:
 - The formula for progress.
-- That a call ends without a panic. A few of the search's own assumptions are checked on every call, and would panic if they were false.
+- That no call panics. A few of the search's own assumptions are checked on every call, and would panic if they were false.
 - That when legs want the same items, enough effort makes `lower_bound` equal `largest_jump`.
 - That each leg, or a chain without waypoints, is the evenest and then the steadiest that it can be, and how the steps are shared between legs.
 - That steadying only adds to the whole chain's sum of squares if it lowers some leg's own largest jump.
