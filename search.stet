@@ -133,8 +133,6 @@ pub fn cost_of(
   scale = scale_of(largest_jump, pace)
   var cost: Cost = (0, 0.0)
   for step in 1..positions.size {
-    invariant not cost.1 < 0.0
-
     cost.0 += squared(jump(positions[step - 1], positions[step]), scale)
     cost.1 += unsteadiness(positions[step], step, pace)
   }

@@ -277,7 +277,6 @@ fn contests_in(positions: [Int], track: [Stop], jump: pure fn(Int, Int) -> F64) 
 
   var contests = List<Contest>()
   for later in 0..positions.size {
-    invariant contests.is_empty() == repeats_nothing(positions[..later], track)
     invariant every contest in contests { contest.is_in(positions, track) }
 
     for earlier in 0..later {
@@ -285,8 +284,6 @@ fn contests_in(positions: [Int], track: [Stop], jump: pure fn(Int, Int) -> F64) 
         == (repeats_nothing(positions[..later], track) and every done in 0..earlier {
           not is_same_item(positions[done], positions[later], track)
         })
-
-      invariant every contest in contests { contest.is_in(positions, track) }
 
       if track[positions[earlier]].item != track[positions[later]].item { continue }
       (first, second) = (need(positions, earlier, jump), need(positions, later, jump))

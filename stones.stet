@@ -147,13 +147,6 @@ fn plan_from_track(track: [Stop], request: Request, distance: pure fn(Int, Int) 
       }
     }
   } by {
-    prove every step in 0..request.steps {
-      identical(
-        distance(track[theirs[step]].item, track[theirs[step + 1]].item),
-        distance(rival[step], rival[step + 1]),
-      )
-    }
-
     prove every last in 0..found.chain.size {
       every first in 0..last {
         if not request.waypoints.is_empty()

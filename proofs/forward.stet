@@ -41,10 +41,8 @@ pub proof fn knows_anchors(
   claim (track[at].item == request.anchor(leg_after(track[at], request)))
     == (track[at].is_anchor and at < track.size - 1)
 
-  prove every leg, waypoint in request.waypoints { request.anchor(leg + 1) == waypoint }
   prove request.anchor(0) == request.from
     and request.anchor(request.waypoints.size + 1) == request.to
-  prove track[track.size - 1].leg == request.waypoints.size
 }
 
 // A jump keeps to the track's order just when the caller's rules allow it.
@@ -85,8 +83,6 @@ proof fn follower_is_forward(
   claim is_forward_jump(from, to, track)
 
   knows_anchors(from, track, item_count, request, distance)
-  knows_anchors(to, track, item_count, request, distance)
-  prove from < to
 }
 
 pub proof fn track_chain_is_forward(
@@ -170,11 +166,7 @@ proof fn is_on_track(
 
   if step > 0 {
     prove may_follow(chain[step - 1], chain[step], leg, item_count, request, distance)
-    prove any end in 1..track.size { track[end].leg == leg and track[end].is_anchor }
   }
-
-  prove any stop in track { stop.leg == leg and stop.item == chain[step] }
-  knows_anchors(at, track, item_count, request, distance)
 }
 
 pub proof fn forward_chain_is_on_track(
@@ -203,13 +195,10 @@ pub proof fn forward_chain_is_on_track(
   prove every step in 0..request.steps {
     is_forward_jump(positions[step], positions[step + 1], track)
   } by {
-    is_on_track(step, chain, track, item_count, request, distance)
     is_on_track(step + 1, chain, track, item_count, request, distance)
     follower_is_forward(positions[step], positions[step + 1], track, item_count, request, distance)
   }
 
-  is_on_track(0, chain, track, item_count, request, distance)
-  is_on_track(request.steps, chain, track, item_count, request, distance)
   prove lies_at(chain, positions, track) and is_chain(positions, track, request.steps)
 }
 
@@ -221,23 +210,13 @@ pub proof fn knows_track(
 ) {
   require is_track(track, item_count, request, distance), repeats_only_across_legs(track)
 
-  claim every at in 0..track.size { request.is_anchor(track[at].item) == track[at].is_anchor } by {
-    knows_anchors(at, track, item_count, request, distance)
-  }
+  claim every at in 0..track.size { request.is_anchor(track[at].item) == track[at].is_anchor }
 
   claim every stop in track { request.may_use(stop.item, item_count) }
   claim if legs_are_apart(item_count, request, distance) { track.all_distinct(stop => stop.item) }
 
   prove every at in 0..track.size {
     track[at].is_anchor or is_eligible(track[at].item, track[at].leg, item_count, request, distance)
-  }
-
-  prove every b in 0..track.size {
-    every a in 0..b {
-      if track[a].item == track[b].item {
-        0 <= track[a].leg < track[b].leg <= request.waypoints.size
-      }
-    }
   }
 }
 
@@ -259,8 +238,6 @@ pub proof fn rerouting_is_on_track(
 
   claim is_leg(ours, first, last, track) and is_rerouting(theirs, ours, first, last, track)
 
-  prove track[ours[last]].is_anchor and theirs[last] == ours[last]
-
   stops_agree(0, first, theirs, ours, track, request.steps)
   stops_agree(last, request.steps, theirs, ours, track, request.steps)
 }
@@ -276,10 +253,5 @@ proof fn stops_agree(first: Int, last: Int, theirs: [Int], ours: [Int], track: [
 
   claim every step in first..last + 1 { theirs[step] == ours[step] }
 
-  if first < last {
-    stops_agree(first, last - 1, theirs, ours, track, steps)
-    prove is_forward_jump(ours[last - 1], ours[last], track)
-      and is_forward_jump(ours[last - 1], theirs[last], track)
-    prove theirs[last] == ours[last]
-  }
+  if first < last { stops_agree(first, last - 1, theirs, ours, track, steps) }
 }

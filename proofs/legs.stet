@@ -148,8 +148,6 @@ proof fn better_rank_lowers(ranks: [Rank?], last: Int, theirs: Rank, ours: Rank)
   require ranks[last] is none or identical(ranks[last], some(ours))
 
   claim total_score(ranks.with_item_at(last, some(theirs))) < total_score(ranks)
-
-  prove score_of(theirs) < score_of(ranks[last])
 }
 
 proof fn ranks_stay_true(

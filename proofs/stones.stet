@@ -205,15 +205,6 @@ proof fn reaches(
   require bound >= 0.0, not stays_below(positions, bound, jump)
 
   claim has_jump_of(bound, positions, jump)
-
-  prove every step in 0..steps {
-    search.measure(positions[step], positions[step + 1], jump) is not none
-  }
-
-  prove search.measure(positions[0], positions[1], jump) is some(size) and size >= 0.0
-  prove any step in 0..steps {
-    search.measure(positions[step], positions[step + 1], jump) is some(size) and size >= bound
-  }
 }
 
 proof fn spares_can_swap(
@@ -237,7 +228,6 @@ proof fn spares_can_swap(
     }
   } by {
     swapped = positions.with_item_at(step, spare)
-    prove is_chain(swapped, track, request.steps)
     forward.knows_anchors(positions[step], track, item_count, request, distance)
     forward.track_chain_is_forward(
       items_in(chain).with_item_at(step, track[spare].item),

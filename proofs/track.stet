@@ -30,16 +30,6 @@ proof fn add_leg(
   }
 
   claim is_laid_out(track + stops + [end], end.leg + 1, item_count, request, distance)
-
-  longer = track + stops + [end]
-  prove every at in 1..longer.size {
-    0 <= longer[at].leg <= end.leg and belongs(longer[at], item_count, request, distance)
-  }
-
-  prove is_in_order(longer)
-  prove every leg in 0..end.leg + 1 {
-    any at in 1..longer.size { longer[at].leg == leg and longer[at].is_anchor }
-  }
 }
 
 proof fn add_ties(
