@@ -34,7 +34,7 @@ fn plane(points: [(Int, Int)]) -> Space {
 }
 
 // The first five items are at alternate ends of a narrow strip, and the route goes through them.
-test "steadiness costs nothing when a route goes back and forth" (seed: u64) {
+fn expect_no_cost_back_and_forth(seed: u64) {
   var rng = random.new(seed)
   (length, width) = (3 + rng.below(8), 1 + rng.below(6))
   points = List.filled_by(7 + rng.below(14), item => {
@@ -48,6 +48,15 @@ test "steadiness costs nothing when a route goes back and forth" (seed: u64) {
     request = Request { from: 0, to: waypoints.size + 1, steps, waypoints, sharing_effort }
     expect_no_cost(plane(points), request) catch :too_many_steps(_) { return }
   }
+}
+
+test "steadiness costs nothing when a route goes back and forth" (seed: u64) {
+  expect_no_cost_back_and_forth(seed)
+}
+
+// Few seeds draw such a route, so this one is kept.
+test "a rival that smoothing makes rougher than the chain isn't taken" {
+  expect_no_cost_back_and_forth(17_679_111)
 }
 
 fn points_at(xs: [Int], ys: [Int]) -> Space { plane(List.filled_by(xs.size, i => (xs[i], ys[i]))) }

@@ -120,3 +120,11 @@ test "long graded courses have the best legs, however hard it is to go up" (seed
   squares = levels.map(from => levels.map(to => max(climb * (to - from), from - to).pow(2)))
   expect_best_route(Space { squares }, edit rng)
 }
+
+// These chains need most of their steps just to get there, so many items are out of their way.
+test "long chains from one end of a line to the other are the best" (seed: u64) {
+  var rng = random.new(seed)
+  values = [0, 60] + List.filled_by(item_count - 2, _ => rng.below(61))
+  squares = values.map(from => values.map(to => (to - from).pow(2)))
+  expect_best_legs(Space { squares }, Request { from: 0, to: 1, steps: 10 + rng.below(21) })
+}
