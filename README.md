@@ -73,7 +73,7 @@ Of every call:
 The proofs stop here:
 - They take the formula for progress as given, and so which items are eligible. The code and the claims share it.
 - A forward chain takes ties in one order, which NOTES.md gives. A chain that takes items of equal progress in another order isn't compared, and may have a smaller largest jump.
-- They don't rule out a panic, or say how long a call takes.
+- They suppose that your distance returns, and gives the same answer each time. They don't rule out a panic, or say how long a call takes.
 
 ## What's only tested
 The tests compare plans with a model that lists every forward chain through up to 10 items, and with a plain search through 60. They try any endpoints, distances that differ by direction, and odd tables of distances. Only they cover:

@@ -10,7 +10,7 @@ import ./track {
   progress_between, repeats_only_across_legs, wins_tie,
 }
 
-// The chain has the requested steps and endpoints, repeats no item, and only moves forward.
+// The chain is a route that only moves forward, and so visits the waypoints in order.
 pub spec fn is_forward_chain(
   chain: [Int],
   item_count: Int,
@@ -29,6 +29,7 @@ pub spec fn is_forward_chain(
   }
 }
 
+// The chain has the requested steps and endpoints, and repeats no item.
 pub spec fn is_route(chain: [Int], request: Request) -> Bool {
   request.steps >= 1
     and chain.size == request.steps + 1

@@ -2,6 +2,7 @@
 
 part of stones
 
+// This holds of every plan that's returned. README.md says the same in plain words.
 spec fn keeps_promises(
   found: Plan,
   item_count: Int,
@@ -62,6 +63,7 @@ spec fn has_jump_of(size: F64, chain: [Int], distance: pure fn(Int, Int) -> F64)
   any step in 0..chain.size - 1 { distance(chain[step], chain[step + 1]) >= size }
 }
 
+// Between these steps, the rival has a jump that's at least as large as each of the chain's.
 spec fn is_no_smoother(
   rival: [Int],
   chain: [Stone],
