@@ -38,6 +38,15 @@ test "a distance may depend on the direction" {
   expect found.indexes() == [0, 1, 2] and found.largest_jump == 4.0
 }
 
+test "a way down doesn't climb past its start, just because climbing feels larger" {
+  request = Request { from: 4, to: 0, steps: 6 }
+  expect plan(
+    counting_to(8),
+    request,
+    (a, b) => F64(max(2 * (b - a), a - b)),
+  ) fails :too_many_steps(4)
+}
+
 fn counting_to(last: Int) -> List<Int> { List.filled_by(last + 1, i => i) }
 
 test "steps go to the leg that needs them" {
