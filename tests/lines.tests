@@ -1,0 +1,61 @@
+// Checks plans against what anyone can see of items on a line. The claims and the other models take
+// the formula for progress and the order of ties as given. These tests know neither.
+
+import stones { Plan, Request, plan }
+import ./spaces { anchors_of }
+
+type Level = Int where 0 <= it <= 9
+type WaypointCount = Int where 0 <= it <= 2
+
+// How large it feels to go up a level, and to go down one.
+type Weight = Int where 1 <= it <= 6
+data Slope { up: Weight, down: Weight }
+
+fn Slope.distance(self, from: Int, to: Int) -> F64 {
+  F64(max(@up * (to - from), @down * (from - to)))
+}
+
+fn is_between(level: Int, a: Int, b: Int) -> Bool { min(a, b) <= level <= max(a, b) }
+
+// Returns a plan of each length that isn't refused, from item 0 to item 1 by way of the next few.
+fn plans_through(levels: [Int], slope: Slope, waypoint_count: WaypointCount) -> List<Plan> {
+  var plans = List<Plan>()
+  var request = route(waypoint_count)
+  loop {
+    plans.push(plan(levels, request, (a, b) => slope.distance(a, b)) catch :too_many_steps(_) {
+      return plans
+    })
+
+    request.steps += 1
+  }
+}
+
+fn route(waypoint_count: WaypointCount) -> Request {
+  waypoints = List.filled_by(waypoint_count, at => 2 + at)
+  Request { from: 0, to: 1, steps: waypoint_count + 1, waypoints, max_substitutes: 99 }
+}
+
+test "a chain never turns back within a leg, and can use every item on the way" (
+  drawn: [Level; 9],
+  slope: Slope,
+  count: WaypointCount,
+) {
+  levels = drawn.list().map(level => Int(level))
+  ends = anchors_of(route(count)).map(item => levels[item])
+  plans = plans_through(levels, slope, count)
+  for found in plans {
+    visited = found.indexes().map(item => levels[item])
+    for step in 1..visited.size {
+      stone = found.chain[step]
+      expect is_between(visited[step], visited[step - 1], ends[stone.leg + 1])
+      expect stone.substitutes.all(other => {
+        is_between(levels[other.item], visited[step - 1], visited[step + 1])
+      })
+    }
+  }
+
+  on_the_way =
+    levels.count(level => any leg in 0..=count { is_between(level, ends[leg], ends[leg + 1]) })
+
+  expect plans.last()?.chain.size == on_the_way
+}
