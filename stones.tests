@@ -173,6 +173,17 @@ test "a bad distance is refused, and its items are named" {
   }) fails :bad_distance(a, b) and (a, b) == (from, to)
 }
 
+test "the way back is only measured for an item that's far from an end" {
+  // Item 2 is halfway along, and there's no going back.
+  request = Request { from: 0, to: 1, steps: 2 }
+  never_back = F64.infinity()
+  near = [[0.0, 4.0, 4.0], [never_back, 0.0, never_back], [never_back, 4.0, 0.0]]
+  expect plan_by_index(3, request, (a, b) => near[a][b]).indexes() == [0, 2, 1]
+
+  far = [[0.0, 4.0, 5.0], [never_back, 0.0, never_back], [never_back, 5.0, 0.0]]
+  expect plan_by_index(3, request, (a, b) => far[a][b]) fails :bad_distance(2, 0)
+}
+
 test "an excluded item is never measured" {
   request = Request { from: 0, to: 1, steps: 6, waypoints: each([], [8]), excluded: [4] }
   found = plan([0, 9, 2, 3, 4, 5, 6, 7, 10], request, (a, b) => {

@@ -174,8 +174,8 @@ fn stops_between(
 
   claim if fails refusal {
     refusal is :bad_distance(from, to)
-      and (from == start or is_free.get(from) == true)
-      and (to == end or is_free.get(to) == true)
+      and (from == start or from == end or is_free.get(from) == true)
+      and (to == start or to == end or is_free.get(to) == true)
       and search.is_bad(from, to, distance)
   }
 
@@ -211,14 +211,32 @@ fn stops_between(
     if not is_free[item] { continue }
     from_start = measure(start, item, distance)
     to_end = measure(item, end, distance)
-    if progress_of(from_start, to_end, length) is some(progress) {
-      stop = Stop { item, leg, progress, is_anchor: false }
-      candidates.push(Candidate { stop, lean: from_start - to_end })
+    progress = progress_of(from_start, to_end, length) else continue
+    if is_far(from_start, to_end, length) and not is_on_way_back(item, start, end, distance) {
+      continue
     }
+
+    stop = Stop { item, leg, progress, is_anchor: false }
+    candidates.push(Candidate { stop, lean: from_start - to_end })
   }
 
   candidates.sort_by(candidate => (candidate.stop.progress, candidate.lean, candidate.stop.item))
   candidates.map(candidate => candidate.stop)
+}
+
+// Only an item that's further from an end than the leg is long can be behind it or past it.
+fn is_far(from_start: F64, to_end: F64, length: F64) -> Bool {
+  from_start > length or to_end > length
+}
+
+// If one direction feels larger than the other, an item that's behind the start or past the end can
+// look as if it were just off to one side. Going the other way shows which it is.
+fn is_on_way_back(item: Int, start: Int, end: Int, distance: pure fn(Int, Int) -> F64) -> Bool {
+  progress_of(
+    measure(item, start, distance),
+    measure(end, item, distance),
+    measure(end, start, distance),
+  ) is not none
 }
 
 fn measure(from: Int, to: Int, distance: pure fn(Int, Int) -> F64) -> F64 {
@@ -342,9 +360,15 @@ pub spec fn are_measured(
 }
 
 pub spec fn is_placed(item: Int, start: Int, end: Int, distance: pure fn(Int, Int) -> F64) -> Bool {
-  search.measure(start, item, distance) is not none
-    and search.measure(item, end, distance) is not none
-    and search.measure(start, end, distance) is not none
+  search.measure(start, item, distance) is some(from_start)
+    and search.measure(item, end, distance) is some(to_end)
+    and search.measure(start, end, distance) is some(length)
+    and if is_far(from_start, to_end, length)
+        and progress_of(from_start, to_end, length) is not none {
+          search.measure(item, start, distance) is not none
+            and search.measure(end, item, distance) is not none
+            and search.measure(end, start, distance) is not none
+        }
 }
 
 pub spec fn is_eligible(
@@ -383,10 +407,22 @@ pub spec fn progress_between(
   item: Int,
   distance: pure fn(Int, Int) -> F64,
 ) -> F64? {
+  from_start = try search.measure(start, item, distance)
+  to_end = try search.measure(item, end, distance)
+  length = try search.measure(start, end, distance)
+  if is_far(from_start, to_end, length) and progress_back(start, end, item, distance) is none {
+    return none
+  }
+
+  progress_of(from_start, to_end, length)
+}
+
+// Returns what an item's progress would be if each distance were measured the other way.
+spec fn progress_back(start: Int, end: Int, item: Int, distance: pure fn(Int, Int) -> F64) -> F64? {
   progress_of(
-    try search.measure(start, item, distance),
-    try search.measure(item, end, distance),
-    try search.measure(start, end, distance),
+    try search.measure(item, start, distance),
+    try search.measure(end, item, distance),
+    try search.measure(end, start, distance),
   )
 }
 

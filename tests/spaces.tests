@@ -19,18 +19,24 @@ pub fn Space.progress(self, start: Int, end: Int, item: Int) -> F64 {
   F64(@along(start, end, item)) / F64(2 * @squares[start][end])
 }
 
+fn Space.is_between(self, start: Int, end: Int, item: Int) -> Bool {
+  length = @squares[start][end]
+  if length == 0 {
+    return @squares[start][item] == 0 and @squares[item][end] == 0
+  }
+
+  0 <= @along(start, end, item) <= 2 * length
+}
+
 // Returns the items that are eligible between two others, in forward order.
 pub fn eligible(space: Space, request: Request, start: Int, end: Int) -> List<Int> {
   length = space.squares[start][end]
   taken = anchors_of(request) + request.excluded
   items = List.filled_by(space.squares.size, item => item).filter(item => {
-    is_between = if length == 0 {
-      space.squares[start][item] == 0 and space.squares[item][end] == 0
-    } else {
-      0 <= space.along(start, end, item) <= 2 * length
-    }
-
-    is_between and not taken.has(item)
+    is_near = max(space.squares[start][item], space.squares[item][end]) <= length
+    space.is_between(start, end, item)
+      and (is_near or space.is_between(end, start, item))
+      and not taken.has(item)
   })
 
   items.sorted_by(item => {
