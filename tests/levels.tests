@@ -46,6 +46,11 @@ test "a course goes up and back at one pace" {
   expect levels_visited(graded([1, 2, 3], 10), request) == [1, 1, 2, 2, 3, 3, 3, 2, 2, 1, 1]
 }
 
+test "every exercise in a course has substitutes, while its level has some to spare" {
+  found = course(graded([1, 2, 3, 4, 5], 20), Request { from: 0, to: 4, steps: 14 })
+  expect found.chain[1..14].map(stone => stone.substitutes.size) == List.filled(13, 3)
+}
+
 test "the levels around a scarce one make up for it" {
   expect levels_visited(graded([1, 3, 4], 10) + [2], Request { from: 0, to: 2, steps: 11 })
     == [1, 1, 1, 1, 2, 3, 3, 3, 3, 3, 4, 4]
