@@ -59,3 +59,29 @@ test "a chain never turns back within a leg, and can use every item on the way" 
 
   expect plans.last()?.chain.size == on_the_way
 }
+
+test "every unused item between a stone's neighbors is offered, however the items are numbered" (
+  drawn: [Level; 9],
+  slope: Slope,
+  count: WaypointCount,
+) {
+  levels = drawn.list().map(level => Int(level))
+  for found in plans_through(levels, slope, count) {
+    chain = found.indexes()
+    unused = List.filled_by(levels.size, item => item).filter(item => not chain.has(item))
+    for step, stone in found.chain {
+      offered = stone.substitutes.map(other => other.item).sorted()
+      if anchors_of(route(count)).has(stone.item) {
+        expect offered == []
+        continue
+      }
+
+      (before, after) = (levels[chain[step - 1]], levels[chain[step + 1]])
+      expect offered == unused.filter(item => is_between(levels[item], before, after))
+      expect stone.substitutes.all(other => {
+        level = levels[other.item]
+        other.larger_jump == max(slope.distance(before, level), slope.distance(level, after))
+      })
+    }
+  }
+}
