@@ -22,7 +22,8 @@
 - An endpoint or a waypoint that's also excluded is refused. Endpoints and waypoints have no substitutes.
 - Progress is rounded to 12 decimal places. Of items with equal progress, the one whose distance from the start less its distance to the end is smaller comes first, and then the one with the lower index.
 - If a leg's ends are at distance 0, only items at distance 0 from both are eligible for it.
-- A distance that's negative, infinite or not a number refuses the request, if it's one that gets measured. Excluded items are never measured.
+- A distance that's negative, infinite or not a number refuses the request, if it's measured to place an item or to choose the chain. A substitute that would make such a jump is left out. Excluded items are never measured.
 - A plan whose sharing effort runs out is returned with its lower bound, and isn't refused.
+- A substitute comes between its neighbors in the forward order. But if it's at distance 0, both ways, from either of them or from the item that it replaces, only its progress has to be between theirs.
 - Substitutes are ranked by the larger of the two jumps that they'd make. Ties keep their forward order.
 - Of gaps that tie in size and in unused items, the first is reported.

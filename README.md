@@ -34,7 +34,7 @@ Items are of any type, and are named by their indexes. A distance has to be fini
 | `gap` | Where new material would help most: the largest jump, or of several, the one with the fewest unused items in it. |
 | `lower_bound` | No forward chain has a largest jump below this. |
 
-A substitute keeps the chain going forward, but may make it rougher, so compare its `larger_jump` with the plan's `largest_jump`. Each assumes that the rest of the chain stays as it is, so two of them may clash.
+A substitute never makes progress go backward, but may make the chain rougher, so compare its `larger_jump` with the plan's `largest_jump`. Each assumes that the rest of the chain stays as it is, so two of them may clash.
 
 A request that can't be met fails with a `Refusal` that says why. For example, `:too_many_steps(most)` holds the most steps that there are items for.
 
@@ -63,7 +63,7 @@ Of every plan that's returned:
 - \* Every forward chain of that length through the eligible items has a jump of at least `lower_bound`. That equals `largest_jump` if no item is eligible for two legs, as is always so without waypoints.
 - \* Each position's `jump` is the distance from the item before. `largest_jump` is the largest of them, and the gap is a jump of just that size.
 - No leg could have a smaller largest jump with the same number of steps, using any eligible items that the other legs don't.
-- Any one substitute can be swapped in, and the chain is still a forward one, with its endpoints and waypoints and no item twice. The substitute's `larger_jump` is the one that it makes.
+- Any one substitute can be swapped in, and the first two of these still hold. The substitute's `larger_jump` is the one that it makes.
 - With waypoints, steadying a chain never adds to its largest jump. That claim is on `steady`, in steadying.stet.
 
 Of every call:

@@ -1,6 +1,7 @@
 // Says what else could go in a finished chain, and what's missing from it. A spare is a stop whose
 // item the chain doesn't use.
 
+import ./search { measure }
 import ./track { Stop }
 
 pub data Substitute {
@@ -49,15 +50,37 @@ fn substitutes_at(
   }
 
   if track[positions[step]].is_anchor { return [] }
-  (before, after) = (positions[step - 1], positions[step + 1])
-  var found = spares_between(before, after, used, track).map(spare => Substitute {
-    item: track[spare].item,
-    larger_jump: max(jump(before, spare), jump(spare, after)),
-  })
+  (before, here, after) = (positions[step - 1], positions[step], positions[step + 1])
+  var found = List<Substitute>()
+  for spare, stop in track {
+    if used.has(stop.item) or not keeps_progress(stop, track[before], track[after]) { continue }
+
+    // The track has to put items that are alike in some order, but any of them will do.
+    if not before < spare < after
+        and not [before, here, after].any(near => are_alike(spare, near, jump)) {
+      continue
+    }
+
+    // The search hasn't measured a jump against the track's order, so there may be no such jump.
+    if measure(before, spare, jump) is some(into) and measure(spare, after, jump) is some(onward) {
+      found.push(Substitute { item: stop.item, larger_jump: max(into, onward) })
+    }
+  }
 
   found.sort_by(substitute => substitute.larger_jump)
   found.truncate(limit)
   found
+}
+
+// Says whether a chain could land on this stop between the other two, without its progress falling.
+pub fn keeps_progress(stop: Stop, before: Stop, after: Stop) -> Bool {
+  stop.leg == after.leg
+    and (before.is_anchor or before.progress <= stop.progress)
+    and stop.progress <= after.progress
+}
+
+fn are_alike(a: Int, b: Int, jump: pure fn(Int, Int) -> F64) -> Bool {
+  jump(a, b) == 0.0 and jump(b, a) == 0.0
 }
 
 pub fn widest_gap(positions: [Int], track: [Stop], jump: pure fn(Int, Int) -> F64) -> Gap {
@@ -111,22 +134,25 @@ pub spec fn fits(
   track: [Stop],
   jump: pure fn(Int, Int) -> F64,
 ) -> Bool {
-  is_spare(substitute.item, step, positions, track)
-    and any spare in positions[step - 1] + 1..positions[step + 1] {
-      track[spare].item == substitute.item
-        and identical(
-          substitute.larger_jump,
-          max(jump(positions[step - 1], spare), jump(spare, positions[step + 1])),
-        )
-    }
+  is_spare(substitute.item, step, positions, track) and any spare in 0..track.size {
+    track[spare].item == substitute.item
+      and identical(
+        substitute.larger_jump,
+        max(jump(positions[step - 1], spare), jump(spare, positions[step + 1])),
+      )
+  }
 }
 
-// The item is unused and has a stop between this step's neighbors, and the step isn't on an anchor.
+// The item is unused and its progress is between this step's neighbors', and the step isn't on an
+// anchor.
 pub spec fn is_spare(item: Int, step: Int, positions: [Int], track: [Stop]) -> Bool {
   0 < step < positions.size - 1
     and (every position in positions {
       0 <= position < track.size and track[position].item != item
     })
     and not track[positions[step]].is_anchor
-    and any spare in positions[step - 1] + 1..positions[step + 1] { track[spare].item == item }
+    and any stop in track {
+      stop.item == item
+        and keeps_progress(stop, track[positions[step - 1]], track[positions[step + 1]])
+    }
 }

@@ -148,7 +148,8 @@ spec fn can_swap_any(
   }
 }
 
-// The item is a new one, it doesn't replace an endpoint or a waypoint, and the chain stays forward.
+// The item is a new one, and with it in this step's place, the chain still meets the request and
+// its progress never falls.
 spec fn can_swap(
   step: Int,
   item: Int,
@@ -157,10 +158,14 @@ spec fn can_swap(
   request: Request,
   distance: pure fn(Int, Int) -> F64,
 ) -> Bool {
-  0 < step < chain.size - 1
-    and item != chain[step].item
-    and not request.waypoints.has(chain[step].item)
-    and is_forward_chain(items_in(chain).with_item_at(step, item), item_count, request, distance)
+  if not 0 < step < chain.size - 1 { return false }
+  stone = chain[step]
+  (start, end) = (request.anchor(stone.leg), request.anchor(stone.leg + 1))
+  progress = tracks.progress_between(start, end, item, distance) else return false
+  swapped = chain.with_item_at(step, Stone { ..stone, item, progress })
+  item != stone.item
+    and meets_request(swapped, item_count, request)
+    and goes_forward(swapped, request, distance)
 }
 
 // Each stone's jump is the distance from the one before.

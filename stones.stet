@@ -26,7 +26,7 @@ pub data Stone {
   progress: F64,  // This goes from 0 to 1 on each leg.
   jump: F64,      // This is the distance from the stone before, or 0 for the first.
 
-  // Unused items that could take this one's place and keep the chain going forward, best first.
+  // Unused items that could take this one's place without progress going backward, best first.
   // Each assumes that the rest of the chain stays as it is. Endpoints and waypoints have none.
   substitutes: List<Substitute>,
 }

@@ -131,6 +131,25 @@ test "substitutes that tie keep their forward order" {
   expect found.chain[1].substitutes.map(other => other.item) == [4, 2]
 }
 
+// Items 2, 3 and 4 are all halfway along, and 2 is like 4. The search never goes from 3 to 2.
+fn substitutes_for_4(from_3_to_2: F64) -> List<Substitute> {
+  found = plan_by_index(5, Request { from: 0, to: 1, steps: 3 }, (a, b) => match (a, b) {
+    (3, 2) => from_3_to_2
+    (2, 4) | (4, 2) => 0.0
+    (0, 2) | (2, 1) => 3.0
+    (0, 1) => 4.0
+    else => 2.0
+  })
+
+  expect found.indexes() == [0, 3, 4, 1]
+  found.chain[2].substitutes
+}
+
+test "an item that's alike is only offered if the chain can jump to it" {
+  expect substitutes_for_4(5.0) == [Substitute { item: 2, larger_jump: 5.0 }]
+  expect substitutes_for_4(each(-1.0, F64.nan(), F64.infinity())) == []
+}
+
 test "the gap is the largest jump" {
   found = on_line([0, 2, 9, 10], Request { from: 0, to: 3, steps: 3 })
   expect found.gap == Gap { after: 1, from: 1, to: 2, size: 7.0, spare_items: 0 }

@@ -123,7 +123,23 @@ fn expect_best_steps(space: Space, request: Request, chain: [Int], rivals: [List
   }
 }
 
-// A substitute is the one item by which another forward chain differs from the plan's.
+// Returns the unused items that are like the one at this step or a neighbor, and are on its leg
+// with progress between the neighbors'.
+fn stand_ins(space: Space, request: Request, found: Plan, at: Int) -> List<Int> {
+  (chain, anchors) = (found.indexes(), anchors_of(request))
+  if anchors.has(chain[at]) { return [] }
+  (start, end) = (anchors[found.chain[at].leg], anchors[found.chain[at].leg + 1])
+  eligible(space, request, start, end).filter(item => {
+    not chain.has(item)
+      and chain[at - 1..=at + 1].any(near => space.are_alike(item, near))
+      and space.progress(start, end, chain[at - 1])
+        <= space.progress(start, end, item)
+        <= space.progress(start, end, chain[at + 1])
+  })
+}
+
+// A substitute is the one item by which another forward chain differs from the plan's, or a
+// stand-in.
 fn expect_substitutes(space: Space, request: Request, found: Plan, rivals: [List<Int>]) {
   chain = found.indexes()
   for at, stone in found.chain {
@@ -131,7 +147,8 @@ fn expect_substitutes(space: Space, request: Request, found: Plan, rivals: [List
       rival[at] != stone.item and rival[..at] == chain[..at] and rival[at + 1..] == chain[at + 1..]
     })
 
-    offers = swaps.map(swap => (swap[at], largest_jump(space, swap[at - 1..=at + 1])))
+    items = Set.of(swaps.map(swap => swap[at]) + stand_ins(space, request, found, at)).keys()
+    offers = items.map(item => (item, largest_jump(space, [chain[at - 1], item, chain[at + 1]])))
     expect stone.substitutes.all(given => offers.has((given.item, given.larger_jump)))
     expect Set.of(stone.substitutes.map(given => given.item)).size == stone.substitutes.size
     expect stone.substitutes.map(given => given.larger_jump)

@@ -8,6 +8,8 @@ pub data Space { squares: List<List<Int>> }
 
 pub fn Space.distance(self, from: Int, to: Int) -> F64 { F64(@squares[from][to]).sqrt() }
 
+pub fn Space.are_alike(self, a: Int, b: Int) -> Bool { @squares[a][b] == 0 and @squares[b][a] == 0 }
+
 // An item's progress is this, divided by twice the square of the leg's length.
 pub fn Space.along(self, start: Int, end: Int, item: Int) -> Int {
   @squares[start][item] - @squares[item][end] + @squares[start][end]
