@@ -160,6 +160,12 @@ test "of equal jumps, the gap is the one with the fewest items in it" {
   expect found.gap == Gap { after: 1, from: 4, to: 6, size: 4.0, spare_items: 1 }
 }
 
+test "more items at a gap's own ends don't fill it" {
+  // There's already a 2, and nothing between 3 and 5.
+  found = on_line([1, 2, 3, 3, 3, 5], Request { from: 0, to: 5, steps: 2 })
+  expect (found.gap.after, found.gap.spare_items) == (1, 0)
+}
+
 test "of gaps that are alike, the first is reported" {
   expect on_line([0, 1, 5, 9], Request { from: 0, to: 3, steps: 3 }).gap.after == 1
 }
