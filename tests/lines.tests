@@ -1,7 +1,7 @@
 // Checks plans against what anyone can see of items on a line. The claims and the other models take
 // the formula for progress and the order of ties as given. These tests know neither.
 
-import stones { Plan, Request, plan }
+import stones { Gap, Plan, Request, plan }
 import ./spaces { anchors_of }
 
 type Level = Int where 0 <= it <= 9
@@ -33,6 +33,10 @@ fn plans_through(levels: [Int], slope: Slope, waypoint_count: WaypointCount) -> 
 fn route(waypoint_count: WaypointCount) -> Request {
   waypoints = List.filled_by(waypoint_count, at => 2 + at)
   Request { from: 0, to: 1, steps: waypoint_count + 1, waypoints, max_substitutes: 99 }
+}
+
+fn unused_by(chain: [Int], item_count: Size) -> List<Int> {
+  List.filled_by(item_count, item => item).filter(item => not chain.has(item))
 }
 
 test "a chain never turns back within a leg, and can use every item on the way" (
@@ -68,7 +72,7 @@ test "every unused item between a stone's neighbors is offered, however the item
   levels = drawn.list().map(level => Int(level))
   for found in plans_through(levels, slope, count) {
     chain = found.indexes()
-    unused = List.filled_by(levels.size, item => item).filter(item => not chain.has(item))
+    unused = unused_by(chain, levels.size)
     for step, stone in found.chain {
       offered = stone.substitutes.map(other => other.item).sorted()
       if anchors_of(route(count)).has(stone.item) {
@@ -83,5 +87,29 @@ test "every unused item between a stone's neighbors is offered, however the item
         other.larger_jump == max(slope.distance(before, level), slope.distance(level, after))
       })
     }
+  }
+}
+
+test "the gap is the largest jump with the fewest items strictly inside it" (
+  drawn: [Level; 9],
+  slope: Slope,
+  count: WaypointCount,
+) {
+  levels = drawn.list().map(level => Int(level))
+  for found in plans_through(levels, slope, count) {
+    chain = found.indexes()
+    unused = unused_by(chain, levels.size).map(item => levels[item])
+    gaps = List.filled_by(chain.size - 1, after => {
+      (from, to) = (levels[chain[after]], levels[chain[after + 1]])
+      Gap {
+        after,
+        from: chain[after],
+        to: chain[after + 1],
+        size: slope.distance(from, to),
+        spare_items: unused.count(level => min(from, to) < level < max(from, to)),
+      }
+    })
+
+    expect found.gap == gaps.sorted_by(gap => (-gap.size, gap.spare_items, gap.after))[0]
   }
 }
