@@ -26,4 +26,5 @@
 - A plan whose sharing effort runs out is returned with its lower bound, and isn't refused.
 - A substitute comes between its neighbors in the forward order. But if it's at distance 0, both ways, from either of them or from the item that it replaces, only its progress has to be between theirs.
 - Substitutes are ranked by the larger of the two jumps that they'd make. Ties keep their forward order.
+- An item at distance 0, both ways, from an end of a gap doesn't count as lying in it.
 - Of gaps that tie in size and in unused items, the first is reported.

@@ -16,7 +16,8 @@ pub data Gap {
   to: Int,
   size: F64,
 
-  // How many unused items already lie in the gap. If there are some, more steps may also close it.
+  // How many unused items already lie in the gap, and aren't at distance 0 from one of its ends. If
+  // there are some, more steps may also close it.
   spare_items: Int,
 }
 
@@ -101,7 +102,7 @@ pub fn widest_gap(positions: [Int], track: [Stop], jump: pure fn(Int, Int) -> F6
       from: track[from].item,
       to: track[to].item,
       size: jump(from, to),
-      spare_items: spares_between(from, to, used, track).size,
+      spare_items: count_inside(from, to, used, track, jump),
     }
   })
 
@@ -112,17 +113,21 @@ fn items_at(positions: [Int], track: [Stop]) -> Set<Int> {
   Set.of(positions.map(position => track[position].item))
 }
 
-fn spares_between(before: Int, after: Int, used: Set<Int>, track: [Stop]) -> List<Int> {
-  claim every spare in result {
-    before < spare < after and 0 <= spare < track.size and not used.has(track[spare].item)
+// An item that's like one of a jump's ends does nothing to fill it.
+fn count_inside(
+  from: Int,
+  to: Int,
+  used: Set<Int>,
+  track: [Stop],
+  jump: pure fn(Int, Int) -> F64,
+) -> Int {
+  var count = 0
+  for spare in from + 1..to {
+    if used.has(track[spare].item) { continue }
+    if not are_alike(from, spare, jump) and not are_alike(spare, to, jump) { count += 1 }
   }
 
-  var spares = List<Int>()
-  for position in before + 1..after {
-    if not used.has(track[position].item) { spares.push(position) }
-  }
-
-  spares
+  count
 }
 
 // The claims are written in these terms.

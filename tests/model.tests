@@ -156,13 +156,17 @@ fn expect_substitutes(space: Space, request: Request, found: Plan, rivals: [List
   }
 }
 
-// An item lies in a gap if putting it there makes a forward chain.
+// An item lies in a gap if putting it there makes a forward chain, and it's like neither end.
 fn expect_gap(space: Space, found: Plan, chains: [List<Int>]) {
   chain = found.indexes()
   longer = chains.filter(other => other.size == chain.size + 1)
   gaps = List.filled_by(chain.size - 1, after => {
     (from, to) = (chain[after], chain[after + 1])
-    spare_items = longer.count(other => other[..=after] + other[after + 2..] == chain)
+    spare_items = longer.count(other => {
+      other[..=after] + other[after + 2..] == chain
+        and not [from, to].any(end => space.are_alike(end, other[after + 1]))
+    })
+
     Gap { after, from, to, size: space.distance(from, to), spare_items }
   })
 
