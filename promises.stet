@@ -141,6 +141,8 @@ spec fn can_swap_any(
   request: Request,
   distance: pure fn(Int, Int) -> F64,
 ) -> Bool {
+  opaque
+
   every step, stone in chain {
     every other in stone.substitutes {
       can_swap(step, other.item, chain, item_count, request, distance)

@@ -350,6 +350,8 @@ pub spec fn are_measured(
   request: Request,
   distance: pure fn(Int, Int) -> F64,
 ) -> Bool {
+  opaque
+
   every leg in 0..legs {
     every item in 0..item_count {
       if may_choose(item, item_count, request) {

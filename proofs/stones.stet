@@ -221,23 +221,90 @@ proof fn spares_can_swap(
   claim can_swap_any(chain, item_count, request, distance)
 
   prove every step in 1..positions.size - 1 {
-    every spare in positions[step - 1] + 1..positions[step + 1] {
-      if advice.is_spare(track[spare].item, step, positions, track) {
+    every spare in 0..track.size {
+      if advice.is_spare(track[spare].item, step, positions, track)
+          and advice.keeps_progress(
+            track[spare],
+            track[positions[step - 1]],
+            track[positions[step + 1]],
+          ) {
         can_swap(step, track[spare].item, chain, item_count, request, distance)
       }
     }
   } by {
-    swapped = positions.with_item_at(step, spare)
-    forward.knows_anchors(positions[step], track, item_count, request, distance)
-    forward.track_chain_is_forward(
-      items_in(chain).with_item_at(step, track[spare].item),
-      swapped,
-      track,
-      item_count,
-      request,
-      distance,
-    )
+    spare_can_swap(step, spare, chain, positions, track, item_count, request, distance)
   }
+}
+
+proof fn spare_can_swap(
+  step: Int,
+  spare: Int,
+  chain: [Stone],
+  positions: [Int],
+  track: [Stop],
+  item_count: Int,
+  request: Request,
+  distance: pure fn(Int, Int) -> F64,
+) {
+  require forward.is_track(track, item_count, request, distance),
+    follows(chain, positions, track, request.steps)
+  require 0 <= spare < track.size, advice.is_spare(track[spare].item, step, positions, track)
+  require advice.keeps_progress(
+    track[spare],
+    track[positions[step - 1]],
+    track[positions[step + 1]],
+  )
+
+  claim can_swap(step, track[spare].item, chain, item_count, request, distance)
+
+  follower_meets_request(chain, positions, track, item_count, request, distance)
+  tracks.visits_anchors(positions, track, request.steps, request.steps)
+  forward.knows_anchors(positions[step - 1], track, item_count, request, distance)
+  forward.knows_anchors(positions[step], track, item_count, request, distance)
+  prove not track[spare].is_anchor
+  prove tracks.belongs(track[spare], item_count, request, distance)
+  prove not request.waypoints.has(chain[step].item)
+  prove chain[step + 1].leg == chain[step].leg
+  prove track[spare].leg == chain[step].leg
+  prove request.waypoints.has(chain[step - 1].item)
+    or chain[step - 1].progress <= track[spare].progress
+  prove every stone in chain { stone.item != track[spare].item }
+  stone = Stone { ..chain[step], item: track[spare].item, progress: track[spare].progress }
+  swap_meets_request(step, stone, chain, item_count, request)
+  swap_goes_forward(step, stone, chain, request, distance)
+}
+
+proof fn swap_meets_request(
+  step: Int,
+  new: Stone,
+  chain: [Stone],
+  item_count: Int,
+  request: Request,
+) {
+  require meets_request(chain, item_count, request), 0 < step < chain.size - 1
+  require request.may_use(new.item, item_count), not request.waypoints.has(chain[step].item)
+  require every stone in chain { stone.item != new.item }
+
+  claim meets_request(chain.with_item_at(step, new), item_count, request)
+}
+
+proof fn swap_goes_forward(
+  step: Int,
+  new: Stone,
+  chain: [Stone],
+  request: Request,
+  distance: pure fn(Int, Int) -> F64,
+) {
+  spec (start, end) = (request.anchor(new.leg), request.anchor(new.leg + 1))
+
+  require goes_forward(chain, request, distance), 0 < step < chain.size - 1
+  require not request.waypoints.has(chain[step].item), not request.waypoints.has(new.item)
+  require new.leg == chain[step].leg, new.item != end
+  require tracks.progress_between(start, end, new.item, distance) == new.progress
+  require request.waypoints.has(chain[step - 1].item) or chain[step - 1].progress <= new.progress
+  require new.progress <= chain[step + 1].progress
+
+  claim goes_forward(chain.with_item_at(step, new), request, distance)
 }
 
 proof fn no_rival_is_better(
