@@ -52,8 +52,9 @@ pub fn plan<T>(items: [T], request: Request, distance: pure fn(T, T) -> F64) -> 
     goes_forward(result.chain, request, (a, b) => between(a, b, items, distance))
   }
 
+  // This one doesn't go through `between`, so that a slip there can't hide behind the others.
   claim if succeeds {
-    reports_jumps(result.chain, (a, b) => between(a, b, items, distance))
+    reports_jumps(result.chain, (a, b) => distance(items[a], items[b]))
       and reports_largest_jump(result)
   }
 
@@ -207,4 +208,8 @@ fn plan_along(track: [Stop], request: Request, jump: pure fn(Int, Int) -> F64) -
 }
 
 // Returns the chain's items, as indexes.
-pub fn Plan.indexes(self) -> List<Int> { @chain.map(stone => stone.item) }
+pub fn Plan.indexes(self) -> List<Int> {
+  claim result == items_in(@chain)
+
+  @chain.map(stone => stone.item)
+}
