@@ -47,6 +47,15 @@ test "a way down doesn't climb past its start, just because climbing feels large
   ) fails :too_many_steps(4)
 }
 
+test "an item that really is off to one side stays eligible, though it's a climb to get there" {
+  points = [(0, 0), (0, 4), (2, 1)]
+  found = plan(points, Request { from: 0, to: 1, steps: 2 }, (a, b) => {
+    F64(max(2 * (b.0 - a.0), a.0 - b.0)).hypot(F64(a.1 - b.1))
+  })
+
+  expect found.indexes() == [0, 2, 1]
+}
+
 fn counting_to(last: Int) -> List<Int> { List.filled_by(last + 1, i => i) }
 
 test "steps go to the leg that needs them" {
