@@ -39,7 +39,7 @@ A substitute never makes progress go backward, but may make the chain rougher, s
 A request that can't be met fails with a `Refusal` that says why. For example, `:too_many_steps(most)` holds the most steps that there are items for.
 
 ## How it chooses
-An item's *progress* on a leg is how far along it lies, from 0 to 1: `(a² - b² + d²) / 2d²`, where `a` is its distance from the leg's start, `b` is its distance to the end, and `d` is the leg's length. For points in space, that's where its shadow falls on the line between the ends. An item is *eligible* for a leg if it's in that range and isn't excluded. If `a` or `b` is more than `d`, it has to be in range on the way back too, which only matters if your distance differs by direction. A *forward* chain takes each leg's items in order of progress, and takes ties in one fixed order.
+An item's *progress* on a leg is how far along it lies, from 0 to 1: `(a² - b² + d²) / 2d²`, where `a` is its distance from the leg's start, `b` is its distance to the end, and `d` is the leg's length. For points in space, that's where its shadow falls on the line between the ends. An item is *eligible* for a leg if it's in that range and isn't excluded. If `a` or `b` is more than `d`, it also has to be in range when each distance is the mean of its two directions. That keeps a one-way distance from letting in items that are behind the start. A *forward* chain takes each leg's items in order of progress, and takes ties in one fixed order.
 
 Forward chains are ranked by three measures, and each only decides where those before it tie:
 1. The smallest **largest jump**.

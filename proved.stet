@@ -4,7 +4,7 @@
 import ./stones { Plan, Request, plan, plan_by_index }
 
 pub fn plan_from_table(distances: [List<F64>], request: Request) -> Plan {
-  plan_by_index(distances.size, request, (from, to) => distances[from][to])
+  plan_by_index(distances.size, request, (from, to) => look_up(from, to, distances) else F64.nan())
 }
 
 // Each item is the number of a row and a column in the table, so any of them may be alike.

@@ -212,7 +212,7 @@ fn stops_between(
     from_start = measure(start, item, distance)
     to_end = measure(item, end, distance)
     progress = progress_of(from_start, to_end, length) else continue
-    if is_far(from_start, to_end, length) and not is_on_way_back(item, start, end, distance) {
+    if is_far(from_start, to_end, length) and not is_between_both_ways(item, start, end, distance) {
       continue
     }
 
@@ -230,14 +230,22 @@ fn is_far(from_start: F64, to_end: F64, length: F64) -> Bool {
 }
 
 // If one direction feels larger than the other, an item that's behind the start or past the end can
-// look as if it were just off to one side. Going the other way shows which it is.
-fn is_on_way_back(item: Int, start: Int, end: Int, distance: pure fn(Int, Int) -> F64) -> Bool {
+// look as if it were just off to one side. The mean of the two directions shows which it is.
+fn is_between_both_ways(
+  item: Int,
+  start: Int,
+  end: Int,
+  distance: pure fn(Int, Int) -> F64,
+) -> Bool {
   progress_of(
-    measure(item, start, distance),
-    measure(end, item, distance),
-    measure(end, start, distance),
+    mean(measure(start, item, distance), measure(item, start, distance)),
+    mean(measure(item, end, distance), measure(end, item, distance)),
+    mean(measure(start, end, distance), measure(end, start, distance)),
   ) is not none
 }
+
+// This can't overflow, and is exact if the two are equal.
+fn mean(there: F64, back: F64) -> F64 { there + (back - there) / 2.0 }
 
 fn measure(from: Int, to: Int, distance: pure fn(Int, Int) -> F64) -> F64 {
   search.measure(from, to, distance) else fail Refusal.bad_distance(from, to)
@@ -409,23 +417,27 @@ pub spec fn progress_between(
   item: Int,
   distance: pure fn(Int, Int) -> F64,
 ) -> F64? {
-  from_start = try search.measure(start, item, distance)
-  to_end = try search.measure(item, end, distance)
-  length = try search.measure(start, end, distance)
-  if is_far(from_start, to_end, length) and progress_back(start, end, item, distance) is none {
+  progress_given(
+    (try search.measure(start, item, distance), search.measure(item, start, distance)),
+    (try search.measure(item, end, distance), search.measure(end, item, distance)),
+    (try search.measure(start, end, distance), search.measure(end, start, distance)),
+  )
+}
+
+// Each of these is a distance along the leg, and then the same one the other way.
+spec fn progress_given(from_start: (F64, F64?), to_end: (F64, F64?), length: (F64, F64?)) -> F64? {
+  opaque
+
+  if is_far(from_start.0, to_end.0, length.0)
+      and progress_of(
+        mean(from_start.0, try from_start.1),
+        mean(to_end.0, try to_end.1),
+        mean(length.0, try length.1),
+      ) is none {
     return none
   }
 
-  progress_of(from_start, to_end, length)
-}
-
-// Returns what an item's progress would be if each distance were measured the other way.
-spec fn progress_back(start: Int, end: Int, item: Int, distance: pure fn(Int, Int) -> F64) -> F64? {
-  progress_of(
-    try search.measure(item, start, distance),
-    try search.measure(end, item, distance),
-    try search.measure(end, start, distance),
-  )
+  progress_of(from_start.0, to_end.0, length.0)
 }
 
 // These positions go from one end of the track to the other in this many steps. They keep to its

@@ -25,6 +25,16 @@ test "the largest distances don't overflow" {
   expect progress_of(most, most, 1e-300) == 0.5
 }
 
+test "a far item is still eligible at the largest and smallest distances" {
+  least = 5e-324
+  (length, far) = each((1.0, F64.max_value()), (least, 3.0 * least))
+  track = lay_out(3, Request { from: 0, to: 1, steps: 1 }, (a, b) => {
+    if a == 2 or b == 2 { far } else { length }
+  })
+
+  expect track.map(stop => stop.item) == [0, 2, 1]
+}
+
 test "only an item in the same place is on a leg of no length" {
   expect progress_of(0.0, 0.0, 0.0) == 0.0
   expect progress_of(1.0, 1.0, 0.0) is none

@@ -154,6 +154,18 @@ proof fn follower_meets_request(
   }
 
   prove every step in 1..chain.size {
+    stone = chain[step]
+    (start, end) = (request.anchor(stone.leg), request.anchor(stone.leg + 1))
+    if stone.item == end {
+      stone.progress == 1.0
+    } else {
+      tracks.progress_between(start, end, stone.item, distance) == stone.progress
+    }
+  } by {
+    stop_has_progress(positions[step], track, item_count, request, distance)
+  }
+
+  prove every step in 1..chain.size {
     (from, to) = (track[positions[step - 1]], track[positions[step]])
     if request.waypoints.has(from.item) {
       to.leg == from.leg + 1
@@ -162,6 +174,25 @@ proof fn follower_meets_request(
     }
   } by {
     jump_keeps_leg(positions[step - 1], positions[step], track, item_count, request, distance)
+  }
+}
+
+proof fn stop_has_progress(
+  at: Int,
+  track: [Stop],
+  item_count: Int,
+  request: Request,
+  distance: pure fn(Int, Int) -> F64,
+) {
+  require request.makes_sense(item_count), 0 < at < track.size
+  require tracks.is_laid_out(track, request.waypoints.size + 1, item_count, request, distance)
+
+  spec stop = track[at]
+  spec (start, end) = (request.anchor(stop.leg), request.anchor(stop.leg + 1))
+  claim if stop.item == end {
+    stop.progress == 1.0
+  } else {
+    tracks.progress_between(start, end, stop.item, distance) == stop.progress
   }
 }
 

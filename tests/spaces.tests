@@ -30,6 +30,14 @@ fn Space.is_between(self, start: Int, end: Int, item: Int) -> Bool {
   0 <= @along(start, end, item) <= 2 * length
 }
 
+// Round trips aren't roots of whole numbers, so this allows for progress being rounded.
+fn Space.is_between_both_ways(self, start: Int, end: Int, item: Int) -> Bool {
+  (a, b, d) = (@round_trip(start, item), @round_trip(item, end), @round_trip(start, end))
+  -5e-13 <= (a * a - b * b + d * d) / (2.0 * d * d) <= 1.0 + 5e-13
+}
+
+fn Space.round_trip(self, a: Int, b: Int) -> F64 { @distance(a, b) + @distance(b, a) }
+
 // Returns the items that are eligible between two others, in forward order.
 pub fn eligible(space: Space, request: Request, start: Int, end: Int) -> List<Int> {
   length = space.squares[start][end]
@@ -37,7 +45,7 @@ pub fn eligible(space: Space, request: Request, start: Int, end: Int) -> List<In
   items = List.filled_by(space.squares.size, item => item).filter(item => {
     is_near = max(space.squares[start][item], space.squares[item][end]) <= length
     space.is_between(start, end, item)
-      and (is_near or space.is_between(end, start, item))
+      and (is_near or space.is_between_both_ways(start, end, item))
       and not taken.has(item)
   })
 
