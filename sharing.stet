@@ -277,8 +277,6 @@ fn contests_in(positions: [Int], track: [Stop], jump: pure fn(Int, Int) -> F64) 
 
   var contests = List<Contest>()
   for later in 0..positions.size {
-    invariant every contest in contests { contest.is_in(positions, track) }
-
     for earlier in 0..later {
       invariant contests.is_empty()
         == (repeats_nothing(positions[..later], track) and every done in 0..earlier {

@@ -61,7 +61,6 @@ pub fn lay_out(item_count: Size, request: Request, distance: pure fn(Int, Int) -
   for leg in 0..anchors.size - 1 {
     // The legs so far are laid out as the whole track will be.
     invariant is_laid_out(track, leg, item_count, request, distance)
-    invariant are_measured(leg, item_count, request, distance)
 
     stops = stops_between(anchors[leg], anchors[leg + 1], leg, is_free, distance)
     end = Stop { item: anchors[leg + 1], leg, progress: 1.0, is_anchor: true }

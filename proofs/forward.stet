@@ -60,11 +60,8 @@ proof fn jump_may_follow(
   claim may_follow(track[from].item, track[to].item, track[to].leg, item_count, request, distance)
 
   knows_anchors(from, track, item_count, request, distance)
-  knows_anchors(to, track, item_count, request, distance)
   leg = leg_after(track[from], request)
-  prove track[to].leg >= leg
   prove any at in 1..track.size { track[at].leg == leg and track[at].is_anchor }
-  prove track[to].leg == leg
 }
 
 proof fn follower_is_forward(
@@ -238,6 +235,7 @@ pub proof fn rerouting_is_on_track(
 
   claim is_leg(ours, first, last, track) and is_rerouting(theirs, ours, first, last, track)
 
+  // Outside the leg they have the same items, and so the same stops.
   stops_agree(0, first, theirs, ours, track, request.steps)
   stops_agree(last, request.steps, theirs, ours, track, request.steps)
 }

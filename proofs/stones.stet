@@ -141,16 +141,8 @@ proof fn follower_meets_request(
     0 <= stop.item < item_count and not request.excluded.has(stop.item)
   }
 
-  prove every leg, waypoint in request.waypoints { request.anchor(leg + 1) == waypoint }
   prove every leg in 0..request.waypoints.size {
     any stone in chain { stone.item == request.anchor(leg + 1) and stone.leg == leg }
-  } by {
-    if range_list(1, track.size).first_where(at => track[at].leg == leg and track[at].is_anchor)
-        is some(at) {
-      if positions.find(at) is some(step) {
-        prove chain[step].item == request.anchor(leg + 1) and chain[step].leg == leg
-      }
-    }
   }
 
   prove every step in 1..chain.size {
@@ -212,17 +204,6 @@ proof fn jump_keeps_leg(
   } else {
     track[to].leg == track[from].leg and track[to].progress >= track[from].progress
   }
-
-  is_waypoint = from > 0 and track[from].is_anchor
-  next_leg = track[from].leg + if is_waypoint { 1 } else { 0 }
-  prove track[to].leg >= next_leg
-  prove any at in 1..track.size { track[at].leg == next_leg and track[at].is_anchor }
-  prove track[to].leg == next_leg
-  prove every at, waypoint in request.waypoints {
-    request.anchor(at + 1) == waypoint and request.anchor(0) != waypoint
-  }
-
-  prove request.waypoints.has(track[from].item) == is_waypoint
 }
 
 proof fn reaches(
@@ -290,16 +271,13 @@ proof fn spare_can_swap(
 
   follower_meets_request(chain, positions, track, item_count, request, distance)
   tracks.visits_anchors(positions, track, request.steps, request.steps)
-  forward.knows_anchors(positions[step - 1], track, item_count, request, distance)
   forward.knows_anchors(positions[step], track, item_count, request, distance)
   prove not track[spare].is_anchor
   prove tracks.belongs(track[spare], item_count, request, distance)
-  prove not request.waypoints.has(chain[step].item)
   prove chain[step + 1].leg == chain[step].leg
   prove track[spare].leg == chain[step].leg
   prove request.waypoints.has(chain[step - 1].item)
     or chain[step - 1].progress <= track[spare].progress
-  prove every stone in chain { stone.item != track[spare].item }
   stone = Stone { ..chain[step], item: track[spare].item, progress: track[spare].progress }
   swap_meets_request(step, stone, chain, item_count, request)
   swap_goes_forward(step, stone, chain, request, distance)
