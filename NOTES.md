@@ -2,6 +2,7 @@
 
 ## Open questions about the spec
 - **Is one fixed order for ties in progress good enough, when it can cost the smallest largest jump?** The order is kept, as the owner settled, but it matters on a grid. From (0, 0) to (2, 0) in 4 steps, the items (1, -1), (1, 1), (1, 0) give a largest jump and a lower bound of 2, and the same items listed as (1, -1), (1, 0), (1, 1) give 1.41. Of 300 requests straight across a 5 by 5 grid, 109 had a smoother chain whose progress never fell. Trying every order is the traveling salesman's problem, so the alternative is a search with a limit on its effort, as for sharing.
+- **Should an item be eligible if it's further from an end than the leg is long?** It is now, as it may be off to one side. But a distance that levels off makes an item behind the start look just the same. With ln(1 + the difference in level), 6 steps from level 4 to level 0 go 4 6 7 3 2 1 0, and aren't refused. Leaving all such items out would stop that, but would refuse some chains that have to go round by the side.
 - **Should progress itself use the mean of a one-way distance's two directions?** Now only the eligibility of a far item does. So with two measures, an item that's a climb away from the line can be placed too far along it. The mean would mostly cure that, but would blur a distance that just puts a large penalty on going back.
 - **Are steps shared out before or after each leg's own largest jump is lowered?** Before, and then once more within the legs' lowered jumps. So where that lowering changes a leg, a chain that jumps further on one leg and less far on another is now and then evener, or ties and is steadier, and is missed. Ruling that out would take a search for every way to share the steps.
 
@@ -17,7 +18,7 @@
 9. No leg of my chain can be made evener or steadier at no cost, with the steps that it has and the items that the other legs leave, whatever the sharing effort.
 
 ## Other rules
-- An item behind a leg's start or past its end is never used to make up the length. Only the distance can tell which those are, and one that levels off, as a logarithm does, makes them look as if they were off to one side.
+- An item behind a leg's start or past its end is never used to make up the length. But see the question above on distances that level off.
 - The same request always gets the same plan, even where chains tie on all three measures or every leg has length 0.
 - The same jumps in another order always tie. Other sums that differ only by rounding may be ranked either way.
 - A chain can't end where it starts, as that repeats an item. Two items at distance 0 are still different items.

@@ -39,7 +39,7 @@ A substitute never makes progress go backward, but may make the chain rougher, s
 A request that can't be met fails with a `Refusal` that says why. For example, `:too_many_steps(most)` holds the most steps that there are items for.
 
 ## How it chooses
-An item's *progress* on a leg is how far along it lies, from 0 to 1: `(a² - b² + d²) / 2d²`, where `a` is its distance from the leg's start, `b` is its distance to the end, and `d` is the leg's length. For points in space, that's where its shadow falls on the line between the ends. An item is *eligible* for a leg if it's in that range and isn't excluded. If `a` or `b` is more than `d`, it also has to be in range when each distance is the mean of its two directions. That keeps a one-way distance from letting in items that are behind the start. A *forward* chain takes each leg's items in order of progress, and takes ties in one fixed order. That order can come down to the items' indexes, so where different items tie, as on a grid, listing them another way may give a smoother chain.
+An item's *progress* on a leg is how far along it lies, from 0 to 1: `(a² - b² + d²) / 2d²`, where `a` is its distance from the leg's start, `b` is its distance to the end, and `d` is the leg's length. For points in space, that's where its shadow falls on the line between the ends. An item is *eligible* for a leg if it's in that range and isn't excluded. If `a` or `b` is more than `d`, it also has to be in range when each distance is the mean of its two directions. That keeps a one-way distance from letting in items that are behind the start. A distance that levels off, as a logarithm of the difference does, can still let them in, so exclude those yourself. A *forward* chain takes each leg's items in order of progress, and takes ties in one fixed order. That order can come down to the items' indexes, so where different items tie, as on a grid, listing them another way may give a smoother chain.
 
 Forward chains are ranked by three measures, and each only decides where those before it tie:
 1. The smallest **largest jump**.
@@ -77,7 +77,7 @@ The proofs stop here:
 
 ## What's only tested
 The tests compare plans with a model that lists every forward chain through up to 10 items, and with a plain search through 60. They try any endpoints, distances that differ by direction, and odd tables of distances. Others check items on a line by their levels alone. Only the tests cover:
-- The formula for progress, and that it keeps out items that are behind the start or past the end.
+- The formula for progress, and that on a line it keeps out items that are behind the start or past the end.
 - That no call panics. A few of the search's own assumptions are checked on every call, and would panic if they were false.
 - That when legs want the same items, enough effort makes `lower_bound` equal `largest_jump`.
 - That each leg, or a chain without waypoints, is the evenest and then the steadiest that it can be, and how the steps are shared between legs.
