@@ -135,6 +135,17 @@ test "substitutes come best first, up to the limit" {
     == []
 }
 
+test "of substitutes with the same larger jump, the one whose other jump is smaller comes first" {
+  points = [(0, 0), (10, 0), (5, 0), (5, 1), (6, 0)]
+  found = plan(points, Request { from: 0, to: 1, steps: 2 }, (a, b) => {
+    F64((a.0 - b.0).abs() + (a.1 - b.1).abs())
+  })
+
+  expect found.indexes() == [0, 2, 1]
+  expect found.chain[1].substitutes
+    == [Substitute { item: 4, larger_jump: 6.0 }, Substitute { item: 3, larger_jump: 6.0 }]
+}
+
 test "substitutes that tie keep their forward order" {
   found = on_line([0, 10, 6, 5, 4], Request { from: 0, to: 1, steps: 2 })
   expect found.chain[1].substitutes.map(other => other.item) == [4, 2]

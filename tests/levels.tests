@@ -51,6 +51,13 @@ test "every exercise in a course has substitutes, while its level has some to sp
   expect found.chain[1..14].map(stone => stone.substitutes.size) == List.filled(13, 3)
 }
 
+test "an exercise is offered others of its own level first" {
+  items = graded([1, 2, 3, 4, 5], 20)
+  for stone in course(items, Request { from: 0, to: 4, steps: 14 }).chain[1..14] {
+    expect stone.substitutes.map(other => items[other.item]) == List.filled(3, items[stone.item])
+  }
+}
+
 test "the levels around a scarce one make up for it" {
   expect levels_visited(graded([1, 3, 4], 10) + [2], Request { from: 0, to: 2, steps: 11 })
     == [1, 1, 1, 1, 2, 3, 3, 3, 3, 3, 4, 4]
