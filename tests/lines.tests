@@ -90,6 +90,24 @@ test "every unused item between a stone's neighbors is offered, however the item
   }
 }
 
+test "an item of a stone's own level is never passed over for one that jumps just as far" (
+  drawn: [Level; 9],
+  slope: Slope,
+  count: WaypointCount,
+) {
+  levels = drawn.list().map(level => Int(level))
+  for found in plans_through(levels, slope, count) {
+    for stone in found.chain {
+      for rank, own in stone.substitutes {
+        if levels[own.item] != levels[stone.item] { continue }
+        expect stone.substitutes[..rank].all(other => {
+          levels[other.item] == levels[stone.item] or other.larger_jump < own.larger_jump
+        })
+      }
+    }
+  }
+}
+
 test "the gap is the largest jump with the fewest items strictly inside it" (
   drawn: [Level; 9],
   slope: Slope,

@@ -147,13 +147,24 @@ fn expect_substitutes(space: Space, request: Request, found: Plan, rivals: [List
       rival[at] != stone.item and rival[..at] == chain[..at] and rival[at + 1..] == chain[at + 1..]
     })
 
-    items = Set.of(swaps.map(swap => swap[at]) + stand_ins(space, request, found, at)).keys()
-    offers = items.map(item => (item, largest_jump(space, [chain[at - 1], item, chain[at + 1]])))
-    expect stone.substitutes.all(given => offers.has((given.item, given.larger_jump)))
-    expect Set.of(stone.substitutes.map(given => given.item)).size == stone.substitutes.size
-    expect stone.substitutes.map(given => given.larger_jump)
-      == offers.map(offer => offer.1).sorted().first_items(request.max_substitutes)
+    items = swaps.map(swap => swap[at]) + stand_ins(space, request, found, at)
+    expect stone.substitutes.map(given => (given.item, given.larger_jump))
+      == ranked(space, request, found, at, items).first_items(request.max_substitutes)
   }
+}
+
+// Returns these substitutes for the stone at this step, best first, each with its larger jump.
+fn ranked(space: Space, request: Request, found: Plan, at: Int, items: [Int]) -> List<(Int, F64)> {
+  (chain, anchors) = (found.indexes(), anchors_of(request))
+  (start, end) = (anchors[found.chain[at].leg], anchors[found.chain[at].leg + 1])
+  eligible(space, request, start, end)
+    .filter(item => items.has(item))
+    .sorted_by(item => {
+      (into, onward) = (space.squares[chain[at - 1]][item], space.squares[item][chain[at + 1]])
+      shift = space.along(start, end, item) - space.along(start, end, chain[at])
+      (max(into, onward), min(into, onward), shift.abs())
+    })
+    .map(item => (item, largest_jump(space, [chain[at - 1], item, chain[at + 1]])))
 }
 
 // An item lies in a gap if putting it there makes a forward chain, and it's like neither end.
