@@ -2,7 +2,7 @@
 // item the chain doesn't use.
 
 import ./search { measure }
-import ./track { Stop }
+import ./track { Stop, shift_between }
 
 pub data Substitute {
   item: Int,
@@ -20,6 +20,10 @@ pub data Gap {
   // there are some, more steps may also close it.
   spare_items: Int,
 }
+
+// Substitutes are ranked by their larger jump, their smaller one, and then how far they'd shift the
+// step's progress.
+data Offer { substitute: Substitute, smaller_jump: F64, shift: F64 }
 
 // Returns the best substitutes for each step of a chain, best first. An anchor has none.
 pub fn substitutes(
@@ -52,7 +56,7 @@ fn substitutes_at(
 
   if track[positions[step]].is_anchor { return [] }
   (before, here, after) = (positions[step - 1], positions[step], positions[step + 1])
-  var found = List<Substitute>()
+  var offers = List<Offer>()
   for spare, stop in track {
     if used.has(stop.item) or not keeps_progress(stop, track[before], track[after]) { continue }
 
@@ -64,13 +68,17 @@ fn substitutes_at(
 
     // The search hasn't measured a jump against the track's order, so there may be no such jump.
     if measure(before, spare, jump) is some(into) and measure(spare, after, jump) is some(onward) {
-      found.push(Substitute { item: stop.item, larger_jump: max(into, onward) })
+      offers.push(Offer {
+        substitute: Substitute { item: stop.item, larger_jump: max(into, onward) },
+        smaller_jump: min(into, onward),
+        shift: shift_between(track[here].progress, stop.progress),
+      })
     }
   }
 
-  found.sort_by(substitute => substitute.larger_jump)
-  found.truncate(limit)
-  found
+  offers.sort_by(offer => (offer.substitute.larger_jump, offer.smaller_jump, offer.shift))
+  offers.truncate(limit)
+  offers.map(offer => offer.substitute)
 }
 
 // Says whether a chain could land on this stop between the other two, without its progress falling.

@@ -151,6 +151,15 @@ test "substitutes that tie keep their forward order" {
   expect found.chain[1].substitutes.map(other => other.item) == [4, 2]
 }
 
+test "rounding doesn't decide between substitutes that are as near in progress" {
+  last = each(3..30)
+  found = on_line(counting_to(last) + counting_to(last), Request { from: 0, to: last, steps: last })
+  for step in 1..last {
+    expect found.chain[step].substitutes.map(other => other.item % (last + 1))
+      == [step, step - 1, step + 1]
+  }
+}
+
 // Items 2, 3 and 4 are all halfway along, and 2 is like 4. The search never goes from 3 to 2.
 fn substitutes_for_4(from_3_to_2: F64) -> List<Substitute> {
   found = plan_by_index(5, Request { from: 0, to: 1, steps: 3 }, (a, b) => match (a, b) {

@@ -30,6 +30,13 @@ pub fn progress_of(from_start: F64, to_end: F64, length: F64) -> F64? {
   if 0.0 <= progress <= 1.0 { progress } else { none }
 }
 
+// Returns how far one progress is from another, for ranking. Rounding can make equal shifts back
+// and ahead differ by up to two parts, so one ahead is given a little more than that. The one back
+// then comes first, as it does on the track.
+pub fn shift_between(from: F64, to: F64) -> F64 {
+  if to > from { to - from + 2.5 / progress_parts } else { from - to }
+}
+
 pub fn lay_out(item_count: Size, request: Request, distance: pure fn(Int, Int) -> F64) -> List<Stop>
     fails Refusal {
   proved require request.makes_sense(item_count)
