@@ -28,7 +28,7 @@
 - If a leg's ends are at distance 0, only items at distance 0 from both are eligible for it.
 - A distance that's negative, infinite or not a number refuses the request, if it's measured to place an item or to choose the chain. A substitute that would make such a jump is left out. Excluded items are never measured.
 - A plan whose sharing effort runs out is returned with its lower bound, and isn't refused.
-- A substitute comes between its neighbors in the forward order. But if it's at distance 0, both ways, from either of them or from the item that it replaces, only its progress has to be between theirs.
+- Any unused eligible item whose progress is between a position's neighbors', or level with either, can be its substitute.
 - Substitutes are ranked by the larger of the two jumps that they'd make, then by the smaller, then by whose progress is nearest to that of the item that they replace, and then in the fixed order. A difference in nearness that rounding could explain doesn't count.
 - An item at distance 0, both ways, from an end of a gap doesn't count as lying in it.
 - Of gaps that tie in size and in unused items, the first is reported.

@@ -60,12 +60,6 @@ fn substitutes_at(
   for spare, stop in track {
     if used.has(stop.item) or not keeps_progress(stop, track[before], track[after]) { continue }
 
-    // The track has to put items that are alike in some order, but any of them will do.
-    if not before < spare < after
-        and not [before, here, after].any(near => are_alike(spare, near, jump)) {
-      continue
-    }
-
     // The search hasn't measured a jump against the track's order, so there may be no such jump.
     if measure(before, spare, jump) is some(into) and measure(spare, after, jump) is some(onward) {
       offers.push(Offer {

@@ -160,6 +160,16 @@ test "rounding doesn't decide between substitutes that are as near in progress" 
   }
 }
 
+const one_off_to_the_side: List<(Int, Int)> = [(0, 0), (10, 0), (2, 0), (4, 0), (4, 2)]
+
+test "an item that's level with a neighbor is a substitute, whichever way they tie" {
+  found = in_plane(one_off_to_the_side, Request { from: 0, to: 1, steps: 3 })
+  expect found.indexes() == [0, 2, 3, 1]
+  expect found.chain.map(stone => {
+    stone.substitutes.map(other => "{other.item}: {other.larger_jump.to_fixed(2)}").join(", ")
+  }) == ["", "4: 4.47", "4: 6.32", ""]
+}
+
 // Items 2, 3 and 4 are all halfway along, and 2 is like 4. The search never goes from 3 to 2.
 fn substitutes_for_4(from_3_to_2: F64) -> List<Substitute> {
   found = plan_by_index(5, Request { from: 0, to: 1, steps: 3 }, (a, b) => match (a, b) {

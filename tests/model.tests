@@ -123,48 +123,38 @@ fn expect_best_steps(space: Space, request: Request, chain: [Int], rivals: [List
   }
 }
 
-// Returns the unused items that are like the one at this step or a neighbor, and are on its leg
-// with progress between the neighbors'.
-fn stand_ins(space: Space, request: Request, found: Plan, at: Int) -> List<Int> {
-  (chain, anchors) = (found.indexes(), anchors_of(request))
-  if anchors.has(chain[at]) { return [] }
-  (start, end) = (anchors[found.chain[at].leg], anchors[found.chain[at].leg + 1])
+// Returns the unused items on this leg whose progress is from one item's to another's, in the fixed
+// order.
+fn spares(space: Space, request: Request, chain: [Int], leg: Int, from: Int, to: Int) -> List<Int> {
+  (start, end) = (anchors_of(request)[leg], anchors_of(request)[leg + 1])
   eligible(space, request, start, end).filter(item => {
     not chain.has(item)
-      and chain[at - 1..=at + 1].any(near => space.are_alike(item, near))
-      and space.progress(start, end, chain[at - 1])
+      and space.progress(start, end, from)
         <= space.progress(start, end, item)
-        <= space.progress(start, end, chain[at + 1])
+        <= space.progress(start, end, to)
   })
 }
 
-// A substitute is the one item by which another forward chain differs from the plan's, or a
-// stand-in.
-fn expect_substitutes(space: Space, request: Request, found: Plan, rivals: [List<Int>]) {
-  chain = found.indexes()
-  for at, stone in found.chain {
-    swaps = rivals.filter(rival => {
-      rival[at] != stone.item and rival[..at] == chain[..at] and rival[at + 1..] == chain[at + 1..]
-    })
-
-    items = swaps.map(swap => swap[at]) + stand_ins(space, request, found, at)
-    expect stone.substitutes.map(given => (given.item, given.larger_jump))
-      == ranked(space, request, found, at, items).first_items(request.max_substitutes)
-  }
-}
-
-// Returns these substitutes for the stone at this step, best first, each with its larger jump.
-fn ranked(space: Space, request: Request, found: Plan, at: Int, items: [Int]) -> List<(Int, F64)> {
+fn expect_substitutes(space: Space, request: Request, found: Plan) {
   (chain, anchors) = (found.indexes(), anchors_of(request))
-  (start, end) = (anchors[found.chain[at].leg], anchors[found.chain[at].leg + 1])
-  eligible(space, request, start, end)
-    .filter(item => items.has(item))
-    .sorted_by(item => {
-      (into, onward) = (space.squares[chain[at - 1]][item], space.squares[item][chain[at + 1]])
-      shift = space.along(start, end, item) - space.along(start, end, chain[at])
+  for at, stone in found.chain {
+    if anchors.has(stone.item) {
+      expect stone.substitutes == []
+      continue
+    }
+
+    (start, end) = (anchors[stone.leg], anchors[stone.leg + 1])
+    (before, after) = (chain[at - 1], chain[at + 1])
+    ranked = spares(space, request, chain, stone.leg, before, after).sorted_by(item => {
+      (into, onward) = (space.squares[before][item], space.squares[item][after])
+      shift = space.along(start, end, item) - space.along(start, end, stone.item)
       (max(into, onward), min(into, onward), shift.abs())
     })
-    .map(item => (item, largest_jump(space, [chain[at - 1], item, chain[at + 1]])))
+
+    offers = ranked.map(item => (item, largest_jump(space, [before, item, after])))
+    expect stone.substitutes.map(given => (given.item, given.larger_jump))
+      == offers.first_items(request.max_substitutes)
+  }
 }
 
 // An item lies in a gap if putting it there makes a forward chain, and it's like neither end.
@@ -218,7 +208,7 @@ fn expect_every_length(space: Space, base: Request) {
       expect_best_steps(space, request, found.indexes(), within)
     }
 
-    expect_substitutes(space, request, found, rivals)
+    expect_substitutes(space, request, found)
     expect_gap(space, found, chains)
 
     expect rivals.all(rival => largest_jump(space, rival) >= found.lower_bound)
