@@ -30,5 +30,5 @@
 - A plan whose sharing effort runs out is returned with its lower bound, and isn't refused.
 - Any unused eligible item whose progress is between a position's neighbors', or level with either, can be its substitute.
 - Substitutes are ranked by the larger of the two jumps that they'd make, then by the smaller, then by whose progress is nearest to that of the item that they replace, and then in the fixed order. A difference in nearness that rounding could explain doesn't count.
-- An item at distance 0, both ways, from an end of a gap doesn't count as lying in it.
+- An item at distance 0, both ways, from an end of a gap doesn't count as lying in it. Any other that's level with an end counts only if it would split the gap into two smaller jumps.
 - Of gaps that tie in size and in unused items, the first is reported.

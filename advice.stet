@@ -16,8 +16,9 @@ pub data Gap {
   to: Int,
   size: F64,
 
-  // How many unused items already lie in the gap, and aren't at distance 0 from one of its ends. If
-  // there are some, more steps may also close it.
+  // How many unused items already lie in the gap. If there are some, more steps may also close it.
+  // A duplicate of an end doesn't count, and an item that's level with an end only counts if it
+  // would split the gap into two smaller jumps.
   spare_items: Int,
 }
 
@@ -82,10 +83,6 @@ pub fn keeps_progress(stop: Stop, before: Stop, after: Stop) -> Bool {
     and stop.progress <= after.progress
 }
 
-fn are_alike(a: Int, b: Int, jump: pure fn(Int, Int) -> F64) -> Bool {
-  jump(a, b) == 0.0 and jump(b, a) == 0.0
-}
-
 pub fn widest_gap(positions: [Int], track: [Stop], jump: pure fn(Int, Int) -> F64) -> Gap {
   claim 0 <= result.after < positions.size - 1
   claim result.from == track[positions[result.after]].item
@@ -97,6 +94,7 @@ pub fn widest_gap(positions: [Int], track: [Stop], jump: pure fn(Int, Int) -> F6
   }
 
   used = items_at(positions, track)
+  spares = List.filled_by(track.size, at => at).filter(at => not used.has(track[at].item))
   gaps = List.filled_by(positions.size - 1, after => {
     (from, to) = (positions[after], positions[after + 1])
     Gap {
@@ -104,7 +102,7 @@ pub fn widest_gap(positions: [Int], track: [Stop], jump: pure fn(Int, Int) -> F6
       from: track[from].item,
       to: track[to].item,
       size: jump(from, to),
-      spare_items: count_inside(from, to, used, track, jump),
+      spare_items: spares.count(spare => lies_in(spare, from, to, track, jump)),
     }
   })
 
@@ -115,21 +113,20 @@ fn items_at(positions: [Int], track: [Stop]) -> Set<Int> {
   Set.of(positions.map(position => track[position].item))
 }
 
-// An item that's like one of a jump's ends does nothing to fill it.
-fn count_inside(
-  from: Int,
-  to: Int,
-  used: Set<Int>,
-  track: [Stop],
-  jump: pure fn(Int, Int) -> F64,
-) -> Int {
-  var count = 0
-  for spare in from + 1..to {
-    if used.has(track[spare].item) { continue }
-    if not are_alike(from, spare, jump) and not are_alike(spare, to, jump) { count += 1 }
-  }
+// Says whether a spare lies in a jump. One that's like an end does nothing to fill it, and one
+// that's level with an end only does if it splits it into two smaller jumps.
+fn lies_in(spare: Int, from: Int, to: Int, track: [Stop], jump: pure fn(Int, Int) -> F64) -> Bool {
+  if not keeps_progress(track[spare], track[from], track[to]) { return false }
+  if are_alike(from, spare, jump) or are_alike(spare, to, jump) { return false }
 
-  count
+  // A waypoint has progress 1 on the leg that it ends, but the next leg starts from 0.
+  start = if track[from].is_anchor { 0.0 } else { track[from].progress }
+  start < track[spare].progress < track[to].progress
+    or (jump(from, spare) < jump(from, to) and jump(spare, to) < jump(from, to))
+}
+
+fn are_alike(a: Int, b: Int, jump: pure fn(Int, Int) -> F64) -> Bool {
+  jump(a, b) == 0.0 and jump(b, a) == 0.0
 }
 
 // The claims are written in these terms.

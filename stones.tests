@@ -205,6 +205,28 @@ test "more items at a gap's own ends don't fill it" {
   expect (found.gap.after, found.gap.spare_items) == (1, 0)
 }
 
+test "an item that's level with an end of a gap doesn't lie in it, if it wouldn't split it" {
+  found = in_plane(one_off_to_the_side, Request { from: 0, to: 1, steps: 3 })
+  expect found.gap == Gap { after: 2, from: 3, to: 1, size: 6.0, spare_items: 0 }
+}
+
+test "one that would split it does" {
+  // Items 3 and 4 are both halfway along, but only 4 is in reach of item 2.
+  found = plan_by_index(5, Request { from: 0, to: 1, steps: 3 }, (a, b) => match (a, b) {
+    (0, 1) | (2, 1) | (2, 3) => 12.0
+    (0, 4) | (4, 1) => 8.0
+    (0, 3) | (3, 1) => 7.0
+    else => 1.0
+  })
+
+  expect found.gap == Gap { after: 2, from: 4, to: 1, size: 8.0, spare_items: 1 }
+}
+
+test "an item that's level with a waypoint doesn't lie in the jump from there" {
+  request = Request { from: 0, to: 1, steps: 2, waypoints: [2] }
+  expect in_plane([(3, 1), (9, 1), (4, 1), (4, 0)], request).gap.spare_items == 0
+}
+
 test "of gaps that are alike, the first is reported" {
   expect on_line([0, 1, 5, 9], Request { from: 0, to: 3, steps: 3 }).gap.after == 1
 }

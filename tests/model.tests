@@ -157,15 +157,16 @@ fn expect_substitutes(space: Space, request: Request, found: Plan) {
   }
 }
 
-// An item lies in a gap if putting it there makes a forward chain, and it's like neither end.
-fn expect_gap(space: Space, found: Plan, chains: [List<Int>]) {
-  chain = found.indexes()
-  longer = chains.filter(other => other.size == chain.size + 1)
+// A spare lies in a gap if it's like neither end. If it's level with one, it also has to split it.
+fn expect_gap(space: Space, request: Request, found: Plan) {
+  (chain, anchors) = (found.indexes(), anchors_of(request))
   gaps = List.filled_by(chain.size - 1, after => {
-    (from, to) = (chain[after], chain[after + 1])
-    spare_items = longer.count(other => {
-      other[..=after] + other[after + 2..] == chain
-        and not [from, to].any(end => space.are_alike(end, other[after + 1]))
+    (from, to, leg) = (chain[after], chain[after + 1], found.chain[after + 1].leg)
+    spare_items = spares(space, request, chain, leg, from, to).count(item => {
+      progress = [from, item, to].map(each => space.progress(anchors[leg], anchors[leg + 1], each))
+      is_level = progress[1] == progress[0] or progress[1] == progress[2]
+      splits = largest_jump(space, [from, item, to]) < space.distance(from, to)
+      (splits or not is_level) and not [from, to].any(end => space.are_alike(end, item))
     })
 
     Gap { after, from, to, size: space.distance(from, to), spare_items }
@@ -209,7 +210,7 @@ fn expect_every_length(space: Space, base: Request) {
     }
 
     expect_substitutes(space, request, found)
-    expect_gap(space, found, chains)
+    expect_gap(space, request, found)
 
     expect rivals.all(rival => largest_jump(space, rival) >= found.lower_bound)
     expect found.lower_bound <= found.largest_jump
