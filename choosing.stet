@@ -5,7 +5,7 @@ import ./request { Request }
 import ./search { stays_below, stays_within }
 import ./sharing { Outcome }
 import ./steadying
-import ./track as tracks { Stop, is_chain, is_measured, repeats_only_across_legs }
+import ./track as tracks { Stop, is_ordered_chain, is_measured, repeats_only_across_legs }
 
 pub fn choose(track: [Stop], request: Request, jump: pure fn(Int, Int) -> F64) -> Outcome {
   proved require repeats_only_across_legs(track)
@@ -52,13 +52,13 @@ pub spec fn is_smoothest(
   steps: Int,
   jump: pure fn(Int, Int) -> F64,
 ) -> Bool {
-  is_chain(found.chain.positions, track, steps)
+  is_ordered_chain(found.chain.positions, track, steps)
     and stays_within(found.chain.positions, found.chain.largest_jump, jump)
     and not stays_below(found.chain.positions, found.chain.largest_jump, jump)
     and is_measured(track, jump)
     and 0.0 <= found.lower_bound <= found.chain.largest_jump
     and (found.lower_bound == found.chain.largest_jump or not track.all_distinct(stop => stop.item))
     and every rival: List<Int> {
-      if is_chain(rival, track, steps) { not stays_below(rival, found.lower_bound, jump) }
+      if is_ordered_chain(rival, track, steps) { not stays_below(rival, found.lower_bound, jump) }
     }
 }

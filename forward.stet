@@ -6,7 +6,7 @@ part proofs/forward
 import ./legs { is_leg, is_rerouting }
 import ./request { Request }
 import ./track {
-  Stop, breaks_ties, is_chain, is_eligible, is_forward, is_forward_jump, is_laid_out,
+  Stop, breaks_ties, is_ordered_chain, is_eligible, is_ordered, is_ordered_jump, is_laid_out,
   progress_between, repeats_only_across_legs, wins_tie,
 }
 

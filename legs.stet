@@ -7,8 +7,8 @@ import ./search {
   Chain, Cost, Course, Pace, Role, best_chain, cost_of, measure, stays_below, stays_within,
 }
 import ./track {
-  Stop, is_chain, is_forward, is_forward_jump, repeats_nothing, repeats_only_across_legs, rises,
-  visits_anchors,
+  Stop, is_ordered_chain, is_ordered, is_ordered_jump, repeats_nothing, repeats_only_across_legs,
+  rises, visits_anchors,
 }
 
 // The least gain that a leg is rerouted for. Each aim includes those before it.
@@ -67,7 +67,8 @@ fn reroute_each(
   aim: Aim,
   jump: pure fn(Int, Int) -> F64,
 ) -> Bool {
-  proved require repeats_only_across_legs(track), is_chain(positions, track, positions.size - 1)
+  proved require repeats_only_across_legs(track),
+    is_ordered_chain(positions, track, positions.size - 1)
   proved require are_ranks(ranks, positions, track, jump)
 
   claim positions.size == (old positions).size
@@ -105,7 +106,8 @@ fn reroute(
   aim: Aim,
   jump: pure fn(Int, Int) -> F64,
 ) -> Bool {
-  proved require repeats_only_across_legs(track), is_chain(positions, track, positions.size - 1)
+  proved require repeats_only_across_legs(track),
+    is_ordered_chain(positions, track, positions.size - 1)
   proved require is_leg(positions, first, last, track), are_ranks(ranks, positions, track, jump)
 
   claim positions.size == (old positions).size
@@ -207,7 +209,7 @@ pub spec fn is_sound(
   track: [Stop],
   jump: pure fn(Int, Int) -> F64,
 ) -> Bool {
-  is_chain(positions, track, positions.size - 1)
+  is_ordered_chain(positions, track, positions.size - 1)
     and limit >= 0.0
     and stays_within(positions, limit, jump)
 }
@@ -261,6 +263,6 @@ pub spec fn is_rerouting(
   track: [Stop],
 ) -> Bool {
   0 <= first < last < positions.size
-    and is_chain(rival, track, positions.size - 1)
+    and is_ordered_chain(rival, track, positions.size - 1)
     and every step in 0..positions.size { first < step < last or rival[step] == positions[step] }
 }

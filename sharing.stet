@@ -5,7 +5,8 @@ part proofs/sharing
 
 import ./search { Chain, Course, Pace, Role, best_chain, stays_below, stays_within }
 import ./track {
-  Stop, repeats_only_across_legs, is_chain, is_forward, is_measured, is_same_item, repeats_nothing,
+  Stop, repeats_only_across_legs, is_ordered_chain, is_ordered, is_measured, is_same_item,
+  repeats_nothing,
 }
 
 // Measuring a pair of items is taken to cost as much as trying it at this many steps.
@@ -37,13 +38,13 @@ pub fn share_out(
   proved require repeats_only_across_legs(track)
 
   claim if succeeds {
-    is_chain(result.chain.positions, track, steps)
+    is_ordered_chain(result.chain.positions, track, steps)
       and stays_within(result.chain.positions, result.chain.largest_jump, jump)
   }
 
   claim if succeeds {
     every rival: List<Int> {
-      if is_chain(rival, track, steps) { not stays_below(rival, result.lower_bound, jump) }
+      if is_ordered_chain(rival, track, steps) { not stays_below(rival, result.lower_bound, jump) }
     }
   }
 
@@ -60,10 +61,10 @@ pub fn share_out(
   ideal = solve(whole, pace, jump)
   prove keeps_anchors(whole, track, steps)
   prove every rival: List<Int> {
-    if is_chain(rival, track, steps) { whole.allows(rival) }
+    if is_ordered_chain(rival, track, steps) { whole.allows(rival) }
   }
 
-  proof allowed_is_forward(whole, track, steps, ideal.positions)
+  proof allowed_is_ordered(whole, track, steps, ideal.positions)
   prove if track.all_distinct(stop => stop.item) { repeats_nothing(ideal.positions, track) }
   if contests_in(ideal.positions, track, jump).is_empty() {
     return Outcome { chain: ideal, lower_bound: ideal.largest_jump, ideal: ideal.positions }
@@ -75,7 +76,7 @@ pub fn share_out(
   // repeats an item, any chain that doesn't has to do without one of the two stops.
   var branches: List<Branch> = [Branch { course: whole, lower_bound: ideal.largest_jump }]
   for _ in 0..Int(effort / cost_of_try(track, steps)) {
-    invariant is_chain(best.positions, track, steps)
+    invariant is_ordered_chain(best.positions, track, steps)
       and stays_within(best.positions, best.largest_jump, jump)
     invariant best.largest_jump >= 0.0
     invariant every open in branches {
@@ -83,7 +84,7 @@ pub fn share_out(
     }
 
     invariant every rival: List<Int> {
-      if is_chain(rival, track, steps) and stays_below(rival, best.largest_jump, jump) {
+      if is_ordered_chain(rival, track, steps) and stays_below(rival, best.largest_jump, jump) {
         is_covered(rival, branches)
       }
     }
@@ -98,7 +99,7 @@ pub fn share_out(
     chain = solve(branch.course, pace, jump)
     if chain.largest_jump >= best.largest_jump { continue }
 
-    proof allowed_is_forward(branch.course, track, steps, chain.positions)
+    proof allowed_is_ordered(branch.course, track, steps, chain.positions)
 
     // The hardest contest goes first, as it's the likeliest to rule out both of its branches.
     contests = contests_in(chain.positions, track, jump)
@@ -139,7 +140,7 @@ pub fn share_steadily(
   proved require repeats_only_across_legs(track), held.size > 0
 
   claim if succeeds and result is some(chain) {
-    is_chain(chain.positions, track, held.size - 1)
+    is_ordered_chain(chain.positions, track, held.size - 1)
       and stays_within(chain.positions, chain.largest_jump, jump)
       and chain.largest_jump >= 0.0
   }
@@ -149,7 +150,7 @@ pub fn share_steadily(
   whole = whole_course(track, held.size - 1)
   ideal = solve(whole, pace, jump)
   if ideal.positions == old_ideal { return none }
-  proof allowed_is_forward(whole, track, whole.steps, ideal.positions)
+  proof allowed_is_ordered(whole, track, whole.steps, ideal.positions)
   settle_greedily(whole, ideal, held, track, pace, jump)
 }
 
@@ -161,7 +162,7 @@ pub fn uncontested_ideal(
   jump: pure fn(Int, Int) -> F64,
 ) -> Chain? {
   claim if succeeds and result is some(chain) {
-    is_chain(chain.positions, track, steps)
+    is_ordered_chain(chain.positions, track, steps)
       and stays_within(chain.positions, chain.largest_jump, jump)
       and chain.largest_jump >= 0.0
   }
@@ -170,7 +171,7 @@ pub fn uncontested_ideal(
 
   whole = whole_course(track, steps)
   ideal = solve(whole, pace, jump)
-  proof allowed_is_forward(whole, track, steps, ideal.positions)
+  proof allowed_is_ordered(whole, track, steps, ideal.positions)
   if contests_in(ideal.positions, track, jump).is_empty() { ideal } else { none }
 }
 
@@ -190,13 +191,13 @@ fn settle_greedily(
   jump: pure fn(Int, Int) -> F64,
 ) -> Chain {
   proved require repeats_only_across_legs(track), keeps_anchors(whole, track, whole.steps)
-  proved require is_forward(ideal.positions, track, whole.steps),
+  proved require is_ordered(ideal.positions, track, whole.steps),
     stays_within(ideal.positions, ideal.largest_jump, jump),
     ideal.largest_jump >= 0.0
   proved require is_open(ideal.positions, whole)
 
   claim if succeeds {
-    is_chain(result.positions, track, whole.steps)
+    is_ordered_chain(result.positions, track, whole.steps)
       and stays_within(result.positions, result.largest_jump, jump)
       and result.largest_jump >= 0.0
   }
@@ -209,7 +210,7 @@ fn settle_greedily(
     decreases open_count(course)
     invariant keeps_anchors(course, track, whole.steps)
     invariant is_open(chain.positions, course)
-    invariant is_forward(chain.positions, track, whole.steps)
+    invariant is_ordered(chain.positions, track, whole.steps)
       and stays_within(chain.positions, chain.largest_jump, jump)
       and chain.largest_jump >= 0.0
 
@@ -246,7 +247,7 @@ fn settle_greedily(
     }
 
     chain = solve(course, pace, jump)
-    proof allowed_is_forward(course, track, whole.steps, chain.positions)
+    proof allowed_is_ordered(course, track, whole.steps, chain.positions)
   }
 }
 

@@ -12,7 +12,7 @@ import ./legs
 import ./request as requests
 import ./search { stays_below }
 import ./sharing { Outcome }
-import ./track as tracks { Stop, is_chain }
+import ./track as tracks { Stop, is_ordered_chain }
 
 pub type Request = requests.Request
 pub type Refusal = requests.Refusal
@@ -143,7 +143,7 @@ fn plan_from_track(track: [Stop], request: Request, distance: pure fn(Int, Int) 
 
   prove every rival: List<Int> {
     every theirs: List<Int> {
-      if forward.lies_at(rival, theirs, track) and is_chain(theirs, track, request.steps) {
+      if forward.lies_at(rival, theirs, track) and is_ordered_chain(theirs, track, request.steps) {
         is_no_better(rival, rival, found, request, distance)
       }
     }

@@ -85,12 +85,12 @@ pub fn lay_out(item_count: Size, request: Request, distance: pure fn(Int, Int) -
 // once.
 pub fn most_steps(track: [Stop]) -> Int {
   claim every positions: List<Int> {
-    if is_chain(positions, track, positions.size - 1) { positions.size - 1 <= result }
+    if is_ordered_chain(positions, track, positions.size - 1) { positions.size - 1 <= result }
   }
 
   items = Set.of(track.map(stop => stop.item))
   prove every positions: List<Int> {
-    if is_chain(positions, track, positions.size - 1) { positions.size <= items.size }
+    if is_ordered_chain(positions, track, positions.size - 1) { positions.size <= items.size }
   } by {
     pigeonhole(
       positions.map(position => track[position].item),
@@ -448,11 +448,11 @@ spec fn progress_given(from_start: (F64, F64?), to_end: (F64, F64?), length: (F6
 
 // These positions go from one end of the track to the other in this many steps. They keep to its
 // order, pass no anchor by, and repeat no item.
-pub spec fn is_chain(positions: [Int], track: [Stop], steps: Int) -> Bool {
-  is_forward(positions, track, steps) and repeats_nothing(positions, track)
+pub spec fn is_ordered_chain(positions: [Int], track: [Stop], steps: Int) -> Bool {
+  is_ordered(positions, track, steps) and repeats_nothing(positions, track)
 }
 
-pub spec fn is_forward(positions: [Int], track: [Stop], steps: Int) -> Bool {
+pub spec fn is_ordered(positions: [Int], track: [Stop], steps: Int) -> Bool {
   steps >= 0
     and positions.size == steps + 1
     and positions[0] == 0
@@ -460,10 +460,10 @@ pub spec fn is_forward(positions: [Int], track: [Stop], steps: Int) -> Bool {
     and track[0].is_anchor
     and positions[steps] == track.size - 1
     and (every position in positions { 0 <= position < track.size })
-    and every step in 0..steps { is_forward_jump(positions[step], positions[step + 1], track) }
+    and every step in 0..steps { is_ordered_jump(positions[step], positions[step + 1], track) }
 }
 
-pub spec fn is_forward_jump(from: Int, to: Int, track: [Stop]) -> Bool {
+pub spec fn is_ordered_jump(from: Int, to: Int, track: [Stop]) -> Bool {
   0 <= from < to < track.size and every passed in from + 1..to { not track[passed].is_anchor }
 }
 
@@ -471,7 +471,7 @@ pub spec fn is_forward_jump(from: Int, to: Int, track: [Stop]) -> Bool {
 pub spec fn is_measured(track: [Stop], jump: pure fn(Int, Int) -> F64) -> Bool {
   every to in 0..track.size {
     every from in 0..to {
-      if is_forward_jump(from, to, track) { search.measure(from, to, jump) is not none }
+      if is_ordered_jump(from, to, track) { search.measure(from, to, jump) is not none }
     }
   }
 }
@@ -493,7 +493,7 @@ pub spec fn repeats_only_across_legs(track: [Stop]) -> Bool {
   every b in 0..track.size {
     every a in 0..b {
       if track[a].item == track[b].item {
-        not track[a].is_anchor and not track[b].is_anchor and not is_forward_jump(a, b, track)
+        not track[a].is_anchor and not track[b].is_anchor and not is_ordered_jump(a, b, track)
       }
     }
   }

@@ -54,7 +54,7 @@ proof fn jump_may_follow(
   request: Request,
   distance: pure fn(Int, Int) -> F64,
 ) {
-  require is_track(track, item_count, request, distance), is_forward_jump(from, to, track)
+  require is_track(track, item_count, request, distance), is_ordered_jump(from, to, track)
 
   claim track[to].leg == leg_after(track[from], request)
   claim may_follow(track[from].item, track[to].item, track[to].leg, item_count, request, distance)
@@ -77,7 +77,7 @@ proof fn follower_is_forward(
   require track[to].leg == leg_after(track[from], request)
   require may_follow(track[from].item, track[to].item, track[to].leg, item_count, request, distance)
 
-  claim is_forward_jump(from, to, track)
+  claim is_ordered_jump(from, to, track)
 
   knows_anchors(from, track, item_count, request, distance)
 }
@@ -91,7 +91,7 @@ pub proof fn track_chain_is_forward(
   distance: pure fn(Int, Int) -> F64,
 ) {
   require is_track(track, item_count, request, distance)
-  require is_chain(positions, track, request.steps), lies_at(chain, positions, track)
+  require is_ordered_chain(positions, track, request.steps), lies_at(chain, positions, track)
 
   claim is_forward_chain(chain, item_count, request, distance)
 
@@ -120,7 +120,7 @@ pub proof fn legs_agree(
   distance: pure fn(Int, Int) -> F64,
 ) {
   require is_track(track, item_count, request, distance), 0 <= step < chain.size
-  require is_forward(positions, track, request.steps), lies_at(chain, positions, track)
+  require is_ordered(positions, track, request.steps), lies_at(chain, positions, track)
   decreases step
 
   claim leg_at(chain, step, request) == track[positions[step]].leg
@@ -179,7 +179,7 @@ pub proof fn forward_chain_is_on_track(
   require chain.size <= 1 << 48, track.size <= 1 << 48
 
   claim any positions: List<Int> {
-    lies_at(chain, positions, track) and is_chain(positions, track, request.steps)
+    lies_at(chain, positions, track) and is_ordered_chain(positions, track, request.steps)
   }
 
   positions = positions_of(chain, track, request)
@@ -190,13 +190,13 @@ pub proof fn forward_chain_is_on_track(
   }
 
   prove every step in 0..request.steps {
-    is_forward_jump(positions[step], positions[step + 1], track)
+    is_ordered_jump(positions[step], positions[step + 1], track)
   } by {
     is_on_track(step + 1, chain, track, item_count, request, distance)
     follower_is_forward(positions[step], positions[step + 1], track, item_count, request, distance)
   }
 
-  prove lies_at(chain, positions, track) and is_chain(positions, track, request.steps)
+  prove lies_at(chain, positions, track) and is_ordered_chain(positions, track, request.steps)
 }
 
 pub proof fn knows_track(
@@ -229,8 +229,8 @@ pub proof fn rerouting_is_on_track(
 ) {
   require repeats_only_across_legs(track)
   require every stop in track { request.is_anchor(stop.item) == stop.is_anchor }
-  require is_chain(ours, track, request.steps), lies_at(chain, ours, track)
-  require is_chain(theirs, track, request.steps), lies_at(rival, theirs, track)
+  require is_ordered_chain(ours, track, request.steps), lies_at(chain, ours, track)
+  require is_ordered_chain(theirs, track, request.steps), lies_at(rival, theirs, track)
   require reroutes(rival, chain, first, last, request)
 
   claim is_leg(ours, first, last, track) and is_rerouting(theirs, ours, first, last, track)
@@ -243,8 +243,8 @@ pub proof fn rerouting_is_on_track(
 // Two chains that are at the same stop stay together for as long as they have the same items.
 proof fn stops_agree(first: Int, last: Int, theirs: [Int], ours: [Int], track: [Stop], steps: Int) {
   require repeats_only_across_legs(track),
-    is_forward(theirs, track, steps),
-    is_forward(ours, track, steps)
+    is_ordered(theirs, track, steps),
+    is_ordered(ours, track, steps)
   require 0 <= first <= last <= steps, theirs[first] == ours[first]
   require every step in first..last + 1 { track[theirs[step]].item == track[ours[step]].item }
   decreases last

@@ -8,7 +8,7 @@ spec fn is_no_worse(
   track: [Stop],
   jump: pure fn(Int, Int) -> F64,
 ) -> Bool {
-  is_chain(positions, track, before.size - 1) and every limit: F64 {
+  is_ordered_chain(positions, track, before.size - 1) and every limit: F64 {
     if limit >= 0.0 and stays_within(before, limit, jump) { stays_within(positions, limit, jump) }
   }
 }
@@ -28,7 +28,7 @@ spec fn is_leg_course(
   last: Int,
   track: [Stop],
 ) -> Bool {
-  is_chain(positions, track, positions.size - 1)
+  is_ordered_chain(positions, track, positions.size - 1)
     and is_leg(positions, first, last, track)
     and course.start == positions[first]
     and course.end == positions[last]
@@ -67,7 +67,11 @@ proof fn allowed_is_chain(
     is_leg_course(course, positions, first, last, track),
     course.allows(leg)
 
-  claim is_chain(positions[..first] + leg + positions[last + 1..], track, positions.size - 1)
+  claim is_ordered_chain(
+    positions[..first] + leg + positions[last + 1..],
+    track,
+    positions.size - 1,
+  )
 
   steps = positions.size - 1
   rerouted = positions[..first] + leg + positions[last + 1..]
@@ -77,7 +81,7 @@ proof fn allowed_is_chain(
 
   rises(rerouted, track, steps)
   visits_anchors(positions, track, steps, steps)
-  prove is_forward_jump(positions[first], positions[last], track)
+  prove is_ordered_jump(positions[first], positions[last], track)
   prove every step in first + 1..last {
     positions[first] < rerouted[step] < positions[last]
       and not is_taken(track[rerouted[step]].item, positions, first, last, track)
@@ -183,7 +187,7 @@ proof fn ranks_stay_true(
 
   rises(rerouted, track, steps)
   visits_anchors(positions, track, steps, steps)
-  prove is_forward_jump(positions[first], positions[last], track)
+  prove is_ordered_jump(positions[first], positions[last], track)
   prove is_leg(rerouted, first, last, track)
   prove rerouted[first..last + 1] == leg
   prove every end in 0..steps + 1 {

@@ -38,10 +38,10 @@ spec fn is_covered(rival: [Int], branches: [Branch]) -> Bool {
   any branch in branches { branch.course.allows(rival) }
 }
 
-proof fn allowed_is_forward(course: Course, track: [Stop], steps: Int, positions: [Int]) {
+proof fn allowed_is_ordered(course: Course, track: [Stop], steps: Int, positions: [Int]) {
   require keeps_anchors(course, track, steps), course.allows(positions)
 
-  claim is_forward(positions, track, steps) and is_open(positions, course)
+  claim is_ordered(positions, track, steps) and is_open(positions, course)
   claim every later in 0..positions.size {
     every earlier in 0..later { positions[earlier] < positions[later] }
   }
@@ -65,7 +65,7 @@ proof fn split_covers(
   require second.course.roles == branch.course.roles.with_item_at(contest.loser, :closed)
 
   claim every rival: List<Int> {
-    if is_chain(rival, track, steps)
+    if is_ordered_chain(rival, track, steps)
         and (is_covered(rival, others) or branch.course.allows(rival)) {
       is_covered(rival, others + [first] + [second])
     }

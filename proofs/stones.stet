@@ -34,7 +34,7 @@ spec fn describes_chain(
 }
 
 spec fn follows(chain: [Stone], positions: [Int], track: [Stop], steps: Int) -> Bool {
-  is_chain(positions, track, steps)
+  is_ordered_chain(positions, track, steps)
     and chain.size == positions.size
     and every step, stone in chain {
       stop = track[positions[step]]
@@ -53,7 +53,7 @@ spec fn beats_rivals(
 ) -> Bool {
   every rival: List<Int> {
     every theirs: List<Int> {
-      if forward.lies_at(rival, theirs, track) and is_chain(theirs, track, request.steps) {
+      if forward.lies_at(rival, theirs, track) and is_ordered_chain(theirs, track, request.steps) {
         is_no_better(rival, theirs, found, request, jump)
       }
     }
@@ -68,7 +68,7 @@ spec fn beats_items(
 ) -> Bool {
   every rival: List<Int> {
     every theirs: List<Int> {
-      if forward.lies_at(rival, theirs, track) and is_chain(theirs, track, request.steps) {
+      if forward.lies_at(rival, theirs, track) and is_ordered_chain(theirs, track, request.steps) {
         is_no_better(rival, rival, found, request, distance)
       }
     }
@@ -196,7 +196,7 @@ proof fn jump_keeps_leg(
   request: Request,
   distance: pure fn(Int, Int) -> F64,
 ) {
-  require request.makes_sense(item_count), tracks.is_forward_jump(from, to, track)
+  require request.makes_sense(item_count), tracks.is_ordered_jump(from, to, track)
   require tracks.is_laid_out(track, request.waypoints.size + 1, item_count, request, distance)
 
   claim if request.waypoints.has(track[from].item) {
@@ -213,7 +213,7 @@ proof fn reaches(
   steps: Int,
   jump: pure fn(Int, Int) -> F64,
 ) {
-  require steps >= 1, tracks.is_forward(positions, track, steps), tracks.is_measured(track, jump)
+  require steps >= 1, tracks.is_ordered(positions, track, steps), tracks.is_measured(track, jump)
   require bound >= 0.0, not stays_below(positions, bound, jump)
 
   claim has_jump_of(bound, positions, jump)
@@ -337,7 +337,7 @@ proof fn no_rival_is_better(
 
   prove every rival: List<Int> {
     every theirs: List<Int> {
-      if forward.lies_at(rival, theirs, track) and is_chain(theirs, track, request.steps) {
+      if forward.lies_at(rival, theirs, track) and is_ordered_chain(theirs, track, request.steps) {
         is_no_better(rival, theirs, found, request, jump)
       }
     }
