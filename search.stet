@@ -142,7 +142,7 @@ pub fn cost_of(
 
 // Returns the earliest position that can jump here without passing a required one. Nothing can jump
 // to a closed position, so that gives itself.
-fn Course.earliest_source(self, to: Int) -> Int {
+pub fn Course.earliest_source(self, to: Int) -> Int {
   require @start <= to <= @end
 
   claim @start <= result <= to
@@ -191,7 +191,7 @@ fn jump_limits(course: Course, jump: pure fn(Int, Int) -> F64) -> List<List<F64>
 }
 
 // Lowers a position's limits wherever it's better to arrive by one jump from the source.
-simd fn lower_limits(edit row: [F64], source: [F64], size: F64) {
+pub simd fn lower_limits(edit row: [F64], source: [F64], size: F64) {
   require source.size == row.size
 
   claim every step in 0..row.size {

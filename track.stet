@@ -102,6 +102,18 @@ pub fn most_steps(track: [Stop]) -> Int {
   items.size - 1
 }
 
+// A chain may take tied stops in any order. Nothing ties with an anchor.
+pub fn are_tied(a: Stop, b: Stop) -> Bool {
+  not a.is_anchor and not b.is_anchor and a.leg == b.leg and a.progress == b.progress
+}
+
+// Returns the last position that ties with this one, or else this one.
+pub fn last_tied(position: Int, track: [Stop]) -> Int {
+  var last = position
+  while last + 1 < track.size and are_tied(track[position], track[last + 1]) { last += 1 }
+  last
+}
+
 // A stop's place is how far along all the legs together it lies, from 0 to 1. After k of n steps, a
 // perfectly steady chain is at k / n. If no leg has any length, every chain is as steady as
 // another.
