@@ -4,7 +4,8 @@
 part proofs/legs
 
 import ./search {
-  Chain, Cost, Course, Pace, Role, best_chain, cost_of, measure, stays_below, stays_within,
+  Chain, Cost, Course, Pace, Role, best_chain, cost_of, largest_jump, measure, stays_below,
+  stays_within,
 }
 import ./track {
   Stop, is_ordered_chain, is_ordered, is_ordered_jump, repeats_nothing, repeats_only_across_legs,
@@ -143,6 +144,7 @@ fn reroute(
 
   current = positions[first..last + 1]
   if aim is :smaller_jump and best.largest_jump >= largest_jump(current, jump) { return false }
+
   (theirs, ours) =
     (rank_of(best.positions, pace, jump), ranks[last] else rank_of(current, pace, jump))
   prove is_largest(ours.0, current, jump)
@@ -176,29 +178,6 @@ pub fn rank_of(positions: [Int], pace: Pace?, jump: pure fn(Int, Int) -> F64) ->
 
   largest = largest_jump(positions, jump)
   (largest, cost_of(positions, largest, pace, jump))
-}
-
-fn largest_jump(positions: [Int], jump: pure fn(Int, Int) -> F64) -> F64 {
-  claim result >= 0.0 and not stays_below(positions, result, jump)
-  claim every step in 0..positions.size - 1 {
-    if measure(positions[step], positions[step + 1], jump) is some(size) { size <= result }
-  }
-
-  claim every limit: F64 {
-    if limit >= 0.0 and stays_within(positions, limit, jump) { result <= limit }
-  }
-
-  var largest = 0.0
-  for step in 1..positions.size {
-    invariant every limit: F64 {
-      if limit >= 0.0 and stays_within(positions, limit, jump) { largest <= limit }
-    }
-
-    size = jump(positions[step - 1], positions[step])
-    if size > largest { largest = size }
-  }
-
-  largest
 }
 
 // The claims are written in these terms.

@@ -34,6 +34,9 @@ const units_in_scale = 1 << 48
 // Like unreachable, this is more than any chain that fits in memory can have.
 const too_costly: Cost = (1 << 126, 0.0)
 
+// Measuring a pair of items is taken to cost as much as trying it at this many steps.
+pub const cost_of_measuring = 50
+
 // Returns the size of a jump, or none if it's negative, infinite or not a number.
 pub fn measure(from: Int, to: Int, jump: pure fn(Int, Int) -> F64) -> F64? {
   size = jump(from, to)
@@ -118,6 +121,29 @@ pub fn best_chain(course: Course, pace: Pace?, jump: pure fn(Int, Int) -> F64) -
   }
 
   Chain { positions, largest_jump }
+}
+
+pub fn largest_jump(positions: [Int], jump: pure fn(Int, Int) -> F64) -> F64 {
+  claim result >= 0.0 and not stays_below(positions, result, jump)
+  claim every step in 0..positions.size - 1 {
+    if measure(positions[step], positions[step + 1], jump) is some(size) { size <= result }
+  }
+
+  claim every limit: F64 {
+    if limit >= 0.0 and stays_within(positions, limit, jump) { result <= limit }
+  }
+
+  var largest = 0.0
+  for step in 1..positions.size {
+    invariant every limit: F64 {
+      if limit >= 0.0 and stays_within(positions, limit, jump) { largest <= limit }
+    }
+
+    size = jump(positions[step - 1], positions[step])
+    if size > largest { largest = size }
+  }
+
+  largest
 }
 
 // Returns the cost that the search gives these positions. Its units depend on the largest jump, so

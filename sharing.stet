@@ -3,14 +3,13 @@
 
 part proofs/sharing
 
-import ./search { Chain, Course, Pace, Role, best_chain, stays_below, stays_within }
+import ./search {
+  Chain, Course, Pace, Role, best_chain, cost_of_measuring, stays_below, stays_within,
+}
 import ./track {
   Stop, repeats_only_across_legs, is_ordered_chain, is_ordered, is_measured, is_same_item,
   repeats_nothing,
 }
-
-// Measuring a pair of items is taken to cost as much as trying it at this many steps.
-const cost_of_measuring = 50
 
 // No chain along the track that repeats no item has a largest jump below lower_bound.
 pub data Outcome {
