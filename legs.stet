@@ -3,6 +3,7 @@
 
 part proofs/legs
 
+import ./orders
 import ./search {
   Chain, Cost, Course, Pace, Role, best_chain, cost_of, largest_jump, measure, stays_below,
   stays_within,
@@ -19,7 +20,8 @@ pub type Aim = smaller_jump | evener | steadier(Pace)
 pub type Rank = (F64, Cost)
 
 // Reroutes legs until none can get better in the way that's aimed for, with the steps that it has
-// and any items that the other legs don't use.
+// and any items that the other legs don't use. A leg may keep the order in which it takes ties, or
+// go back to the track's.
 pub fn smooth(chain: Chain, track: [Stop], aim: Aim, jump: pure fn(Int, Int) -> F64) -> Chain {
   proved require repeats_only_across_legs(track),
     is_sound(chain.positions, chain.largest_jump, track, jump)
@@ -126,15 +128,9 @@ fn reroute(
     if result { total_score(ranks) < total_score(old ranks) } else { identical(ranks, old ranks) }
   }
 
-  (before, after) = (positions[..first], positions[last + 1..])
-  taken = Set.of((before + after).map(position => track[position].item))
-  roles = track.map(stop => {
-    if stop.is_anchor { Role.required } else if taken.has(stop.item) { :closed } else { :optional }
-  })
-
-  course = Course { roles, start: positions[first], end: positions[last], steps: last - first }
+  course = course_of(positions, first, last, track)
   pace = aim.pace_from(first)
-  best = best_chain(course, pace, jump) else panic("the leg's own stops are open")
+  var best = best_chain(course, pace, jump) else panic("the leg's own stops are open")
   prove is_leg_course(course, positions, first, last, track)
   prove every rival: List<Int> {
     if is_rerouting(rival, positions, first, last, track) { course.allows(rival[first..last + 1]) }
@@ -143,6 +139,11 @@ fn reroute(
   }
 
   current = positions[first..last + 1]
+  if not current.is_sorted() {
+    own = best_in_own_order(course, current, pace, track, jump)
+    if is_better(own.positions, best.positions, pace, jump) { best = own }
+  }
+
   if aim is :smaller_jump and best.largest_jump >= largest_jump(current, jump) { return false }
 
   (theirs, ours) =
@@ -152,9 +153,35 @@ fn reroute(
   proof better_rank_lowers(ranks, last, theirs, ours)
   proof ranks_stay_true(ranks, theirs, best.positions, course, positions, first, last, track, jump)
   proof allowed_is_chain(best.positions, course, positions, first, last, track)
-  positions = before + best.positions + after
+  positions = positions[..first] + best.positions + positions[last + 1..]
   ranks[last] = theirs
   true
+}
+
+// Returns the course of the leg between these two steps, on which other legs' items are closed.
+pub fn course_of(positions: [Int], first: Size, last: Size, track: [Stop]) -> Course {
+  others = positions[..first] + positions[last + 1..]
+  taken = Set.of(others.map(position => track[position].item))
+  roles = track.map(stop => {
+    if stop.is_anchor { Role.required } else if taken.has(stop.item) { :closed } else { :optional }
+  })
+
+  Course { roles, start: positions[first], end: positions[last], steps: last - first }
+}
+
+fn best_in_own_order(
+  course: Course,
+  leg: [Int],
+  pace: Pace?,
+  track: [Stop],
+  jump: pure fn(Int, Int) -> F64,
+) -> Chain {
+  order = orders.taken_by(leg, track)
+  best = best_chain(course, pace, (from, to) => jump(order[from], order[to])) catch bad {
+    fail orders.restore_bad(bad, order)
+  }
+
+  orders.restore(best else panic("the leg's own stops are open"), order)
 }
 
 // Returns the pace for a leg that starts at this step of the chain, if steadiness counts.

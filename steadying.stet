@@ -2,6 +2,7 @@
 // for the better, so the chain's largest jump never grows.
 
 import ./legs
+import ./orders
 import ./search { Chain, Pace, cost_of, stays_below }
 import ./sharing
 import ./track { Stop, repeats_only_across_legs }
@@ -26,7 +27,7 @@ pub fn steady(
   claim terminates
 
   var chain = legs.smooth(even, track, :steadier(pace), jump)
-  if sharing.share_steadily(chain.positions, old_ideal, track, pace, jump) is some(shared) {
+  if share_again(chain.positions, old_ideal, track, pace, jump) is some(shared) {
     _ = offer(edit chain, shared, even, track, pace, jump)
   }
 
@@ -40,6 +41,28 @@ pub fn steady(
     rival = best_within_legs(chain.positions, track, pace, jump) else return chain
     if not offer(edit chain, rival, even, track, pace, jump) { return chain }
   }
+}
+
+// Shares out the steps and the items again, in the order that the chain takes ties.
+fn share_again(
+  positions: [Int],
+  old_ideal: [Int],
+  track: [Stop],
+  pace: Pace,
+  jump: pure fn(Int, Int) -> F64,
+) -> Chain? {
+  order = orders.taken_by(positions, track)
+  shared = sharing.share_steadily(
+    positions.sorted(),
+    old_ideal,
+    order.map(position => track[position]),
+    pace,
+    (from, to) => jump(order[from], order[to]),
+  ) catch bad {
+    fail orders.restore_bad(bad, order)
+  }
+
+  orders.restore(try shared, order)
 }
 
 // Takes the rival in place of the chain if it's better once its legs are smoothed, which can make
@@ -109,8 +132,8 @@ fn largest_by_leg(positions: [Int], track: [Stop], jump: pure fn(Int, Int) -> F6
   largest
 }
 
-// Returns the best chain in which no leg jumps further than it does now, unless that repeats an
-// item.
+// Returns the best chain that takes ties in the same order, and in which no leg jumps further than
+// it does now, unless that repeats an item.
 fn best_within_legs(
   positions: [Int],
   track: [Stop],
@@ -127,9 +150,17 @@ fn best_within_legs(
   claim if fails bad { bad.is_real(track.size, jump) }
 
   limits = largest_by_leg(positions, track, jump)
-  sharing.uncontested_ideal(track, positions.size - 1, pace, (from, to) => {
-    inflated(jump(from, to), limits[track[to].leg])
-  })
+  order = orders.taken_by(positions, track)
+  best = sharing.uncontested_ideal(
+    order.map(position => track[position]),
+    positions.size - 1,
+    pace,
+    (from, to) => inflated(jump(order[from], order[to]), limits[track[to].leg]),
+  ) catch bad {
+    fail orders.restore_bad(bad, order)
+  }
+
+  orders.restore(try best, order)
 }
 
 // Makes a jump that's over its limit look huge, so that the search avoids it.
