@@ -1,0 +1,62 @@
+// Plans on grids, where different items have equal progress and the order of ties matters.
+
+import random
+import stones { Plan, Request, plan }
+
+type Point = (Int, Int)
+
+fn in_plane(points: [Point], request: Request) -> Plan {
+  plan(points, request, (a, b) => F64(a.0 - b.0).hypot(F64(a.1 - b.1)))
+}
+
+fn visited(found: Plan, points: [Point]) -> List<Point> {
+  found.indexes().map(item => points[item])
+}
+
+fn expect_settled(found: Plan, size: Str) {
+  expect found.largest_jump.to_fixed(2) == size and found.lower_bound == found.largest_jump
+}
+
+// The first two points are the ends. They're planned with all the points listed in many orders.
+fn expect_chain(points: [Point], chain: [Point], size: Str) {
+  var listed = copy points, rng = random.new(1)
+  for _ in 0..200 {
+    [from, to] = points[..2].filter_map(end => listed.find(end)) else panic("both are listed")
+    found = in_plane(listed, Request { from, to, steps: chain.size - 1 })
+    expect visited(found, listed) == chain
+    expect_settled(found, size)
+    rng.shuffle(edit listed)
+  }
+}
+
+const exercises: List<Point> = [(1, 3), (5, 3), (3, 3), (3, 1), (2, 1), (3, 5), (4, 5)]
+const smoothest: List<Point> = [(1, 3), (2, 1), (3, 1), (3, 3), (3, 5), (4, 5), (5, 3)]
+
+test "tied items come in their best order, however they're listed" {
+  expect_chain(exercises, smoothest, "2.24")
+}
+
+test "that may be an order that no listing gives" {
+  points: List<Point> = [(4, 1), (2, 5), (4, 2), (4, 4), (2, 1)]
+  expect_chain(points, [(4, 1), (2, 1), (4, 2), (4, 4), (2, 5)], "2.24")
+}
+
+test "with no effort, the lower bound is still true of every order" {
+  found = in_plane(exercises, Request { from: 0, to: 1, steps: 6, sharing_effort: 0 })
+  expect found.largest_jump <= 4.0 and 2.0 <= found.lower_bound <= 5.0.sqrt()
+}
+
+test "ties are ordered and items are shared out together" {
+  points: List<Point> = [(1, 3), (1, 3), (5, 3), (4, 1), (2, 4), (4, 3), (2, 5), (4, 4)]
+  found = in_plane(points, Request { from: 0, to: 1, steps: 7, waypoints: [2] })
+  expect_settled(found, "2.24")
+
+  chain: List<Point> = [(1, 3), (2, 4), (4, 3), (4, 1), (5, 3), (4, 4), (2, 5), (1, 3)]
+  expect [chain, chain.reversed()].has(visited(found, points))
+}
+
+test "a plan comes back when there are far too many orders to try" {
+  points = List.filled_by(41, at => (1, at - 20)) + [(0, 0), (2, 0)]
+  found = in_plane(points, Request { from: 41, to: 42, steps: 42 })
+  expect found.lower_bound <= 2.0 and found.largest_jump <= 1.0.hypot(20.0)
+}
