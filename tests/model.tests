@@ -1,4 +1,4 @@
-// Compares the package with a model that lists every forward chain through a few items.
+// Compares the package with a model that tries every forward chain through a few items.
 
 import random
 import stones { Gap, Plan, Request }
@@ -9,19 +9,74 @@ import ./spaces {
 
 const ample_effort = 1_000_000_000
 
-// Returns the forward chains of every length.
-fn every_chain(space: Space, request: Request) -> List<List<Int>> {
-  var chains: List<List<Int>> = [[request.from]], from = request.from
-  for to in request.waypoints + [request.to] {
-    for item in eligible(space, request, from, to) {
+// Returns each leg's eligible items in the fixed order, except that the chain's own trade places to
+// come as it takes them.
+fn rows_of(space: Space, request: Request, chain: [Int]) -> List<List<Int>> {
+  (anchors, ends) = (anchors_of(request), anchor_steps(request, chain))
+  List.filled_by(anchors.size - 1, leg => {
+    row = eligible(space, request, anchors[leg], anchors[leg + 1])
+    if chain.is_empty() { return row }
+    own = chain[ends[leg] + 1..ends[leg + 1]]
+    List.filled_by(row.size, at => {
+      if own.has(row[at]) { own[row[..at].count(item => own.has(item))] } else { row[at] }
+    })
+  })
+}
+
+// Returns the chains of every length that take each leg's items in the order of its row.
+fn every_chain(request: Request, rows: [List<Int>]) -> List<List<Int>> {
+  var chains: List<List<Int>> = [[request.from]]
+  for leg, to in request.waypoints + [request.to] {
+    for item in rows[leg] {
       chains += chains.filter(chain => not chain.has(item)).map(chain => chain + [item])
     }
 
     for edit chain in chains { chain.push(to) }
-    from = to
   }
 
   chains
+}
+
+// Returns the smallest largest jump of any chain whose progress never falls. It knows no order of
+// ties, and tries every item at every step.
+fn least_jump(space: Space, request: Request, may_repeat: Bool = false) -> F64 {
+  (anchors, rows) = (anchors_of(request), rows_of(space, request, []))
+
+  // A key is the next jump's leg, the item that it leaves from, and a bit for each item so far.
+  var ways = Map.of_pairs([((0, request.from, 0), 0.0)])
+  for _ in 0..request.steps {
+    var longer = Map<(Int, Int, Int), F64>()
+    for (leg, from, used), largest in ways {
+      if leg == rows.size { continue }
+      (start, end) = (anchors[leg], anchors[leg + 1])
+      for to in rows[leg] + [end] {
+        if to == from or (used >> to) % 2 == 1 { continue }
+        if space.progress(start, end, to) < space.progress(start, end, from) { continue }
+        key = (leg + Int(to == end), to, if may_repeat { 0 } else { used + (1 << to) })
+        size = max(largest, space.distance(from, to))
+        longer[key] = min(size, longer.get(key) else size)
+      }
+    }
+
+    ways = longer
+  }
+
+  ways.filter_map((key, size) => if key.0 == rows.size { some(size) } else { none }).min()
+    else panic("the request has a chain")
+}
+
+fn expect_forward(space: Space, request: Request, chain: [Int]) {
+  (anchors, rows) = (anchors_of(request), rows_of(space, request, []))
+  expect chain.size == request.steps + 1 and Set.of(chain).size == chain.size
+  expect chain[0] == request.from and chain[request.steps] == request.to
+  expect chain.filter(item => anchors.has(item)) == anchors
+
+  ends = anchor_steps(request, chain)
+  for leg, row in rows {
+    items = chain[ends[leg] + 1..ends[leg + 1]]
+    expect items.all(item => row.has(item))
+    expect items.map(item => space.along(anchors[leg], anchors[leg + 1], item)).is_sorted()
+  }
 }
 
 // Progress is rounded to 12 decimal places, so smaller differences than this don't count.
@@ -65,34 +120,46 @@ fn is_better(
     < (largest_jump(space, ours), roughness(space, ours))
 }
 
-// Returns the rivals that differ from the chain on just one leg, and are better there.
+// Returns the rivals that differ from the chain on just one leg, keep to its row, and are better.
 fn better_reroutings(
   space: Space,
   request: Request,
   chain: [Int],
-  rivals: [List<Int>],
+  rows: [List<Int>],
 ) -> List<List<Int>> {
   ends = anchor_steps(request, chain)
   var better = List<List<Int>>()
-  for leg in 1..ends.size {
-    (first, last) = (ends[leg - 1], ends[leg])
-    better += rivals.filter(rival => {
-      rival[..=first] == chain[..=first]
-        and rival[last..] == chain[last..]
-        and is_better(space, request, rival, chain, first, last)
-    })
+  for leg, row in rows {
+    (first, last) = (ends[leg], ends[leg + 1])
+    alone = leg_request(request, chain, first, last)
+    better += every_chain(alone, [row.filter(item => not alone.excluded.has(item))])
+      .filter(way => way.size == alone.steps + 1)
+      .map(way => chain[..first] + way + chain[last + 1..])
+      .filter(rival => is_better(space, request, rival, chain, first, last))
   }
 
   better
 }
 
-fn legs_overlap(space: Space, request: Request) -> Bool {
-  anchors = anchors_of(request)
-  items = List
-    .filled_by(anchors.size - 1, leg => eligible(space, request, anchors[leg], anchors[leg + 1]))
-    .flat_map(leg => leg)
+// Asks for the leg between these two steps, without the items that the other legs have.
+fn leg_request(request: Request, chain: [Int], first: Int, last: Int) -> Request {
+  excluded = request.excluded + chain[..first] + chain[last + 1..]
+  Request { from: chain[first], to: chain[last], steps: last - first, excluded }
+}
 
+fn legs_overlap(space: Space, request: Request) -> Bool {
+  items = rows_of(space, request, []).flat_map(row => row)
   Set.of(items).size < items.size
+}
+
+fn has_ties(space: Space, request: Request) -> Bool {
+  anchors = anchors_of(request)
+  for leg, row in rows_of(space, request, []) {
+    levels = row.map(item => space.along(anchors[leg], anchors[leg + 1], item))
+    if Set.of(levels).size < levels.size { return true }
+  }
+
+  false
 }
 
 fn has_smaller_leg(space: Space, request: Request, a: [Int], b: [Int]) -> Bool {
@@ -183,7 +250,8 @@ fn expect_like_model(space: Space, base: Request) {
 }
 
 fn expect_every_length(space: Space, base: Request) {
-  chains = every_chain(space, base)
+  fixed_rows = rows_of(space, base, [])
+  chains = every_chain(base, fixed_rows)
   lengths = chains.map(chain => chain.size - 1)
   for steps in 0..=space.squares.size {
     request = Request { ..base, steps }
@@ -199,24 +267,38 @@ fn expect_every_length(space: Space, base: Request) {
       continue
     }
 
-    expect rivals.has(found.indexes())
+    chain = found.indexes()
+    expect_forward(space, request, chain)
     expect_described(space, request, found)
-    expect better_reroutings(space, request, found.indexes(), rivals) == []
+
+    own_rows = rows_of(space, request, chain)
+    expect better_reroutings(space, request, chain, fixed_rows) == []
+    expect better_reroutings(space, request, chain, own_rows) == []
     if not legs_overlap(space, request) {
+      expect rivals.all(rival => largest_jump(space, rival) >= found.largest_jump)
+      own = every_chain(request, own_rows).filter(rival => rival.size == steps + 1)
+      expect_best_steps(space, request, chain, own)
+
       // Among the chains whose legs jump no further than the plan's, that excuse is a narrower one.
-      within = rivals.filter(rival => not has_smaller_leg(space, request, found.indexes(), rival))
-      expect_best_steps(space, request, found.indexes(), rivals)
-      expect_best_steps(space, request, found.indexes(), within)
+      within = own.filter(rival => not has_smaller_leg(space, request, chain, rival))
+      expect_best_steps(space, request, chain, within)
     }
 
     expect_substitutes(space, request, found)
     expect_gap(space, request, found)
+    expect_bound(space, request, found)
+  }
+}
 
-    expect rivals.all(rival => largest_jump(space, rival) >= found.lower_bound)
-    expect found.lower_bound <= found.largest_jump
-    if request.waypoints.is_empty() or request.sharing_effort == ample_effort {
-      expect found.lower_bound == found.largest_jump
-    }
+fn expect_bound(space: Space, request: Request, found: Plan) {
+  expect least_jump(space, request, may_repeat: true)
+    <= found.lower_bound
+    <= least_jump(space, request)
+    <= found.largest_jump
+
+  is_easy = not legs_overlap(space, request) and not has_ties(space, request)
+  if is_easy or request.sharing_effort == ample_effort {
+    expect found.lower_bound == found.largest_jump
   }
 }
 
@@ -276,6 +358,19 @@ test "it agrees with the model when legs overlap" (
 ) {
   corners: List<Point> = [Point { x: 0, y: 0 }, Point { x: 5, y: 5 }, Point { x: 5, y: 4 }]
   expect_route(plane(corners + [Point { x: 1, y: 0 }] + others.list()), count, [], seed)
+}
+
+type Column = Int where 1 <= it <= 3
+
+// The first legs go straight across three columns and back, so nearly every item ties with another.
+test "it agrees with the model when different items tie" (
+  others: [(Column, Coordinate); 6],
+  count: WaypointCount,
+  seed: u64,
+) {
+  (near, far) = (Point { x: 0, y: 2 }, Point { x: 4, y: 2 })
+  anchors: List<Point> = if count == 0 { [near, far] } else { [near, near, far] }
+  expect_route(plane(anchors + others.list().map(((x, y)) => Point { x, y })), count, [], seed)
 }
 
 // On a line, items share levels and every jump is a whole number, so steadiness often decides.
