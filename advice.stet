@@ -1,7 +1,6 @@
 // Says what else could go in a finished chain, and what's missing from it. A spare is a stop whose
 // item the chain doesn't use.
 
-import ./search { measure }
 import ./track { Stop, shift_between }
 
 pub data Substitute {
@@ -60,15 +59,12 @@ fn substitutes_at(
   var offers = List<Offer>()
   for spare, stop in track {
     if used.has(stop.item) or not keeps_progress(stop, track[before], track[after]) { continue }
-
-    // The search hasn't measured a jump against the track's order, so there may be no such jump.
-    if measure(before, spare, jump) is some(into) and measure(spare, after, jump) is some(onward) {
-      offers.push(Offer {
-        substitute: Substitute { item: stop.item, larger_jump: max(into, onward) },
-        smaller_jump: min(into, onward),
-        shift: shift_between(track[here].progress, stop.progress),
-      })
-    }
+    (into, onward) = (jump(before, spare), jump(spare, after))
+    offers.push(Offer {
+      substitute: Substitute { item: stop.item, larger_jump: max(into, onward) },
+      smaller_jump: min(into, onward),
+      shift: shift_between(track[here].progress, stop.progress),
+    })
   }
 
   offers.sort_by(offer => (offer.substitute.larger_jump, offer.smaller_jump, offer.shift))

@@ -1,8 +1,9 @@
 // Chooses the chain along a track, by running the searches in turn.
 
 import ./legs
+import ./reordering
 import ./request { Request }
-import ./search { stays_below, stays_within }
+import ./search { Pace, stays_below, stays_within }
 import ./sharing { Outcome }
 import ./steadying
 import ./track as tracks { Stop, is_ordered_chain, is_measured, repeats_only_across_legs }
@@ -20,6 +21,20 @@ pub fn choose(track: [Stop], request: Request, jump: pure fn(Int, Int) -> F64) -
   claim terminates
 
   pace = tracks.pace_of(track, request.steps, jump)
+  ordered = choose_in_order(track, request, pace, jump)
+  if not tracks.has_ties(track) { return ordered }
+  reordering.improve(ordered, track, request.sharing_effort, pace, jump)
+}
+
+// Returns the chain that would be chosen if ties had to keep to the track's order.
+fn choose_in_order(
+  track: [Stop],
+  request: Request,
+  pace: Pace,
+  jump: pure fn(Int, Int) -> F64,
+) -> Outcome {
+  proved require repeats_only_across_legs(track)
+
   if request.waypoints.is_empty() {
     return sharing.share_out(track, request.steps, request.sharing_effort, pace, jump)
   }
@@ -28,7 +43,7 @@ pub fn choose(track: [Stop], request: Request, jump: pure fn(Int, Int) -> F64) -
   Outcome { ..even, chain: steadying.steady(even.chain, even.ideal, track, pace, jump) }
 }
 
-// Returns the chain that would be chosen if steadiness didn't count.
+// Returns the chain that would be chosen in that order if steadiness didn't count.
 fn choose_by_jumps(track: [Stop], request: Request, jump: pure fn(Int, Int) -> F64) -> Outcome {
   proved require repeats_only_across_legs(track)
 

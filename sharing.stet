@@ -11,11 +11,15 @@ import ./track {
   repeats_nothing,
 }
 
-// No chain along the track that repeats no item has a largest jump below lower_bound.
+// No chain that the search compared, and that repeats no item, has a largest jump below
+// lower_bound.
 pub data Outcome {
   chain: Chain,
   lower_bound: F64,
   ideal: List<Int>,  // These positions would be the best if an item could be repeated.
+
+  // A chain that repeats no item keeps to the open stops of one of these, however it takes ties.
+  sharings: List<Course>,
 }
 
 // Two positions in a chain that have the same item. The keeper would miss it more than the loser.
@@ -66,7 +70,12 @@ pub fn share_out(
   proof allowed_is_ordered(whole, track, steps, ideal.positions)
   prove if track.all_distinct(stop => stop.item) { repeats_nothing(ideal.positions, track) }
   if contests_in(ideal.positions, track, jump).is_empty() {
-    return Outcome { chain: ideal, lower_bound: ideal.largest_jump, ideal: ideal.positions }
+    return Outcome {
+      chain: ideal,
+      lower_bound: ideal.largest_jump,
+      ideal: ideal.positions,
+      sharings: [whole],
+    }
   }
 
   var best = settle_greedily(whole, ideal, [], track, pace, jump)
@@ -74,6 +83,7 @@ pub fn share_out(
   // This is a branch and bound. A course's best chain bounds all that's left in it, and if that
   // repeats an item, any chain that doesn't has to do without one of the two stops.
   var branches: List<Branch> = [Branch { course: whole, lower_bound: ideal.largest_jump }]
+  var ruled_out = List<Course>()
   for _ in 0..Int(effort / cost_of_try(track, steps)) {
     invariant is_ordered_chain(best.positions, track, steps)
       and stays_within(best.positions, best.largest_jump, jump)
@@ -94,9 +104,16 @@ pub fn share_out(
       if is_covered(rival, before) { is_covered(rival, branches) or branch.course.allows(rival) }
     }
 
-    if branch.lower_bound >= best.largest_jump { continue }
+    if branch.lower_bound >= best.largest_jump {
+      ruled_out.push(branch.course)
+      continue
+    }
+
     chain = solve(branch.course, pace, jump)
-    if chain.largest_jump >= best.largest_jump { continue }
+    if chain.largest_jump >= best.largest_jump {
+      ruled_out.push(branch.course)
+      continue
+    }
 
     proof allowed_is_ordered(branch.course, track, steps, chain.positions)
 
@@ -112,6 +129,7 @@ pub fn share_out(
       branches.push(without_loser)
     } else {
       best = chain
+      ruled_out.push(branch.course)
     }
   }
 
@@ -123,7 +141,8 @@ pub fn share_out(
     if branch.lower_bound < lower_bound { lower_bound = branch.lower_bound }
   }
 
-  Outcome { chain: best, lower_bound, ideal: ideal.positions }
+  sharings = ruled_out + branches.map(branch => branch.course)
+  Outcome { chain: best, lower_bound, ideal: ideal.positions, sharings }
 }
 
 // Shares out the steps and the items again, this time with steadiness to break ties, or returns
@@ -174,7 +193,7 @@ pub fn uncontested_ideal(
   if contests_in(ideal.positions, track, jump).is_empty() { ideal } else { none }
 }
 
-fn whole_course(track: [Stop], steps: Size) -> Course {
+pub fn whole_course(track: [Stop], steps: Size) -> Course {
   roles = track.map(stop => if stop.is_anchor { Role.required } else { Role.optional })
   Course { roles, start: 0, end: track.size - 1, steps }
 }
@@ -260,7 +279,7 @@ fn solve(course: Course, pace: Pace?, jump: pure fn(Int, Int) -> F64) -> Chain {
     else panic("a stop is only closed while its item has another that's open")
 }
 
-fn cost_of_try(track: [Stop], steps: Size) -> i128 {
+pub fn cost_of_try(track: [Stop], steps: Size) -> i128 {
   pairs = track.chunks_by(stop => stop.leg).sum(leg => i128(leg.size) * (leg.size + 1) / 2)
   pairs * (steps + cost_of_measuring)
 }

@@ -170,7 +170,7 @@ test "an item that's level with a neighbor is a substitute, whichever way they t
   }) == ["", "4: 4.47", "4: 6.32", ""]
 }
 
-// Items 2, 3 and 4 are all halfway along, and 2 is like 4. The search never goes from 3 to 2.
+// Items 2, 3 and 4 are all halfway along, and 2 is like 4. The fixed order has 2 before 3.
 fn substitutes_for_4(from_3_to_2: F64) -> List<Substitute> {
   found = plan_by_index(5, Request { from: 0, to: 1, steps: 3 }, (a, b) => match (a, b) {
     (3, 2) => from_3_to_2
@@ -184,9 +184,9 @@ fn substitutes_for_4(from_3_to_2: F64) -> List<Substitute> {
   found.chain[2].substitutes
 }
 
-test "an item that's alike is only offered if the chain can jump to it" {
+test "a bad distance between tied items is refused, even against the fixed order" {
   expect substitutes_for_4(5.0) == [Substitute { item: 2, larger_jump: 5.0 }]
-  expect substitutes_for_4(each(-1.0, F64.nan(), F64.infinity())) == []
+  expect substitutes_for_4(each(-1.0, F64.nan(), F64.infinity())) fails :bad_distance(3, 2)
 }
 
 test "the gap is the largest jump" {

@@ -107,6 +107,10 @@ pub fn are_tied(a: Stop, b: Stop) -> Bool {
   not a.is_anchor and not b.is_anchor and a.leg == b.leg and a.progress == b.progress
 }
 
+pub fn has_ties(track: [Stop]) -> Bool {
+  any at in 1..track.size { are_tied(track[at - 1], track[at]) }
+}
+
 // Returns the last position that ties with this one, or else this one.
 pub fn last_tied(position: Int, track: [Stop]) -> Int {
   var last = position

@@ -4,7 +4,7 @@
 import random
 import stones { Request }
 import ./spaces {
-  Space, anchor_steps, anchors_of, eligible, jumps_of, largest_jump, plan_in, roughness,
+  Space, anchor_steps, anchors_of, jumps_of, largest_jump, plan_in, roughness, rows_of,
   unsteadiness,
 }
 
@@ -44,12 +44,19 @@ fn best_within(
   routes[row.size - 1]
 }
 
-// Returns the chain with this leg made the best that it can be, from the items that others leave.
-fn with_best_leg(space: Space, request: Request, chain: [Int], leg: Int) -> List<Int> {
+// Returns the chain with this leg made the best that it can be, from the items that others leave,
+// taken in this order.
+fn with_best_leg(
+  space: Space,
+  request: Request,
+  chain: [Int],
+  leg: Int,
+  order: [Int],
+) -> List<Int> {
   (anchors, ends) = (anchors_of(request), anchor_steps(request, chain))
   (start, end, first, last) = (anchors[leg], anchors[leg + 1], ends[leg], ends[leg + 1])
   others = chain[..first] + chain[last + 1..]
-  row = [start] + eligible(space, request, start, end).filter(item => not others.has(item)) + [end]
+  row = [start] + order.filter(item => not others.has(item)) + [end]
   lengths = jumps_of(space, anchors)
   whole = max(lengths.sum(), 1.0)  // Unless every leg has length 0, that's the sum.
 
@@ -68,20 +75,17 @@ fn with_best_leg(space: Space, request: Request, chain: [Int], leg: Int) -> List
 
 fn expect_best_legs(space: Space, request: Request) {
   chain = plan_in(space, request).indexes() catch :too_many_steps(most) {
-    anchors = anchors_of(request)
-    items = List
-      .filled_by(anchors.size - 1, leg => eligible(space, request, anchors[leg], anchors[leg + 1]))
-      .flat_map(leg => leg)
-
-    expect most < request.steps and most == Set.of(items + anchors).size - 1
+    items = rows_of(space, request, []).flat_map(row => row) + anchors_of(request)
+    expect most < request.steps and most == Set.of(items).size - 1
     return expect_best_legs(space, Request { ..request, steps: most })
   }
 
   // Other sums of squares that are equal may be told apart by the rounding of their jumps.
   is_exact = space.squares.all(row => row.all(square => square.isqrt().pow(2) == square))
   ends = anchor_steps(request, chain)
-  for leg in 0..ends.size - 1 {
-    best = with_best_leg(space, request, chain, leg)
+  fixed_rows = rows_of(space, request, [])
+  for leg, own_row in rows_of(space, request, chain) {
+    best = with_best_leg(space, request, chain, leg, own_row)
     (ours, theirs) = (chain[ends[leg]..=ends[leg + 1]], best[ends[leg]..=ends[leg + 1]])
     expect largest_jump(space, ours) == largest_jump(space, theirs)
     expect roughness(space, ours) == roughness(space, theirs)
@@ -89,6 +93,11 @@ fn expect_best_legs(space: Space, request: Request) {
       expect (unsteadiness(space, request, chain) - unsteadiness(space, request, best)).abs()
         < 1e-10
     }
+
+    if own_row == fixed_rows[leg] { continue }
+    fixed = with_best_leg(space, request, chain, leg, fixed_rows[leg])[ends[leg]..=ends[leg + 1]]
+    expect (largest_jump(space, ours), roughness(space, ours))
+      <= (largest_jump(space, fixed), roughness(space, fixed))
   }
 }
 

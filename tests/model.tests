@@ -3,25 +3,11 @@
 import random
 import stones { Gap, Plan, Request }
 import ./spaces {
-  Space, anchor_steps, anchors_of, eligible, jumps_of, largest_jump, plan_in, roughness,
+  Space, anchor_steps, anchors_of, eligible, jumps_of, largest_jump, plan_in, roughness, rows_of,
   unsteadiness,
 }
 
 const ample_effort = 1_000_000_000
-
-// Returns each leg's eligible items in the fixed order, except that the chain's own trade places to
-// come as it takes them.
-fn rows_of(space: Space, request: Request, chain: [Int]) -> List<List<Int>> {
-  (anchors, ends) = (anchors_of(request), anchor_steps(request, chain))
-  List.filled_by(anchors.size - 1, leg => {
-    row = eligible(space, request, anchors[leg], anchors[leg + 1])
-    if chain.is_empty() { return row }
-    own = chain[ends[leg] + 1..ends[leg + 1]]
-    List.filled_by(row.size, at => {
-      if own.has(row[at]) { own[row[..at].count(item => own.has(item))] } else { row[at] }
-    })
-  })
-}
 
 // Returns the chains of every length that take each leg's items in the order of its row.
 fn every_chain(request: Request, rows: [List<Int>]) -> List<List<Int>> {

@@ -38,7 +38,7 @@ fn Space.is_between_both_ways(self, start: Int, end: Int, item: Int) -> Bool {
 
 fn Space.round_trip(self, a: Int, b: Int) -> F64 { @distance(a, b) + @distance(b, a) }
 
-// Returns the items that are eligible between two others, in forward order.
+// Returns the items that are eligible between two others, in the fixed order.
 pub fn eligible(space: Space, request: Request, start: Int, end: Int) -> List<Int> {
   length = space.squares[start][end]
   taken = anchors_of(request) + request.excluded
@@ -52,6 +52,20 @@ pub fn eligible(space: Space, request: Request, start: Int, end: Int) -> List<In
   items.sorted_by(item => {
     along = space.along(start, end, item)
     (along, (length - along).sign() * space.squares[start][item], item)
+  })
+}
+
+// Returns each leg's eligible items in the fixed order, except that the chain's own trade places to
+// come as it takes them.
+pub fn rows_of(space: Space, request: Request, chain: [Int]) -> List<List<Int>> {
+  (anchors, ends) = (anchors_of(request), anchor_steps(request, chain))
+  List.filled_by(anchors.size - 1, leg => {
+    row = eligible(space, request, anchors[leg], anchors[leg + 1])
+    if chain.is_empty() { return row }
+    own = chain[ends[leg] + 1..ends[leg + 1]]
+    List.filled_by(row.size, at => {
+      if own.has(row[at]) { own[row[..at].count(item => own.has(item))] } else { row[at] }
+    })
   })
 }
 
