@@ -46,6 +46,13 @@ test "with no effort, the lower bound is still true of every order" {
   expect found.largest_jump <= 4.0 and 2.0 <= found.lower_bound <= 5.0.sqrt()
 }
 
+test "a leg takes its ties in their best order, though another leg has a larger jump" {
+  points = exercises + [(15, 3)]
+  found = in_plane(points, Request { from: 0, to: 7, steps: 7, waypoints: [1] })
+  expect visited(found, points) == smoothest + [(15, 3)]
+  expect_settled(found, "10.00")
+}
+
 test "ties are ordered and items are shared out together" {
   points: List<Point> = [(1, 3), (1, 3), (5, 3), (4, 1), (2, 4), (4, 3), (2, 5), (4, 4)]
   found = in_plane(points, Request { from: 0, to: 1, steps: 7, waypoints: [2] })
