@@ -260,6 +260,7 @@ fn expect_every_length(space: Space, base: Request) {
     own_rows = rows_of(space, request, chain)
     expect better_reroutings(space, request, chain, fixed_rows) == []
     expect better_reroutings(space, request, chain, own_rows) == []
+    if request.sharing_effort == ample_effort { expect_smoothest_legs(space, request, chain) }
     if not legs_overlap(space, request) {
       expect rivals.all(rival => largest_jump(space, rival) >= found.largest_jump)
       own = every_chain(request, own_rows).filter(rival => rival.size == steps + 1)
@@ -285,6 +286,15 @@ fn expect_bound(space: Space, request: Request, found: Plan) {
   is_easy = not legs_overlap(space, request) and not has_ties(space, request)
   if is_easy or request.sharing_effort == ample_effort {
     expect found.lower_bound == found.largest_jump
+  }
+}
+
+fn expect_smoothest_legs(space: Space, request: Request, chain: [Int]) {
+  ends = anchor_steps(request, chain)
+  for leg in 1..ends.size {
+    (first, last) = (ends[leg - 1], ends[leg])
+    expect largest_jump(space, chain[first..=last])
+      == least_jump(space, leg_request(request, chain, first, last))
   }
 }
 
