@@ -2,10 +2,11 @@
 // the track's own order, and leaves that alone unless another order does better.
 
 import ./backtracking { Attempt }
-import ./search { BadJump, Chain, Course, Pace }
+import ./legs
+import ./search { BadJump, Chain, Course, Pace, largest_jump }
 import ./sharing { Outcome }
 import ./steadying
-import ./track { Stop, last_tied }
+import ./track { Stop, has_ties, last_tied }
 import ./walks
 
 pub fn improve(
@@ -16,12 +17,21 @@ pub fn improve(
   jump: pure fn(Int, Int) -> F64,
 ) -> Outcome {
   measure_ties(track, jump)
-  var effort = given_effort
+  has_waypoints = track[track.size - 1].leg > 0
+
+  // A search that can't finish mustn't leave nothing for those after it.
+  kept = if has_waypoints { given_effort / 2 } else { 0 }
+  var effort: Size = given_effort - kept
   whole = beat_whole(ordered, edit effort, track, jump)
-  chain = if whole.chain is some(lowered) {
-    steadying.steady(lowered, [], track, pace, jump)
-  } else {
-    ordered.chain
+  effort += kept
+
+  var chain = ordered.chain
+  if whole.chain is some(lowered) { chain = steadying.steady(lowered, [], track, pace, jump) }
+
+  // Evening out a lowered leg may free an item, or move a step, with which another can be lowered.
+  while has_waypoints and lower_legs(chain, edit effort, track, jump) is some(lowered) {
+    smoothed = legs.smooth(lowered, track, :steadier(pace), jump)
+    chain = steadying.share_within_legs(smoothed, smoothed, track, pace, jump)
   }
 
   Outcome { ..ordered, chain, lower_bound: whole.lower_bound }
@@ -64,6 +74,52 @@ fn beat_whole(
   }
 
   Attempt { chain: best, lower_bound: limit }
+}
+
+// Lowers each leg's own largest jump, with the steps that it has and the items that the others
+// leave. Returns none if it couldn't lower any.
+fn lower_legs(
+  chain: Chain,
+  edit effort: Size,
+  track: [Stop],
+  jump: pure fn(Int, Int) -> F64,
+) -> Chain? {
+  var positions = copy chain.positions, has_changed = false, first = 0
+  for last in 1..positions.size {
+    if not track[positions[last]].is_anchor { continue }
+    if lower_leg(edit positions, first, last, edit effort, track, jump) { has_changed = true }
+    first = last
+  }
+
+  if has_changed {
+    Chain { positions, largest_jump: largest_jump(positions, jump) }
+  } else {
+    none
+  }
+}
+
+// Lowers the leg between these two steps with up to half of the effort, and returns whether it did.
+fn lower_leg(
+  edit positions: List<Int>,
+  first: Size,
+  last: Size,
+  edit effort: Size,
+  track: [Stop],
+  jump: pure fn(Int, Int) -> F64,
+) -> Bool {
+  course = legs.course_of(positions, first, last, track)
+  if not has_ties(track[course.start..course.end]) { return false }
+  if not pay_for(course, edit effort, track) { return false }
+
+  kept = effort / 2
+  effort -= kept
+  limit = largest_jump(positions[first..last + 1], jump)
+  attempt = backtracking.beat(limit, course, edit effort, track, jump)
+  effort += kept
+
+  leg = attempt.chain else return false
+  positions = positions[..first] + leg.positions + positions[last + 1..]
+  true
 }
 
 // Takes the cost of a course's walks from the effort, or returns false if there isn't enough.

@@ -33,10 +33,30 @@ pub fn steady(
 
   // That search let each leg jump as far as the whole chain does, so it missed ties between legs
   // whose own largest jumps have been lowered.
+  share_within_legs(chain, even, track, pace, jump)
+}
+
+// Shares out the steps again for as long as that helps, without any leg jumping further.
+pub fn share_within_legs(
+  smoothed: Chain,
+  even: Chain,
+  track: [Stop],
+  pace: Pace,
+  jump: pure fn(Int, Int) -> F64,
+) -> Chain {
+  proved require repeats_only_across_legs(track),
+    is_finished(smoothed, smoothed.positions.size, track, jump)
+
+  claim if succeeds { is_finished(result, smoothed.positions.size, track, jump) }
+  claim if succeeds { result.largest_jump <= smoothed.largest_jump }
+  claim if fails bad { bad.is_real(track.size, jump) }
+  claim terminates
+
+  var chain = smoothed
   loop {
     decreases legs.score_of(legs.rank_of(chain.positions, pace, jump))
-    invariant is_finished(chain, even.positions.size, track, jump)
-    invariant chain.largest_jump <= even.largest_jump
+    invariant is_finished(chain, smoothed.positions.size, track, jump)
+    invariant chain.largest_jump <= smoothed.largest_jump
 
     rival = best_within_legs(chain.positions, track, pace, jump) else return chain
     if not offer(edit chain, rival, even, track, pace, jump) { return chain }

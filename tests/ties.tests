@@ -67,3 +67,11 @@ test "a plan comes back when there are far too many orders to try" {
   found = in_plane(points, Request { from: 41, to: 42, steps: 42 })
   expect found.lower_bound <= 2.0 and found.largest_jump <= 1.0.hypot(20.0)
 }
+
+test "a leg with too many orders to try doesn't use up the effort that a later one needs" {
+  // The first leg is a column to cross, and needs all of its items.
+  column = List.filled_by(41, at => (0, at - 17)) + [(-1, 3)]
+  points = exercises + column
+  request = Request { from: 48, to: 1, steps: 48, waypoints: [0], sharing_effort: 10_000_000 }
+  expect visited(in_plane(points, request), points)[42..] == smoothest
+}
