@@ -1,5 +1,6 @@
-// Checks that steadiness costs nothing, where legs want the same items. No search can say what the
-// best whole chain is there, so a plan is compared with the chain that its jumps alone would give.
+// Checks that steadiness and other orders of ties cost nothing, where legs want the same items. No
+// search can say what the best whole chain is there, so a plan is compared with the chain that it
+// would be without them.
 
 import random
 import ./tests/spaces { Space, anchor_steps, largest_jump, plan_in, roughness }
@@ -9,6 +10,14 @@ fn unsteadied(space: Space, request: Request) -> List<Int> {
   even =
     choose_by_jumps(track, request, (from, to) => space.distance(track[from].item, track[to].item))
   even.chain.positions.map(position => track[position].item)
+}
+
+fn in_fixed_order(space: Space, request: Request) -> (List<Int>, F64) {
+  track = tracks.lay_out(space.squares.size, request, (from, to) => space.distance(from, to))
+  items = track.map(stop => stop.item)
+  pace = tracks.pace_of(track, request.steps, (a, b) => space.distance(items[a], items[b]))
+  found = choose_in_order(track, request, pace, (a, b) => space.distance(items[a], items[b]))
+  (found.chain.positions.map(position => items[position]), found.lower_bound)
 }
 
 fn largest_jumps(space: Space, request: Request, chain: [Int]) -> List<F64> {
@@ -83,4 +92,39 @@ test "a rougher chain isn't kept without the smaller jump that paid for it" {
     points_at([1, 5, 0, 6, 1, 2, 3, 2, 2, 4, 3, 5], [5, 2, 0, 0, 0, 5, 5, 5, 4, 3, 3, 2]),
     Request { from: 0, to: 3, steps: 10, waypoints: [1, 2] },
   )
+}
+
+// Efforts are drawn at every scale, so that some run out at each stage of the search.
+fn drawn_request(edit rng: random.Rng, item_count: Size) -> Request {
+  waypoints = List.filled_by(rng.below(3), at => 2 + at)
+  steps = 3 + rng.below(item_count - 3)
+  Request { from: 0, to: 1, steps, waypoints, sharing_effort: rng.below(1 << rng.below(23)) }
+}
+
+test "whatever the effort, a chain only changes from the fixed order's to lower a jump" (
+  seed: u64,
+) {
+  var rng = random.new(seed)
+  for _ in 0..20 {
+    space = plane(List.filled_by(16, _ => (rng.below(4), rng.below(5))))
+    request = drawn_request(edit rng, 16)
+    chain = plan_in(space, request).indexes() catch :too_many_steps(_) { continue }
+    (fixed, _) = in_fixed_order(space, request)
+    if chain == fixed or largest_jump(space, chain) < largest_jump(space, fixed) { continue }
+
+    (ours, theirs) = (largest_jumps(space, request, chain), largest_jumps(space, request, fixed))
+    expect ours != theirs and every leg in 0..ours.size { ours[leg] <= theirs[leg] }
+  }
+}
+
+test "whatever the effort, duplicates on a line change neither the chain nor its bound" (
+  seed: u64,
+) {
+  var rng = random.new(seed)
+  for _ in 0..20 {
+    space = plane(List.filled_by(16, _ => (rng.below(12), 0)))
+    request = drawn_request(edit rng, 16)
+    found = plan_in(space, request) catch :too_many_steps(_) { continue }
+    expect (found.indexes(), found.lower_bound) == in_fixed_order(space, request)
+  }
 }

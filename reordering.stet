@@ -3,11 +3,10 @@
 
 import ./backtracking { Attempt }
 import ./legs
-import ./search { BadJump, Chain, Course, Pace, largest_jump }
+import ./search { BadJump, Chain, Pace, largest_jump }
 import ./sharing { Outcome }
 import ./steadying
 import ./track { Stop, has_ties, last_tied }
-import ./walks
 
 pub fn improve(
   ordered: Outcome,
@@ -29,8 +28,9 @@ pub fn improve(
   if whole.chain is some(lowered) { chain = steadying.steady(lowered, [], track, pace, jump) }
 
   // Evening out a lowered leg may free an item, or move a step, with which another can be lowered.
+  aim = legs.Aim.steadier(pace)
   while has_waypoints and lower_legs(chain, edit effort, track, jump) is some(lowered) {
-    smoothed = legs.smooth(lowered, track, :steadier(pace), jump)
+    smoothed = legs.smooth(lowered, track, aim, jump)
     chain = steadying.share_within_legs(smoothed, smoothed, track, pace, jump)
   }
 
@@ -48,32 +48,21 @@ fn measure_ties(track: [Stop], jump: pure fn(Int, Int) -> F64) {
 
 // Looks for a chain that beats the lower bound of those in order. Sharing has already split the
 // chains by which legs give up which items, and the walks alone often rule out each of its parts.
+// Those cost no effort, as the effort has already limited how many parts there are.
 fn beat_whole(
   ordered: Outcome,
   edit effort: Size,
   track: [Stop],
   jump: pure fn(Int, Int) -> F64,
 ) -> Attempt {
-  var limit = ordered.lower_bound
-  if ordered.sharings.size == 1 {
-    return backtracking.beat(limit, ordered.sharings[0], edit effort, track, jump)
-  }
-
-  whole = sharing.whole_course(track, ordered.chain.positions.size - 1)
-  floor = walks.limits_of(whole, limit, track, jump)[whole.end][whole.steps]
-  var best: Chain? = none
+  var best = Attempt { chain: none, lower_bound: ordered.lower_bound }, limit = ordered.lower_bound
   for course in ordered.sharings {
-    if limit <= floor { break }
-    if not pay_for(course, edit effort, track) {
-      return Attempt { chain: best, lower_bound: floor }
-    }
-
     attempt = backtracking.beat(limit, course, edit effort, track, jump)
-    if attempt.chain is some(chain) { (best, limit) = (chain, chain.largest_jump) }
-    if attempt.lower_bound < limit { return Attempt { chain: best, lower_bound: floor } }
+    if attempt.chain is some(chain) { (best.chain, limit) = (chain, chain.largest_jump) }
+    if attempt.lower_bound < best.lower_bound { best.lower_bound = attempt.lower_bound }
   }
 
-  Attempt { chain: best, lower_bound: limit }
+  best
 }
 
 // Lowers each leg's own largest jump, with the steps that it has and the items that the others
@@ -108,8 +97,10 @@ fn lower_leg(
   jump: pure fn(Int, Int) -> F64,
 ) -> Bool {
   course = legs.course_of(positions, first, last, track)
-  if not has_ties(track[course.start..course.end]) { return false }
-  if not pay_for(course, edit effort, track) { return false }
+  stops = track[course.start..course.end + 1]
+  cost = sharing.cost_of_try(stops, course.steps)
+  if not has_ties(stops) or cost > effort { return false }
+  effort -= Int(cost)
 
   kept = effort / 2
   effort -= kept
@@ -119,13 +110,5 @@ fn lower_leg(
 
   leg = attempt.chain else return false
   positions = positions[..first] + leg.positions + positions[last + 1..]
-  true
-}
-
-// Takes the cost of a course's walks from the effort, or returns false if there isn't enough.
-fn pay_for(course: Course, edit effort: Size, track: [Stop]) -> Bool {
-  cost = sharing.cost_of_try(track[course.start..course.end + 1], course.steps)
-  if cost > effort { return false }
-  effort -= Int(cost)
   true
 }

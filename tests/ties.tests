@@ -75,3 +75,28 @@ test "a leg with too many orders to try doesn't use up the effort that a later o
   request = Request { from: 48, to: 1, steps: 48, waypoints: [0], sharing_effort: 10_000_000 }
   expect visited(in_plane(points, request), points)[42..] == smoothest
 }
+
+test "the default effort settles 99 in 100 requests on three ratings, or on eight tags" {
+  (measures, values) = each((3, 5), (8, 2))
+  var rng = random.new(1), plans = 0, unsettled = 0
+  while plans < 300 {
+    items = List.filled_by(60, _ => List.filled_by(measures, _ => rng.below(values)))
+    found = plan(items, Request { from: 0, to: 1, steps: 10 }, (a, b) => {
+      F64(List.filled_by(measures, at => (a[at] - b[at]).pow(2)).sum()).sqrt()
+    }) catch :too_many_steps(_) {
+      continue
+    }
+
+    plans += 1
+    if found.lower_bound < found.largest_jump { unsettled += 1 }
+  }
+
+  expect unsettled <= 3
+}
+
+test "a course that has to share a scarce level is settled with little effort" {
+  // There are far too many ways to order the duplicates, and none of them helps.
+  levels = List.filled_by(80, item => [1, 2, 4, 5][item % 4]) + [3]
+  request = Request { from: 0, to: 4, steps: 30, waypoints: [3], sharing_effort: 10_000_000 }
+  expect_settled(plan(levels, request, (a, b) => F64((a - b).abs())), "2.00")
+}
