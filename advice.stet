@@ -58,6 +58,12 @@ fn substitutes_at(
   (before, here, after) = (positions[step - 1], positions[step], positions[step + 1])
   var offers = List<Offer>()
   for spare, stop in track {
+    invariant if every position in positions {
+      0 <= position < track.size and used.has(track[position].item)
+    } {
+      every offer in offers { fits(offer.substitute, step, positions, track, jump) }
+    }
+
     if used.has(stop.item) or not keeps_progress(stop, track[before], track[after]) { continue }
     (into, onward) = (jump(before, spare), jump(spare, after))
     offers.push(Offer {

@@ -6,10 +6,13 @@ import ./request { Request }
 import ./search { Pace, stays_below, stays_within }
 import ./sharing { Outcome }
 import ./steadying
-import ./track as tracks { Stop, is_ordered_chain, is_measured, repeats_only_across_legs }
+import ./track as tracks {
+  Stop, are_ties_measured, has_ends, has_ties, is_chain, is_ordered_chain, is_measured,
+  repeats_only_across_legs,
+}
 
 pub fn choose(track: [Stop], request: Request, jump: pure fn(Int, Int) -> F64) -> Outcome {
-  proved require repeats_only_across_legs(track)
+  proved require request.steps >= 1, has_ends(track), repeats_only_across_legs(track)
   proved require if request.waypoints.is_empty() { track.all_distinct(stop => stop.item) }
 
   claim if succeeds { is_smoothest(result, track, request.steps, jump) }
@@ -22,7 +25,7 @@ pub fn choose(track: [Stop], request: Request, jump: pure fn(Int, Int) -> F64) -
 
   pace = tracks.pace_of(track, request.steps, jump)
   ordered = choose_in_order(track, request, pace, jump)
-  if not tracks.has_ties(track) { return ordered }
+  if not has_ties(track) { return ordered }
   reordering.improve(ordered, track, request.sharing_effort, pace, jump)
 }
 
@@ -33,7 +36,16 @@ fn choose_in_order(
   pace: Pace,
   jump: pure fn(Int, Int) -> F64,
 ) -> Outcome {
-  proved require repeats_only_across_legs(track)
+  proved require has_ends(track), repeats_only_across_legs(track)
+  proved require if request.waypoints.is_empty() { track.all_distinct(stop => stop.item) }
+
+  claim if succeeds { is_smoothest_in_order(result, track, request.steps, jump) }
+  claim if succeeds and not request.waypoints.is_empty() {
+    legs.has_best_legs(result.chain.positions, result.chain.positions.size, track, jump)
+  }
+
+  claim if fails bad { bad.is_real(track.size, jump) }
+  claim terminates
 
   if request.waypoints.is_empty() {
     return sharing.share_out(track, request.steps, request.sharing_effort, pace, jump)
@@ -45,9 +57,9 @@ fn choose_in_order(
 
 // Returns the chain that would be chosen in that order if steadiness didn't count.
 fn choose_by_jumps(track: [Stop], request: Request, jump: pure fn(Int, Int) -> F64) -> Outcome {
-  proved require repeats_only_across_legs(track)
+  proved require has_ends(track), repeats_only_across_legs(track)
 
-  claim if succeeds { is_smoothest(result, track, request.steps, jump) }
+  claim if succeeds { is_smoothest_in_order(result, track, request.steps, jump) }
   claim if fails bad { bad.is_real(track.size, jump) }
   claim terminates
 
@@ -59,21 +71,59 @@ fn choose_by_jumps(track: [Stop], request: Request, jump: pure fn(Int, Int) -> F
 
 // The claims are written in these terms.
 
-// The chain goes along the track, and its largest jump is as it says. No chain beats the lower
-// bound, and unless legs have an item in common, this one meets it.
+// No chain beats the lower bound, in whatever order it takes ties. Unless legs have an item in
+// common, no ordered chain beats this one, and if nothing ties either, this one meets the bound.
 pub spec fn is_smoothest(
   found: Outcome,
   track: [Stop],
   steps: Int,
   jump: pure fn(Int, Int) -> F64,
 ) -> Bool {
-  is_ordered_chain(found.chain.positions, track, steps)
+  is_described(found, track, steps, jump)
+    and are_ties_measured(track, jump)
+    and reordering.is_bound(found.lower_bound, track, steps, jump)
+    and if track.all_distinct(stop => stop.item) {
+      bounds_ordered(found.chain.largest_jump, track, steps, jump)
+        and (found.lower_bound == found.chain.largest_jump or has_ties(track))
+    }
+}
+
+// No ordered chain beats the lower bound, and unless legs have an item in common, this one meets
+// it.
+spec fn is_smoothest_in_order(
+  found: Outcome,
+  track: [Stop],
+  steps: Int,
+  jump: pure fn(Int, Int) -> F64,
+) -> Bool {
+  is_described(found, track, steps, jump)
+    and is_ordered_chain(found.chain.positions, track, steps)
+    and sharing.hold_every_chain(found.sharings, track, steps)
+    and bounds_ordered(found.lower_bound, track, steps, jump)
+    and (found.lower_bound == found.chain.largest_jump or not track.all_distinct(stop => stop.item))
+}
+
+// The chain goes along the track, and its largest jump is as it says.
+spec fn is_described(
+  found: Outcome,
+  track: [Stop],
+  steps: Int,
+  jump: pure fn(Int, Int) -> F64,
+) -> Bool {
+  is_chain(found.chain.positions, track, steps)
     and stays_within(found.chain.positions, found.chain.largest_jump, jump)
     and not stays_below(found.chain.positions, found.chain.largest_jump, jump)
     and is_measured(track, jump)
     and 0.0 <= found.lower_bound <= found.chain.largest_jump
-    and (found.lower_bound == found.chain.largest_jump or not track.all_distinct(stop => stop.item))
-    and every rival: List<Int> {
-      if is_ordered_chain(rival, track, steps) { not stays_below(rival, found.lower_bound, jump) }
-    }
+}
+
+spec fn bounds_ordered(
+  bound: F64,
+  track: [Stop],
+  steps: Int,
+  jump: pure fn(Int, Int) -> F64,
+) -> Bool {
+  every rival: List<Int> {
+    if is_ordered_chain(rival, track, steps) { not stays_below(rival, bound, jump) }
+  }
 }

@@ -6,8 +6,8 @@ part proofs/forward
 import ./legs { is_leg, is_rerouting }
 import ./request { Request }
 import ./track {
-  Stop, breaks_ties, is_ordered_chain, is_eligible, is_ordered, is_ordered_jump, is_laid_out,
-  progress_between, repeats_only_across_legs, wins_tie,
+  Stop, breaks_ties, has_ties, is_chain, is_eligible, is_forward, is_forward_jump, is_laid_out,
+  is_ordered_jump, is_rising, is_tie, progress_between, repeats_only_across_legs, wins_tie,
 }
 
 // The chain is a route that only moves forward, and so visits the waypoints in order.
@@ -44,7 +44,7 @@ pub spec fn leg_at(chain: [Int], step: Int, request: Request) -> Int {
   leg_at(chain, step - 1, request) + if request.waypoints.has(chain[step - 1]) { 1 } else { 0 }
 }
 
-// A jump goes to the end of its leg, or else to an eligible item that's further along it.
+// A jump goes to the end of its leg, or else to an eligible item that's at least as far along.
 pub spec fn may_follow(
   before: Int,
   item: Int,
@@ -57,7 +57,36 @@ pub spec fn may_follow(
   0 <= leg <= request.waypoints.size
     and (item == end
       or (is_eligible(item, leg, item_count, request, distance)
-        and (before == start or comes_before(before, item, start, end, distance))))
+        and (before == start or is_no_further(before, item, start, end, distance))))
+}
+
+pub spec fn is_no_further(
+  first: Int,
+  second: Int,
+  start: Int,
+  end: Int,
+  distance: pure fn(Int, Int) -> F64,
+) -> Bool {
+  progress_between(start, end, first, distance) is some(ours)
+    and progress_between(start, end, second, distance) is some(theirs)
+    and ours <= theirs
+}
+
+// From the first of these steps to the last, the chain takes ties in the fixed order.
+pub spec fn keeps_fixed_order(
+  chain: [Int],
+  first: Int,
+  last: Int,
+  request: Request,
+  distance: pure fn(Int, Int) -> F64,
+) -> Bool {
+  0 <= first and last < chain.size and every step in first + 1..last + 1 {
+    leg = leg_at(chain, step, request)
+    (start, end) = (request.anchor(leg), request.anchor(leg + 1))
+    chain[step - 1] == start
+      or chain[step] == end
+      or comes_before(chain[step - 1], chain[step], start, end, distance)
+  }
 }
 
 pub spec fn comes_before(
@@ -83,6 +112,25 @@ pub spec fn legs_are_apart(
       every item in 0..item_count {
         not is_eligible(item, earlier, item_count, request, distance)
           or not is_eligible(item, later, item_count, request, distance)
+      }
+    }
+  }
+}
+
+// No two items that are eligible for a leg have the same progress on it.
+pub spec fn nothing_ties(
+  item_count: Int,
+  request: Request,
+  distance: pure fn(Int, Int) -> F64,
+) -> Bool {
+  every leg in 0..request.waypoints.size + 1 {
+    every later in 0..item_count {
+      every earlier in 0..later {
+        (start, end) = (request.anchor(leg), request.anchor(leg + 1))
+        not is_eligible(earlier, leg, item_count, request, distance)
+          or not is_eligible(later, leg, item_count, request, distance)
+          or progress_between(start, end, earlier, distance)
+            != progress_between(start, end, later, distance)
       }
     }
   }

@@ -9,9 +9,10 @@ import ./search {
   stays_within,
 }
 import ./track {
-  Stop, is_ordered_chain, is_ordered, is_ordered_jump, repeats_nothing, repeats_only_across_legs,
-  rises, visits_anchors,
+  Stop, is_chain, is_forward, is_forward_jump, is_ordered_jump, is_rising, repeats_nothing,
+  repeats_only_across_legs, stays_rising,
 }
+import ./walks { is_chain_of, is_walk }
 
 // The least gain that a leg is rerouted for. Each aim includes those before it.
 pub type Aim = smaller_jump | evener | steadier(Pace)
@@ -40,6 +41,7 @@ pub fn smooth(chain: Chain, track: [Stop], aim: Aim, jump: pure fn(Int, Int) -> 
     has_best_legs(result.positions, result.positions.size, track, jump)
   }
 
+  claim if succeeds { stays_rising(result.positions, chain.positions) }
   claim if fails bad { bad.is_real(track.size, jump) }
   claim terminates
 
@@ -52,6 +54,7 @@ pub fn smooth(chain: Chain, track: [Stop], aim: Aim, jump: pure fn(Int, Int) -> 
   // A leg that's rerouted frees items, which an earlier leg may want.
   loop {
     decreases total_score(ranks)
+    invariant stays_rising(positions, chain.positions)
     invariant are_ranks(ranks, positions, track, jump)
     invariant positions.size == chain.positions.size
       and is_sound(positions, chain.largest_jump, track, jump)
@@ -70,12 +73,12 @@ fn reroute_each(
   aim: Aim,
   jump: pure fn(Int, Int) -> F64,
 ) -> Bool {
-  proved require repeats_only_across_legs(track),
-    is_ordered_chain(positions, track, positions.size - 1)
+  proved require repeats_only_across_legs(track), is_chain(positions, track, positions.size - 1)
   proved require are_ranks(ranks, positions, track, jump)
 
   claim positions.size == (old positions).size
   claim if succeeds { is_no_worse(positions, old positions, track, jump) }
+  claim if succeeds { stays_rising(positions, old positions) }
   claim if succeeds and not result { has_best_legs(positions, positions.size, track, jump) }
   claim if fails bad { bad.is_real(track.size, jump) }
   claim if succeeds { are_ranks(ranks, positions, track, jump) }
@@ -85,6 +88,7 @@ fn reroute_each(
   for last in 1..positions.size {
     invariant positions.size == (old positions).size
       and is_no_worse(positions, old positions, track, jump)
+    invariant stays_rising(positions, old positions)
     invariant 0 <= first < last and track[positions[first]].is_anchor
     invariant every step in first + 1..last { not track[positions[step]].is_anchor }
     invariant are_ranks(ranks, positions, track, jump)
@@ -109,8 +113,7 @@ fn reroute(
   aim: Aim,
   jump: pure fn(Int, Int) -> F64,
 ) -> Bool {
-  proved require repeats_only_across_legs(track),
-    is_ordered_chain(positions, track, positions.size - 1)
+  proved require repeats_only_across_legs(track), is_chain(positions, track, positions.size - 1)
   proved require is_leg(positions, first, last, track), are_ranks(ranks, positions, track, jump)
 
   claim positions.size == (old positions).size
@@ -118,6 +121,7 @@ fn reroute(
     is_no_worse(positions, old positions, track, jump) and positions[last] == (old positions)[last]
   }
 
+  claim if succeeds { stays_rising(positions, old positions) }
   claim if succeeds and not result {
     positions == old positions and is_best_leg(positions, first, last, track, jump)
   }
@@ -130,29 +134,23 @@ fn reroute(
 
   course = course_of(positions, first, last, track)
   pace = aim.pace_from(first)
-  var best = best_chain(course, pace, jump) else panic("the leg's own stops are open")
-  prove is_leg_course(course, positions, first, last, track)
+  current = positions[first..last + 1]
+  proof leg_is_on_course(course, positions, first, last, track)
+  best = best_leg(course, current, pace, track, jump)
   prove every rival: List<Int> {
     if is_rerouting(rival, positions, first, last, track) { course.allows(rival[first..last + 1]) }
   } by {
     rerouting_is_allowed(rival, course, positions, first, last, track)
   }
 
-  current = positions[first..last + 1]
-  if not current.is_sorted() {
-    own = best_in_own_order(course, current, pace, track, jump)
-    if is_better(own.positions, best.positions, pace, jump) { best = own }
-  }
-
   if aim is :smaller_jump and best.largest_jump >= largest_jump(current, jump) { return false }
-
   (theirs, ours) =
     (rank_of(best.positions, pace, jump), ranks[last] else rank_of(current, pace, jump))
   prove is_largest(ours.0, current, jump)
   if not theirs < ours { return false }
   proof better_rank_lowers(ranks, last, theirs, ours)
   proof ranks_stay_true(ranks, theirs, best.positions, course, positions, first, last, track, jump)
-  proof allowed_is_chain(best.positions, course, positions, first, last, track)
+  proof rerouted_is_chain(best.positions, course, positions, first, last, track)
   positions = positions[..first] + best.positions + positions[last + 1..]
   ranks[last] = theirs
   true
@@ -160,6 +158,12 @@ fn reroute(
 
 // Returns the course of the leg between these two steps, on which other legs' items are closed.
 pub fn course_of(positions: [Int], first: Size, last: Size, track: [Stop]) -> Course {
+  proved require is_chain(positions, track, positions.size - 1),
+    is_leg(positions, first, last, track)
+
+  claim is_leg_course(result, positions, first, last, track)
+
+  proof passes_no_anchor(last, positions, first, last, track)
   others = positions[..first] + positions[last + 1..]
   taken = Set.of(others.map(position => track[position].item))
   roles = track.map(stop => {
@@ -169,6 +173,35 @@ pub fn course_of(positions: [Int], first: Size, last: Size, track: [Stop]) -> Co
   Course { roles, start: positions[first], end: positions[last], steps: last - first }
 }
 
+// Returns the best way along a leg's course in the track's order, or in the leg's own if that's
+// better.
+fn best_leg(
+  course: Course,
+  leg: [Int],
+  pace: Pace?,
+  track: [Stop],
+  jump: pure fn(Int, Int) -> F64,
+) -> Chain {
+  proved require is_one_leg(course, track), is_chain_of(leg, course, track)
+
+  claim if succeeds { is_sound_leg(result, course, track, jump) }
+  claim if succeeds { stays_rising(result.positions, leg) }
+  claim if succeeds {
+    every rival: List<Int> {
+      if course.allows(rival) { not stays_below(rival, result.largest_jump, jump) }
+    }
+  }
+
+  claim if fails bad { bad.is_real(track.size, jump) }
+  claim terminates
+
+  fixed = best_chain(course, pace, jump) else panic("the leg's own stops are open")
+  proof allowed_is_on_course(fixed.positions, course, track)
+  if leg.is_sorted() { return fixed }
+  own = best_in_own_order(course, leg, pace, track, jump)
+  if is_better(own.positions, fixed.positions, pace, jump) { own } else { fixed }
+}
+
 fn best_in_own_order(
   course: Course,
   leg: [Int],
@@ -176,12 +209,24 @@ fn best_in_own_order(
   track: [Stop],
   jump: pure fn(Int, Int) -> F64,
 ) -> Chain {
+  proved require is_one_leg(course, track), is_chain_of(leg, course, track)
+
+  claim if succeeds {
+    is_sound_leg(result, course, track, jump)
+      and not stays_below(result.positions, result.largest_jump, jump)
+  }
+
+  claim if fails bad { bad.is_real(track.size, jump) }
+  claim terminates
+
   order = orders.taken_by(leg, track)
-  best = best_chain(course, pace, (from, to) => jump(order[from], order[to])) catch bad {
+  found = best_chain(course, pace, (from, to) => jump(order[from], order[to])) catch bad {
     fail orders.restore_bad(bad, order)
   }
 
-  orders.restore(best else panic("the leg's own stops are open"), order)
+  best = found else panic("the leg's own stops are open")
+  proof restored_is_on_course(best.positions, order, leg, course, track)
+  orders.restore(best, order)
 }
 
 // Returns the pace for a leg that starts at this step of the chain, if steadiness counts.
@@ -215,12 +260,12 @@ pub spec fn is_sound(
   track: [Stop],
   jump: pure fn(Int, Int) -> F64,
 ) -> Bool {
-  is_ordered_chain(positions, track, positions.size - 1)
+  is_chain(positions, track, positions.size - 1)
     and limit >= 0.0
     and stays_within(positions, limit, jump)
 }
 
-// Each leg that ends before this step is as good as any rerouting of it.
+// Each leg that ends before this step is as good as any rerouting of it in the track's order.
 pub spec fn has_best_legs(
   positions: [Int],
   upto: Int,
@@ -260,7 +305,8 @@ pub spec fn is_best_leg(
   }
 }
 
-// The rival is a chain that's the same as this one, except between these two steps.
+// The rival is a chain that's the same as this one, except between these two steps. There it keeps
+// to the track's order.
 pub spec fn is_rerouting(
   rival: [Int],
   positions: [Int],
@@ -269,6 +315,7 @@ pub spec fn is_rerouting(
   track: [Stop],
 ) -> Bool {
   0 <= first < last < positions.size
-    and is_ordered_chain(rival, track, positions.size - 1)
+    and is_chain(rival, track, positions.size - 1)
+    and is_rising(rival, first, last)
     and every step in 0..positions.size { first < step < last or rival[step] == positions[step] }
 }

@@ -17,11 +17,12 @@ spec fn keeps_promises(
     and reports_largest_jump(found)
     and found.lower_bound <= found.largest_jump
     and (found.lower_bound == found.largest_jump
-      or not legs_are_apart(item_count, request, distance))
+      or not legs_are_apart(item_count, request, distance)
+      or not nothing_ties(item_count, request, distance))
     and every rival: List<Int> {
       // A forward chain is always a route. The proof of plan needs a term here without a distance.
       if is_route(rival, request) and is_forward_chain(rival, item_count, request, distance) {
-        is_no_better(rival, rival, found, request, distance)
+        is_no_better(rival, found, item_count, request, distance)
       }
     }
 }
@@ -38,21 +39,25 @@ spec fn keeps_rules(
     and can_swap_any(chain, item_count, request, distance)
 }
 
-// The rival has a jump of at least the plan's lower bound. And if it only takes one leg another
-// way, it's no smoother there. Its jumps are measured between its stops, which are either the items
-// themselves or their positions on the track.
+// The rival has a jump of at least the plan's lower bound. If it takes ties in the fixed order and
+// no item is eligible for two legs, it has one of at least the plan's largest. And if it only takes
+// one leg another way, in the fixed order, it's no smoother there.
 spec fn is_no_better(
   rival: [Int],
-  stops: [Int],
   found: Plan,
+  item_count: Int,
   request: Request,
   distance: pure fn(Int, Int) -> F64,
 ) -> Bool {
-  has_jump_of(found.lower_bound, stops, distance)
+  has_jump_of(found.lower_bound, rival, distance)
+    and (has_jump_of(found.largest_jump, rival, distance)
+      or not keeps_fixed_order(rival, 0, request.steps, request, distance)
+      or not legs_are_apart(item_count, request, distance))
     and (request.waypoints.is_empty() or every last in 0..found.chain.size {
       every first in 0..last {
-        if forward.reroutes(rival, items_in(found.chain), first, last, request) {
-          is_no_smoother(stops, found.chain, first, last, distance)
+        if forward.reroutes(rival, items_in(found.chain), first, last, request)
+            and keeps_fixed_order(rival, first, last, request, distance) {
+          is_no_smoother(rival, found.chain, first, last, distance)
         }
       }
     })

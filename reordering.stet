@@ -3,10 +3,14 @@
 
 import ./backtracking { Attempt }
 import ./legs
-import ./search { BadJump, Chain, Pace, largest_jump }
+import ./search { BadJump, Chain, Pace, largest_jump, stays_below, stays_within }
 import ./sharing { Outcome }
 import ./steadying
-import ./track { Stop, has_ties, last_tied }
+import ./walks
+import ./track {
+  Stop, are_ties_measured, has_ends, has_ties, is_chain, is_tie, last_tied,
+  repeats_only_across_legs,
+}
 
 pub fn improve(
   ordered: Outcome,
@@ -15,6 +19,16 @@ pub fn improve(
   pace: Pace,
   jump: pure fn(Int, Int) -> F64,
 ) -> Outcome {
+  spec steps = ordered.chain.positions.size - 1
+
+  proved require repeats_only_across_legs(track), can_improve(ordered, track, jump)
+
+  claim if succeeds { is_no_worse(result.chain, ordered.chain, track, jump) }
+  claim if succeeds { is_bound(result.lower_bound, track, steps, jump) }
+  claim if succeeds { are_ties_measured(track, jump) }
+  claim if fails bad { bad.is_real(track.size, jump) }
+  claim terminates
+
   measure_ties(track, jump)
   has_waypoints = track[track.size - 1].leg > 0
 
@@ -30,6 +44,9 @@ pub fn improve(
   // Evening out a lowered leg may free an item, or move a step, with which another can be lowered.
   aim = legs.Aim.steadier(pace)
   while has_waypoints and lower_legs(chain, edit effort, track, jump) is some(lowered) {
+    decreases effort
+    invariant is_no_worse(chain, ordered.chain, track, jump)
+
     smoothed = legs.smooth(lowered, track, aim, jump)
     chain = steadying.share_within_legs(smoothed, smoothed, track, pace, jump)
   }
@@ -39,8 +56,19 @@ pub fn improve(
 
 // Fails if a jump back to a tied stop is bad. The search in order has measured all the others.
 fn measure_ties(track: [Stop], jump: pure fn(Int, Int) -> F64) {
+  claim if succeeds { are_ties_measured(track, jump) }
+  claim if fails bad { bad.is_real(track.size, jump) }
+
   for to in 0..track.size {
+    invariant every done in 0..to {
+      every from in done + 1..track.size {
+        if is_tie(done, from, track) { search.measure(from, done, jump) is not none }
+      }
+    }
+
     for from in to + 1..last_tied(to, track) + 1 {
+      invariant every done in to + 1..from { search.measure(done, to, jump) is not none }
+
       if search.measure(from, to, jump) is none { fail BadJump { from, to } }
     }
   }
@@ -55,8 +83,31 @@ fn beat_whole(
   track: [Stop],
   jump: pure fn(Int, Int) -> F64,
 ) -> Attempt {
+  spec steps = ordered.chain.positions.size - 1
+
+  proved require can_improve(ordered, track, jump)
+
+  claim if result.chain is some(chain) { is_below(chain, ordered.lower_bound, track, steps, jump) }
+  claim is_bound(result.lower_bound, track, steps, jump)
+  claim effort <= old effort
+
   var best = Attempt { chain: none, lower_bound: ordered.lower_bound }, limit = ordered.lower_bound
-  for course in ordered.sharings {
+  for at, course in ordered.sharings {
+    invariant effort <= old effort
+      and 0.0 <= limit <= ordered.lower_bound
+      and best.lower_bound >= 0.0
+    invariant if best.chain is some(chain) {
+      is_below(chain, ordered.lower_bound, track, steps, jump)
+    }
+
+    invariant every rival: List<Int> {
+      every done in 0..at {
+        if walks.is_chain_of(rival, ordered.sharings[done], track) {
+          not stays_below(rival, best.lower_bound, jump)
+        }
+      }
+    }
+
     attempt = backtracking.beat(limit, course, edit effort, track, jump)
     if attempt.chain is some(chain) { (best.chain, limit) = (chain, chain.largest_jump) }
     if attempt.lower_bound < best.lower_bound { best.lower_bound = attempt.lower_bound }
@@ -73,8 +124,24 @@ fn lower_legs(
   track: [Stop],
   jump: pure fn(Int, Int) -> F64,
 ) -> Chain? {
+  proved require repeats_only_across_legs(track),
+    legs.is_sound(chain.positions, chain.largest_jump, track, jump)
+
+  claim if result is some(lowered) {
+    lowered.positions.size == chain.positions.size
+      and legs.is_sound(lowered.positions, lowered.largest_jump, track, jump)
+      and lowered.largest_jump <= chain.largest_jump
+      and effort < old effort
+  }
+
   var positions = copy chain.positions, has_changed = false, first = 0
   for last in 1..positions.size {
+    invariant positions.size == chain.positions.size
+      and legs.is_sound(positions, chain.largest_jump, track, jump)
+    invariant 0 <= first < last and track[positions[first]].is_anchor
+    invariant every step in first + 1..last { not track[positions[step]].is_anchor }
+    invariant effort + (if has_changed { 1 } else { 0 }) <= old effort
+
     if not track[positions[last]].is_anchor { continue }
     if lower_leg(edit positions, first, last, edit effort, track, jump) { has_changed = true }
     first = last
@@ -96,7 +163,16 @@ fn lower_leg(
   track: [Stop],
   jump: pure fn(Int, Int) -> F64,
 ) -> Bool {
+  proved require repeats_only_across_legs(track), is_chain(positions, track, positions.size - 1)
+  proved require legs.is_leg(positions, first, last, track)
+
+  claim positions.size == (old positions).size
+    and legs.is_no_worse(positions, old positions, track, jump)
+  claim positions[last] == (old positions)[last]
+  claim effort + (if result { 1 } else { 0 }) <= old effort
+
   course = legs.course_of(positions, first, last, track)
+  proof legs.leg_is_on_course(course, positions, first, last, track)
   stops = track[course.start..course.end + 1]
   cost = sharing.cost_of_try(stops, course.steps)
   if not has_ties(stops) or cost > effort { return false }
@@ -109,6 +185,54 @@ fn lower_leg(
   effort += kept
 
   leg = attempt.chain else return false
+  proof legs.rerouted_is_chain(leg.positions, course, positions, first, last, track)
   positions = positions[..first] + leg.positions + positions[last + 1..]
   true
+}
+
+// The claims are written in these terms.
+
+pub spec fn can_improve(ordered: Outcome, track: [Stop], jump: pure fn(Int, Int) -> F64) -> Bool {
+  chain = ordered.chain
+  chain.positions.size >= 2
+    and legs.is_sound(chain.positions, chain.largest_jump, track, jump)
+    and not stays_below(chain.positions, chain.largest_jump, jump)
+    and 0.0 <= ordered.lower_bound <= chain.largest_jump
+    and sharing.hold_every_chain(ordered.sharings, track, chain.positions.size - 1)
+}
+
+// The chain jumps no further than the one before, and if it's a new one, it has the best legs.
+pub spec fn is_no_worse(
+  chain: Chain,
+  before: Chain,
+  track: [Stop],
+  jump: pure fn(Int, Int) -> F64,
+) -> Bool {
+  chain.largest_jump <= before.largest_jump
+    and (identical(chain, before)
+      or steadying.is_finished(chain, before.positions.size, track, jump))
+}
+
+// No chain beats this, in whatever order it takes ties.
+pub spec fn is_bound(
+  bound: F64,
+  track: [Stop],
+  steps: Int,
+  jump: pure fn(Int, Int) -> F64,
+) -> Bool {
+  bound >= 0.0 and every rival: List<Int> {
+    if is_chain(rival, track, steps) { not stays_below(rival, bound, jump) }
+  }
+}
+
+spec fn is_below(
+  chain: Chain,
+  limit: F64,
+  track: [Stop],
+  steps: Int,
+  jump: pure fn(Int, Int) -> F64,
+) -> Bool {
+  chain.positions.size == steps + 1
+    and legs.is_sound(chain.positions, chain.largest_jump, track, jump)
+    and chain.largest_jump < limit
 }

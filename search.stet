@@ -341,7 +341,7 @@ pub spec fn is_bad(from: Int, to: Int, jump: pure fn(Int, Int) -> F64) -> Bool {
 
 // The jump is between two of this many positions, and really is bad.
 pub spec fn BadJump.is_real(self, count: Int, jump: pure fn(Int, Int) -> F64) -> Bool {
-  0 <= @from < @to < count and is_bad(@from, @to, jump)
+  0 <= @from < count and 0 <= @to < count and is_bad(@from, @to, jump)
 }
 
 pub spec fn is_within(from: Int, to: Int, limit: F64, jump: pure fn(Int, Int) -> F64) -> Bool {

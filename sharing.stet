@@ -7,8 +7,8 @@ import ./search {
   Chain, Course, Pace, Role, best_chain, cost_of_measuring, stays_below, stays_within,
 }
 import ./track {
-  Stop, repeats_only_across_legs, is_ordered_chain, is_ordered, is_measured, is_same_item,
-  repeats_nothing,
+  Stop, has_ends, is_chain, repeats_only_across_legs, is_ordered_chain, is_ordered, is_measured,
+  is_same_item, repeats_nothing,
 }
 
 // No chain that the search compared, and that repeats no item, has a largest jump below
@@ -38,7 +38,7 @@ pub fn share_out(
   pace: Pace?,
   jump: pure fn(Int, Int) -> F64,
 ) -> Outcome {
-  proved require repeats_only_across_legs(track)
+  proved require has_ends(track), repeats_only_across_legs(track)
 
   claim if succeeds {
     is_ordered_chain(result.chain.positions, track, steps)
@@ -51,6 +51,7 @@ pub fn share_out(
     }
   }
 
+  claim if succeeds { hold_every_chain(result.sharings, track, steps) }
   claim if succeeds { is_measured(track, jump) }
   claim if succeeds { 0.0 <= result.lower_bound <= result.chain.largest_jump }
   claim if succeeds and track.all_distinct(stop => stop.item) {
@@ -98,8 +99,17 @@ pub fn share_out(
       }
     }
 
+    invariant every course in ruled_out { keeps_anchors(course, track, steps) }
+    invariant every rival: List<Int> {
+      if is_chain(rival, track, steps) { is_held(rival, ruled_out) or is_pending(rival, branches) }
+    }
+
     spec before = branches
     branch = branches.pop() else break
+    prove every rival: List<Int> {
+      if is_pending(rival, before) { is_pending(rival, branches) or is_open(rival, branch.course) }
+    }
+
     prove every rival: List<Int> {
       if is_covered(rival, before) { is_covered(rival, branches) or branch.course.allows(rival) }
     }
@@ -155,7 +165,7 @@ pub fn share_steadily(
   pace: Pace,
   jump: pure fn(Int, Int) -> F64,
 ) -> Chain? {
-  proved require repeats_only_across_legs(track), held.size > 0
+  proved require has_ends(track), repeats_only_across_legs(track), held.size > 0
 
   claim if succeeds and result is some(chain) {
     is_ordered_chain(chain.positions, track, held.size - 1)
@@ -179,6 +189,8 @@ pub fn uncontested_ideal(
   pace: Pace,
   jump: pure fn(Int, Int) -> F64,
 ) -> Chain? {
+  proved require has_ends(track)
+
   claim if succeeds and result is some(chain) {
     is_ordered_chain(chain.positions, track, steps)
       and stays_within(chain.positions, chain.largest_jump, jump)
@@ -321,4 +333,12 @@ fn contests_in(positions: [Int], track: [Stop], jump: pure fn(Int, Int) -> F64) 
 // endpoint or a waypoint has only one stop, so a contested item has a neighbor on each side.
 fn need(positions: [Int], step: Int, jump: pure fn(Int, Int) -> F64) -> F64 {
   jump(positions[step - 1], positions[step + 1])
+}
+
+// The claims are written in these terms.
+
+pub spec fn hold_every_chain(sharings: [Course], track: [Stop], steps: Int) -> Bool {
+  (every course in sharings { keeps_anchors(course, track, steps) }) and every rival: List<Int> {
+    if is_chain(rival, track, steps) { is_held(rival, sharings) }
+  }
 }

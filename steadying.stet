@@ -5,7 +5,7 @@ import ./legs
 import ./orders
 import ./search { Chain, Pace, cost_of, stays_below }
 import ./sharing
-import ./track { Stop, repeats_only_across_legs }
+import ./track { Stop, is_chain, repeats_only_across_legs, stays_rising }
 
 // Steadies each leg, and then looks for a better way to share out the steps. The old ideal is that
 // of the sharing that the chain came from.
@@ -20,6 +20,7 @@ pub fn steady(
     legs.is_sound(even.positions, even.largest_jump, track, jump)
 
   claim if succeeds { is_finished(result, even.positions.size, track, jump) }
+  claim if succeeds { stays_rising(result.positions, even.positions) }
 
   // Steadiness never costs a larger jump.
   claim if succeeds { result.largest_jump <= even.largest_jump }
@@ -48,6 +49,7 @@ pub fn share_within_legs(
     is_finished(smoothed, smoothed.positions.size, track, jump)
 
   claim if succeeds { is_finished(result, smoothed.positions.size, track, jump) }
+  claim if succeeds { stays_rising(result.positions, smoothed.positions) }
   claim if succeeds { result.largest_jump <= smoothed.largest_jump }
   claim if fails bad { bad.is_real(track.size, jump) }
   claim terminates
@@ -56,6 +58,7 @@ pub fn share_within_legs(
   loop {
     decreases legs.score_of(legs.rank_of(chain.positions, pace, jump))
     invariant is_finished(chain, smoothed.positions.size, track, jump)
+    invariant stays_rising(chain.positions, smoothed.positions)
     invariant chain.largest_jump <= smoothed.largest_jump
 
     rival = best_within_legs(chain.positions, track, pace, jump) else return chain
@@ -71,18 +74,31 @@ fn share_again(
   pace: Pace,
   jump: pure fn(Int, Int) -> F64,
 ) -> Chain? {
+  proved require repeats_only_across_legs(track), is_chain(positions, track, positions.size - 1)
+
+  claim if succeeds and result is some(chain) {
+    chain.positions.size == positions.size
+      and legs.is_sound(chain.positions, chain.largest_jump, track, jump)
+      and stays_rising(chain.positions, positions)
+  }
+
+  claim if fails bad { bad.is_real(track.size, jump) }
+
   order = orders.taken_by(positions, track)
+  arranged = orders.arrange(track, order)
   shared = sharing.share_steadily(
     positions.sorted(),
     old_ideal,
-    order.map(position => track[position]),
+    arranged,
     pace,
     (from, to) => jump(order[from], order[to]),
   ) catch bad {
     fail orders.restore_bad(bad, order)
   }
 
-  orders.restore(try shared, order)
+  chain = try shared
+  proof orders.chain_is_restored(chain.positions, arranged, order, track)
+  orders.restore(chain, order)
 }
 
 // Takes the rival in place of the chain if it's better once its legs are smoothed, which can make
@@ -101,7 +117,9 @@ fn offer(
 
   claim if succeeds { chain.largest_jump <= (old chain).largest_jump }
   claim if succeeds {
-    identical(chain, old chain) or is_finished(chain, rival.positions.size, track, jump)
+    identical(chain, old chain)
+      or (is_finished(chain, rival.positions.size, track, jump)
+        and stays_rising(chain.positions, rival.positions))
   }
 
   claim if fails bad { bad.is_real(track.size, jump) }
@@ -160,19 +178,21 @@ fn best_within_legs(
   pace: Pace,
   jump: pure fn(Int, Int) -> F64,
 ) -> Chain? {
-  proved require positions.size > 0
+  proved require is_chain(positions, track, positions.size - 1)
 
   claim if succeeds and result is some(chain) {
     chain.positions.size == positions.size
       and legs.is_sound(chain.positions, chain.largest_jump, track, jump)
+      and stays_rising(chain.positions, positions)
   }
 
   claim if fails bad { bad.is_real(track.size, jump) }
 
   limits = largest_by_leg(positions, track, jump)
   order = orders.taken_by(positions, track)
+  arranged = orders.arrange(track, order)
   best = sharing.uncontested_ideal(
-    order.map(position => track[position]),
+    arranged,
     positions.size - 1,
     pace,
     (from, to) => inflated(jump(order[from], order[to]), limits[track[to].leg]),
@@ -180,7 +200,9 @@ fn best_within_legs(
     fail orders.restore_bad(bad, order)
   }
 
-  orders.restore(try best, order)
+  chain = try best
+  proof orders.chain_is_restored(chain.positions, arranged, order, track)
+  orders.restore(chain, order)
 }
 
 // Makes a jump that's over its limit look huge, so that the search avoids it.

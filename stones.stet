@@ -7,12 +7,12 @@ part promises, proofs/stones
 
 import ./advice
 import ./choosing
-import ./forward { is_forward_chain, is_route, legs_are_apart }
+import ./forward { is_forward_chain, is_route, keeps_fixed_order, legs_are_apart, nothing_ties }
 import ./legs
 import ./request as requests
 import ./search { stays_below }
 import ./sharing { Outcome }
-import ./track as tracks { Stop, is_ordered_chain }
+import ./track as tracks { Stop, is_chain, is_rising }
 
 pub type Request = requests.Request
 pub type Refusal = requests.Refusal
@@ -36,8 +36,8 @@ pub data Plan {
   largest_jump: F64,
   gap: Gap,
 
-  // No forward chain has a largest jump below this. It equals largest_jump, unless legs wanted the
-  // same items and the request's sharing_effort ran out.
+  // No forward chain has a largest jump below this, in whatever order it takes ties. It equals
+  // largest_jump, unless the request's sharing_effort ran out.
   lower_bound: F64,
 }
 
@@ -58,7 +58,8 @@ pub fn plan<T>(items: [T], request: Request, distance: pure fn(T, T) -> F64) -> 
       and reports_largest_jump(result)
   }
 
-  // No forward chain beats the lower bound, and unless legs want the same items, the plan meets it.
+  // No forward chain beats the lower bound. Unless legs want the same items or items tie, the plan
+  // meets it.
   claim if succeeds {
     every rival: List<Int> {
       if is_route(rival, request)
@@ -74,7 +75,8 @@ pub fn plan<T>(items: [T], request: Request, distance: pure fn(T, T) -> F64) -> 
   }
 
   claim if succeeds
-      and legs_are_apart(items.size, request, (a, b) => between(a, b, items, distance)) {
+      and legs_are_apart(items.size, request, (a, b) => between(a, b, items, distance))
+      and nothing_ties(items.size, request, (a, b) => between(a, b, items, distance)) {
     result.lower_bound == result.largest_jump
   }
 
@@ -143,15 +145,16 @@ fn plan_from_track(track: [Stop], request: Request, distance: pure fn(Int, Int) 
 
   prove every rival: List<Int> {
     every theirs: List<Int> {
-      if forward.lies_at(rival, theirs, track) and is_ordered_chain(theirs, track, request.steps) {
-        is_no_better(rival, rival, found, request, distance)
+      if forward.lies_at(rival, theirs, track) and is_chain(theirs, track, request.steps) {
+        is_no_better_at(rival, theirs, rival, found, track, request, distance)
       }
     }
   } by {
     prove every last in 0..found.chain.size {
       every first in 0..last {
         if not request.waypoints.is_empty()
-            and forward.reroutes(rival, items_in(found.chain), first, last, request) {
+            and forward.reroutes(rival, items_in(found.chain), first, last, request)
+            and is_rising(theirs, first, last) {
           is_no_smoother(rival, found.chain, first, last, distance)
         }
       }

@@ -1,8 +1,10 @@
 // Bounds the chains that take ties in any order. A walk is like such a chain, but may come back to
 // an item that it has left. That makes the best one quick to find, and no chain can beat it.
 
-import ./search { Course, lower_limits }
-import ./track { Stop, last_tied }
+part proofs/walks
+
+import ./search { Course, lower_limits, measure, stays_below }
+import ./track { Stop, is_forward_jump, is_tie, last_tied, repeats_nothing }
 
 // Returns a table whose [position - start][step] is the smallest largest jump with which a walk can
 // reach that position in exactly that many steps, or the cap if that's less.
@@ -12,12 +14,45 @@ pub fn limits_of(
   track: [Stop],
   jump: pure fn(Int, Int) -> F64,
 ) -> List<List<F64>> {
+  proved require runs_along(course, track), cap >= 0.0
+
+  claim result.size == course.end + 1 - course.start and are_rows(result, course, cap)
+  claim every rival: List<Int> {
+    if is_walk(rival, course, track) { is_bounded(rival, result, course, jump) }
+  }
+
+  claim terminates
+
   var limits = List<List<F64>>(), first = Int(course.start)
   while first <= course.end {
+    decreases course.end + 1 - first
+    invariant course.start <= first <= course.end + 1 and limits.size == first - course.start
+    invariant first == course.start or not is_tie(first - 1, first, track)
+    invariant are_rows(limits, course, cap)
+    invariant are_lowered(limits, first, first, course, track, jump)
+
     last = last_tied(first, track)
-    for to in first..last + 1 { limits.push(row_in_order(to, course, limits, cap, jump)) }
-    if first < last { go_round(edit limits, first, last, course, jump) }
+    for to in first..last + 1 {
+      invariant limits.size == to - course.start and are_rows(limits, course, cap)
+      invariant are_lowered(limits, first, to, course, track, jump)
+
+      limits.push(row_in_order(to, course, limits, cap, jump))
+    }
+
+    spec before = limits
+    if first < last { go_round(edit limits, first, last, course, cap, jump) }
+    proof tie_is_lowered(limits, before, first, last, course, cap, track, jump)
     first = last + 1
+  }
+
+  prove every rival: List<Int> {
+    if is_walk(rival, course, track) { is_bounded(rival, limits, course, jump) }
+  } by {
+    prove every step in 0..rival.size {
+      not stays_below(rival, limits[rival[step] - course.start][step], jump)
+    } by {
+      limits_bound_walk(rival, step, limits, course, cap, track, jump)
+    }
   }
 
   limits
@@ -31,12 +66,30 @@ fn row_in_order(
   cap: F64,
   jump: pure fn(Int, Int) -> F64,
 ) -> List<F64> {
+  proved require course.start <= to <= course.end, cap >= 0.0
+  proved require limits.size == to - course.start, are_rows(limits, course, cap)
+
+  claim is_row(result, to - course.start, course, cap)
+  claim every from in course.start..to {
+    if course.allows_jump(from, to) {
+      is_lowered(result, limits[from - course.start], measure(from, to, jump))
+    }
+  }
+
   var row = List.filled(course.steps + 1, cap)
   if to == course.start { row[0] = 0.0 }
   for from in course.earliest_source(to)..to {
+    invariant is_row(row, to - course.start, course, cap)
+    invariant every source in course.start..from {
+      if course.allows_jump(source, to) {
+        is_lowered(row, limits[source - course.start], measure(source, to, jump))
+      }
+    }
+
     if course.roles[from] is :closed { continue }
-    size = jump(from, to)
-    if size < cap { lower_limits(edit row, limits[from - course.start], size) }
+    if measure(from, to, jump) is some(size) and size < cap {
+      lower_limits(edit row, limits[from - course.start], size)
+    }
   }
 
   row
@@ -49,22 +102,112 @@ fn go_round(
   first: Int,
   last: Int,
   course: Course,
+  cap: F64,
   jump: pure fn(Int, Int) -> F64,
 ) {
+  proved require course.start <= first <= last <= course.end
+  proved require limits.size == last + 1 - course.start, are_rows(limits, course, cap)
+
+  claim are_rows(limits, course, cap) and only_fall(limits, old limits, first - course.start)
+  claim goes_round(limits, first, last, course.steps + 1, course, jump)
+
   for step in 1..course.steps + 1 {
+    invariant are_rows(limits, course, cap) and only_fall(limits, old limits, first - course.start)
+    invariant goes_round(limits, first, last, step, course, jump)
+
     sources = List.filled_by(last + 1 - first, at => limits[first + at - course.start][step - 1])
     least = sources.min() else panic("a tie has stops")
     for to in first..last + 1 {
-      if course.roles[to] is :closed { continue }
-      var limit = limits[to - course.start][step]
-      for from in first..last + 1 {
-        // Duplicates nearly always stop here at once, which keeps a course on a few levels fast.
-        if limit <= least { break }
-        if from == to or sources[from - first] >= limit { continue }
-        limit = min(limit, max(sources[from - first], jump(from, to)))
+      invariant are_rows(limits, course, cap)
+        and only_fall(limits, old limits, first - course.start)
+      invariant goes_round(limits, first, last, step, course, jump)
+      invariant every at, source in sources {
+        source == limits[first + at - course.start][step - 1]
       }
 
-      limits[to - course.start][step] = limit
+      invariant every done in first..to {
+        comes_round(limits, first, last, done, step, course, jump)
+      }
+
+      // Duplicates nearly always stop here, which keeps a course on a few levels fast.
+      limit = limits[to - course.start][step]
+      if limit <= least or course.roles[to] is :closed { continue }
+      limits[to - course.start][step] = lowered(limit, to, first, sources, jump)
     }
   }
+}
+
+// Lowers a limit by way of the other tied positions, given their limits a step sooner.
+fn lowered(limit: F64, to: Int, first: Int, sources: [F64], jump: pure fn(Int, Int) -> F64) -> F64 {
+  proved require limit >= 0.0, every source in sources { source >= 0.0 }
+
+  claim 0.0 <= result <= limit
+  claim every from in first..first + sources.size {
+    from == to or is_no_worse(result, sources[from - first], measure(from, to, jump))
+  }
+
+  var best = limit
+  for from in first..first + sources.size {
+    invariant 0.0 <= best <= limit and every done in first..from {
+      done == to or is_no_worse(best, sources[done - first], measure(done, to, jump))
+    }
+
+    source = sources[from - first]
+    if from == to or source >= best { continue }
+    if measure(from, to, jump) is some(size) and size < best { best = max(source, size) }
+  }
+
+  best
+}
+
+// The claims are written in these terms.
+
+// The course ends at an anchor, and requires just the track's anchors.
+pub spec fn runs_along(course: Course, track: [Stop]) -> Bool {
+  course.roles.size == track.size
+    and track[course.end].is_anchor
+    and every position, stop in track { (course.roles[position] is :required) == stop.is_anchor }
+}
+
+pub spec fn is_chain_of(positions: [Int], course: Course, track: [Stop]) -> Bool {
+  is_walk(positions, course, track) and repeats_nothing(positions, track)
+}
+
+pub spec fn is_walk(positions: [Int], course: Course, track: [Stop]) -> Bool {
+  positions.size == course.steps + 1
+    and positions[0] == course.start
+    and positions[course.steps] == course.end
+    and (every position in positions { may_land(position, course) })
+    and every step in 0..course.steps {
+      is_forward_jump(positions[step], positions[step + 1], track)
+    }
+}
+
+pub spec fn may_land(position: Int, course: Course) -> Bool {
+  course.start <= position <= course.end and course.roles[position] is not :closed
+}
+
+// The walk has a jump that's at least the limit of each place where it lands.
+pub spec fn is_bounded(
+  walk: [Int],
+  limits: [List<F64>],
+  course: Course,
+  jump: pure fn(Int, Int) -> F64,
+) -> Bool {
+  every step in 0..walk.size {
+    0 <= walk[step] - course.start < limits.size
+      and step < limits[walk[step] - course.start].size
+      and not stays_below(walk, limits[walk[step] - course.start][step], jump)
+  }
+}
+
+pub spec fn are_rows(limits: [List<F64>], course: Course, cap: F64) -> Bool {
+  every at, row in limits { is_row(row, at, course, cap) }
+}
+
+// Only the start is reached in no steps.
+pub spec fn is_row(row: [F64], at: Int, course: Course, cap: F64) -> Bool {
+  row.size == course.steps + 1
+    and row[0] == (if at == 0 { 0.0 } else { cap })
+    and every limit in row { 0.0 <= limit <= cap }
 }

@@ -45,7 +45,7 @@ pub proof fn knows_anchors(
     and request.anchor(request.waypoints.size + 1) == request.to
 }
 
-// A jump keeps to the track's order just when the caller's rules allow it.
+// A jump goes forward on the track just when the caller's rules allow it.
 proof fn jump_may_follow(
   from: Int,
   to: Int,
@@ -54,7 +54,7 @@ proof fn jump_may_follow(
   request: Request,
   distance: pure fn(Int, Int) -> F64,
 ) {
-  require is_track(track, item_count, request, distance), is_ordered_jump(from, to, track)
+  require is_track(track, item_count, request, distance), is_forward_jump(from, to, track)
 
   claim track[to].leg == leg_after(track[from], request)
   claim may_follow(track[from].item, track[to].item, track[to].leg, item_count, request, distance)
@@ -73,13 +73,67 @@ proof fn follower_is_forward(
   distance: pure fn(Int, Int) -> F64,
 ) {
   require is_track(track, item_count, request, distance)
-  require 0 <= from < track.size - 1, 0 < to < track.size
+  require 0 <= from < track.size - 1, 0 < to < track.size, from != to
   require track[to].leg == leg_after(track[from], request)
   require may_follow(track[from].item, track[to].item, track[to].leg, item_count, request, distance)
 
-  claim is_ordered_jump(from, to, track)
+  claim is_forward_jump(from, to, track)
 
   knows_anchors(from, track, item_count, request, distance)
+}
+
+// Where a chain takes ties in the fixed order, it keeps to the track's.
+pub proof fn fixed_order_rises(
+  chain: [Int],
+  positions: [Int],
+  first: Int,
+  last: Int,
+  track: [Stop],
+  item_count: Int,
+  request: Request,
+  distance: pure fn(Int, Int) -> F64,
+) {
+  require is_track(track, item_count, request, distance)
+  require is_chain(positions, track, request.steps), lies_at(chain, positions, track)
+
+  claim if keeps_fixed_order(chain, first, last, request, distance) {
+    is_rising(positions, first, last)
+  }
+
+  if keeps_fixed_order(chain, first, last, request, distance) {
+    prove every step in first + 1..last + 1 { positions[step - 1] < positions[step] } by {
+      legs_agree(step, chain, positions, track, item_count, request, distance)
+      prove is_forward_jump(positions[step - 1], positions[step], track)
+      tie_goes_against_order(
+        positions[step - 1],
+        positions[step],
+        track,
+        item_count,
+        request,
+        distance,
+      )
+    }
+  }
+}
+
+proof fn tie_goes_against_order(
+  from: Int,
+  to: Int,
+  track: [Stop],
+  item_count: Int,
+  request: Request,
+  distance: pure fn(Int, Int) -> F64,
+) {
+  require is_track(track, item_count, request, distance),
+    0 <= from < track.size,
+    0 <= to < track.size
+
+  spec (start, end) = (request.anchor(track[to].leg), request.anchor(track[to].leg + 1))
+  claim if is_tie(to, from, track) {
+    track[from].item != start
+      and track[to].item != end
+      and not comes_before(track[from].item, track[to].item, start, end, distance)
+  }
 }
 
 pub proof fn track_chain_is_forward(
@@ -91,7 +145,7 @@ pub proof fn track_chain_is_forward(
   distance: pure fn(Int, Int) -> F64,
 ) {
   require is_track(track, item_count, request, distance)
-  require is_ordered_chain(positions, track, request.steps), lies_at(chain, positions, track)
+  require is_chain(positions, track, request.steps), lies_at(chain, positions, track)
 
   claim is_forward_chain(chain, item_count, request, distance)
 
@@ -120,7 +174,7 @@ pub proof fn legs_agree(
   distance: pure fn(Int, Int) -> F64,
 ) {
   require is_track(track, item_count, request, distance), 0 <= step < chain.size
-  require is_ordered(positions, track, request.steps), lies_at(chain, positions, track)
+  require is_forward(positions, track, request.steps), lies_at(chain, positions, track)
   decreases step
 
   claim leg_at(chain, step, request) == track[positions[step]].leg
@@ -179,7 +233,7 @@ pub proof fn forward_chain_is_on_track(
   require chain.size <= 1 << 48, track.size <= 1 << 48
 
   claim any positions: List<Int> {
-    lies_at(chain, positions, track) and is_ordered_chain(positions, track, request.steps)
+    lies_at(chain, positions, track) and is_chain(positions, track, request.steps)
   }
 
   positions = positions_of(chain, track, request)
@@ -190,13 +244,13 @@ pub proof fn forward_chain_is_on_track(
   }
 
   prove every step in 0..request.steps {
-    is_ordered_jump(positions[step], positions[step + 1], track)
+    is_forward_jump(positions[step], positions[step + 1], track)
   } by {
     is_on_track(step + 1, chain, track, item_count, request, distance)
     follower_is_forward(positions[step], positions[step + 1], track, item_count, request, distance)
   }
 
-  prove lies_at(chain, positions, track) and is_ordered_chain(positions, track, request.steps)
+  prove lies_at(chain, positions, track) and is_chain(positions, track, request.steps)
 }
 
 pub proof fn knows_track(
@@ -206,11 +260,13 @@ pub proof fn knows_track(
   distance: pure fn(Int, Int) -> F64,
 ) {
   require is_track(track, item_count, request, distance), repeats_only_across_legs(track)
+  require track.size <= 1 << 48
 
   claim every at in 0..track.size { request.is_anchor(track[at].item) == track[at].is_anchor }
 
   claim every stop in track { request.may_use(stop.item, item_count) }
   claim if legs_are_apart(item_count, request, distance) { track.all_distinct(stop => stop.item) }
+  claim if nothing_ties(item_count, request, distance) { not has_ties(track) }
 
   prove every at in 0..track.size {
     track[at].is_anchor or is_eligible(track[at].item, track[at].leg, item_count, request, distance)
@@ -229,9 +285,9 @@ pub proof fn rerouting_is_on_track(
 ) {
   require repeats_only_across_legs(track)
   require every stop in track { request.is_anchor(stop.item) == stop.is_anchor }
-  require is_ordered_chain(ours, track, request.steps), lies_at(chain, ours, track)
-  require is_ordered_chain(theirs, track, request.steps), lies_at(rival, theirs, track)
-  require reroutes(rival, chain, first, last, request)
+  require is_chain(ours, track, request.steps), lies_at(chain, ours, track)
+  require is_chain(theirs, track, request.steps), lies_at(rival, theirs, track)
+  require reroutes(rival, chain, first, last, request), is_rising(theirs, first, last)
 
   claim is_leg(ours, first, last, track) and is_rerouting(theirs, ours, first, last, track)
 
@@ -243,8 +299,8 @@ pub proof fn rerouting_is_on_track(
 // Two chains that are at the same stop stay together for as long as they have the same items.
 proof fn stops_agree(first: Int, last: Int, theirs: [Int], ours: [Int], track: [Stop], steps: Int) {
   require repeats_only_across_legs(track),
-    is_ordered(theirs, track, steps),
-    is_ordered(ours, track, steps)
+    is_forward(theirs, track, steps),
+    is_forward(ours, track, steps)
   require 0 <= first <= last <= steps, theirs[first] == ours[first]
   require every step in first..last + 1 { track[theirs[step]].item == track[ours[step]].item }
   decreases last

@@ -2,13 +2,13 @@
 
 part of legs
 
-spec fn is_no_worse(
+pub spec fn is_no_worse(
   positions: [Int],
   before: [Int],
   track: [Stop],
   jump: pure fn(Int, Int) -> F64,
 ) -> Bool {
-  is_ordered_chain(positions, track, before.size - 1) and every limit: F64 {
+  is_chain(positions, track, before.size - 1) and every limit: F64 {
     if limit >= 0.0 and stays_within(before, limit, jump) { stays_within(positions, limit, jump) }
   }
 }
@@ -21,14 +21,14 @@ spec fn is_taken(item: Int, positions: [Int], first: Int, last: Int, track: [Sto
   }
 }
 
-spec fn is_leg_course(
+pub spec fn is_leg_course(
   course: Course,
   positions: [Int],
   first: Int,
   last: Int,
   track: [Stop],
 ) -> Bool {
-  is_ordered_chain(positions, track, positions.size - 1)
+  is_chain(positions, track, positions.size - 1)
     and is_leg(positions, first, last, track)
     and course.start == positions[first]
     and course.end == positions[last]
@@ -39,6 +39,86 @@ spec fn is_leg_course(
         and (course.roles[position] is :closed)
           == (not stop.is_anchor and is_taken(stop.item, positions, first, last, track))
     }
+}
+
+// The course goes from an anchor to the next, so no two of its stops have the same item.
+pub spec fn is_one_leg(course: Course, track: [Stop]) -> Bool {
+  walks.runs_along(course, track)
+    and repeats_only_across_legs(track)
+    and is_ordered_jump(course.start, course.end, track)
+}
+
+spec fn is_sound_leg(
+  leg: Chain,
+  course: Course,
+  track: [Stop],
+  jump: pure fn(Int, Int) -> F64,
+) -> Bool {
+  is_chain_of(leg.positions, course, track)
+    and leg.largest_jump >= 0.0
+    and stays_within(leg.positions, leg.largest_jump, jump)
+}
+
+// However a leg takes its ties, it stays between its anchors.
+proof fn passes_no_anchor(upto: Int, positions: [Int], first: Int, last: Int, track: [Stop]) {
+  require is_forward(positions, track, positions.size - 1), is_leg(positions, first, last, track)
+  require first < upto <= last
+  decreases upto
+
+  claim every step in first + 1..upto + 1 {
+    is_ordered_jump(positions[first], positions[step], track)
+  }
+
+  if upto > first + 1 { passes_no_anchor(upto - 1, positions, first, last, track) }
+}
+
+pub proof fn leg_is_on_course(
+  course: Course,
+  positions: [Int],
+  first: Int,
+  last: Int,
+  track: [Stop],
+) {
+  require repeats_only_across_legs(track), is_leg_course(course, positions, first, last, track)
+
+  claim is_one_leg(course, track) and is_chain_of(positions[first..last + 1], course, track)
+
+  passes_no_anchor(last, positions, first, last, track)
+  prove every step in first..last + 1 { walks.may_land(positions[step], course) }
+}
+
+proof fn allowed_is_on_course(leg: [Int], course: Course, track: [Stop]) {
+  require is_one_leg(course, track), course.allows(leg)
+
+  claim is_chain_of(leg, course, track) and leg.all_distinct(position => position)
+  claim every step in 0..course.steps { is_ordered_jump(leg[step], leg[step + 1], track) }
+
+  prove every later in 0..leg.size {
+    every earlier in 0..later { leg[earlier] < leg[later] }
+  }
+}
+
+proof fn restored_is_on_course(
+  places: [Int],
+  order: [Int],
+  leg: [Int],
+  course: Course,
+  track: [Stop],
+) {
+  require is_one_leg(course, track), is_walk(leg, course, track), course.allows(places)
+  require orders.is_order(order, track)
+  require every place, position in order { position == place or leg.has(position) }
+
+  claim is_chain_of(places.map(place => order[place]), course, track)
+
+  allowed_is_on_course(places, course, track)
+  prove every step in 0..course.steps {
+    is_forward_jump(order[places[step]], order[places[step + 1]], track)
+  } by {
+    orders.jump_stays_forward(places[step], places[step + 1], order, track)
+  }
+
+  prove is_walk(places.map(place => order[place]), course, track)
 }
 
 proof fn rerouting_is_allowed(
@@ -53,9 +133,13 @@ proof fn rerouting_is_allowed(
     is_rerouting(rival, positions, first, last, track)
 
   claim course.allows(rival[first..last + 1])
+
+  prove every later in first..last + 1 {
+    every earlier in first..later { rival[earlier] < rival[later] }
+  }
 }
 
-proof fn allowed_is_chain(
+pub proof fn rerouted_is_chain(
   leg: [Int],
   course: Course,
   positions: [Int],
@@ -63,30 +147,26 @@ proof fn allowed_is_chain(
   last: Int,
   track: [Stop],
 ) {
-  require repeats_only_across_legs(track),
-    is_leg_course(course, positions, first, last, track),
-    course.allows(leg)
+  spec rerouted = positions[..first] + leg + positions[last + 1..]
 
-  claim is_ordered_chain(
-    positions[..first] + leg + positions[last + 1..],
-    track,
-    positions.size - 1,
-  )
+  require repeats_only_across_legs(track), is_leg_course(course, positions, first, last, track)
+  require is_chain_of(leg, course, track)
+
+  claim is_chain(rerouted, track, positions.size - 1) and is_leg(rerouted, first, last, track)
 
   steps = positions.size - 1
-  rerouted = positions[..first] + leg + positions[last + 1..]
   prove every step in 0..steps + 1 {
     rerouted[step] == if first < step < last { leg[step - first] } else { positions[step] }
   }
 
-  rises(rerouted, track, steps)
-  visits_anchors(positions, track, steps, steps)
-  prove is_ordered_jump(positions[first], positions[last], track)
+  passes_no_anchor(last, positions, first, last, track)
   prove every step in first + 1..last {
     positions[first] < rerouted[step] < positions[last]
       and not is_taken(track[rerouted[step]].item, positions, first, last, track)
   }
 
+  prove every step in first..last + 1 { rerouted[step] == leg[step - first] }
+  prove is_forward(rerouted, track, steps)
   prove repeats_nothing(rerouted, track)
 }
 
@@ -167,7 +247,7 @@ proof fn ranks_stay_true(
 ) {
   require repeats_only_across_legs(track),
     is_leg_course(course, positions, first, last, track),
-    course.allows(leg)
+    is_chain_of(leg, course, track)
   require are_ranks(ranks, positions, track, jump), is_largest(rank.0, leg, jump)
   require stays_within(leg, F64.infinity(), jump)
 
@@ -180,15 +260,11 @@ proof fn ranks_stay_true(
 
   steps = positions.size - 1
   rerouted = positions[..first] + leg + positions[last + 1..]
-  allowed_is_chain(leg, course, positions, first, last, track)
+  rerouted_is_chain(leg, course, positions, first, last, track)
   prove every step in 0..steps + 1 {
     rerouted[step] == if first < step < last { leg[step - first] } else { positions[step] }
   }
 
-  rises(rerouted, track, steps)
-  visits_anchors(positions, track, steps, steps)
-  prove is_ordered_jump(positions[first], positions[last], track)
-  prove is_leg(rerouted, first, last, track)
   prove rerouted[first..last + 1] == leg
   prove every end in 0..steps + 1 {
     every start in 0..end {

@@ -8,6 +8,7 @@ spec fn keeps_anchors(course: Course, track: [Stop], steps: Int) -> Bool {
     and course.start == 0
     and course.end == track.size - 1
     and course.steps == steps
+    and track[course.end].is_anchor
     and every position, stop in track { (course.roles[position] is :required) == stop.is_anchor }
 }
 
@@ -36,6 +37,15 @@ spec fn is_bounded(branch: Branch, jump: pure fn(Int, Int) -> F64) -> Bool {
 
 spec fn is_covered(rival: [Int], branches: [Branch]) -> Bool {
   any branch in branches { branch.course.allows(rival) }
+}
+
+// These two say the same of a chain that takes ties in any order.
+spec fn is_held(rival: [Int], courses: [Course]) -> Bool {
+  any course in courses { is_open(rival, course) }
+}
+
+spec fn is_pending(rival: [Int], branches: [Branch]) -> Bool {
+  any branch in branches { is_open(rival, branch.course) }
 }
 
 proof fn allowed_is_ordered(course: Course, track: [Stop], steps: Int, positions: [Int]) {
@@ -76,6 +86,21 @@ proof fn split_covers(
 
     prove if branch.course.allows(rival) and not rival.has(contest.loser) {
       second.course.allows(rival)
+    }
+  }
+
+  claim every rival: List<Int> {
+    if is_chain(rival, track, steps)
+        and (is_pending(rival, others) or is_open(rival, branch.course)) {
+      is_pending(rival, others + [first] + [second])
+    }
+  } by {
+    prove if is_open(rival, branch.course) and not rival.has(contest.keeper) {
+      is_open(rival, first.course)
+    }
+
+    prove if is_open(rival, branch.course) and not rival.has(contest.loser) {
+      is_open(rival, second.course)
     }
   }
 }

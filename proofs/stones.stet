@@ -5,6 +5,7 @@ part of stones
 // This is what the search needs to know of a track that's laid out for this request.
 spec fn suits(track: [Stop], request: Request) -> Bool {
   request.steps >= 1
+    and tracks.has_ends(track)
     and tracks.repeats_only_across_legs(track)
     and (every stop in track { request.is_anchor(stop.item) == stop.is_anchor })
     and (not request.waypoints.is_empty() or track.all_distinct(stop => stop.item))
@@ -14,7 +15,9 @@ spec fn suits(track: [Stop], request: Request) -> Bool {
 spec fn is_well_formed(found: Plan, track: [Stop], request: Request) -> Bool {
   reports_largest_jump(found)
     and found.lower_bound <= found.largest_jump
-    and (found.lower_bound == found.largest_jump or not track.all_distinct(stop => stop.item))
+    and (found.lower_bound == found.largest_jump
+      or not track.all_distinct(stop => stop.item)
+      or tracks.has_ties(track))
     and any positions: List<Int> { follows(found.chain, positions, track, request.steps) }
 }
 
@@ -34,7 +37,7 @@ spec fn describes_chain(
 }
 
 spec fn follows(chain: [Stone], positions: [Int], track: [Stop], steps: Int) -> Bool {
-  is_ordered_chain(positions, track, steps)
+  is_chain(positions, track, steps)
     and chain.size == positions.size
     and every step, stone in chain {
       stop = track[positions[step]]
@@ -45,6 +48,31 @@ spec fn follows(chain: [Stone], positions: [Int], track: [Stop], steps: Int) -> 
     }
 }
 
+// This says what is_no_better does, of a rival that's at these positions on the track. Its jumps
+// are measured between its stops, which are either those or the items themselves.
+spec fn is_no_better_at(
+  rival: [Int],
+  positions: [Int],
+  stops: [Int],
+  found: Plan,
+  track: [Stop],
+  request: Request,
+  distance: pure fn(Int, Int) -> F64,
+) -> Bool {
+  has_jump_of(found.lower_bound, stops, distance)
+    and (has_jump_of(found.largest_jump, stops, distance)
+      or not is_rising(positions, 0, request.steps)
+      or not track.all_distinct(stop => stop.item))
+    and (request.waypoints.is_empty() or every last in 0..found.chain.size {
+      every first in 0..last {
+        if forward.reroutes(rival, items_in(found.chain), first, last, request)
+            and is_rising(positions, first, last) {
+          is_no_smoother(stops, found.chain, first, last, distance)
+        }
+      }
+    })
+}
+
 spec fn beats_rivals(
   found: Plan,
   track: [Stop],
@@ -53,8 +81,8 @@ spec fn beats_rivals(
 ) -> Bool {
   every rival: List<Int> {
     every theirs: List<Int> {
-      if forward.lies_at(rival, theirs, track) and is_ordered_chain(theirs, track, request.steps) {
-        is_no_better(rival, theirs, found, request, jump)
+      if forward.lies_at(rival, theirs, track) and is_chain(theirs, track, request.steps) {
+        is_no_better_at(rival, theirs, theirs, found, track, request, jump)
       }
     }
   }
@@ -68,8 +96,8 @@ spec fn beats_items(
 ) -> Bool {
   every rival: List<Int> {
     every theirs: List<Int> {
-      if forward.lies_at(rival, theirs, track) and is_ordered_chain(theirs, track, request.steps) {
-        is_no_better(rival, rival, found, request, distance)
+      if forward.lies_at(rival, theirs, track) and is_chain(theirs, track, request.steps) {
+        is_no_better_at(rival, theirs, rival, found, track, request, distance)
       }
     }
   }
@@ -84,15 +112,33 @@ proof fn promises_are_kept(
 ) {
   require forward.is_track(track, item_count, request, distance), track.size <= 1 << 48
   require is_well_formed(found, track, request)
+  require track.all_distinct(stop => stop.item) or not legs_are_apart(item_count, request, distance)
 
   claim keeps_rules(found.chain, item_count, request, distance)
   claim every rival: List<Int> {
     if beats_items(found, track, request, distance)
         and is_forward_chain(rival, item_count, request, distance) {
-      is_no_better(rival, rival, found, request, distance)
+      is_no_better(rival, found, item_count, request, distance)
     }
   } by {
     forward.forward_chain_is_on_track(rival, track, item_count, request, distance)
+    prove every theirs: List<Int> {
+      if forward.lies_at(rival, theirs, track) and is_chain(theirs, track, request.steps) {
+        is_no_better(rival, found, item_count, request, distance)
+      }
+    } by {
+      prove every last in 0..rival.size {
+        every first in 0..last {
+          if keeps_fixed_order(rival, first, last, request, distance) {
+            is_rising(theirs, first, last)
+          }
+        }
+      } by {
+        forward.fixed_order_rises(rival, theirs, first, last, track, item_count, request, distance)
+      }
+
+      prove is_no_better_at(rival, theirs, rival, found, track, request, distance)
+    }
   }
 
   prove every positions: List<Int> {
@@ -196,7 +242,7 @@ proof fn jump_keeps_leg(
   request: Request,
   distance: pure fn(Int, Int) -> F64,
 ) {
-  require request.makes_sense(item_count), tracks.is_ordered_jump(from, to, track)
+  require request.makes_sense(item_count), tracks.is_forward_jump(from, to, track)
   require tracks.is_laid_out(track, request.waypoints.size + 1, item_count, request, distance)
 
   claim if request.waypoints.has(track[from].item) {
@@ -213,7 +259,8 @@ proof fn reaches(
   steps: Int,
   jump: pure fn(Int, Int) -> F64,
 ) {
-  require steps >= 1, tracks.is_ordered(positions, track, steps), tracks.is_measured(track, jump)
+  require steps >= 1, tracks.is_forward(positions, track, steps), tracks.is_measured(track, jump)
+  require tracks.are_ties_measured(track, jump)
   require bound >= 0.0, not stays_below(positions, bound, jump)
 
   claim has_jump_of(bound, positions, jump)
@@ -329,6 +376,7 @@ proof fn no_rival_is_better(
   require choosing.is_smoothest(chosen, track, request.steps, jump)
   require request.waypoints.is_empty() or legs.has_best_legs(ours, ours.size, track, jump)
   require follows(found.chain, ours, track, request.steps), found.lower_bound == chosen.lower_bound
+  require found.largest_jump == chosen.chain.largest_jump
   require every step in 1..ours.size {
     search.measure(ours[step - 1], ours[step], jump) == found.chain[step].jump
   }
@@ -337,16 +385,24 @@ proof fn no_rival_is_better(
 
   prove every rival: List<Int> {
     every theirs: List<Int> {
-      if forward.lies_at(rival, theirs, track) and is_ordered_chain(theirs, track, request.steps) {
-        is_no_better(rival, theirs, found, request, jump)
+      if forward.lies_at(rival, theirs, track) and is_chain(theirs, track, request.steps) {
+        is_no_better_at(rival, theirs, theirs, found, track, request, jump)
       }
     }
   } by {
     reaches(found.lower_bound, theirs, track, request.steps, jump)
+    prove if is_rising(theirs, 0, request.steps) and track.all_distinct(stop => stop.item) {
+      has_jump_of(found.largest_jump, theirs, jump)
+    } by {
+      prove tracks.is_ordered_chain(theirs, track, request.steps)
+      reaches(found.largest_jump, theirs, track, request.steps, jump)
+    }
+
     prove every last in 0..ours.size {
       every first in 0..last {
         if not request.waypoints.is_empty()
-            and forward.reroutes(rival, items_in(found.chain), first, last, request) {
+            and forward.reroutes(rival, items_in(found.chain), first, last, request)
+            and is_rising(theirs, first, last) {
           is_no_smoother(theirs, found.chain, first, last, jump)
         }
       }

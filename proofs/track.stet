@@ -74,7 +74,7 @@ proof fn repeats_are_across_legs(
 
 // A forward chain passes no anchor by, so it lands on each one.
 pub proof fn visits_anchors(positions: [Int], track: [Stop], steps: Int, upto: Int) {
-  require is_ordered(positions, track, steps), 0 <= upto <= steps
+  require is_forward(positions, track, steps), 0 <= upto <= steps
   decreases upto
 
   claim every anchor in 0..positions[upto] + 1 {
@@ -84,12 +84,4 @@ pub proof fn visits_anchors(positions: [Int], track: [Stop], steps: Int, upto: I
   }
 
   if upto > 0 { visits_anchors(positions, track, steps, upto - 1) }
-}
-
-pub proof fn rises(positions: [Int], track: [Stop], steps: Int) {
-  require is_ordered(positions, track, steps)
-
-  claim every later in 0..positions.size {
-    every earlier in 0..later { positions[earlier] < positions[later] }
-  }
 }
