@@ -3,14 +3,13 @@
 
 import ./backtracking { Attempt }
 import ./legs
-import ./search { BadJump, Chain, Pace, largest_jump, stays_below, stays_within }
+import ./search { BadJump, Chain, Pace, largest_jump, stays_below }
 import ./sharing { Outcome }
 import ./steadying
-import ./walks
 import ./track {
-  Stop, are_ties_measured, has_ends, has_ties, is_chain, is_tie, last_tied,
-  repeats_only_across_legs,
+  Stop, are_ties_measured, has_ties, is_chain, is_tie, last_tied, repeats_only_across_legs,
 }
+import ./walks
 
 pub fn improve(
   ordered: Outcome,

@@ -6,6 +6,9 @@ part proofs/walks
 import ./search { Course, lower_limits, measure, stays_below }
 import ./track { Stop, is_forward_jump, is_tie, last_tied, repeats_nothing }
 
+// A tied position, and its limit a step sooner than the one that's being worked out.
+data Source { position: Int, limit: F64 }
+
 // Returns a table whose [position - start][step] is the smallest largest jump with which a walk can
 // reach that position in exactly that many steps, or the cap if that's less.
 pub fn limits_of(
@@ -115,46 +118,52 @@ fn go_round(
     invariant are_rows(limits, course, cap) and only_fall(limits, old limits, first - course.start)
     invariant goes_round(limits, first, last, step, course, jump)
 
-    sources = List.filled_by(last + 1 - first, at => limits[first + at - course.start][step - 1])
-    least = sources.min() else panic("a tie has stops")
+    var sources = List.filled_by(last + 1 - first, at => {
+      Source { position: first + at, limit: limits[first + at - course.start][step - 1] }
+    })
+
+    prove every from in first..last + 1 { sources[from - first].position == from }
+    sources.sort_by(source => source.limit)
     for to in first..last + 1 {
       invariant are_rows(limits, course, cap)
         and only_fall(limits, old limits, first - course.start)
       invariant goes_round(limits, first, last, step, course, jump)
-      invariant every at, source in sources {
-        source == limits[first + at - course.start][step - 1]
+      invariant every from in first..last + 1 {
+        any source in sources {
+          source.position == from and source.limit == limits[from - course.start][step - 1]
+        }
       }
 
       invariant every done in first..to {
         comes_round(limits, first, last, done, step, course, jump)
       }
 
-      // Duplicates nearly always stop here, which keeps a course on a few levels fast.
-      limit = limits[to - course.start][step]
-      if limit <= least or course.roles[to] is :closed { continue }
-      limits[to - course.start][step] = lowered(limit, to, first, sources, jump)
+      if course.roles[to] is :closed { continue }
+      limits[to - course.start][step] = lowered(limits[to - course.start][step], to, sources, jump)
     }
   }
 }
 
-// Lowers a limit by way of the other tied positions, given their limits a step sooner.
-fn lowered(limit: F64, to: Int, first: Int, sources: [F64], jump: pure fn(Int, Int) -> F64) -> F64 {
-  proved require limit >= 0.0, every source in sources { source >= 0.0 }
-
-  claim 0.0 <= result <= limit
-  claim every from in first..first + sources.size {
-    from == to or is_no_worse(result, sources[from - first], measure(from, to, jump))
+// Lowers a position's limit by way of the sources, whose limits rise.
+fn lowered(limit: F64, to: Int, sources: [Source], jump: pure fn(Int, Int) -> F64) -> F64 {
+  proved require limit >= 0.0, every source in sources { source.limit >= 0.0 }
+  proved require every later in 0..sources.size {
+    every earlier in 0..later { sources[earlier].limit <= sources[later].limit }
   }
 
-  var best = limit
-  for from in first..first + sources.size {
-    invariant 0.0 <= best <= limit and every done in first..from {
-      done == to or is_no_worse(best, sources[done - first], measure(done, to, jump))
-    }
+  claim 0.0 <= result <= limit
+  claim every source in sources { allows_for(result, to, source, jump) }
 
-    source = sources[from - first]
-    if from == to or source >= best { continue }
-    if measure(from, to, jump) is some(size) and size < best { best = max(source, size) }
+  var best = limit
+  for at, source in sources {
+    invariant 0.0 <= best <= limit
+      and every done in sources[..at] { allows_for(best, to, done, jump) }
+
+    // Duplicates nearly always stop here at once, which keeps a course on a few levels fast.
+    if source.limit >= best { break }
+    if source.position != to and measure(source.position, to, jump) is some(size) and size < best {
+      best = max(source.limit, size)
+    }
   }
 
   best

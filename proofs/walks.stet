@@ -7,6 +7,10 @@ spec fn is_no_worse(limit: F64, source: F64, measured: F64?) -> Bool {
   if measured is some(size) { limit <= source or limit <= size }
 }
 
+spec fn allows_for(limit: F64, to: Int, source: Source, jump: pure fn(Int, Int) -> F64) -> Bool {
+  source.position == to or is_no_worse(limit, source.limit, measure(source.position, to, jump))
+}
+
 spec fn is_lowered(row: [F64], source: [F64], measured: F64?) -> Bool {
   row.size == source.size
     and every step in 1..row.size { is_no_worse(row[step], source[step - 1], measured) }
