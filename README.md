@@ -25,21 +25,21 @@ Items are of any type, and are named by their indexes. A distance has to be fini
 | `waypoints` | Items to visit on the way, in order. They split the chain into *legs*, and the steps go to the legs that need them. |
 | `excluded` | Items to leave out. |
 | `max_substitutes` | How many to offer for each position. The default is 3. |
-| `sharing_effort` | How long to search when legs want the same items (see below). |
+| `sharing_effort` | How long to search when legs want the same items, and as long again when items tie (see below). |
 
 | Plan | |
 |-|-|
-| `chain` | For each position, its `item`, `leg`, `progress`, the `jump` that leads to it, and its `substitutes`. |
+| `chain` | For each position, its `item`, `leg`, `progress`, the `jump` that leads to it, and its `substitutes`, best first. |
 | `largest_jump` | The chain's largest jump. |
-| `gap` | Where new material would help most: the largest jump, or of several, the one with the fewest unused items in it. Duplicates of its ends don't count. |
+| `gap` | Where new material would help most: the largest jump, or of several, the one with the fewest unused items in it. Duplicates of its ends don't count, and an item that's level with an end only counts if it would split the gap into two smaller jumps. |
 | `lower_bound` | No forward chain has a largest jump below this. |
 
-A substitute never makes progress go backward, but may make the chain rougher, so compare its `larger_jump` with the plan's `largest_jump`. Each assumes that the rest of the chain stays as it is, so two of them may clash.
+A substitute is an unused eligible item whose progress is between its neighbors', or level with either. They're ranked by the larger of their two jumps, then by the smaller, and then by how near their progress is to that of the item that they replace. One may make the chain rougher, so compare its `larger_jump` with the plan's `largest_jump`. Each assumes that the rest of the chain stays as it is, so two of them may clash.
 
 A request that can't be met fails with a `Refusal` that says why. For example, `:too_many_steps(most)` holds the most steps that there are items for.
 
 ## How it chooses
-An item's *progress* on a leg is how far along it lies, from 0 to 1: `(a² - b² + d²) / 2d²`, where `a` is its distance from the leg's start, `b` is its distance to the end, and `d` is the leg's length. For points in space, that's where its shadow falls on the line between the ends. An item is *eligible* for a leg if it's in that range and isn't excluded. If `a` or `b` is more than `d`, it also has to be in range when each distance is the mean of its two directions. That keeps a one-way distance from letting in items that are behind the start. A distance that levels off, as a logarithm of the difference does, can still let them in, so exclude those yourself. A *forward* chain takes each leg's items in order of progress, and takes ties in one fixed order. That order can come down to the items' indexes, so where different items tie, as on a grid, listing them another way may give a smoother chain.
+An item's *progress* on a leg is how far along it lies, from 0 to 1: `(a² - b² + d²) / 2d²`, where `a` is its distance from the leg's start, `b` is its distance to the end, and `d` is the leg's length. For points in space, that's where its shadow falls on the line between the ends. An item is *eligible* for a leg if it's in that range and isn't excluded. If `a` or `b` is more than `d`, it also has to be in range when each distance is the mean of its two directions. That keeps a one-way distance from letting in items that are behind the start. A *forward* chain takes each leg's items in order of progress, and may take items that *tie* in progress in any order.
 
 Forward chains are ranked by three measures, and each only decides where those before it tie:
 1. The smallest **largest jump**.
@@ -50,9 +50,19 @@ So with plenty of exercises at each of five levels, 14 steps go `1 1 2 2 2 2 3 3
 
 With waypoints, the same measures decide how many steps each leg gets. Each leg is then made the best that it can be by all three, with the steps that it has and the items that the other legs leave. Lowering a leg's own largest jump in that way can add to the whole chain's sum of squares.
 
-If a route doubles back, several legs may want the same item, and only one can have it. Sharing such items in the best way is NP-hard, so that search stops after `sharing_effort`. Each leg is still the best there is with the items that the others leave, but if `lower_bound` is less than `largest_jump`, another sharing might do better. Otherwise the two are equal, and no chain has a smaller largest jump. Either way, when legs want the same items, the whole chain may not be the evenest or steadiest possible.
+If a route doubles back, several legs may want the same item, and only one can have it. Sharing such items in the best way is NP-hard, so that search stops after `sharing_effort`. So is finding the best order of ties. The chain is first chosen with ties in one *fixed order*, which NOTES.md gives, and a second search with as much effort again looks for orders that lower the largest jump of the whole chain or of a leg. If it finds none, the chain stays as it is.
 
-Time grows as steps × items², and memory as steps × items, where an item counts once for each leg that it's eligible for. With points in a plane and 30 steps, 1,000 items took 14 ms, 10,000 took 0.9 s and 70,000 took 45 s. Going out and back through 10,000 took 17 s. Items that share a few levels are slower: 10,000 on five levels took 4 s, and a minute out and back.
+If `lower_bound` equals `largest_jump`, no forward chain has a smaller largest jump. If it's less, the effort ran out, and more might do better. With 60 items and 10 steps, on three ratings from 1 to 5 or on eight yes-or-no tags, the default settled all of 8,838 drawn requests. With 20 steps on the ratings, it settled 99 in 100, and a chain that needs most of a large tie's items may never be settled.
+
+Time grows as steps × items², and memory as steps × items, where an item counts once for each leg that it's eligible for. With points in a plane and 30 steps, 1,000 items took 14 ms, 10,000 took 0.9 s and 70,000 took 45 s. Going out and back through 10,000 took 17 s. Items that share a few levels are slower: 10,000 on five levels took 4 s, and a minute out and back. Ties add up to a tenth to that for such a course, and about a third on a fine grid. Large ties of different items cost more, even with no effort, as each pair in them may be measured once for each step: 10,000 items with 16 tags took up to 16 s, where the fixed order alone takes 4 s.
+
+## Limits
+- Evenness and steadiness aren't compared over every order of ties. Each leg is the best in the order that it takes them, and no worse than in the fixed order. So listing tied items another way may give an evener or steadier chain.
+- If the effort runs out, a leg may have a larger jump than another order would give it, even where `lower_bound` equals `largest_jump`.
+- When legs want the same items, the whole chain may not be the evenest or steadiest possible.
+- Steps are shared out before each leg's own largest jump is lowered, and then again within the lowered jumps. So a chain that jumps further on one leg and less far on another is now and then evener or steadier, and is missed.
+- An item that's further from an end than the leg is long stays eligible, as it may be off to one side. Under a distance that levels off, as a logarithm of the difference does, an item behind the start looks just the same, so exclude those yourself.
+- Progress is measured in the direction of travel alone. With a one-way distance on two measures, an item that's a climb away from the line can be placed too far along it.
 
 ## What's proved
 These hold for any table of distances. `plan_by_index` claims them all, in the words of promises.stet and forward.stet. `plan` is a one-line call of it, and claims those marked * again in terms of its own items.
@@ -60,9 +70,10 @@ These hold for any table of distances. `plan_by_index` claims them all, in the w
 Of every plan that's returned:
 - \* The chain has exactly the requested steps, keeps its endpoints, and visits the waypoints in order. It repeats no item, and has none that was excluded.
 - \* Between waypoints, progress never goes backward.
-- \* Every forward chain of that length through the eligible items has a jump of at least `lower_bound`. That equals `largest_jump` if no item is eligible for two legs, as is always so without waypoints.
+- \* Every forward chain of that length through the eligible items, in whatever order it takes ties, has a jump of at least `lower_bound`. That equals `largest_jump` if no items tie and none is eligible for two legs.
+- If no item is eligible for two legs, as is always so without waypoints, no chain in the fixed order has a smaller largest jump, whatever the effort. Either way, trying other orders never adds to the largest jump. That claim is on `improve`, in reordering.stet.
 - \* Each position's `jump` is the distance from the item before. `largest_jump` is the largest of them, and the gap is a jump of just that size.
-- No leg could have a smaller largest jump with the same number of steps, using any eligible items that the other legs don't.
+- No leg could have a smaller largest jump with the same number of steps, using any eligible items that the other legs don't, in the fixed order.
 - Any one substitute can be swapped in, and the first two of these still hold. The substitute's `larger_jump` is the one that it makes.
 - With waypoints, steadying a chain never adds to its largest jump. That claim is on `steady`, in steadying.stet.
 
@@ -72,15 +83,16 @@ Of every call:
 
 The proofs stop here:
 - They take the formula for progress as given, and so which items are eligible. The code and the claims share it.
-- A forward chain takes ties in one order, which NOTES.md gives. A chain that takes items of equal progress in another order isn't compared, and may have a largest jump below even `lower_bound`.
 - They suppose that your distance returns, and gives the same answer each time. They don't rule out a panic, or say how long a call takes.
 
 ## What's only tested
-The tests compare plans with a model that lists every forward chain through up to 10 items, and with a plain search through 60. They try any endpoints, distances that differ by direction, and odd tables of distances. Others check items on a line by their levels alone. Only the tests cover:
+The tests compare plans with a model that tries every forward chain through up to 10 items, and with a plain search through 60. They try any endpoints, distances that differ by direction, and odd tables of distances. Others check items on a line by their levels alone. Only the tests cover:
 - The formula for progress, and that on a line it keeps out items that are behind the start or past the end.
 - That no call panics. A few of the search's own assumptions are checked on every call, and would panic if they were false.
-- That when legs want the same items, enough effort makes `lower_bound` equal `largest_jump`.
-- That each leg, or a chain without waypoints, is the evenest and then the steadiest that it can be, and how the steps are shared between legs.
+- That when items tie or legs want the same items, enough effort makes `lower_bound` equal `largest_jump`, and gives each leg the smallest largest jump of any order.
+- That `lower_bound` is no less than if items could be repeated freely, and how often the default effort is enough.
+- That the chain stays as the fixed order gives it, unless another order lowers a jump.
+- That each leg, or a chain without waypoints, is the evenest and then the steadiest that it can be in its own order and the fixed one, and how the steps are shared between legs.
 - That steadying only adds to the whole chain's sum of squares if it lowers some leg's own largest jump.
 - That there are any substitutes, that they're the best ones and come best first, which of several largest jumps is the gap, and its count of spare items.
 - Which reason a request that makes no sense is given, and the numbers in a refusal about steps or items.

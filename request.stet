@@ -8,8 +8,10 @@ pub data Request {
   excluded: List<Int> = [],
   max_substitutes: Size = 3,  // This is for each position.
 
-  // Limits the search for the best way to share items that several legs want. One try costs
-  // steps + 50 for each pair of items on a leg. With a cheap distance, this takes under a second.
+  // Limits the search for the best way to share items that several legs want, where one try costs
+  // steps + 50 for each pair of items on a leg. The search for the best order of tied items gets as
+  // much again, and pays steps + 50 for each jump that it considers. With a cheap distance, each
+  // search takes under a second.
   sharing_effort: Size = 1_000_000_000,
 }
 

@@ -44,7 +44,8 @@ pub data Plan {
 // Returns the smoothest chain that meets the request.
 //
 // distance(a, b) is how large it feels to go from a to b. It has to be finite and not negative, but
-// needn't be the same in both directions. It's called a few times for each pair of eligible items.
+// needn't be the same in both directions. It's called a few times for each pair of eligible items,
+// and more often for items with equal progress.
 pub fn plan<T>(items: [T], request: Request, distance: pure fn(T, T) -> F64) -> Plan fails Refusal {
   // The claims about substitutes and each leg are on plan_by_index.
   claim if succeeds { meets_request(result.chain, items.size, request) }
