@@ -25,7 +25,6 @@ pub fn taken_by(positions: [Int], track: [Stop]) -> List<Int> {
   proof sorting_keeps_levels(positions, places, track)
   var order = List.filled_by(track.size, place => place)
   for step, place in places {
-    invariant order.size == track.size
     invariant every done in 0..step { order[places[done]] == positions[done] }
     invariant every other in 0..track.size { order[other] == other or places[..step].has(other) }
 
@@ -42,9 +41,7 @@ pub fn arrange(track: [Stop], order: [Int]) -> List<Stop> {
   claim is_arranged(result, track, order)
   claim if repeats_only_across_legs(track) { repeats_only_across_legs(result) }
 
-  arranged = order.map(position => track[position])
-  proof repeats_stay_across_legs(arranged, track, order)
-  arranged
+  order.map(position => track[position])
 }
 
 // Takes a chain of places in an order back to positions on the track.

@@ -107,12 +107,4 @@ proof fn backs_up(
   require path == before.with_item_at(step + 1, Landing { ..before[step + 1], blocker })
 
   claim is_ahead(rival, path, step + 1, track)
-
-  prove if joins(rival, path, step + 1, track) {
-    joins(rival, before, step + 1, track) and rival[step] != before[step].position
-  }
-
-  prove every at in step + 2..path.size {
-    joins(rival, path, at, track) == joins(rival, before, at, track)
-  }
 }

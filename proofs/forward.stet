@@ -60,8 +60,6 @@ proof fn jump_may_follow(
   claim may_follow(track[from].item, track[to].item, track[to].leg, item_count, request, distance)
 
   knows_anchors(from, track, item_count, request, distance)
-  leg = leg_after(track[from], request)
-  prove any at in 1..track.size { track[at].leg == leg and track[at].is_anchor }
 }
 
 proof fn follower_is_forward(
@@ -103,7 +101,6 @@ pub proof fn fixed_order_rises(
   if keeps_fixed_order(chain, first, last, request, distance) {
     prove every step in first + 1..last + 1 { positions[step - 1] < positions[step] } by {
       legs_agree(step, chain, positions, track, item_count, request, distance)
-      prove is_forward_jump(positions[step - 1], positions[step], track)
       tie_goes_against_order(
         positions[step - 1],
         positions[step],
@@ -293,6 +290,8 @@ pub proof fn rerouting_is_on_track(
 
   // Outside the leg they have the same items, and so the same stops.
   stops_agree(0, first, theirs, ours, track, request.steps)
+
+  // The same goes for the steps after it.
   stops_agree(last, request.steps, theirs, ours, track, request.steps)
 }
 

@@ -84,7 +84,6 @@ pub proof fn leg_is_on_course(
   claim is_one_leg(course, track) and is_chain_of(positions[first..last + 1], course, track)
 
   passes_no_anchor(last, positions, first, last, track)
-  prove every step in first..last + 1 { walks.may_land(positions[step], course) }
 }
 
 proof fn allowed_is_on_course(leg: [Int], course: Course, track: [Stop]) {
@@ -155,19 +154,13 @@ pub proof fn rerouted_is_chain(
   claim is_chain(rerouted, track, positions.size - 1) and is_leg(rerouted, first, last, track)
 
   steps = positions.size - 1
-  prove every step in 0..steps + 1 {
-    rerouted[step] == if first < step < last { leg[step - first] } else { positions[step] }
-  }
-
   passes_no_anchor(last, positions, first, last, track)
   prove every step in first + 1..last {
     positions[first] < rerouted[step] < positions[last]
       and not is_taken(track[rerouted[step]].item, positions, first, last, track)
   }
 
-  prove every step in first..last + 1 { rerouted[step] == leg[step - first] }
   prove is_forward(rerouted, track, steps)
-  prove repeats_nothing(rerouted, track)
 }
 
 spec fn is_largest(largest: F64, positions: [Int], jump: pure fn(Int, Int) -> F64) -> Bool {
@@ -278,8 +271,6 @@ proof fn ranks_stay_true(
       }
     }
   } by {
-    prove track[rerouted[first]].is_anchor and track[rerouted[last]].is_anchor
     prove track[rerouted[start]].is_anchor and track[rerouted[end]].is_anchor
-    prove end <= first or start >= last or (start == first and end == last)
   }
 }

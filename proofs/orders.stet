@@ -10,20 +10,13 @@ spec fn never_falls(positions: [Int], track: [Stop]) -> Bool {
   }
 }
 
-proof fn not_past_carries_on(a: Int, b: Int, c: Int, track: [Stop]) {
-  claim if is_not_past(a, b, track) and is_not_past(b, c, track) { is_not_past(a, c, track) }
-}
-
 proof fn forward_is_not_past(earlier: Int, later: Int, positions: [Int], track: [Stop]) {
   require moves_forward(positions, track), 0 <= earlier <= later < positions.size
   decreases later
 
   claim is_not_past(positions[earlier], positions[later], track)
 
-  if earlier < later {
-    forward_is_not_past(earlier, later - 1, positions, track)
-    not_past_carries_on(positions[earlier], positions[later - 1], positions[later], track)
-  }
+  if earlier < later { forward_is_not_past(earlier, later - 1, positions, track) }
 }
 
 // Otherwise, the two would have different numbers of positions that aren't past this step of ours.
@@ -35,14 +28,11 @@ proof fn keeps_up(step: Int, theirs: [Int], ours: [Int], track: [Stop]) {
 
   mark = ours[step]
   if not is_not_past(theirs[step], mark, track) {
-    prove every later in step..theirs.size { not is_not_past(theirs[later], mark, track) } by {
-      not_past_carries_on(theirs[step], theirs[later], mark, track)
-    }
+    prove every later in step..theirs.size { not is_not_past(theirs[later], mark, track) }
 
+    // So theirs has none from this step on, where ours has one at every step up to and including
+    // it.
     prove theirs[step..].count(at => is_not_past(at, mark, track)) == 0
-    prove theirs.count(at => is_not_past(at, mark, track)) <= step
-    prove ours[..step + 1].count(at => is_not_past(at, mark, track)) == step + 1
-    prove ours.count(at => is_not_past(at, mark, track)) > step
   }
 }
 
@@ -71,25 +61,6 @@ pub proof fn jump_stays_forward(from: Int, to: Int, order: [Int], track: [Stop])
   require is_order(order, track), is_ordered_jump(from, to, track)
 
   claim is_forward_jump(order[from], order[to], track)
-
-  prove is_level(from, order[from], track) and is_level(to, order[to], track)
-
-  not_past_carries_on(order[from], from, to, track)
-  not_past_carries_on(order[from], to, order[to], track)
-}
-
-proof fn repeats_stay_across_legs(arranged: [Stop], track: [Stop], order: [Int]) {
-  require is_order(order, track), is_arranged(arranged, track, order)
-
-  claim if repeats_only_across_legs(track) { repeats_only_across_legs(arranged) }
-
-  prove every to in 0..track.size {
-    every from in 0..to {
-      if is_ordered_jump(from, to, arranged) { is_forward_jump(order[from], order[to], track) }
-    }
-  } by {
-    jump_stays_forward(from, to, order, track)
-  }
 }
 
 pub proof fn chain_is_restored(places: [Int], arranged: [Stop], order: [Int], track: [Stop]) {

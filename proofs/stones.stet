@@ -136,8 +136,6 @@ proof fn promises_are_kept(
       } by {
         forward.fixed_order_rises(rival, theirs, first, last, track, item_count, request, distance)
       }
-
-      prove is_no_better_at(rival, theirs, rival, found, track, request, distance)
     }
   }
 
