@@ -168,7 +168,12 @@ fn expect_best_steps(space: Space, request: Request, chain: [Int], rivals: [List
       and roughness(space, rival) <= roughness(space, chain)
   })
 
-  if as_even.any(rival => is_better(space, request, rival, chain, 0, request.steps)) {
+  if not as_even.any(rival => is_better(space, request, rival, chain, 0, request.steps)) { return }
+
+  // With some effort, it may be another order of ties that makes it smaller.
+  if request.sharing_effort > 0 {
+    expect as_even.any(even => not has_smoothest_legs(space, request, even))
+  } else {
     expect as_even.any(even => rivals.any(other => {
       anchor_steps(request, other) == anchor_steps(request, even)
         and has_smaller_leg(space, request, other, even)
@@ -260,7 +265,7 @@ fn expect_every_length(space: Space, base: Request) {
     own_rows = rows_of(space, request, chain)
     expect better_reroutings(space, request, chain, fixed_rows) == []
     expect better_reroutings(space, request, chain, own_rows) == []
-    if request.sharing_effort == ample_effort { expect_smoothest_legs(space, request, chain) }
+    if request.sharing_effort == ample_effort { expect has_smoothest_legs(space, request, chain) }
     if not legs_overlap(space, request) {
       expect rivals.all(rival => largest_jump(space, rival) >= found.largest_jump)
       own = every_chain(request, own_rows).filter(rival => rival.size == steps + 1)
@@ -289,13 +294,15 @@ fn expect_bound(space: Space, request: Request, found: Plan) {
   }
 }
 
-fn expect_smoothest_legs(space: Space, request: Request, chain: [Int]) {
+fn has_smoothest_legs(space: Space, request: Request, chain: [Int]) -> Bool {
   ends = anchor_steps(request, chain)
   for leg in 1..ends.size {
     (first, last) = (ends[leg - 1], ends[leg])
-    expect largest_jump(space, chain[first..=last])
-      == least_jump(space, leg_request(request, chain, first, last))
+    least = least_jump(space, leg_request(request, chain, first, last))
+    if largest_jump(space, chain[first..=last]) != least { return false }
   }
+
+  true
 }
 
 type Coordinate = Int where 0 <= it <= 5
@@ -344,6 +351,13 @@ test "it agrees with the model" (
   seed: u64,
 ) {
   expect_route(plane(points), count, if excludes { [6] } else { [] }, seed)
+}
+
+// In 5 steps, reordering the first leg leads to a chain that's in the fixed order after all. A
+// steadier one with the same jumps is given up, as its first leg could be smaller.
+test "it agrees with the model when a lowered leg gives up a step" {
+  points = [(3, 5), (5, 1), (3, 2), (2, 3), (2, 0), (0, 0), (3, 0), (0, 0), (3, 3)].list()
+  expect_route(plane(points.map(((x, y)) => Point { x, y })), 1, [], 0)
 }
 
 // With its anchors in opposite corners, nearly every item is eligible for every leg.
