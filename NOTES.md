@@ -10,7 +10,7 @@ None. README.md gives the limits that the owner has accepted.
 4. No chain of my length through the eligible items, whose progress never falls, has a largest jump below my plan's lower bound, whatever the effort. Given enough effort, my largest jump equals that bound, however my items are listed, and no leg could have a smaller one, with the steps that it has and the items that the other legs leave.
 5. A sound request is refused only if there's no such chain.
 6. I can swap in any one substitute, and rules 1 to 3 still hold.
-7. Steadiness never costs me a larger jump or a larger sum of squared jumps. If steadying frees an item that lowers a leg's own largest jump, that comes first, and only then may the sum grow.
+7. Steadiness never costs me a larger jump or a larger sum of squared jumps. If steadying frees an item that lowers a leg's own largest jump, or another order of ties then lowers it, that comes first, and only then may the sum grow.
 8. Without waypoints, no chain that ties with mine on those two is steadier, if it takes ties in my chain's order or in the fixed one.
 9. In either of those orders, no leg of my chain can get a smaller largest jump, or be made evener or steadier at no cost, with the steps that it has and the items that the other legs leave, whatever the effort.
 10. Running out of effort never leaves me a larger jump than the fixed order gives.

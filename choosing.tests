@@ -26,12 +26,17 @@ fn largest_jumps(space: Space, request: Request, chain: [Int]) -> List<F64> {
 }
 
 fn expect_no_cost(space: Space, request: Request) {
-  (steady, even) = (plan_in(space, request).indexes(), unsteadied(space, request))
-  expect largest_jump(space, steady) <= largest_jump(space, even)
+  (chain, even) = (plan_in(space, request).indexes(), unsteadied(space, request))
+  (steady, _) = in_fixed_order(space, request)
+  expect largest_jump(space, chain) <= largest_jump(space, steady) <= largest_jump(space, even)
+  expect_paid_for(space, request, steady, even)
+  expect_paid_for(space, request, chain, steady)
+}
 
-  // Only a smaller largest jump on some leg can be worth a larger sum of squares.
-  if roughness(space, steady) > roughness(space, even) {
-    (ours, theirs) = (largest_jumps(space, request, steady), largest_jumps(space, request, even))
+// Only a smaller largest jump on some leg can be worth a larger sum of squares.
+fn expect_paid_for(space: Space, request: Request, chain: [Int], before: [Int]) {
+  if roughness(space, chain) > roughness(space, before) {
+    (ours, theirs) = (largest_jumps(space, request, chain), largest_jumps(space, request, before))
     expect any leg in 0..ours.size { ours[leg] < theirs[leg] }
   }
 }
@@ -66,6 +71,11 @@ test "steadiness costs nothing when a route goes back and forth" (seed: u64) {
 // Few seeds draw such a route, so this one is kept.
 test "a rival that smoothing makes rougher than the chain isn't taken" {
   expect_no_cost_back_and_forth(17_679_111)
+}
+
+// Here steadying moves a step and lowers the sum, and another order then lowers that leg's jump.
+test "a leg's own largest jump comes first in another order too" {
+  expect_no_cost_back_and_forth(11_466_325_583_839_382_918)
 }
 
 fn points_at(xs: [Int], ys: [Int]) -> Space { plane(List.filled_by(xs.size, i => (xs[i], ys[i]))) }
