@@ -50,11 +50,13 @@ So with plenty of exercises at each of five levels, 14 steps go `1 1 2 2 2 2 3 3
 
 With waypoints, the same measures decide how many steps each leg gets. Each leg is then made the best that it can be by all three, with the steps that it has and the items that the other legs leave. Lowering a leg's own largest jump in that way can add to the whole chain's sum of squares.
 
-If a route doubles back, several legs may want the same item, and only one can have it. Sharing such items in the best way is NP-hard, so that search stops after `sharing_effort`. So is finding the best order of ties. The chain is first chosen with ties in one *fixed order*, which NOTES.md gives, and a second search with as much effort again looks for orders that lower the largest jump of the whole chain or of a leg. If it finds none, the chain stays as it is.
+If a route doubles back, several legs may want the same item, and only one can have it. Sharing such items in the best way is NP-hard, so that search stops after `sharing_effort`.
+
+Finding the best order of ties is just as hard. The chain is first chosen with ties in one *fixed order*, which NOTES.md gives, and a second search with as much effort again looks for orders that lower the largest jump of the whole chain or of a leg. If it finds none, the chain stays as it is. Otherwise it's evened out and steadied again.
 
 If `lower_bound` equals `largest_jump`, no forward chain has a smaller largest jump. If it's less, the effort ran out, and more might do better. With 60 items and 10 steps, on three ratings from 1 to 5 or on eight yes-or-no tags, the default settled all of 8,838 drawn requests. With 20 steps on the ratings, it settled 99 in 100, and a chain that needs most of a large tie's items may never be settled.
 
-Time grows as steps × items², and memory as steps × items, where an item counts once for each leg that it's eligible for. With points in a plane and 30 steps, 1,000 items took 14 ms, 10,000 took 0.9 s and 70,000 took 45 s. Going out and back through 10,000 took 17 s. Items that share a few levels are slower: 10,000 on five levels took 4 s, and a minute out and back. Ties add up to a tenth to that for such a course, and about a third on a fine grid. Large ties of different items cost more, even with no effort, as each pair in them may be measured once for each step: 10,000 items with 16 tags took up to 16 s, where the fixed order alone takes 4 s.
+Time grows as steps × items², and memory as steps × items, where an item counts once for each leg that it's eligible for. With points in a plane and 30 steps, 1,000 items took 14 ms, 10,000 took 0.9 s and 70,000 took 45 s. Going out and back through 10,000 took 17 s. Items that share a few levels are slower: 10,000 on five levels took 4 s, and a minute out and back. Ordering ties makes such a course about a tenth slower, and a fine grid about a third. Large ties of different items cost more, even with no effort, as each pair in them may be measured once for each step: 10,000 items with 16 tags took up to 16 s, where the fixed order alone takes 4 s.
 
 ## Limits
 - Evenness and steadiness aren't compared over every order of ties. Each leg is the best in the order that it takes them, and no worse than in the fixed order. So listing tied items another way may give an evener or steadier chain.
