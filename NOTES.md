@@ -15,6 +15,13 @@ None. README.md gives the limits that the owner has accepted.
 9. In either of those orders, no leg of my chain can get a smaller largest jump, or be made evener or steadier at no cost, with the steps that it has and the items that the other legs leave, whatever the effort.
 10. Running out of effort never leaves me a larger jump than the fixed order gives.
 
+With a spacing or a cap:
+
+11. Every chain that I get is varied, whatever the effort, and stays so if I swap in any one substitute.
+12. If the chain that I'd get without the limits is varied, I get that chain. Otherwise rules 1 to 3 and 6 hold as ever, rules 7 to 9 compare varied chains alone and need enough effort, and rules 13 and 14 stand in for 4, 5 and 10.
+13. No varied forward chain of my length has a largest jump below my plan's lower bound, which is no less than without the limits. Given enough effort, my largest jump equals that bound, and no leg could have a smaller one, with its steps and the rest of the chain as they stand.
+14. I'm only told that no varied chain exists when that's true, and I'm always told so if the cap leaves too few eligible items. If the effort runs out, I get the best varied chain that was found, or a refusal that says that none was.
+
 ## Other rules
 - An item behind a leg's start or past its end is never used to make up the length. But a distance that levels off can make one look as if it were off to one side.
 - The same request always gets the same plan, even where chains tie on all three measures or every leg has length 0.
@@ -33,3 +40,7 @@ None. README.md gives the limits that the owner has accepted.
 - Substitutes are ranked by the larger of the two jumps that they'd make, then by the smaller, then by whose progress is nearest to that of the item that they replace, and then in the fixed order. A difference in nearness that rounding could explain doesn't count.
 - An item at distance 0, both ways, from an end of a gap doesn't count as lying in it. Any other that's level with an end counts only if it would split the gap into two smaller jumps.
 - Of gaps that tie in size and in unused items, the first is reported.
+- A program that sets no limits never has to handle a refusal about them. Those come after all the others, even a bad distance.
+- There has to be one group, or none, for each item, even if both limits are off. So an empty list of groups is refused, and not taken to mean that no item has one. A group may be negative.
+- A substitute that would break a limit isn't offered, and doesn't use up the number that was asked for.
+- A gap bars each group whose item, added there, would break a limit. Items of those groups don't count as lying in it.
