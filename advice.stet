@@ -1,7 +1,8 @@
 // Says what else could go in a finished chain, and what's missing from it. A spare is a stop whose
 // item the chain doesn't use.
 
-import ./track { Stop, shift_between }
+import ./track { Stop, items_at, shift_between }
+import ./variety { Variety }
 
 pub data Substitute {
   item: Int,
@@ -17,8 +18,11 @@ pub data Gap {
 
   // How many unused items already lie in the gap. If there are some, more steps may also close it.
   // A duplicate of an end doesn't count, and an item that's level with an end only counts if it
-  // would split the gap into two smaller jumps.
+  // would split the gap into two smaller jumps. Nor does an item of a barred group.
   spare_items: Int,
+
+  // The groups whose item, added in the gap, would break a limit on variety, in rising order.
+  barred: List<Int> = [],
 }
 
 // Substitutes are ranked by their larger jump, their smaller one, and then how far they'd shift the
@@ -30,14 +34,17 @@ pub fn substitutes(
   positions: [Int],
   track: [Stop],
   limit: Size,
+  variety: Variety,
   jump: pure fn(Int, Int) -> F64,
 ) -> List<List<Substitute>> {
   claim result.size == positions.size and every step, found in result {
     every substitute in found { fits(substitute, step, positions, track, jump) }
   }
 
-  used = items_at(positions, track)
-  List.filled_by(positions.size, step => substitutes_at(step, positions, used, track, limit, jump))
+  used = Set.of(items_at(positions, track))
+  List.filled_by(positions.size, step => {
+    substitutes_at(step, positions, used, track, limit, variety, jump)
+  })
 }
 
 fn substitutes_at(
@@ -46,6 +53,7 @@ fn substitutes_at(
   used: Set<Int>,
   track: [Stop],
   limit: Size,
+  variety: Variety,
   jump: pure fn(Int, Int) -> F64,
 ) -> List<Substitute> {
   claim if every position in positions {
@@ -56,6 +64,7 @@ fn substitutes_at(
 
   if track[positions[step]].is_anchor { return [] }
   (before, here, after) = (positions[step - 1], positions[step], positions[step + 1])
+  items = items_at(positions, track)
   var offers = List<Offer>()
   for spare, stop in track {
     invariant if every position in positions {
@@ -65,6 +74,7 @@ fn substitutes_at(
     }
 
     if used.has(stop.item) or not keeps_progress(stop, track[before], track[after]) { continue }
+    if not variety.admits(stop.item, items[..step], items[step + 1..]) { continue }
     (into, onward) = (jump(before, spare), jump(spare, after))
     offers.push(Offer {
       substitute: Substitute { item: stop.item, larger_jump: max(into, onward) },
@@ -85,7 +95,12 @@ pub fn keeps_progress(stop: Stop, before: Stop, after: Stop) -> Bool {
     and stop.progress <= after.progress
 }
 
-pub fn widest_gap(positions: [Int], track: [Stop], jump: pure fn(Int, Int) -> F64) -> Gap {
+pub fn widest_gap(
+  positions: [Int],
+  track: [Stop],
+  variety: Variety,
+  jump: pure fn(Int, Int) -> F64,
+) -> Gap {
   claim 0 <= result.after < positions.size - 1
   claim result.from == track[positions[result.after]].item
     and result.to == track[positions[result.after + 1]].item
@@ -95,24 +110,25 @@ pub fn widest_gap(positions: [Int], track: [Stop], jump: pure fn(Int, Int) -> F6
     not jump(positions[after], positions[after + 1]) > result.size
   }
 
-  used = items_at(positions, track)
+  items = items_at(positions, track)
+  used = Set.of(items)
   spares = List.filled_by(track.size, at => at).filter(at => not used.has(track[at].item))
   gaps = List.filled_by(positions.size - 1, after => {
     (from, to) = (positions[after], positions[after + 1])
+    (behind, ahead) = (items[..after + 1], items[after + 1..])
     Gap {
       after,
       from: track[from].item,
       to: track[to].item,
       size: jump(from, to),
-      spare_items: spares.count(spare => lies_in(spare, from, to, track, jump)),
+      spare_items: spares.count(spare => {
+        lies_in(spare, from, to, track, jump) and variety.admits(track[spare].item, behind, ahead)
+      }),
+      barred: variety.barred(behind, ahead),
     }
   })
 
   gaps.min_by(gap => (-gap.size, gap.spare_items)) else panic("a chain has at least one step")
-}
-
-fn items_at(positions: [Int], track: [Stop]) -> Set<Int> {
-  Set.of(positions.map(position => track[position].item))
 }
 
 // Says whether a spare lies in a jump. One that's like an end does nothing to fill it, and one

@@ -3,19 +3,22 @@
 
 pub module
 
-part promises, proofs/stones
+part promises, varied, proofs/stones
 
 import ./advice
 import ./choosing
 import ./forward { is_forward_chain, is_route, keeps_fixed_order, legs_are_apart, nothing_ties }
 import ./legs
 import ./request as requests
-import ./search { stays_below }
+import ./search { BadJump, Chain, stays_below }
 import ./sharing { Outcome }
 import ./track as tracks { Stop, is_chain, is_rising }
+import ./variety as varieties
 
 pub type Request = requests.Request
 pub type Refusal = requests.Refusal
+pub type Variety = varieties.Variety
+pub type VarietyRefusal = varieties.VarietyRefusal
 pub type Substitute = advice.Substitute
 pub type Gap = advice.Gap
 
@@ -37,7 +40,8 @@ pub data Plan {
   gap: Gap,
 
   // No forward chain has a largest jump below this, in whatever order it takes ties. It equals
-  // largest_jump, unless the request's sharing_effort ran out.
+  // largest_jump, unless the request's sharing_effort ran out. With limits on variety, only varied
+  // chains count.
   lower_bound: F64,
 }
 
@@ -101,6 +105,16 @@ pub fn plan_by_index(item_count: Size, request: Request, distance: pure fn(Int, 
   claim if fails refusal { is_justified(refusal, item_count, request, distance) }
   claim terminates
 
+  track = track_for(item_count, request, distance)
+  proof forward.knows_track(track, item_count, request, distance)
+  found = plan_from_track(track, request, distance)
+  proof promises_are_kept(found, track, item_count, request, distance)
+  found
+}
+
+// Lays out the track, unless the request makes no sense or there are too few items for it.
+fn track_for(item_count: Size, request: Request, distance: pure fn(Int, Int) -> F64) -> List<Stop>
+    fails Refusal {
   request.check(item_count)
   track = tracks.lay_out(item_count, request, distance)
   most_steps = tracks.most_steps(track)
@@ -112,10 +126,7 @@ pub fn plan_by_index(item_count: Size, request: Request, distance: pure fn(Int, 
     fail :too_many_steps(most_steps)
   }
 
-  proof forward.knows_track(track, item_count, request, distance)
-  found = plan_from_track(track, request, distance)
-  proof promises_are_kept(found, track, item_count, request, distance)
-  found
+  track
 }
 
 // The claims here say what plan_along's do, in terms of items.
@@ -182,9 +193,22 @@ fn plan_along(track: [Stop], request: Request, jump: pure fn(Int, Int) -> F64) -
   claim terminates
 
   found = choosing.choose(track, request, jump)
-  positions = found.chain.positions
+  finished = describe(found.chain, found.lower_bound, track, request, varieties.unlimited, jump)
+  proof no_rival_is_better(finished, found, track, request, jump)
+  finished
+}
 
-  substitutes = advice.substitutes(positions, track, request.max_substitutes, jump)
+// Makes a chain into a plan, with its advice.
+fn describe(
+  chosen: Chain,
+  lower_bound: F64,
+  track: [Stop],
+  request: Request,
+  variety: Variety,
+  jump: pure fn(Int, Int) -> F64,
+) -> Plan {
+  positions = chosen.positions
+  substitutes = advice.substitutes(positions, track, request.max_substitutes, variety, jump)
   chain = List.filled_by(positions.size, step => {
     stop = track[positions[step]]
     Stone {
@@ -197,18 +221,10 @@ fn plan_along(track: [Stop], request: Request, jump: pure fn(Int, Int) -> F64) -
   })
 
   prove follows(chain, positions, track, request.steps)
-  gap = advice.widest_gap(positions, track, jump)
-  proof reaches(found.chain.largest_jump, positions, track, request.steps, jump)
-  prove gap.size == found.chain.largest_jump
-  finished = Plan {
-    chain,
-    largest_jump: found.chain.largest_jump,
-    gap,
-    lower_bound: found.lower_bound,
-  }
-
-  proof no_rival_is_better(finished, found, track, request, jump)
-  finished
+  gap = advice.widest_gap(positions, track, variety, jump)
+  proof reaches(chosen.largest_jump, positions, track, request.steps, jump)
+  prove gap.size == chosen.largest_jump
+  Plan { chain, largest_jump: chosen.largest_jump, gap, lower_bound }
 }
 
 // Returns the chain's items, as indexes.

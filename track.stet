@@ -102,6 +102,10 @@ pub fn most_steps(track: [Stop]) -> Int {
   items.size - 1
 }
 
+pub fn items_at(positions: [Int], track: [Stop]) -> List<Int> {
+  positions.map(position => track[position].item)
+}
+
 // A chain may take tied stops in any order. Nothing ties with an anchor.
 pub fn are_tied(a: Stop, b: Stop) -> Bool {
   not a.is_anchor and not b.is_anchor and a.leg == b.leg and a.progress == b.progress

@@ -1,0 +1,103 @@
+// Plans on a line with limits on variety. An item is written as its number and its group's letter,
+// if it has one, where A is group 1.
+
+import stones { Plan, Refusal, Request, Variety, VarietyRefusal, plan, plan_varied }
+
+data Row { names: List<Text>, values: List<Int>, groups: List<Int?> }
+
+fn row_of(listed: Str) -> Row {
+  names: List<Text> = listed.words().map(name => name)
+  Row {
+    names,
+    values: names.map(name => name.trim_chars(letters).to_int() else panic("it has a number")),
+    groups: names.map(name => name.find_in(letters).map(at => Int(name[at] - 'A') + 1)),
+  }
+}
+
+const letters = ascii_set("ABCDE")
+
+fn difference(a: Int, b: Int) -> F64 { F64((a - b).abs()) }
+
+fn Row.request(self, steps: Int) -> Request { Request { from: 0, to: @values.size - 1, steps } }
+
+fn Row.plan(self, request: Request, spacing: Int = 0, cap: Int? = none) -> Plan {
+  plan_varied(@values, request, Variety { groups: @groups, spacing, cap }, difference)
+}
+
+// Returns the chain, with each item's substitutes after it.
+fn Row.show(self, found: Plan) -> Text {
+  expect found.lower_bound == found.largest_jump
+  found.chain
+    .map(stone => {
+      others = stone.substitutes.map(other => @names[other.item]).join(" ")
+      if others.is_empty() { @names[stone.item] } else { "{@names[stone.item]} ({others})" }
+    })
+    .join(" ")
+}
+
+fn Row.show_gap(self, found: Plan) -> Text {
+  gap = found.gap
+  "{@names[gap.from]} to {@names[gap.to]} bars {gap.barred} with {gap.spare_items} spare"
+}
+
+const tempos = "60A 70A 73B 80B 84C 90C 92A 100D"
+const mostly_a = "0A 9B 10A 20A 22C 29 30A 40A"
+
+test "groups change nothing while the limits are off" {
+  row = row_of(tempos)
+  found = row.plan(row.request(4))
+  expect found == plan(row.values, row.request(4), difference) and found.gap.barred == []
+  expect found.indexes().map(item => row.values[item]) == [60, 70, 80, 90, 100]
+}
+
+test "a chain that's varied already is kept" {
+  row = row_of("0C 10A 13B 20D 29B 30A 40E")
+  found = row.plan(Request { ..row.request(4), waypoints: [3] }, spacing: 1)
+  expect row.show(found) == "0C 10A (13B) 20D 30A (29B) 40E"
+}
+
+test "substitutes that would break a limit don't use up the number that was asked for" {
+  row = row_of("0A 4B 8C 9A 10C 11D 13B 14E 20D")
+  expect row.show(row.plan(row.request(2), spacing: 1)) == "0A 10C (8C 13B 14E) 20D"
+}
+
+test "barred items don't count when choosing among equal gaps" {
+  row = row_of("0A 3E 10B 13C 16C 20C")
+  expect row.show_gap(row.plan(row.request(2))) == "0A to 10B bars [] with 1 spare"
+  expect row.show_gap(row.plan(row.request(2), spacing: 1)) == "10B to 20C bars [2, 3] with 0 spare"
+}
+
+test "limits that make no sense are refused" {
+  row = row_of(mostly_a)
+  expect row.plan(row.request(4), cap: each(0, Int.min_value())) fails VarietyRefusal.cap_below_one
+  expect row.plan(row.request(4), spacing: -1, cap: 1) fails VarietyRefusal.negative_spacing
+
+  groups: List<Int?> = List.filled(each(0, 7, 9), none)
+  expect Row { ..row, groups }.plan(row.request(4)) fails VarietyRefusal.wrong_group_count(8)
+}
+
+test "the lowest group that the endpoints and waypoints have too many of is named" {
+  row = row_of(mostly_a)
+  expect row.plan(row.request(4), cap: 1) fails VarietyRefusal.over_cap(1)
+
+  pairs = row_of("0C 1B 2A 3B 4C")
+  request = Request { ..pairs.request(4), waypoints: [1, 2, 3] }
+  expect pairs.plan(request, cap: 1) fails VarietyRefusal.over_cap(2)
+}
+
+test "the other refusals come first" {
+  row = row_of(mostly_a)
+  expect row.plan(row.request(0), cap: 0) fails Refusal.too_few_steps(1)
+  expect row.plan(row.request(8), cap: 0) fails Refusal.too_many_steps(7)
+
+  // Only the search measures this jump.
+  expect plan_varied(row.values, row.request(4), Variety { groups: [] }, (a, b) => {
+    if (a, b) == (10, 20) { -1.0 } else { difference(a, b) }
+  }) fails Refusal.bad_distance(2, 3)
+}
+
+test "a refusal says what's wrong with the limits" {
+  expect "{VarietyRefusal.wrong_group_count(8)}" == "the groups don't match the 8 items"
+  expect "{VarietyRefusal.over_cap(2)}"
+    == "the endpoints and waypoints have more of group 2 than the cap"
+}
