@@ -205,7 +205,7 @@ pub fn uncontested_ideal(
   if contests_in(ideal.positions, track, jump).is_empty() { ideal } else { none }
 }
 
-fn whole_course(track: [Stop], steps: Size) -> Course {
+pub fn whole_course(track: [Stop], steps: Size) -> Course {
   roles = track.map(stop => if stop.is_anchor { Role.required } else { Role.optional })
   Course { roles, start: 0, end: track.size - 1, steps }
 }

@@ -14,6 +14,7 @@ import ./search { BadJump, Chain, stays_below }
 import ./sharing { Outcome }
 import ./track as tracks { Stop, is_chain, is_rising }
 import ./variety as varieties
+import ./varying
 
 pub type Request = requests.Request
 pub type Refusal = requests.Refusal

@@ -43,9 +43,10 @@ fn plan_varied_along(
   // This has to come before the check, as a bad distance is refused ahead of any limit.
   free = choosing.choose(track, request, jump)
   variety.check(request, item_count)
-  if not variety.allows(tracks.items_at(free.chain.positions, track)) {
-    fail VarietyRefusal.out_of_effort
+  if variety.allows(tracks.items_at(free.chain.positions, track)) {
+    return describe(free.chain, free.lower_bound, track, request, variety, jump)
   }
 
-  describe(free.chain, free.lower_bound, track, request, variety, jump)
+  found = varying.choose(free.lower_bound, track, request, variety, jump)
+  describe(found.chain, found.lower_bound, track, request, variety, jump)
 }

@@ -64,6 +64,11 @@ pub fn Variety.allows(self, chain: [Int]) -> Bool {
   every step, item in chain { @admits(item, [], chain[step + 1..]) }
 }
 
+// Says whether the spacing keeps these two items from being neighbors.
+pub fn Variety.parts(self, a: Int, b: Int) -> Bool {
+  @spacing > 0 and @group_of(a) is some(group) and @group_of(b) == group
+}
+
 // Says whether the item can go between these two parts of a varied chain.
 pub fn Variety.admits(self, item: Int, before: [Int], after: [Int]) -> Bool {
   group = @group_of(item) else return true

@@ -1,13 +1,14 @@
 // Compares the package with a model that tries every forward chain through a few items.
 
 import random
-import stones { Gap, Plan, Request }
+import stones { Gap, Plan, Request, Variety }
 import ./spaces {
-  Space, anchor_steps, anchors_of, eligible, jumps_of, largest_jump, plan_in, roughness, rows_of,
-  unsteadiness,
+  Space, anchor_steps, anchors_of, eligible, groups_of, is_varied, jumps_of, largest_jump, plan_in,
+  roughness, rows_of, unsteadiness,
 }
 
 const ample_effort = 1_000_000_000
+const no_limits = Variety { groups: [] }
 
 // Returns the chains of every length that take each leg's items in the order of its row.
 fn every_chain(request: Request, rows: [List<Int>]) -> List<List<Int>> {
@@ -51,7 +52,7 @@ fn least_jump(space: Space, request: Request, may_repeat: Bool = false) -> F64 {
     else panic("the request has a chain")
 }
 
-fn expect_forward(space: Space, request: Request, chain: [Int]) {
+pub fn expect_forward(space: Space, request: Request, chain: [Int]) {
   (anchors, rows) = (anchors_of(request), rows_of(space, request, []))
   expect chain.size == request.steps + 1 and Set.of(chain).size == chain.size
   expect chain[0] == request.from and chain[request.steps] == request.to
@@ -79,7 +80,7 @@ fn ties(space: Space, a: [Int], b: [Int]) -> Bool {
     and (ours.sorted() == theirs.sorted() or (ours + theirs).all(jump => jump == jump.floor()))
 }
 
-fn expect_described(space: Space, request: Request, found: Plan) {
+pub fn expect_described(space: Space, request: Request, found: Plan) {
   expect found.chain.map(stone => stone.jump) == [0.0] + jumps_of(space, found.indexes())
   expect found.largest_jump == largest_jump(space, found.indexes())
 
@@ -193,7 +194,12 @@ fn spares(space: Space, request: Request, chain: [Int], leg: Int, from: Int, to:
   })
 }
 
-fn expect_substitutes(space: Space, request: Request, found: Plan) {
+pub fn expect_substitutes(
+  space: Space,
+  request: Request,
+  found: Plan,
+  variety: Variety = no_limits,
+) {
   (chain, anchors) = (found.indexes(), anchors_of(request))
   for at, stone in found.chain {
     if anchors.has(stone.item) {
@@ -203,7 +209,11 @@ fn expect_substitutes(space: Space, request: Request, found: Plan) {
 
     (start, end) = (anchors[stone.leg], anchors[stone.leg + 1])
     (before, after) = (chain[at - 1], chain[at + 1])
-    ranked = spares(space, request, chain, stone.leg, before, after).sorted_by(item => {
+    fitting = spares(space, request, chain, stone.leg, before, after).filter(item => {
+      is_varied(variety, groups_of(variety, chain[..at] + [item] + chain[at + 1..]))
+    })
+
+    ranked = fitting.sorted_by(item => {
       (into, onward) = (space.squares[before][item], space.squares[item][after])
       shift = space.along(start, end, item) - space.along(start, end, stone.item)
       (max(into, onward), min(into, onward), shift.abs())
@@ -216,18 +226,24 @@ fn expect_substitutes(space: Space, request: Request, found: Plan) {
 }
 
 // A spare lies in a gap if it's like neither end. If it's level with one, it also has to split it.
-fn expect_gap(space: Space, request: Request, found: Plan) {
+pub fn expect_gap(space: Space, request: Request, found: Plan, variety: Variety = no_limits) {
   (chain, anchors) = (found.indexes(), anchors_of(request))
   gaps = List.filled_by(chain.size - 1, after => {
     (from, to, leg) = (chain[after], chain[after + 1], found.chain[after + 1].leg)
+    groups = groups_of(variety, chain)
+    barred = Set.of(variety.groups.filter_map(group => group)).keys().sorted().filter(group => {
+      not is_varied(variety, groups[..=after] + [some(group)] + groups[after + 1..])
+    })
+
     spare_items = spares(space, request, chain, leg, from, to).count(item => {
+      if groups_of(variety, [item])[0] is some(group) and barred.has(group) { return false }
       progress = [from, item, to].map(each => space.progress(anchors[leg], anchors[leg + 1], each))
       is_level = progress[1] == progress[0] or progress[1] == progress[2]
       splits = largest_jump(space, [from, item, to]) < space.distance(from, to)
       (splits or not is_level) and not [from, to].any(end => space.are_alike(end, item))
     })
 
-    Gap { after, from, to, size: space.distance(from, to), spare_items }
+    Gap { after, from, to, size: space.distance(from, to), spare_items, barred }
   })
 
   widest = gaps.filter(gap => gap.size == found.largest_jump)
@@ -305,24 +321,24 @@ fn has_smoothest_legs(space: Space, request: Request, chain: [Int]) -> Bool {
   true
 }
 
-type Coordinate = Int where 0 <= it <= 5
-data Point { x: Coordinate, y: Coordinate }
+pub type Coordinate = Int where 0 <= it <= 5
+pub data Point { x: Coordinate, y: Coordinate }
 
 fn dot(origin: Point, a: Point, b: Point) -> Int {
   (a.x - origin.x) * (b.x - origin.x) + (a.y - origin.y) * (b.y - origin.y)
 }
 
-fn plane(points: [Point]) -> Space {
+pub fn plane(points: [Point]) -> Space {
   Space { squares: points.map(from => points.map(to => dot(from, to, to))) }
 }
 
-fn line(levels: [Coordinate]) -> Space { plane(levels.map(x => Point { x, y: 0 })) }
+pub fn line(levels: [Coordinate]) -> Space { plane(levels.map(x => Point { x, y: 0 })) }
 
 test "in a plane, the model's progress is where a point's shadow falls" (points: [Point; 3]) {
   expect plane(points).along(0, 1, 2) == 2 * dot(points[0], points[1], points[2])
 }
 
-type WaypointCount = Int where 0 <= it <= 3
+pub type WaypointCount = Int where 0 <= it <= 3
 
 // Goes from item 0 to item 1, by way of the next few. The items are then numbered afresh, so that
 // any of them may be an endpoint, a waypoint or excluded.
@@ -370,7 +386,7 @@ test "it agrees with the model when legs overlap" (
   expect_route(plane(corners + [Point { x: 1, y: 0 }] + others.list()), count, [], seed)
 }
 
-type Column = Int where 1 <= it <= 3
+pub type Column = Int where 1 <= it <= 3
 
 // The first legs go straight across three columns and back, so nearly every item ties with another.
 test "it agrees with the model when different items tie" (
@@ -413,7 +429,7 @@ test "it agrees with the model when going up feels twice as large as going down"
   expect_route(Space { squares }, count, [], seed)
 }
 
-type Square = Int where 0 <= it <= 16
+pub type Square = Int where 0 <= it <= 16
 
 // These distances differ by direction, and a way round is often shorter than the direct one. Legs
 // are made longer than the rest, so that most items are eligible for them.

@@ -1,7 +1,7 @@
 // What the models know of items and chains. Each distance is the square root of a small whole
 // number, so ties are common and a model can work out progress exactly.
 
-import stones { Plan, Request, plan_by_index }
+import stones { Plan, Request, Variety, plan_by_index }
 
 // Holds the square of the distance from each item to each other one.
 pub data Space { squares: List<List<Int>> }
@@ -110,4 +110,21 @@ pub fn anchor_steps(request: Request, chain: [Int]) -> List<Int> {
 
 pub fn plan_in(space: Space, request: Request) -> Plan {
   plan_by_index(space.squares.size, request, (from, to) => space.distance(from, to))
+}
+
+pub fn groups_of(variety: Variety, chain: [Int]) -> List<Int?> {
+  chain.map(item => if variety.groups.is_empty() { none } else { variety.groups[item] })
+}
+
+// Says whether a chain whose items have these groups keeps both limits.
+pub fn is_varied(variety: Variety, groups: [Int?]) -> Bool {
+  for later, group in groups {
+    if group is none { continue }
+    if variety.cap is some(cap) and groups.count(other => other == group) > cap { return false }
+    for earlier in 0..later {
+      if groups[earlier] == group and later - earlier - 1 < variety.spacing { return false }
+    }
+  }
+
+  true
 }

@@ -1,7 +1,9 @@
 // Plans on a line with limits on variety. An item is written as its number and its group's letter,
 // if it has one, where A is group 1.
 
+import random
 import stones { Plan, Refusal, Request, Variety, VarietyRefusal, plan, plan_varied }
+import ./spaces { groups_of, is_varied }
 
 data Row { names: List<Text>, values: List<Int>, groups: List<Int?> }
 
@@ -54,6 +56,86 @@ test "a chain that's varied already is kept" {
   row = row_of("0C 10A 13B 20D 29B 30A 40E")
   found = row.plan(Request { ..row.request(4), waypoints: [3] }, spacing: 1)
   expect row.show(found) == "0C 10A (13B) 20D 30A (29B) 40E"
+}
+
+test "spacing keeps a group's items apart" {
+  row = row_of(tempos)
+  (spacing, barred) = each((1, "[1, 2]"), (2, "[1, 2, 3]"))
+  found = row.plan(row.request(4), spacing)
+  expect row.show(found) == "60A 73B (80B) 84C (90C) 92A 100D" and found.largest_jump == 13.0
+  expect row.show_gap(found) == "60A to 73B bars {barred} with 0 spare"
+}
+
+test "a spacing that's too wide leaves no chain" {
+  row = row_of(tempos)
+  expect row.plan(row.request(4), each(3, Int.max_value())) fails VarietyRefusal.no_varied_chain
+}
+
+test "a cap limits each group, but not the items that have none" {
+  row = row_of(mostly_a)
+  found = row.plan(row.request(4), cap: 3)
+  expect row.show(found) == "0A 9B 20A (22C 10A) 29 (22C) 40A" and found.largest_jump == 11.0
+  expect row.show_gap(found) == "9B to 20A bars [1] with 0 spare"
+  expect row.show(row.plan(row.request(4), cap: 2)) == "0A 9B 22C 29 40A"
+}
+
+test "spacing runs through a waypoint" {
+  row = row_of("0C 10A 13B 20D 29B 30A 40E")
+  found = row.plan(Request { ..row.request(4), waypoints: [3] }, spacing: 2)
+  expect row.show(found) == "0C 10A 20D 29B 40E"
+  expect row.show_gap(found) == "29B to 40E bars [2, 4, 5] with 1 spare"
+}
+
+test "tied items come in the order that's varied, however they're listed" {
+  middle = each("2A 2B 2C", "2A 2C 2B", "2B 2A 2C", "2B 2C 2A", "2C 2A 2B", "2C 2B 2A")
+  row = row_of("1A {middle} 3C")
+  expect row.show(row.plan(row.request(4), spacing: 2)) == "1A 2C 2B 2A 3C"
+}
+
+test "advice leaves out the groups of the neighbors" {
+  row = row_of("0A 4B 8C 10A 11C 12D 13B 14E 20D")
+  found = row.plan(row.request(2), spacing: 1)
+  expect row.show(found) == "0A 11C (8C 13B 14E) 20D"
+  expect row.show_gap(found) == "0A to 11C bars [1, 3] with 1 spare"
+}
+
+test "a refusal says if more effort might find a chain" {
+  row = row_of(tempos)
+  request = Request { ..row.request(4), sharing_effort: 0 }
+  expect row.plan(request, spacing: 1) fails VarietyRefusal.out_of_effort
+}
+
+// Plans between songs of two artists, whose songs are scattered around a point with four measures.
+fn playlist(artists: Int, songs_each: Int, steps: Int, seed: Int, spacing: Int, cap: Int) -> Plan {
+  var rng = random.new(seed)
+  centers = List.filled_by(artists, _ => List.filled_by(4, _ => rng.float()))
+  songs = List.filled_by(artists * songs_each, song => {
+    centers[song / songs_each].map(measure => measure + 0.08 * rng.normal())
+  })
+
+  groups = List.filled_by(songs.size, song => some(song / songs_each))
+  variety = Variety { groups, spacing, cap }
+  found = plan_varied(songs, Request { from: 0, to: songs_each, steps }, variety, (a, b) => {
+    (a[0] - b[0]).hypot(a[1] - b[1]).hypot((a[2] - b[2]).hypot(a[3] - b[3]))
+  })
+
+  expect is_varied(variety, groups_of(variety, found.indexes()))
+  found
+}
+
+test "the default effort settles playlists from 20 artists" {
+  for seed in 0..100 {
+    found = playlist(20, 10, 12, seed, spacing: 2, cap: 3) catch refusal {
+      expect refusal is Refusal(:too_many_steps(_)) | VarietyRefusal(:no_varied_chain)
+      continue
+    }
+
+    expect found.lower_bound == found.largest_jump
+  }
+}
+
+test "a playlist comes back from 2,000 songs" {
+  expect playlist(100, 20, 20, each(0..3), spacing: 2, cap: 3).chain.size == 21
 }
 
 test "substitutes that would break a limit don't use up the number that was asked for" {

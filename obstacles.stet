@@ -1,0 +1,42 @@
+// The search for a varied chain works back from the end. An obstacle is something about the rest of
+// the chain, from some step on, that keeps an item from coming just before it.
+
+import ./variety { Variety }
+
+pub type Obstacle =
+  | used(Int)       // The rest has this item.
+  | near(Int, Int)  // The rest has this group within this many items.
+  | many(Int, Int)  // The rest has at least this many of this group.
+
+// Returns what would break a limit if the item came just before the rest, if anything would.
+pub fn obstacle_to(item: Int, rest: [Int], variety: Variety) -> Obstacle? {
+  group = try variety.group_of(item)
+  near = Obstacle.near(group, variety.spacing)
+  if near.is_in(rest, variety) { return near }
+  many = Obstacle.many(group, try variety.cap)
+  if many.is_in(rest, variety) { many } else { none }
+}
+
+pub fn Obstacle.is_in(self, rest: [Int], variety: Variety) -> Bool {
+  match self {
+    :used(item) => rest.has(item)
+    :near(group, within) => variety.count_in(rest.first_items(within), group) > 0
+    :many(group, count) => variety.count_in(rest, group) >= count
+  }
+}
+
+// If the rest starts with this item, returns what has to come after it to make up the obstacle, or
+// none if the item is enough.
+pub fn Obstacle.past(self, first: Int, variety: Variety) -> Obstacle? {
+  match self {
+    :used(item) => if item == first { none } else { self }
+    :near(group, _) if variety.group_of(first) == group => none
+    :near(group, within) => :near(group, within - 1)
+    :many(group, count) if variety.group_of(first) == group => if count > 1 {
+      :many(group, count - 1)
+    } else {
+      none
+    }
+    :many(_, _) => self
+  }
+}

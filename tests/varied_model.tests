@@ -1,0 +1,157 @@
+// Compares plans that have limits on variety with a model that tries every forward chain through a
+// few items, with ties in every order.
+
+import random
+import stones { Plan, Refusal, Request, Variety, VarietyRefusal, plan_varied_by_index }
+import ./model {
+  Column, Coordinate, Point, Square, WaypointCount, expect_described, expect_forward, expect_gap,
+  expect_substitutes, line, plane,
+}
+import ./spaces { Space, anchors_of, groups_of, is_varied, largest_jump, plan_in, rows_of }
+
+const ample_effort = 1_000_000_000
+
+// Returns the varied forward chains of every length.
+fn every_chain(space: Space, request: Request, variety: Variety) -> List<List<Int>> {
+  (anchors, rows) = (anchors_of(request), rows_of(space, request, []))
+  var chains = List<List<Int>>(), unfinished: List<(Int, List<Int>)> = [(0, [request.from])]
+  while unfinished.pop() is some((leg, chain)) {
+    if not is_varied(variety, groups_of(variety, chain)) { continue }
+    if leg == rows.size {
+      chains.push(chain)
+      continue
+    }
+
+    (start, end) = (anchors[leg], anchors[leg + 1])
+    progress = space.progress(start, end, chain[chain.size - 1])
+    for item in rows[leg] + [end] {
+      if not chain.has(item) and space.progress(start, end, item) >= progress {
+        unfinished.push((leg + Int(item == end), chain + [item]))
+      }
+    }
+  }
+
+  chains
+}
+
+fn expect_refusal(
+  refusal: VarietyRefusal,
+  request: Request,
+  variety: Variety,
+  rivals: [List<Int>],
+) {
+  groups = groups_of(variety, anchors_of(request)).filter_map(group => group)
+  over = groups.filter(group => variety.cap is some(cap) and groups.count(g => g == group) > cap)
+  if over.min() is some(lowest) {
+    expect refusal == :over_cap(lowest)
+  } else if refusal is :out_of_effort {
+    expect request.sharing_effort < ample_effort
+  } else {
+    expect refusal is :no_varied_chain and rivals.is_empty()
+  }
+}
+
+fn expect_answer(space: Space, request: Request, variety: Variety, rivals: [List<Int>]) {
+  free = plan_in(space, request) catch refusal {
+    expect varied_plan(space, request, variety) fails Refusal(same) and same == refusal
+    return
+  }
+
+  is_kept = is_varied(variety, groups_of(variety, free.indexes()))
+  found = varied_plan(space, request, variety) catch VarietyRefusal(refusal) {
+    expect not is_kept
+    expect_refusal(refusal, request, variety, rivals)
+    return
+  }
+
+  chain = found.indexes()
+  expect rivals.has(chain)
+  expect_forward(space, request, chain)
+  expect_described(space, request, found)
+  expect_substitutes(space, request, found, variety)
+  expect_gap(space, request, found, variety)
+  expect free.lower_bound <= found.lower_bound
+  expect rivals.all(rival => found.lower_bound <= largest_jump(space, rival))
+  if is_kept { expect chain == free.indexes() }
+  if request.sharing_effort == ample_effort { expect found.lower_bound == found.largest_jump }
+}
+
+fn varied_plan(space: Space, request: Request, variety: Variety) -> Plan {
+  plan_varied_by_index(space.squares.size, request, variety, (a, b) => space.distance(a, b))
+}
+
+// Goes from item 0 to item 1, by way of the next few, with groups and limits that are drawn.
+fn expect_like_model(space: Space, waypoint_count: WaypointCount, seed: u64) {
+  var rng = random.new(seed)
+  group_count = 3 + rng.below(4)
+  variety = Variety {
+    groups: space.squares.map(_ => if rng.below(6) > 0 {
+      rng.below(group_count) - 1
+    } else {
+      none
+    }),
+    spacing: rng.below(4),
+    cap: if rng.below(3) > 0 { 1 + rng.below(3) } else { none },
+  }
+
+  base = Request {
+    from: 0,
+    to: 1,
+    steps: 0,
+    waypoints: List.filled_by(waypoint_count, at => 2 + at),
+    excluded: if rng.below(4) == 0 { [6] } else { [] },
+    max_substitutes: 1 + rng.below(3),
+  }
+
+  chains = every_chain(space, base, variety)
+  for steps in 1..=space.squares.size {
+    rivals = chains.filter(chain => chain.size == steps + 1)
+    for sharing_effort in [0, rng.below(10_000), ample_effort] {
+      expect_answer(space, Request { ..base, steps, sharing_effort }, variety, rivals)
+    }
+  }
+}
+
+test "it agrees with the model" (points: [Point; 9], count: WaypointCount, seed: u64) {
+  expect_like_model(plane(points), count, seed)
+}
+
+test "it agrees with the model when legs overlap" (
+  others: [Point; 6],
+  count: WaypointCount,
+  seed: u64,
+) {
+  corners: List<Point> = [Point { x: 0, y: 0 }, Point { x: 5, y: 5 }, Point { x: 5, y: 4 }]
+  expect_like_model(plane(corners + [Point { x: 1, y: 0 }] + others.list()), count, seed)
+}
+
+test "it agrees with the model when different items tie" (
+  others: [(Column, Coordinate); 6],
+  count: WaypointCount,
+  seed: u64,
+) {
+  (near, far) = (Point { x: 0, y: 2 }, Point { x: 4, y: 2 })
+  anchors: List<Point> = if count == 0 { [near, far] } else { [near, near, far] }
+  expect_like_model(plane(anchors + others.list().map(((x, y)) => Point { x, y })), count, seed)
+}
+
+test "it agrees with the model on graded items" (
+  levels: [Coordinate; 7],
+  count: WaypointCount,
+  seed: u64,
+) {
+  ends: List<Coordinate> = [0, 5]
+  expect_like_model(line(ends + levels.list()), count, seed)
+}
+
+test "it agrees with the model on distances that follow no geometry" (
+  drawn: [[Square; 9]; 9],
+  count: WaypointCount,
+  seed: u64,
+) {
+  squares = List.filled_by(9, from => List.filled_by(9, to => {
+    drawn[from][to] + if max(from, to) < 2 + count { 9 } else { 0 }
+  }))
+
+  expect_like_model(Space { squares }, count, seed)
+}
