@@ -2,7 +2,7 @@
 // back from the end, for as long as its effort lasts. At each dead end it learns which obstacles
 // were to blame, and doesn't go there again while they're all in the way.
 
-import ./obstacles { Obstacle, obstacle_to }
+import ./obstacles { Obstacle, crowding_out, obstacle_to, shortage }
 import ./search { Course, Pace, cost_of_measuring, measure }
 import ./track { Stop, last_tied }
 import ./variety { Variety }
@@ -14,6 +14,7 @@ pub type Finding = found(List<Int>) | impossible | gave_up
 // rises.
 pub data Search {
   course: Course,
+  anchors: List<Int>,
   limits: List<List<F64>>,  // These are the best that a walk can do.
 
   // These are by position and step.
@@ -30,7 +31,7 @@ data Lesson { obstacles: List<Obstacle> }
 // The search has one of these for each step that it has filled.
 data Landing {
   position: Int,
-  untried: List<Source>,           // The most promising is last.
+  untried: List<Source> = [],      // The most promising is last.
   obstacles: List<Obstacle> = [],  // These have ruled out the other sources.
 }
 
@@ -48,7 +49,8 @@ pub fn Search.new(
     if variety.parts(track[from].item, track[to].item) { F64.infinity() } else { jump(from, to) }
   })
 
-  Search { course, limits }
+  anchors = List.filled_by(track.size, at => at).filter(at => track[at].is_anchor)
+  Search { course, anchors, limits }
 }
 
 // No varied chain has a largest jump below this.
@@ -67,8 +69,9 @@ pub fn Search.find_below(
   if @floor() >= limit { return :impossible }
   var step = Int(@course.steps)
   var items = List.filled(step + 1, track[@course.end].item)
-  var path = List.filled(step + 1, Landing { position: @course.end, untried: [] })
-  path[step].untried = @sources(@course.end, items[step..], limit, edit effort, track, pace, jump)
+  end = @land(@course.end, items[step..], limit, edit effort, track, variety, pace, jump)
+  if end.untried.is_empty() { return :impossible }
+  var path = List.filled(step, Landing { position: @course.start }) + [end]
   while effort > 0 {
     spend(edit effort, @course.steps + cost_of_measuring)
     if step == 0 {
@@ -98,12 +101,43 @@ pub fn Search.find_below(
     } else {
       step -= 1
       items[step] = track[from].item
-      untried = @sources(from, items[step..], limit, edit effort, track, pace, jump)
-      path[step] = Landing { position: from, untried }
+      path[step] = @land(from, items[step..], limit, edit effort, track, variety, pace, jump)
     }
   }
 
   :gave_up
+}
+
+// Starts on a position, where the rest of the chain starts. It has no sources if counting shows
+// that the limits can't be kept, which the search would take very long to learn.
+fn Search.land(
+  self,
+  position: Int,
+  rest: [Int],
+  limit: F64,
+  edit effort: Size,
+  track: [Stop],
+  variety: Variety,
+  pace: Pace,
+  jump: pure fn(Int, Int) -> F64,
+) -> Landing {
+  anchors = @anchors.filter(anchor => anchor < position).map(anchor => track[anchor].item)
+  if crowding_out(anchors, rest, variety) is some(obstacle) {
+    return Landing { position, obstacles: [obstacle] }
+  }
+
+  // Besides enough items for every step, there have to be enough groups to fill one spacing.
+  (step, stops) = (@course.steps + 1 - rest.size, track[..last_tied(position, track) + 1])
+  for needed in [step, min(step - 1, variety.spacing) + 1] {
+    obstacles = shortage(needed, stops, rest, variety) else continue
+    spend(edit effort, stops.size * (@course.steps + cost_of_measuring))
+    return Landing { position, obstacles }
+  }
+
+  Landing {
+    position,
+    untried: @sources(position, rest, limit, edit effort, track, variety, pace, jump),
+  }
 }
 
 // Returns the positions from which a walk can get here, where the rest of the chain starts.
@@ -114,6 +148,7 @@ fn Search.sources(
   limit: F64,
   edit effort: Size,
   track: [Stop],
+  variety: Variety,
   pace: Pace,
   jump: pure fn(Int, Int) -> F64,
 ) -> List<Source> {
@@ -131,11 +166,14 @@ fn Search.sources(
   }
 
   spend(edit effort, sources.size * (@course.steps + cost_of_measuring))
+
+  // Of sources that promise the same largest jump, one from a rarer group leaves more room.
   sources.sort_by(source => {
-    from = source.position
+    (from, item) = (source.position, track[source.position].item)
     (
-      not rest.has(track[from].item),
+      not rest.has(item),
       -max(source.size, @limits[from - @course.start][step]),
+      if variety.group_of(item) is some(group) { -variety.count_in(rest, group) } else { 0 },
       -(pace.places[from] - pace.targets[step]).abs(),
     )
   })

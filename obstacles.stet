@@ -1,6 +1,7 @@
 // The search for a varied chain works back from the end. An obstacle is something about the rest of
 // the chain, from some step on, that keeps an item from coming just before it.
 
+import ./track { Stop }
 import ./variety { Variety }
 
 pub type Obstacle =
@@ -15,6 +16,42 @@ pub fn obstacle_to(item: Int, rest: [Int], variety: Variety) -> Obstacle? {
   if near.is_in(rest, variety) { return near }
   many = Obstacle.many(group, try variety.cap)
   if many.is_in(rest, variety) { many } else { none }
+}
+
+// Returns the obstacle, if the rest has so many of a group that these items can't all come before
+// it.
+pub fn crowding_out(items: [Int], rest: [Int], variety: Variety) -> Obstacle? {
+  cap = try variety.cap
+  for item in items {
+    group = variety.group_of(item) else continue
+    many = Obstacle.many(group, cap - variety.count_in(items, group) + 1)
+    if many.is_in(rest, variety) { return many }
+  }
+
+  none
+}
+
+// Returns what's to blame, if the limits leave fewer than this many of the stops' items to come
+// before the rest.
+pub fn shortage(needed: Size, stops: [Stop], rest: [Int], variety: Variety) -> List<Obstacle>? {
+  most = variety.most_spaced(needed)
+  var kept = List<Int>(), obstacles = List<Obstacle>()
+  for stop in stops {
+    if kept.size >= needed { break }
+    if stop.item == rest[0] or kept.has(stop.item) { continue }
+    if variety.group_of(stop.item) is some(group) {
+      (count, taken) = (variety.count_in(kept, group), variety.count_in(rest, group))
+      if count >= most { continue }
+      if variety.cap is some(cap) and count + taken >= cap {
+        if taken > 0 { obstacles.push_unique(:many(group, taken)) }
+        continue
+      }
+    }
+
+    kept.push(stop.item)
+  }
+
+  if kept.size < needed { obstacles } else { none }
 }
 
 pub fn Obstacle.is_in(self, rest: [Int], variety: Variety) -> Bool {

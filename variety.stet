@@ -69,6 +69,9 @@ pub fn Variety.parts(self, a: Int, b: Int) -> Bool {
   @spacing > 0 and @group_of(a) is some(group) and @group_of(b) == group
 }
 
+// Returns the most of one group that the spacing allows in a row of this many items.
+pub fn Variety.most_spaced(self, length: Size) -> Int { length.ceil_div(min(@spacing, length) + 1) }
+
 // Says whether the item can go between these two parts of a varied chain.
 pub fn Variety.admits(self, item: Int, before: [Int], after: [Int]) -> Bool {
   group = @group_of(item) else return true

@@ -34,8 +34,19 @@ fn every_chain(space: Space, request: Request, variety: Variety) -> List<List<In
   chains
 }
 
+// Returns how many of the endpoints, waypoints and eligible items the cap leaves.
+fn items_left(space: Space, request: Request, variety: Variety) -> Int {
+  items = Set.of(anchors_of(request) + rows_of(space, request, []).flat_map(row => row)).keys()
+  groups = groups_of(variety, items)
+  List.filled_by(groups.size, at => at).count(at => {
+    cap = variety.cap else return true
+    groups[at] is none or groups[..at].count(group => group == groups[at]) < cap
+  })
+}
+
 fn expect_refusal(
   refusal: VarietyRefusal,
+  space: Space,
   request: Request,
   variety: Variety,
   rivals: [List<Int>],
@@ -46,6 +57,7 @@ fn expect_refusal(
     expect refusal == :over_cap(lowest)
   } else if refusal is :out_of_effort {
     expect request.sharing_effort < ample_effort
+    expect items_left(space, request, variety) > request.steps
   } else {
     expect refusal is :no_varied_chain and rivals.is_empty()
   }
@@ -60,7 +72,7 @@ fn expect_answer(space: Space, request: Request, variety: Variety, rivals: [List
   is_kept = is_varied(variety, groups_of(variety, free.indexes()))
   found = varied_plan(space, request, variety) catch VarietyRefusal(refusal) {
     expect not is_kept
-    expect_refusal(refusal, request, variety, rivals)
+    expect_refusal(refusal, space, request, variety, rivals)
     return
   }
 

@@ -99,6 +99,40 @@ test "advice leaves out the groups of the neighbors" {
   expect row.show_gap(found) == "0A to 11C bars [1, 3] with 1 spare"
 }
 
+fn counting(count: Int, group_of: fn(Int) -> Int) -> Row {
+  values = List.filled_by(count, value => value)
+  Row { names: [], values, groups: values.map(value => some(group_of(value))) }
+}
+
+test "a cap that leaves too few items is refused, whatever the effort" {
+  row = counting(400, value => value % 10)
+  request = Request { ..row.request(19), sharing_effort: each(0, 1_000_000_000) }
+  found = row.plan(request, cap: 2)
+  expect found.indexes() == List.filled_by(20, step => 21 * step) and found.lower_bound == 21.0
+  expect row.plan(Request { ..request, steps: 20 }, cap: 2) fails VarietyRefusal.no_varied_chain
+}
+
+test "so is a spacing that there are too few groups for" {
+  row = counting(400, value => value % 10)
+  request = Request { ..row.request(30), sharing_effort: 0 }
+  expect row.plan(request, spacing: 10) fails VarietyRefusal.no_varied_chain
+}
+
+test "a chain is found though it needs one item of every group" {
+  // Twenty of the groups only come early, and the smoothest chain would pass them by.
+  row = counting(400, value => if value < 20 { value } else { 20 + value % 10 })
+  expect row.plan(Request { ..row.request(29), sharing_effort: 10_000_000 }, cap: 1).chain.size
+    == 30
+}
+
+test "topics are used evenly, so that enough are left to keep apart" {
+  var rng = random.new(1)
+  values = [1] + List.filled_by(1_000, _ => 1 + rng.below(5)) + [5]
+  row = Row { names: [], values, groups: values.map(_ => some(rng.below(5))) }
+  found = row.plan(Request { ..row.request(30), sharing_effort: 20_000_000 }, spacing: 2, cap: 7)
+  expect found.largest_jump == 1.0
+}
+
 test "a refusal says if more effort might find a chain" {
   row = row_of(tempos)
   request = Request { ..row.request(4), sharing_effort: 0 }
