@@ -23,7 +23,7 @@ const unreachable = F64.infinity()
 
 // A sum of squared jumps. It's a wide integer because in a float, the square of one huge jump
 // would swallow the others, and they wouldn't be evened out.
-type Roughness = i128
+pub type Roughness = i128
 
 // Chains with the same largest jump are ranked by their roughness, and then their unsteadiness.
 pub type Cost = (Roughness, F64)
@@ -302,11 +302,11 @@ fn rougher(cost: Cost, added: Roughness) -> Cost { (cost.0 + added, cost.1) }
 
 // With a pace, the scale is a power of two, so dividing by it doesn't round. Whole-number jumps
 // whose squares add up alike then tie exactly, and it's steadiness that decides between them.
-fn scale_of(largest_jump: F64, pace: Pace?) -> F64 {
+pub fn scale_of(largest_jump: F64, pace: Pace?) -> F64 {
   if pace is none { largest_jump } else { 0.5.ldexp(largest_jump.frexp().1) }
 }
 
-fn squared(size: F64, scale: F64) -> Roughness {
+pub fn squared(size: F64, scale: F64) -> Roughness {
   share = if scale > 0.0 { size / scale } else { 0.0 }
   units = (share * F64(units_in_scale)).to_int(0, 2 * units_in_scale)
     else panic("no jump is more than twice the scale")

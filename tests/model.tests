@@ -93,7 +93,7 @@ pub fn expect_described(space: Space, request: Request, found: Plan) {
 }
 
 // Judges two chains by their parts from the first of these steps to the last.
-fn is_better(
+pub fn is_better(
   space: Space,
   request: Request,
   rival: [Int],

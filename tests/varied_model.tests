@@ -5,7 +5,7 @@ import random
 import stones { Plan, Refusal, Request, Variety, VarietyRefusal, plan_varied_by_index }
 import ./model {
   Column, Coordinate, Point, Square, WaypointCount, expect_described, expect_forward, expect_gap,
-  expect_substitutes, line, plane,
+  expect_substitutes, is_better, line, plane,
 }
 import ./spaces { Space, anchors_of, groups_of, is_varied, largest_jump, plan_in, rows_of }
 
@@ -85,7 +85,11 @@ fn expect_answer(space: Space, request: Request, variety: Variety, rivals: [List
   expect free.lower_bound <= found.lower_bound
   expect rivals.all(rival => found.lower_bound <= largest_jump(space, rival))
   if is_kept { expect chain == free.indexes() }
-  if request.sharing_effort == ample_effort { expect found.lower_bound == found.largest_jump }
+  if request.sharing_effort < ample_effort { return }
+  expect found.lower_bound == found.largest_jump
+  if not is_kept and request.waypoints.is_empty() {
+    expect not rivals.any(rival => is_better(space, request, rival, chain, 0, request.steps))
+  }
 }
 
 fn varied_plan(space: Space, request: Request, variety: Variety) -> Plan {

@@ -133,6 +133,13 @@ test "topics are used evenly, so that enough are left to keep apart" {
   expect found.largest_jump == 1.0
 }
 
+test "a course with varied topics still climbs steadily" {
+  row = Row { ..counting(100, at => at / 2 % 4), values: List.filled_by(100, at => 1 + at / 20) }
+  chain = row.plan(row.request(14), spacing: 2, cap: 4).indexes()
+  expect is_varied(Variety { groups: [], spacing: 2, cap: 4 }, chain.map(item => row.groups[item]))
+  expect chain.map(item => row.values[item]) == [1, 1, 2, 2, 2, 2, 3, 3, 3, 4, 4, 4, 4, 5, 5]
+}
+
 test "a refusal says if more effort might find a chain" {
   row = row_of(tempos)
   request = Request { ..row.request(4), sharing_effort: 0 }
