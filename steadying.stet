@@ -160,7 +160,11 @@ fn is_rougher(positions: [Int], other: Chain, pace: Pace, jump: pure fn(Int, Int
     > cost_of(other.positions, other.largest_jump, pace, jump).0
 }
 
-fn largest_by_leg(positions: [Int], track: [Stop], jump: pure fn(Int, Int) -> F64) -> List<F64> {
+pub fn largest_by_leg(
+  positions: [Int],
+  track: [Stop],
+  jump: pure fn(Int, Int) -> F64,
+) -> List<F64> {
   var largest = List.filled(track[track.size - 1].leg + 1, 0.0)
   for step in 1..positions.size {
     leg = track[positions[step]].leg

@@ -149,7 +149,7 @@ fn has_ties(space: Space, request: Request) -> Bool {
   false
 }
 
-fn has_smaller_leg(space: Space, request: Request, a: [Int], b: [Int]) -> Bool {
+pub fn has_smaller_leg(space: Space, request: Request, a: [Int], b: [Int]) -> Bool {
   (ours, theirs) = (anchor_steps(request, a), anchor_steps(request, b))
   for leg in 1..ours.size {
     if largest_jump(space, a[ours[leg - 1]..=ours[leg]])

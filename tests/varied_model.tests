@@ -5,9 +5,11 @@ import random
 import stones { Plan, Refusal, Request, Variety, VarietyRefusal, plan_varied_by_index }
 import ./model {
   Column, Coordinate, Point, Square, WaypointCount, expect_described, expect_forward, expect_gap,
-  expect_substitutes, is_better, line, plane,
+  expect_substitutes, has_smaller_leg, is_better, line, plane,
 }
-import ./spaces { Space, anchors_of, groups_of, is_varied, largest_jump, plan_in, rows_of }
+import ./spaces {
+  Space, anchor_steps, anchors_of, groups_of, is_varied, largest_jump, plan_in, roughness, rows_of,
+}
 
 const ample_effort = 1_000_000_000
 
@@ -87,9 +89,38 @@ fn expect_answer(space: Space, request: Request, variety: Variety, rivals: [List
   if is_kept { expect chain == free.indexes() }
   if request.sharing_effort < ample_effort { return }
   expect found.lower_bound == found.largest_jump
-  if not is_kept and request.waypoints.is_empty() {
-    expect not rivals.any(rival => is_better(space, request, rival, chain, 0, request.steps))
-  }
+  if is_kept { return }
+  expect better_reroutings(space, request, chain, rivals) == []
+  expect_best_steps(space, request, chain, rivals)
+}
+
+// Returns the rivals that differ from the chain on just one leg, and are better there.
+fn better_reroutings(
+  space: Space,
+  request: Request,
+  chain: [Int],
+  rivals: [List<Int>],
+) -> List<List<Int>> {
+  ends = anchor_steps(request, chain)
+  List.filled_by(ends.size - 1, leg => (ends[leg], ends[leg + 1])).flat_map(((first, last)) => {
+    rivals.filter(rival => {
+      rival[..=first] == chain[..=first]
+        and rival[last..] == chain[last..]
+        and is_better(space, request, rival, chain, first, last)
+    })
+  })
+}
+
+// A better chain is only given up if it jumps further on some leg, and if one that's as even has a
+// leg that could be better.
+fn expect_best_steps(space: Space, request: Request, chain: [Int], rivals: [List<Int>]) {
+  better = rivals.filter(rival => is_better(space, request, rival, chain, 0, request.steps))
+  expect better.all(rival => has_smaller_leg(space, request, chain, rival))
+  expect better.is_empty() or rivals.any(even => {
+    largest_jump(space, even) <= largest_jump(space, chain)
+      and roughness(space, even) <= roughness(space, chain)
+      and better_reroutings(space, request, even, rivals) != []
+  })
 }
 
 fn varied_plan(space: Space, request: Request, variety: Variety) -> Plan {

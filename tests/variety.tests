@@ -135,9 +135,20 @@ test "topics are used evenly, so that enough are left to keep apart" {
 
 test "a course with varied topics still climbs steadily" {
   row = Row { ..counting(100, at => at / 2 % 4), values: List.filled_by(100, at => 1 + at / 20) }
-  chain = row.plan(row.request(14), spacing: 2, cap: 4).indexes()
+  found = row.plan(Request { ..row.request(14), waypoints: each([], [20]) }, spacing: 2, cap: 4)
+  expect found.lower_bound == found.largest_jump
+  chain = found.indexes()
   expect is_varied(Variety { groups: [], spacing: 2, cap: 4 }, chain.map(item => row.groups[item]))
   expect chain.map(item => row.values[item]) == [1, 1, 2, 2, 2, 2, 3, 3, 3, 4, 4, 4, 4, 5, 5]
+}
+
+test "a varied leg is as smooth as it can be, even if another has a larger jump" {
+  // By way of item 1 the first leg's squares add up to less, but its largest jump is 7 and not 6.
+  points = [(0.0, 0.0), (3.0, 0.0), (5.0, 11.0.sqrt()), (5.0, 0.0), (10.0, 0.0), (99.0, 0.0)]
+  variety = Variety { groups: [1, 2, 3, 4, 5, 4], spacing: 2 }
+  request = Request { from: 0, to: 5, steps: 3, waypoints: [4] }
+  found = plan_varied(points, request, variety, (a, b) => (a.0 - b.0).hypot(a.1 - b.1))
+  expect found.indexes() == [0, 2, 4, 5]
 }
 
 test "a refusal says if more effort might find a chain" {
