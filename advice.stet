@@ -1,7 +1,7 @@
 // Says what else could go in a finished chain, and what's missing from it. A spare is a stop whose
 // item the chain doesn't use.
 
-import ./track { Stop, items_at, shift_between }
+import ./track { Stop, items_at, items_on, shift_between }
 import ./variety { Variety }
 
 pub data Substitute {
@@ -41,6 +41,10 @@ pub fn substitutes(
     every substitute in found { fits(substitute, step, positions, track, jump) }
   }
 
+  claim every step, found in result {
+    every substitute in found { has_room(substitute.item, step, positions, track, variety) }
+  }
+
   used = Set.of(items_at(positions, track))
   List.filled_by(positions.size, step => {
     substitutes_at(step, positions, used, track, limit, variety, jump)
@@ -62,6 +66,8 @@ fn substitutes_at(
     every substitute in result { fits(substitute, step, positions, track, jump) }
   }
 
+  claim every substitute in result { has_room(substitute.item, step, positions, track, variety) }
+
   if track[positions[step]].is_anchor { return [] }
   (before, here, after) = (positions[step - 1], positions[step], positions[step + 1])
   items = items_at(positions, track)
@@ -71,6 +77,10 @@ fn substitutes_at(
       0 <= position < track.size and used.has(track[position].item)
     } {
       every offer in offers { fits(offer.substitute, step, positions, track, jump) }
+    }
+
+    invariant every offer in offers {
+      has_room(offer.substitute.item, step, positions, track, variety)
     }
 
     if used.has(stop.item) or not keeps_progress(stop, track[before], track[after]) { continue }
@@ -177,4 +187,16 @@ pub spec fn is_spare(item: Int, step: Int, positions: [Int], track: [Stop]) -> B
       stop.item == item
         and keeps_progress(stop, track[positions[step - 1]], track[positions[step + 1]])
     }
+}
+
+// The item can take this step's place without breaking a limit on variety.
+pub spec fn has_room(
+  item: Int,
+  step: Int,
+  positions: [Int],
+  track: [Stop],
+  variety: Variety,
+) -> Bool {
+  items = items_on(positions, track)
+  0 <= step < items.size and variety.has_room(item, items[..step], items[step + 1..])
 }

@@ -14,12 +14,12 @@ pub data Prices {
   scale: F64,
   pace: Pace,
 
-  // [position - start][step] is the least price at which a walk can reach that position in exactly
+  // [position][step] is the least price at which a walk can reach that position in exactly
   // that many steps.
   least: List<List<Price>> = [],
 }
 
-// Prices the course's chains that jump no further than this.
+// Prices the chains that jump no further than this, on a course along the whole track.
 pub fn Prices.new(
   course: Course,
   largest_jump: F64,
@@ -27,8 +27,10 @@ pub fn Prices.new(
   pace: Pace,
   jump: pure fn(Int, Int) -> F64,
 ) -> Prices {
-  var prices = Prices { scale: scale_of(largest_jump, pace), pace }, first = Int(course.start)
+  var prices = Prices { scale: scale_of(largest_jump, pace), pace }, first = 0
   while first <= course.end {
+    decreases course.end + 1 - first
+
     last = last_tied(first, track)
     for to in first..last + 1 { prices.add_row(to, first, course, largest_jump, jump) }
     if first < last { prices.go_round(first, last, course, largest_jump, jump) }
@@ -48,12 +50,12 @@ fn Prices.add_row(
   jump: pure fn(Int, Int) -> F64,
 ) {
   var row = List.filled(course.steps + 1, priceless)
-  if to == course.start { row[0] = (0, 0) }
+  if to == 0 { row[0] = (0, 0) }
   for from in course.earliest_source(to)..first_tied {
     if course.roles[from] is :closed { continue }
     size = jump(from, to)
     if size > largest_jump { continue }
-    (source, added) = (@least[from - course.start], squared(size, @scale))
+    (source, added) = (@least[from], squared(size, @scale))
     for step in 1..row.size {
       row[step] = min(row[step], plus(source[step - 1], (added, 0)))
     }
@@ -78,10 +80,9 @@ fn Prices.go_round(
 
   for step in 1..course.steps + 1 {
     landing: Price = (0, @unsteadiness(first, step))
-    sources =
-      open.map(from => (plus(@least[from - course.start][step - 1], landing), from)).sorted()
+    sources = open.map(from => (plus(@least[from][step - 1], landing), from)).sorted()
     for to in open {
-      edit best = @least[to - course.start][step]
+      edit best = @least[to][step]
       for (price, from) in sources {
         if price >= best { break }
         if from == to { continue }

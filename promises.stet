@@ -1,4 +1,4 @@
-// What plan and plan_by_index claim, in terms of the caller's items and distance.
+// What the calls that plan claim, in terms of the caller's items and distance.
 
 part of stones
 
@@ -102,6 +102,57 @@ spec fn is_justified(
     :bad_distance(from, to) => request.may_use(from, item_count)
       and request.may_use(to, item_count)
       and search.is_bad(from, to, distance)
+  }
+}
+
+// This holds of every plan that's returned with limits on variety.
+spec fn keeps_varied_promises(
+  found: Plan,
+  item_count: Int,
+  request: Request,
+  variety: Variety,
+  distance: pure fn(Int, Int) -> F64,
+) -> Bool {
+  request.makes_sense(item_count)
+    and variety.makes_sense()
+    and variety.groups.size == item_count
+    and tracks.are_measured(request.waypoints.size + 1, item_count, request, distance)
+    and keeps_rules(found.chain, item_count, request, distance)
+    and stays_varied(found.chain, variety)
+    and reports_jumps(found.chain, distance)
+    and reports_larger_jumps(found.chain, distance)
+    and reports_largest_jump(found)
+    and found.lower_bound <= found.largest_jump
+    and every rival: List<Int> {
+      if variety.is_varied(rival) and is_forward_chain(rival, item_count, request, distance) {
+        has_jump_of(found.lower_bound, rival, distance)
+      }
+    }
+}
+
+// The chain is varied, and stays so with any one substitute.
+spec fn stays_varied(chain: [Stone], variety: Variety) -> Bool {
+  variety.is_varied(items_in(chain)) and every step, stone in chain {
+    every other in stone.substitutes {
+      variety.is_varied(items_in(chain).with_item_at(step, other.item))
+    }
+  }
+}
+
+// What the refusal says of the limits is so. Nothing is claimed of when the effort runs out.
+spec fn is_justified_by(
+  variety: Variety,
+  refusal: VarietyRefusal,
+  item_count: Int,
+  request: Request,
+  distance: pure fn(Int, Int) -> F64,
+) -> Bool {
+  match refusal {
+    :no_varied_chain => every rival: List<Int> {
+      if variety.is_varied(rival) { not is_forward_chain(rival, item_count, request, distance) }
+    }
+    :out_of_effort => true
+    else => variety.is_at_fault(refusal, request, item_count)
   }
 }
 

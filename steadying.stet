@@ -144,7 +144,7 @@ fn offer(
   true
 }
 
-fn has_smaller_leg(
+pub fn has_smaller_leg(
   positions: [Int],
   other: [Int],
   track: [Stop],

@@ -3,16 +3,16 @@
 
 pub module
 
-part promises, varied, proofs/stones
+part promises, varied, proofs/stones, proofs/varied
 
 import ./advice
 import ./choosing
 import ./forward { is_forward_chain, is_route, keeps_fixed_order, legs_are_apart, nothing_ties }
 import ./legs
 import ./request as requests
-import ./search { BadJump, Chain, stays_below }
+import ./search { BadJump, Chain, largest_jump, stays_below, stays_within }
 import ./sharing { Outcome }
-import ./track as tracks { Stop, is_chain, is_rising }
+import ./track as tracks { Stop, is_chain, is_rising, items_on }
 import ./variety as varieties
 import ./varying
 
@@ -116,6 +116,17 @@ pub fn plan_by_index(item_count: Size, request: Request, distance: pure fn(Int, 
 // Lays out the track, unless the request makes no sense or there are too few items for it.
 fn track_for(item_count: Size, request: Request, distance: pure fn(Int, Int) -> F64) -> List<Stop>
     fails Refusal {
+  claim if succeeds {
+    forward.is_track(result, item_count, request, distance)
+      and tracks.repeats_only_across_legs(result)
+  }
+
+  claim if succeeds {
+    tracks.are_measured(request.waypoints.size + 1, item_count, request, distance)
+  }
+
+  claim if fails refusal { is_justified(refusal, item_count, request, distance) }
+
   request.check(item_count)
   track = tracks.lay_out(item_count, request, distance)
   most_steps = tracks.most_steps(track)
@@ -208,6 +219,22 @@ fn describe(
   variety: Variety,
   jump: pure fn(Int, Int) -> F64,
 ) -> Plan {
+  proved require request.steps >= 1, is_chain(chosen.positions, track, request.steps)
+  proved require tracks.is_measured(track, jump), tracks.are_ties_measured(track, jump)
+  proved require chosen.largest_jump >= 0.0,
+    stays_within(chosen.positions, chosen.largest_jump, jump),
+    not stays_below(chosen.positions, chosen.largest_jump, jump)
+
+  claim is_described_at(result, chosen.positions, track, request, jump)
+    and reports_largest_jump(result)
+  claim identical(result.largest_jump, chosen.largest_jump)
+    and identical(result.lower_bound, lower_bound)
+  claim every step, stone in result.chain {
+    every other in stone.substitutes {
+      advice.has_room(other.item, step, chosen.positions, track, variety)
+    }
+  }
+
   positions = chosen.positions
   substitutes = advice.substitutes(positions, track, request.max_substitutes, variety, jump)
   chain = List.filled_by(positions.size, step => {

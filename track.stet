@@ -103,6 +103,8 @@ pub fn most_steps(track: [Stop]) -> Int {
 }
 
 pub fn items_at(positions: [Int], track: [Stop]) -> List<Int> {
+  claim result == items_on(positions, track)
+
   positions.map(position => track[position].item)
 }
 
@@ -572,4 +574,13 @@ pub spec fn repeats_only_across_legs(track: [Stop]) -> Bool {
       }
     }
   }
+}
+
+// The same as items_at, for any positions at all.
+pub spec fn items_on(positions: [Int], track: [Stop]) -> [Int] {
+  claim result.size == positions.size and every step, position in positions {
+    if 0 <= position < track.size { result[step] == track[position].item }
+  }
+
+  positions.map(position => if 0 <= position < track.size { track[position].item } else { 0 })
 }

@@ -11,6 +11,44 @@ pub fn plan_varied<T>(
   variety: Variety,
   distance: pure fn(T, T) -> F64,
 ) -> Plan fails Refusal | VarietyRefusal {
+  // The other claims are on plan_varied_by_index.
+  claim if succeeds {
+    meets_request(result.chain, items.size, request) and stays_varied(result.chain, variety)
+  }
+
+  claim if succeeds {
+    goes_forward(result.chain, request, (a, b) => between(a, b, items, distance))
+  }
+
+  claim if succeeds {
+    reports_jumps(result.chain, (a, b) => distance(items[a], items[b]))
+      and reports_largest_jump(result)
+  }
+
+  claim if succeeds {
+    every rival: List<Int> {
+      if variety.is_varied(rival)
+          and is_forward_chain(
+            rival,
+            items.size,
+            request,
+            (a, b) => between(a, b, items, distance),
+          ) {
+        has_jump_of(result.lower_bound, rival, (a, b) => between(a, b, items, distance))
+      }
+    }
+  }
+
+  claim if fails Refusal(refusal) {
+    is_justified(refusal, items.size, request, (a, b) => between(a, b, items, distance))
+  }
+
+  claim if fails VarietyRefusal(refusal) {
+    is_justified_by(variety, refusal, items.size, request, (a, b) => between(a, b, items, distance))
+  }
+
+  claim terminates
+
   plan_varied_by_index(items.size, request, variety, (a, b) => between(a, b, items, distance))
 }
 
@@ -21,7 +59,69 @@ pub fn plan_varied_by_index(
   variety: Variety,
   distance: pure fn(Int, Int) -> F64,
 ) -> Plan fails Refusal | VarietyRefusal {
+  claim if succeeds {
+    keeps_varied_promises(result, item_count, request, variety, distance)
+  }
+
+  claim if fails Refusal(refusal) { is_justified(refusal, item_count, request, distance) }
+  claim if fails VarietyRefusal(refusal) {
+    is_justified_by(variety, refusal, item_count, request, distance)
+  }
+
+  claim terminates
+
   track = track_for(item_count, request, distance)
+  proof forward.knows_track(track, item_count, request, distance)
+  proof rivals_are_on_track(track, item_count, request, variety, distance)
+  found = plan_varied_from_track(track, item_count, request, variety, distance)
+  prove every positions: List<Int> {
+    if follows(found.chain, positions, track, request.steps) {
+      keeps_rules(found.chain, item_count, request, distance)
+    }
+  } by {
+    follower_keeps_rules(found.chain, positions, track, item_count, request, distance)
+  }
+
+  found
+}
+
+// The claims here say what plan_varied_along's do, in terms of items.
+fn plan_varied_from_track(
+  track: [Stop],
+  item_count: Size,
+  request: Request,
+  variety: Variety,
+  distance: pure fn(Int, Int) -> F64,
+) -> Plan fails Refusal | VarietyRefusal {
+  proved require suits(track, request)
+
+  claim if succeeds { is_well_varied(result, track, item_count, request, variety) }
+  claim if succeeds {
+    reports_jumps(result.chain, distance) and reports_larger_jumps(result.chain, distance)
+  }
+
+  claim if succeeds {
+    every rival: List<Int> {
+      every theirs: List<Int> {
+        if forward.lies_at(rival, theirs, track)
+            and varying.is_varied_along(theirs, track, request.steps, variety) {
+          has_jump_of(result.lower_bound, rival, distance)
+        }
+      }
+    }
+  }
+
+  claim if fails Refusal(refusal) {
+    refusal is :bad_distance(from, to)
+      and (any stop in track { stop.item == from })
+      and (any stop in track { stop.item == to })
+      and search.is_bad(from, to, distance)
+  }
+
+  claim if fails VarietyRefusal(refusal) {
+    is_justified_along(refusal, track, item_count, request, variety)
+  }
+
   plan_varied_along(
     track,
     item_count,
@@ -40,13 +140,49 @@ fn plan_varied_along(
   variety: Variety,
   jump: pure fn(Int, Int) -> F64,
 ) -> Plan {
+  proved require suits(track, request)
+
+  claim if succeeds { is_well_varied(result, track, item_count, request, variety) }
+  claim if succeeds { describes_chain(result, track, request, jump) }
+  claim if succeeds {
+    every theirs: List<Int> {
+      if varying.is_varied_along(theirs, track, request.steps, variety) {
+        has_jump_of(result.lower_bound, theirs, jump)
+      }
+    }
+  }
+
+  claim if fails BadJump(bad) { bad.is_real(track.size, jump) }
+  claim if fails VarietyRefusal(refusal) {
+    is_justified_along(refusal, track, item_count, request, variety)
+  }
+
+  claim terminates
+
   // This has to come before the check, as a bad distance is refused ahead of any limit.
   free = choosing.choose(track, request, jump)
   variety.check(request, item_count)
-  if variety.allows(tracks.items_at(free.chain.positions, track)) {
-    return describe(free.chain, free.lower_bound, track, request, variety, jump)
+  proof chains_are_measured(track, request.steps, jump)
+
+  var positions = free.chain.positions, lower_bound = free.lower_bound
+  if not variety.allows(tracks.items_at(positions, track)) {
+    varied = varying.choose(lower_bound, track, request, variety, jump)
+    (positions, lower_bound) = (varied.positions, varied.lower_bound)
   }
 
-  found = varying.choose(free.lower_bound, track, request, variety, jump)
-  describe(found.chain, found.lower_bound, track, request, variety, jump)
+  prove varying.is_varied_along(positions, track, request.steps, variety)
+  prove lower_bound >= 0.0
+    and varying.bounds_varied(lower_bound, track, request.steps, variety, jump)
+  chain = Chain { positions, largest_jump: largest_jump(positions, jump) }
+  found = describe(chain, lower_bound, track, request, variety, jump)
+  proof follower_stays_varied(found.chain, chain.positions, track, request.steps, variety)
+  prove every theirs: List<Int> {
+    if varying.is_varied_along(theirs, track, request.steps, variety) {
+      has_jump_of(lower_bound, theirs, jump)
+    }
+  } by {
+    reaches(lower_bound, theirs, track, request.steps, jump)
+  }
+
+  found
 }

@@ -1,6 +1,8 @@
 // Limits on how much one group, such as an artist or a topic, may crowd a chain. A chain that keeps
 // them is varied. Chains here are lists of items.
 
+part proofs/variety
+
 import ./request { Request }
 
 pub data Variety {
@@ -36,6 +38,9 @@ pub const unlimited = Variety { groups: [] }
 
 // Fails if the limits make no sense, or if the items that the chain has to visit exceed the cap.
 pub fn Variety.check(self, request: Request, item_count: Size) fails VarietyRefusal {
+  claim if succeeds { @makes_sense() and @groups.size == item_count }
+  claim if fails refusal { @is_at_fault(refusal, request, item_count) }
+
   if @spacing < 0 { fail :negative_spacing }
   if @cap is some(cap) and cap < 1 { fail :cap_below_one }
   if @groups.size != item_count { fail :wrong_group_count(item_count) }
@@ -50,6 +55,8 @@ pub fn Variety.check(self, request: Request, item_count: Size) fails VarietyRefu
 pub fn Variety.group_of(self, item: Int) -> Int? { try @groups.get(item) }
 
 pub fn Variety.count_in(self, items: [Int], group: Int) -> Int {
+  claim result == @tally(items, group)
+
   items.count(item => @group_of(item) == group)
 }
 
@@ -61,7 +68,18 @@ fn Variety.groups_in(self, items: [Int]) -> List<Int> {
 }
 
 pub fn Variety.allows(self, chain: [Int]) -> Bool {
-  every step, item in chain { @admits(item, [], chain[step + 1..]) }
+  proved require @makes_sense()
+
+  claim if result { @is_varied(chain) }
+
+  for step in reverse 0..chain.size {
+    invariant @is_varied(chain[step..])
+
+    if not @admits(chain[step], [], chain[step + 1..]) { return false }
+    proof stays_varied_before(step, chain, self)
+  }
+
+  true
 }
 
 // Says whether the spacing keeps these two items from being neighbors.
@@ -74,6 +92,8 @@ pub fn Variety.most_spaced(self, length: Size) -> Int { length.ceil_div(min(@spa
 
 // Says whether the item can go between these two parts of a varied chain.
 pub fn Variety.admits(self, item: Int, before: [Int], after: [Int]) -> Bool {
+  claim if result { @has_room(item, before, after) }
+
   group = @group_of(item) else return true
   not @bars(group, before, after)
 }
@@ -87,4 +107,51 @@ fn Variety.bars(self, group: Int, before: [Int], after: [Int]) -> Bool {
   @count_in(before.last_items(@spacing), group) > 0
     or @count_in(after.first_items(@spacing), group) > 0
     or (@cap is some(cap) and @count_in(before, group) + @count_in(after, group) >= cap)
+}
+
+// The claims are written in these terms.
+
+pub spec fn Variety.makes_sense(self) -> Bool {
+  @spacing >= 0 and not (@cap is some(cap) and cap < 1)
+}
+
+pub spec fn Variety.is_varied(self, chain: [Int]) -> Bool {
+  (every later in 0..chain.size {
+    every earlier in 0..later {
+      if @share_group(chain[earlier], chain[later]) { later - earlier - 1 >= @spacing }
+    }
+  })
+    and every group: Int {
+      if @cap is some(cap) { @tally(chain, group) <= cap }
+    }
+}
+
+pub spec fn Variety.share_group(self, a: Int, b: Int) -> Bool {
+  @listed_group(a) is some(group) and @listed_group(b) == group
+}
+
+pub spec fn Variety.tally(self, items: [Int], group: Int) -> Int {
+  items.count(item => @listed_group(item) == group)
+}
+
+// This doesn't go through group_of, so that a slip there can't hide.
+pub spec fn Variety.listed_group(self, item: Int) -> Int? {
+  if 0 <= item < @groups.size { @groups[item] } else { none }
+}
+
+// The refusal is one that's found without a search, and what it says is so.
+pub spec fn Variety.is_at_fault(
+  self,
+  refusal: VarietyRefusal,
+  request: Request,
+  item_count: Int,
+) -> Bool {
+  match refusal {
+    :negative_spacing => @spacing < 0
+    :cap_below_one => @cap is some(cap) and cap < 1
+    :wrong_group_count(count) => count == item_count and @groups.size != count
+    :over_cap(group) =>
+      @cap is some(cap) and @tally([request.from] + request.waypoints + [request.to], group) > cap
+    :no_varied_chain | :out_of_effort => false
+  }
 }

@@ -1,16 +1,16 @@
 // Chooses a varied chain, when the one that would be chosen without limits isn't.
 
-import ./learning { Search, spaced }
+import ./learning { Search, is_bound, is_varied_chain, is_whole, spaced, suits }
 import ./prices { Prices }
 import ./request { Request }
-import ./search { Chain, Course, Pace, Role, largest_jump }
+import ./search { Course, Pace, Role, largest_jump, stays_below, stays_within }
 import ./sharing
 import ./steadying
-import ./track as tracks { Stop }
+import ./track as tracks { Stop, has_ends, is_chain, items_on, repeats_only_across_legs }
 import ./variety { Variety, VarietyRefusal }
 
 // No varied chain has a largest jump below lower_bound.
-pub data Choice { chain: Chain, lower_bound: F64 }
+pub data Choice { positions: List<Int>, lower_bound: F64 }
 
 // No chain at all may have a largest jump below the floor.
 pub fn choose(
@@ -20,8 +20,35 @@ pub fn choose(
   variety: Variety,
   jump: pure fn(Int, Int) -> F64,
 ) -> Choice fails VarietyRefusal {
+  proved require request.steps >= 1,
+    has_ends(track),
+    repeats_only_across_legs(track),
+    variety.makes_sense()
+
+  claim if succeeds {
+    is_varied_along(result.positions, track, request.steps, variety)
+  }
+
+  claim if succeeds and floor >= 0.0 { result.lower_bound >= 0.0 }
+  claim if succeeds and bounds_varied(floor, track, request.steps, variety, jump) {
+    bounds_varied(result.lower_bound, track, request.steps, variety, jump)
+  }
+
+  claim if fails refusal {
+    refusal is :out_of_effort
+      or (refusal is :no_varied_chain
+        and bounds_varied(F64.infinity(), track, request.steps, variety, jump))
+  }
+
+  claim terminates
+
   whole = sharing.whole_course(track, request.steps)
   pace = tracks.pace_of(track, request.steps, jump)
+  prove every rival: List<Int> {
+    is_varied_along(rival, track, request.steps, variety)
+      == is_varied_chain(rival, whole, track, variety)
+  }
+
   var effort = request.sharing_effort
   var search = Search(whole, F64.infinity(), track, variety, pace, jump)
   var positions = match search.find(edit effort, track, variety, jump) {
@@ -31,12 +58,21 @@ pub fn choose(
   }
 
   lower_bound = lower(edit positions, floor, edit search, edit effort, track, variety, jump)
+  prove if bounds_varied(floor, track, request.steps, variety, jump) {
+    bounds_varied(lower_bound, track, request.steps, variety, jump)
+  } by {
+    prove is_bound(floor, whole, track, variety, jump)
+  }
+
   even_out(edit positions, whole, edit effort, track, variety, pace, jump)
 
   // That let each leg jump as far as the whole chain does. If one needn't, the steps are shared out
   // again within the lowered jumps.
   while not request.waypoints.is_empty()
       and smooth_legs(edit positions, whole, edit effort, track, variety, pace, jump) {
+    decreases effort
+    invariant is_varied_along(positions, track, request.steps, variety)
+
     limits = steadying.largest_by_leg(positions, track, jump)
     even_out(edit positions, whole, edit effort, track, variety, pace, (from, to) => {
       size = jump(from, to)
@@ -44,7 +80,7 @@ pub fn choose(
     })
   }
 
-  Choice { chain: Chain { positions, largest_jump: largest_jump(positions, jump) }, lower_bound }
+  Choice { positions, lower_bound }
 }
 
 // Reroutes legs until none gets better, with its steps and the rest of the chain as they stand.
@@ -58,17 +94,28 @@ fn smooth_legs(
   pace: Pace,
   jump: pure fn(Int, Int) -> F64,
 ) -> Bool {
-  before = steadying.largest_by_leg(positions, track, jump)
+  proved require suits(whole, track, variety),
+    is_varied_along(positions, track, whole.steps, variety)
+
+  claim is_varied_along(positions, track, whole.steps, variety)
+  claim effort + (if result { 1 } else { 0 }) <= old effort
+  claim terminates
+
+  (held, legs) = (copy positions, track[track.size - 1].leg + 1)
 
   // A leg that's rerouted frees items and groups, which any other may want.
-  var leg = 0, unsettled = before.size
+  var leg = 0, unsettled = legs
   while unsettled > 0 and effort > 0 {
+    decreases (effort, unsettled)
+    invariant is_varied_along(positions, track, whole.steps, variety)
+    invariant effort + (if positions != held { 1 } else { 0 }) <= old effort
+
     has_changed = reroute(edit positions, leg, whole, edit effort, track, variety, pace, jump)
-    unsettled = (if has_changed { before.size } else { unsettled }) - 1
-    leg = (leg + 1) % before.size
+    unsettled = (if has_changed { legs } else { unsettled }) - 1
+    leg = (leg + 1) % legs
   }
 
-  steadying.largest_by_leg(positions, track, jump) != before
+  positions != held and steadying.has_smaller_leg(positions, held, track, jump)
 }
 
 // Lowers one leg's largest jump and then evens it out, and returns whether it changed. The limits
@@ -83,6 +130,13 @@ fn reroute(
   pace: Pace,
   jump: pure fn(Int, Int) -> F64,
 ) -> Bool {
+  proved require suits(whole, track, variety),
+    is_varied_along(positions, track, whole.steps, variety)
+
+  claim is_varied_along(positions, track, whole.steps, variety)
+  claim effort + (if result { 1 } else { 0 }) <= old effort
+  claim terminates
+
   held = copy positions
   course = Course { ..whole, roles: roles_around(leg, held, track) }
   var search = Search(course, F64.infinity(), track, variety, pace, (from, to) => {
@@ -134,20 +188,43 @@ fn lower(
   variety: Variety,
   jump: pure fn(Int, Int) -> F64,
 ) -> F64 {
+  proved require search.is_sound(track, variety, jump), search.knows_truly(track, variety, jump)
+  proved require search.limit == F64.infinity(),
+    is_varied_along(positions, track, search.course.steps, variety)
+
+  claim is_varied_along(positions, track, (old search).course.steps, variety)
+  claim if floor >= 0.0 { result >= 0.0 }
+  claim if is_bound(floor, (old search).course, track, variety, jump) {
+    is_bound(result, (old search).course, track, variety, jump)
+  }
+
+  claim effort + (if positions != old positions { 1 } else { 0 }) <= old effort
+  claim terminates
+
   var share: Size = effort / 2
   effort -= share
-  var has_run_out = false
   search.limit = largest_jump(positions, jump)
-  while floor < search.limit {
-    finding = search.find(edit share, track, variety, jump)
-    has_run_out = finding is :gave_up
-    :found(lowered) = finding else break
-    positions = lowered
-    search.limit = largest_jump(positions, jump)
+  var lower_bound = floor
+  if search.floor() > floor { lower_bound = search.floor() }
+  while lower_bound < search.limit {
+    decreases share
+    invariant search.is_sound(track, variety, jump) and search.knows_truly(track, variety, jump)
+    invariant identical(search.course, (old search).course)
+    invariant is_varied_along(positions, track, search.course.steps, variety)
+    invariant effort + share + (if positions != old positions { 1 } else { 0 }) <= old effort
+
+    match search.find(edit share, track, variety, jump) {
+      :found(lowered) => (positions, search.limit) = (lowered, largest_jump(lowered, jump))
+      :impossible => {
+        lower_bound = search.limit
+        break
+      }
+      :gave_up => break
+    }
   }
 
   effort += share
-  if has_run_out { max(floor, search.floor()) } else { search.limit }
+  lower_bound
 }
 
 // Makes a chain evener and then steadier without a larger jump, with up to half of the effort.
@@ -160,6 +237,13 @@ fn even_out(
   pace: Pace,
   jump: pure fn(Int, Int) -> F64,
 ) {
+  proved require suits(course, track, variety),
+    is_varied_along(positions, track, course.steps, variety)
+
+  claim is_varied_along(positions, track, course.steps, variety)
+  claim effort + (if positions != old positions { 1 } else { 0 }) <= old effort
+  claim terminates
+
   var share: Size = effort / 2
   effort -= share
   largest = largest_jump(positions, jump)
@@ -169,9 +253,32 @@ fn even_out(
   search.prices = prices
 
   while search.find(edit share, track, variety, jump) is :found(evener) {
+    decreases share
+    invariant search.is_sound(track, variety, jump) and identical(search.course, course)
+    invariant is_varied_along(positions, track, course.steps, variety)
+    invariant effort + share + (if positions != old positions { 1 } else { 0 }) <= old effort
+
     positions = evener
     search.budget = prices.of_chain(positions, jump)
   }
 
   effort += share
+}
+
+// The claims are written in these terms.
+
+pub spec fn is_varied_along(positions: [Int], track: [Stop], steps: Int, variety: Variety) -> Bool {
+  is_chain(positions, track, steps) and variety.is_varied(items_on(positions, track))
+}
+
+pub spec fn bounds_varied(
+  bound: F64,
+  track: [Stop],
+  steps: Int,
+  variety: Variety,
+  jump: pure fn(Int, Int) -> F64,
+) -> Bool {
+  every rival: List<Int> {
+    if is_varied_along(rival, track, steps, variety) { not stays_below(rival, bound, jump) }
+  }
 }

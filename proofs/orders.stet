@@ -2,7 +2,7 @@
 
 part of orders
 
-spec fn is_not_past(a: Int, b: Int, track: [Stop]) -> Bool { a <= b or is_tie(b, a, track) }
+pub spec fn is_not_past(a: Int, b: Int, track: [Stop]) -> Bool { a <= b or is_tie(b, a, track) }
 
 spec fn never_falls(positions: [Int], track: [Stop]) -> Bool {
   every later in 0..positions.size {
@@ -10,7 +10,7 @@ spec fn never_falls(positions: [Int], track: [Stop]) -> Bool {
   }
 }
 
-proof fn forward_is_not_past(earlier: Int, later: Int, positions: [Int], track: [Stop]) {
+pub proof fn forward_is_not_past(earlier: Int, later: Int, positions: [Int], track: [Stop]) {
   require moves_forward(positions, track), 0 <= earlier <= later < positions.size
   decreases later
 

@@ -28,11 +28,19 @@ spec fn describes_chain(
   request: Request,
   jump: pure fn(Int, Int) -> F64,
 ) -> Bool {
-  any positions: List<Int> {
-    follows(found.chain, positions, track, request.steps) and every step, stone in found.chain {
-      stone.jump == (if step == 0 { 0.0 } else { jump(positions[step - 1], positions[step]) })
-        and every other in stone.substitutes { advice.fits(other, step, positions, track, jump) }
-    }
+  any positions: List<Int> { is_described_at(found, positions, track, request, jump) }
+}
+
+spec fn is_described_at(
+  found: Plan,
+  positions: [Int],
+  track: [Stop],
+  request: Request,
+  jump: pure fn(Int, Int) -> F64,
+) -> Bool {
+  follows(found.chain, positions, track, request.steps) and every step, stone in found.chain {
+    stone.jump == (if step == 0 { 0.0 } else { jump(positions[step - 1], positions[step]) })
+      and every other in stone.substitutes { advice.fits(other, step, positions, track, jump) }
   }
 }
 
