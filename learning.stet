@@ -69,12 +69,7 @@ pub fn Search.new(
   prove every rival: List<Int> {
     if is_varied_chain(rival, course, track, variety) { is_bounded(rival, limits, course, jump) }
   } by {
-    prove every step in 0..course.steps {
-      identical(
-        spaced(rival[step], rival[step + 1], track, variety, jump),
-        jump(rival[step], rival[step + 1]),
-      )
-    }
+    spacing_keeps_bounds(rival, limits, course, track, variety, jump)
   }
 
   anchors = List.filled_by(track.size, at => at).filter(at => track[at].is_anchor)

@@ -160,6 +160,34 @@ spec fn is_path(
     }
 }
 
+// A varied chain never makes a jump that the spacing has made infinite.
+proof fn spacing_keeps_bounds(
+  rival: [Int],
+  limits: [List<F64>],
+  course: Course,
+  track: [Stop],
+  variety: Variety,
+  jump: pure fn(Int, Int) -> F64,
+) {
+  require is_varied_chain(rival, course, track, variety), is_whole(course, track)
+  require is_bounded(rival, limits, course, (a, b) => spaced(a, b, track, variety, jump))
+
+  claim is_bounded(rival, limits, course, jump)
+
+  items = items_on(rival, track)
+  prove every step in 0..course.steps {
+    not variety.parts(track[rival[step]].item, track[rival[step + 1]].item)
+  } by {
+    prove not (variety.share_group(items[step], items[step + 1]) and variety.spacing > 0)
+  }
+
+  prove every limit: F64 {
+    if stays_below(rival, limit, jump) {
+      stays_below(rival, limit, (a, b) => spaced(a, b, track, variety, jump))
+    }
+  }
+}
+
 proof fn rival_is_sound(rival: [Int], course: Course, track: [Stop], variety: Variety) {
   require is_varied_chain(rival, course, track, variety), is_whole(course, track)
 
