@@ -1,7 +1,10 @@
 // Tries what the model's small grid can't: many items, and distances that follow no geometry.
 
 import random
-import stones { Plan, Refusal, Request, plan, plan_by_index }
+import stones {
+  Plan, Refusal, Request, Variety, VarietyRefusal, plan, plan_by_index, plan_varied_by_index,
+}
+import ./spaces { groups_of, is_varied }
 
 fn expect_sound(found: Plan, request: Request) {
   chain = found.indexes()
@@ -37,6 +40,33 @@ test "any table of distances gives a chain" (sizes: [[Magnitude; 8]; 8], count: 
     }
 
     expect_sound(found, request)
+  }
+}
+
+test "any table of distances and any limits give a varied chain, or a refusal" (
+  sizes: [[Magnitude; 8]; 8],
+  count: WaypointCount,
+  groups: [Int?; 8],
+  limits: (Int, Int?),
+  sharing_effort: Size,
+) {
+  waypoints = List.filled_by(count, at => 2 + at)
+  (spacing, cap) = each(limits, (1, limits.1), (0, some(1)))
+  variety = Variety { groups: groups.list(), spacing, cap }
+  for steps in count + 1..=8 {
+    request = Request { from: 0, to: 1, steps, waypoints, sharing_effort }
+    found = plan_varied_by_index(
+      8,
+      request,
+      variety,
+      (from, to) => sizes[from][to].size,
+    ) catch refusal {
+      expect refusal is Refusal(:too_many_steps(_)) | VarietyRefusal(_)
+      continue
+    }
+
+    expect_sound(found, request)
+    expect is_varied(variety, groups_of(variety, found.indexes()))
   }
 }
 

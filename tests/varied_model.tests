@@ -8,7 +8,8 @@ import ./model {
   expect_substitutes, has_smaller_leg, is_better, line, plane,
 }
 import ./spaces {
-  Space, anchor_steps, anchors_of, groups_of, is_varied, largest_jump, plan_in, roughness, rows_of,
+  Space, anchor_steps, anchors_of, eligible, groups_of, is_varied, largest_jump, plan_in, roughness,
+  rows_of,
 }
 
 const ample_effort = 1_000_000_000
@@ -201,4 +202,59 @@ test "it agrees with the model on distances that follow no geometry" (
   }))
 
   expect_like_model(Space { squares }, count, seed)
+}
+
+// Returns the least sum of squares of any varied chain in the fixed order whose squares are within
+// the limit. It merges chains that have the same future, so it can take more items.
+fn least_roughness(space: Space, request: Request, variety: Variety, limit: Int) -> Int? {
+  row = [request.from] + eligible(space, request, request.from, request.to) + [request.to]
+  var ways: List<(Int, List<Int?>, Int)> = [(0, groups_of(variety, [request.from]), 0)]
+  for _ in 0..request.steps {
+    var longer = Map<(Int, List<Int?>, List<Int>), (Int, List<Int?>, Int)>()
+    for (from, groups, total) in ways {
+      for to in from + 1..row.size {
+        square = space.squares[row[from]][row[to]]
+        if square > limit { continue }
+        next = groups + [variety.groups[row[to]]]
+        if not is_varied(variety, next) { continue }
+        key = (to, copy next.last_items(variety.spacing), next.filter_map(group => group).sorted())
+        edit best = longer.get_or_insert(key, (to, next, total + square))
+        best.2 = min(best.2, total + square)
+      }
+    }
+
+    ways = longer.values()
+  }
+
+  ways.filter(way => way.0 == row.size - 1).map(way => way.2).min()
+}
+
+test "no chain in the fixed order is smoother or evener, among 30 items" {
+  var rng = random.new(319 + each(0..12))  // The last of these has no varied chain.
+  points = [(0, 15), (30, 15)] + List.filled_by(28, _ => (rng.below(31), rng.below(31)))
+  space = Space {
+    squares: points.map(a => points.map(b => (a.0 - b.0).pow(2) + (a.1 - b.1).pow(2))),
+  }
+
+  request = Request { from: 0, to: 1, steps: 9 }
+  variety = Variety {
+    groups: points.map(_ => some(rng.below(4))),
+    spacing: 1 + rng.below(2),
+    cap: 3,
+  }
+
+  found = varied_plan(space, request, variety) catch VarietyRefusal(:no_varied_chain) {
+    expect least_roughness(space, request, variety, Int.max_value()) is none
+    return
+  }
+
+  chain = found.indexes()
+  expect_forward(space, request, chain)
+  expect is_varied(variety, groups_of(variety, chain))
+  largest = List.filled_by(9, at => space.squares[chain[at]][chain[at + 1]]).max()
+    else panic("it has steps")
+  expect least_roughness(space, request, variety, largest - 1) is none
+  if least_roughness(space, request, variety, largest) is some(least) {
+    expect roughness(space, chain) <= least
+  }
 }
