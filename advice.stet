@@ -45,21 +45,25 @@ pub fn substitutes(
     every substitute in found { has_room(substitute.item, step, positions, track, variety) }
   }
 
-  used = Set.of(items_at(positions, track))
+  items = items_at(positions, track)
+  used = Set.of(items)
   List.filled_by(positions.size, step => {
-    substitutes_at(step, positions, used, track, limit, variety, jump)
+    substitutes_at(step, positions, items, used, track, limit, variety, jump)
   })
 }
 
 fn substitutes_at(
   step: Int,
   positions: [Int],
+  items: [Int],
   used: Set<Int>,
   track: [Stop],
   limit: Size,
   variety: Variety,
   jump: pure fn(Int, Int) -> F64,
 ) -> List<Substitute> {
+  proved require items == items_on(positions, track)
+
   claim if every position in positions {
     0 <= position < track.size and used.has(track[position].item)
   } {
@@ -70,7 +74,6 @@ fn substitutes_at(
 
   if track[positions[step]].is_anchor { return [] }
   (before, here, after) = (positions[step - 1], positions[step], positions[step + 1])
-  items = items_at(positions, track)
   var offers = List<Offer>()
   for spare, stop in track {
     invariant if every position in positions {
@@ -134,7 +137,7 @@ pub fn widest_gap(
       spare_items: spares.count(spare => {
         lies_in(spare, from, to, track, jump) and variety.admits(track[spare].item, behind, ahead)
       }),
-      barred: variety.barred(behind, ahead),
+      barred: variety.barred(items, after + 1),
     }
   })
 

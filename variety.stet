@@ -98,9 +98,9 @@ pub fn Variety.admits(self, item: Int, before: [Int], after: [Int]) -> Bool {
   not @bars(group, before, after)
 }
 
-// Returns the groups that can't go between these two parts of a varied chain, in rising order.
-pub fn Variety.barred(self, before: [Int], after: [Int]) -> List<Int> {
-  @groups_in(before + after).filter(group => @bars(group, before, after))
+// Returns the groups that can't be added to a varied chain before this step, in rising order.
+pub fn Variety.barred(self, chain: [Int], step: Size) -> List<Int> {
+  @groups_in(chain).filter(group => @bars(group, chain[..step], chain[step..]))
 }
 
 fn Variety.bars(self, group: Int, before: [Int], after: [Int]) -> Bool {
