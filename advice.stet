@@ -42,7 +42,9 @@ pub fn substitutes(
   }
 
   claim every step, found in result {
-    every substitute in found { has_room(substitute.item, step, positions, track, variety) }
+    every substitute in found {
+      has_room(substitute.item, step, items_on(positions, track), variety)
+    }
   }
 
   items = items_at(positions, track)
@@ -62,15 +64,13 @@ fn substitutes_at(
   variety: Variety,
   jump: pure fn(Int, Int) -> F64,
 ) -> List<Substitute> {
-  proved require items == items_on(positions, track)
-
   claim if every position in positions {
     0 <= position < track.size and used.has(track[position].item)
   } {
     every substitute in result { fits(substitute, step, positions, track, jump) }
   }
 
-  claim every substitute in result { has_room(substitute.item, step, positions, track, variety) }
+  claim every substitute in result { has_room(substitute.item, step, items, variety) }
 
   if track[positions[step]].is_anchor { return [] }
   (before, here, after) = (positions[step - 1], positions[step], positions[step + 1])
@@ -82,9 +82,7 @@ fn substitutes_at(
       every offer in offers { fits(offer.substitute, step, positions, track, jump) }
     }
 
-    invariant every offer in offers {
-      has_room(offer.substitute.item, step, positions, track, variety)
-    }
+    invariant every offer in offers { has_room(offer.substitute.item, step, items, variety) }
 
     if used.has(stop.item) or not keeps_progress(stop, track[before], track[after]) { continue }
     if not variety.admits(stop.item, items[..step], items[step + 1..]) { continue }
@@ -193,13 +191,6 @@ pub spec fn is_spare(item: Int, step: Int, positions: [Int], track: [Stop]) -> B
 }
 
 // The item can take this step's place without breaking a limit on variety.
-pub spec fn has_room(
-  item: Int,
-  step: Int,
-  positions: [Int],
-  track: [Stop],
-  variety: Variety,
-) -> Bool {
-  items = items_on(positions, track)
+pub spec fn has_room(item: Int, step: Int, items: [Int], variety: Variety) -> Bool {
   0 <= step < items.size and variety.has_room(item, items[..step], items[step + 1..])
 }

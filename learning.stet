@@ -28,6 +28,9 @@ pub data Search {
   prices: Prices? = none,
   budget: Price = priceless,
 
+  // This tries the latest sources first, which makes a rough chain but seldom runs out of items.
+  is_cautious: Bool = false,
+
   lessons: Map<(Int, Int), List<Lesson>> = Map(),  // These are by position and step.
 
   // Only these items are obstacles to themselves. Blaming every repeat would make a lesson for each
@@ -334,6 +337,7 @@ fn Search.sources(
     (from, item) = (source.position, track[source.position].item)
     (
       rest.has(item),
+      if @is_cautious { -@pace.places[from] } else { 0.0 },
       plus(source.price, @least_price(from, step)),
       max(source.size, @limits[from][step]),
       if variety.group_of(item) is some(group) { variety.count_in(rest, group) } else { 0 },

@@ -231,7 +231,7 @@ fn describe(
     and identical(result.lower_bound, lower_bound)
   claim every step, stone in result.chain {
     every other in stone.substitutes {
-      advice.has_room(other.item, step, chosen.positions, track, variety)
+      advice.has_room(other.item, step, items_on(chosen.positions, track), variety)
     }
   }
 

@@ -1,6 +1,6 @@
 // Chooses a varied chain, when the one that would be chosen without limits isn't.
 
-import ./learning { Search, is_bound, is_varied_chain, is_whole, spaced, suits }
+import ./learning { Finding, Search, is_bound, is_varied_chain, is_whole, spaced, suits }
 import ./prices { Prices }
 import ./request { Request }
 import ./search { Course, Pace, Role, largest_jump, stays_below, stays_within }
@@ -51,7 +51,7 @@ pub fn choose(
 
   var effort = request.sharing_effort
   var search = Search(whole, F64.infinity(), track, variety, pace, jump)
-  var positions = match search.find(edit effort, track, variety, jump) {
+  var positions = match find_any(edit search, edit effort, track, variety, jump) {
     :found(first) => first
     :impossible => fail :no_varied_chain
     :gave_up => fail :out_of_effort
@@ -81,6 +81,35 @@ pub fn choose(
   }
 
   Choice { positions, lower_bound }
+}
+
+// Finds a first chain. Aiming for a smooth one can leave the search with too many steps among a few
+// groups, so that only gets half of the effort.
+fn find_any(
+  edit search: Search,
+  edit effort: Size,
+  track: [Stop],
+  variety: Variety,
+  jump: pure fn(Int, Int) -> F64,
+) -> Finding {
+  proved require search.is_sound(track, variety, jump), search.knows_truly(track, variety, jump)
+
+  claim search.is_sound(track, variety, jump) and search.knows_truly(track, variety, jump)
+  claim identical(search.course, (old search).course) and search.limit == (old search).limit
+  claim if result is :found(positions) { is_varied_chain(positions, search.course, track, variety) }
+  claim if result is :impossible { is_bound(search.limit, search.course, track, variety, jump) }
+  claim terminates
+
+  var share: Size = effort / 2
+  effort -= share
+  finding = search.find(edit share, track, variety, jump)
+  effort += share
+  if finding is not :gave_up { return finding }
+
+  search.is_cautious = true
+  cautious = search.find(edit effort, track, variety, jump)
+  search.is_cautious = false
+  cautious
 }
 
 // Reroutes legs until none gets better, with its steps and the rest of the chain as they stand.

@@ -170,9 +170,10 @@ proof fn spacing_keeps_bounds(
   jump: pure fn(Int, Int) -> F64,
 ) {
   require is_varied_chain(rival, course, track, variety), is_whole(course, track)
-  require is_bounded(rival, limits, course, (a, b) => spaced(a, b, track, variety, jump))
 
-  claim is_bounded(rival, limits, course, jump)
+  claim if is_bounded(rival, limits, course, (a, b) => spaced(a, b, track, variety, jump)) {
+    is_bounded(rival, limits, course, jump)
+  }
 
   items = items_on(rival, track)
   prove every step in 0..course.steps {

@@ -52,7 +52,7 @@ proof fn follower_stays_varied(
   require follows(chain, positions, track, steps), variety.is_varied(items_on(positions, track))
   require every step, stone in chain {
     every other in stone.substitutes {
-      advice.has_room(other.item, step, positions, track, variety)
+      advice.has_room(other.item, step, items_on(positions, track), variety)
     }
   }
 

@@ -190,6 +190,10 @@ test "a playlist comes back from 2,000 songs" {
   expect playlist(100, 20, 20, each(0..3), spacing: 2, cap: 3).chain.size == 21
 }
 
+test "a long playlist comes back, though the smoothest way leads in among too few artists" {
+  expect playlist(50, 20, 60, seed: 4, spacing: 3, cap: 4).chain.size == 61
+}
+
 test "substitutes that would break a limit don't use up the number that was asked for" {
   row = row_of("0A 4B 8C 9A 10C 11D 13B 14E 20D")
   expect row.show(row.plan(row.request(2), spacing: 1)) == "0A 10C (8C 13B 14E) 20D"
