@@ -379,8 +379,6 @@ fn Search.excuse(
   if obstacle_to(item, rest, variety) is some(obstacle) { return Lesson { obstacles: [obstacle] } }
   if @lessons.get((position, step)) is some(lessons) {
     for lesson in reverse lessons {
-      invariant effort <= old effort
-
       spend(edit effort, rest.size)
       if lesson.least >= allowance and lesson.obstacles.all(each => each.is_in(rest, variety)) {
         return lesson

@@ -73,10 +73,7 @@ pub fn Variety.allows(self, chain: [Int]) -> Bool {
   claim if result { @is_varied(chain) }
 
   for step in reverse 0..chain.size {
-    invariant @is_varied(chain[step..])
-
     if not @admits(chain[step], [], chain[step + 1..]) { return false }
-    proof stays_varied_before(step, chain, self)
   }
 
   true

@@ -1,9 +1,9 @@
 // Chooses a varied chain, when the one that would be chosen without limits isn't.
 
-import ./learning { Finding, Search, is_bound, is_varied_chain, is_whole, spaced, suits }
+import ./learning { Finding, Search, is_bound, is_varied_chain, spaced, suits }
 import ./prices { Prices }
 import ./request { Request }
-import ./search { Course, Pace, Role, largest_jump, stays_below, stays_within }
+import ./search { Course, Pace, Role, largest_jump, stays_below }
 import ./sharing
 import ./steadying
 import ./track as tracks { Stop, has_ends, is_chain, items_on, repeats_only_across_legs }

@@ -175,17 +175,8 @@ proof fn spacing_keeps_bounds(
     is_bounded(rival, limits, course, jump)
   }
 
-  items = items_on(rival, track)
   prove every step in 0..course.steps {
     not variety.parts(track[rival[step]].item, track[rival[step + 1]].item)
-  } by {
-    prove not (variety.share_group(items[step], items[step + 1]) and variety.spacing > 0)
-  }
-
-  prove every limit: F64 {
-    if stays_below(rival, limit, jump) {
-      stays_below(rival, limit, (a, b) => spaced(a, b, track, variety, jump))
-    }
   }
 }
 
@@ -254,9 +245,6 @@ proof fn excuse_is_true(
         not obstacle.holds(items_on(rival, track), step + 1, variety)
       }
     }
-  } by {
-    rival_is_sound(rival, search.course, track, variety)
-    obstacles.barred_item_is_not_before(obstacle, items_on(rival, track), step + 1, variety)
   }
 }
 
@@ -292,14 +280,6 @@ proof fn still_misses_none(
       ) {
     misses_none(landing, step, limit, course, track, variety, jump)
   }
-
-  prove every rival: List<Int> {
-    if step > 0
-        and meets(rival, landing.position, step, landing.tried.obstacles, step, track, variety) {
-      meets(rival, before.position, step, before.tried.obstacles, step, track, variety)
-        and meets(rival, rival[step - 1], step - 1, lesson.obstacles, step, track, variety)
-    }
-  }
 }
 
 // This item, with the later obstacles after it, makes up all of the obstacles.
@@ -329,20 +309,10 @@ proof fn dead_end_is_true(
   claim if misses_none(landing, step, limit, course, track, variety, jump) {
     is_true(lesson, landing.position, step, limit, course, track, variety, jump)
   }
-
-  prove every rival: List<Int> {
-    if meets(rival, landing.position, step, lesson.obstacles, step + 1, track, variety) {
-      meets(rival, landing.position, step, landing.tried.obstacles, step, track, variety)
-    }
-  }
 }
 
 proof fn has_varied_items(positions: [Int], items: [Int], track: [Stop], variety: Variety) {
   require items_on(positions, track) == items, variety.is_varied(items[0..])
 
   claim variety.is_varied(items_on(positions, track))
-
-  prove every group: Int {
-    variety.tally(items_on(positions, track), group) == variety.tally(items[0..], group)
-  }
 }

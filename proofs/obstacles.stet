@@ -22,25 +22,6 @@ pub spec fn is_sound(chain: [Int], variety: Variety) -> Bool {
   variety.is_varied(chain) and chain.all_distinct(item => item)
 }
 
-pub proof fn barred_item_is_not_before(
-  obstacle: Obstacle,
-  chain: [Int],
-  first: Int,
-  variety: Variety,
-) {
-  require is_sound(chain, variety),
-    0 < first <= chain.size,
-    obstacle.bars(chain[first - 1], variety)
-
-  claim not obstacle.holds(chain, first, variety)
-
-  if obstacle is :many(group, _) {
-    prove variety.tally(chain, group)
-      == variety.tally(chain[..first], group) + variety.tally(chain[first..], group)
-    prove variety.tally(chain[..first], group) >= 1
-  }
-}
-
 pub proof fn barred_items_are_not_before(
   obstacle: Obstacle,
   items: [Int],
@@ -55,8 +36,6 @@ pub proof fn barred_items_are_not_before(
 
   if obstacle is :many(group, _) {
     varieties.part_has_no_more(items, chain[..first], group, variety)
-    prove variety.tally(chain, group)
-      == variety.tally(chain[..first], group) + variety.tally(chain[first..], group)
   }
 }
 
@@ -143,13 +122,10 @@ proof fn too_few_are_kept(
       }
     } by {
       varieties.spacing_limits_tally(needed, spacing, group, chain, variety)
-      prove variety.tally(head, group) <= most
+
+      // What the rest has of a group leaves that much less of its cap for the head.
       prove variety.tally(head, group) + variety.tally(chain[first..], group)
         <= variety.tally(chain, group)
-    }
-
-    prove every step in 0..needed {
-      is_counted(chain[step], kept, most, obstacles, rest, variety)
     }
 
     varieties.no_more_than_kept(head, kept, variety)

@@ -47,10 +47,8 @@ pub proof fn spacing_limits_tally(
       earlier = max(length - 1 - spacing, 0)
       spacing_limits_tally(earlier, spacing, group, chain, variety)
       prove variety.tally(chain[earlier..length - 1], group) == 0
-      prove variety.tally(chain[..length], group) == variety.tally(chain[..earlier], group) + 1
     } else {
       spacing_limits_tally(length - 1, spacing, group, chain, variety)
-      prove variety.tally(chain[..length], group) == variety.tally(chain[..length - 1], group)
     }
   }
 }
