@@ -31,16 +31,18 @@ With a spacing or a cap:
 - Progress is rounded to 12 decimal places. That hides the noise in a square root, except for an item that's more than about 80 times the leg's length away, which may fall just outside the leg if it's level with an end.
 - In the fixed order of items with equal progress, the one whose distance from the start less its distance to the end is smaller comes first, and then the one with the lower index.
 - A chain's own order is the fixed one, with the chain's items trading places to come as it takes them.
-- The chain is the one that the fixed order gives, unless another order lowers the largest jump of the whole chain or of a leg. If sharing has run out of effort, the whole chain is only reordered to beat the fixed order's lower bound.
+- Unless limits on variety rule it out, the chain is the one that the fixed order gives, unless another order lowers the largest jump of the whole chain or of a leg. If sharing has run out of effort, the whole chain is only reordered to beat the fixed order's lower bound.
 - With waypoints, the search for other orders spends at most half of its effort on the whole chain, and then on each leg at most half of what's left once the leg's bound is paid for.
 - If a leg's ends are at distance 0, only items at distance 0 from both are eligible for it.
 - A distance that's negative, infinite or not a number refuses the request, if it's measured to place an item or to choose the chain. That includes both directions between any two tied items, whatever the effort. Excluded items are never measured.
-- A plan whose effort runs out is returned, and isn't refused. Its lower bound is no less than the best largest jump if items could be repeated freely.
-- Any unused eligible item whose progress is between a position's neighbors', or level with either, can be its substitute.
+- A plan whose effort runs out is returned, and isn't refused, unless no varied chain has been found. Its lower bound is no less than the best largest jump if items could be repeated freely.
+- Any unused eligible item whose progress is between a position's neighbors', or level with either, can be its substitute, if the chain stays varied.
 - Substitutes are ranked by the larger of the two jumps that they'd make, then by the smaller, then by whose progress is nearest to that of the item that they replace, and then in the fixed order. A difference in nearness that rounding could explain doesn't count.
 - An item at distance 0, both ways, from an end of a gap doesn't count as lying in it. Any other that's level with an end counts only if it would split the gap into two smaller jumps.
 - Of gaps that tie in size and in unused items, the first is reported.
 - A program that sets no limits never has to handle a refusal about them. Those come after all the others, even a bad distance.
 - There has to be one group, or none, for each item, even if both limits are off. So an empty list of groups is refused, and not taken to mean that no item has one. A group may be negative.
-- A substitute that would break a limit isn't offered, and doesn't use up the number that was asked for.
-- A gap bars each group whose item, added there, would break a limit. Items of those groups don't count as lying in it.
+- The search for a varied chain compares evenness and steadiness over every order of ties, so the fixed order has no say in it.
+- That search may spend all of its effort on finding a first chain. After that, each part of it spends at most half of what's left.
+- With no effort, a request whose chain isn't varied already is always refused. It's still told that no varied chain exists where that needs no search, as when there are too few groups to fill one spacing.
+- A substitute that would break a limit doesn't use up the number that was asked for.

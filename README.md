@@ -25,7 +25,7 @@ Items are of any type, and are named by their indexes. A distance has to be fini
 | `waypoints` | Items to visit on the way, in order. They split the chain into *legs*, and the steps go to the legs that need them. |
 | `excluded` | Items to leave out. |
 | `max_substitutes` | How many to offer for each position. The default is 3. |
-| `sharing_effort` | How long to search when legs want the same items, and as long again when items tie (see below). |
+| `sharing_effort` | How long to search when legs want the same items, and as long again when items tie, and again for variety (see below). |
 
 | Plan | |
 |-|-|
@@ -37,6 +37,56 @@ Items are of any type, and are named by their indexes. A distance has to be fini
 A substitute is an unused eligible item whose progress is between its neighbors', or level with either. They're ranked by the larger of their two jumps, then by the smaller, and then by how near their progress is to that of the item that they replace. One may make the chain rougher, so compare its `larger_jump` with the plan's `largest_jump`. Each assumes that the rest of the chain stays as it is, so two of them may clash.
 
 A request that can't be met fails with a `Refusal` that says why. For example, `:too_many_steps(most)` holds the most steps that there are items for.
+
+## Variety
+An artist's songs are alike, so the smoothest playlist stays with one artist. To keep that from happening, give each item a *group* and call `plan_varied`, or `plan_varied_by_index`:
+
+```stet
+import local/stones { Request, Variety }
+
+fn main() {
+  tempos = [60.0, 70.0, 73.0, 80.0, 84.0, 90.0, 92.0, 100.0]
+  artists: List<Int?> = [1, 1, 2, 2, 3, 3, 1, 4]
+  request = Request { from: 0, to: 7, steps: 4 }
+  variety = Variety { groups: artists, spacing: 1 }
+  plan = stones.plan_varied(tempos, request, variety, (a, b) => (a - b).abs())
+
+  // Without variety, this would be [60, 70, 80, 90, 100], which starts with two songs by artist 1.
+  Console.print("{plan.indexes().map(item => tempos[item])}")  // [60, 73, 84, 92, 100]
+  Console.print("{plan.gap.barred}")  // [1, 2]
+}
+```
+
+| Variety | |
+|-|-|
+| `groups` | One for each item: a whole number, or `none` for an item that's never limited. |
+| `spacing` | At least this many other items stand between any two of one group, so 1 means never back to back. The default is 0. |
+| `cap` | No group has more items than this in the chain. The default is `none`. |
+
+Endpoints and waypoints count, and both limits run across the whole chain. A chain that keeps them is *varied*. If the chain that `plan` gives is varied, you get that one. Otherwise you get the best varied chain by the measures below, as far as the effort allows, and `lower_bound` is true of varied chains.
+
+A substitute is only offered if the chain stays varied with it. The gap's `barred` lists the groups whose item would break a limit if it were added there, and their items don't count as spare.
+
+Any `Refusal` comes first. After those, a request may fail with a `VarietyRefusal`:
+
+| VarietyRefusal | |
+|-|-|
+| `negative_spacing`, `cap_below_one`, `wrong_group_count(items)` | The limits make no sense. |
+| `over_cap(group)` | The endpoints and waypoints alone exceed the cap. This is the lowest such group. |
+| `no_varied_chain` | There is none. If the cap leaves too few items, you're told so whatever the effort. |
+| `out_of_effort` | None was found, but more `sharing_effort` might find one. |
+
+This is how far the default effort went, on drawn songs with four measures. A request is *settled* if its `lower_bound` equals its `largest_jump`, or it's shown to have no varied chain.
+
+| Artists × songs | Steps | Spacing, cap | Settled | Slowest |
+|-|-|-|-|-|
+| 20 × 10 | 12 | 2, 3 | all of 2,000 | 0.01 s |
+| 20 × 10 | 12 | 0, 1 | all of 300 | 0.1 s |
+| 100 × 20 | 20 | 2, 3 | 299 of 300 | 0.3 s |
+| 100 × 20 | 20 | 0, 1 | 91 of 100 | 0.6 s |
+| 50 × 20 | 60 | 3, 4 | 8 of 50 | 2.3 s |
+
+All the others got a plan, but for one of the last row. Chains of 300 steps came back unsettled, and 1,000 steps ran out of effort with no chain. With 30 steps, 10,000 songs took 2 s and 70,000 took 3 minutes. 10,000 exercises on five levels took 3 s, and 38 s by way of a waypoint.
 
 ## How it chooses
 An item's *progress* on a leg is how far along it lies, from 0 to 1: `(a² - b² + d²) / 2d²`, where `a` is its distance from the leg's start, `b` is its distance to the end, and `d` is the leg's length. For points in space, that's where its shadow falls on the line between the ends. An item is *eligible* for a leg if it's in that range and isn't excluded. If `a` or `b` is more than `d`, it also has to be in range when each distance is the mean of its two directions. That keeps a one-way distance from letting in items that are behind the start. A *forward* chain takes each leg's items in order of progress, and may take items that *tie* in progress in any order.
@@ -56,11 +106,14 @@ Finding the best order of ties is just as hard. The chain is first chosen with t
 
 If `lower_bound` equals `largest_jump`, no forward chain has a smaller largest jump. If it's less, the effort ran out, and more might do better. With 60 items and 10 steps, on three ratings from 1 to 5 or on eight yes-or-no tags, the default settled all of 8,838 drawn requests. With 20 steps on the ratings, it settled 99 in 100, and a chain that needs most of a large tie's items may never be settled.
 
+The best varied chain is NP-hard to find too. That search takes ties in any order. It finds a first chain, lowers its largest jump, evens it out and steadies it, and then does the same for each leg with the rest of the chain held still.
+
 Time grows as steps × items², and memory as steps × items, where an item counts once for each leg that it's eligible for. With points in a plane and 30 steps, 1,000 items took 14 ms, 10,000 took 0.9 s and 70,000 took 45 s. Going out and back through 10,000 took 17 s. Items that share a few levels are slower: 10,000 on five levels took 4 s, and a minute out and back. Ordering ties makes such a course about a tenth slower, and a fine grid about a third. Large ties of different items cost more, even with no effort, as each pair in them may be measured once for each step: 10,000 items with 16 tags took up to 16 s, where the fixed order alone takes 4 s.
 
 ## Limits
 - Evenness and steadiness aren't compared over every order of ties. Each leg is the best in the order that it takes them, and no worse than in the fixed order. So listing tied items another way may give an evener or steadier chain.
 - If the effort runs out, a leg may have a larger jump than another order would give it, even where `lower_bound` equals `largest_jump`.
+- If the search for a varied chain runs out of effort, the chain may not be the evenest or steadiest, even where `lower_bound` equals `largest_jump`.
 - When legs want the same items, the whole chain may not be the evenest or steadiest possible.
 - Steps are shared out before each leg's own largest jump is lowered, and then again within the lowered jumps. So a chain that jumps further on one leg and less far on another is now and then evener or steadier, and is missed.
 - An item that's further from an end than the leg is long stays eligible, as it may be off to one side. Under a distance that levels off, as a logarithm of the difference does, an item behind the start looks just the same, so exclude those yourself.
@@ -83,6 +136,14 @@ Of every call:
 - \* It comes to an end, as long as your distance does.
 - \* A request that makes sense is only refused if it has no forward chain, or for a distance that really is negative, infinite or not a number, between items that weren't excluded.
 
+With limits on variety, `plan_varied_by_index` claims these in their place, and `plan_varied` claims those marked * again:
+- \* The chain is varied, whatever the effort, and stays so with any one substitute swapped in.
+- \* What's said above of the chain's length, endpoints, waypoints, repeats, exclusions and progress still holds, and so does what's said of `jump`, `largest_jump` and the gap's size.
+- Any one substitute can be swapped in, as above.
+- \* Every varied forward chain of that length, in whatever order it takes ties, has a jump of at least `lower_bound`.
+- \* `no_varied_chain` is only given if there's no varied forward chain. A `Refusal` is only given as above, and a limit is only blamed if it's at fault. Nothing is proved about when `out_of_effort` is given.
+- \* Every call comes to an end, as long as your distance does.
+
 The proofs stop here:
 - They take the formula for progress as given, and so which items are eligible. The code and the claims share it.
 - They suppose that your distance returns, and gives the same answer each time. They don't rule out a panic, or say how long a call takes.
@@ -98,3 +159,9 @@ The tests compare plans with a model that tries every forward chain through up t
 - That steadying only adds to the whole chain's sum of squares if it lowers some leg's own largest jump.
 - That there are any substitutes, that they're the best ones and come best first, which of several largest jumps is the gap, and its count of spare items.
 - Which reason a request that makes no sense is given, and the numbers in a refusal about steps or items.
+
+Plans with variety are compared with a model that tries every varied chain through 9 items, and with a plain search through 30. Only the tests cover:
+- That enough effort finds a varied chain if there is one, makes `lower_bound` equal `largest_jump`, gives each leg its best by all three measures, and shares the steps between legs.
+- That a chain which is varied already is kept, and that `lower_bound` is no less than without the limits.
+- That a cap which leaves too few items is refused at any effort, the order of the refusals, and that `over_cap` names the lowest group.
+- That no substitute which would fit is left out, and which groups the gap bars.

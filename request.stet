@@ -11,7 +11,8 @@ pub data Request {
   // Limits the search for the best way to share items that several legs want, where one try costs
   // steps + 50 for each pair of items on a leg. The search for the best order of tied items gets as
   // much again, and pays steps + 50 for each jump that it considers. With a cheap distance, each
-  // search takes under a second.
+  // search takes under a second. The search for a varied chain gets as much again too, and may take
+  // two.
   sharing_effort: Size = 1_000_000_000,
 }
 

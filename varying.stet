@@ -12,7 +12,8 @@ import ./variety { Variety, VarietyRefusal }
 // No varied chain has a largest jump below lower_bound.
 pub data Choice { positions: List<Int>, lower_bound: F64 }
 
-// No chain at all may have a largest jump below the floor.
+// Returns the smoothest varied chain, or the best that it found if the effort ran out. The floor is
+// the lower bound without limits.
 pub fn choose(
   floor: F64,
   track: [Stop],
