@@ -1,7 +1,9 @@
 # Notes
 
 ## Open questions about the spec
-None. README.md gives the limits that the owner has accepted.
+- **What if two skipped items get in each other's way?** They may be neighbors, want the same substitute, or want the last room that a limit leaves for a group. The ticket doesn't say, so they give way one at a time, from the start of the chain. Each takes the best substitute for the chain as it then stands, where the earlier replacements are in and the later skipped items still count. No choice is taken back, so a request can be refused though other choices would have worked. With items 0 4 10 13 20 30 and the chain 0 10 20 30, skipping 10 and 20 gives 10's position to 13 and leaves nothing for 20's, though 0 4 13 30 is a forward chain. Should an item settle for a worse substitute to prevent that?
+
+README.md gives the limits that the owner has accepted.
 
 ## Rules that must always hold
 1. My chain has exactly the steps that I asked for, starts and ends where I said, and visits my waypoints in order.
@@ -22,6 +24,12 @@ With a spacing or a cap:
 13. No varied forward chain of my length has a largest jump below my plan's lower bound, which is no less than without the limits. Given enough effort, my largest jump equals that bound, and no leg could have a smaller one, with its steps and the rest of the chain as they stand.
 14. I'm only told that no varied chain exists when that's true, and I'm always told so if the cap leaves too few eligible items. If the effort runs out, I get the best varied chain that was found, or a refusal that says that none was.
 
+With items to skip:
+
+15. No item that I skip is in my chain or among its substitutes.
+16. Every item that I don't skip keeps the position that it had.
+17. My lower bound is the one that I'd get without skipping, and no chain beats it, as rules 4 and 13 say. Rules 1 to 3, 6 and 11 hold of the chain that I get. The rest are about the chain before the replacements, so a request that passes rules 5 and 14 may still be refused for what it skips.
+
 ## Other rules
 - An item behind a leg's start or past its end is never used to make up the length. But a distance that levels off can make one look as if it were off to one side.
 - The same request always gets the same plan, even where chains tie on all three measures or every leg has length 0.
@@ -40,9 +48,11 @@ With a spacing or a cap:
 - Substitutes are ranked by the larger of the two jumps that they'd make, then by the smaller, then by whose progress is nearest to that of the item that they replace, and then in the fixed order. A difference in nearness that rounding could explain doesn't count.
 - An item at distance 0, both ways, from an end of a gap doesn't count as lying in it. Any other that's level with an end counts only if it would split the gap into two smaller jumps.
 - Of gaps that tie in size and in unused items, the first is reported.
-- A program that sets no limits never has to handle a refusal about them. Those come after all the others, even a bad distance.
+- A program that sets no limits never has to handle a refusal about them, and the same goes for skips. Refusals about limits come after the plain ones, even a bad distance, and refusals about skips come last.
 - There has to be one group, or none, for each item, even if both limits are off. So an empty list of groups is refused, and not taken to mean that no item has one. A group may be negative.
 - The search for a varied chain compares evenness and steadiness over every order of ties, so the fixed order has no say in it.
 - That search may spend all of its effort on finding a first chain. After that, each part of it spends at most half of what's left.
 - With no effort, a request whose chain isn't varied already is always refused. It's still told that no varied chain exists where that needs no search, as when there are too few groups to fill one spacing.
 - A substitute that would break a limit doesn't use up the number that was asked for.
+- An item may be both skipped and excluded, and is then just excluded.
+- A skipped item is measured like any other, so a bad distance to it refuses the request.
