@@ -1,7 +1,7 @@
 // Says what else could go in a finished chain, and what's missing from it. A spare is a stop whose
-// item the chain doesn't use.
+// item the chain doesn't use, and that isn't skipped.
 
-import ./track { Stop, items_at, items_on, shift_between }
+import ./track { Stop, items_at, items_on, position_of, shift_between }
 import ./variety { Variety }
 
 pub data Substitute {
@@ -18,7 +18,7 @@ pub data Gap {
 
   // How many unused items already lie in the gap. If there are some, more steps may also close it.
   // A duplicate of an end doesn't count, and an item that's level with an end only counts if it
-  // would split the gap into two smaller jumps. Nor does an item of a barred group.
+  // would split the gap into two smaller jumps. Nor does a skipped item, or one of a barred group.
   spare_items: Int,
 
   // The groups whose item, added in the gap, would break a limit on variety, in rising order.
@@ -32,6 +32,7 @@ data Offer { substitute: Substitute, smaller_jump: F64, shift: F64 }
 // Returns the best substitutes for each step of a chain, best first. An anchor has none.
 pub fn substitutes(
   positions: [Int],
+  skipped: [Int],
   track: [Stop],
   limit: Size,
   variety: Variety,
@@ -48,24 +49,46 @@ pub fn substitutes(
   }
 
   items = items_at(positions, track)
-  used = Set.of(items)
+  taken = taken_by(items, skipped)
   List.filled_by(positions.size, step => {
-    substitutes_at(step, positions, items, used, track, limit, variety, jump)
+    substitutes_at(step, positions, items, taken, track, limit, variety, jump)
   })
+}
+
+// Returns the position of the best substitute for one step of a chain, if it has any.
+pub fn best_substitute(
+  step: Int,
+  positions: [Int],
+  skipped: [Int],
+  track: [Stop],
+  variety: Variety,
+  jump: pure fn(Int, Int) -> F64,
+) -> Int? {
+  items = items_at(positions, track)
+  ranked = substitutes_at(step, positions, items, taken_by(items, skipped), track, 1, variety, jump)
+  best = try ranked.first()
+  position_of(best.item, track[positions[step + 1]].leg, track)
+}
+
+// Returns the items that aren't spare.
+fn taken_by(chain: [Int], skipped: [Int]) -> Set<Int> {
+  var taken = Set.of(chain)
+  taken.extend(skipped)
+  taken
 }
 
 fn substitutes_at(
   step: Int,
   positions: [Int],
   items: [Int],
-  used: Set<Int>,
+  taken: Set<Int>,
   track: [Stop],
   limit: Size,
   variety: Variety,
   jump: pure fn(Int, Int) -> F64,
 ) -> List<Substitute> {
   claim if every position in positions {
-    0 <= position < track.size and used.has(track[position].item)
+    0 <= position < track.size and taken.has(track[position].item)
   } {
     every substitute in result { fits(substitute, step, positions, track, jump) }
   }
@@ -77,14 +100,14 @@ fn substitutes_at(
   var offers = List<Offer>()
   for spare, stop in track {
     invariant if every position in positions {
-      0 <= position < track.size and used.has(track[position].item)
+      0 <= position < track.size and taken.has(track[position].item)
     } {
       every offer in offers { fits(offer.substitute, step, positions, track, jump) }
     }
 
     invariant every offer in offers { has_room(offer.substitute.item, step, items, variety) }
 
-    if used.has(stop.item) or not keeps_progress(stop, track[before], track[after]) { continue }
+    if taken.has(stop.item) or not keeps_progress(stop, track[before], track[after]) { continue }
     if not variety.admits(stop.item, items[..step], items[step + 1..]) { continue }
     (into, onward) = (jump(before, spare), jump(spare, after))
     offers.push(Offer {
@@ -108,6 +131,7 @@ pub fn keeps_progress(stop: Stop, before: Stop, after: Stop) -> Bool {
 
 pub fn widest_gap(
   positions: [Int],
+  skipped: [Int],
   track: [Stop],
   variety: Variety,
   jump: pure fn(Int, Int) -> F64,
@@ -122,8 +146,8 @@ pub fn widest_gap(
   }
 
   items = items_at(positions, track)
-  used = Set.of(items)
-  spares = List.filled_by(track.size, at => at).filter(at => not used.has(track[at].item))
+  taken = taken_by(items, skipped)
+  spares = List.filled_by(track.size, at => at).filter(at => not taken.has(track[at].item))
   gaps = List.filled_by(positions.size - 1, after => {
     (from, to) = (positions[after], positions[after + 1])
     (behind, ahead) = (items[..after + 1], items[after + 1..])

@@ -3,7 +3,7 @@
 
 pub module
 
-part promises, varied, proofs/stones, proofs/varied
+part promises, varied, skipping, proofs/stones, proofs/varied
 
 import ./advice
 import ./choosing
@@ -12,6 +12,7 @@ import ./legs
 import ./request as requests
 import ./search { BadJump, Chain, largest_jump, stays_below, stays_within }
 import ./sharing { Outcome }
+import ./skips
 import ./track as tracks { Stop, is_chain, is_rising, items_on }
 import ./variety as varieties
 import ./varying
@@ -20,6 +21,7 @@ pub type Request = requests.Request
 pub type Refusal = requests.Refusal
 pub type Variety = varieties.Variety
 pub type VarietyRefusal = varieties.VarietyRefusal
+pub type SkipRefusal = skips.SkipRefusal
 pub type Substitute = advice.Substitute
 pub type Gap = advice.Gap
 
@@ -41,8 +43,8 @@ pub data Plan {
   gap: Gap,
 
   // No forward chain has a largest jump below this, in whatever order it takes ties. It equals
-  // largest_jump, unless the request's sharing_effort ran out. With limits on variety, only varied
-  // chains count.
+  // largest_jump, unless the request's sharing_effort ran out or a skipped item was replaced. With
+  // limits on variety, only varied chains count.
   lower_bound: F64,
 }
 
@@ -205,7 +207,7 @@ fn plan_along(track: [Stop], request: Request, jump: pure fn(Int, Int) -> F64) -
   claim terminates
 
   found = choosing.choose(track, request, jump)
-  finished = describe(found.chain, found.lower_bound, track, request, varieties.unlimited, jump)
+  finished = describe(found.chain, found.lower_bound, [], track, request, varieties.unlimited, jump)
   proof no_rival_is_better(finished, found, track, request, jump)
   finished
 }
@@ -214,6 +216,7 @@ fn plan_along(track: [Stop], request: Request, jump: pure fn(Int, Int) -> F64) -
 fn describe(
   chosen: Chain,
   lower_bound: F64,
+  skipped: [Int],
   track: [Stop],
   request: Request,
   variety: Variety,
@@ -236,7 +239,8 @@ fn describe(
   }
 
   positions = chosen.positions
-  substitutes = advice.substitutes(positions, track, request.max_substitutes, variety, jump)
+  substitutes =
+    advice.substitutes(positions, skipped, track, request.max_substitutes, variety, jump)
   chain = List.filled_by(positions.size, step => {
     stop = track[positions[step]]
     Stone {
@@ -249,7 +253,7 @@ fn describe(
   })
 
   prove follows(chain, positions, track, request.steps)
-  gap = advice.widest_gap(positions, track, variety, jump)
+  gap = advice.widest_gap(positions, skipped, track, variety, jump)
   proof reaches(chosen.largest_jump, positions, track, request.steps, jump)
   prove gap.size == chosen.largest_jump
   Plan { chain, largest_jump: chosen.largest_jump, gap, lower_bound }

@@ -108,6 +108,13 @@ pub fn items_at(positions: [Int], track: [Stop]) -> List<Int> {
   positions.map(position => track[position].item)
 }
 
+// An item may have a stop on several legs, but only one on each.
+pub fn position_of(item: Int, leg: Int, track: [Stop]) -> Int {
+  proved require has_stop(track, leg, item)
+
+  track.find_where(stop => stop.item == item and stop.leg == leg) else panic("it has a stop")
+}
+
 // A chain may take tied stops in any order. Nothing ties with an anchor.
 pub fn are_tied(a: Stop, b: Stop) -> Bool {
   not a.is_anchor and not b.is_anchor and a.leg == b.leg and a.progress == b.progress

@@ -174,7 +174,7 @@ fn plan_varied_along(
   prove lower_bound >= 0.0
     and varying.bounds_varied(lower_bound, track, request.steps, variety, jump)
   chain = Chain { positions, largest_jump: largest_jump(positions, jump) }
-  found = describe(chain, lower_bound, track, request, variety, jump)
+  found = describe(chain, lower_bound, [], track, request, variety, jump)
   proof follower_stays_varied(found.chain, chain.positions, track, request.steps, variety)
   prove every theirs: List<Int> {
     if varying.is_varied_along(theirs, track, request.steps, variety) {
