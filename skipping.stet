@@ -25,6 +25,35 @@ pub fn plan_skipping_by_index(
   skip_in(settled, skipped, item_count, request, varieties.unlimited, distance)
 }
 
+// The same as plan_skipping, but it starts from plan_varied's chain and keeps it varied.
+pub fn plan_varied_skipping<T>(
+  items: [T],
+  request: Request,
+  variety: Variety,
+  skipped: [Int],
+  distance: pure fn(T, T) -> F64,
+) -> Plan fails Refusal | VarietyRefusal | SkipRefusal {
+  plan_varied_skipping_by_index(
+    items.size,
+    request,
+    variety,
+    skipped,
+    (a, b) => between(a, b, items, distance),
+  )
+}
+
+// The same as plan_varied_skipping, for distances that are looked up by index, as in a table.
+pub fn plan_varied_skipping_by_index(
+  item_count: Size,
+  request: Request,
+  variety: Variety,
+  skipped: [Int],
+  distance: pure fn(Int, Int) -> F64,
+) -> Plan fails Refusal | VarietyRefusal | SkipRefusal {
+  settled = plan_varied_by_index(item_count, request, variety, distance)
+  skip_in(settled, skipped, item_count, request, variety, distance)
+}
+
 // Takes the skipped items out of the plan that the request got without them.
 fn skip_in(
   take settled: Plan,
