@@ -2,7 +2,8 @@
 
 import random
 import stones {
-  Plan, Refusal, Request, Variety, VarietyRefusal, plan, plan_by_index, plan_varied_by_index,
+  Plan, Refusal, Request, SkipRefusal, Variety, VarietyRefusal, plan, plan_by_index,
+  plan_skipping_by_index, plan_varied_by_index,
 }
 import ./spaces { groups_of, is_varied }
 
@@ -67,6 +68,39 @@ test "any table of distances and any limits give a varied chain, or a refusal" (
 
     expect_sound(found, request)
     expect is_varied(variety, groups_of(variety, found.indexes()))
+  }
+}
+
+test "any table of distances gives a chain without a skipped item, or a refusal" (
+  sizes: [[Magnitude; 8]; 8],
+  count: WaypointCount,
+) {
+  waypoints = List.filled_by(count, at => 2 + at)
+  for steps in count + 2..8 {
+    request = Request { from: 0, to: 1, steps, waypoints }
+    settled = plan_by_index(
+      8,
+      request,
+      (from, to) => sizes[from][to].size,
+    ) catch :too_many_steps(_) {
+      return
+    }
+
+    for at, stone in settled.chain {
+      if stone.item < 2 + count { continue }
+      found = plan_skipping_by_index(
+        8,
+        request,
+        [stone.item],
+        (from, to) => sizes[from][to].size,
+      ) catch refusal {
+        expect refusal is SkipRefusal(:no_substitute(_)) and stone.substitutes.is_empty()
+        continue
+      }
+
+      expect_sound(found, request)
+      expect found.chain[at].item == stone.substitutes[0].item
+    }
   }
 }
 

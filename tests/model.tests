@@ -194,6 +194,28 @@ fn spares(space: Space, request: Request, chain: [Int], leg: Int, from: Int, to:
   })
 }
 
+// Returns every substitute for a step that isn't on an endpoint or a waypoint, best first.
+pub fn ranked_substitutes(
+  space: Space,
+  request: Request,
+  chain: [Int],
+  at: Int,
+  variety: Variety,
+) -> List<Int> {
+  leg = chain[..at].count(earlier => request.waypoints.has(earlier))
+  (start, end) = (anchors_of(request)[leg], anchors_of(request)[leg + 1])
+  (before, after) = (chain[at - 1], chain[at + 1])
+  fitting = spares(space, request, chain, leg, before, after).filter(item => {
+    is_varied(variety, groups_of(variety, chain[..at] + [item] + chain[at + 1..]))
+  })
+
+  fitting.sorted_by(item => {
+    (into, onward) = (space.squares[before][item], space.squares[item][after])
+    shift = space.along(start, end, item) - space.along(start, end, chain[at])
+    (max(into, onward), min(into, onward), shift.abs())
+  })
+}
+
 pub fn expect_substitutes(
   space: Space,
   request: Request,
@@ -207,19 +229,8 @@ pub fn expect_substitutes(
       continue
     }
 
-    (start, end) = (anchors[stone.leg], anchors[stone.leg + 1])
-    (before, after) = (chain[at - 1], chain[at + 1])
-    fitting = spares(space, request, chain, stone.leg, before, after).filter(item => {
-      is_varied(variety, groups_of(variety, chain[..at] + [item] + chain[at + 1..]))
-    })
-
-    ranked = fitting.sorted_by(item => {
-      (into, onward) = (space.squares[before][item], space.squares[item][after])
-      shift = space.along(start, end, item) - space.along(start, end, stone.item)
-      (max(into, onward), min(into, onward), shift.abs())
-    })
-
-    offers = ranked.map(item => (item, largest_jump(space, [before, item, after])))
+    ranked = ranked_substitutes(space, request, chain, at, variety)
+    offers = ranked.map(item => (item, largest_jump(space, [chain[at - 1], item, chain[at + 1]])))
     expect stone.substitutes.map(given => (given.item, given.larger_jump))
       == offers.first_items(request.max_substitutes)
   }

@@ -1,0 +1,163 @@
+// Compares plans that skip items with a model that makes the replacements in the plan that skips
+// nothing, with and without limits on variety.
+
+import random
+import stones {
+  Plan, Request, SkipRefusal, Variety, plan_skipping_by_index, plan_varied_by_index,
+  plan_varied_skipping_by_index,
+}
+import ./model {
+  Column, Coordinate, Point, Square, WaypointCount, expect_described, expect_forward, expect_gap,
+  expect_substitutes, line, plane, ranked_substitutes,
+}
+import ./spaces { Space, anchors_of, groups_of, is_varied, plan_in }
+
+// Once the chain is chosen, a skipped item is as good as excluded.
+fn excluding(request: Request, skipped: [Int]) -> Request {
+  Request { ..request, excluded: request.excluded + skipped }
+}
+
+fn replaced(
+  space: Space,
+  request: Request,
+  variety: Variety,
+  settled: [Int],
+  skipped: [Int],
+) -> List<Int> fails SkipRefusal {
+  for item in skipped.sorted() {
+    if item < 0 or item >= space.squares.size { fail :unknown_item(item) }
+  }
+
+  for item in settled {
+    if skipped.has(item) and anchors_of(request).has(item) { fail :required_item(item) }
+  }
+
+  var chain = copy settled
+  for at, item in settled {
+    if not skipped.has(item) { continue }
+    ranked = ranked_substitutes(space, excluding(request, skipped), chain, at, variety)
+    chain[at] = ranked.first() else fail :no_substitute(item)
+  }
+
+  chain
+}
+
+// Limits that list no groups stand for a call that sets none.
+fn plan_without(space: Space, request: Request, variety: Variety) -> Plan {
+  if variety.groups.is_empty() { return plan_in(space, request) }
+  plan_varied_by_index(space.squares.size, request, variety, (a, b) => space.distance(a, b))
+}
+
+fn plan_with(space: Space, request: Request, variety: Variety, skipped: [Int]) -> Plan {
+  count = space.squares.size
+  if variety.groups.is_empty() {
+    return plan_skipping_by_index(count, request, skipped, (a, b) => space.distance(a, b))
+  }
+
+  plan_varied_skipping_by_index(count, request, variety, skipped, (a, b) => space.distance(a, b))
+}
+
+fn expect_answer(space: Space, request: Request, variety: Variety, settled: Plan, skipped: [Int]) {
+  expected = replaced(space, request, variety, settled.indexes(), skipped) catch refusal {
+    expect plan_with(space, request, variety, skipped) fails SkipRefusal(same) and same == refusal
+    return
+  }
+
+  found = plan_with(space, request, variety, skipped)
+  chain = found.indexes()
+  expect chain == expected and found.lower_bound == settled.lower_bound
+  expect plan_with(space, request, variety, skipped.reversed() + skipped) == found
+  for at, stone in settled.chain { expect (chain[at] == stone.item) != skipped.has(stone.item) }
+
+  strict = excluding(request, skipped)
+  expect_forward(space, strict, chain)
+  expect is_varied(variety, groups_of(variety, chain))
+  expect_described(space, strict, found)
+  expect_substitutes(space, strict, found, variety)
+  expect_gap(space, strict, found, variety)
+}
+
+// Skips every set of the chain's own items between its ends, and at times another item too.
+fn expect_every_skip(space: Space, request: Request, variety: Variety, edit rng: random.Rng) {
+  settled = plan_without(space, request, variety) catch refusal {
+    expect plan_with(space, request, variety, [-1, request.from]) fails same
+      and "{same}" == "{refusal}"
+    return
+  }
+
+  var sets: List<List<Int>> = [[]]
+  for item in settled.indexes()[1..request.steps] { sets += sets.map(set => set + [item]) }
+  for set in sets {
+    others = List.filled_by(rng.below(2), _ => rng.below(space.squares.size + 2) - 1)
+    expect_answer(space, request, variety, settled, set + others)
+  }
+}
+
+// Goes from item 0 to item 1, by way of the next few.
+fn expect_like_model(space: Space, waypoint_count: WaypointCount, seed: u64) {
+  var rng = random.new(seed)
+  limits = Variety {
+    groups: space.squares.map(_ => if rng.below(4) > 0 { rng.below(5) } else { none }),
+    spacing: rng.below(3),
+    cap: if rng.below(2) > 0 { 1 + rng.below(3) } else { none },
+  }
+
+  for chosen_count in 0..=4 {
+    request = Request {
+      from: 0,
+      to: 1,
+      steps: waypoint_count + 1 + chosen_count,
+      waypoints: List.filled_by(waypoint_count, at => 2 + at),
+      excluded: if rng.below(4) == 0 { [6] } else { [] },
+      max_substitutes: rng.below(4),
+      sharing_effort: if rng.below(4) == 0 { 0 } else { 100_000 },
+    }
+
+    expect_every_skip(space, request, Variety { groups: [] }, edit rng)
+    expect_every_skip(space, request, limits, edit rng)
+  }
+}
+
+test "it agrees with the model" (points: [Point; 14], count: WaypointCount, seed: u64) {
+  expect_like_model(plane(points), count, seed)
+}
+
+test "it agrees with the model when legs overlap" (
+  others: [Point; 10],
+  count: WaypointCount,
+  seed: u64,
+) {
+  corners: List<Point> = [Point { x: 0, y: 0 }, Point { x: 5, y: 5 }, Point { x: 5, y: 4 }]
+  expect_like_model(plane(corners + [Point { x: 1, y: 0 }] + others.list()), count, seed)
+}
+
+test "it agrees with the model when different items tie" (
+  others: [(Column, Coordinate); 10],
+  count: WaypointCount,
+  seed: u64,
+) {
+  (near, far) = (Point { x: 0, y: 2 }, Point { x: 4, y: 2 })
+  anchors: List<Point> = if count == 0 { [near, far] } else { [near, near, far] }
+  expect_like_model(plane(anchors + others.list().map(((x, y)) => Point { x, y })), count, seed)
+}
+
+test "it agrees with the model on graded items" (
+  levels: [Coordinate; 12],
+  count: WaypointCount,
+  seed: u64,
+) {
+  ends: List<Coordinate> = [0, 5]
+  expect_like_model(line(ends + levels.list()), count, seed)
+}
+
+test "it agrees with the model on distances that follow no geometry" (
+  drawn: [[Square; 12]; 12],
+  count: WaypointCount,
+  seed: u64,
+) {
+  squares = List.filled_by(12, from => List.filled_by(12, to => {
+    drawn[from][to] + if max(from, to) < 2 + count { 9 } else { 0 }
+  }))
+
+  expect_like_model(Space { squares }, count, seed)
+}
