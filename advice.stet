@@ -1,7 +1,7 @@
 // Says what else could go in a finished chain, and what's missing from it. A spare is a stop whose
 // item the chain doesn't use, and that isn't skipped.
 
-import ./track { Stop, items_at, items_on, position_of, shift_between }
+import ./track { Stop, is_in_order, items_at, items_on, position_of, shift_between }
 import ./variety { Variety }
 
 pub data Substitute {
@@ -48,6 +48,10 @@ pub fn substitutes(
     }
   }
 
+  claim every found in result {
+    every substitute in found { not skipped.has(substitute.item) }
+  }
+
   items = items_at(positions, track)
   taken = taken_by(items, skipped)
   List.filled_by(positions.size, step => {
@@ -64,6 +68,16 @@ pub fn best_substitute(
   variety: Variety,
   jump: pure fn(Int, Int) -> F64,
 ) -> Int? {
+  proved require is_in_order(track), every position in positions { 0 <= position < track.size }
+
+  claim if result is some(spare) {
+    0 <= spare < track.size
+      and is_spare(track[spare].item, step, positions, track)
+      and keeps_progress(track[spare], track[positions[step - 1]], track[positions[step + 1]])
+      and has_room(track[spare].item, step, items_on(positions, track), variety)
+      and not skipped.has(track[spare].item)
+  }
+
   items = items_at(positions, track)
   ranked = substitutes_at(step, positions, items, taken_by(items, skipped), track, 1, variety, jump)
   best = try ranked.first()
@@ -94,6 +108,7 @@ fn substitutes_at(
   }
 
   claim every substitute in result { has_room(substitute.item, step, items, variety) }
+  claim every substitute in result { not taken.has(substitute.item) }
 
   if track[positions[step]].is_anchor { return [] }
   (before, here, after) = (positions[step - 1], positions[step], positions[step + 1])
@@ -106,6 +121,7 @@ fn substitutes_at(
     }
 
     invariant every offer in offers { has_room(offer.substitute.item, step, items, variety) }
+    invariant every offer in offers { not taken.has(offer.substitute.item) }
 
     if taken.has(stop.item) or not keeps_progress(stop, track[before], track[after]) { continue }
     if not variety.admits(stop.item, items[..step], items[step + 1..]) { continue }

@@ -156,6 +156,55 @@ spec fn is_justified_by(
   }
 }
 
+// This holds of every plan that's returned with skips. The settled one is the plan without them.
+spec fn keeps_skip_promises(
+  found: Plan,
+  settled: Plan,
+  skipped: [Int],
+  item_count: Int,
+  request: Request,
+  distance: pure fn(Int, Int) -> F64,
+) -> Bool {
+  leaves_out(found.chain, skipped)
+    and only_replaces(found, settled, skipped)
+    and (not skipped.is_empty() or identical(found, settled))
+    and keeps_rules(found.chain, item_count, request, distance)
+    and reports_jumps(found.chain, distance)
+    and reports_larger_jumps(found.chain, distance)
+    and reports_largest_jump(found)
+}
+
+// No skipped item is in the chain or among its substitutes.
+spec fn leaves_out(chain: [Stone], skipped: [Int]) -> Bool {
+  every stone in chain {
+    not skipped.has(stone.item) and every other in stone.substitutes { not skipped.has(other.item) }
+  }
+}
+
+// Every item that isn't skipped keeps its position, and the lower bound stays.
+spec fn only_replaces(found: Plan, settled: Plan, skipped: [Int]) -> Bool {
+  identical(found.lower_bound, settled.lower_bound)
+    and found.chain.size == settled.chain.size
+    and every step, stone in settled.chain {
+      skipped.has(stone.item) or found.chain[step].item == stone.item
+    }
+}
+
+// The item that's named is a skipped one, and is what the refusal says. Nothing is claimed of
+// whether one in the chain has a substitute.
+spec fn is_justified_skip(
+  refusal: SkipRefusal,
+  settled: Plan,
+  skipped: [Int],
+  item_count: Int,
+  request: Request,
+) -> Bool {
+  match refusal {
+    :no_substitute(item) => skipped.has(item) and items_in(settled.chain).has(item)
+    else => skips.is_at_fault(refusal, skipped, request, item_count)
+  }
+}
+
 spec fn meets_request(chain: [Stone], item_count: Int, request: Request) -> Bool {
   request.steps >= 1
     and chain.size == request.steps + 1

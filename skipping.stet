@@ -11,6 +11,13 @@ pub fn plan_skipping<T>(
   skipped: [Int],
   distance: pure fn(T, T) -> F64,
 ) -> Plan fails Refusal | SkipRefusal {
+  // The other claims are on plan_skipping_by_index.
+  claim if succeeds {
+    meets_request(result.chain, items.size, request) and leaves_out(result.chain, skipped)
+  }
+
+  claim terminates
+
   plan_skipping_by_index(items.size, request, skipped, (a, b) => between(a, b, items, distance))
 }
 
@@ -21,6 +28,30 @@ pub fn plan_skipping_by_index(
   skipped: [Int],
   distance: pure fn(Int, Int) -> F64,
 ) -> Plan fails Refusal | SkipRefusal {
+  claim if succeeds {
+    keeps_skip_promises(
+      result,
+      plan_by_index(item_count, request, distance),
+      skipped,
+      item_count,
+      request,
+      distance,
+    )
+  }
+
+  claim if fails Refusal(refusal) { is_justified(refusal, item_count, request, distance) }
+  claim if fails SkipRefusal(refusal) {
+    is_justified_skip(
+      refusal,
+      plan_by_index(item_count, request, distance),
+      skipped,
+      item_count,
+      request,
+    )
+  }
+
+  claim terminates
+
   settled = plan_by_index(item_count, request, distance)
   skip_in(settled, skipped, item_count, request, varieties.unlimited, distance)
 }
@@ -33,6 +64,15 @@ pub fn plan_varied_skipping<T>(
   skipped: [Int],
   distance: pure fn(T, T) -> F64,
 ) -> Plan fails Refusal | VarietyRefusal | SkipRefusal {
+  // The other claims are on plan_varied_skipping_by_index.
+  claim if succeeds {
+    meets_request(result.chain, items.size, request)
+      and leaves_out(result.chain, skipped)
+      and stays_varied(result.chain, variety)
+  }
+
+  claim terminates
+
   plan_varied_skipping_by_index(
     items.size,
     request,
@@ -50,6 +90,35 @@ pub fn plan_varied_skipping_by_index(
   skipped: [Int],
   distance: pure fn(Int, Int) -> F64,
 ) -> Plan fails Refusal | VarietyRefusal | SkipRefusal {
+  claim if succeeds {
+    keeps_skip_promises(
+      result,
+      plan_varied_by_index(item_count, request, variety, distance),
+      skipped,
+      item_count,
+      request,
+      distance,
+    )
+  }
+
+  claim if succeeds { stays_varied(result.chain, variety) }
+  claim if fails Refusal(refusal) { is_justified(refusal, item_count, request, distance) }
+  claim if fails VarietyRefusal(refusal) {
+    is_justified_by(variety, refusal, item_count, request, distance)
+  }
+
+  claim if fails SkipRefusal(refusal) {
+    is_justified_skip(
+      refusal,
+      plan_varied_by_index(item_count, request, variety, distance),
+      skipped,
+      item_count,
+      request,
+    )
+  }
+
+  claim terminates
+
   settled = plan_varied_by_index(item_count, request, variety, distance)
   skip_in(settled, skipped, item_count, request, variety, distance)
 }
@@ -63,12 +132,26 @@ fn skip_in(
   variety: Variety,
   distance: pure fn(Int, Int) -> F64,
 ) -> Plan fails Refusal | SkipRefusal {
+  proved require lies_along(settled, track_for(item_count, request, distance), request, distance)
+  proved require stays_varied(settled.chain, variety)
+  proved require keeps_skip_promises(settled, settled, [], item_count, request, distance)
+
+  claim if succeeds {
+    keeps_skip_promises(result, settled, skipped, item_count, request, distance)
+  }
+
+  claim if succeeds { stays_varied(result.chain, variety) }
+  claim if fails e {
+    e is SkipRefusal(refusal) and is_justified_skip(refusal, settled, skipped, item_count, request)
+  }
+
   if skipped.is_empty() { return settled }
   skips.check(skipped, request, item_count)
 
   // Laying out the track again costs little beside the search along it.
   track = track_for(item_count, request, distance)
-  skip_along(
+  proof skips.track_is_in_legs(track, item_count, request, distance)
+  found = skip_along(
     settled,
     skipped,
     track,
@@ -76,6 +159,16 @@ fn skip_in(
     variety,
     (from, to) => distance(track[from].item, track[to].item),
   )
+
+  prove every positions: List<Int> {
+    if follows(found.chain, positions, track, request.steps) {
+      keeps_rules(found.chain, item_count, request, distance)
+    }
+  } by {
+    follower_keeps_rules(found.chain, positions, track, item_count, request, distance)
+  }
+
+  found
 }
 
 fn skip_along(
@@ -86,8 +179,37 @@ fn skip_along(
   variety: Variety,
   jump: pure fn(Int, Int) -> F64,
 ) -> Plan fails SkipRefusal {
+  proved require request.steps >= 1, skips.is_in_legs(track)
+  proved require tracks.is_measured(track, jump), tracks.are_ties_measured(track, jump)
+  proved require any positions: List<Int> {
+    follows(settled.chain, positions, track, request.steps)
+  }
+
+  proved require variety.is_varied(items_in(settled.chain))
+
+  claim if succeeds {
+    describes_chain(result, track, request, jump) and reports_largest_jump(result)
+  }
+
+  claim if succeeds {
+    leaves_out(result.chain, skipped) and only_replaces(result, settled, skipped)
+  }
+
+  claim if succeeds { stays_varied(result.chain, variety) }
+  claim if fails refusal {
+    refusal is :no_substitute(item) and skipped.has(item) and items_in(settled.chain).has(item)
+  }
+
   chosen = settled.chain.map(stone => tracks.position_of(stone.item, stone.leg, track))
+  prove every positions: List<Int> {
+    if follows(settled.chain, positions, track, request.steps) { positions == chosen }
+  }
+
+  prove items_on(chosen, track) == items_in(settled.chain)
   positions = skips.replace_all(chosen, skipped, track, variety, jump)
+  proof chains_are_measured(track, request.steps, jump)
   chain = Chain { positions, largest_jump: largest_jump(positions, jump) }
-  describe(chain, settled.lower_bound, skipped, track, request, variety, jump)
+  found = describe(chain, settled.lower_bound, skipped, track, request, variety, jump)
+  proof follower_stays_varied(found.chain, chain.positions, track, request.steps, variety)
+  found
 }

@@ -3,7 +3,7 @@
 
 pub module
 
-part promises, varied, skipping, proofs/stones, proofs/varied
+part promises, varied, skipping, proofs/stones, proofs/varied, proofs/skipping
 
 import ./advice
 import ./choosing
@@ -108,6 +108,11 @@ pub fn plan_by_index(item_count: Size, request: Request, distance: pure fn(Int, 
   claim if fails refusal { is_justified(refusal, item_count, request, distance) }
   claim terminates
 
+  // Skipping relies on this.
+  claim if succeeds {
+    lies_along(result, track_for(item_count, request, distance), request, distance)
+  }
+
   track = track_for(item_count, request, distance)
   proof forward.knows_track(track, item_count, request, distance)
   found = plan_from_track(track, request, distance)
@@ -154,6 +159,7 @@ fn plan_from_track(track: [Stop], request: Request, distance: pure fn(Int, Int) 
   }
 
   claim if succeeds { beats_items(result, track, request, distance) }
+  claim if succeeds { measures_jumps(track, distance) }
   claim if fails refusal {
     refusal is :bad_distance(from, to)
       and (any stop in track { stop.item == from })
@@ -203,6 +209,10 @@ fn plan_along(track: [Stop], request: Request, jump: pure fn(Int, Int) -> F64) -
   claim if succeeds { is_well_formed(result, track, request) }
   claim if succeeds { describes_chain(result, track, request, jump) }
   claim if succeeds { beats_rivals(result, track, request, jump) }
+  claim if succeeds {
+    tracks.is_measured(track, jump) and tracks.are_ties_measured(track, jump)
+  }
+
   claim if fails bad { bad.is_real(track.size, jump) }
   claim terminates
 
@@ -236,6 +246,10 @@ fn describe(
     every other in stone.substitutes {
       advice.has_room(other.item, step, items_on(chosen.positions, track), variety)
     }
+  }
+
+  claim every stone in result.chain {
+    every other in stone.substitutes { not skipped.has(other.item) }
   }
 
   positions = chosen.positions

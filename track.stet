@@ -112,6 +112,8 @@ pub fn items_at(positions: [Int], track: [Stop]) -> List<Int> {
 pub fn position_of(item: Int, leg: Int, track: [Stop]) -> Int {
   proved require has_stop(track, leg, item)
 
+  claim 0 <= result < track.size and track[result].item == item and track[result].leg == leg
+
   track.find_where(stop => stop.item == item and stop.leg == leg) else panic("it has a stop")
 }
 

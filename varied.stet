@@ -70,6 +70,11 @@ pub fn plan_varied_by_index(
 
   claim terminates
 
+  // Skipping relies on this.
+  claim if succeeds {
+    lies_along(result, track_for(item_count, request, distance), request, distance)
+  }
+
   track = track_for(item_count, request, distance)
   proof forward.knows_track(track, item_count, request, distance)
   proof rivals_are_on_track(track, item_count, request, variety, distance)
@@ -96,6 +101,7 @@ fn plan_varied_from_track(
   proved require suits(track, request)
 
   claim if succeeds { is_well_varied(result, track, item_count, request, variety) }
+  claim if succeeds { measures_jumps(track, distance) }
   claim if succeeds {
     reports_jumps(result.chain, distance) and reports_larger_jumps(result.chain, distance)
   }
@@ -144,6 +150,10 @@ fn plan_varied_along(
 
   claim if succeeds { is_well_varied(result, track, item_count, request, variety) }
   claim if succeeds { describes_chain(result, track, request, jump) }
+  claim if succeeds {
+    tracks.is_measured(track, jump) and tracks.are_ties_measured(track, jump)
+  }
+
   claim if succeeds {
     every theirs: List<Int> {
       if varying.is_varied_along(theirs, track, request.steps, variety) {

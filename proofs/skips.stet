@@ -1,0 +1,75 @@
+// Why a chain is still a varied chain along the track once a substitute is swapped in.
+
+part of skips
+
+// The stops are in order, and each leg ends with an anchor.
+pub spec fn is_in_legs(track: [Stop]) -> Bool {
+  tracks.is_in_order(track) and every later in 0..track.size {
+    every earlier in 0..later {
+      if track[earlier].leg < track[later].leg {
+        any end in earlier..later {
+          track[end].is_anchor and track[end].leg == track[earlier].leg
+        }
+      }
+    }
+  }
+}
+
+pub proof fn track_is_in_legs(
+  track: [Stop],
+  item_count: Int,
+  request: Request,
+  distance: pure fn(Int, Int) -> F64,
+) {
+  require tracks.is_laid_out(track, request.waypoints.size + 1, item_count, request, distance)
+
+  claim is_in_legs(track)
+}
+
+proof fn swap_keeps_chain(step: Int, spare: Int, positions: [Int], track: [Stop]) {
+  require is_in_legs(track), is_chain(positions, track, positions.size - 1)
+  require 0 <= spare < track.size, advice.is_spare(track[spare].item, step, positions, track)
+  require advice.keeps_progress(
+    track[spare],
+    track[positions[step - 1]],
+    track[positions[step + 1]],
+  )
+
+  claim is_chain(positions.with_item_at(step, spare), track, positions.size - 1)
+
+  tracks.visits_anchors(positions, track, positions.size - 1, positions.size - 1)
+  prove not track[spare].is_anchor
+  spare_is_on_the_way(spare, positions[step - 1], positions[step], positions[step + 1], track)
+}
+
+proof fn spare_is_on_the_way(spare: Int, before: Int, here: Int, after: Int, track: [Stop]) {
+  require is_in_legs(track),
+    is_forward_jump(before, here, track),
+    is_forward_jump(here, after, track)
+  require 0 <= spare < track.size, spare != before, spare != after
+  require not track[spare].is_anchor, not track[here].is_anchor, track[0].is_anchor
+  require advice.keeps_progress(track[spare], track[before], track[after])
+
+  claim is_forward_jump(before, spare, track) and is_forward_jump(spare, after, track)
+
+  prove track[here].leg == track[after].leg
+  prove track[before].is_anchor or track[before].leg == track[here].leg
+}
+
+proof fn swap_stays_varied(
+  step: Int,
+  spare: Int,
+  positions: [Int],
+  track: [Stop],
+  variety: Variety,
+) {
+  require 0 <= spare < track.size, variety.is_varied(items_on(positions, track))
+  require every position in positions { 0 <= position < track.size }
+  require advice.has_room(track[spare].item, step, items_on(positions, track), variety)
+
+  claim variety.is_varied(items_on(positions.with_item_at(step, spare), track))
+
+  varieties.stays_varied_with(track[spare].item, step, items_on(positions, track), variety)
+  prove items_on(positions.with_item_at(step, spare), track)
+    == items_on(positions, track).with_item_at(step, track[spare].item)
+}
