@@ -37,6 +37,7 @@ proof fn swap_keeps_chain(step: Int, spare: Int, positions: [Int], track: [Stop]
 
   claim is_chain(positions.with_item_at(step, spare), track, positions.size - 1)
 
+  // The chain uses every anchor, so a spare isn't one.
   tracks.visits_anchors(positions, track, positions.size - 1, positions.size - 1)
   prove not track[spare].is_anchor
   spare_is_on_the_way(spare, positions[step - 1], positions[step], positions[step + 1], track)
@@ -51,9 +52,6 @@ proof fn spare_is_on_the_way(spare: Int, before: Int, here: Int, after: Int, tra
   require advice.keeps_progress(track[spare], track[before], track[after])
 
   claim is_forward_jump(before, spare, track) and is_forward_jump(spare, after, track)
-
-  prove track[here].leg == track[after].leg
-  prove track[before].is_anchor or track[before].leg == track[here].leg
 }
 
 proof fn swap_stays_varied(
@@ -68,8 +66,4 @@ proof fn swap_stays_varied(
   require advice.has_room(track[spare].item, step, items_on(positions, track), variety)
 
   claim variety.is_varied(items_on(positions.with_item_at(step, spare), track))
-
-  varieties.stays_varied_with(track[spare].item, step, items_on(positions, track), variety)
-  prove items_on(positions.with_item_at(step, spare), track)
-    == items_on(positions, track).with_item_at(step, track[spare].item)
 }
