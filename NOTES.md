@@ -1,7 +1,7 @@
 # Notes
 
 ## Open questions about the spec
-- **What if two skipped items get in each other's way?** They may be neighbors, want the same substitute, or want the last room that a limit leaves for a group. The ticket doesn't say, so they give way one at a time, from the start of the chain. Each takes the best substitute for the chain as it then stands, where the earlier replacements are in and the later skipped items still count. No choice is taken back, so a request can be refused though other choices would have worked. With items 0 4 10 13 20 30 and the chain 0 10 20 30, skipping 10 and 20 gives 10's position to 13 and leaves nothing for 20's, though 0 4 13 30 is a forward chain. Should an item settle for a worse substitute to prevent that?
+- **What if two skipped items get in each other's way?** They may be neighbors, want the same substitute, or want the last room that a limit leaves for a group. The ticket doesn't say, so they give way one at a time, from the start of the chain. Each takes the best substitute for the chain as it then stands, where the earlier replacements are in and the later skipped items still count. No choice is taken back, so a request can be refused though other choices would have worked. With items 0 4 10 13 20 30 and the chain 0 10 20 30, skipping 10 and 20 gives 10's position to 13 and leaves nothing for 20's, though 0 4 13 30 is a forward chain. With 3 skips in 15 steps, on 2,000 drawn playlists of each size, a request was refused though each skipped song had a substitute 57 times among 40 songs, 10 times among 100, and never among 400. Should an item settle for a worse substitute to prevent that?
 
 README.md gives the limits that the owner has accepted.
 

@@ -23,7 +23,7 @@ Items are of any type, and are named by their indexes. A distance has to be fini
 | `from`, `to` | The endpoints. |
 | `steps` | The number of jumps, so the chain has `steps + 1` items. |
 | `waypoints` | Items to visit on the way, in order. They split the chain into *legs*, and the steps go to the legs that need them. |
-| `excluded` | Items to leave out. |
+| `excluded` | Items to leave out. To keep the rest of a chain in place, [skip](#skipping) them instead. |
 | `max_substitutes` | How many to offer for each position. The default is 3. |
 | `sharing_effort` | How long to search when legs want the same items, and as long again when items tie, and again for variety (see below). |
 
@@ -88,6 +88,36 @@ This is how far the default effort went, on drawn songs with four measures. A re
 
 All the others got a plan, but for one of the last row. Chains of 300 steps came back unsettled, and 1,000 steps ran out of effort with no chain. With 30 steps, 10,000 songs took 2 s and 70,000 took 3 minutes. 10,000 exercises on five levels took 3 s, and 38 s by way of a waypoint.
 
+## Skipping
+If you've settled on a chain and a few of its items turn out to be unavailable, make the same request with a list of items to *skip*. Only those are replaced:
+
+```stet
+import local/stones { Request }
+
+fn main() {
+  tempos = [60.0, 70.0, 73.0, 80.0, 82.0, 86.0, 90.0, 100.0]
+  request = Request { from: 0, to: 7, steps: 4 }
+  plan = stones.plan_skipping(tempos, request, [1], (a, b) => (a - b).abs())
+
+  // Skipping nothing gives [60, 70, 80, 90, 100]. Excluding 70 would also change 80 to 82.
+  Console.print("{plan.indexes().map(item => tempos[item])}")  // [60, 73, 80, 90, 100]
+}
+```
+
+With limits on variety, call `plan_varied_skipping(items, request, variety, skipped, distance)`. Both calls have a `_by_index` form.
+
+The chain is first chosen as if you had skipped nothing. Then, from its start on, each skipped item gives way to the best substitute for the chain as it stands, whatever `max_substitutes` is. A skipped item is never a replacement or a substitute, and doesn't count as spare in the gap. The plan describes the chain that you get, but its `lower_bound` is the one without skips. What this page says of the smoothest, evenest and steadiest chain, and of `lower_bound` meeting `largest_jump`, is about the chain before the replacements. A call takes about as long as it does without skips.
+
+**Exclude instead** if you haven't settled on a chain yet, if smoothness matters more than keeping the rest in place, or if a skipped item can't be replaced. Exclude an item that has no sound distances too, as skipped items are still measured. Excluding plans afresh, so any position may change.
+
+Any `Refusal` or `VarietyRefusal` comes first. After those, a request may fail with a `SkipRefusal`, in this order:
+
+| SkipRefusal | |
+|-|-|
+| `unknown_item(item)` | A skipped item doesn't exist. This is the lowest. |
+| `required_item(item)` | An endpoint or a waypoint is skipped. This is the first in the chain. |
+| `no_substitute(item)` | A skipped item has no substitute when its turn comes. This is the first in the chain. No replacement is taken back to make room for a later one. |
+
 ## How it chooses
 An item's *progress* on a leg is how far along it lies, from 0 to 1: `(a² - b² + d²) / 2d²`, where `a` is its distance from the leg's start, `b` is its distance to the end, and `d` is the leg's length. For points in space, that's where its shadow falls on the line between the ends. An item is *eligible* for a leg if it's in that range and isn't excluded. If `a` or `b` is more than `d`, it also has to be in range when each distance is the mean of its two directions. That keeps a one-way distance from letting in items that are behind the start. A *forward* chain takes each leg's items in order of progress, and may take items that *tie* in progress in any order.
 
@@ -104,7 +134,7 @@ If a route doubles back, several legs may want the same item, and only one can h
 
 Finding the best order of ties is just as hard. The chain is first chosen with ties in one *fixed order*, which NOTES.md gives, and a second search with as much effort again looks for orders that lower the largest jump of the whole chain or of a leg. If it finds none, the chain stays as it is. Otherwise it's evened out and steadied again.
 
-If `lower_bound` equals `largest_jump`, no forward chain has a smaller largest jump. If it's less, the effort ran out, and more might do better. With 60 items and 10 steps, on three ratings from 1 to 5 or on eight yes-or-no tags, the default settled all of 8,838 drawn requests. With 20 steps on the ratings, it settled 99 in 100, and a chain that needs most of a large tie's items may never be settled.
+If `lower_bound` equals `largest_jump`, no forward chain has a smaller largest jump. If it's less and no skipped item was replaced, the effort ran out, and more might do better. With 60 items and 10 steps, on three ratings from 1 to 5 or on eight yes-or-no tags, the default settled all of 8,838 drawn requests. With 20 steps on the ratings, it settled 99 in 100, and a chain that needs most of a large tie's items may never be settled.
 
 The best varied chain is NP-hard to find too. That search takes ties in any order. It finds a first chain, lowers its largest jump, evens it out and steadies it, and then does the same for each leg with the rest of the chain held still.
 
@@ -122,7 +152,7 @@ Time grows as steps × items², and memory as steps × items, where an item coun
 ## What's proved
 These hold for any table of distances. `plan_by_index` claims them all, in the words of promises.stet and forward.stet. `plan` is a one-line call of it, and claims those marked * again in terms of its own items.
 
-Of every plan that's returned:
+Of every plan that they return:
 - \* The chain has exactly the requested steps, keeps its endpoints, and visits the waypoints in order. It repeats no item, and has none that was excluded.
 - \* Between waypoints, progress never goes backward.
 - \* Every forward chain of that length through the eligible items, in whatever order it takes ties, has a jump of at least `lower_bound`. That equals `largest_jump` if no items tie and none is eligible for two legs.
@@ -142,6 +172,15 @@ With limits on variety, `plan_varied_by_index` claims these in their place, and 
 - Any one substitute can be swapped in, as above.
 - \* Every varied forward chain of that length, in whatever order it takes ties, has a jump of at least `lower_bound`.
 - \* `no_varied_chain` is only given if there's no varied forward chain. A `Refusal` is only given as above, and a limit is only blamed if it's at fault. Nothing is proved about when `out_of_effort` is given.
+- \* Every call comes to an end, as long as your distance does.
+
+With skips, `plan_skipping_by_index` and `plan_varied_skipping_by_index` claim these. `plan_skipping` and `plan_varied_skipping` each just call one of them, and claim those marked * again:
+- \* No skipped item is in the chain or among its substitutes.
+- Every item that isn't skipped has the position that it has without skips, and `lower_bound` is the same. If nothing is skipped, so is the whole plan.
+- \* What's said above of the chain's length, endpoints, waypoints, repeats and exclusions still holds.
+- So does what's said of progress, `jump`, `largest_jump`, the gap's size and swapping in a substitute.
+- \* With limits on variety, the chain is varied, and stays so with any one substitute swapped in.
+- A `Refusal` or a `VarietyRefusal` is only given as above. A `SkipRefusal` is only given if the request gets a plan without skips. It names a skipped item that really doesn't exist, is an endpoint or a waypoint, or is in that plan's chain. That the last of these has no substitute is only tested.
 - \* Every call comes to an end, as long as your distance does.
 
 The proofs stop here:
@@ -165,3 +204,8 @@ Plans with variety are compared with a model that tries every varied chain throu
 - That a chain which is varied already is kept, and that `lower_bound` is no less than without the limits.
 - That a cap which leaves too few items is refused at any effort, the order of the refusals, and that `over_cap` names the lowest group.
 - That no substitute which would fit is left out, and which groups the gap bars.
+
+Plans with skips are compared with a model that makes the replacements itself, among up to 14 items. Only the tests cover:
+- That each replacement is the best substitute, and that `no_substitute` is only given when there's none.
+- That skipped items don't count in the gap, and that the list's order and repeats make no difference.
+- The order of the refusals about skips, and that each names the lowest or the first item.
