@@ -150,41 +150,41 @@ Time grows as steps × items², and memory as steps × items, where an item coun
 - Progress is measured in the direction of travel alone. With a one-way distance on two measures, an item that's a climb away from the line can be placed too far along it.
 
 ## What's proved
-These hold for any table of distances. `plan_by_index` claims them all, in the words of promises.stet and forward.stet. `plan` is a one-line call of it, and claims those marked * again in terms of its own items.
+These hold for any table of distances. They're claimed on the `_by_index` calls, in the words of promises.stet and forward.stet. Each of the other calls just hands its items to one of those, and claims the main rules again.
 
-Of every plan that they return:
-- \* The chain has exactly the requested steps, keeps its endpoints, and visits the waypoints in order. It repeats no item, and has none that was excluded.
-- \* Between waypoints, progress never goes backward.
-- \* Every forward chain of that length through the eligible items, in whatever order it takes ties, has a jump of at least `lower_bound`. That equals `largest_jump` if no items tie and none is eligible for two legs.
-- If no item is eligible for two legs, as is always so without waypoints, no chain in the fixed order has a smaller largest jump, whatever the effort. Either way, trying other orders never adds to the largest jump. That claim is on `improve`, in reordering.stet.
-- \* Each position's `jump` is the distance from the item before. `largest_jump` is the largest of them, and the gap is a jump of just that size.
-- No leg could have a smaller largest jump with the same number of steps, using any eligible items that the other legs don't, in the fixed order.
-- Any one substitute can be swapped in, and the first two of these still hold. The substitute's `larger_jump` is the one that it makes.
-- With waypoints, steadying a chain never adds to its largest jump. That claim is on `steady`, in steadying.stet.
+Of every plan, with or without variety and skips:
+- The chain has exactly the requested steps, keeps its endpoints, and visits the waypoints in order. It repeats no item, and has none that was excluded.
+- Between waypoints, progress never goes backward.
+- Any one substitute can be swapped in, and those two rules still hold. Its `larger_jump` is the one that it makes.
+- Each position's `jump` is the distance from the item before. `largest_jump` is the largest of them, and the gap is a jump of just that size.
 
 Of every call:
-- \* It comes to an end, as long as your distance does.
-- \* A request that makes sense is only refused if it has no forward chain, or for a distance that really is negative, infinite or not a number, between items that weren't excluded.
+- It comes to an end, as long as your distance does.
+- A request that makes sense only gets a `Refusal` if it has no forward chain, or for a distance that really is negative, infinite or not a number, between items that weren't excluded.
 
-With limits on variety, `plan_varied_by_index` claims these in their place, and `plan_varied` claims those marked * again:
-- \* The chain is varied, whatever the effort, and stays so with any one substitute swapped in.
-- \* What's said above of the chain's length, endpoints, waypoints, repeats, exclusions and progress still holds, and so does what's said of `jump`, `largest_jump` and the gap's size.
-- Any one substitute can be swapped in, as above.
-- \* Every varied forward chain of that length, in whatever order it takes ties, has a jump of at least `lower_bound`.
-- \* `no_varied_chain` is only given if there's no varied forward chain. A `Refusal` is only given as above, and a limit is only blamed if it's at fault. Nothing is proved about when `out_of_effort` is given.
-- \* Every call comes to an end, as long as your distance does.
+Without variety or skips:
+- No forward chain of your length has a largest jump below `lower_bound`, in whatever order it takes ties.
+- If no items tie and none is eligible for two legs, `largest_jump` equals `lower_bound`, so no forward chain has a smaller one.
+- If no item is eligible for two legs, as is always so without waypoints, no chain in the fixed order has a smaller largest jump, whatever the effort.
+- No leg could have a smaller largest jump in the fixed order, with the steps that it has and the items that the other legs leave.
+- Trying other orders of ties never adds to the largest jump, and nor does steadying a chain with waypoints. This is proved of those two steps alone (`improve` and `steady`), and not of the whole call.
 
-With skips, `plan_skipping_by_index` and `plan_varied_skipping_by_index` claim these. `plan_skipping` and `plan_varied_skipping` each just call one of them, and claim those marked * again:
-- \* No skipped item is in the chain or among its substitutes.
-- Every item that isn't skipped has the position that it has without skips, and `lower_bound` is the same. If nothing is skipped, so is the whole plan.
-- \* What's said above of the chain's length, endpoints, waypoints, repeats and exclusions still holds.
-- So does what's said of progress, `jump`, `largest_jump`, the gap's size and swapping in a substitute.
-- \* With limits on variety, the chain is varied, and stays so with any one substitute swapped in.
-- A `Refusal` or a `VarietyRefusal` is only given as above. A `SkipRefusal` is only given if the request gets a plan without skips. It names a skipped item that really doesn't exist, is an endpoint or a waypoint, or is in that plan's chain. That the last of these has no substitute is only tested.
-- \* Every call comes to an end, as long as your distance does.
+With limits on variety:
+- The chain is varied, whatever the effort, and stays so with any one substitute swapped in.
+- No varied forward chain of your length has a largest jump below `lower_bound`, in whatever order it takes ties.
+- `no_varied_chain` is only given if there's none. The refusals about the spacing, the cap and the groups are only given if what they say is so.
+- Nothing is proved about when `out_of_effort` is given, so that a varied chain is found at all is only tested.
+
+With skips:
+- No skipped item is in the chain or among its substitutes.
+- Every item that isn't skipped keeps the position that it has without skips, and `lower_bound` doesn't change.
+- An empty list gives the same plan as the call without skips.
+- A `SkipRefusal` is only given if the request gets a plan without skips, and it always names a skipped item. An `unknown_item` really doesn't exist, and a `required_item` really is an endpoint or a waypoint.
+- `no_substitute` names an item in the chain without skips. That nothing could replace it is only tested.
 
 The proofs stop here:
-- They take the formula for progress as given, and so which items are eligible. The code and the claims share it.
+- Where items tie, legs want the same items or there are limits on variety, `lower_bound` is only proved not to be too high. That enough effort makes the chain meet it is only tested.
+- They take progress just as the code works it out and rounds it, and that decides which items are eligible and which tie. On rare occasions, items that are exactly level are rounded apart. A smoother chain or a substitute can then be missed, even where `lower_bound` equals `largest_jump`. REVIEWS.md has an example.
 - They suppose that your distance returns, and gives the same answer each time. They don't rule out a panic, or say how long a call takes.
 
 ## What's only tested
@@ -206,6 +206,6 @@ Plans with variety are compared with a model that tries every varied chain throu
 - That no substitute which would fit is left out, and which groups the gap bars.
 
 Plans with skips are compared with a model that makes the replacements itself, among up to 14 items. Only the tests cover:
-- That each replacement is the best substitute, and that `no_substitute` is only given when there's none.
+- That each replacement is the best substitute, and that `no_substitute` is only given for an item that has none when its turn comes.
 - That skipped items don't count in the gap, and that the list's order and repeats make no difference.
 - The order of the refusals about skips, and that each names the lowest or the first item.
