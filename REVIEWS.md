@@ -5,7 +5,7 @@ One bug was found. It's rare, and nothing in it is particular to skipping.
 
 ### What was tried
 - 156,000 drawn requests of up to 12 items, against a new model in exact arithmetic that lists every forward chain. They had up to three waypoints, many ties, one-way tables, limits on variety and several efforts, and 25,000 of the plans then had items replaced by skips. The chains, bounds, refusals, substitutes and gaps all agreed.
-- 1.3 million requests of up to 40 items, half of them on tables with distances from 5e-324 to the largest float, with little effort and extreme groups and caps. None panicked or hung.
+- 1.4 million requests of up to 40 items, a million of them on tables with distances from 5e-324 to the largest float, with little effort and extreme groups and caps. None panicked or hung.
 - 22,000 requests of up to 120 items, each with no effort, with the default and with variety. More effort never gave a larger jump, and a chain that was varied already was always kept.
 - Inputs built from a known answer, the same items in other units, and README.md's three examples from a program of their own.
 - Up to 10,000 items, 500 steps, 20 waypoints and 5,000 skips. Times were in line with README.md. The slowest was 49 s, for 2,000 exercises on five levels, going up and down three times in 100 steps.
