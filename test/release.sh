@@ -52,3 +52,46 @@ fn main() {
   Console.print("{plan.indexes()}")
 }
 END
+
+# If a release has to prove any claim of the package, whether it passes depends on the caller's
+# distance. So with every call in one program, it mustn't have to prove one.
+expect_release '[2, 2, 3, 3, 3, 3, 4, 4]' <<'END'
+import local/stones { Request, Variety }
+
+// This loops, and may overflow or index out of range, so the prover can't show that it returns.
+fn apart(a: [Int], b: [Int]) -> F64 {
+  var total = 0, at = 0
+  while at != a.size {
+    total += (a[at] - b[at]).pow(2)
+    at += 1
+  }
+
+  F64(total).sqrt()
+}
+
+fn main() {
+  points: List<List<Int>> = [[0, 0], [9, 0], [4, 1], [6, 1], [2, 1]]
+  request = Request { from: 0, to: 1, steps: 2 }
+  variety = Variety { groups: [1, 2, 1, 3, 4], spacing: 1 }
+  plans = [
+    stones.plan(points, request, (a, b) => apart(a, b)),
+    stones.plan_by_index(5, request, (a, b) => apart(points[a], points[b])),
+    stones.plan_varied(points, request, variety, (a, b) => apart(a, b)),
+    stones.plan_varied_by_index(5, request, variety, (a, b) => apart(points[a], points[b])),
+    stones.plan_skipping(points, request, [2], (a, b) => apart(a, b)),
+    stones.plan_skipping_by_index(5, request, [2], (a, b) => apart(points[a], points[b])),
+    stones.plan_varied_skipping(points, request, variety, [3], (a, b) => apart(a, b)),
+    stones.plan_varied_skipping_by_index(5, request, variety, [3], (a, b) => {
+      apart(points[a], points[b])
+    }),
+  ]
+
+  Console.print("{plans.map(plan => plan.chain[1].item)}")
+}
+END
+
+if ! grep -q '^claims: [0-9]*, not proved here, because they all belong to packages' out/main.report
+then
+  echo "the release proved the package's claims again, for the caller's distance" >&2
+  exit 1
+fi
