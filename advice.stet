@@ -60,7 +60,7 @@ pub fn substitutes(
 }
 
 // Returns the position of the best substitute for one step of a chain, if it has any.
-pub fn best_substitute(
+internal fn best_substitute(
   step: Int,
   positions: [Int],
   skipped: [Int],

@@ -31,7 +31,7 @@ data Landing {
 // Looks for the smoothest of the course's chains that repeat no item and stay below the limit.
 // Unless the effort runs out, the lower bound is that chain's largest jump, or else the limit. If
 // it does, the bound is that of the best walk, which costs no effort.
-pub fn beat(
+internal fn beat(
   limit: F64,
   course: Course,
   edit effort: Size,

@@ -11,7 +11,7 @@ import ./track as tracks {
   repeats_only_across_legs,
 }
 
-pub fn choose(track: [Stop], request: Request, jump: pure fn(Int, Int) -> F64) -> Outcome {
+internal fn choose(track: [Stop], request: Request, jump: pure fn(Int, Int) -> F64) -> Outcome {
   proved require request.steps >= 1, has_ends(track), repeats_only_across_legs(track)
   proved require if request.waypoints.is_empty() { track.all_distinct(stop => stop.item) }
 

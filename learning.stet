@@ -54,7 +54,7 @@ data Landing {
 
 data Source { position: Int, size: F64, price: Price }
 
-pub fn Search.new(
+internal fn Search.new(
   course: Course,
   limit: F64,
   track: [Stop],
@@ -94,7 +94,7 @@ pub fn spaced(
 pub fn Search.floor(self) -> F64 { @limits[@course.end][@course.steps] }
 
 // Finds a varied chain that's below the limit and the budget.
-pub fn Search.find(
+internal fn Search.find(
   edit self,
   edit effort: Size,
   track: [Stop],

@@ -23,7 +23,7 @@ pub type Rank = (F64, Cost)
 // Reroutes legs until none can get better in the way that's aimed for, with the steps that it has
 // and any items that the other legs don't use. A leg may keep the order in which it takes ties, or
 // go back to the track's.
-pub fn smooth(chain: Chain, track: [Stop], aim: Aim, jump: pure fn(Int, Int) -> F64) -> Chain {
+internal fn smooth(chain: Chain, track: [Stop], aim: Aim, jump: pure fn(Int, Int) -> F64) -> Chain {
   proved require repeats_only_across_legs(track),
     is_sound(chain.positions, chain.largest_jump, track, jump)
 
@@ -157,7 +157,7 @@ fn reroute(
 }
 
 // Returns the course of the leg between these two steps, on which other legs' items are closed.
-pub fn course_of(positions: [Int], first: Size, last: Size, track: [Stop]) -> Course {
+internal fn course_of(positions: [Int], first: Size, last: Size, track: [Stop]) -> Course {
   proved require is_chain(positions, track, positions.size - 1),
     is_leg(positions, first, last, track)
 

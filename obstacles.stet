@@ -43,7 +43,12 @@ pub fn crowding_out(items: [Int], rest: [Int], variety: Variety) -> Obstacle? {
 
 // Returns what's to blame, if the limits leave fewer than this many of the stops' items to come
 // before the rest.
-pub fn shortage(needed: Size, stops: [Stop], rest: [Int], variety: Variety) -> List<Obstacle>? {
+internal fn shortage(
+  needed: Size,
+  stops: [Stop],
+  rest: [Int],
+  variety: Variety,
+) -> List<Obstacle>? {
   proved require variety.makes_sense(), rest.size > 0
 
   claim if result is some(obstacles) {

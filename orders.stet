@@ -12,7 +12,7 @@ import ./track {
 
 // Returns the track's order, except that the chain's own stops trade places to come as it takes
 // them. In that order, the chain is at its own positions, sorted.
-pub fn taken_by(positions: [Int], track: [Stop]) -> List<Int> {
+internal fn taken_by(positions: [Int], track: [Stop]) -> List<Int> {
   proved require moves_forward(positions, track), repeats_nothing(positions, track)
 
   claim is_order(result, track)
@@ -35,7 +35,7 @@ pub fn taken_by(positions: [Int], track: [Stop]) -> List<Int> {
 }
 
 // Returns the track with its stops in this order.
-pub fn arrange(track: [Stop], order: [Int]) -> List<Stop> {
+internal fn arrange(track: [Stop], order: [Int]) -> List<Stop> {
   proved require is_order(order, track)
 
   claim is_arranged(result, track, order)

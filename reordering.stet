@@ -11,7 +11,7 @@ import ./track {
 }
 import ./walks
 
-pub fn improve(
+internal fn improve(
   ordered: Outcome,
   track: [Stop],
   given_effort: Size,

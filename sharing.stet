@@ -31,7 +31,7 @@ data Branch { course: Course, lower_bound: F64 }
 // Returns the smoothest chain along the whole track that repeats no item, or the best that it found
 // if the effort ran out. The track has to have enough different items for the steps, and there has
 // to be a step for each leg.
-pub fn share_out(
+internal fn share_out(
   track: [Stop],
   steps: Size,
   effort: Size,
@@ -158,7 +158,7 @@ pub fn share_out(
 // Shares out the steps and the items again, this time with steadiness to break ties, or returns
 // none if that makes no difference to the ideal. A contested item stays on the leg that has it in
 // the held positions, so the new chain is at least as good as those.
-pub fn share_steadily(
+internal fn share_steadily(
   held: [Int],
   old_ideal: [Int],
   track: [Stop],
@@ -183,7 +183,7 @@ pub fn share_steadily(
 }
 
 // Returns the best chain along the whole track, or none if that repeats an item.
-pub fn uncontested_ideal(
+internal fn uncontested_ideal(
   track: [Stop],
   steps: Size,
   pace: Pace,

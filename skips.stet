@@ -40,7 +40,7 @@ pub fn check(skipped: [Int], request: Request, item_count: Size) fails SkipRefus
 
 // Gives each skipped item's step to its best substitute. Substitutes for two steps may clash, so
 // each is chosen for the chain as the steps before it have left it.
-pub fn replace_all(
+internal fn replace_all(
   chosen: [Int],
   skipped: [Int],
   track: [Stop],

@@ -9,7 +9,7 @@ import ./track { Stop, is_chain, repeats_only_across_legs, stays_rising }
 
 // Steadies each leg, and then looks for a better way to share out the steps. The old ideal is that
 // of the sharing that the chain came from.
-pub fn steady(
+internal fn steady(
   even: Chain,
   old_ideal: [Int],
   track: [Stop],
@@ -38,7 +38,7 @@ pub fn steady(
 }
 
 // Shares out the steps again for as long as that helps, without any leg jumping further.
-pub fn share_within_legs(
+internal fn share_within_legs(
   smoothed: Chain,
   even: Chain,
   track: [Stop],

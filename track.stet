@@ -37,8 +37,11 @@ pub fn shift_between(from: F64, to: F64) -> F64 {
   if to > from { to - from + 2.5 / progress_parts } else { from - to }
 }
 
-pub fn lay_out(item_count: Size, request: Request, distance: pure fn(Int, Int) -> F64) -> List<Stop>
-    fails Refusal {
+internal fn lay_out(
+  item_count: Size,
+  request: Request,
+  distance: pure fn(Int, Int) -> F64,
+) -> List<Stop> fails Refusal {
   proved require request.makes_sense(item_count)
 
   claim if succeeds {
@@ -109,7 +112,7 @@ pub fn items_at(positions: [Int], track: [Stop]) -> List<Int> {
 }
 
 // An item may have a stop on several legs, but only one on each.
-pub fn position_of(item: Int, leg: Int, track: [Stop]) -> Int {
+internal fn position_of(item: Int, leg: Int, track: [Stop]) -> Int {
   proved require has_stop(track, leg, item)
 
   claim 0 <= result < track.size and track[result].item == item and track[result].leg == leg

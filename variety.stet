@@ -67,7 +67,7 @@ fn Variety.groups_in(self, items: [Int]) -> List<Int> {
   groups
 }
 
-pub fn Variety.allows(self, chain: [Int]) -> Bool {
+internal fn Variety.allows(self, chain: [Int]) -> Bool {
   proved require @makes_sense()
 
   claim if result { @is_varied(chain) }

@@ -14,7 +14,7 @@ pub data Choice { positions: List<Int>, lower_bound: F64 }
 
 // Returns the smoothest varied chain, or the best that it found if the effort ran out. The floor is
 // the lower bound without limits.
-pub fn choose(
+internal fn choose(
   floor: F64,
   track: [Stop],
   request: Request,

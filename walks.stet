@@ -11,7 +11,7 @@ data Source { position: Int, limit: F64 }
 
 // Returns a table whose [position - start][step] is the smallest largest jump with which a walk can
 // reach that position in exactly that many steps, or the cap if that's less.
-pub fn limits_of(
+internal fn limits_of(
   course: Course,
   cap: F64,
   track: [Stop],
