@@ -1,7 +1,7 @@
 // Plans on grids, where different items have equal progress and the order of ties matters.
 
 import random
-import stones { Plan, Request, plan }
+import stones { Plan, Request, plan, plan_skipping }
 
 type Point = (Int, Int)
 
@@ -99,4 +99,26 @@ test "a course that has to share a scarce level is settled with little effort" {
   levels = List.filled_by(80, item => [1, 2, 4, 5][item % 4]) + [3]
   request = Request { from: 0, to: 4, steps: 30, waypoints: [3], sharing_effort: 10_000_000 }
   expect_settled(plan(levels, request, (a, b) => F64((a - b).abs())), "2.00")
+}
+
+test "items that are exactly level tie, though their distances are rounded" {
+  points: List<Point> = [(0, 0), (1626, 0), (1626, 2300), (1626, -2300), (2521, 0)]
+  found = in_plane(points, Request { from: 0, to: 4, steps: 4 })
+  expect found.indexes() is [0, 2, 1, 3, 4] | [0, 3, 1, 2, 4]
+  expect_settled(found, "2816.71")
+}
+
+fn between_ratings(a: (Int, Int, Int), b: (Int, Int, Int)) -> F64 {
+  F64((a.0 - b.0).pow(2) + (a.1 - b.1).pow(2) + (a.2 - b.2).pow(2)).sqrt()
+}
+
+test "ratings that are exactly level can come in any order, and stand in for each other" {
+  // The middle three all have progress 5791/13149.
+  ratings = [(0, 0, 0), (93, 7, 15), (36, 53, 8), (40, 21, 32), (44, 67, 82)]
+  found = plan(ratings, Request { from: 0, to: 4, steps: 4 }, between_ratings)
+  expect found.indexes() == [0, 2, 1, 3, 4]
+  expect_settled(found, "73.58")
+
+  skipping = plan_skipping(ratings, Request { from: 0, to: 4, steps: 3 }, [2], between_ratings)
+  expect skipping.indexes() == [0, 1, 3, 4] and skipping.largest_jump.to_fixed(2) == "94.46"
 }
