@@ -36,7 +36,8 @@ With items to skip:
 - The same jumps in another order always tie. Other sums that differ only by rounding may be ranked either way.
 - A chain can't end where it starts, as that repeats an item. Two items at distance 0 are still different items.
 - An endpoint or a waypoint that's also excluded is refused. Endpoints and waypoints have no substitutes.
-- Progress is rounded to 12 decimal places. That hides the noise in a square root, except for an item that's more than about 80 times the leg's length away, which may fall just outside the leg if it's level with an end.
+- An item is only taken to be level with an end, though it seems to be outside the leg, if noise could explain that. That's 5 parts in 10¹³ of the leg, or up to half of what progress is rounded to for an item that's far off to one side.
+- Steadiness takes progress to 12 decimal places, and tied items all have the place of the first.
 - In the fixed order of items with equal progress, the one whose distance from the start less its distance to the end is smaller comes first, and then the one with the lower index.
 - A chain's own order is the fixed one, with the chain's items trading places to come as it takes them.
 - Unless limits on variety rule it out, the chain is the one that the fixed order gives, unless another order lowers the largest jump of the whole chain or of a leg. If sharing has run out of effort, the whole chain is only reordered to beat the fixed order's lower bound.

@@ -121,6 +121,8 @@ Any `Refusal` or `VarietyRefusal` comes first. After those, a request may fail w
 ## How it chooses
 An item's *progress* on a leg is how far along it lies, from 0 to 1: `(a² - b² + d²) / 2d²`, where `a` is its distance from the leg's start, `b` is its distance to the end, and `d` is the leg's length. For points in space, that's where its shadow falls on the line between the ends. An item is *eligible* for a leg if it's in that range and isn't excluded. If `a` or `b` is more than `d`, it also has to be in range when each distance is the mean of its two directions. That keeps a one-way distance from letting in items that are behind the start. A *forward* chain takes each leg's items in order of progress, and may take items that *tie* in progress in any order.
 
+Progress is rounded to the nearest 1/131,072,000, and items tie if that makes theirs the same. So progress that differs by a hundred-millionth never ties, and the progress that's reported is within 4 billionths of what your distances give.
+
 Forward chains are ranked by three measures, and each only decides where those before it tie:
 1. The smallest **largest jump**.
 2. The **evenest**, which has the least sum of squared jumps.
@@ -141,6 +143,7 @@ The best varied chain is NP-hard to find too. That search takes ties in any orde
 Time grows as steps × items², and memory as steps × items, where an item counts once for each leg that it's eligible for. With points in a plane and 30 steps, 1,000 items took 14 ms, 10,000 took 0.9 s and 70,000 took 45 s. Going out and back through 10,000 took 17 s. Items that share a few levels are slower: 10,000 on five levels took 4 s, and a minute out and back. Ordering ties makes such a course about a tenth slower, and a fine grid about a third. Large ties of different items cost more, even with no effort, as each pair in them may be measured once for each step: 10,000 items with 16 tags took up to 16 s, where the fixed order alone takes 4 s.
 
 ## Limits
+- Items that are exactly level always tie if they have whole-number measures, the distance is the straight line in F64, and no two items are more than 1,000 apart. That covers ratings from 0 to 100. Beyond that, the noise in your distance can split a tie whose progress is almost halfway between two rounded values. In F64 that's rare, unless the items are hundreds of times the leg's length away. In F32 it's usual. A smoother chain or a substitute can then be missed, even where `lower_bound` equals `largest_jump`.
 - Evenness and steadiness aren't compared over every order of ties. Each leg is the best in the order that it takes them, and no worse than in the fixed order. So listing tied items another way may give an evener or steadier chain.
 - If the effort runs out, a leg may have a larger jump than another order would give it, even where `lower_bound` equals `largest_jump`.
 - If the search for a varied chain runs out of effort, the chain may not be the evenest or steadiest, even where `lower_bound` equals `largest_jump`.
@@ -184,12 +187,13 @@ With skips:
 
 The proofs stop here:
 - Where items tie, legs want the same items or there are limits on variety, `lower_bound` is only proved not to be too high. That enough effort makes the chain meet it is only tested.
-- They take progress just as the code works it out and rounds it, and that decides which items are eligible and which tie. On rare occasions, items that are exactly level are rounded apart. A smoother chain or a substitute can then be missed, even where `lower_bound` equals `largest_jump`. REVIEWS.md has an example.
+- They take progress just as the code works it out and rounds it, and that decides which items are eligible and which tie. [Limits](#limits) says when items that are level can be rounded apart.
 - They suppose that your distance returns, and gives the same answer each time. They don't rule out a panic, or say how long a call takes.
 
 ## What's only tested
 The tests compare plans with a model that tries every forward chain through up to 10 items, and with a plain search through 60. They try any endpoints, distances that differ by direction, and odd tables of distances. Others check items on a line by their levels alone. Only the tests cover:
 - The formula for progress, and that on a line it keeps out items that are behind the start or past the end.
+- That items with whole-number measures tie if they're level, and that progress which differs by a hundred-millionth doesn't.
 - That no call panics. A few of the search's own assumptions are checked on every call, and would panic if they were false.
 - That when items tie or legs want the same items, enough effort makes `lower_bound` equal `largest_jump`, and gives each leg the smallest largest jump of any order.
 - That `lower_bound` is no less than if items could be repeated freely, and how often the default effort is enough.

@@ -9,9 +9,13 @@ import ./search { Pace }
 // An anchor is an endpoint or a waypoint. A waypoint counts as the end of the leg that leads to it.
 pub data Stop { item: Int, leg: Int, progress: F64, is_anchor: Bool }
 
-// Progress is rounded to this many parts, so that the noise in a square root doesn't put an item
-// that's level with an end just outside the leg, or split a tie.
-const progress_parts = 1e12
+// Progress is rounded to this many parts, so that the noise in a square root doesn't split a tie.
+// With whole-number measures, a progress can only be halfway between two parts if the leg's length
+// squared has more factors of two than this does. The 125 keeps thousandths exact.
+const progress_parts = F64(125 << 20)
+
+// The pace decides no ties between items, so it takes progress more finely.
+const fine_parts = 1e12
 
 // Returns how far along a leg an item lies, from 0 to 1, or none if it's behind the start or past
 // the end. For points in space, that's where its shadow falls on the line between the ends.
@@ -23,12 +27,24 @@ pub fn progress_of(from_start: F64, to_end: F64, length: F64) -> F64? {
     return if from_start == 0.0 and to_end == 0.0 { 0.0 } else { none }
   }
 
-  // This is the law of cosines, arranged so that large distances don't overflow.
-  lean = (from_start - to_end) / length
-  balance = lean * from_start / length + lean * to_end / length
-  progress = ((1.0 + balance) / 2.0 * progress_parts + 0.5).floor() / progress_parts
+  // Rounding mustn't let in an item that's outside the leg by more than noise could explain. The
+  // noise grows with the square of how far away the item is.
+  share = share_along(from_start, to_end, length)
+  noise = max(5e-13, 1e-15 * (from_start / length).powi(2))
+  if share < -noise or share > 1.0 + noise { return none }
+
+  progress = rounded(share, progress_parts)
   if 0.0 <= progress <= 1.0 { progress } else { none }
 }
+
+// This is the law of cosines, arranged so that large distances don't overflow.
+fn share_along(from_start: F64, to_end: F64, length: F64) -> F64 {
+  lean = (from_start - to_end) / length
+  balance = lean * from_start / length + lean * to_end / length
+  (1.0 + balance) / 2.0
+}
+
+fn rounded(share: F64, parts: F64) -> F64 { (share * parts + 0.5).floor() / parts }
 
 // Returns how far one progress is from another, for ranking. Rounding can make equal shifts back
 // and ahead differ by up to two parts, so one ahead is given a little more than that. The one back
@@ -147,10 +163,26 @@ pub fn last_tied(position: Int, track: [Stop]) -> Int {
 // perfectly steady chain is at k / n. If no leg has any length, every chain is as steady as
 // another.
 pub fn pace_of(track: [Stop], steps: Int, jump: pure fn(Int, Int) -> F64) -> Pace {
-  var lengths = List<F64>(), start = 0
+  var lengths = List<F64>(), progress: List<F64> = [0.0], start = 0
   for end in 1..track.size {
     if not track[end].is_anchor { continue }
-    lengths.push(jump(start, end))
+    length = jump(start, end)
+    lengths.push(length)
+
+    // Tied stops have one place between them.
+    for at in start + 1..end {
+      progress.push(
+        if length == 0.0 {
+          0.0
+        } else if are_tied(track[at - 1], track[at]) {
+          progress[at - 1]
+        } else {
+          rounded(share_along(jump(start, at), jump(at, end), length), fine_parts)
+        }
+      )
+    }
+
+    progress.push(1.0)
     start = end
   }
 
@@ -162,12 +194,9 @@ pub fn pace_of(track: [Stop], steps: Int, jump: pure fn(Int, Int) -> F64) -> Pac
   whole = before[shares.size]
 
   Pace {
-    places: track.map(stop => {
-      if whole > 0.0 {
-        (before[stop.leg] + stop.progress * shares[stop.leg]) / whole
-      } else {
-        0.0
-      }
+    places: List.filled_by(track.size, at => {
+      leg = track[at].leg
+      if whole > 0.0 { (before[leg] + progress[at] * shares[leg]) / whole } else { 0.0 }
     }),
     targets: List.filled_by(steps + 1, step => F64(step) / F64(steps)),
   }

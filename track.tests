@@ -107,3 +107,15 @@ test "an item that's a hair behind the start or past the end isn't rounded onto 
   expect progress_of(1.0, length + 1.0, length) is none
   expect progress_of(length + 1.0, 1.0, length) is none
 }
+
+test "an item among whole numbers up to 1,000 apart is level with its own shadow" {
+  var rng = random.new(each(0..10))
+  end: Ratings = (1 + rng.below(700), rng.below(700), 0)
+  for _ in 0..30_000 {
+    item: Ratings = (rng.below(700), rng.below(700), rng.below(100))
+    (from_start, to_end) = (straight_line((0, 0, 0), item), straight_line(item, end))
+    shadow = F64(dot(item, end)) / F64(dot(end, end))
+    expect progress_of(from_start, to_end, straight_line((0, 0, 0), end))
+      == progress_of(shadow, (1.0 - shadow).abs(), 1.0)
+  }
+}

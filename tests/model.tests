@@ -66,7 +66,7 @@ pub fn expect_forward(space: Space, request: Request, chain: [Int]) {
   }
 }
 
-// Progress is rounded to 12 decimal places, so smaller differences than this don't count.
+// Places are rounded to 12 decimal places, so smaller differences than this don't count.
 fn is_steadier(space: Space, request: Request, rival: [Int], chain: [Int]) -> Bool {
   unsteadiness(space, request, rival) < unsteadiness(space, request, chain) - 1e-10
 }
@@ -88,7 +88,7 @@ pub fn expect_described(space: Space, request: Request, found: Plan) {
   for at, stone in found.chain {
     expect stone.leg == found.chain[..at].count(earlier => request.waypoints.has(earlier.item))
     progress = space.progress(anchors[stone.leg], anchors[stone.leg + 1], stone.item)
-    expect (stone.progress - progress).abs() <= 1e-12
+    expect (stone.progress - progress).abs() <= 4e-9
   }
 }
 
