@@ -121,6 +121,20 @@ test "so is a spacing that there are too few groups for" {
   expect row.plan(request, spacing: 10) fails VarietyRefusal.no_varied_chain
 }
 
+test "so are endpoints and waypoints of one group that the steps can't keep apart" {
+  row = counting(401, value => value % 20)
+  request = Request { ..row.request(5), sharing_effort: each(0, 1_000_000_000) }
+  expect row.plan(request, spacing: 5) fails VarietyRefusal.no_varied_chain
+
+  by_way_of_200 = Request { ..request, to: 399, steps: 6, waypoints: [200] }
+  expect row.plan(by_way_of_200, spacing: 5) fails VarietyRefusal.no_varied_chain
+}
+
+test "one more step is enough to keep those endpoints apart" {
+  row = counting(401, value => value % 20)
+  expect row.plan(row.request(6), spacing: 5).largest_jump == 67.0
+}
+
 test "a chain is found though it needs one item of every group" {
   // Twenty of the groups only come early, and the smoothest chain would pass them by.
   row = counting(400, value => if value < 20 { value } else { 20 + value % 10 })
