@@ -47,6 +47,35 @@ fn items_left(space: Space, request: Request, variety: Variety) -> Int {
   })
 }
 
+// Says whether some way of sharing out the steps keeps the endpoints and waypoints apart. It tries
+// each, with items of no group between them.
+fn can_part_anchors(request: Request, variety: Variety) -> Bool {
+  groups = groups_of(variety, anchors_of(request))
+  var ways: List<List<Int?>> = [[groups[0]]]
+  for group in groups[1..] {
+    ways = ways.flat_map(way => {
+      List.filled_by(request.steps + 1 - way.size, count => {
+        way + List<Int?>.filled(count, none) + [group]
+      })
+    })
+  }
+
+  ways.any(way => is_varied(variety, way))
+}
+
+// Says whether the legs between any two endpoints or waypoints of one group have a spacing of
+// items.
+fn has_items_between_anchors(space: Space, request: Request, variety: Variety) -> Bool {
+  (groups, rows) = (groups_of(variety, anchors_of(request)), rows_of(space, request, []))
+  every last in 0..groups.size {
+    every first in 0..last {
+      groups[first] is none
+        or groups[first] != groups[last]
+        or rows[first..last].sum(row => row.size + 1) > variety.spacing
+    }
+  }
+}
+
 fn expect_refusal(
   refusal: VarietyRefusal,
   space: Space,
@@ -61,6 +90,7 @@ fn expect_refusal(
   } else if refusal is :out_of_effort {
     expect request.sharing_effort < ample_effort
     expect items_left(space, request, variety) > request.steps
+    expect can_part_anchors(request, variety) and has_items_between_anchors(space, request, variety)
   } else {
     expect refusal is :no_varied_chain and rivals.is_empty()
   }
