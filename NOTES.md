@@ -22,7 +22,7 @@ With a spacing or a cap:
 11. Every chain that I get is varied, whatever the effort, and stays so if I swap in any one substitute.
 12. If the chain that I'd get without the limits is varied, I get that chain. Otherwise rules 1 to 3 and 6 hold as ever, rules 7 to 9 compare varied chains alone and need enough effort, and rules 13 and 14 stand in for 4, 5 and 10.
 13. No varied forward chain of my length has a largest jump below my plan's lower bound, which is no less than without the limits. Given enough effort, my largest jump equals that bound, and no leg could have a smaller one, with its steps and the rest of the chain as they stand.
-14. I'm only told that no varied chain exists when that's true, and I'm always told so if the cap leaves too few eligible items. If the effort runs out, I get the best varied chain that was found, or a refusal that says that none was.
+14. I'm only told that no varied chain exists when that's true, and I'm always told so if the cap leaves too few eligible items, or if there are too few steps to keep my endpoints and waypoints apart. If the effort runs out, I get the best varied chain that was found, or a refusal that says that none was.
 
 With items to skip:
 
@@ -53,7 +53,7 @@ With items to skip:
 - There has to be one group, or none, for each item, even if both limits are off. So an empty list of groups is refused, and not taken to mean that no item has one. A group may be negative.
 - The search for a varied chain compares evenness and steadiness over every order of ties, so the fixed order has no say in it.
 - That search may spend all of its effort on finding a first chain. After that, each part of it spends at most half of what's left.
-- With no effort, a request whose chain isn't varied already is always refused. It's still told that no varied chain exists where that needs no search, as when there are too few groups to fill one spacing.
+- With no effort, a request whose chain isn't varied already is always refused. It's still told that no varied chain exists where that needs no search, as when there are too few groups to fill one spacing, or too few eligible items between two endpoints or waypoints of one group.
 - A substitute that would break a limit doesn't use up the number that was asked for.
 - An item may be both skipped and excluded, and is then just excluded.
 - A skipped item is measured like any other, so a bad distance to it refuses the request.

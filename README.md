@@ -73,7 +73,7 @@ Any `Refusal` comes first. After those, a request may fail with a `VarietyRefusa
 |-|-|
 | `negative_spacing`, `cap_below_one`, `wrong_group_count(items)` | The limits make no sense. |
 | `over_cap(group)` | The endpoints and waypoints alone exceed the cap. This is the lowest such group. |
-| `no_varied_chain` | There is none. If the cap leaves too few items, you're told so whatever the effort. |
+| `no_varied_chain` | There is none. You're told so whatever the effort if the cap leaves too few items, or if there are too few steps to keep your endpoints and waypoints apart. |
 | `out_of_effort` | None was found, but more `sharing_effort` might find one. |
 
 This is how far the default effort went, on drawn songs with four measures. A request is *settled* if its `lower_bound` equals its `largest_jump`, or it's shown to have no varied chain.
@@ -206,7 +206,7 @@ The tests compare plans with a model that tries every forward chain through up t
 Plans with variety are compared with a model that tries every varied chain through 9 items, and with a plain search through 30. Only the tests cover:
 - That enough effort finds a varied chain if there is one, makes `lower_bound` equal `largest_jump`, gives each leg its best by all three measures, and shares the steps between legs.
 - That a chain which is varied already is kept, and that `lower_bound` is no less than without the limits.
-- That a cap which leaves too few items is refused at any effort, the order of the refusals, and that `over_cap` names the lowest group.
+- That a cap which leaves too few items is refused at any effort, as are endpoints and waypoints that can't be kept apart, the order of the refusals, and that `over_cap` names the lowest group.
 - That no substitute which would fit is left out, and which groups the gap bars.
 
 Plans with skips are compared with a model that makes the replacements itself, among up to 14 items. Only the tests cover:

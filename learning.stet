@@ -75,8 +75,7 @@ internal fn Search.new(
     spacing_keeps_bounds(rival, limits, course, track, variety, jump)
   }
 
-  anchors = List.filled_by(track.size, at => at).filter(at => track[at].is_anchor)
-  Search { course, pace, limit, limits, anchors }
+  Search { course, pace, limit, limits, anchors: tracks.anchors_on(track) }
 }
 
 // A walk knows nothing of variety, except that these sizes keep a group from coming back to back.

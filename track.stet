@@ -127,6 +127,10 @@ pub fn items_at(positions: [Int], track: [Stop]) -> List<Int> {
   positions.map(position => track[position].item)
 }
 
+pub fn anchors_on(track: [Stop]) -> List<Int> {
+  List.filled_by(track.size, at => at).filter(at => track[at].is_anchor)
+}
+
 // An item may have a stop on several legs, but only one on each.
 internal fn position_of(item: Int, leg: Int, track: [Stop]) -> Int {
   proved require has_stop(track, leg, item)

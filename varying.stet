@@ -8,6 +8,7 @@ import ./sharing
 import ./steadying
 import ./track as tracks { Stop, has_ends, is_chain, items_on, repeats_only_across_legs }
 import ./variety { Variety, VarietyRefusal }
+import ./windows
 
 // No varied chain has a largest jump below lower_bound.
 pub data Choice { positions: List<Int>, lower_bound: F64 }
@@ -42,6 +43,8 @@ internal fn choose(
   }
 
   claim terminates
+
+  if windows.are_anchors_crowded(track, request.steps, variety) { fail :no_varied_chain }
 
   whole = sharing.whole_course(track, request.steps)
   pace = tracks.pace_of(track, request.steps, jump)

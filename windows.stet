@@ -1,0 +1,67 @@
+// A chain has to visit the anchors, so the spacing limits where it can be at each step, whatever
+// else it takes. This works that out without a search.
+
+part proofs/windows
+
+import ./orders
+import ./track as tracks { Stop }
+import ./variety as varieties { Variety }
+import ./varying { is_varied_along }
+
+// Says whether there are too few steps, or too few stops, to keep the anchors apart.
+pub fn are_anchors_crowded(track: [Stop], steps: Size, variety: Variety) -> Bool {
+  claim if result {
+    every rival: List<Int> { not is_varied_along(rival, track, steps, variety) }
+  }
+
+  anchors = tracks.anchors_on(track)
+  for last in anchors {
+    for first in anchors {
+      if first < last and last - first < fewest_steps(first, last, track, steps, variety) {
+        prove every rival: List<Int> { not is_varied_along(rival, track, steps, variety) } by {
+          anchors_have_stops_between(first, last, rival, track, steps, variety)
+        }
+
+        return true
+      }
+    }
+  }
+
+  earliest = earliest_steps(track, steps, variety)
+  earliest[track.size - 1] > steps
+}
+
+// Returns a step for each position, before which no varied chain lands there.
+fn earliest_steps(track: [Stop], steps: Size, variety: Variety) -> List<Int> {
+  claim result.size == track.size and every rival: List<Int> {
+    if is_varied_along(rival, track, steps, variety) {
+      every step, position in rival { result[position] <= step }
+    }
+  }
+
+  anchors = tracks.anchors_on(track)
+  var earliest = List<Int>()
+  for position in 0..track.size {
+    invariant earliest.size == position
+      and every done in 0..position { is_earliest(earliest[done], done, track, steps, variety) }
+
+    var step = 0
+    for anchor in anchors {
+      invariant is_earliest(step, position, track, steps, variety)
+
+      if anchor >= position { continue }
+      proof follows_anchor(earliest[anchor], anchor, position, track, steps, variety)
+      step = max(step, earliest[anchor] + fewest_steps(anchor, position, track, steps, variety))
+    }
+
+    earliest.push(step)
+  }
+
+  earliest
+}
+
+// Returns how many steps apart a chain has to keep two stops. A spacing counts for no more than the
+// chain has, so that it can be added up.
+fn fewest_steps(a: Int, b: Int, track: [Stop], steps: Size, variety: Variety) -> Int {
+  if variety.parts(track[a].item, track[b].item) { min(variety.spacing, steps) + 1 } else { 1 }
+}
