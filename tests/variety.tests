@@ -135,6 +135,29 @@ test "one more step is enough to keep those endpoints apart" {
   expect row.plan(row.request(6), spacing: 5).largest_jump == 67.0
 }
 
+// With this, a plan can't take more than a small part of a second.
+const little_effort = 50_000_000
+
+test "a wide spacing gets the smoothest chain with little effort" {
+  row = counting(100, value => value % 20)
+  found = row.plan(Request { ..row.request(10), sharing_effort: little_effort }, each(8, 9, 10))
+  expect found.largest_jump == 11.0 and found.lower_bound == 11.0
+}
+
+test "so does a course with a wide spacing" {
+  row = Row { ..counting(100, at => at % 20), values: List.filled_by(100, at => 1 + at / 20) }
+  found = row.plan(Request { ..row.request(10), sharing_effort: little_effort }, each(9, 10))
+  expect found.largest_jump == 1.0 and found.lower_bound == 1.0
+}
+
+test "so does a chain whose waypoint needs most of the steps to get clear of an endpoint" {
+  row = counting(400, value => value % 20)
+  (from, to) = each((0, 399), (399, 0))
+  request = Request { from, to, steps: 7, waypoints: [200], sharing_effort: little_effort }
+  found = row.plan(request, spacing: 5)
+  expect found.largest_jump == 199.0 and found.lower_bound == 199.0
+}
+
 test "a chain is found though it needs one item of every group" {
   // Twenty of the groups only come early, and the smoothest chain would pass them by.
   row = counting(400, value => if value < 20 { value } else { 20 + value % 10 })
