@@ -12,7 +12,9 @@ import ./track as tracks {
   Stop, is_forward_jump, is_tie, items_on, last_tied, repeats_only_across_legs,
 }
 import ./variety as varieties { Variety }
+import ./varying
 import ./walks { is_bounded, is_chain_of, may_land, runs_along }
+import ./windows { Window, are_windows, windows_on }
 
 pub type Finding = found(List<Int>) | impossible | gave_up
 
@@ -23,6 +25,7 @@ pub data Search {
   limit: F64,               // A chain's jumps have to be below this.
   limits: List<List<F64>>,  // These are the best that a walk can do.
   anchors: List<Int>,
+  windows: List<Window>,  // Without these, it would only find at an anchor that it came too near.
 
   // If there are prices, a chain also has to cost less than the budget.
   prices: Prices? = none,
@@ -75,7 +78,8 @@ internal fn Search.new(
     spacing_keeps_bounds(rival, limits, course, track, variety, jump)
   }
 
-  Search { course, pace, limit, limits, anchors: tracks.anchors_on(track) }
+  (anchors, windows) = (tracks.anchors_on(track), windows_on(track, course.steps, variety))
+  Search { course, pace, limit, limits, anchors, windows }
 }
 
 // A walk knows nothing of variety, except that these sizes keep a group from coming back to back.
@@ -157,7 +161,8 @@ internal fn Search.find(
     }
 
     (from, allowance) = (source.position, minus(path[step].allowance, source.price))
-    if @excuse(from, allowance, items[step..], edit effort, track, variety) is some(lesson) {
+    (rest, blamed) = (items[step..], path[step].tried.obstacles)
+    if @excuse(from, allowance, rest, blamed, edit effort, track, variety) is some(lesson) {
       proof excuse_is_true(lesson, from, step - 1, self, track, variety, jump)
       spec before = path[step]
       path[step].rule_out_last(lesson)
@@ -299,14 +304,16 @@ fn Search.sources(
     }
 
     invariant every done in 0..from {
-      if may_arrive(done, to, at, @limit, @course, track, jump) and @limits[done][step] < @limit {
+      if may_arrive(done, to, at, @limit, @course, track, jump)
+          and @limits[done][step] < @limit
+          and @windows[done].has(step) {
         any source in sources { source.position == done }
       }
     }
 
     spend(edit effort, 1)
     if from == to or @course.roles[from] is :closed { continue }
-    if @limits[from][step] >= @limit { continue }
+    if @limits[from][step] >= @limit or not @windows[from].has(step) { continue }
     spend(edit effort, cost_of_measuring)
     if measure(from, to, jump) is some(size) and size < @limit {
       price: Price = if @prices is some(prices) {
@@ -327,6 +334,7 @@ fn Search.sources(
     prove may_arrive(rival[step], to, at, @limit, @course, track, jump)
     prove is_bounded(rival, @limits, @course, jump)
     prove @limits[rival[step]][step] < @limit
+    prove varying.is_varied_along(rival, track, @course.steps, variety)
   }
 
   spend(edit effort, sources.size * (@course.steps + cost_of_measuring))
@@ -353,11 +361,13 @@ fn Search.least_price(self, position: Int, step: Int) -> Price {
 }
 
 // Returns why no chain can land here just before the rest, within the allowance, if that's known.
+// The blamed obstacles are those that have already ruled out other ways of coming before the rest.
 fn Search.excuse(
   self,
   position: Int,
   allowance: Price,
   rest: [Int],
+  blamed: [Obstacle],
   edit effort: Size,
   track: [Stop],
   variety: Variety,
@@ -375,7 +385,20 @@ fn Search.excuse(
   (item, step) = (track[position].item, @course.steps - rest.size)
   least = @least_price(position, step)
   if @prices is not none and least >= allowance { return Lesson { obstacles: [], least } }
-  if obstacle_to(item, rest, variety) is some(obstacle) { return Lesson { obstacles: [obstacle] } }
+  if obstacle_to(item, rest, variety) is some(obstacle) {
+    // Blaming the obstacle would narrow what's learned, if this is a dead end without it.
+    if not blamed.has(obstacle) and @lessons.get((position, step)) is some(lessons) {
+      for lesson in reverse lessons {
+        spend(edit effort, rest.size)
+        if lesson.least >= allowance and lesson.obstacles.all(each => blamed.has(each)) {
+          return lesson
+        }
+      }
+    }
+
+    return Lesson { obstacles: [obstacle] }
+  }
+
   if @lessons.get((position, step)) is some(lessons) {
     for lesson in reverse lessons {
       spend(edit effort, rest.size)
@@ -468,6 +491,7 @@ pub spec fn Search.is_sound(
   suits(@course, track, variety)
     and @limit >= 0.0
     and are_anchors(@anchors, track)
+    and are_windows(@windows, track, @course.steps, variety)
     and are_bounds(@limits, @limit, @course, track, variety, jump)
 }
 

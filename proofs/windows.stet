@@ -18,6 +18,16 @@ spec fn is_earliest(
   }
 }
 
+spec fn is_latest(latest: Int, position: Int, track: [Stop], steps: Int, variety: Variety) -> Bool {
+  every rival: List<Int> {
+    every step in 0..rival.size {
+      if is_varied_along(rival, track, steps, variety) and rival[step] == position {
+        step <= latest
+      }
+    }
+  }
+}
+
 // A chain that's past an anchor has been there, and long enough ago.
 proof fn has_left_anchor(
   anchor: Int,
@@ -58,6 +68,54 @@ proof fn follows_anchor(
     }
   } by {
     has_left_anchor(anchor, step, rival, track, steps, variety)
+  }
+}
+
+// A chain that's short of an anchor has yet to get there, and can't do so too soon.
+proof fn will_reach_anchor(
+  anchor: Int,
+  step: Int,
+  rival: [Int],
+  track: [Stop],
+  steps: Size,
+  variety: Variety,
+) {
+  require is_varied_along(rival, track, steps, variety), 0 <= step <= steps
+  require rival[step] < anchor < track.size, track[anchor].is_anchor
+
+  claim any later in step + 1..steps + 1 {
+    rival[later] == anchor
+      and later - step >= fewest_steps(rival[step], anchor, track, steps, variety)
+  }
+
+  tracks.visits_anchors(rival, track, steps, steps)
+  prove every earlier in 0..step { rival[earlier] != anchor } by {
+    orders.forward_is_not_past(earlier, step, rival, track)
+  }
+}
+
+proof fn precedes_anchor(
+  latest: Int,
+  anchor: Int,
+  position: Int,
+  track: [Stop],
+  steps: Size,
+  variety: Variety,
+) {
+  require 0 <= position < anchor < track.size, track[anchor].is_anchor
+  require is_latest(latest, anchor, track, steps, variety)
+
+  spec sooner = latest - fewest_steps(position, anchor, track, steps, variety)
+  claim is_latest(sooner, position, track, steps, variety)
+
+  prove every rival: List<Int> {
+    every step in 0..rival.size {
+      if is_varied_along(rival, track, steps, variety) and rival[step] == position {
+        step <= sooner
+      }
+    }
+  } by {
+    will_reach_anchor(anchor, step, rival, track, steps, variety)
   }
 }
 

@@ -216,6 +216,7 @@ fn playlist(artists: Int, songs_each: Int, steps: Int, seed: Int, spacing: Int, 
 }
 
 test "the default effort settles playlists from 20 artists" {
+  set_time_limit(120s)
   for seed in 0..100 {
     found = playlist(20, 10, 12, seed, spacing: 2, cap: 3) catch refusal {
       expect refusal is Refusal(:too_many_steps(_)) | VarietyRefusal(:no_varied_chain)
