@@ -128,3 +128,14 @@ pub fn is_varied(variety: Variety, groups: [Int?]) -> Bool {
 
   true
 }
+
+// Returns the substitutes that would lower the plan's largest jump.
+pub fn lowering_substitutes(found: Plan) -> List<Int> {
+  jumps = found.chain.map(stone => stone.jump)
+  List.filled_by(jumps.size - 1, step => step).flat_map(step => {
+    others = jumps[..step] + jumps[step + 2..]
+    found.chain[step].substitutes
+      .filter(other => (others + [other.larger_jump]).all(jump => jump < found.largest_jump))
+      .map(other => other.item)
+  })
+}

@@ -6,7 +6,7 @@ import stones {
   Plan, Refusal, Request, SkipRefusal, Variety, VarietyRefusal, plan, plan_skipping, plan_varied,
   plan_varied_skipping,
 }
-import ./spaces { groups_of, is_varied }
+import ./spaces { groups_of, is_varied, lowering_substitutes }
 
 data Row { names: List<Text>, values: List<Int>, groups: List<Int?> }
 
@@ -158,6 +158,13 @@ test "so does a chain whose waypoint needs most of the steps to get clear of an 
   expect found.largest_jump == 199.0 and found.lower_bound == 199.0
 }
 
+test "with less effort, no substitute would lower a wide spacing's largest jump" {
+  row = counting(100, value => value % 20)
+  request = Request { ..row.request(10), sharing_effort: 200 * each(0..200) }
+  found = row.plan(request, each(8, 9, 10)) catch VarietyRefusal(:out_of_effort) { return }
+  expect lowering_substitutes(found) == []
+}
+
 test "a chain is found though it needs one item of every group" {
   // Twenty of the groups only come early, and the smoothest chain would pass them by.
   row = counting(400, value => if value < 20 { value } else { 20 + value % 10 })
@@ -198,7 +205,15 @@ test "a refusal says if more effort might find a chain" {
 }
 
 // Plans between songs of two artists, whose songs are scattered around a point with four measures.
-fn playlist(artists: Int, songs_each: Int, steps: Int, seed: Int, spacing: Int, cap: Int) -> Plan {
+fn playlist(
+  artists: Int,
+  songs_each: Int,
+  steps: Int,
+  seed: Int,
+  spacing: Int,
+  cap: Int,
+  sharing_effort: Size = 1_000_000_000,
+) -> Plan {
   var rng = random.new(seed)
   centers = List.filled_by(artists, _ => List.filled_by(4, _ => rng.float()))
   songs = List.filled_by(artists * songs_each, song => {
@@ -207,9 +222,14 @@ fn playlist(artists: Int, songs_each: Int, steps: Int, seed: Int, spacing: Int, 
 
   groups = List.filled_by(songs.size, song => some(song / songs_each))
   variety = Variety { groups, spacing, cap }
-  found = plan_varied(songs, Request { from: 0, to: songs_each, steps }, variety, (a, b) => {
-    (a[0] - b[0]).hypot(a[1] - b[1]).hypot((a[2] - b[2]).hypot(a[3] - b[3]))
-  })
+  found = plan_varied(
+    songs,
+    Request { from: 0, to: songs_each, steps, sharing_effort },
+    variety,
+    (a, b) => {
+      (a[0] - b[0]).hypot(a[1] - b[1]).hypot((a[2] - b[2]).hypot(a[3] - b[3]))
+    },
+  )
 
   expect is_varied(variety, groups_of(variety, found.indexes()))
   found
@@ -233,6 +253,11 @@ test "a playlist comes back from 2,000 songs" {
 
 test "a long playlist comes back, though the smoothest way leads in among too few artists" {
   expect playlist(50, 20, 60, seed: 4, spacing: 3, cap: 4).chain.size == 61
+}
+
+test "a long playlist whose effort runs out offers no substitute that lowers its largest jump" {
+  found = playlist(30, 10, 30, seed: 6, spacing: 3, cap: 3, sharing_effort: 10_000_000)
+  expect found.lower_bound < found.largest_jump and lowering_substitutes(found) == []
 }
 
 test "substitutes that would break a limit don't use up the number that was asked for" {
