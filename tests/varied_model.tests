@@ -8,8 +8,8 @@ import ./model {
   expect_substitutes, has_smaller_leg, is_better, line, plane,
 }
 import ./spaces {
-  Space, anchor_steps, anchors_of, eligible, groups_of, is_varied, largest_jump, plan_in, roughness,
-  rows_of,
+  Space, anchor_steps, anchors_of, eligible, groups_of, is_varied, largest_jump,
+  lowering_substitutes, plan_in, roughness, rows_of,
 }
 
 const ample_effort = 1_000_000_000
@@ -117,7 +117,7 @@ fn expect_answer(space: Space, request: Request, variety: Variety, rivals: [List
   expect_gap(space, request, found, variety)
   expect free.lower_bound <= found.lower_bound
   expect rivals.all(rival => found.lower_bound <= largest_jump(space, rival))
-  if is_kept { expect chain == free.indexes() }
+  expect if is_kept { chain == free.indexes() } else { lowering_substitutes(found) == [] }
   if request.sharing_effort < ample_effort { return }
   expect found.lower_bound == found.largest_jump
   if is_kept { return }

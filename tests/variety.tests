@@ -260,6 +260,16 @@ test "a long playlist whose effort runs out offers no substitute that lowers its
   expect found.lower_bound < found.largest_jump and lowering_substitutes(found) == []
 }
 
+test "nor does any other drawn playlist" {
+  (seed, sharing_effort) = (each(0..40), each(1_000_000, 10_000_000))
+  found = playlist(30, 10, 30, seed, spacing: 3, cap: 3, sharing_effort: sharing_effort) catch e {
+    expect e is Refusal(:too_many_steps(_)) | VarietyRefusal(:no_varied_chain | :out_of_effort)
+    return
+  }
+
+  expect lowering_substitutes(found) == []
+}
+
 test "substitutes that would break a limit don't use up the number that was asked for" {
   row = row_of("0A 4B 8C 9A 10C 11D 13B 14E 20D")
   expect row.show(row.plan(row.request(2), spacing: 1)) == "0A 10C (8C 13B 14E) 20D"
