@@ -23,12 +23,13 @@ With a spacing or a cap:
 12. If the chain that I'd get without the limits is varied, I get that chain. Otherwise rules 1 to 3 and 6 hold as ever, rules 7 to 9 compare varied chains alone and need enough effort, and rules 13 and 14 stand in for 4, 5 and 10.
 13. No varied forward chain of my length has a largest jump below my plan's lower bound, which is no less than without the limits. Given enough effort, my largest jump equals that bound, and no leg could have a smaller one, with its steps and the rest of the chain as they stand.
 14. I'm only told that no varied chain exists when that's true, and I'm always told so if the cap leaves too few eligible items, or if there are too few steps to keep my endpoints and waypoints apart. If the effort runs out, I get the best varied chain that was found, or a refusal that says that none was.
+15. If the limits changed my chain and I skip nothing, none of its substitutes would lower its largest jump, whatever the effort.
 
 With items to skip:
 
-15. No item that I skip is in my chain or among its substitutes.
-16. Every item that I don't skip keeps the position that it had.
-17. My lower bound is the one that I'd get without skipping, and no chain beats it, as rules 4 and 13 say. Rules 1 to 3, 6 and 11 hold of the chain that I get. The rest are about the chain before the replacements, so a request that passes rules 5 and 14 may still be refused for what it skips.
+16. No item that I skip is in my chain or among its substitutes.
+17. Every item that I don't skip keeps the position that it had.
+18. My lower bound is the one that I'd get without skipping, and no chain beats it, as rules 4 and 13 say. Rules 1 to 3, 6 and 11 hold of the chain that I get. The rest are about the chain before the replacements, so a request that passes rules 5 and 14 may still be refused for what it skips.
 
 ## Other rules
 - An item behind a leg's start or past its end is never used to make up the length. But a distance that levels off can make one look as if it were off to one side.
@@ -53,6 +54,7 @@ With items to skip:
 - There has to be one group, or none, for each item, even if both limits are off. So an empty list of groups is refused, and not taken to mean that no item has one. A group may be negative.
 - The search for a varied chain compares evenness and steadiness over every order of ties, so the fixed order has no say in it.
 - That search may spend all of its effort on finding a first chain. After that, each part of it spends at most half of what's left.
+- If that search's effort runs out, substitutes are swapped in for as long as one lowers the largest jump, which costs no effort. The chain isn't evened out again after that.
 - With no effort, a request whose chain isn't varied already is always refused. It's still told that no varied chain exists where that needs no search, as when there are too few groups to fill one spacing, or too few eligible items between two endpoints or waypoints of one group.
 - A substitute that would break a limit doesn't use up the number that was asked for.
 - An item may be both skipped and excluded, and is then just excluded.

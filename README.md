@@ -63,7 +63,7 @@ fn main() {
 | `spacing` | At least this many other items stand between any two of one group, so 1 means never back to back. The default is 0. |
 | `cap` | No group has more items than this in the chain. The default is `none`. |
 
-Endpoints and waypoints count, and both limits run across the whole chain. A chain that keeps them is *varied*. If the chain that `plan` gives is varied, you get that one. Otherwise you get the best varied chain by the measures below, as far as the effort allows, and `lower_bound` is true of varied chains.
+Endpoints and waypoints count, and both limits run across the whole chain. A chain that keeps them is *varied*. If the chain that `plan` gives is varied, you get that one. Otherwise you get the best varied chain by the measures below, as far as the effort allows, and `lower_bound` is true of varied chains. Even if the effort runs out, none of that chain's substitutes would lower its largest jump.
 
 A substitute is only offered if the chain stays varied with it. The gap's `barred` lists the groups whose item would break a limit if it were added there, and their items don't count as spare.
 
@@ -205,6 +205,7 @@ The tests compare plans with a model that tries every forward chain through up t
 
 Plans with variety are compared with a model that tries every varied chain through 9 items, and with a plain search through 30. Only the tests cover:
 - That enough effort finds a varied chain if there is one, makes `lower_bound` equal `largest_jump`, gives each leg its best by all three measures, and shares the steps between legs.
+- That no substitute would lower the largest jump of a chain that the limits changed.
 - That a chain which is varied already is kept, and that `lower_bound` is no less than without the limits.
 - That a cap which leaves too few items is refused at any effort, as are endpoints and waypoints that can't be kept apart, the order of the refusals, and that `over_cap` names the lowest group.
 - That no substitute which would fit is left out, and which groups the gap bars.

@@ -150,7 +150,7 @@ fn skip_in(
 
   // Laying out the track again costs little beside the search along it.
   track = track_for(item_count, request, distance)
-  proof skips.track_is_in_legs(track, item_count, request, distance)
+  proof swapping.track_is_in_legs(track, item_count, request, distance)
   found = skip_along(
     settled,
     skipped,
@@ -179,7 +179,7 @@ fn skip_along(
   variety: Variety,
   jump: pure fn(Int, Int) -> F64,
 ) -> Plan fails SkipRefusal {
-  proved require request.steps >= 1, skips.is_in_legs(track)
+  proved require request.steps >= 1, swapping.is_in_legs(track)
   proved require tracks.is_measured(track, jump), tracks.are_ties_measured(track, jump)
   proved require any positions: List<Int> {
     follows(settled.chain, positions, track, request.steps)

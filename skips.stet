@@ -1,11 +1,9 @@
 // Replaces the skipped items in a finished chain, and leaves the rest where they are.
 
-part proofs/skips
-
-import ./advice
 import ./request { Request }
-import ./track as tracks { Stop, is_chain, is_forward_jump, items_on }
-import ./variety as varieties { Variety }
+import ./swapping { is_in_legs, with_best_substitute }
+import ./track { Stop, items_on }
+import ./variety { Variety }
 import ./varying { is_varied_along }
 
 // These aren't cases of Refusal, so that a program that skips nothing needn't match them.
@@ -65,11 +63,8 @@ internal fn replace_all(
 
     item = track[position].item
     if not skipped.has(item) { continue }
-    spare = advice.best_substitute(step, positions, skipped, track, variety, jump)
+    positions = with_best_substitute(step, positions, skipped, track, variety, jump)
       else fail :no_substitute(item)
-    proof swap_keeps_chain(step, spare, positions, track)
-    proof swap_stays_varied(step, spare, positions, track, variety)
-    positions[step] = spare
   }
 
   positions

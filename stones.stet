@@ -13,6 +13,7 @@ import ./request as requests
 import ./search { BadJump, Chain, largest_jump, stays_below, stays_within }
 import ./sharing { Outcome }
 import ./skips
+import ./swapping
 import ./track as tracks { Stop, is_chain, is_rising, items_on }
 import ./variety as varieties
 import ./varying

@@ -210,7 +210,7 @@ pub spec fn score_of(rank: Rank?) -> Int {
 }
 
 // Positive floats are in the same order as their bits.
-spec fn order_of(size: F64) -> Int {
+pub spec fn order_of(size: F64) -> Int {
   if size > 0.0 { Int(size.bits()) } else { 0 }
 }
 

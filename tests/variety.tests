@@ -160,7 +160,7 @@ test "so does a chain whose waypoint needs most of the steps to get clear of an 
 
 test "with less effort, no substitute would lower a wide spacing's largest jump" {
   row = counting(100, value => value % 20)
-  request = Request { ..row.request(10), sharing_effort: 200 * each(0..200) }
+  request = Request { ..row.request(10), sharing_effort: 5_000 * each(0..200) }
   found = row.plan(request, each(8, 9, 10)) catch VarietyRefusal(:out_of_effort) { return }
   expect lowering_substitutes(found) == []
 }

@@ -1,6 +1,6 @@
 // Why a chain is still a varied chain along the track once a substitute is swapped in.
 
-part of skips
+part of swapping
 
 // The stops are in order, and each leg ends with an anchor.
 pub spec fn is_in_legs(track: [Stop]) -> Bool {
