@@ -133,10 +133,25 @@ test "skipped neighbors don't take the same item, or pass each other" {
   expect skip([20, 10, 17], values, request) fails SkipRefusal.no_substitute(4)
 }
 
-// NOTES.md asks the owner about this.
-test "an item takes its best substitute, even if that leaves none for a later one" {
-  request = Request { from: 0, to: 5, steps: 3 }
-  expect skip([10, 20], [0, 4, 10, 13, 20, 30], request) fails SkipRefusal.no_substitute(4)
+fn skip_10_and_20(values: [Int], sharing_effort: Size = 1_000_000_000) -> List<Int> {
+  request = Request { from: 0, to: values.size - 1, steps: 3, sharing_effort }
+  expect chain_of(skip([], values, request), values) == [0, 10, 20, 30]
+  chain_of(skip([10, 20], values, request), values)
+}
+
+test "an item does without its best substitute, if that would leave none for a later one" {
+  expect skip_10_and_20([0, 4, 10, 13, 20, 30]) == [0, 4, 13, 30]
+}
+
+test "a skipped item doesn't stand in another's way, and the evenest filling is taken" {
+  expect skip_10_and_20([0, 10, 20, 21, 22, 25, 30]) == [0, 21, 25, 30]
+}
+
+test "if there's no filling, the item that had no substitute in its turn is named" {
+  expect skip_10_and_20(
+    [0, 10, 15, 20, 30],
+    each(0, 1_000_000_000),
+  ) fails SkipRefusal.no_substitute(3)
 }
 
 test "an excluded item may be skipped too, and is never a replacement" {

@@ -19,7 +19,7 @@ fn row_of(listed: Str) -> Row {
   }
 }
 
-const letters = ascii_set("ABCDE")
+const letters = ascii_set("ABCDEF")
 
 fn difference(a: Int, b: Int) -> F64 { F64((a - b).abs()) }
 
@@ -354,6 +354,16 @@ test "a skipped item counts toward the limits until it's replaced" {
 
   earlier = row_of("0 7 10A 20 29A 30 33 40")
   expect earlier.values_in(earlier.skip("10A 30", 4, cap: 1)) == [0, 7, 20, 29, 40]
+}
+
+test "skipped items don't count toward the limits when their positions are filled together" {
+  row = row_of("0A 10B 11D 20C 30D 33E 40F")
+  expect row.values_in(row.skip("", 4, cap: 1)) == [0, 10, 20, 30, 40]
+
+  found = row.skip("10B 30D", 4, cap: 1)
+  expect row.values_in(found) == [0, 11, 20, 33, 40]
+  expect found.largest_jump == 13.0 and found.lower_bound == 10.0
+  expect row.skip("10B", 4, cap: 1) fails SkipRefusal.no_substitute(1)
 }
 
 test "refusals about limits come before those about skips" {
