@@ -190,17 +190,25 @@ spec fn only_replaces(found: Plan, settled: Plan, skipped: [Int]) -> Bool {
     }
 }
 
-// The item that's named is a skipped one, and is what the refusal says. Nothing is claimed of
-// whether one in the chain has a substitute.
+// The item that's named is a skipped one, and is what the refusal says. One in the chain is only
+// named if there's no way to fill the skipped positions.
 spec fn is_justified_skip(
   refusal: SkipRefusal,
   settled: Plan,
   skipped: [Int],
   item_count: Int,
   request: Request,
+  variety: Variety,
+  distance: pure fn(Int, Int) -> F64,
 ) -> Bool {
   match refusal {
-    :no_substitute(item) => skipped.has(item) and items_in(settled.chain).has(item)
+    :no_substitute(item) => skipped.has(item)
+      and items_in(settled.chain).has(item)
+      and every rival: List<Int> {
+        if skips.fills(rival, items_in(settled.chain), skipped) and variety.is_varied(rival) {
+          not is_forward_chain(rival, item_count, request, distance)
+        }
+      }
     else => skips.is_at_fault(refusal, skipped, request, item_count)
   }
 }

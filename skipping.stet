@@ -47,6 +47,8 @@ pub fn plan_skipping_by_index(
       skipped,
       item_count,
       request,
+      varieties.unlimited,
+      distance,
     )
   }
 
@@ -114,6 +116,8 @@ pub fn plan_varied_skipping_by_index(
       skipped,
       item_count,
       request,
+      variety,
+      distance,
     )
   }
 
@@ -142,7 +146,8 @@ fn skip_in(
 
   claim if succeeds { stays_varied(result.chain, variety) }
   claim if fails e {
-    e is SkipRefusal(refusal) and is_justified_skip(refusal, settled, skipped, item_count, request)
+    e is SkipRefusal(refusal)
+      and is_justified_skip(refusal, settled, skipped, item_count, request, variety, distance)
   }
 
   if skipped.is_empty() { return settled }

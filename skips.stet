@@ -86,6 +86,13 @@ pub spec fn is_at_fault(
   }
 }
 
+// The rival has no skipped item, and has each of the chain's other items in the same place.
+pub spec fn fills(rival: [Int], chain: [Int], skipped: [Int]) -> Bool {
+  rival.size == chain.size and every step in 0..chain.size {
+    not skipped.has(rival[step]) and (skipped.has(chain[step]) or rival[step] == chain[step])
+  }
+}
+
 // No item before this step is skipped, and only skipped ones before it have changed.
 pub spec fn is_replaced(
   positions: [Int],

@@ -1,5 +1,5 @@
 // Compares plans that skip items with a model that makes the replacements in the plan that skips
-// nothing, with and without limits on variety.
+// nothing, or else tries every filling, with and without limits on variety.
 
 import random
 import stones {
@@ -10,7 +10,11 @@ import ./model {
   Column, Coordinate, Point, Square, WaypointCount, expect_described, expect_forward, expect_gap,
   expect_substitutes, line, plane, ranked_substitutes,
 }
-import ./spaces { Space, anchors_of, groups_of, is_varied, plan_in }
+import ./spaces {
+  Space, anchors_of, groups_of, is_varied, largest_jump, plan_in, roughness, rows_of,
+}
+
+const ample_effort = 1_000_000_000
 
 // Once the chain is chosen, a skipped item is as good as excluded.
 fn excluding(request: Request, skipped: [Int]) -> Request {
@@ -42,6 +46,31 @@ fn replaced(
   chain
 }
 
+// Returns every forward, varied chain that has no skipped item, and has the others where they were.
+fn fillings(
+  space: Space,
+  request: Request,
+  variety: Variety,
+  settled: [Int],
+  skipped: [Int],
+) -> List<List<Int>> {
+  (anchors, rows) = (anchors_of(request), rows_of(space, excluding(request, skipped), []))
+  var chains: List<List<Int>> = [[request.from]]
+  for at in 1..settled.size {
+    leg = settled[..at].count(earlier => request.waypoints.has(earlier))
+    (start, end) = (anchors[leg], anchors[leg + 1])
+    items: List<Int> = if skipped.has(settled[at]) { rows[leg] } else { [settled[at]] }
+    chains = chains.flat_map(chain => {
+      so_far = space.progress(start, end, chain[at - 1])
+      items
+        .filter(item => not chain.has(item) and space.progress(start, end, item) >= so_far)
+        .map(item => chain + [item])
+    })
+  }
+
+  chains.filter(chain => is_varied(variety, groups_of(variety, chain)))
+}
+
 // Limits that list no groups stand for a call that sets none.
 fn plan_without(space: Space, request: Request, variety: Variety) -> Plan {
   if variety.groups.is_empty() { return plan_in(space, request) }
@@ -59,13 +88,53 @@ fn plan_with(space: Space, request: Request, variety: Variety, skipped: [Int]) -
 
 fn expect_answer(space: Space, request: Request, variety: Variety, settled: Plan, skipped: [Int]) {
   expected = replaced(space, request, variety, settled.indexes(), skipped) catch refusal {
-    expect plan_with(space, request, variety, skipped) fails SkipRefusal(same) and same == refusal
+    if refusal is :no_substitute(_) {
+      expect_filling(space, request, variety, settled, skipped, refusal)
+    } else {
+      expect plan_with(space, request, variety, skipped) fails SkipRefusal(same) and same == refusal
+    }
+
     return
   }
 
   found = plan_with(space, request, variety, skipped)
+  expect found.indexes() == expected
+  expect_plan(found, space, request, variety, settled, skipped)
+}
+
+// Replacing the skipped items in turn has ended with this refusal.
+fn expect_filling(
+  space: Space,
+  request: Request,
+  variety: Variety,
+  settled: Plan,
+  skipped: [Int],
+  blocked: SkipRefusal,
+) {
+  rivals = fillings(space, request, variety, settled.indexes(), skipped)
+  found = plan_with(space, request, variety, skipped) catch SkipRefusal(refusal) {
+    expect refusal == blocked and rivals.is_empty()
+    return
+  }
+
   chain = found.indexes()
-  expect chain == expected and found.lower_bound == settled.lower_bound
+  expect rivals.has(chain)
+  expect_plan(found, space, request, variety, settled, skipped)
+  if request.sharing_effort < ample_effort { return }
+  expect rivals.map(rival => (largest_jump(space, rival), roughness(space, rival))).min()
+    == (largest_jump(space, chain), roughness(space, chain))
+}
+
+fn expect_plan(
+  found: Plan,
+  space: Space,
+  request: Request,
+  variety: Variety,
+  settled: Plan,
+  skipped: [Int],
+) {
+  chain = found.indexes()
+  expect found.lower_bound == settled.lower_bound
   expect plan_with(space, request, variety, skipped.reversed() + skipped) == found
   for at, stone in settled.chain { expect (chain[at] == stone.item) != skipped.has(stone.item) }
 
@@ -110,7 +179,7 @@ fn expect_like_model(space: Space, waypoint_count: WaypointCount, seed: u64) {
       waypoints: List.filled_by(waypoint_count, at => 2 + at),
       excluded: if rng.below(4) == 0 { [6] } else { [] },
       max_substitutes: rng.below(4),
-      sharing_effort: if rng.below(4) == 0 { 0 } else { 100_000 },
+      sharing_effort: [0, rng.below(5_000), 100_000, ample_effort][rng.below(4)],
     }
 
     expect_every_skip(space, request, Variety { groups: [] }, edit rng)
