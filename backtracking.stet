@@ -38,7 +38,10 @@ internal fn beat(
   track: [Stop],
   jump: pure fn(Int, Int) -> F64,
 ) -> Attempt {
-  proved require runs_along(course, track), course.steps >= 1, limit >= 0.0
+  proved require runs_along(course, track),
+    course.barred.is_empty(),
+    course.steps >= 1,
+    limit >= 0.0
 
   claim if result.chain is some(chain) { beats(chain, limit, course, track, jump) }
   claim 0.0 <= result.lower_bound <= limit and every rival: List<Int> {

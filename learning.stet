@@ -312,7 +312,7 @@ fn Search.sources(
     }
 
     spend(edit effort, 1)
-    if from == to or @course.roles[from] is :closed { continue }
+    if from == to or @course.roles[from] is :closed or @course.bars(from, step) { continue }
     if @limits[from][step] >= @limit or not @windows[from].has(step) { continue }
     spend(edit effort, cost_of_measuring)
     if measure(from, to, jump) is some(size) and size < @limit {
@@ -466,7 +466,9 @@ pub spec fn is_varied_chain(
   track: [Stop],
   variety: Variety,
 ) -> Bool {
-  is_chain_of(positions, course, track) and variety.is_varied(items_on(positions, track))
+  is_chain_of(positions, course, track)
+    and course.bars_none(positions)
+    and variety.is_varied(items_on(positions, track))
 }
 
 // No varied chain beats this.

@@ -61,7 +61,11 @@ fn Prices.add_row(
     }
   }
 
-  for step in 1..row.size { row[step].1 += @unsteadiness(to, step) }
+  for step in 1..row.size {
+    if course.bars(to, step) { row[step] = priceless }
+    row[step].1 += @unsteadiness(to, step)
+  }
+
   @least.push(row)
 }
 
@@ -82,6 +86,7 @@ fn Prices.go_round(
     landing: Price = (0, @unsteadiness(first, step))
     sources = open.map(from => (plus(@least[from][step - 1], landing), from)).sorted()
     for to in open {
+      if course.bars(to, step) { continue }
       edit best = @least[to][step]
       for (price, from) in sources {
         if price >= best { break }

@@ -10,7 +10,8 @@ import ./track { Stop, is_forward_jump, is_tie, last_tied, repeats_nothing }
 data Source { position: Int, limit: F64 }
 
 // Returns a table whose [position - start][step] is the smallest largest jump with which a walk can
-// reach that position in exactly that many steps, or the cap if that's less.
+// reach that position in exactly that many steps, or the cap if that's less. A walk keeps off what
+// the course bars.
 internal fn limits_of(
   course: Course,
   cap: F64,
@@ -21,7 +22,9 @@ internal fn limits_of(
 
   claim result.size == course.end + 1 - course.start and are_rows(result, course, cap)
   claim every rival: List<Int> {
-    if is_walk(rival, course, track) { is_bounded(rival, result, course, jump) }
+    if is_walk(rival, course, track) and course.bars_none(rival) {
+      is_bounded(rival, result, course, jump)
+    }
   }
 
   claim terminates
@@ -49,7 +52,9 @@ internal fn limits_of(
   }
 
   prove every rival: List<Int> {
-    if is_walk(rival, course, track) { is_bounded(rival, limits, course, jump) }
+    if is_walk(rival, course, track) and course.bars_none(rival) {
+      is_bounded(rival, limits, course, jump)
+    }
   } by {
     prove every step in 0..rival.size {
       not stays_below(rival, limits[rival[step] - course.start][step], jump)
@@ -75,7 +80,7 @@ fn row_in_order(
   claim is_row(result, to - course.start, course, cap)
   claim every from in course.start..to {
     if course.allows_jump(from, to) {
-      is_lowered(result, limits[from - course.start], measure(from, to, jump))
+      is_lowered(result, to, limits[from - course.start], measure(from, to, jump), course)
     }
   }
 
@@ -85,7 +90,7 @@ fn row_in_order(
     invariant is_row(row, to - course.start, course, cap)
     invariant every source in course.start..from {
       if course.allows_jump(source, to) {
-        is_lowered(row, limits[source - course.start], measure(source, to, jump))
+        is_lowered(row, to, limits[source - course.start], measure(source, to, jump), course)
       }
     }
 
@@ -95,7 +100,7 @@ fn row_in_order(
     }
   }
 
-  row
+  List.filled_by(row.size, step => if course.bars(to, step) { cap } else { row[step] })
 }
 
 // Lowers the limits of these tied positions wherever it's better to arrive from another of them.
@@ -138,7 +143,7 @@ fn go_round(
         comes_round(limits, first, last, done, step, course, jump)
       }
 
-      if course.roles[to] is :closed { continue }
+      if course.roles[to] is :closed or course.bars(to, step) { continue }
       limits[to - course.start][step] = lowered(limits[to - course.start][step], to, sources, jump)
     }
   }

@@ -118,6 +118,7 @@ spec fn may_arrive(
   jump: pure fn(Int, Int) -> F64,
 ) -> Bool {
   may_land(from, course)
+    and not course.bars(from, step - 1)
     and is_forward_jump(from, to, track)
     and (step > 1 or from == 0)
     and measure(from, to, jump) is some(size)

@@ -11,9 +11,10 @@ spec fn allows_for(limit: F64, to: Int, source: Source, jump: pure fn(Int, Int) 
   source.position == to or is_no_worse(limit, source.limit, measure(source.position, to, jump))
 }
 
-spec fn is_lowered(row: [F64], source: [F64], measured: F64?) -> Bool {
-  row.size == source.size
-    and every step in 1..row.size { is_no_worse(row[step], source[step - 1], measured) }
+spec fn is_lowered(row: [F64], to: Int, source: [F64], measured: F64?, course: Course) -> Bool {
+  row.size == source.size and every step in 1..row.size {
+    course.bars(to, step) or is_no_worse(row[step], source[step - 1], measured)
+  }
 }
 
 // The table allows for each jump from before one position to before another.
@@ -28,7 +29,13 @@ spec fn are_lowered(
   sources_end <= end <= course.start + limits.size and every to in course.start..end {
     every from in course.start..sources_end {
       if may_land(from, course) and may_land(to, course) and is_forward_jump(from, to, track) {
-        is_lowered(limits[to - course.start], limits[from - course.start], measure(from, to, jump))
+        is_lowered(
+          limits[to - course.start],
+          to,
+          limits[from - course.start],
+          measure(from, to, jump),
+          course,
+        )
       }
     }
   }
@@ -71,7 +78,7 @@ spec fn comes_round(
   jump: pure fn(Int, Int) -> F64,
 ) -> Bool {
   every from in first..last + 1 {
-    if from != to and may_land(to, course) {
+    if from != to and may_land(to, course) and not course.bars(to, step) {
       is_no_worse(
         limit_at(limits, to - course.start, step),
         limit_at(limits, from - course.start, step - 1),
@@ -116,7 +123,7 @@ proof fn limits_bound_walk(
 ) {
   require limits.size == course.end + 1 - course.start, are_rows(limits, course, cap)
   require are_lowered(limits, course.end + 1, course.end + 1, course, track, jump)
-  require is_walk(walk, course, track), 0 <= step <= course.steps
+  require is_walk(walk, course, track), course.bars_none(walk), 0 <= step <= course.steps
   decreases step
 
   claim course.start <= walk[step] <= course.end
@@ -127,8 +134,10 @@ proof fn limits_bound_walk(
     (from, to) = (walk[step - 1], walk[step])
     prove is_lowered(
       limits[to - course.start],
+      to,
       limits[from - course.start],
       measure(from, to, jump),
+      course,
     )
   }
 }
