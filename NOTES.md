@@ -1,9 +1,7 @@
 # Notes
 
 ## Open questions about the spec
-- **What if two skipped items get in each other's way?** They may be neighbors, want the same substitute, or want the last room that a limit leaves for a group. The ticket doesn't say, so they give way one at a time, from the start of the chain. Each takes the best substitute for the chain as it then stands, where the earlier replacements are in and the later skipped items still count. No choice is taken back, so a request can be refused though other choices would have worked. With items 0 4 10 13 20 30 and the chain 0 10 20 30, skipping 10 and 20 gives 10's position to 13 and leaves nothing for 20's, though 0 4 13 30 is a forward chain. With 3 skips in 15 steps, on 2,000 drawn playlists of each size, a request was refused though each skipped song had a substitute 57 times among 40 songs, 10 times among 100, and never among 400. Should an item settle for a worse substitute to prevent that?
-
-README.md gives the limits that the owner has accepted.
+None. README.md gives the limits that the owner has accepted.
 
 ## Rules that must always hold
 1. My chain has exactly the steps that I asked for, starts and ends where I said, and visits my waypoints in order.
@@ -30,6 +28,7 @@ With items to skip:
 16. No item that I skip is in my chain or among its substitutes.
 17. Every item that I don't skip keeps the position that it had.
 18. My lower bound is the one that I'd get without skipping, and no chain beats it, as rules 4 and 13 say. Rules 1 to 3, 6 and 11 hold of the chain that I get. The rest are about the chain before the replacements, so a request that passes rules 5 and 14 may still be refused for what it skips.
+19. I'm only told that a skipped item can't be replaced when no filling exists.
 
 ## Other rules
 - An item behind a leg's start or past its end is never used to make up the length. But a distance that levels off can make one look as if it were off to one side.
@@ -57,5 +56,8 @@ With items to skip:
 - If that search's effort runs out, substitutes are swapped in for as long as one lowers the largest jump, which costs no effort. The chain isn't evened out again after that.
 - With no effort, a request whose chain isn't varied already is always refused. It's still told that no varied chain exists where that needs no search, as when there are too few groups to fill one spacing, or too few eligible items between two endpoints or waypoints of one group.
 - A substitute that would break a limit doesn't use up the number that was asked for.
+- While skipped items are replaced in turn, the earlier replacements are in, and the later skipped items still count, for progress and for the limits.
+- Fillings are compared as whole chains, in every order of ties, so the items that stay count toward the largest jump, and no leg is smoothed by itself. Of the evenest, the steadiest is taken.
+- The search for a filling spends its effort as the one for a varied chain does. With none, a request is still told that there's no filling where that needs no search, as when just one item in the chain is skipped.
 - An item may be both skipped and excluded, and is then just excluded.
 - A skipped item is measured like any other, so a bad distance to it refuses the request.

@@ -25,7 +25,7 @@ Items are of any type, and are named by their indexes. A distance has to be fini
 | `waypoints` | Items to visit on the way, in order. They split the chain into *legs*, and the steps go to the legs that need them. |
 | `excluded` | Items to leave out. To keep the rest of a chain in place, [skip](#skipping) them instead. |
 | `max_substitutes` | How many to offer for each position. The default is 3. |
-| `sharing_effort` | How long to search when legs want the same items, and as long again when items tie, and again for variety (see below). |
+| `sharing_effort` | How long to search when legs want the same items, and as long again when items tie, and again for variety and for skips (see below). |
 
 | Plan | |
 |-|-|
@@ -106,7 +106,11 @@ fn main() {
 
 With limits on variety, call `plan_varied_skipping(items, request, variety, skipped, distance)`. Both calls have a `_by_index` form.
 
-The chain is first chosen as if you had skipped nothing. Then, from its start on, each skipped item gives way to the best substitute for the chain as it stands, whatever `max_substitutes` is. A skipped item is never a replacement or a substitute, and doesn't count as spare in the gap. The plan describes the chain that you get, but its `lower_bound` is the one without skips. What this page says of the smoothest, evenest and steadiest chain, and of `lower_bound` meeting `largest_jump`, is about the chain before the replacements. A call takes about as long as it does without skips.
+The chain is first chosen as if you had skipped nothing. Then, from its start on, each skipped item gives way to the best substitute for the chain as it stands, whatever `max_substitutes` is.
+
+If that leaves one with no substitute, you get the best *filling* instead. A filling puts unused eligible items in all the skipped positions, so that the chain is forward and varied and repeats nothing. The best has the smallest largest jump, and then is the evenest. So with the items 0 4 10 13 20 30 in 3 steps, skipping 10 and 20 gives 0 4 13 30, though 13 is 10's best substitute. That search may take as much `sharing_effort` again, and if that runs out, you get the best filling that it found.
+
+A skipped item is never a replacement or a substitute, and doesn't count as spare in the gap. The plan describes the chain that you get, but its `lower_bound` is the one without skips. What this page says of the smoothest, evenest and steadiest chain, and of `lower_bound` meeting `largest_jump`, is about the chain before the replacements. Unless it has to search for a filling, a call takes about as long as it does without skips.
 
 **Exclude instead** if you haven't settled on a chain yet, if smoothness matters more than keeping the rest in place, or if a skipped item can't be replaced. Exclude an item that has no sound distances too, as skipped items are still measured. Excluding plans afresh, so any position may change.
 
@@ -116,7 +120,8 @@ Any `Refusal` or `VarietyRefusal` comes first. After those, a request may fail w
 |-|-|
 | `unknown_item(item)` | A skipped item doesn't exist. This is the lowest. |
 | `required_item(item)` | An endpoint or a waypoint is skipped. This is the first in the chain. |
-| `no_substitute(item)` | A skipped item has no substitute when its turn comes. This is the first in the chain. No replacement is taken back to make room for a later one. |
+| `no_substitute(item)` | There's no filling. This is the first skipped item in the chain that had no substitute when its turn came. |
+| `out_of_filling_effort` | No filling was found, but more `sharing_effort` might find one. |
 
 ## How it chooses
 An item's *progress* on a leg is how far along it lies, from 0 to 1: `(a² - b² + d²) / 2d²`, where `a` is its distance from the leg's start, `b` is its distance to the end, and `d` is the leg's length. For points in space, that's where its shadow falls on the line between the ends. An item is *eligible* for a leg if it's in that range and isn't excluded. If `a` or `b` is more than `d`, it also has to be in range when each distance is the mean of its two directions. That keeps a one-way distance from letting in items that are behind the start. A *forward* chain takes each leg's items in order of progress, and may take items that *tie* in progress in any order.
@@ -182,8 +187,9 @@ With skips:
 - No skipped item is in the chain or among its substitutes.
 - Every item that isn't skipped keeps the position that it has without skips, and `lower_bound` doesn't change.
 - An empty list gives the same plan as the call without skips.
-- A `SkipRefusal` is only given if the request gets a plan without skips, and it always names a skipped item. An `unknown_item` really doesn't exist, and a `required_item` really is an endpoint or a waypoint.
-- `no_substitute` names an item in the chain without skips. That nothing could replace it is only tested.
+- A `SkipRefusal` is only given if the request gets a plan without skips, and any item that it names is a skipped one. An `unknown_item` really doesn't exist, and a `required_item` really is an endpoint or a waypoint.
+- `no_substitute` is only given if no filling exists, and names an item in the chain without skips.
+- Nothing is proved about when `out_of_filling_effort` is given, so that a filling is found at all is only tested.
 
 The proofs stop here:
 - Where items tie, legs want the same items or there are limits on variety, `lower_bound` is only proved not to be too high. That enough effort makes the chain meet it is only tested.
@@ -210,7 +216,8 @@ Plans with variety are compared with a model that tries every varied chain throu
 - That a cap which leaves too few items is refused at any effort, as are endpoints and waypoints that can't be kept apart, the order of the refusals, and that `over_cap` names the lowest group.
 - That no substitute which would fit is left out, and which groups the gap bars.
 
-Plans with skips are compared with a model that makes the replacements itself, among up to 14 items. Only the tests cover:
-- That each replacement is the best substitute, and that `no_substitute` is only given for an item that has none when its turn comes.
+Plans with skips are compared with a model that makes the replacements itself or tries every filling, among up to 14 items. Only the tests cover:
+- That each replacement in turn is the best substitute, and that `no_substitute` names the first item that has none.
+- That a filling is only used if that fails, and that enough effort finds the smoothest and then the evenest.
 - That skipped items don't count in the gap, and that the list's order and repeats make no difference.
 - The order of the refusals about skips, and that each names the lowest or the first item.

@@ -191,7 +191,8 @@ spec fn only_replaces(found: Plan, settled: Plan, skipped: [Int]) -> Bool {
 }
 
 // The item that's named is a skipped one, and is what the refusal says. One in the chain is only
-// named if there's no way to fill the skipped positions.
+// named if there's no way to fill the skipped positions. Nothing is claimed of when the effort runs
+// out.
 spec fn is_justified_skip(
   refusal: SkipRefusal,
   settled: Plan,
@@ -205,10 +206,11 @@ spec fn is_justified_skip(
     :no_substitute(item) => skipped.has(item)
       and items_in(settled.chain).has(item)
       and every rival: List<Int> {
-        if skips.fills(rival, items_in(settled.chain), skipped) and variety.is_varied(rival) {
+        if filling.fills(rival, items_in(settled.chain), skipped) and variety.is_varied(rival) {
           not is_forward_chain(rival, item_count, request, distance)
         }
       }
+    :out_of_filling_effort => true
     else => skips.is_at_fault(refusal, skipped, request, item_count)
   }
 }

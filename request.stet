@@ -12,7 +12,7 @@ pub data Request {
   // steps + 50 for each pair of items on a leg. The search for the best order of tied items gets as
   // much again, and pays steps + 50 for each jump that it considers. With a cheap distance, each
   // search takes under a second. The search for a varied chain gets as much again too, and may take
-  // two.
+  // two. So does the search for a filling, if skipped items can't be replaced in turn.
   sharing_effort: Size = 1_000_000_000,
 }
 

@@ -4,7 +4,8 @@
 part of stones
 
 // The same as plan, but each skipped item in plan's chain then gives way to its best substitute,
-// from the start of the chain on. The other items stay where they are.
+// from the start of the chain on. If that leaves one without any, their positions get the smoothest
+// filling instead. The other items stay where they are.
 pub fn plan_skipping<T>(
   items: [T],
   request: Request,
@@ -137,7 +138,7 @@ fn skip_in(
   distance: pure fn(Int, Int) -> F64,
 ) -> Plan fails Refusal | SkipRefusal {
   proved require lies_along(settled, track_for(item_count, request, distance), request, distance)
-  proved require stays_varied(settled.chain, variety)
+  proved require variety.makes_sense(), stays_varied(settled.chain, variety)
   proved require keeps_skip_promises(settled, settled, [], item_count, request, distance)
 
   claim if succeeds {
@@ -156,6 +157,7 @@ fn skip_in(
   // Laying out the track again costs little beside the search along it.
   track = track_for(item_count, request, distance)
   proof swapping.track_is_in_legs(track, item_count, request, distance)
+  proof rivals_are_on_track(track, item_count, request, variety, distance)
   found = skip_along(
     settled,
     skipped,
@@ -190,7 +192,11 @@ fn skip_along(
     follows(settled.chain, positions, track, request.steps)
   }
 
-  proved require variety.is_varied(items_in(settled.chain))
+  proved require variety.makes_sense(), variety.is_varied(items_in(settled.chain))
+  proved require tracks.repeats_only_across_legs(track), every stop in track { stop.item >= 0 }
+  proved require track.size > 0,
+    not skipped.has(track[0].item),
+    not skipped.has(track[track.size - 1].item)
 
   claim if succeeds {
     describes_chain(result, track, request, jump) and reports_largest_jump(result)
@@ -202,7 +208,15 @@ fn skip_along(
 
   claim if succeeds { stays_varied(result.chain, variety) }
   claim if fails refusal {
-    refusal is :no_substitute(item) and skipped.has(item) and items_in(settled.chain).has(item)
+    refusal is :out_of_filling_effort
+      or (refusal is :no_substitute(item)
+        and skipped.has(item)
+        and items_in(settled.chain).has(item)
+        and every theirs: List<Int> {
+          if varying.is_varied_along(theirs, track, request.steps, variety) {
+            not filling.fills(items_on(theirs, track), items_in(settled.chain), skipped)
+          }
+        })
   }
 
   chosen = settled.chain.map(stone => tracks.position_of(stone.item, stone.leg, track))
@@ -211,8 +225,8 @@ fn skip_along(
   }
 
   prove items_on(chosen, track) == items_in(settled.chain)
-  positions = skips.replace_all(chosen, skipped, track, variety, jump)
   proof chains_are_measured(track, request.steps, jump)
+  positions = skips.replace_all(chosen, skipped, request.sharing_effort, track, variety, jump)
   chain = Chain { positions, largest_jump: largest_jump(positions, jump) }
   found = describe(chain, settled.lower_bound, skipped, track, request, variety, jump)
   proof follower_stays_varied(found.chain, chain.positions, track, request.steps, variety)

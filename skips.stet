@@ -1,6 +1,8 @@
 // Replaces the skipped items in a finished chain, and leaves the rest where they are.
 
+import ./filling { can_fill, is_filling }
 import ./request { Request }
+import ./search { stays_below }
 import ./swapping { is_in_legs, with_best_substitute }
 import ./track { Stop, items_on }
 import ./variety { Variety }
@@ -10,7 +12,9 @@ import ./varying { is_varied_along }
 pub type SkipRefusal =
   | unknown_item(Int)   // This is the lowest skipped item that doesn't exist.
   | required_item(Int)  // This is the first endpoint or waypoint that's skipped.
-  | no_substitute(Int)  // This is the first skipped item in the chain that can't be replaced.
+  // There's no filling. This is the first item that had no substitute in turn.
+  | no_substitute(Int)
+  | out_of_filling_effort  // No filling was found, but more effort might find one.
 
 pub SkipRefusal is Shown {
   fn text(self) -> Text {
@@ -18,6 +22,8 @@ pub SkipRefusal is Shown {
       :unknown_item(item) => "there's no item {item} to skip"
       :required_item(item) => "the chain has to visit item {item}, but it's skipped"
       :no_substitute(item) => "item {item} is skipped, but nothing can take its place"
+      :out_of_filling_effort =>
+        "the effort ran out before the skipped items were replaced, but more might find a way"
     }
   }
 }
@@ -36,9 +42,42 @@ pub fn check(skipped: [Int], request: Request, item_count: Size) fails SkipRefus
   }
 }
 
+// Replaces the skipped items in turn, or if that fails, all at once.
+internal fn replace_all(
+  chosen: [Int],
+  skipped: [Int],
+  effort: Size,
+  track: [Stop],
+  variety: Variety,
+  jump: pure fn(Int, Int) -> F64,
+) -> List<Int> fails SkipRefusal {
+  proved require is_in_legs(track), can_fill(chosen, skipped, track, variety)
+
+  claim if succeeds { is_filling(result, chosen, skipped, track, variety) }
+  claim if fails refusal {
+    refusal is :out_of_filling_effort
+      or (refusal is :no_substitute(item)
+        and skipped.has(item)
+        and items_on(chosen, track).has(item)
+        and every rival: List<Int> {
+          if is_filling(rival, chosen, skipped, track, variety) {
+            not stays_below(rival, F64.infinity(), jump)
+          }
+        })
+  }
+
+  replace_in_turn(chosen, skipped, track, variety, jump) catch blocked {
+    match filling.fill(chosen, skipped, effort, track, variety, jump) {
+      :found(filled) => filled
+      :impossible => fail blocked
+      :gave_up => fail :out_of_filling_effort
+    }
+  }
+}
+
 // Gives each skipped item's step to its best substitute. Substitutes for two steps may clash, so
 // each is chosen for the chain as the steps before it have left it.
-internal fn replace_all(
+fn replace_in_turn(
   chosen: [Int],
   skipped: [Int],
   track: [Stop],
@@ -82,19 +121,12 @@ pub spec fn is_at_fault(
   match refusal {
     :unknown_item(item) => skipped.has(item) and not 0 <= item < item_count
     :required_item(item) => skipped.has(item) and request.is_anchor(item)
-    :no_substitute(_) => false
-  }
-}
-
-// The rival has no skipped item, and has each of the chain's other items in the same place.
-pub spec fn fills(rival: [Int], chain: [Int], skipped: [Int]) -> Bool {
-  rival.size == chain.size and every step in 0..chain.size {
-    not skipped.has(rival[step]) and (skipped.has(chain[step]) or rival[step] == chain[step])
+    :no_substitute(_) | :out_of_filling_effort => false
   }
 }
 
 // No item before this step is skipped, and only skipped ones before it have changed.
-pub spec fn is_replaced(
+spec fn is_replaced(
   positions: [Int],
   upto: Int,
   chosen: [Int],

@@ -7,6 +7,7 @@ part promises, varied, skipping, proofs/stones, proofs/varied, proofs/skipping
 
 import ./advice
 import ./choosing
+import ./filling
 import ./forward { is_forward_chain, is_route, keeps_fixed_order, legs_are_apart, nothing_ties }
 import ./legs
 import ./request as requests

@@ -90,6 +90,7 @@ pub fn Variety.most_spaced(self, length: Size) -> Int { length.ceil_div(min(@spa
 // Says whether the item can go between these two parts of a varied chain.
 pub fn Variety.admits(self, item: Int, before: [Int], after: [Int]) -> Bool {
   claim if result { @has_room(item, before, after) }
+  claim if @makes_sense() and @has_room(item, before, after) { result }
 
   group = @group_of(item) else return true
   not @bars(group, before, after)

@@ -87,6 +87,32 @@ internal fn choose(
   Choice { positions, lower_bound }
 }
 
+// Looks for the course's smoothest varied chain, and then the evenest and the steadiest. Unlike
+// choose, it takes the chain as a whole, and not leg by leg.
+internal fn best_on(
+  course: Course,
+  given_effort: Size,
+  track: [Stop],
+  variety: Variety,
+  jump: pure fn(Int, Int) -> F64,
+) -> Finding {
+  proved require suits(course, track, variety), every role in course.roles { role is not :closed }
+
+  claim if result is :found(positions) { is_varied_chain(positions, course, track, variety) }
+  claim if result is :impossible { is_bound(F64.infinity(), course, track, variety, jump) }
+  claim terminates
+
+  pace = tracks.pace_of(track, course.steps, jump)
+  var effort = given_effort, search = Search(course, F64.infinity(), track, variety, pace, jump)
+  finding = find_any(edit search, edit effort, track, variety, jump)
+  :found(first) = finding else return finding
+
+  var positions = first
+  _ = lower(edit positions, 0.0, edit search, edit effort, track, variety, jump)
+  even_out(edit positions, course, edit effort, track, variety, pace, jump)
+  :found(positions)
+}
+
 // Finds a first chain. Aiming for a smooth one can leave the search with too many steps among a few
 // groups, so that only gets half of the effort.
 fn find_any(
@@ -226,6 +252,7 @@ fn lower(
     is_varied_along(positions, track, search.course.steps, variety)
 
   claim is_varied_along(positions, track, (old search).course.steps, variety)
+  claim if (old search).course.bars_none(old positions) { (old search).course.bars_none(positions) }
   claim if floor >= 0.0 { result >= 0.0 }
   claim if is_bound(floor, (old search).course, track, variety, jump) {
     is_bound(result, (old search).course, track, variety, jump)
@@ -244,6 +271,7 @@ fn lower(
     invariant search.is_sound(track, variety, jump) and search.knows_truly(track, variety, jump)
     invariant identical(search.course, (old search).course)
     invariant is_varied_along(positions, track, search.course.steps, variety)
+    invariant positions == old positions or search.course.bars_none(positions)
     invariant effort + share + (if positions != old positions { 1 } else { 0 }) <= old effort
 
     match search.find(edit share, track, variety, jump) {
@@ -274,6 +302,7 @@ fn even_out(
     is_varied_along(positions, track, course.steps, variety)
 
   claim is_varied_along(positions, track, course.steps, variety)
+  claim if course.bars_none(old positions) { course.bars_none(positions) }
   claim effort + (if positions != old positions { 1 } else { 0 }) <= old effort
   claim terminates
 
@@ -289,6 +318,7 @@ fn even_out(
     decreases share
     invariant search.is_sound(track, variety, jump) and identical(search.course, course)
     invariant is_varied_along(positions, track, course.steps, variety)
+    invariant positions == old positions or course.bars_none(positions)
     invariant effort + share + (if positions != old positions { 1 } else { 0 }) <= old effort
 
     positions = evener

@@ -29,6 +29,31 @@ pub proof fn stays_varied_with(item: Int, step: Int, chain: [Int], variety: Vari
   claim variety.is_varied(chain.with_item_at(step, item))
 }
 
+// Each item of a varied chain has room among the others, and still has if some lose their groups.
+pub proof fn has_room_among_fewer(step: Int, chain: [Int], fewer: [Int], variety: Variety) {
+  require 0 <= step < chain.size, fewer.size == chain.size, variety.is_varied(chain)
+  require every at, item in fewer { item == chain[at] or variety.listed_group(item) is none }
+
+  claim variety.has_room(chain[step], fewer[..step], fewer[step + 1..])
+
+  if variety.listed_group(chain[step]) is some(group) {
+    fewer_have_no_more(fewer[..step], chain[..step], group, variety)
+    fewer_have_no_more(fewer[step + 1..], chain[step + 1..], group, variety)
+    prove variety.tally(chain[..step], group) + variety.tally(chain[step + 1..], group)
+      < variety.tally(chain, group)
+  }
+}
+
+proof fn fewer_have_no_more(fewer: [Int], items: [Int], group: Int, variety: Variety) {
+  require fewer.size == items.size
+  require every at, item in fewer { item == items[at] or variety.listed_group(item) is none }
+  decreases items.size
+
+  claim variety.tally(fewer, group) <= variety.tally(items, group)
+
+  if items.size > 0 { fewer_have_no_more(fewer[1..], items[1..], group, variety) }
+}
+
 // Each item of a group but the last has a whole spacing of other items after it.
 pub proof fn spacing_limits_tally(
   length: Int,

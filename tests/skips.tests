@@ -154,6 +154,26 @@ test "if there's no filling, the item that had no substitute in its turn is name
   ) fails SkipRefusal.no_substitute(3)
 }
 
+test "twenty skipped positions get their evenest filling, with a hundredth of the effort" {
+  values = List.filled_by(301, value => value)
+  request = Request { from: 0, to: 300, steps: 30, sharing_effort: 10_000_000 }
+
+  // In turn, 280 would give way to 279, and leave nothing for 290.
+  skipped = values.filter(value => value % 30 is 10 | 20 or 280 < value < 300)
+  jumps = skip(skipped, values, request).chain[1..].map(stone => stone.jump)
+  expect jumps[..27].chunks(3).all(three => three.sorted() == [9.0, 10.0, 11.0])
+  expect jumps[27..].sorted() == [4.0, 5.0, 21.0]
+}
+
+test "a refusal says if more effort might find a filling" {
+  expect skip_10_and_20([0, 4, 10, 13, 20, 30], 0) fails SkipRefusal.out_of_filling_effort
+}
+
+test "items that can be replaced in turn are, though a filling would be smoother" {
+  // The largest jump is 16, and would be 14 in 0 14 26 30.
+  expect skip_10_and_20([0, 7, 10, 14, 20, 26, 30], each(0, 1_000_000_000)) == [0, 7, 14, 30]
+}
+
 test "an excluded item may be skipped too, and is never a replacement" {
   request = Request { ..five_steps, excluded: [4] }
   expect chain_of(skip([20], request: request)) == [0, 10, 26, 30, 40, 50]
@@ -164,4 +184,6 @@ test "a refusal says what's wrong with the skips" {
   expect "{SkipRefusal.unknown_item(11)}" == "there's no item 11 to skip"
   expect "{SkipRefusal.required_item(0)}" == "the chain has to visit item 0, but it's skipped"
   expect "{SkipRefusal.no_substitute(1)}" == "item 1 is skipped, but nothing can take its place"
+  expect "{SkipRefusal.out_of_filling_effort}"
+    == "the effort ran out before the skipped items were replaced, but more might find a way"
 }

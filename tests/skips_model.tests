@@ -113,7 +113,14 @@ fn expect_filling(
 ) {
   rivals = fillings(space, request, variety, settled.indexes(), skipped)
   found = plan_with(space, request, variety, skipped) catch SkipRefusal(refusal) {
-    expect refusal == blocked and rivals.is_empty()
+    if refusal is :out_of_filling_effort {
+      // One skipped item needs no search.
+      expect request.sharing_effort < ample_effort
+      expect settled.indexes().count(item => skipped.has(item)) > 1
+    } else {
+      expect refusal == blocked and rivals.is_empty()
+    }
+
     return
   }
 

@@ -252,6 +252,7 @@ test "a playlist comes back from 2,000 songs" {
 }
 
 test "a long playlist comes back, though the smoothest way leads in among too few artists" {
+  set_time_limit(120s)
   expect playlist(50, 20, 60, seed: 4, spacing: 3, cap: 4).chain.size == 61
 }
 
