@@ -205,13 +205,26 @@ spec fn is_justified_skip(
   match refusal {
     :no_substitute(item) => skipped.has(item)
       and items_in(settled.chain).has(item)
-      and every rival: List<Int> {
-        if filling.fills(rival, items_in(settled.chain), skipped) and variety.is_varied(rival) {
-          not is_forward_chain(rival, item_count, request, distance)
-        }
-      }
+      and has_no_filling(items_in(settled.chain), skipped, item_count, request, variety, distance)
     :out_of_filling_effort => true
     else => skips.is_at_fault(refusal, skipped, request, item_count)
+  }
+}
+
+spec fn has_no_filling(
+  chain: [Int],
+  skipped: [Int],
+  item_count: Int,
+  request: Request,
+  variety: Variety,
+  distance: pure fn(Int, Int) -> F64,
+) -> Bool {
+  opaque
+
+  every rival: List<Int> {
+    if filling.fills(rival, chain, skipped) and variety.is_varied(rival) {
+      not is_forward_chain(rival, item_count, request, distance)
+    }
   }
 }
 

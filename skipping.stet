@@ -157,7 +157,7 @@ fn skip_in(
   // Laying out the track again costs little beside the search along it.
   track = track_for(item_count, request, distance)
   proof swapping.track_is_in_legs(track, item_count, request, distance)
-  proof rivals_are_on_track(track, item_count, request, variety, distance)
+  proof fillings_are_on_track(settled, skipped, track, item_count, request, variety, distance)
   found = skip_along(
     settled,
     skipped,
@@ -175,6 +175,9 @@ fn skip_in(
     follower_keeps_rules(found.chain, positions, track, item_count, request, distance)
   }
 
+  prove keeps_rules(found.chain, item_count, request, distance)
+  prove reports_jumps(found.chain, distance)
+  prove reports_larger_jumps(found.chain, distance)
   found
 }
 
@@ -212,11 +215,7 @@ fn skip_along(
       or (refusal is :no_substitute(item)
         and skipped.has(item)
         and items_in(settled.chain).has(item)
-        and every theirs: List<Int> {
-          if varying.is_varied_along(theirs, track, request.steps, variety) {
-            not filling.fills(items_on(theirs, track), items_in(settled.chain), skipped)
-          }
-        })
+        and has_no_filling_along(items_in(settled.chain), skipped, track, request.steps, variety))
   }
 
   chosen = settled.chain.map(stone => tracks.position_of(stone.item, stone.leg, track))

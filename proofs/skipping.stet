@@ -23,3 +23,45 @@ spec fn measures_jumps(track: [Stop], distance: pure fn(Int, Int) -> F64) -> Boo
     }
   }
 }
+
+// This says what has_no_filling does, of chains along the track.
+spec fn has_no_filling_along(
+  chain: [Int],
+  skipped: [Int],
+  track: [Stop],
+  steps: Int,
+  variety: Variety,
+) -> Bool {
+  opaque
+
+  every theirs: List<Int> {
+    if varying.is_varied_along(theirs, track, steps, variety) {
+      not filling.fills(items_on(theirs, track), chain, skipped)
+    }
+  }
+}
+
+proof fn fillings_are_on_track(
+  settled: Plan,
+  skipped: [Int],
+  track: [Stop],
+  item_count: Int,
+  request: Request,
+  variety: Variety,
+  distance: pure fn(Int, Int) -> F64,
+) {
+  spec chain = items_in(settled.chain)
+
+  require forward.is_track(track, item_count, request, distance), track.size <= 1 << 48
+
+  claim if has_no_filling_along(chain, skipped, track, request.steps, variety) {
+    has_no_filling(chain, skipped, item_count, request, variety, distance)
+  }
+
+  rivals_are_on_track(track, item_count, request, variety, distance)
+  prove every rival: List<Int> {
+    every theirs: List<Int> {
+      if forward.lies_at(rival, theirs, track) { items_on(theirs, track) == rival }
+    }
+  }
+}
