@@ -1,6 +1,12 @@
-// Plans README.md's drawn songs with wide spacings. At most 1 request in 50 may do worse than it
-// does with cap 1, whose chains keep any spacing.
+#!/bin/sh
+# Plans README.md's drawn songs with wide spacings. At most 1 request in 50 may do worse than it does
+# with cap 1, whose chains keep any spacing. Run this from the project's top.
+#
+# The program is kept in here, as `stet prove` would otherwise prove the package again for it.
+set -eu
 
+mkdir -p tmp
+cat >tmp/wide_spacings.stet <<'END'
 import arrays
 import random
 import stones { Request, Variety }
@@ -50,3 +56,7 @@ fn main() -> u8 {
 
   0
 }
+END
+
+stet build tmp/wide_spacings.stet -o tmp/wide_spacings
+tmp/wide_spacings
