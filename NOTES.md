@@ -1,7 +1,9 @@
 # Notes
 
 ## Open questions about the spec
-None. README.md gives the limits that the owner has accepted.
+- **Is a copy without proofs good enough for a program that has claims of its own?** Stet proves each `proved require` in a package again for such a program, with its distance, and that often fails. README.md gives a way round it. To do without that, every `proved require` here would have to become a condition on its function's claims, invariants and steps, and several loops would have to be proved to end without it. That would make the proofs slower and harder to read.
+
+README.md gives the limits that the owner has accepted.
 
 ## Rules that must always hold
 1. My chain has exactly the steps that I asked for, starts and ends where I said, and visits my waypoints in order.

@@ -123,6 +123,18 @@ Any `Refusal` or `VarietyRefusal` comes first. After those, a request may fail w
 | `no_substitute(item)` | There's no filling. This is the first skipped item in the chain that had no substitute when its turn came. |
 | `out_of_filling_effort` | No filling was found, but more `sharing_effort` might find one. |
 
+## Releasing
+`stet release` needs no proof from you, whatever your distance is, as long as your program has no claims of its own. It takes seconds, and doesn't prove this package's claims again.
+
+If your program has any claim, even one that has nothing to do with this package, Stet proves most of the package again for your distance. That takes minutes, and can fail if the distance could panic or has a loop, which includes arithmetic on whole numbers and indexing a table. To release such a program, add a copy of the package that has the same code and no claims:
+
+```sh
+PATH_TO_THIS_FOLDER/without_proofs.sh ../stones_without_proofs
+stet add ../stones_without_proofs local/stones
+```
+
+Your own claims are then proved as usual, but can't rely on this package's.
+
 ## How it chooses
 An item's *progress* on a leg is how far along it lies, from 0 to 1: `(a² - b² + d²) / 2d²`, where `a` is its distance from the leg's start, `b` is its distance to the end, and `d` is the leg's length. For points in space, that's where its shadow falls on the line between the ends. An item is *eligible* for a leg if it's in that range and isn't excluded. If `a` or `b` is more than `d`, it also has to be in range when each distance is the mean of its two directions. That keeps a one-way distance from letting in items that are behind the start. A *forward* chain takes each leg's items in order of progress, and may take items that *tie* in progress in any order.
 
