@@ -60,6 +60,6 @@ With items to skip:
 - A substitute that would break a limit doesn't use up the number that was asked for.
 - While skipped items are replaced in turn, the earlier replacements are in, and the later skipped items still count, for progress and for the limits.
 - Fillings are compared as whole chains, in every order of ties, so the items that stay count toward the largest jump, and no leg is smoothed by itself. Of the evenest, the steadiest is taken.
-- The search for a filling spends its effort as the one for a varied chain does. With none, a request is still told that there's no filling where that needs no search, as when just one item in the chain is skipped.
+- The search for a filling spends its effort as the one for a varied chain does. With none, a request is still told that there's no filling where that needs no search, as when just one item in the chain is skipped, or there are fewer items than skipped neighbors to fill.
 - An item may be both skipped and excluded, and is then just excluded.
 - A skipped item is measured like any other, so a bad distance to it refuses the request.

@@ -3,12 +3,13 @@
 
 part proofs/filling
 
-import ./learning { Finding, is_varied_chain }
-import ./search { Course, stays_below }
-import ./sharing
-import ./track as tracks { Stop, items_on, repeats_only_across_legs }
+import ./learning { Finding, is_varied_chain, is_whole }
+import ./orders
+import ./search { Course, Role, stays_below }
+import ./track as tracks { Stop, are_tied, is_chain, items_at, items_on, repeats_only_across_legs }
 import ./variety as varieties { Variety }
 import ./varying { is_varied_along }
+import ./walks { is_chain_of }
 
 // This stands for a step that's to be filled. No item has this index, so it has no group.
 const vacant = -1
@@ -35,8 +36,13 @@ internal fn fill(
 
   claim terminates
 
-  barred = barred_by(tracks.items_at(chosen, track), skipped, track, variety)
-  course = Course { ..sharing.whole_course(track, chosen.size - 1), barred }
+  barred = barred_by(chosen, skipped, track, variety)
+  roles = List.filled_by(track.size, position => {
+    is_open = barred[position].has(false)
+    if track[position].is_anchor { Role.required } else if is_open { :optional } else { :closed }
+  })
+
+  course = Course { roles, start: 0, end: track.size - 1, steps: chosen.size - 1, barred }
   prove every rival: List<Int> {
     is_filling(rival, chosen, skipped, track, variety)
       == is_varied_chain(rival, course, track, variety)
@@ -44,23 +50,93 @@ internal fn fill(
     fillings_are_on_course(rival, course, chosen, skipped, track, variety)
   }
 
+  if has_too_few_items(course, items_at(chosen, track).map(item => skipped.has(item)), track) {
+    return :impossible
+  }
+
   varying.best_on(course, effort, track, variety, jump)
 }
 
 // Returns a table whose [position][step] says whether the items that stay keep a filling from
 // landing there.
-fn barred_by(items: [Int], skipped: [Int], track: [Stop], variety: Variety) -> List<List<Bool>> {
-  claim if variety.makes_sense() and every item in items { item >= 0 } {
-    is_table(result, items, skipped, track, variety)
+fn barred_by(chosen: [Int], skipped: [Int], track: [Stop], variety: Variety) -> List<List<Bool>> {
+  claim if can_fill(chosen, skipped, track, variety) {
+    is_table(result, chosen, skipped, track, variety)
   }
 
+  items = items_at(chosen, track)
   held = items.map(item => if skipped.has(item) { vacant } else { item })
-  prove held == held_of(items, skipped)
+  prove held == held_of(items_on(chosen, track), skipped)
   taken = Set.of(items + skipped)
-  track.map(stop => List.filled_by(held.size, step => {
-    if held[step] != vacant { return stop.item != held[step] }
-    taken.has(stop.item) or not variety.admits(stop.item, held[..step], held[step + 1..])
+  bounds = List.filled_by(chosen.size, step => held_around(step, held))
+  List.filled_by(track.size, position => List.filled_by(chosen.size, step => {
+    if held[step] != vacant { return position != chosen[step] }
+    (item, before, after) = (track[position].item, chosen[bounds[step].0], chosen[bounds[step].1])
+    is_past(before, position, track)
+      or is_past(position, after, track)
+      or taken.has(item)
+      or not variety.admits(item, held[..step], held[step + 1..])
   }))
+}
+
+// Returns the nearest steps on either side that aren't vacant, or this one if it isn't.
+fn held_around(step: Int, held: [Int]) -> (Int, Int) {
+  claim 0 <= result.0 <= step <= result.1 < held.size
+    and held[result.0] != vacant
+    and held[result.1] != vacant
+
+  before = held[..step + 1].find_last_where(item => item != vacant) else panic("the start stays")
+  ahead = held[step..].find_where(item => item != vacant) else panic("the end stays")
+  (before, step + ahead)
+}
+
+fn is_past(a: Int, b: Int, track: [Stop]) -> Bool { a > b and not are_tied(track[b], track[a]) }
+
+// Says whether the whole chain, or a run of vacant steps, has more steps than items to take. Among
+// tied items, the search would take very long to learn that.
+fn has_too_few_items(course: Course, are_vacant: [Bool], track: [Stop]) -> Bool {
+  claim if result { has_no_chain(course, track) }
+
+  var first = 1
+  for step in 1..course.steps + 1 {
+    if are_vacant[step] { continue }
+    if is_short(first, step, course, track) { return true }
+    first = step + 1
+  }
+
+  is_short(1, course.steps, course, track)
+}
+
+// Says whether the steps from the first until the end have too few items between them.
+fn is_short(first: Size, end: Size, course: Course, track: [Stop]) -> Bool {
+  require end <= course.steps
+
+  claim if result { has_no_chain(course, track) }
+
+  var items = Set<Int>()
+  for position, stop in track {
+    invariant every done in 0..position {
+      every step in first..end { course.bars(done, step) or items.has(track[done].item) }
+    }
+
+    if any step in first..end { not course.bars(position, step) } { items.add(stop.item) }
+  }
+
+  prove every rival: List<Int> {
+    if is_chain_of(rival, course, track) and course.bars_none(rival) and is_whole(course, track) {
+      end - first <= items.size
+    }
+  } by {
+    if first < end {
+      pigeonhole(
+        items_on(rival, track)[first..end],
+        item => item,
+        items.items().map(entry => entry.key),
+      )
+    }
+  }
+
+  items.size < end - first
 }
 
 // The claims are written in these terms.
@@ -70,9 +146,14 @@ pub spec fn can_fill(chosen: [Int], skipped: [Int], track: [Stop], variety: Vari
     and repeats_only_across_legs(track)
     and variety.makes_sense()
     and is_varied_along(chosen, track, chosen.size - 1, variety)
-    and (every stop in track { stop.item >= 0 })
-    and not skipped.has(track[0].item)
-    and not skipped.has(track[track.size - 1].item)
+    and keeps_anchors(skipped, track)
+}
+
+// No anchor is skipped, and no item could be taken for a vacant step.
+pub spec fn keeps_anchors(skipped: [Int], track: [Stop]) -> Bool {
+  every stop in track {
+    stop.item >= 0 and not (stop.is_anchor and skipped.has(stop.item))
+  }
 }
 
 pub spec fn is_filling(

@@ -156,6 +156,7 @@ fn skip_in(
 
   // Laying out the track again costs little beside the search along it.
   track = track_for(item_count, request, distance)
+  proof forward.knows_track(track, item_count, request, distance)
   proof swapping.track_is_in_legs(track, item_count, request, distance)
   proof fillings_are_on_track(settled, skipped, track, item_count, request, variety, distance)
   found = skip_along(
@@ -196,10 +197,7 @@ fn skip_along(
   }
 
   proved require variety.makes_sense(), variety.is_varied(items_in(settled.chain))
-  proved require tracks.repeats_only_across_legs(track), every stop in track { stop.item >= 0 }
-  proved require track.size > 0,
-    not skipped.has(track[0].item),
-    not skipped.has(track[track.size - 1].item)
+  proved require tracks.repeats_only_across_legs(track), filling.keeps_anchors(skipped, track)
 
   claim if succeeds {
     describes_chain(result, track, request, jump) and reports_largest_jump(result)

@@ -96,7 +96,7 @@ internal fn best_on(
   variety: Variety,
   jump: pure fn(Int, Int) -> F64,
 ) -> Finding {
-  proved require suits(course, track, variety), every role in course.roles { role is not :closed }
+  proved require suits(course, track, variety)
 
   claim if result is :found(positions) { is_varied_chain(positions, course, track, variety) }
   claim if result is :impossible { is_bound(F64.infinity(), course, track, variety, jump) }
@@ -252,7 +252,8 @@ fn lower(
     is_varied_along(positions, track, search.course.steps, variety)
 
   claim is_varied_along(positions, track, (old search).course.steps, variety)
-  claim if (old search).course.bars_none(old positions) { (old search).course.bars_none(positions) }
+  claim positions == old positions
+    or is_varied_chain(positions, (old search).course, track, variety)
   claim if floor >= 0.0 { result >= 0.0 }
   claim if is_bound(floor, (old search).course, track, variety, jump) {
     is_bound(result, (old search).course, track, variety, jump)
@@ -271,7 +272,8 @@ fn lower(
     invariant search.is_sound(track, variety, jump) and search.knows_truly(track, variety, jump)
     invariant identical(search.course, (old search).course)
     invariant is_varied_along(positions, track, search.course.steps, variety)
-    invariant positions == old positions or search.course.bars_none(positions)
+    invariant positions == old positions
+      or is_varied_chain(positions, search.course, track, variety)
     invariant effort + share + (if positions != old positions { 1 } else { 0 }) <= old effort
 
     match search.find(edit share, track, variety, jump) {
@@ -302,7 +304,7 @@ fn even_out(
     is_varied_along(positions, track, course.steps, variety)
 
   claim is_varied_along(positions, track, course.steps, variety)
-  claim if course.bars_none(old positions) { course.bars_none(positions) }
+  claim positions == old positions or is_varied_chain(positions, course, track, variety)
   claim effort + (if positions != old positions { 1 } else { 0 }) <= old effort
   claim terminates
 
@@ -318,7 +320,7 @@ fn even_out(
     decreases share
     invariant search.is_sound(track, variety, jump) and identical(search.course, course)
     invariant is_varied_along(positions, track, course.steps, variety)
-    invariant positions == old positions or course.bars_none(positions)
+    invariant positions == old positions or is_varied_chain(positions, course, track, variety)
     invariant effort + share + (if positions != old positions { 1 } else { 0 }) <= old effort
 
     positions = evener

@@ -10,39 +10,116 @@ spec fn held_of(items: [Int], skipped: [Int]) -> [Int] {
   items.map(item => if skipped.has(item) { vacant } else { item })
 }
 
-spec fn may_stand(item: Int, step: Int, items: [Int], skipped: [Int], variety: Variety) -> Bool {
+spec fn has_no_chain(course: Course, track: [Stop]) -> Bool {
+  every rival: List<Int> {
+    if is_whole(course, track) and is_chain_of(rival, course, track) { not course.bars_none(rival) }
+  }
+}
+
+// Every filling is at such a position at this step.
+spec fn may_stand(
+  position: Int,
+  step: Int,
+  chosen: [Int],
+  skipped: [Int],
+  track: [Stop],
+  variety: Variety,
+) -> Bool {
+  items = items_on(chosen, track)
   held = held_of(items, skipped)
   0 <= step < items.size
+    and 0 <= position < track.size
     and if skipped.has(items[step]) {
-      not items.has(item)
-        and not skipped.has(item)
-        and variety.has_room(item, held[..step], held[step + 1..])
+      not items.has(track[position].item)
+        and not skipped.has(track[position].item)
+        and variety.has_room(track[position].item, held[..step], held[step + 1..])
+        and every other in 0..chosen.size {
+          skipped.has(items[other])
+            or if other < step {
+              orders.is_not_past(chosen[other], position, track)
+            } else {
+              orders.is_not_past(position, chosen[other], track)
+            }
+        }
     } else {
-      item == items[step]
+      position == chosen[step]
     }
 }
 
+// The table bars nothing that may stand, and leaves no skipped item or held step to chance.
 spec fn is_table(
   barred: [List<Bool>],
-  items: [Int],
+  chosen: [Int],
   skipped: [Int],
   track: [Stop],
   variety: Variety,
 ) -> Bool {
   barred.size == track.size and every position, row in barred {
-    row.size == items.size and every step in 0..items.size {
-      row[step] != may_stand(track[position].item, step, items, skipped, variety)
+    row.size == chosen.size and every step, item in items_on(chosen, track) {
+      if row[step] {
+        not may_stand(position, step, chosen, skipped, track, variety)
+      } else {
+        not skipped.has(track[position].item) and (skipped.has(item) or position == chosen[step])
+      }
     }
   }
 }
 
-proof fn filler_may_stand(step: Int, rival: [Int], items: [Int], skipped: [Int], variety: Variety) {
-  require 0 <= step < rival.size, fills(rival, items, skipped)
-  require variety.is_varied(rival), rival.all_distinct(item => item)
+// An item's stops have an anchor between them, which both chains visit at the same step.
+proof fn held_stop_stays(step: Int, rival: [Int], chosen: [Int], skipped: [Int], track: [Stop]) {
+  spec steps = chosen.size - 1
 
-  claim may_stand(rival[step], step, items, skipped, variety)
+  require repeats_only_across_legs(track), keeps_anchors(skipped, track)
+  require is_chain(chosen, track, steps), is_chain(rival, track, steps)
+  require fills(items_on(rival, track), items_on(chosen, track), skipped)
+  require 0 <= step <= steps, not skipped.has(track[chosen[step]].item)
 
-  varieties.has_room_among_fewer(step, rival, held_of(items, skipped), variety)
+  claim rival[step] == chosen[step]
+
+  tracks.visits_anchors(chosen, track, steps, steps)
+  prove every at in 0..chosen.size {
+    if track[chosen[at]].is_anchor {
+      rival[at] == chosen[at] and (chosen[at] < chosen[step]) == (chosen[at] < rival[step])
+    }
+  } by {
+    (earlier, later) = (min(at, step), max(at, step))
+    orders.forward_is_not_past(earlier, later, chosen, track)
+    orders.forward_is_not_past(earlier, later, rival, track)
+  }
+}
+
+proof fn filler_may_stand(
+  step: Int,
+  rival: [Int],
+  chosen: [Int],
+  skipped: [Int],
+  track: [Stop],
+  variety: Variety,
+) {
+  spec items = items_on(chosen, track)
+
+  require can_fill(chosen, skipped, track, variety), 0 <= step < rival.size
+  require is_filling(rival, chosen, skipped, track, variety)
+
+  claim may_stand(rival[step], step, chosen, skipped, track, variety)
+
+  prove every other in 0..chosen.size {
+    skipped.has(items[other]) or rival[other] == chosen[other]
+  } by {
+    held_stop_stays(other, rival, chosen, skipped, track)
+  }
+
+  prove every other in 0..step { orders.is_not_past(rival[other], rival[step], track) } by {
+    orders.forward_is_not_past(other, step, rival, track)
+  }
+
+  prove every other in step..rival.size {
+    orders.is_not_past(rival[step], rival[other], track)
+  } by {
+    orders.forward_is_not_past(step, other, rival, track)
+  }
+
+  varieties.has_room_among_fewer(step, items_on(rival, track), held_of(items, skipped), variety)
 }
 
 proof fn fillings_are_on_course(
@@ -53,11 +130,11 @@ proof fn fillings_are_on_course(
   track: [Stop],
   variety: Variety,
 ) {
-  spec items = items_on(chosen, track)
-
-  require can_fill(chosen, skipped, track, variety), learning.is_whole(course, track)
-  require course.steps == chosen.size - 1, every role in course.roles { role is not :closed }
-  require is_table(course.barred, items, skipped, track, variety)
+  require can_fill(chosen, skipped, track, variety), is_whole(course, track)
+  require course.steps == chosen.size - 1, is_table(course.barred, chosen, skipped, track, variety)
+  require every position, role in course.roles {
+    if role is :closed { not course.barred[position].has(false) }
+  }
 
   claim if is_filling(rival, chosen, skipped, track, variety) {
     is_varied_chain(rival, course, track, variety)
@@ -68,14 +145,12 @@ proof fn fillings_are_on_course(
   }
 
   if is_filling(rival, chosen, skipped, track, variety) {
-    prove every step in 0..rival.size { not course.bars(rival[step], step) } by {
-      filler_may_stand(step, items_on(rival, track), items, skipped, variety)
+    prove every step in 0..rival.size { not course.barred[rival[step]][step] } by {
+      filler_may_stand(step, rival, chosen, skipped, track, variety)
     }
   }
 
   if is_varied_chain(rival, course, track, variety) {
-    prove every step in 1..course.steps {
-      may_stand(track[rival[step]].item, step, items, skipped, variety)
-    }
+    prove every step in 1..course.steps { not course.barred[rival[step]][step] }
   }
 }

@@ -165,6 +165,16 @@ test "twenty skipped positions get their evenest filling, with a hundredth of th
   expect jumps[27..].sorted() == [4.0, 5.0, 21.0]
 }
 
+test "too few duplicates for some skipped neighbors are refused, whatever the effort" {
+  // There's one spare 5 too few, and the spare 3s can't come after the 5 that stays.
+  levels = [0, 10] + List.filled(40, 3) + List.filled(40, 5)
+  request = Request { from: 0, to: 1, steps: 50, sharing_effort: each(0, 1_000_000_000) }
+  fives = plan(levels, request, difference).indexes().filter(item => levels[item] == 5)
+  skipped = fives[1..][..41 - fives.size]
+  expect plan_skipping(levels, request, skipped, difference) fails SkipRefusal.no_substitute(last)
+    and skipped.last() == last
+}
+
 test "a refusal says if more effort might find a filling" {
   expect skip_10_and_20([0, 4, 10, 13, 20, 30], 0) fails SkipRefusal.out_of_filling_effort
 }
