@@ -84,6 +84,8 @@ This is how far the default effort went, on drawn songs with four measures. A re
 | 20 × 10 | 12 | 0, 1 | all of 300 | 0.1 s |
 | 100 × 20 | 20 | 2, 3 | 299 of 300 | 0.3 s |
 | 100 × 20 | 20 | 0, 1 | 91 of 100 | 0.6 s |
+| 100 × 20 | 12 | 12, none | all of 300 | 0.3 s |
+| 100 × 20 | 20 | 10, none | all of 300 | 1.3 s |
 | 50 × 20 | 60 | 3, 4 | 8 of 50 | 2.3 s |
 
 All the others got a plan, but for one of the last row. Chains of 300 steps came back unsettled, and 1,000 steps ran out of effort with no chain. With 30 steps, 10,000 songs took 2 s and 70,000 took 3 minutes. 10,000 exercises on five levels took 3 s, and 38 s by way of a waypoint.
@@ -224,12 +226,13 @@ The tests compare plans with a model that tries every forward chain through up t
 Plans with variety are compared with a model that tries every varied chain through 9 items, and with a plain search through 30. Only the tests cover:
 - That enough effort finds a varied chain if there is one, makes `lower_bound` equal `largest_jump`, gives each leg its best by all three measures, and shares the steps between legs.
 - That no substitute would lower the largest jump of a chain that the limits changed.
+- That a wide spacing does no worse than cap 1. slow/wide_spacings.sh tries that on the drawn songs.
 - That a chain which is varied already is kept, and that `lower_bound` is no less than without the limits.
 - That a cap which leaves too few items is refused at any effort, as are endpoints and waypoints that can't be kept apart, the order of the refusals, and that `over_cap` names the lowest group.
 - That no substitute which would fit is left out, and which groups the gap bars.
 
 Plans with skips are compared with a model that makes the replacements itself or tries every filling, among up to 14 items. Only the tests cover:
 - That each replacement in turn is the best substitute, and that `no_substitute` names the first item that has none.
-- That a filling is only used if that fails, and that enough effort finds the smoothest and then the evenest.
+- That a filling is only used if that fails, and that enough effort finds the smoothest, then the evenest and then the steadiest.
 - That skipped items don't count in the gap, and that the list's order and repeats make no difference.
 - The order of the refusals about skips, and that each names the lowest or the first item.

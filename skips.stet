@@ -10,10 +10,9 @@ import ./varying { is_varied_along }
 
 // These aren't cases of Refusal, so that a program that skips nothing needn't match them.
 pub type SkipRefusal =
-  | unknown_item(Int)   // This is the lowest skipped item that doesn't exist.
-  | required_item(Int)  // This is the first endpoint or waypoint that's skipped.
-  // There's no filling. This is the first item that had no substitute in turn.
-  | no_substitute(Int)
+  | unknown_item(Int)      // This is the lowest skipped item that doesn't exist.
+  | required_item(Int)     // This is the first endpoint or waypoint that's skipped.
+  | no_substitute(Int)     // There's no filling. This item was the first to have no substitute.
   | out_of_filling_effort  // No filling was found, but more effort might find one.
 
 pub SkipRefusal is Shown {

@@ -8,7 +8,7 @@ import stones {
 }
 import ./model {
   Column, Coordinate, Point, Square, WaypointCount, expect_described, expect_forward, expect_gap,
-  expect_substitutes, line, plane, ranked_substitutes,
+  expect_substitutes, is_better, line, plane, ranked_substitutes,
 }
 import ./spaces {
   Space, anchors_of, groups_of, is_varied, largest_jump, plan_in, roughness, rows_of,
@@ -130,6 +130,7 @@ fn expect_filling(
   if request.sharing_effort < ample_effort { return }
   expect rivals.map(rival => (largest_jump(space, rival), roughness(space, rival))).min()
     == (largest_jump(space, chain), roughness(space, chain))
+  expect not rivals.any(rival => is_better(space, request, rival, chain, 0, request.steps))
 }
 
 fn expect_plan(
