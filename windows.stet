@@ -60,8 +60,6 @@ fn earliest_steps(track: [Stop], steps: Size, variety: Variety) -> List<Int> {
 
     var step = 0
     for anchor in anchors {
-      invariant is_earliest(step, position, track, steps, variety)
-
       if anchor >= position { continue }
       proof follows_anchor(earliest[anchor], anchor, position, track, steps, variety)
       step = max(step, earliest[anchor] + fewest_steps(anchor, position, track, steps, variety))
@@ -89,8 +87,6 @@ fn latest_steps(track: [Stop], steps: Size, variety: Variety) -> List<Int> {
 
     var step = Int(steps)
     for anchor in anchors {
-      invariant is_latest(step, position, track, steps, variety)
-
       if anchor <= position { continue }
       proof precedes_anchor(latest[anchor], anchor, position, track, steps, variety)
       step = min(step, latest[anchor] - fewest_steps(position, anchor, track, steps, variety))

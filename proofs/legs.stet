@@ -154,14 +154,11 @@ pub proof fn rerouted_is_chain(
 
   claim is_chain(rerouted, track, positions.size - 1) and is_leg(rerouted, first, last, track)
 
-  steps = positions.size - 1
   passes_no_anchor(last, positions, first, last, track)
   prove every step in first + 1..last {
     positions[first] < rerouted[step] < positions[last]
       and not is_taken(track[rerouted[step]].item, positions, first, last, track)
   }
-
-  prove is_forward(rerouted, track, steps)
 }
 
 spec fn is_largest(largest: F64, positions: [Int], jump: pure fn(Int, Int) -> F64) -> Bool {

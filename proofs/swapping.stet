@@ -39,7 +39,6 @@ proof fn swap_keeps_chain(step: Int, spare: Int, positions: [Int], track: [Stop]
 
   // The chain uses every anchor, so a spare isn't one.
   tracks.visits_anchors(positions, track, positions.size - 1, positions.size - 1)
-  prove not track[spare].is_anchor
   spare_is_on_the_way(spare, positions[step - 1], positions[step], positions[step + 1], track)
 }
 

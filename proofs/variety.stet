@@ -38,9 +38,6 @@ pub proof fn has_room_among_fewer(step: Int, chain: [Int], fewer: [Int], variety
 
   if variety.listed_group(chain[step]) is some(group) {
     fewer_have_no_more(fewer[..step], chain[..step], group, variety)
-    fewer_have_no_more(fewer[step + 1..], chain[step + 1..], group, variety)
-    prove variety.tally(chain[..step], group) + variety.tally(chain[step + 1..], group)
-      < variety.tally(chain, group)
   }
 }
 

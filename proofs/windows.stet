@@ -127,7 +127,6 @@ proof fn takes_stops_between(first: Int, last: Int, rival: [Int], track: [Stop],
   claim last - first <= rival[last] - rival[first]
 
   prove every step in first..last { rival[first] <= rival[step] < rival[last] } by {
-    orders.forward_is_not_past(first, step, rival, track)
     orders.forward_is_not_past(step, last, rival, track)
   }
 
@@ -147,7 +146,6 @@ proof fn anchors_have_stops_between(
 
   claim last - first >= fewest_steps(first, last, track, steps, variety)
 
-  tracks.visits_anchors(rival, track, steps, steps)
   if rival.find(last) is some(step) {
     has_left_anchor(first, step, rival, track, steps, variety)
     prove every earlier in 0..step {
