@@ -37,7 +37,9 @@ pub proof fn has_room_among_fewer(step: Int, chain: [Int], fewer: [Int], variety
   claim variety.has_room(chain[step], fewer[..step], fewer[step + 1..])
 
   if variety.listed_group(chain[step]) is some(group) {
+    // Neither side has gained any of the item's group.
     fewer_have_no_more(fewer[..step], chain[..step], group, variety)
+    fewer_have_no_more(fewer[step + 1..], chain[step + 1..], group, variety)
   }
 }
 

@@ -127,6 +127,8 @@ proof fn takes_stops_between(first: Int, last: Int, rival: [Int], track: [Stop],
   claim last - first <= rival[last] - rival[first]
 
   prove every step in first..last { rival[first] <= rival[step] < rival[last] } by {
+    // Nothing ties with an anchor, so the chain can't go back behind the first or past the last.
+    orders.forward_is_not_past(first, step, rival, track)
     orders.forward_is_not_past(step, last, rival, track)
   }
 
