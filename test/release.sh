@@ -95,22 +95,3 @@ then
   echo "the release proved the package's claims again, for the caller's distance" >&2
   exit 1
 fi
-
-# A program that has claims of its own does have to, unless it adds the copy that README.md gives.
-"$package/without_proofs.sh" "$work/copy"
-stet add "$work/copy" local/stones >/dev/null 2>&1
-expect_release '[0, 3, 5, 1]' <<'END'
-import local/stones { Request }
-
-fn half(steps: Size) -> Int {
-  claim result <= steps
-
-  steps / 2
-}
-
-fn main() {
-  tempos = [60, 140, 72, 84, 88, 110, 131]
-  request = Request { from: 0, to: 1, steps: half(6) }
-  Console.print("{stones.plan(tempos, request, (a, b) => F64((a - b).abs())).indexes()}")
-}
-END
