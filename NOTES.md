@@ -1,10 +1,5 @@
 # Notes
 
-## Open questions about the spec
-- **Is a copy without proofs good enough for a program that has claims of its own?** Stet proves each `proved require` in a package again for such a program, with its distance, and that often fails. README.md gives a way round it. To do without that, every `proved require` here would have to become a condition on its function's claims, invariants and steps, and several loops would have to be proved to end without it. That would make the proofs slower and harder to read.
-
-README.md gives the limits that the owner has accepted.
-
 ## Rules that must always hold
 1. My chain has exactly the steps that I asked for, starts and ends where I said, and visits my waypoints in order.
 2. No item comes up twice, and none that I excluded comes up at all.
@@ -31,6 +26,10 @@ With items to skip:
 17. Every item that I don't skip keeps the position that it had.
 18. My lower bound is the one that I'd get without skipping, and no chain beats it, as rules 4 and 13 say. Rules 1 to 3, 6 and 11 hold of the chain that I get. The rest are about the chain before the replacements, so a request that passes rules 5 and 14 may still be refused for what it skips.
 19. I'm only told that a skipped item can't be replaced when no filling exists.
+
+For a program that has claims of its own:
+
+20. I can release it with the copy of the package that `without_proofs.sh` makes.
 
 ## Other rules
 - An item behind a leg's start or past its end is never used to make up the length. But a distance that levels off can make one look as if it were off to one side.
