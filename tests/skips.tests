@@ -154,6 +154,33 @@ test "if there's no filling, the item that had no substitute in its turn is name
   ) fails SkipRefusal.no_substitute(3)
 }
 
+test "a filling can be on both legs" {
+  values: List<Int> = [0, 4, 10, 13, 20, 30, 37, 40, 44, 50]
+  request = Request { from: 0, to: 9, steps: 5, waypoints: [5] }
+  expect chain_of(skip([], values, request), values) == [0, 10, 20, 30, 40, 50]
+
+  found = skip([10, 20, 40], values, request)
+  expect chain_of(found, values) == [0, 4, 13, 30, 37, 50] and found.largest_jump == 17.0
+  expect List.filled_by(6, step => substitutes_at(step, found, values))
+    == [[], [], [], [], [44], []]
+  expect gap_of(found, values) == (13, 30, 0)
+
+  hurried = Request { ..request, sharing_effort: 0 }
+  expect skip([10, 20, 40], values, hurried) fails SkipRefusal.out_of_filling_effort
+}
+
+test "only one leg can have the item that would replace a skipped one on either" {
+  values: List<Int> = [0, 12, 20, 26, 40, 1]
+  request = Request { from: 0, to: 5, steps: 4, waypoints: [4] }
+  settled = plan(values, request, difference)
+  expect chain_of(settled, values) == [0, 20, 40, 26, 1] and settled.largest_jump == 25.0
+
+  (skipped, chain) = each((2, [0, 12, 40, 26, 1]), (3, [0, 20, 40, 12, 1]))
+  found = plan_skipping(values, request, [skipped], difference)
+  expect chain_of(found, values) == chain and found.largest_jump == 28.0
+  expect plan_skipping(values, request, [2, 3], difference) fails SkipRefusal.no_substitute(3)
+}
+
 test "twenty skipped positions get their evenest filling, with a hundredth of the effort" {
   values = List.filled_by(301, value => value)
   request = Request { from: 0, to: 300, steps: 30, sharing_effort: 10_000_000 }

@@ -102,6 +102,13 @@ test "advice leaves out the groups of the neighbors" {
   expect row.show_gap(found) == "0A to 11C bars [1, 3] with 1 spare"
 }
 
+test "a group may be negative, and the gap bars groups in rising order" {
+  row = Row { ..row_of("0 9 10 12 20"), groups: [3, -2, 3, -2, -7] }
+  found = row.plan(row.request(2), cap: 1)
+  expect row.show(found) == "0 9 (12) 20" and found.largest_jump == 11.0
+  expect row.show_gap(found) == "9 to 20 bars [-7, -2, 3] with 0 spare"
+}
+
 fn counting(count: Int, group_of: fn(Int) -> Int) -> Row {
   values = List.filled_by(count, value => value)
   Row { names: [], values, groups: values.map(value => some(group_of(value))) }
@@ -133,6 +140,14 @@ test "so are endpoints and waypoints of one group that the steps can't keep apar
 test "one more step is enough to keep those endpoints apart" {
   row = counting(401, value => value % 20)
   expect row.plan(row.request(6), spacing: 5).largest_jump == 67.0
+}
+
+test "a spacing is refused if too few items can stand between an endpoint and a waypoint" {
+  row = row_of("0A 5B 10A 20C 30D 40E 50F")
+  request = Request { ..row.request(6), waypoints: [2] }
+  hurried = Request { ..request, sharing_effort: 0 }
+  expect row.plan(each(hurried, request), spacing: 2) fails VarietyRefusal.no_varied_chain
+  expect row.plan(hurried, spacing: 1).indexes() == [0, 1, 2, 3, 4, 5, 6]
 }
 
 // With this, a plan can't take more than a small part of a second.

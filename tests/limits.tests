@@ -1,0 +1,54 @@
+// Shows the limits that README.md gives. On a line, an item is named by its number.
+
+import stones { Gap, Plan, Refusal, Request, plan, plan_skipping }
+
+fn difference(a: Int, b: Int) -> F64 { F64((a - b).abs()) }
+
+fn chain_of(found: Plan, values: [Int]) -> List<Int> { found.indexes().map(item => values[item]) }
+
+test "skipping one more item can move an earlier replacement" {
+  values: List<Int> = [0, 4, 10, 15, 20, 28, 30]
+  request = Request { from: 0, to: 6, steps: 3 }
+  expect chain_of(plan(values, request, difference), values) == [0, 10, 20, 30]
+
+  without_20 = plan_skipping(values, request, [4], difference)
+  expect chain_of(without_20, values) == [0, 10, 15, 30]
+  expect without_20.largest_jump == 15.0 and without_20.lower_bound == 10.0
+
+  without_both = plan_skipping(values, request, [2, 4], difference)
+  expect chain_of(without_both, values) == [0, 15, 28, 30]
+  expect without_both.largest_jump == 15.0 and without_both.lower_bound == 10.0
+}
+
+test "with decimal measures, the last bit of a jump can decide the gap" {
+  request = Request { from: 0, to: 4, steps: 3 }
+  whole = plan([10, 20, 30, 35, 40], request, difference)
+  expect whole.indexes() == [0, 1, 2, 4]
+  expect whole.gap == Gap { after: 0, from: 0, to: 1, size: 10.0, spare_items: 0 }
+
+  tenths = plan([0.1, 0.2, 0.3, 0.35, 0.4], request, (a, b) => (a - b).abs())
+  expect tenths.indexes() == [0, 1, 2, 4]
+  expect (tenths.gap.from, tenths.gap.to, tenths.gap.spare_items) == (2, 4, 1)
+}
+
+fn square_between(a: (Int, Int), b: (Int, Int)) -> Int { (a.0 - b.0).pow(2) + (a.1 - b.1).pow(2) }
+
+test "a distance that's worked out in F32 can lose an item that's level with an end" {
+  (points, request) = ([(1, 3), (1, 5), (5, 3)], Request { from: 0, to: 2, steps: 2 })
+  expect plan(points, request, (a, b) => F64(square_between(a, b)).sqrt()).indexes() == [0, 1, 2]
+  expect plan(points, request, (a, b) => {
+    F64(F32(square_between(a, b)).sqrt())
+  }) fails Refusal.too_many_steps(1)
+}
+
+fn leveling_off(a: Int, b: Int) -> F64 { (1.0 + difference(a, b)).ln() }
+
+test "a distance that levels off lets in an item that's behind the start" {
+  values: List<Int> = [100, 20, 105, 110]
+  short = plan(values, Request { from: 0, to: 3, steps: 2 }, leveling_off)
+  expect chain_of(short, values) == [100, 105, 110]
+  expect short.chain[1].substitutes.map(other => values[other.item]) == [20]
+
+  long = plan(values, Request { from: 0, to: 3, steps: 3 }, leveling_off)
+  expect chain_of(long, values) == [100, 20, 105, 110] and long.largest_jump.to_fixed(2) == "4.45"
+}
