@@ -3,6 +3,7 @@
 
 part proofs/backtracking
 
+import ./effort { Finding }
 import ./search {
   Chain, Course, cost_of_measuring, largest_jump, measure, stays_below, stays_within,
 }
@@ -13,8 +14,6 @@ pub data Attempt {
   chain: Chain?,     // This is the smoothest that was found below the limit.
   lower_bound: F64,  // No chain is smoother than this, which is at most the limit.
 }
-
-type Finding = found(List<Int>) | impossible | gave_up
 
 // The search works back from the end, and has one of these for each step that it has filled.
 data Landing {

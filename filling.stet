@@ -3,7 +3,8 @@
 
 part proofs/filling
 
-import ./learning { Finding, is_varied_chain, is_whole }
+import ./effort { Finding }
+import ./learning { is_varied_chain, is_whole }
 import ./orders
 import ./search { Course, Role, stays_below }
 import ./track as tracks { Stop, are_tied, is_chain, items_at, items_on, repeats_only_across_legs }

@@ -4,6 +4,7 @@
 
 part proofs/learning
 
+import ./effort { Finding, spend }
 import ./obstacles { Obstacle, all_hold, crowding_out, obstacle_to, shortage }
 import ./orders
 import ./prices { Price, Prices, minus, plus, priceless }
@@ -15,8 +16,6 @@ import ./variety as varieties { Variety }
 import ./varying
 import ./walks { is_bounded, is_chain_of, may_land, runs_along }
 import ./windows { Window, are_windows, windows_on }
-
-pub type Finding = found(List<Int>) | impossible | gave_up
 
 // What's learned of a course stays true from one chain to the next, as the limit only falls.
 pub data Search {
@@ -443,9 +442,6 @@ fn last_repeat(items: [Int]) -> Int? {
 
   none
 }
-
-// The last thing that's paid for may cost more than is left.
-fn spend(edit effort: Size, cost: Size) { effort = max(effort - cost, 0) }
 
 // The claims are written in these terms.
 

@@ -2,6 +2,7 @@
 // the track's own order, and leaves that alone unless another order does better.
 
 import ./backtracking { Attempt }
+import ./effort { Share, lend }
 import ./legs
 import ./search { BadJump, Chain, Pace, largest_jump, stays_below }
 import ./sharing { Outcome }
@@ -31,11 +32,10 @@ internal fn improve(
   measure_ties(track, jump)
   has_waypoints = track[track.size - 1].leg > 0
 
-  // A search that can't finish mustn't leave nothing for those after it.
-  kept = if has_waypoints { given_effort / 2 } else { 0 }
-  var effort: Size = given_effort - kept
-  whole = beat_whole(ordered, edit effort, track, jump)
-  effort += kept
+  // Without waypoints, no search comes after this one.
+  share: Share = if has_waypoints { :larger_half } else { :all }
+  var effort = given_effort
+  whole = lend(share, edit effort, lent => beat_whole(ordered, edit lent, track, jump))
 
   var chain = ordered.chain
   if whole.chain is some(lowered) { chain = steadying.steady(lowered, [], track, pace, jump) }
@@ -177,11 +177,10 @@ fn lower_leg(
   if not has_ties(stops) or cost > effort { return false }
   effort -= Int(cost)
 
-  kept = effort / 2
-  effort -= kept
   limit = largest_jump(positions[first..last + 1], jump)
-  attempt = backtracking.beat(limit, course, edit effort, track, jump)
-  effort += kept
+  attempt = lend(:larger_half, edit effort, lent => {
+    backtracking.beat(limit, course, edit lent, track, jump)
+  })
 
   leg = attempt.chain else return false
   proof legs.rerouted_is_chain(leg.positions, course, positions, first, last, track)

@@ -1,6 +1,7 @@
 // Chooses a varied chain, when the one that would be chosen without limits isn't.
 
-import ./learning { Finding, Search, is_bound, is_varied_chain, spaced, suits }
+import ./effort { Finding, lend }
+import ./learning { Search, is_bound, is_varied_chain, spaced, suits }
 import ./prices { Prices }
 import ./request { Request }
 import ./search { Course, Pace, Role, largest_jump, stays_below }
@@ -130,10 +131,7 @@ fn find_any(
   claim if result is :impossible { is_bound(search.limit, search.course, track, variety, jump) }
   claim terminates
 
-  var share: Size = effort / 2
-  effort -= share
-  finding = search.find(edit share, track, variety, jump)
-  effort += share
+  finding = lend(:smaller_half, edit effort, lent => search.find(edit lent, track, variety, jump))
   if finding is not :gave_up { return finding }
 
   search.is_cautious = true
@@ -262,31 +260,31 @@ fn lower(
   claim effort + (if positions != old positions { 1 } else { 0 }) <= old effort
   claim terminates
 
-  var share: Size = effort / 2
-  effort -= share
+  spec course = search.course
   search.limit = largest_jump(positions, jump)
   var lower_bound = floor
   if search.floor() > floor { lower_bound = search.floor() }
-  while lower_bound < search.limit {
-    decreases share
-    invariant search.is_sound(track, variety, jump) and search.knows_truly(track, variety, jump)
-    invariant identical(search.course, (old search).course)
-    invariant is_varied_along(positions, track, search.course.steps, variety)
-    invariant positions == old positions
-      or is_varied_chain(positions, search.course, track, variety)
-    invariant effort + share + (if positions != old positions { 1 } else { 0 }) <= old effort
+  lend(:smaller_half, edit effort, lent => {
+    spec (before, given) = (positions, lent)
+    while lower_bound < search.limit {
+      decreases lent
+      invariant search.is_sound(track, variety, jump) and search.knows_truly(track, variety, jump)
+      invariant identical(search.course, course)
+      invariant is_varied_along(positions, track, course.steps, variety)
+      invariant positions == before or is_varied_chain(positions, course, track, variety)
+      invariant lent + (if positions != before { 1 } else { 0 }) <= given
 
-    match search.find(edit share, track, variety, jump) {
-      :found(lowered) => (positions, search.limit) = (lowered, largest_jump(lowered, jump))
-      :impossible => {
-        lower_bound = search.limit
-        break
+      match search.find(edit lent, track, variety, jump) {
+        :found(lowered) => (positions, search.limit) = (lowered, largest_jump(lowered, jump))
+        :impossible => {
+          lower_bound = search.limit
+          break
+        }
+        :gave_up => break
       }
-      :gave_up => break
     }
-  }
+  })
 
-  effort += share
   lower_bound
 }
 
@@ -308,26 +306,25 @@ fn even_out(
   claim effort + (if positions != old positions { 1 } else { 0 }) <= old effort
   claim terminates
 
-  var share: Size = effort / 2
-  effort -= share
   largest = largest_jump(positions, jump)
   prices = Prices(course, largest, track, pace, (a, b) => spaced(a, b, track, variety, jump))
   var search = Search(course, largest.nextafter(F64.infinity()), track, variety, pace, jump)
   search.budget = prices.of_chain(positions, jump)
   search.prices = prices
 
-  while search.find(edit share, track, variety, jump) is :found(evener) {
-    decreases share
-    invariant search.is_sound(track, variety, jump) and identical(search.course, course)
-    invariant is_varied_along(positions, track, course.steps, variety)
-    invariant positions == old positions or is_varied_chain(positions, course, track, variety)
-    invariant effort + share + (if positions != old positions { 1 } else { 0 }) <= old effort
+  lend(:smaller_half, edit effort, lent => {
+    spec (before, given) = (positions, lent)
+    while search.find(edit lent, track, variety, jump) is :found(evener) {
+      decreases lent
+      invariant search.is_sound(track, variety, jump) and identical(search.course, course)
+      invariant is_varied_along(positions, track, course.steps, variety)
+      invariant positions == before or is_varied_chain(positions, course, track, variety)
+      invariant lent + (if positions != before { 1 } else { 0 }) <= given
 
-    positions = evener
-    search.budget = prices.of_chain(positions, jump)
-  }
-
-  effort += share
+      positions = evener
+      search.budget = prices.of_chain(positions, jump)
+    }
+  })
 }
 
 // The claims are written in these terms.
