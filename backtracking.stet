@@ -3,12 +3,13 @@
 
 part proofs/backtracking
 
+import ./courses { runs_along }
 import ./effort { Finding }
 import ./search {
   Chain, Course, cost_of_measuring, largest_jump, measure, stays_below, stays_within,
 }
 import ./track { Stop, is_forward_jump, is_same_item, last_tied }
-import ./walks { is_bounded, is_chain_of, may_land, runs_along }
+import ./walks { is_bounded, is_chain_of, may_land }
 
 pub data Attempt {
   chain: Chain?,     // This is the smoothest that was found below the limit.

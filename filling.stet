@@ -3,10 +3,11 @@
 
 part proofs/filling
 
+import ./courses { is_whole, roles_on }
 import ./effort { Finding }
-import ./learning { is_varied_chain, is_whole }
+import ./learning { is_varied_chain }
 import ./orders
-import ./search { Course, Role, stays_below }
+import ./search { Course, stays_below }
 import ./track as tracks { Stop, are_tied, is_chain, items_at, items_on, repeats_only_across_legs }
 import ./variety as varieties { Variety }
 import ./varying { is_varied_along }
@@ -38,11 +39,7 @@ internal fn fill(
   claim terminates
 
   barred = barred_by(chosen, skipped, track, variety)
-  roles = List.filled_by(track.size, position => {
-    is_open = barred[position].has(false)
-    if track[position].is_anchor { Role.required } else if is_open { :optional } else { :closed }
-  })
-
+  roles = roles_on(track, position => barred[position].has(false))
   course = Course { roles, start: 0, end: track.size - 1, steps: chosen.size - 1, barred }
   prove every rival: List<Int> {
     is_filling(rival, chosen, skipped, track, variety)

@@ -4,6 +4,7 @@
 
 part proofs/learning
 
+import ./courses { is_whole }
 import ./effort { Finding, spend }
 import ./obstacles { Obstacle, all_hold, crowding_out, obstacle_to, shortage }
 import ./orders
@@ -14,7 +15,7 @@ import ./track as tracks {
 }
 import ./variety as varieties { Variety }
 import ./varying
-import ./walks { is_bounded, is_chain_of, may_land, runs_along }
+import ./walks { is_bounded, is_chain_of, may_land }
 import ./windows { Window, are_windows, windows_on }
 
 // What's learned of a course stays true from one chain to the next, as the limit only falls.
@@ -450,10 +451,6 @@ pub spec fn suits(course: Course, track: [Stop], variety: Variety) -> Bool {
     and course.steps >= 1
     and repeats_only_across_legs(track)
     and variety.makes_sense()
-}
-
-pub spec fn is_whole(course: Course, track: [Stop]) -> Bool {
-  runs_along(course, track) and course.start == 0 and course.end == track.size - 1
 }
 
 pub spec fn is_varied_chain(

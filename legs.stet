@@ -3,10 +3,10 @@
 
 part proofs/legs
 
+import ./courses { roles_on, runs_along }
 import ./orders
 import ./search {
-  Chain, Cost, Course, Pace, Role, best_chain, cost_of, largest_jump, measure, stays_below,
-  stays_within,
+  Chain, Cost, Course, Pace, best_chain, cost_of, largest_jump, measure, stays_below, stays_within,
 }
 import ./track {
   Stop, is_chain, is_forward, is_forward_jump, is_ordered_jump, is_rising, repeats_nothing,
@@ -166,10 +166,7 @@ internal fn course_of(positions: [Int], first: Size, last: Size, track: [Stop]) 
   proof passes_no_anchor(last, positions, first, last, track)
   others = positions[..first] + positions[last + 1..]
   taken = Set.of(others.map(position => track[position].item))
-  roles = track.map(stop => {
-    if stop.is_anchor { Role.required } else if taken.has(stop.item) { :closed } else { :optional }
-  })
-
+  roles = roles_on(track, position => not taken.has(track[position].item))
   Course { roles, start: positions[first], end: positions[last], steps: last - first }
 }
 

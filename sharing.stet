@@ -3,9 +3,8 @@
 
 part proofs/sharing
 
-import ./search {
-  Chain, Course, Pace, Role, best_chain, cost_of_measuring, stays_below, stays_within,
-}
+import ./courses { whole_course }
+import ./search { Chain, Course, Pace, best_chain, cost_of_measuring, stays_below, stays_within }
 import ./track {
   Stop, has_ends, is_chain, repeats_only_across_legs, is_ordered_chain, is_ordered, is_measured,
   is_same_item, repeats_nothing,
@@ -203,11 +202,6 @@ internal fn uncontested_ideal(
   ideal = solve(whole, pace, jump)
   proof allowed_is_ordered(whole, track, steps, ideal.positions)
   if contests_in(ideal.positions, track, jump).is_empty() { ideal } else { none }
-}
-
-pub fn whole_course(track: [Stop], steps: Size) -> Course {
-  roles = track.map(stop => if stop.is_anchor { Role.required } else { Role.optional })
-  Course { roles, start: 0, end: track.size - 1, steps }
 }
 
 // Gives each contested item to the held position that has it, or else to its keeper, until the

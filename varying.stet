@@ -1,11 +1,11 @@
 // Chooses a varied chain, when the one that would be chosen without limits isn't.
 
+import ./courses { roles_on, whole_course }
 import ./effort { Finding, lend }
 import ./learning { Search, is_bound, is_varied_chain, spaced, suits }
 import ./prices { Prices }
 import ./request { Request }
 import ./search { Course, Pace, Role, largest_jump, stays_below }
-import ./sharing
 import ./steadying
 import ./track as tracks { Stop, has_ends, is_chain, items_on, repeats_only_across_legs }
 import ./variety { Variety, VarietyRefusal }
@@ -47,7 +47,7 @@ internal fn choose(
 
   if windows.are_anchors_crowded(track, request.steps, variety) { fail :no_varied_chain }
 
-  whole = sharing.whole_course(track, request.steps)
+  whole = whole_course(track, request.steps)
   pace = tracks.pace_of(track, request.steps, jump)
   prove every rival: List<Int> {
     is_varied_along(rival, track, request.steps, variety)
@@ -214,10 +214,12 @@ fn reroute(
 // Leaves open the held stops of the other legs, and this leg's stops whose items they don't have.
 fn roles_around(leg: Int, held: [Int], track: [Stop]) -> List<Role> {
   taken = Set.of(tracks.items_at(held.filter(position => track[position].leg != leg), track))
-  List.filled_by(track.size, position => {
-    stop = track[position]
-    is_open = if stop.leg == leg { not taken.has(stop.item) } else { held.has(position) }
-    if stop.is_anchor { Role.required } else if is_open { :optional } else { :closed }
+  roles_on(track, position => {
+    if track[position].leg == leg {
+      not taken.has(track[position].item)
+    } else {
+      held.has(position)
+    }
   })
 }
 

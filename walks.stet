@@ -3,6 +3,7 @@
 
 part proofs/walks
 
+import ./courses { runs_along }
 import ./search { Course, lower_limits, measure, stays_below }
 import ./track { Stop, is_forward_jump, is_tie, last_tied, repeats_nothing }
 
@@ -175,13 +176,6 @@ fn lowered(limit: F64, to: Int, sources: [Source], jump: pure fn(Int, Int) -> F6
 }
 
 // The claims are written in these terms.
-
-// The course ends at an anchor, and requires just the track's anchors.
-pub spec fn runs_along(course: Course, track: [Stop]) -> Bool {
-  course.roles.size == track.size
-    and track[course.end].is_anchor
-    and every position, stop in track { (course.roles[position] is :required) == stop.is_anchor }
-}
 
 pub spec fn is_chain_of(positions: [Int], course: Course, track: [Stop]) -> Bool {
   is_walk(positions, course, track) and repeats_nothing(positions, track)

@@ -44,7 +44,7 @@ pub spec fn is_leg_course(
 
 // The course goes from an anchor to the next, so no two of its stops have the same item.
 pub spec fn is_one_leg(course: Course, track: [Stop]) -> Bool {
-  walks.runs_along(course, track)
+  runs_along(course, track)
     and repeats_only_across_legs(track)
     and is_ordered_jump(course.start, course.end, track)
 }
