@@ -20,7 +20,7 @@ const vacant = -1
 internal fn fill(
   chosen: [Int],
   skipped: [Int],
-  effort: Size,
+  given_effort: Size,
   track: [Stop],
   variety: Variety,
   jump: pure fn(Int, Int) -> F64,
@@ -52,7 +52,10 @@ internal fn fill(
     return :impossible
   }
 
-  varying.best_on(course, effort, track, variety, jump)
+  pace = tracks.pace_of(track, course.steps, jump)
+  var effort = given_effort
+  (finding, _) = varying.best_on(course, 0.0, edit effort, track, variety, pace, jump)
+  finding
 }
 
 // Returns a table whose [position][step] says whether the items that stay keep a filling from

@@ -55,21 +55,18 @@ internal fn choose(
   }
 
   var effort = request.sharing_effort
-  var search = Search(whole, F64.infinity(), track, variety, pace, jump)
-  var positions = match find_any(edit search, edit effort, track, variety, jump) {
-    :found(first) => first
+  (finding, lower_bound) = best_on(whole, floor, edit effort, track, variety, pace, jump)
+  var positions = match finding {
+    :found(best) => best
     :impossible => fail :no_varied_chain
     :gave_up => fail :out_of_effort
   }
 
-  lower_bound = lower(edit positions, floor, edit search, edit effort, track, variety, jump)
   prove if bounds_varied(floor, track, request.steps, variety, jump) {
     bounds_varied(lower_bound, track, request.steps, variety, jump)
   } by {
     prove is_bound(floor, whole, track, variety, jump)
   }
-
-  even_out(edit positions, whole, edit effort, track, variety, pace, jump)
 
   // That let each leg jump as far as the whole chain does. If one needn't, the steps are shared out
   // again within the lowered jumps.
@@ -88,30 +85,37 @@ internal fn choose(
   Choice { positions, lower_bound }
 }
 
-// Looks for the course's smoothest varied chain, and then the evenest and the steadiest. Unlike
-// choose, it takes the chain as a whole, and not leg by leg.
+// Looks for the course's smoothest varied chain, and then the evenest and the steadiest. It takes
+// the chain as a whole, and not leg by leg. The floor is a lower bound that's known already, and
+// this also returns the best one that it can show.
 internal fn best_on(
   course: Course,
-  given_effort: Size,
+  floor: F64,
+  edit effort: Size,
   track: [Stop],
   variety: Variety,
+  pace: Pace,
   jump: pure fn(Int, Int) -> F64,
-) -> Finding {
+) -> (Finding, F64) {
   proved require suits(course, track, variety)
 
-  claim if result is :found(positions) { is_varied_chain(positions, course, track, variety) }
-  claim if result is :impossible { is_bound(F64.infinity(), course, track, variety, jump) }
+  claim if result.0 is :found(positions) { is_varied_chain(positions, course, track, variety) }
+  claim if result.0 is :impossible { is_bound(F64.infinity(), course, track, variety, jump) }
+  claim if floor >= 0.0 { result.1 >= 0.0 }
+  claim if is_bound(floor, course, track, variety, jump) {
+    is_bound(result.1, course, track, variety, jump)
+  }
+
   claim terminates
 
-  pace = tracks.pace_of(track, course.steps, jump)
-  var effort = given_effort, search = Search(course, F64.infinity(), track, variety, pace, jump)
+  var search = Search(course, F64.infinity(), track, variety, pace, jump)
   finding = find_any(edit search, edit effort, track, variety, jump)
-  :found(first) = finding else return finding
+  :found(first) = finding else return (finding, floor)
 
   var positions = first
-  _ = lower(edit positions, 0.0, edit search, edit effort, track, variety, jump)
+  lower_bound = lower(edit positions, floor, edit search, edit effort, track, variety, jump)
   even_out(edit positions, course, edit effort, track, variety, pace, jump)
-  :found(positions)
+  (:found(positions), lower_bound)
 }
 
 // Finds a first chain. Aiming for a smooth one can leave the search with too many steps among a few
