@@ -8,6 +8,7 @@ import ./effort { Finding }
 import ./search {
   Chain, Course, cost_of_measuring, largest_jump, measure, stays_below, stays_within,
 }
+import ./timetable { always_open }
 import ./track { Stop, is_forward_jump, is_same_item, last_tied }
 import ./walks { is_bounded, is_chain_of, may_land }
 
@@ -38,10 +39,7 @@ internal fn beat(
   track: [Stop],
   jump: pure fn(Int, Int) -> F64,
 ) -> Attempt {
-  proved require runs_along(course, track),
-    course.barred.is_empty(),
-    course.steps >= 1,
-    limit >= 0.0
+  proved require runs_along(course, track), course.steps >= 1, limit >= 0.0
 
   claim if result.chain is some(chain) { beats(chain, limit, course, track, jump) }
   claim 0.0 <= result.lower_bound <= limit and every rival: List<Int> {
@@ -51,7 +49,7 @@ internal fn beat(
   claim effort <= old effort
   claim terminates
 
-  var limits = walks.limits_of(course, limit, track, jump)
+  var limits = walks.limits_of(course, always_open, limit, track, jump)
   floor = limits[course.end - course.start][course.steps]
   var best: Chain? = none, to_beat = limit
   while floor < to_beat {

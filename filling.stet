@@ -1,5 +1,5 @@
 // Fills the positions of a chain's skipped items all at once. That's the search for a varied chain,
-// on a course that holds each of the other items at its step.
+// with a timetable that holds each of the other items at its step.
 
 part proofs/filling
 
@@ -8,6 +8,7 @@ import ./effort { Finding }
 import ./learning { is_varied_chain }
 import ./orders
 import ./search { Course, stays_below }
+import ./timetable { Timetable }
 import ./track as tracks { Stop, are_tied, is_chain, items_at, items_on, repeats_only_across_legs }
 import ./variety as varieties { Variety }
 import ./varying { is_varied_along }
@@ -38,29 +39,35 @@ internal fn fill(
 
   claim terminates
 
-  barred = barred_by(chosen, skipped, track, variety)
-  roles = roles_on(track, position => barred[position].has(false))
-  course = Course { roles, start: 0, end: track.size - 1, steps: chosen.size - 1, barred }
+  shut = shut_by(chosen, skipped, track, variety)
+  roles = roles_on(track, position => shut[position].has(false))
+  course = Course { roles, start: 0, end: track.size - 1, steps: chosen.size - 1 }
+  timetable = Timetable { shut }
   prove every rival: List<Int> {
     is_filling(rival, chosen, skipped, track, variety)
-      == is_varied_chain(rival, course, track, variety)
+      == is_varied_chain(rival, course, timetable, track, variety)
   } by {
-    fillings_are_on_course(rival, course, chosen, skipped, track, variety)
+    fillings_are_on_course(rival, course, timetable, chosen, skipped, track, variety)
   }
 
-  if has_too_few_items(course, items_at(chosen, track).map(item => skipped.has(item)), track) {
+  if has_too_few_items(
+    course,
+    timetable,
+    items_at(chosen, track).map(item => skipped.has(item)),
+    track,
+  ) {
     return :impossible
   }
 
   pace = tracks.pace_of(track, course.steps, jump)
   var effort = given_effort
-  (finding, _) = varying.best_on(course, 0.0, edit effort, track, variety, pace, jump)
+  (finding, _) = varying.best_on(course, timetable, 0.0, edit effort, track, variety, pace, jump)
   finding
 }
 
 // Returns a table whose [position][step] says whether the items that stay keep a filling from
 // landing there.
-fn barred_by(chosen: [Int], skipped: [Int], track: [Stop], variety: Variety) -> List<List<Bool>> {
+fn shut_by(chosen: [Int], skipped: [Int], track: [Stop], variety: Variety) -> List<List<Bool>> {
   claim if can_fill(chosen, skipped, track, variety) {
     is_table(result, chosen, skipped, track, variety)
   }
@@ -95,36 +102,47 @@ fn is_past(a: Int, b: Int, track: [Stop]) -> Bool { a > b and not are_tied(track
 
 // Says whether the whole chain, or a run of vacant steps, has more steps than items to take. Among
 // tied items, the search would take very long to learn that.
-fn has_too_few_items(course: Course, are_vacant: [Bool], track: [Stop]) -> Bool {
-  claim if result { has_no_chain(course, track) }
+fn has_too_few_items(
+  course: Course,
+  timetable: Timetable,
+  are_vacant: [Bool],
+  track: [Stop],
+) -> Bool {
+  claim if result { has_no_chain(course, timetable, track) }
 
   var first = 1
   for step in 1..course.steps + 1 {
     if are_vacant[step] { continue }
-    if is_short(first, step, course, track) { return true }
+    if is_short(first, step, course, timetable, track) { return true }
     first = step + 1
   }
 
-  is_short(1, course.steps, course, track)
+  is_short(1, course.steps, course, timetable, track)
 }
 
 // Says whether the steps from the first until the end have too few items between them.
-fn is_short(first: Size, end: Size, course: Course, track: [Stop]) -> Bool {
+fn is_short(first: Size, end: Size, course: Course, timetable: Timetable, track: [Stop]) -> Bool {
   require end <= course.steps
 
-  claim if result { has_no_chain(course, track) }
+  claim if result { has_no_chain(course, timetable, track) }
 
   var items = Set<Int>()
   for position, stop in track {
     invariant every done in 0..position {
-      every step in first..end { course.bars(done, step) or items.has(track[done].item) }
+      every step in first..end {
+        timetable.shuts(done, step, course.steps) or items.has(track[done].item)
+      }
     }
 
-    if any step in first..end { not course.bars(position, step) } { items.add(stop.item) }
+    if any step in first..end { not timetable.shuts(position, step, course.steps) } {
+      items.add(stop.item)
+    }
   }
 
   prove every rival: List<Int> {
-    if is_chain_of(rival, course, track) and course.bars_none(rival) and is_whole(course, track) {
+    if is_chain_of(rival, course, track)
+        and timetable.shuts_none(rival, course.steps)
+        and is_whole(course, track) {
       end - first <= items.size
     }
   } by {

@@ -10,6 +10,7 @@ import ./obstacles { Obstacle, all_hold, crowding_out, obstacle_to, shortage }
 import ./orders
 import ./prices { Price, Prices, minus, plus, priceless }
 import ./search { Course, Pace, cost_of_measuring, measure, stays_below }
+import ./timetable { Timetable }
 import ./track as tracks {
   Stop, is_forward_jump, is_tie, items_on, last_tied, repeats_only_across_legs,
 }
@@ -21,6 +22,7 @@ import ./windows { Window, are_windows, windows_on }
 // What's learned of a course stays true from one chain to the next, as the limit only falls.
 pub data Search {
   course: Course,  // This goes along the whole track.
+  timetable: Timetable,
   pace: Pace,
   limit: F64,               // A chain's jumps have to be below this.
   limits: List<List<F64>>,  // These are the best that a walk can do.
@@ -59,6 +61,7 @@ data Source { position: Int, size: F64, price: Price }
 
 internal fn Search.new(
   course: Course,
+  timetable: Timetable,
   limit: F64,
   track: [Stop],
   variety: Variety,
@@ -68,18 +71,22 @@ internal fn Search.new(
   proved require suits(course, track, variety), limit >= 0.0
 
   claim result.is_sound(track, variety, jump) and result.knows_truly(track, variety, jump)
-  claim identical(result.course, course) and result.limit == limit and result.prices is none
+  claim identical(result.course, course) and identical(result.timetable, timetable)
+  claim result.limit == limit and result.prices is none
   claim terminates
 
-  limits = walks.limits_of(course, limit, track, (a, b) => spaced(a, b, track, variety, jump))
+  limits =
+    walks.limits_of(course, timetable, limit, track, (a, b) => spaced(a, b, track, variety, jump))
   prove every rival: List<Int> {
-    if is_varied_chain(rival, course, track, variety) { is_bounded(rival, limits, course, jump) }
+    if is_varied_chain(rival, course, timetable, track, variety) {
+      is_bounded(rival, limits, course, jump)
+    }
   } by {
-    spacing_keeps_bounds(rival, limits, course, track, variety, jump)
+    spacing_keeps_bounds(rival, limits, course, timetable, track, variety, jump)
   }
 
   (anchors, windows) = (tracks.anchors_on(track), windows_on(track, course.steps, variety))
-  Search { course, pace, limit, limits, anchors, windows }
+  Search { course, timetable, pace, limit, limits, anchors, windows }
 }
 
 // A walk knows nothing of variety, except that these sizes keep a group from coming back to back.
@@ -109,14 +116,14 @@ internal fn Search.find(
   claim @is_sound(track, variety, jump) and effort <= old effort
   claim identical(self, Search { ..old self, lessons: @lessons, contested: @contested })
   claim if result is :found(positions) {
-    is_varied_chain(positions, @course, track, variety)
+    is_varied_chain(positions, @course, @timetable, track, variety)
       and stays_below(positions, @limit, jump)
       and effort < old effort
   }
 
   claim if (old self).knows_truly(track, variety, jump) { @knows_truly(track, variety, jump) }
   claim if (old self).knows_truly(track, variety, jump) and result is :impossible {
-    is_bound(@limit, @course, track, variety, jump)
+    is_bound(@limit, @course, @timetable, track, variety, jump)
   }
 
   claim terminates
@@ -130,11 +137,11 @@ internal fn Search.find(
     decreases effort
     invariant effort <= old effort
     invariant identical(self, Search { ..old self, lessons: @lessons, contested: @contested })
-    invariant is_path(path, items, step, @limit, @course, track, jump)
+    invariant is_path(path, items, step, @limit, @course, @timetable, track, jump)
     invariant every at in step..items.size { variety.is_varied(items[at..]) }
     invariant if (old self).knows_truly(track, variety, jump) {
       @knows_truly(track, variety, jump) and every at in step..path.size {
-        misses_none(path[at], at, @limit, @course, track, variety, jump)
+        misses_none(path[at], at, @limit, @course, @timetable, track, variety, jump)
       }
     }
 
@@ -154,7 +161,17 @@ internal fn Search.find(
     source = path[step].untried.last() else {
       // The landing after this one then tries it again, and finds the lesson.
       lesson = path[step].tried.past(items[step], variety)
-      proof dead_end_is_true(path[step], lesson, step, @limit, @course, track, variety, jump)
+      proof dead_end_is_true(
+        path[step],
+        lesson,
+        step,
+        @limit,
+        @course,
+        @timetable,
+        track,
+        variety,
+        jump,
+      )
       @lessons.get_or_insert((path[step].position, step), []).push(lesson)
       step += 1
       continue
@@ -173,6 +190,7 @@ internal fn Search.find(
         step,
         @limit,
         @course,
+        @timetable,
         track,
         variety,
         jump,
@@ -189,7 +207,9 @@ internal fn Search.find(
   if not end.untried.is_empty() { return :gave_up }
   verdict = end.tried.past(track[@course.end].item, variety)
   if not verdict.obstacles.is_empty() { panic("nothing comes after the end") }
-  proof dead_end_is_true(end, verdict, @course.steps, @limit, @course, track, variety, jump)
+  proof dead_end_is_true(
+    end, verdict, @course.steps, @limit, @course, @timetable, track, variety, jump,
+  )
   :impossible
 }
 
@@ -211,13 +231,13 @@ fn Search.land(
   proved require 0 < rest.size <= @course.steps + 1, rest[0] == track[position].item
 
   claim result.position == position and effort <= old effort
-  claim has_sources(result, at, @limit, @course, track, jump)
-  claim misses_none(result, at, @limit, @course, track, variety, jump)
+  claim has_sources(result, at, @limit, @course, @timetable, track, jump)
+  claim misses_none(result, at, @limit, @course, @timetable, track, variety, jump)
 
   anchors = @anchors.filter(anchor => anchor < position).map(anchor => track[anchor].item)
   if crowding_out(anchors, rest, variety) is some(obstacle) {
     prove every rival: List<Int> {
-      if is_varied_chain(rival, @course, track, variety) {
+      if is_varied_chain(rival, @course, @timetable, track, variety) {
         not meets(rival, position, at, [obstacle], at, track, variety)
       }
     } by {
@@ -243,13 +263,13 @@ fn Search.land(
 
     blamed = shortage(needed, stops, rest, variety) else continue
     prove every rival: List<Int> {
-      if is_varied_chain(rival, @course, track, variety) {
+      if is_varied_chain(rival, @course, @timetable, track, variety) {
         not meets(rival, position, at, blamed, at, track, variety)
       }
     } by {
       if rival[at] == position {
         knows_start(at, rival, @course, track)
-        rival_is_sound(rival, @course, track, variety)
+        rival_is_sound(rival, @course, @timetable, track, variety)
         prove every earlier in 0..needed {
           stops[rival[earlier]].item == items_on(rival, track)[earlier]
         }
@@ -283,11 +303,13 @@ fn Search.sources(
     0 < rest.size <= @course.steps + 1
 
   claim every source in result {
-    may_arrive(source.position, to, at, @limit, @course, track, jump)
+    may_arrive(source.position, to, at, @limit, @course, @timetable, track, jump)
   }
 
   claim every rival: List<Int> {
-    if at > 0 and is_rival(rival, @limit, @course, track, variety, jump) and rival[at] == to {
+    if at > 0
+        and is_rival(rival, @limit, @course, @timetable, track, variety, jump)
+        and rival[at] == to {
       any source in result { source.position == rival[at - 1] }
     }
   }
@@ -300,11 +322,11 @@ fn Search.sources(
   for from in @course.earliest_source(to)..last_tied(to, track) + 1 {
     invariant effort <= old effort
     invariant every source in sources {
-      may_arrive(source.position, to, at, @limit, @course, track, jump)
+      may_arrive(source.position, to, at, @limit, @course, @timetable, track, jump)
     }
 
     invariant every done in 0..from {
-      if may_arrive(done, to, at, @limit, @course, track, jump)
+      if may_arrive(done, to, at, @limit, @course, @timetable, track, jump)
           and @limits[done][step] < @limit
           and @windows[done].has(step) {
         any source in sources { source.position == done }
@@ -312,7 +334,10 @@ fn Search.sources(
     }
 
     spend(edit effort, 1)
-    if from == to or @course.roles[from] is :closed or @course.bars(from, step) { continue }
+    if from == to or @course.roles[from] is :closed or @timetable.shuts(from, step, @course.steps) {
+      continue
+    }
+
     if @limits[from][step] >= @limit or not @windows[from].has(step) { continue }
     spend(edit effort, cost_of_measuring)
     if measure(from, to, jump) is some(size) and size < @limit {
@@ -327,11 +352,13 @@ fn Search.sources(
   }
 
   prove every rival: List<Int> {
-    if at > 0 and is_rival(rival, @limit, @course, track, variety, jump) and rival[at] == to {
+    if at > 0
+        and is_rival(rival, @limit, @course, @timetable, track, variety, jump)
+        and rival[at] == to {
       any source in sources { source.position == rival[at - 1] }
     }
   } by {
-    prove may_arrive(rival[step], to, at, @limit, @course, track, jump)
+    prove may_arrive(rival[step], to, at, @limit, @course, @timetable, track, jump)
     prove is_bounded(rival, @limits, @course, jump)
     prove @limits[rival[step]][step] < @limit
     prove varying.is_varied_along(rival, track, @course.steps, variety)
@@ -456,11 +483,12 @@ pub spec fn suits(course: Course, track: [Stop], variety: Variety) -> Bool {
 pub spec fn is_varied_chain(
   positions: [Int],
   course: Course,
+  timetable: Timetable,
   track: [Stop],
   variety: Variety,
 ) -> Bool {
   is_chain_of(positions, course, track)
-    and course.bars_none(positions)
+    and timetable.shuts_none(positions, course.steps)
     and variety.is_varied(items_on(positions, track))
 }
 
@@ -468,12 +496,15 @@ pub spec fn is_varied_chain(
 pub spec fn is_bound(
   bound: F64,
   course: Course,
+  timetable: Timetable,
   track: [Stop],
   variety: Variety,
   jump: pure fn(Int, Int) -> F64,
 ) -> Bool {
   every rival: List<Int> {
-    if is_varied_chain(rival, course, track, variety) { not stays_below(rival, bound, jump) }
+    if is_varied_chain(rival, course, timetable, track, variety) {
+      not stays_below(rival, bound, jump)
+    }
   }
 }
 
@@ -487,7 +518,7 @@ pub spec fn Search.is_sound(
     and @limit >= 0.0
     and are_anchors(@anchors, track)
     and are_windows(@windows, track, @course.steps, variety)
-    and are_bounds(@limits, @limit, @course, track, variety, jump)
+    and are_bounds(@limits, @limit, @course, @timetable, track, variety, jump)
 }
 
 // There are no prices, so each lesson is about chains that can't be.
@@ -497,5 +528,5 @@ pub spec fn Search.knows_truly(
   variety: Variety,
   jump: pure fn(Int, Int) -> F64,
 ) -> Bool {
-  @prices is none and are_true(@lessons, @limit, @course, track, variety, jump)
+  @prices is none and are_true(@lessons, @limit, @course, @timetable, track, variety, jump)
 }

@@ -1,6 +1,7 @@
 // Prices chains by their evenness and then their steadiness, for the search among varied ones.
 
 import ./search { Course, Pace, scale_of, squared }
+import ./timetable { Timetable }
 import ./track { Stop, last_tied }
 
 // A sum of squared jumps, and a sum of squared differences from the pace. Unlike a Cost, both are
@@ -22,6 +23,7 @@ pub data Prices {
 // Prices the chains that jump no further than this, on a course along the whole track.
 pub fn Prices.new(
   course: Course,
+  timetable: Timetable,
   largest_jump: F64,
   track: [Stop],
   pace: Pace,
@@ -32,8 +34,14 @@ pub fn Prices.new(
     decreases course.end + 1 - first
 
     last = last_tied(first, track)
-    for to in first..last + 1 { prices.add_row(to, first, course, largest_jump, jump) }
-    if first < last { prices.go_round(first, last, course, largest_jump, jump) }
+    for to in first..last + 1 {
+      prices.add_row(to, first, course, timetable, largest_jump, jump)
+    }
+
+    if first < last {
+      prices.go_round(first, last, course, timetable, largest_jump, jump)
+    }
+
     first = last + 1
   }
 
@@ -46,6 +54,7 @@ fn Prices.add_row(
   to: Int,
   first_tied: Int,
   course: Course,
+  timetable: Timetable,
   largest_jump: F64,
   jump: pure fn(Int, Int) -> F64,
 ) {
@@ -62,7 +71,7 @@ fn Prices.add_row(
   }
 
   for step in 1..row.size {
-    if course.bars(to, step) { row[step] = priceless }
+    if timetable.shuts(to, step, course.steps) { row[step] = priceless }
     row[step].1 += @unsteadiness(to, step)
   }
 
@@ -75,6 +84,7 @@ fn Prices.go_round(
   first: Int,
   last: Int,
   course: Course,
+  timetable: Timetable,
   largest_jump: F64,
   jump: pure fn(Int, Int) -> F64,
 ) {
@@ -86,7 +96,7 @@ fn Prices.go_round(
     landing: Price = (0, @unsteadiness(first, step))
     sources = open.map(from => (plus(@least[from][step - 1], landing), from)).sorted()
     for to in open {
-      if course.bars(to, step) { continue }
+      if timetable.shuts(to, step, course.steps) { continue }
       edit best = @least[to][step]
       for (price, from) in sources {
         if price >= best { break }

@@ -6,16 +6,8 @@ part proofs/search
 pub type Role = required | optional | closed
 
 // The chains that go from start to end in exactly this many steps. Roles are indexed by position.
-pub data Course {
-  roles: List<Role>,
-  start: Size,
-  end: Size,
-  steps: Size,
-
-  // [position][step] says whether a chain is kept from landing there at that step. Only the search
-  // for a varied chain, and the walks that bound it, can be given any.
-  barred: List<List<Bool>> = [],
-} where start <= end < roles.size and roles[start] is :required
+pub data Course { roles: List<Role>, start: Size, end: Size, steps: Size }
+  where start <= end < roles.size and roles[start] is :required
 
 // The size of the jump between these two positions was negative, infinite or not a number.
 pub data BadJump { from: Int, to: Int }
@@ -172,11 +164,6 @@ pub fn cost_of(
   }
 
   cost
-}
-
-// A chain's ends are never barred.
-pub fn Course.bars(self, position: Int, step: Int) -> Bool {
-  0 < step < @steps and @barred.get(position) is some(row) and row.get(step) == true
 }
 
 // Returns the earliest position that can jump here without passing a required one. Nothing can jump
@@ -346,10 +333,6 @@ pub spec fn Course.allows_jump(self, from: Int, to: Int) -> Bool {
     and @roles[from] is not :closed
     and @roles[to] is not :closed
     and every passed in from + 1..to { @roles[passed] is not :required }
-}
-
-pub spec fn Course.bars_none(self, positions: [Int]) -> Bool {
-  every step, position in positions { not @bars(position, step) }
 }
 
 pub spec fn is_bad(from: Int, to: Int, jump: pure fn(Int, Int) -> F64) -> Bool {

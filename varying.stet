@@ -7,6 +7,7 @@ import ./prices { Prices }
 import ./request { Request }
 import ./search { Course, Pace, Role, largest_jump, stays_below }
 import ./steadying
+import ./timetable { Timetable, always_open }
 import ./track as tracks { Stop, has_ends, is_chain, items_on, repeats_only_across_legs }
 import ./variety { Variety, VarietyRefusal }
 import ./windows
@@ -51,11 +52,12 @@ internal fn choose(
   pace = tracks.pace_of(track, request.steps, jump)
   prove every rival: List<Int> {
     is_varied_along(rival, track, request.steps, variety)
-      == is_varied_chain(rival, whole, track, variety)
+      == is_varied_chain(rival, whole, always_open, track, variety)
   }
 
   var effort = request.sharing_effort
-  (finding, lower_bound) = best_on(whole, floor, edit effort, track, variety, pace, jump)
+  (finding, lower_bound) =
+    best_on(whole, always_open, floor, edit effort, track, variety, pace, jump)
   var positions = match finding {
     :found(best) => best
     :impossible => fail :no_varied_chain
@@ -65,7 +67,7 @@ internal fn choose(
   prove if bounds_varied(floor, track, request.steps, variety, jump) {
     bounds_varied(lower_bound, track, request.steps, variety, jump)
   } by {
-    prove is_bound(floor, whole, track, variety, jump)
+    prove is_bound(floor, whole, always_open, track, variety, jump)
   }
 
   // That let each leg jump as far as the whole chain does. If one needn't, the steps are shared out
@@ -76,7 +78,7 @@ internal fn choose(
     invariant is_varied_along(positions, track, request.steps, variety)
 
     limits = steadying.largest_by_leg(positions, track, jump)
-    even_out(edit positions, whole, edit effort, track, variety, pace, (from, to) => {
+    even_out(edit positions, whole, always_open, edit effort, track, variety, pace, (from, to) => {
       size = jump(from, to)
       if size <= limits[track[to].leg] { size } else { F64.infinity() }
     })
@@ -90,6 +92,7 @@ internal fn choose(
 // this also returns the best one that it can show.
 internal fn best_on(
   course: Course,
+  timetable: Timetable,
   floor: F64,
   edit effort: Size,
   track: [Stop],
@@ -99,22 +102,28 @@ internal fn best_on(
 ) -> (Finding, F64) {
   proved require suits(course, track, variety)
 
-  claim if result.0 is :found(positions) { is_varied_chain(positions, course, track, variety) }
-  claim if result.0 is :impossible { is_bound(F64.infinity(), course, track, variety, jump) }
+  claim if result.0 is :found(positions) {
+    is_varied_chain(positions, course, timetable, track, variety)
+  }
+
+  claim if result.0 is :impossible {
+    is_bound(F64.infinity(), course, timetable, track, variety, jump)
+  }
+
   claim if floor >= 0.0 { result.1 >= 0.0 }
-  claim if is_bound(floor, course, track, variety, jump) {
-    is_bound(result.1, course, track, variety, jump)
+  claim if is_bound(floor, course, timetable, track, variety, jump) {
+    is_bound(result.1, course, timetable, track, variety, jump)
   }
 
   claim terminates
 
-  var search = Search(course, F64.infinity(), track, variety, pace, jump)
+  var search = Search(course, timetable, F64.infinity(), track, variety, pace, jump)
   finding = find_any(edit search, edit effort, track, variety, jump)
   :found(first) = finding else return (finding, floor)
 
   var positions = first
   lower_bound = lower(edit positions, floor, edit search, edit effort, track, variety, jump)
-  even_out(edit positions, course, edit effort, track, variety, pace, jump)
+  even_out(edit positions, course, timetable, edit effort, track, variety, pace, jump)
   (:found(positions), lower_bound)
 }
 
@@ -130,9 +139,17 @@ fn find_any(
   proved require search.is_sound(track, variety, jump), search.knows_truly(track, variety, jump)
 
   claim search.is_sound(track, variety, jump) and search.knows_truly(track, variety, jump)
-  claim identical(search.course, (old search).course) and search.limit == (old search).limit
-  claim if result is :found(positions) { is_varied_chain(positions, search.course, track, variety) }
-  claim if result is :impossible { is_bound(search.limit, search.course, track, variety, jump) }
+  claim identical(search.course, (old search).course)
+    and identical(search.timetable, (old search).timetable)
+    and search.limit == (old search).limit
+  claim if result is :found(positions) {
+    is_varied_chain(positions, search.course, search.timetable, track, variety)
+  }
+
+  claim if result is :impossible {
+    is_bound(search.limit, search.course, search.timetable, track, variety, jump)
+  }
+
   claim terminates
 
   finding = lend(:smaller_half, edit effort, lent => search.find(edit lent, track, variety, jump))
@@ -200,7 +217,7 @@ fn reroute(
 
   held = copy positions
   course = Course { ..whole, roles: roles_around(leg, held, track) }
-  var search = Search(course, F64.infinity(), track, variety, pace, (from, to) => {
+  var search = Search(course, always_open, F64.infinity(), track, variety, pace, (from, to) => {
     on_leg(from, to, leg, held, track, jump)
   })
 
@@ -208,7 +225,7 @@ fn reroute(
     on_leg(from, to, leg, held, track, jump)
   })
 
-  even_out(edit positions, course, edit effort, track, variety, pace, (from, to) => {
+  even_out(edit positions, course, always_open, edit effort, track, variety, pace, (from, to) => {
     on_leg(from, to, leg, held, track, jump)
   })
 
@@ -257,16 +274,16 @@ fn lower(
 
   claim is_varied_along(positions, track, (old search).course.steps, variety)
   claim positions == old positions
-    or is_varied_chain(positions, (old search).course, track, variety)
+    or is_varied_chain(positions, (old search).course, (old search).timetable, track, variety)
   claim if floor >= 0.0 { result >= 0.0 }
-  claim if is_bound(floor, (old search).course, track, variety, jump) {
-    is_bound(result, (old search).course, track, variety, jump)
+  claim if is_bound(floor, (old search).course, (old search).timetable, track, variety, jump) {
+    is_bound(result, (old search).course, (old search).timetable, track, variety, jump)
   }
 
   claim effort + (if positions != old positions { 1 } else { 0 }) <= old effort
   claim terminates
 
-  spec course = search.course
+  spec (course, timetable) = (search.course, search.timetable)
   search.limit = largest_jump(positions, jump)
   var lower_bound = floor
   if search.floor() > floor { lower_bound = search.floor() }
@@ -275,9 +292,9 @@ fn lower(
     while lower_bound < search.limit {
       decreases lent
       invariant search.is_sound(track, variety, jump) and search.knows_truly(track, variety, jump)
-      invariant identical(search.course, course)
+      invariant identical(search.course, course) and identical(search.timetable, timetable)
       invariant is_varied_along(positions, track, course.steps, variety)
-      invariant positions == before or is_varied_chain(positions, course, track, variety)
+      invariant positions == before or is_varied_chain(positions, course, timetable, track, variety)
       invariant lent + (if positions != before { 1 } else { 0 }) <= given
 
       match search.find(edit lent, track, variety, jump) {
@@ -298,6 +315,7 @@ fn lower(
 fn even_out(
   edit positions: List<Int>,
   course: Course,
+  timetable: Timetable,
   edit effort: Size,
   track: [Stop],
   variety: Variety,
@@ -308,13 +326,15 @@ fn even_out(
     is_varied_along(positions, track, course.steps, variety)
 
   claim is_varied_along(positions, track, course.steps, variety)
-  claim positions == old positions or is_varied_chain(positions, course, track, variety)
+  claim positions == old positions or is_varied_chain(positions, course, timetable, track, variety)
   claim effort + (if positions != old positions { 1 } else { 0 }) <= old effort
   claim terminates
 
   largest = largest_jump(positions, jump)
-  prices = Prices(course, largest, track, pace, (a, b) => spaced(a, b, track, variety, jump))
-  var search = Search(course, largest.nextafter(F64.infinity()), track, variety, pace, jump)
+  prices =
+    Prices(course, timetable, largest, track, pace, (a, b) => spaced(a, b, track, variety, jump))
+  var search =
+    Search(course, timetable, largest.nextafter(F64.infinity()), track, variety, pace, jump)
   search.budget = prices.of_chain(positions, jump)
   search.prices = prices
 
@@ -322,9 +342,10 @@ fn even_out(
     spec (before, given) = (positions, lent)
     while search.find(edit lent, track, variety, jump) is :found(evener) {
       decreases lent
-      invariant search.is_sound(track, variety, jump) and identical(search.course, course)
+      invariant search.is_sound(track, variety, jump)
+      invariant identical(search.course, course) and identical(search.timetable, timetable)
       invariant is_varied_along(positions, track, course.steps, variety)
-      invariant positions == before or is_varied_chain(positions, course, track, variety)
+      invariant positions == before or is_varied_chain(positions, course, timetable, track, variety)
       invariant lent + (if positions != before { 1 } else { 0 }) <= given
 
       positions = evener

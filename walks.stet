@@ -5,6 +5,7 @@ part proofs/walks
 
 import ./courses { runs_along }
 import ./search { Course, lower_limits, measure, stays_below }
+import ./timetable { Timetable }
 import ./track { Stop, is_forward_jump, is_tie, last_tied, repeats_nothing }
 
 // A tied position, and its limit a step sooner than the one that's being worked out.
@@ -12,9 +13,10 @@ data Source { position: Int, limit: F64 }
 
 // Returns a table whose [position - start][step] is the smallest largest jump with which a walk can
 // reach that position in exactly that many steps, or the cap if that's less. A walk keeps off what
-// the course bars.
+// the timetable shuts.
 internal fn limits_of(
   course: Course,
+  timetable: Timetable,
   cap: F64,
   track: [Stop],
   jump: pure fn(Int, Int) -> F64,
@@ -23,7 +25,7 @@ internal fn limits_of(
 
   claim result.size == course.end + 1 - course.start and are_rows(result, course, cap)
   claim every rival: List<Int> {
-    if is_walk(rival, course, track) and course.bars_none(rival) {
+    if is_walk(rival, course, track) and timetable.shuts_none(rival, course.steps) {
       is_bounded(rival, result, course, jump)
     }
   }
@@ -36,31 +38,34 @@ internal fn limits_of(
     invariant course.start <= first <= course.end + 1 and limits.size == first - course.start
     invariant first == course.start or not is_tie(first - 1, first, track)
     invariant are_rows(limits, course, cap)
-    invariant are_lowered(limits, first, first, course, track, jump)
+    invariant are_lowered(limits, first, first, course, timetable, track, jump)
 
     last = last_tied(first, track)
     for to in first..last + 1 {
       invariant limits.size == to - course.start and are_rows(limits, course, cap)
-      invariant are_lowered(limits, first, to, course, track, jump)
+      invariant are_lowered(limits, first, to, course, timetable, track, jump)
 
-      limits.push(row_in_order(to, course, limits, cap, jump))
+      limits.push(row_in_order(to, course, timetable, limits, cap, jump))
     }
 
     spec before = limits
-    if first < last { go_round(edit limits, first, last, course, cap, jump) }
-    proof tie_is_lowered(limits, before, first, last, course, cap, track, jump)
+    if first < last {
+      go_round(edit limits, first, last, course, timetable, cap, jump)
+    }
+
+    proof tie_is_lowered(limits, before, first, last, course, timetable, cap, track, jump)
     first = last + 1
   }
 
   prove every rival: List<Int> {
-    if is_walk(rival, course, track) and course.bars_none(rival) {
+    if is_walk(rival, course, track) and timetable.shuts_none(rival, course.steps) {
       is_bounded(rival, limits, course, jump)
     }
   } by {
     prove every step in 0..rival.size {
       not stays_below(rival, limits[rival[step] - course.start][step], jump)
     } by {
-      limits_bound_walk(rival, step, limits, course, cap, track, jump)
+      limits_bound_walk(rival, step, limits, course, timetable, cap, track, jump)
     }
   }
 
@@ -71,6 +76,7 @@ internal fn limits_of(
 fn row_in_order(
   to: Int,
   course: Course,
+  timetable: Timetable,
   limits: [List<F64>],
   cap: F64,
   jump: pure fn(Int, Int) -> F64,
@@ -81,7 +87,14 @@ fn row_in_order(
   claim is_row(result, to - course.start, course, cap)
   claim every from in course.start..to {
     if course.allows_jump(from, to) {
-      is_lowered(result, to, limits[from - course.start], measure(from, to, jump), course)
+      is_lowered(
+        result,
+        to,
+        limits[from - course.start],
+        measure(from, to, jump),
+        course,
+        timetable,
+      )
     }
   }
 
@@ -91,7 +104,14 @@ fn row_in_order(
     invariant is_row(row, to - course.start, course, cap)
     invariant every source in course.start..from {
       if course.allows_jump(source, to) {
-        is_lowered(row, to, limits[source - course.start], measure(source, to, jump), course)
+        is_lowered(
+          row,
+          to,
+          limits[source - course.start],
+          measure(source, to, jump),
+          course,
+          timetable,
+        )
       }
     }
 
@@ -101,7 +121,11 @@ fn row_in_order(
     }
   }
 
-  List.filled_by(row.size, step => if course.bars(to, step) { cap } else { row[step] })
+  List.filled_by(row.size, step => if timetable.shuts(to, step, course.steps) {
+    cap
+  } else {
+    row[step]
+  })
 }
 
 // Lowers the limits of these tied positions wherever it's better to arrive from another of them.
@@ -111,6 +135,7 @@ fn go_round(
   first: Int,
   last: Int,
   course: Course,
+  timetable: Timetable,
   cap: F64,
   jump: pure fn(Int, Int) -> F64,
 ) {
@@ -118,11 +143,11 @@ fn go_round(
   proved require limits.size == last + 1 - course.start, are_rows(limits, course, cap)
 
   claim are_rows(limits, course, cap) and only_fall(limits, old limits, first - course.start)
-  claim goes_round(limits, first, last, course.steps + 1, course, jump)
+  claim goes_round(limits, first, last, course.steps + 1, course, timetable, jump)
 
   for step in 1..course.steps + 1 {
     invariant are_rows(limits, course, cap) and only_fall(limits, old limits, first - course.start)
-    invariant goes_round(limits, first, last, step, course, jump)
+    invariant goes_round(limits, first, last, step, course, timetable, jump)
 
     var sources = List.filled_by(last + 1 - first, at => {
       Source { position: first + at, limit: limits[first + at - course.start][step - 1] }
@@ -133,7 +158,7 @@ fn go_round(
     for to in first..last + 1 {
       invariant are_rows(limits, course, cap)
         and only_fall(limits, old limits, first - course.start)
-      invariant goes_round(limits, first, last, step, course, jump)
+      invariant goes_round(limits, first, last, step, course, timetable, jump)
       invariant every from in first..last + 1 {
         any source in sources {
           source.position == from and source.limit == limits[from - course.start][step - 1]
@@ -141,10 +166,10 @@ fn go_round(
       }
 
       invariant every done in first..to {
-        comes_round(limits, first, last, done, step, course, jump)
+        comes_round(limits, first, last, done, step, course, timetable, jump)
       }
 
-      if course.roles[to] is :closed or course.bars(to, step) { continue }
+      if course.roles[to] is :closed or timetable.shuts(to, step, course.steps) { continue }
       limits[to - course.start][step] = lowered(limits[to - course.start][step], to, sources, jump)
     }
   }

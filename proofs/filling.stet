@@ -10,9 +10,11 @@ spec fn held_of(items: [Int], skipped: [Int]) -> [Int] {
   items.map(item => if skipped.has(item) { vacant } else { item })
 }
 
-spec fn has_no_chain(course: Course, track: [Stop]) -> Bool {
+spec fn has_no_chain(course: Course, timetable: Timetable, track: [Stop]) -> Bool {
   every rival: List<Int> {
-    if is_whole(course, track) and is_chain_of(rival, course, track) { not course.bars_none(rival) }
+    if is_whole(course, track) and is_chain_of(rival, course, track) {
+      not timetable.shuts_none(rival, course.steps)
+    }
   }
 }
 
@@ -46,15 +48,15 @@ spec fn may_stand(
     }
 }
 
-// The table bars nothing that may stand, and leaves no skipped item or held step to chance.
+// The table shuts nothing that may stand, and leaves no skipped item or held step to chance.
 spec fn is_table(
-  barred: [List<Bool>],
+  shut: [List<Bool>],
   chosen: [Int],
   skipped: [Int],
   track: [Stop],
   variety: Variety,
 ) -> Bool {
-  barred.size == track.size and every position, row in barred {
+  shut.size == track.size and every position, row in shut {
     row.size == chosen.size and every step, item in items_on(chosen, track) {
       if row[step] {
         not may_stand(position, step, chosen, skipped, track, variety)
@@ -125,32 +127,33 @@ proof fn filler_may_stand(
 proof fn fillings_are_on_course(
   rival: [Int],
   course: Course,
+  timetable: Timetable,
   chosen: [Int],
   skipped: [Int],
   track: [Stop],
   variety: Variety,
 ) {
   require can_fill(chosen, skipped, track, variety), is_whole(course, track)
-  require course.steps == chosen.size - 1, is_table(course.barred, chosen, skipped, track, variety)
+  require course.steps == chosen.size - 1, is_table(timetable.shut, chosen, skipped, track, variety)
   require every position, role in course.roles {
-    if role is :closed { not course.barred[position].has(false) }
+    if role is :closed { not timetable.shut[position].has(false) }
   }
 
   claim if is_filling(rival, chosen, skipped, track, variety) {
-    is_varied_chain(rival, course, track, variety)
+    is_varied_chain(rival, course, timetable, track, variety)
   }
 
-  claim if is_varied_chain(rival, course, track, variety) {
+  claim if is_varied_chain(rival, course, timetable, track, variety) {
     is_filling(rival, chosen, skipped, track, variety)
   }
 
   if is_filling(rival, chosen, skipped, track, variety) {
-    prove every step in 0..rival.size { not course.barred[rival[step]][step] } by {
+    prove every step in 0..rival.size { not timetable.shut[rival[step]][step] } by {
       filler_may_stand(step, rival, chosen, skipped, track, variety)
     }
   }
 
-  if is_varied_chain(rival, course, track, variety) {
-    prove every step in 1..course.steps { not course.barred[rival[step]][step] }
+  if is_varied_chain(rival, course, timetable, track, variety) {
+    prove every step in 1..course.steps { not timetable.shut[rival[step]][step] }
   }
 }

@@ -7,11 +7,12 @@ spec fn is_rival(
   rival: [Int],
   limit: F64,
   course: Course,
+  timetable: Timetable,
   track: [Stop],
   variety: Variety,
   jump: pure fn(Int, Int) -> F64,
 ) -> Bool {
-  is_varied_chain(rival, course, track, variety) and stays_below(rival, limit, jump)
+  is_varied_chain(rival, course, timetable, track, variety) and stays_below(rival, limit, jump)
 }
 
 // No varied chain beats the limits, and they only let one set out from the start.
@@ -19,6 +20,7 @@ spec fn are_bounds(
   limits: [List<F64>],
   limit: F64,
   course: Course,
+  timetable: Timetable,
   track: [Stop],
   variety: Variety,
   jump: pure fn(Int, Int) -> F64,
@@ -30,7 +32,9 @@ spec fn are_bounds(
         and every bound in row { bound >= 0.0 }
     })
     and every rival: List<Int> {
-      if is_varied_chain(rival, course, track, variety) { is_bounded(rival, limits, course, jump) }
+      if is_varied_chain(rival, course, timetable, track, variety) {
+        is_bounded(rival, limits, course, jump)
+      }
     }
 }
 
@@ -62,12 +66,13 @@ spec fn is_true(
   step: Int,
   limit: F64,
   course: Course,
+  timetable: Timetable,
   track: [Stop],
   variety: Variety,
   jump: pure fn(Int, Int) -> F64,
 ) -> Bool {
   every rival: List<Int> {
-    if is_rival(rival, limit, course, track, variety, jump) {
+    if is_rival(rival, limit, course, timetable, track, variety, jump) {
       not meets(rival, position, step, lesson.obstacles, step + 1, track, variety)
     }
   }
@@ -77,13 +82,14 @@ spec fn are_true(
   lessons: Map<(Int, Int), List<Lesson>>,
   limit: F64,
   course: Course,
+  timetable: Timetable,
   track: [Stop],
   variety: Variety,
   jump: pure fn(Int, Int) -> F64,
 ) -> Bool {
   every key, learned in lessons {
     every lesson in learned {
-      is_true(lesson, key.0, key.1, limit, course, track, variety, jump)
+      is_true(lesson, key.0, key.1, limit, course, timetable, track, variety, jump)
     }
   }
 }
@@ -94,13 +100,14 @@ spec fn misses_none(
   step: Int,
   limit: F64,
   course: Course,
+  timetable: Timetable,
   track: [Stop],
   variety: Variety,
   jump: pure fn(Int, Int) -> F64,
 ) -> Bool {
   every rival: List<Int> {
     if step > 0
-        and is_rival(rival, limit, course, track, variety, jump)
+        and is_rival(rival, limit, course, timetable, track, variety, jump)
         and meets(rival, landing.position, step, landing.tried.obstacles, step, track, variety) {
       any source in landing.untried { source.position == rival[step - 1] }
     }
@@ -114,11 +121,12 @@ spec fn may_arrive(
   step: Int,
   limit: F64,
   course: Course,
+  timetable: Timetable,
   track: [Stop],
   jump: pure fn(Int, Int) -> F64,
 ) -> Bool {
   may_land(from, course)
-    and not course.bars(from, step - 1)
+    and not timetable.shuts(from, step - 1, course.steps)
     and is_forward_jump(from, to, track)
     and (step > 1 or from == 0)
     and measure(from, to, jump) is some(size)
@@ -130,11 +138,12 @@ spec fn has_sources(
   step: Int,
   limit: F64,
   course: Course,
+  timetable: Timetable,
   track: [Stop],
   jump: pure fn(Int, Int) -> F64,
 ) -> Bool {
   every source in landing.untried {
-    may_arrive(source.position, landing.position, step, limit, course, track, jump)
+    may_arrive(source.position, landing.position, step, limit, course, timetable, track, jump)
   }
 }
 
@@ -145,6 +154,7 @@ spec fn is_path(
   step: Int,
   limit: F64,
   course: Course,
+  timetable: Timetable,
   track: [Stop],
   jump: pure fn(Int, Int) -> F64,
 ) -> Bool {
@@ -154,10 +164,19 @@ spec fn is_path(
     and (every at in step..path.size {
       may_land(path[at].position, course)
         and items[at] == track[path[at].position].item
-        and has_sources(path[at], at, limit, course, track, jump)
+        and has_sources(path[at], at, limit, course, timetable, track, jump)
     })
     and every at in step..course.steps {
-      may_arrive(path[at].position, path[at + 1].position, at + 1, limit, course, track, jump)
+      may_arrive(
+        path[at].position,
+        path[at + 1].position,
+        at + 1,
+        limit,
+        course,
+        timetable,
+        track,
+        jump,
+      )
     }
 }
 
@@ -166,11 +185,12 @@ proof fn spacing_keeps_bounds(
   rival: [Int],
   limits: [List<F64>],
   course: Course,
+  timetable: Timetable,
   track: [Stop],
   variety: Variety,
   jump: pure fn(Int, Int) -> F64,
 ) {
-  require is_varied_chain(rival, course, track, variety), is_whole(course, track)
+  require is_varied_chain(rival, course, timetable, track, variety), is_whole(course, track)
 
   claim if is_bounded(rival, limits, course, (a, b) => spaced(a, b, track, variety, jump)) {
     is_bounded(rival, limits, course, jump)
@@ -181,8 +201,14 @@ proof fn spacing_keeps_bounds(
   }
 }
 
-proof fn rival_is_sound(rival: [Int], course: Course, track: [Stop], variety: Variety) {
-  require is_varied_chain(rival, course, track, variety), is_whole(course, track)
+proof fn rival_is_sound(
+  rival: [Int],
+  course: Course,
+  timetable: Timetable,
+  track: [Stop],
+  variety: Variety,
+) {
+  require is_varied_chain(rival, course, timetable, track, variety), is_whole(course, track)
 
   claim obstacles.is_sound(items_on(rival, track), variety)
 }
@@ -235,12 +261,14 @@ proof fn excuse_is_true(
   require is_whole(search.course, track), search.is_excuse(lesson, position, step, track, variety)
 
   claim if search.knows_truly(track, variety, jump) {
-    is_true(lesson, position, step, search.limit, search.course, track, variety, jump)
+    is_true(
+      lesson, position, step, search.limit, search.course, search.timetable, track, variety, jump,
+    )
   }
 
   prove every rival: List<Int> {
     every obstacle in lesson.obstacles {
-      if is_varied_chain(rival, search.course, track, variety)
+      if is_varied_chain(rival, search.course, search.timetable, track, variety)
           and 0 <= step < rival.size
           and obstacle.bars(items_on(rival, track)[step], variety) {
         not obstacle.holds(items_on(rival, track), step + 1, variety)
@@ -256,6 +284,7 @@ proof fn still_misses_none(
   step: Int,
   limit: F64,
   course: Course,
+  timetable: Timetable,
   track: [Stop],
   variety: Variety,
   jump: pure fn(Int, Int) -> F64,
@@ -268,18 +297,19 @@ proof fn still_misses_none(
   require every obstacle in before.tried.obstacles { landing.tried.obstacles.has(obstacle) }
   require every obstacle in lesson.obstacles { landing.tried.obstacles.has(obstacle) }
 
-  claim if misses_none(before, step, limit, course, track, variety, jump)
+  claim if misses_none(before, step, limit, course, timetable, track, variety, jump)
       and is_true(
         lesson,
         before.untried[last].position,
         step - 1,
         limit,
         course,
+        timetable,
         track,
         variety,
         jump,
       ) {
-    misses_none(landing, step, limit, course, track, variety, jump)
+    misses_none(landing, step, limit, course, timetable, track, variety, jump)
   }
 }
 
@@ -300,6 +330,7 @@ proof fn dead_end_is_true(
   step: Int,
   limit: F64,
   course: Course,
+  timetable: Timetable,
   track: [Stop],
   variety: Variety,
   jump: pure fn(Int, Int) -> F64,
@@ -307,8 +338,8 @@ proof fn dead_end_is_true(
   require landing.untried.is_empty(), step > 0, 0 <= landing.position < track.size
   require make_up(landing.tried.obstacles, lesson.obstacles, track[landing.position].item, variety)
 
-  claim if misses_none(landing, step, limit, course, track, variety, jump) {
-    is_true(lesson, landing.position, step, limit, course, track, variety, jump)
+  claim if misses_none(landing, step, limit, course, timetable, track, variety, jump) {
+    is_true(lesson, landing.position, step, limit, course, timetable, track, variety, jump)
   }
 }
 

@@ -33,7 +33,6 @@ pub spec fn is_leg_course(
     and course.start == positions[first]
     and course.end == positions[last]
     and course.steps == last - first
-    and course.barred.is_empty()
     and course.roles.size == track.size
     and every position, stop in track {
       (course.roles[position] is :required) == stop.is_anchor

@@ -8,7 +8,6 @@ spec fn keeps_anchors(course: Course, track: [Stop], steps: Int) -> Bool {
     and course.start == 0
     and course.end == track.size - 1
     and course.steps == steps
-    and course.barred.is_empty()
     and track[course.end].is_anchor
     and every position, stop in track { (course.roles[position] is :required) == stop.is_anchor }
 }

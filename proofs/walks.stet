@@ -11,9 +11,16 @@ spec fn allows_for(limit: F64, to: Int, source: Source, jump: pure fn(Int, Int) 
   source.position == to or is_no_worse(limit, source.limit, measure(source.position, to, jump))
 }
 
-spec fn is_lowered(row: [F64], to: Int, source: [F64], measured: F64?, course: Course) -> Bool {
+spec fn is_lowered(
+  row: [F64],
+  to: Int,
+  source: [F64],
+  measured: F64?,
+  course: Course,
+  timetable: Timetable,
+) -> Bool {
   row.size == source.size and every step in 1..row.size {
-    course.bars(to, step) or is_no_worse(row[step], source[step - 1], measured)
+    timetable.shuts(to, step, course.steps) or is_no_worse(row[step], source[step - 1], measured)
   }
 }
 
@@ -23,6 +30,7 @@ spec fn are_lowered(
   sources_end: Int,
   end: Int,
   course: Course,
+  timetable: Timetable,
   track: [Stop],
   jump: pure fn(Int, Int) -> F64,
 ) -> Bool {
@@ -35,6 +43,7 @@ spec fn are_lowered(
           limits[from - course.start],
           measure(from, to, jump),
           course,
+          timetable,
         )
       }
     }
@@ -61,10 +70,13 @@ spec fn goes_round(
   last: Int,
   upto: Int,
   course: Course,
+  timetable: Timetable,
   jump: pure fn(Int, Int) -> F64,
 ) -> Bool {
   every step in 1..upto {
-    every to in first..last + 1 { comes_round(limits, first, last, to, step, course, jump) }
+    every to in first..last + 1 {
+      comes_round(limits, first, last, to, step, course, timetable, jump)
+    }
   }
 }
 
@@ -75,10 +87,11 @@ spec fn comes_round(
   to: Int,
   step: Int,
   course: Course,
+  timetable: Timetable,
   jump: pure fn(Int, Int) -> F64,
 ) -> Bool {
   every from in first..last + 1 {
-    if from != to and may_land(to, course) and not course.bars(to, step) {
+    if from != to and may_land(to, course) and not timetable.shuts(to, step, course.steps) {
       is_no_worse(
         limit_at(limits, to - course.start, step),
         limit_at(limits, from - course.start, step - 1),
@@ -98,6 +111,7 @@ proof fn tie_is_lowered(
   first: Int,
   last: Int,
   course: Course,
+  timetable: Timetable,
   cap: F64,
   track: [Stop],
   jump: pure fn(Int, Int) -> F64,
@@ -105,10 +119,10 @@ proof fn tie_is_lowered(
   require course.start <= first <= last <= course.end, limits.size == last + 1 - course.start
   require first == course.start or not is_tie(first - 1, first, track)
   require are_rows(limits, course, cap), only_fall(limits, before, first - course.start)
-  require are_lowered(before, first, last + 1, course, track, jump)
-  require goes_round(limits, first, last, course.steps + 1, course, jump)
+  require are_lowered(before, first, last + 1, course, timetable, track, jump)
+  require goes_round(limits, first, last, course.steps + 1, course, timetable, jump)
 
-  claim are_lowered(limits, last + 1, last + 1, course, track, jump)
+  claim are_lowered(limits, last + 1, last + 1, course, timetable, track, jump)
 }
 
 // By induction on the steps, a walk that stays below a limit would have lowered it.
@@ -117,20 +131,23 @@ proof fn limits_bound_walk(
   step: Int,
   limits: [List<F64>],
   course: Course,
+  timetable: Timetable,
   cap: F64,
   track: [Stop],
   jump: pure fn(Int, Int) -> F64,
 ) {
   require limits.size == course.end + 1 - course.start, are_rows(limits, course, cap)
-  require are_lowered(limits, course.end + 1, course.end + 1, course, track, jump)
-  require is_walk(walk, course, track), course.bars_none(walk), 0 <= step <= course.steps
+  require are_lowered(limits, course.end + 1, course.end + 1, course, timetable, track, jump)
+  require is_walk(walk, course, track),
+    timetable.shuts_none(walk, course.steps),
+    0 <= step <= course.steps
   decreases step
 
   claim course.start <= walk[step] <= course.end
   claim not stays_below(walk, limits[walk[step] - course.start][step], jump)
 
   if step > 0 {
-    limits_bound_walk(walk, step - 1, limits, course, cap, track, jump)
+    limits_bound_walk(walk, step - 1, limits, course, timetable, cap, track, jump)
     (from, to) = (walk[step - 1], walk[step])
     prove is_lowered(
       limits[to - course.start],
@@ -138,6 +155,7 @@ proof fn limits_bound_walk(
       limits[from - course.start],
       measure(from, to, jump),
       course,
+      timetable,
     )
   }
 }
