@@ -14,9 +14,6 @@ import ./variety as varieties { Variety }
 import ./varying { is_varied_along }
 import ./walks { is_chain_of }
 
-// This stands for a step that's to be filled. No item has this index, so it has no group.
-const vacant = -1
-
 // Looks for the smoothest filling, and then the evenest and the steadiest.
 internal fn fill(
   chosen: [Int],
@@ -39,7 +36,9 @@ internal fn fill(
 
   claim terminates
 
-  shut = shut_by(chosen, skipped, track, variety)
+  // The skipped items are on their way out, so they don't count toward the limits.
+  loose = variety.exempting(skipped)
+  shut = shut_by(chosen, skipped, track, loose)
   roles = roles_on(track, position => shut[position].has(false))
   course = Course { roles, start: 0, end: track.size - 1, steps: chosen.size - 1 }
   timetable = Timetable { shut }
@@ -47,17 +46,11 @@ internal fn fill(
     is_filling(rival, chosen, skipped, track, variety)
       == is_varied_chain(rival, course, timetable, track, variety)
   } by {
-    fillings_are_on_course(rival, course, timetable, chosen, skipped, track, variety)
+    fillings_are_on_course(rival, course, timetable, chosen, skipped, track, variety, loose)
   }
 
-  if has_too_few_items(
-    course,
-    timetable,
-    items_at(chosen, track).map(item => skipped.has(item)),
-    track,
-  ) {
-    return :impossible
-  }
+  are_vacant = vacancies(items_at(chosen, track), skipped)
+  if has_too_few_items(course, timetable, are_vacant, track) { return :impossible }
 
   pace = tracks.pace_of(track, course.steps, jump)
   var effort = given_effort
@@ -65,36 +58,39 @@ internal fn fill(
   finding
 }
 
+// A step is vacant if its item is skipped.
+fn vacancies(items: [Int], skipped: [Int]) -> List<Bool> { items.map(item => skipped.has(item)) }
+
 // Returns a table whose [position][step] says whether the items that stay keep a filling from
-// landing there.
-fn shut_by(chosen: [Int], skipped: [Int], track: [Stop], variety: Variety) -> List<List<Bool>> {
-  claim if can_fill(chosen, skipped, track, variety) {
-    is_table(result, chosen, skipped, track, variety)
+// landing there. The loose limits exempt the skipped items.
+fn shut_by(chosen: [Int], skipped: [Int], track: [Stop], loose: Variety) -> List<List<Bool>> {
+  claim if is_chain(chosen, track, chosen.size - 1) and loose.makes_sense() {
+    is_table(result, chosen, skipped, track, loose)
   }
 
   items = items_at(chosen, track)
-  held = items.map(item => if skipped.has(item) { vacant } else { item })
-  prove held == held_of(items_on(chosen, track), skipped)
+  are_vacant = vacancies(items, skipped)
   taken = Set.of(items + skipped)
-  bounds = List.filled_by(chosen.size, step => held_around(step, held))
+  bounds = List.filled_by(chosen.size, step => held_around(step, are_vacant))
   List.filled_by(track.size, position => List.filled_by(chosen.size, step => {
-    if held[step] != vacant { return position != chosen[step] }
+    if not are_vacant[step] { return position != chosen[step] }
     (item, before, after) = (track[position].item, chosen[bounds[step].0], chosen[bounds[step].1])
     is_past(before, position, track)
       or is_past(position, after, track)
       or taken.has(item)
-      or not variety.admits(item, held[..step], held[step + 1..])
+      or not loose.admits(item, items[..step], items[step + 1..])
   }))
 }
 
 // Returns the nearest steps on either side that aren't vacant, or this one if it isn't.
-fn held_around(step: Int, held: [Int]) -> (Int, Int) {
-  claim 0 <= result.0 <= step <= result.1 < held.size
-    and held[result.0] != vacant
-    and held[result.1] != vacant
+fn held_around(step: Int, are_vacant: [Bool]) -> (Int, Int) {
+  claim 0 <= result.0 <= step <= result.1 < are_vacant.size
+    and not are_vacant[result.0]
+    and not are_vacant[result.1]
 
-  before = held[..step + 1].find_last_where(item => item != vacant) else panic("the start stays")
-  ahead = held[step..].find_where(item => item != vacant) else panic("the end stays")
+  before =
+    are_vacant[..step + 1].find_last_where(is_vacant => not is_vacant) else panic("the start stays")
+  ahead = are_vacant[step..].find_where(is_vacant => not is_vacant) else panic("the end stays")
   (before, step + ahead)
 }
 
@@ -168,11 +164,8 @@ pub spec fn can_fill(chosen: [Int], skipped: [Int], track: [Stop], variety: Vari
     and keeps_anchors(skipped, track)
 }
 
-// No anchor is skipped, and no item could be taken for a vacant step.
 pub spec fn keeps_anchors(skipped: [Int], track: [Stop]) -> Bool {
-  every stop in track {
-    stop.item >= 0 and not (stop.is_anchor and skipped.has(stop.item))
-  }
+  every stop in track { not (stop.is_anchor and skipped.has(stop.item)) }
 }
 
 pub spec fn is_filling(

@@ -52,6 +52,15 @@ pub fn Variety.check(self, request: Request, item_count: Size) fails VarietyRefu
   }
 }
 
+// Returns the same limits, but with these items in no group.
+pub fn Variety.exempting(self, items: [Int]) -> Variety {
+  claim result.exempts(items, self)
+
+  exempt = Set.of(items)
+  groups = List.filled_by(@groups.size, item => if exempt.has(item) { none } else { @groups[item] })
+  Variety { groups, spacing: @spacing, cap: @cap }
+}
+
 pub fn Variety.group_of(self, item: Int) -> Int? { try @groups.get(item) }
 
 pub fn Variety.count_in(self, items: [Int], group: Int) -> Int {
@@ -135,6 +144,13 @@ pub spec fn Variety.tally(self, items: [Int], group: Int) -> Int {
 // This doesn't go through group_of, so that a slip there can't hide.
 pub spec fn Variety.listed_group(self, item: Int) -> Int? {
   if 0 <= item < @groups.size { @groups[item] } else { none }
+}
+
+// These are the strict limits, except that the items have no group.
+pub spec fn Variety.exempts(self, items: [Int], strict: Variety) -> Bool {
+  @spacing == strict.spacing and @cap == strict.cap and every item: Int {
+    @listed_group(item) == if items.has(item) { none } else { strict.listed_group(item) }
+  }
 }
 
 // The refusal is one that's found without a search, and what it says is so.

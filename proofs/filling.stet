@@ -2,14 +2,6 @@
 
 part of filling
 
-spec fn held_of(items: [Int], skipped: [Int]) -> [Int] {
-  claim result.size == items.size and every step, item in items {
-    result[step] == if skipped.has(item) { vacant } else { item }
-  }
-
-  items.map(item => if skipped.has(item) { vacant } else { item })
-}
-
 spec fn has_no_chain(course: Course, timetable: Timetable, track: [Stop]) -> Bool {
   every rival: List<Int> {
     if is_whole(course, track) and is_chain_of(rival, course, track) {
@@ -25,16 +17,15 @@ spec fn may_stand(
   chosen: [Int],
   skipped: [Int],
   track: [Stop],
-  variety: Variety,
+  loose: Variety,
 ) -> Bool {
   items = items_on(chosen, track)
-  held = held_of(items, skipped)
   0 <= step < items.size
     and 0 <= position < track.size
     and if skipped.has(items[step]) {
       not items.has(track[position].item)
         and not skipped.has(track[position].item)
-        and variety.has_room(track[position].item, held[..step], held[step + 1..])
+        and loose.has_room(track[position].item, items[..step], items[step + 1..])
         and every other in 0..chosen.size {
           skipped.has(items[other])
             or if other < step {
@@ -54,12 +45,12 @@ spec fn is_table(
   chosen: [Int],
   skipped: [Int],
   track: [Stop],
-  variety: Variety,
+  loose: Variety,
 ) -> Bool {
   shut.size == track.size and every position, row in shut {
     row.size == chosen.size and every step, item in items_on(chosen, track) {
       if row[step] {
-        not may_stand(position, step, chosen, skipped, track, variety)
+        not may_stand(position, step, chosen, skipped, track, loose)
       } else {
         not skipped.has(track[position].item) and (skipped.has(item) or position == chosen[step])
       }
@@ -97,13 +88,14 @@ proof fn filler_may_stand(
   skipped: [Int],
   track: [Stop],
   variety: Variety,
+  loose: Variety,
 ) {
   spec items = items_on(chosen, track)
 
   require can_fill(chosen, skipped, track, variety), 0 <= step < rival.size
-  require is_filling(rival, chosen, skipped, track, variety)
+  require is_filling(rival, chosen, skipped, track, variety), loose.exempts(skipped, variety)
 
-  claim may_stand(rival[step], step, chosen, skipped, track, variety)
+  claim may_stand(rival[step], step, chosen, skipped, track, loose)
 
   prove every other in 0..chosen.size {
     skipped.has(items[other]) or rival[other] == chosen[other]
@@ -121,7 +113,7 @@ proof fn filler_may_stand(
     orders.forward_is_not_past(step, other, rival, track)
   }
 
-  varieties.has_room_among_fewer(step, items_on(rival, track), held_of(items, skipped), variety)
+  varieties.has_room_among_fewer(step, items_on(rival, track), items, skipped, variety, loose)
 }
 
 proof fn fillings_are_on_course(
@@ -132,9 +124,11 @@ proof fn fillings_are_on_course(
   skipped: [Int],
   track: [Stop],
   variety: Variety,
+  loose: Variety,
 ) {
   require can_fill(chosen, skipped, track, variety), is_whole(course, track)
-  require course.steps == chosen.size - 1, is_table(timetable.shut, chosen, skipped, track, variety)
+  require course.steps == chosen.size - 1, is_table(timetable.shut, chosen, skipped, track, loose)
+  require loose.exempts(skipped, variety)
   require every position, role in course.roles {
     if role is :closed { not timetable.shut[position].has(false) }
   }
@@ -149,7 +143,7 @@ proof fn fillings_are_on_course(
 
   if is_filling(rival, chosen, skipped, track, variety) {
     prove every step in 0..rival.size { not timetable.shut[rival[step]][step] } by {
-      filler_may_stand(step, rival, chosen, skipped, track, variety)
+      filler_may_stand(step, rival, chosen, skipped, track, variety, loose)
     }
   }
 

@@ -29,28 +29,54 @@ pub proof fn stays_varied_with(item: Int, step: Int, chain: [Int], variety: Vari
   claim variety.is_varied(chain.with_item_at(step, item))
 }
 
-// Each item of a varied chain has room among the others, and still has if some lose their groups.
-pub proof fn has_room_among_fewer(step: Int, chain: [Int], fewer: [Int], variety: Variety) {
-  require 0 <= step < chain.size, fewer.size == chain.size, variety.is_varied(chain)
-  require every at, item in fewer { item == chain[at] or variety.listed_group(item) is none }
-
-  claim variety.has_room(chain[step], fewer[..step], fewer[step + 1..])
-
-  if variety.listed_group(chain[step]) is some(group) {
-    // Neither side has gained any of the item's group.
-    fewer_have_no_more(fewer[..step], chain[..step], group, variety)
-    fewer_have_no_more(fewer[step + 1..], chain[step + 1..], group, variety)
+// By the loose limits, each of the first items has no group, or the one that the second has there.
+spec fn has_fewer_groups(fewer: [Int], loose: Variety, items: [Int], strict: Variety) -> Bool {
+  fewer.size == items.size and every at, item in fewer {
+    loose.listed_group(item) is none or loose.listed_group(item) == strict.listed_group(items[at])
   }
 }
 
-proof fn fewer_have_no_more(fewer: [Int], items: [Int], group: Int, variety: Variety) {
-  require fewer.size == items.size
-  require every at, item in fewer { item == items[at] or variety.listed_group(item) is none }
+// Each item of a varied chain has room among the others, and still has if some of those give way to
+// exempt items.
+pub proof fn has_room_among_fewer(
+  step: Int,
+  chain: [Int],
+  fewer: [Int],
+  exempt: [Int],
+  strict: Variety,
+  loose: Variety,
+) {
+  require 0 <= step < chain.size, fewer.size == chain.size, strict.is_varied(chain)
+  require loose.exempts(exempt, strict), not exempt.has(chain[step])
+  require every at, item in fewer { item == chain[at] or exempt.has(item) }
+
+  claim loose.has_room(chain[step], fewer[..step], fewer[step + 1..])
+
+  prove has_fewer_groups(fewer, loose, chain, strict)
+  prove loose.listed_group(chain[step]) == strict.listed_group(chain[step])
+
+  if strict.listed_group(chain[step]) is some(group) {
+    // Neither side has gained any of the item's group.
+    fewer_have_no_more(fewer[..step], loose, chain[..step], strict, group)
+    fewer_have_no_more(fewer[step + 1..], loose, chain[step + 1..], strict, group)
+  }
+}
+
+proof fn fewer_have_no_more(
+  fewer: [Int],
+  loose: Variety,
+  items: [Int],
+  strict: Variety,
+  group: Int,
+) {
+  require has_fewer_groups(fewer, loose, items, strict)
   decreases items.size
 
-  claim variety.tally(fewer, group) <= variety.tally(items, group)
+  claim loose.tally(fewer, group) <= strict.tally(items, group)
 
-  if items.size > 0 { fewer_have_no_more(fewer[1..], items[1..], group, variety) }
+  if items.size > 0 {
+    fewer_have_no_more(fewer[1..], loose, items[1..], strict, group)
+  }
 }
 
 // Each item of a group but the last has a whole spacing of other items after it.
