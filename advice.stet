@@ -1,7 +1,8 @@
 // Says what else could go in a finished chain, and what's missing from it. A spare is a stop whose
 // item the chain doesn't use, and that isn't skipped.
 
-import ./track { Stop, is_in_order, items_at, items_on, position_of, shift_between }
+import ./chains { items_on }
+import ./track { Stop, is_in_order, items_at, position_of, shift_between }
 import ./variety { Variety }
 
 pub data Substitute {

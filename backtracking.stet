@@ -3,13 +3,14 @@
 
 part proofs/backtracking
 
+import ./chains { is_forward_jump, is_same_item }
 import ./courses { runs_along }
 import ./effort { Finding }
 import ./search {
   Chain, Course, cost_of_measuring, largest_jump, measure, stays_below, stays_within,
 }
 import ./timetable { always_open }
-import ./track { Stop, is_forward_jump, is_same_item, last_tied }
+import ./track { Stop, last_tied }
 import ./walks { is_bounded, is_chain_of, may_land }
 
 pub data Attempt {

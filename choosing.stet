@@ -1,15 +1,13 @@
 // Chooses the chain along a track, by running the searches in turn.
 
+import ./chains { are_ties_measured, is_chain, is_measured, is_ordered_chain }
 import ./legs
 import ./reordering
 import ./request { Request }
 import ./search { Pace, stays_below, stays_within }
 import ./sharing { Outcome }
 import ./steadying
-import ./track as tracks {
-  Stop, are_ties_measured, has_ends, has_ties, is_chain, is_ordered_chain, is_measured,
-  repeats_only_across_legs,
-}
+import ./track as tracks { Stop, has_ends, has_ties, repeats_only_across_legs }
 
 internal fn choose(track: [Stop], request: Request, jump: pure fn(Int, Int) -> F64) -> Outcome {
   proved require request.steps >= 1, has_ends(track), repeats_only_across_legs(track)

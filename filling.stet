@@ -3,13 +3,14 @@
 
 part proofs/filling
 
+import ./chains { is_chain, items_on, visits_anchors }
 import ./courses { is_whole, roles_on }
 import ./effort { Finding }
 import ./learning { is_varied_chain }
 import ./orders
 import ./search { Course, stays_below }
 import ./timetable { Timetable }
-import ./track as tracks { Stop, are_tied, is_chain, items_at, items_on, repeats_only_across_legs }
+import ./track as tracks { Stop, are_tied, items_at, repeats_only_across_legs }
 import ./variety as varieties { Variety }
 import ./varying { is_varied_along }
 import ./walks { is_chain_of }

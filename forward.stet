@@ -3,11 +3,12 @@
 
 part proofs/forward
 
+import ./chains { is_chain, is_forward, is_forward_jump, is_rising }
 import ./legs { is_leg, is_rerouting }
 import ./request { Request }
 import ./track {
-  Stop, breaks_ties, has_ties, is_chain, is_eligible, is_forward, is_forward_jump, is_laid_out,
-  is_rising, is_tie, progress_between, repeats_only_across_legs, wins_tie,
+  Stop, breaks_ties, has_ties, is_eligible, is_laid_out, is_tie, progress_between,
+  repeats_only_across_legs, wins_tie,
 }
 
 // The chain is a route that only moves forward, and so visits the waypoints in order.

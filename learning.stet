@@ -4,6 +4,7 @@
 
 part proofs/learning
 
+import ./chains { is_forward_jump, items_on, visits_anchors }
 import ./courses { is_whole }
 import ./effort { Finding, spend }
 import ./obstacles { Obstacle, all_hold, crowding_out, obstacle_to, shortage }
@@ -11,9 +12,7 @@ import ./orders
 import ./prices { Price, Prices, minus, plus, priceless }
 import ./search { Course, Pace, cost_of_measuring, measure, stays_below }
 import ./timetable { Timetable }
-import ./track as tracks {
-  Stop, is_forward_jump, is_tie, items_on, last_tied, repeats_only_across_legs,
-}
+import ./track as tracks { Stop, is_tie, last_tied, repeats_only_across_legs }
 import ./variety as varieties { Variety }
 import ./varying
 import ./walks { is_bounded, is_chain_of, may_land }

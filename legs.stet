@@ -3,15 +3,13 @@
 
 part proofs/legs
 
+import ./chains { is_chain, is_forward, is_forward_jump, is_ordered_jump, is_rising, stays_rising }
 import ./courses { roles_on, runs_along }
 import ./orders
 import ./search {
   Chain, Cost, Course, Pace, best_chain, cost_of, largest_jump, measure, stays_below, stays_within,
 }
-import ./track {
-  Stop, is_chain, is_forward, is_forward_jump, is_ordered_jump, is_rising, repeats_nothing,
-  repeats_only_across_legs, stays_rising,
-}
+import ./track { Stop, repeats_only_across_legs }
 import ./walks { is_chain_of, is_walk }
 
 // The least gain that a leg is rerouted for. Each aim includes those before it.

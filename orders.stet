@@ -4,11 +4,11 @@
 
 part proofs/orders
 
-import ./search { BadJump, Chain }
-import ./track {
-  Stop, is_chain, is_forward_jump, is_ordered_chain, is_ordered_jump, is_tie, repeats_nothing,
-  repeats_only_across_legs, is_rising,
+import ./chains {
+  is_chain, is_forward_jump, is_ordered_chain, is_ordered_jump, is_rising, repeats_nothing,
 }
+import ./search { BadJump, Chain }
+import ./track { Stop, is_tie, repeats_only_across_legs }
 
 // Returns the track's order, except that the chain's own stops trade places to come as it takes
 // them. In that order, the chain is at its own positions, sorted.

@@ -2,14 +2,13 @@
 // the track's own order, and leaves that alone unless another order does better.
 
 import ./backtracking { Attempt }
+import ./chains { are_ties_measured, is_chain }
 import ./effort { Share, lend }
 import ./legs
 import ./search { BadJump, Chain, Pace, largest_jump, stays_below }
 import ./sharing { Outcome }
 import ./steadying
-import ./track {
-  Stop, are_ties_measured, has_ties, is_chain, is_tie, last_tied, repeats_only_across_legs,
-}
+import ./track { Stop, has_ties, is_tie, last_tied, repeats_only_across_legs }
 import ./walks
 
 internal fn improve(

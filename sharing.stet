@@ -3,12 +3,12 @@
 
 part proofs/sharing
 
+import ./chains {
+  is_chain, is_measured, is_ordered, is_ordered_chain, is_same_item, repeats_nothing,
+}
 import ./courses { whole_course }
 import ./search { Chain, Course, Pace, best_chain, cost_of_measuring, stays_below, stays_within }
-import ./track {
-  Stop, has_ends, is_chain, repeats_only_across_legs, is_ordered_chain, is_ordered, is_measured,
-  is_same_item, repeats_nothing,
-}
+import ./track { Stop, has_ends, repeats_only_across_legs }
 
 // No chain that the search compared, and that repeats no item, has a largest jump below
 // lower_bound.

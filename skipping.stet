@@ -191,7 +191,7 @@ fn skip_along(
   jump: pure fn(Int, Int) -> F64,
 ) -> Plan fails SkipRefusal {
   proved require request.steps >= 1, swapping.is_in_legs(track)
-  proved require tracks.is_measured(track, jump), tracks.are_ties_measured(track, jump)
+  proved require is_measured(track, jump), are_ties_measured(track, jump)
   proved require any positions: List<Int> {
     follows(settled.chain, positions, track, request.steps)
   }

@@ -1,10 +1,11 @@
 // Replaces the skipped items in a finished chain, and leaves the rest where they are.
 
+import ./chains { items_on }
 import ./filling { can_fill, is_filling }
 import ./request { Request }
 import ./search { stays_below }
 import ./swapping { is_in_legs, with_best_substitute }
-import ./track { Stop, items_on }
+import ./track { Stop }
 import ./variety { Variety }
 import ./varying { is_varied_along }
 

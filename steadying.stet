@@ -1,11 +1,12 @@
 // Steadies a chain with waypoints, once its jumps are settled. Each change is only taken if it's
 // for the better, so the chain's largest jump never grows.
 
+import ./chains { is_chain, stays_rising }
 import ./legs
 import ./orders
 import ./search { Chain, Pace, cost_of, stays_below }
 import ./sharing
-import ./track { Stop, is_chain, repeats_only_across_legs, stays_rising }
+import ./track { Stop, repeats_only_across_legs }
 
 // Steadies each leg, and then looks for a better way to share out the steps. The old ideal is that
 // of the sharing that the chain came from.

@@ -6,6 +6,10 @@ pub module
 part promises, varied, skipping, proofs/stones, proofs/varied, proofs/skipping
 
 import ./advice
+import ./chains {
+  are_ties_measured, is_chain, is_forward, is_forward_jump, is_measured, is_ordered_chain,
+  is_rising, items_on, visits_anchors,
+}
 import ./choosing
 import ./filling
 import ./forward { is_forward_chain, is_route, keeps_fixed_order, legs_are_apart, nothing_ties }
@@ -15,7 +19,7 @@ import ./search { BadJump, Chain, largest_jump, stays_below, stays_within }
 import ./sharing { Outcome }
 import ./skips
 import ./swapping
-import ./track as tracks { Stop, is_chain, is_rising, items_on }
+import ./track as tracks { Stop }
 import ./variety as varieties
 import ./varying
 
@@ -211,9 +215,7 @@ fn plan_along(track: [Stop], request: Request, jump: pure fn(Int, Int) -> F64) -
   claim if succeeds { is_well_formed(result, track, request) }
   claim if succeeds { describes_chain(result, track, request, jump) }
   claim if succeeds { beats_rivals(result, track, request, jump) }
-  claim if succeeds {
-    tracks.is_measured(track, jump) and tracks.are_ties_measured(track, jump)
-  }
+  claim if succeeds { is_measured(track, jump) and are_ties_measured(track, jump) }
 
   claim if fails bad { bad.is_real(track.size, jump) }
   claim terminates
@@ -235,7 +237,7 @@ fn describe(
   jump: pure fn(Int, Int) -> F64,
 ) -> Plan {
   proved require request.steps >= 1, is_chain(chosen.positions, track, request.steps)
-  proved require tracks.is_measured(track, jump), tracks.are_ties_measured(track, jump)
+  proved require is_measured(track, jump), are_ties_measured(track, jump)
   proved require chosen.largest_jump >= 0.0,
     stays_within(chosen.positions, chosen.largest_jump, jump),
     not stays_below(chosen.positions, chosen.largest_jump, jump)

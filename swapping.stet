@@ -3,11 +3,12 @@
 part proofs/swapping
 
 import ./advice
+import ./chains { is_chain, is_forward_jump, items_on, visits_anchors }
 import ./legs
 import ./request { Request }
 import ./search { largest_jump }
-import ./track as tracks { Stop, is_chain, is_forward_jump, items_on }
-import ./variety as varieties { Variety }
+import ./track as tracks { Stop }
+import ./variety { Variety }
 import ./varying { is_varied_along }
 
 // Returns the chain with this step's best substitute in its place, if it has any.

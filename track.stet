@@ -1,8 +1,9 @@
 // Lays the eligible items out leg by leg, in order of their progress. That row of stops is the
-// track. An ordered chain keeps to its order, and a forward one does too, except among tied stops.
+// track.
 
 part proofs/track
 
+import ./chains { is_chain, is_ordered_jump, items_on }
 import ./request { Refusal, Request }
 import ./search { Pace }
 
@@ -520,94 +521,14 @@ spec fn progress_given(from_start: (F64, F64?), to_end: (F64, F64?), length: (F6
   progress_of(from_start.0, to_end.0, length.0)
 }
 
-// These positions go from one end of the track to the other in this many steps. They only go back
-// to a tied stop, pass no anchor by, and repeat no item.
-pub spec fn is_chain(positions: [Int], track: [Stop], steps: Int) -> Bool {
-  is_forward(positions, track, steps) and repeats_nothing(positions, track)
-}
-
-pub spec fn is_forward(positions: [Int], track: [Stop], steps: Int) -> Bool {
-  spans(positions, track, steps)
-    and every step in 0..steps { is_forward_jump(positions[step], positions[step + 1], track) }
-}
-
-pub spec fn is_forward_jump(from: Int, to: Int, track: [Stop]) -> Bool {
-  is_ordered_jump(from, to, track) or is_tie(to, from, track)
-}
-
 // The stops from the first of these positions to the last are all tied.
 pub spec fn is_tie(first: Int, last: Int, track: [Stop]) -> Bool {
   0 <= first < last < track.size
     and every at in first + 1..last + 1 { are_tied(track[first], track[at]) }
 }
 
-// The same as is_chain, but it never goes back.
-pub spec fn is_ordered_chain(positions: [Int], track: [Stop], steps: Int) -> Bool {
-  is_ordered(positions, track, steps) and repeats_nothing(positions, track)
-}
-
-pub spec fn is_ordered(positions: [Int], track: [Stop], steps: Int) -> Bool {
-  spans(positions, track, steps)
-    and every step in 0..steps { is_ordered_jump(positions[step], positions[step + 1], track) }
-}
-
-// From the first of these steps to the last, the positions keep to the track's order.
-pub spec fn is_rising(positions: [Int], first: Int, last: Int) -> Bool {
-  0 <= first
-    and last < positions.size
-    and every step in first..last { positions[step] < positions[step + 1] }
-}
-
-// If the positions kept to the track's order all the way before, they still do.
-pub spec fn stays_rising(positions: [Int], before: [Int]) -> Bool {
-  if is_rising(before, 0, before.size - 1) { is_rising(positions, 0, positions.size - 1) }
-}
-
-pub spec fn spans(positions: [Int], track: [Stop], steps: Int) -> Bool {
-  steps >= 0
-    and positions.size == steps + 1
-    and positions[0] == 0
-    and has_ends(track)
-    and positions[steps] == track.size - 1
-    and every position in positions { 0 <= position < track.size }
-}
-
 pub spec fn has_ends(track: [Stop]) -> Bool {
   track.size > 0 and track[0].is_anchor and track[track.size - 1].is_anchor
-}
-
-pub spec fn is_ordered_jump(from: Int, to: Int, track: [Stop]) -> Bool {
-  0 <= from < to < track.size and every passed in from + 1..to { not track[passed].is_anchor }
-}
-
-// Every jump that an ordered chain could make has a size that's finite and not negative.
-pub spec fn is_measured(track: [Stop], jump: pure fn(Int, Int) -> F64) -> Bool {
-  every to in 0..track.size {
-    every from in 0..to {
-      if is_ordered_jump(from, to, track) { search.measure(from, to, jump) is not none }
-    }
-  }
-}
-
-// So has every jump back to a tied stop.
-pub spec fn are_ties_measured(track: [Stop], jump: pure fn(Int, Int) -> F64) -> Bool {
-  every to in 0..track.size {
-    every from in to + 1..track.size {
-      if is_tie(to, from, track) { search.measure(from, to, jump) is not none }
-    }
-  }
-}
-
-pub spec fn repeats_nothing(positions: [Int], track: [Stop]) -> Bool {
-  every later in 0..positions.size {
-    every earlier in 0..later {
-      not is_same_item(positions[earlier], positions[later], track)
-    }
-  }
-}
-
-pub spec fn is_same_item(a: Int, b: Int, track: [Stop]) -> Bool {
-  0 <= a < track.size and 0 <= b < track.size and track[a].item == track[b].item
 }
 
 // An anchor's item has no other stop, and no item has two stops on one leg.
@@ -619,13 +540,4 @@ pub spec fn repeats_only_across_legs(track: [Stop]) -> Bool {
       }
     }
   }
-}
-
-// The same as items_at, for any positions at all.
-pub spec fn items_on(positions: [Int], track: [Stop]) -> [Int] {
-  claim result.size == positions.size and every step, position in positions {
-    if 0 <= position < track.size { result[step] == track[position].item }
-  }
-
-  positions.map(position => if 0 <= position < track.size { track[position].item } else { 0 })
 }

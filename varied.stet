@@ -151,9 +151,7 @@ fn plan_varied_along(
 
   claim if succeeds { is_well_varied(result, track, item_count, request, variety) }
   claim if succeeds { describes_chain(result, track, request, jump) }
-  claim if succeeds {
-    tracks.is_measured(track, jump) and tracks.are_ties_measured(track, jump)
-  }
+  claim if succeeds { is_measured(track, jump) and are_ties_measured(track, jump) }
 
   claim if succeeds {
     every theirs: List<Int> {

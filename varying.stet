@@ -1,5 +1,6 @@
 // Chooses a varied chain, when the one that would be chosen without limits isn't.
 
+import ./chains { is_chain, items_on }
 import ./courses { roles_on, whole_course }
 import ./effort { Finding, lend }
 import ./learning { Search, is_bound, is_varied_chain, spaced, suits }
@@ -8,7 +9,7 @@ import ./request { Request }
 import ./search { Course, Pace, Role, largest_jump, stays_below }
 import ./steadying
 import ./timetable { Timetable, always_open }
-import ./track as tracks { Stop, has_ends, is_chain, items_on, repeats_only_across_legs }
+import ./track as tracks { Stop, has_ends, repeats_only_across_legs }
 import ./variety { Variety, VarietyRefusal }
 import ./windows
 

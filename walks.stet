@@ -3,10 +3,11 @@
 
 part proofs/walks
 
+import ./chains { is_forward_jump, repeats_nothing }
 import ./courses { runs_along }
 import ./search { Course, lower_limits, measure, stays_below }
 import ./timetable { Timetable }
-import ./track { Stop, is_forward_jump, is_tie, last_tied, repeats_nothing }
+import ./track { Stop, is_tie, last_tied }
 
 // A tied position, and its limit a step sooner than the one that's being worked out.
 data Source { position: Int, limit: F64 }

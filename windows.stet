@@ -3,9 +3,10 @@
 
 part proofs/windows
 
+import ./chains { is_chain, visits_anchors }
 import ./orders
 import ./track as tracks { Stop }
-import ./variety as varieties { Variety }
+import ./variety { Variety }
 import ./varying { is_varied_along }
 
 // A varied chain can only land on a position from one of these steps to the other.

@@ -69,7 +69,7 @@ proof fn held_stop_stays(step: Int, rival: [Int], chosen: [Int], skipped: [Int],
 
   claim rival[step] == chosen[step]
 
-  tracks.visits_anchors(chosen, track, steps, steps)
+  visits_anchors(chosen, track, steps, steps)
   prove every at in 0..chosen.size {
     if track[chosen[at]].is_anchor {
       rival[at] == chosen[at] and (chosen[at] < chosen[step]) == (chosen[at] < rival[step])

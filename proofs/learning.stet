@@ -225,7 +225,7 @@ proof fn knows_start(step: Int, rival: [Int], course: Course, track: [Stop]) {
     rival[earlier] <= rival[step] or is_tie(rival[step], rival[earlier], track)
   }
 
-  tracks.visits_anchors(rival, track, course.steps, step)
+  visits_anchors(rival, track, course.steps, step)
   prove every earlier in 0..step {
     rival[earlier] <= rival[step] or is_tie(rival[step], rival[earlier], track)
   } by {

@@ -17,7 +17,7 @@ spec fn lies_along(
 spec fn measures_jumps(track: [Stop], distance: pure fn(Int, Int) -> F64) -> Bool {
   every from in 0..track.size {
     every to in 0..track.size {
-      if tracks.is_forward_jump(from, to, track) {
+      if is_forward_jump(from, to, track) {
         search.measure(track[from].item, track[to].item, distance) is not none
       }
     }

@@ -188,7 +188,7 @@ proof fn follower_meets_request(
   claim meets_request(chain, item_count, request)
   claim goes_forward(chain, request, distance)
 
-  tracks.visits_anchors(positions, track, request.steps, request.steps)
+  visits_anchors(positions, track, request.steps, request.steps)
   prove every stop in track {
     0 <= stop.item < item_count and not request.excluded.has(stop.item)
   }
@@ -248,7 +248,7 @@ proof fn jump_keeps_leg(
   request: Request,
   distance: pure fn(Int, Int) -> F64,
 ) {
-  require request.makes_sense(item_count), tracks.is_forward_jump(from, to, track)
+  require request.makes_sense(item_count), is_forward_jump(from, to, track)
   require tracks.is_laid_out(track, request.waypoints.size + 1, item_count, request, distance)
 
   claim if request.waypoints.has(track[from].item) {
@@ -265,8 +265,8 @@ proof fn reaches(
   steps: Int,
   jump: pure fn(Int, Int) -> F64,
 ) {
-  require steps >= 1, tracks.is_forward(positions, track, steps), tracks.is_measured(track, jump)
-  require tracks.are_ties_measured(track, jump)
+  require steps >= 1, is_forward(positions, track, steps), is_measured(track, jump)
+  require are_ties_measured(track, jump)
   require bound >= 0.0, not stays_below(positions, bound, jump)
 
   claim has_jump_of(bound, positions, jump)
@@ -323,7 +323,7 @@ proof fn spare_can_swap(
   claim can_swap(step, track[spare].item, chain, item_count, request, distance)
 
   follower_meets_request(chain, positions, track, item_count, request, distance)
-  tracks.visits_anchors(positions, track, request.steps, request.steps)
+  visits_anchors(positions, track, request.steps, request.steps)
   forward.knows_anchors(positions[step], track, item_count, request, distance)
   prove not track[spare].is_anchor
   prove tracks.belongs(track[spare], item_count, request, distance)
@@ -400,7 +400,7 @@ proof fn no_rival_is_better(
     prove if is_rising(theirs, 0, request.steps) and track.all_distinct(stop => stop.item) {
       has_jump_of(found.largest_jump, theirs, jump)
     } by {
-      prove tracks.is_ordered_chain(theirs, track, request.steps)
+      prove is_ordered_chain(theirs, track, request.steps)
       reaches(found.largest_jump, theirs, track, request.steps, jump)
     }
 

@@ -38,7 +38,7 @@ proof fn swap_keeps_chain(step: Int, spare: Int, positions: [Int], track: [Stop]
   claim is_chain(positions.with_item_at(step, spare), track, positions.size - 1)
 
   // The chain uses every anchor, so a spare isn't one.
-  tracks.visits_anchors(positions, track, positions.size - 1, positions.size - 1)
+  visits_anchors(positions, track, positions.size - 1, positions.size - 1)
   spare_is_on_the_way(spare, positions[step - 1], positions[step], positions[step + 1], track)
 }
 

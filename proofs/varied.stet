@@ -35,7 +35,7 @@ spec fn is_justified_along(
 }
 
 proof fn chains_are_measured(track: [Stop], steps: Int, jump: pure fn(Int, Int) -> F64) {
-  require tracks.is_measured(track, jump), tracks.are_ties_measured(track, jump)
+  require is_measured(track, jump), are_ties_measured(track, jump)
 
   claim every theirs: List<Int> {
     if is_chain(theirs, track, steps) { stays_below(theirs, F64.infinity(), jump) }

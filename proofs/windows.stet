@@ -45,7 +45,7 @@ proof fn has_left_anchor(
       and step - earlier >= fewest_steps(anchor, rival[step], track, steps, variety)
   }
 
-  tracks.visits_anchors(rival, track, steps, step)
+  visits_anchors(rival, track, steps, step)
 }
 
 proof fn follows_anchor(
@@ -88,7 +88,7 @@ proof fn will_reach_anchor(
       and later - step >= fewest_steps(rival[step], anchor, track, steps, variety)
   }
 
-  tracks.visits_anchors(rival, track, steps, steps)
+  visits_anchors(rival, track, steps, steps)
   prove every earlier in 0..step { rival[earlier] != anchor } by {
     orders.forward_is_not_past(earlier, step, rival, track)
   }
@@ -121,7 +121,7 @@ proof fn precedes_anchor(
 
 // Each step between two anchors takes a different stop from between them.
 proof fn takes_stops_between(first: Int, last: Int, rival: [Int], track: [Stop], steps: Int) {
-  require tracks.is_chain(rival, track, steps), 0 <= first < last <= steps
+  require is_chain(rival, track, steps), 0 <= first < last <= steps
   require track[rival[first]].is_anchor, track[rival[last]].is_anchor
 
   claim last - first <= rival[last] - rival[first]
