@@ -3,17 +3,18 @@
 // would be without them.
 
 import random
+import ./layout
 import ./tests/spaces { Space, anchor_steps, largest_jump, plan_in, roughness }
 
 fn unsteadied(space: Space, request: Request) -> List<Int> {
-  track = tracks.lay_out(space.squares.size, request, (from, to) => space.distance(from, to))
+  track = layout.lay_out(space.squares.size, request, (from, to) => space.distance(from, to))
   even =
     choose_by_jumps(track, request, (from, to) => space.distance(track[from].item, track[to].item))
   even.chain.positions.map(position => track[position].item)
 }
 
 fn in_fixed_order(space: Space, request: Request) -> (List<Int>, F64) {
-  track = tracks.lay_out(space.squares.size, request, (from, to) => space.distance(from, to))
+  track = layout.lay_out(space.squares.size, request, (from, to) => space.distance(from, to))
   items = track.map(stop => stop.item)
   pace = tracks.pace_of(track, request.steps, (a, b) => space.distance(items[a], items[b]))
   found = choose_in_order(track, request, pace, (a, b) => space.distance(items[a], items[b]))

@@ -4,12 +4,10 @@
 part proofs/forward
 
 import ./chains { is_chain, is_forward, is_forward_jump, is_rising }
+import ./layout { breaks_ties, is_eligible, is_laid_out, progress_between, wins_tie }
 import ./legs { is_leg, is_rerouting }
 import ./request { Request }
-import ./track {
-  Stop, breaks_ties, has_ties, is_eligible, is_laid_out, is_tie, progress_between,
-  repeats_only_across_legs, wins_tie,
-}
+import ./track { Stop, has_ties, is_tie, repeats_only_across_legs }
 
 // The chain is a route that only moves forward, and so visits the waypoints in order.
 pub spec fn is_forward_chain(

@@ -10,7 +10,7 @@ spec fn keeps_promises(
   distance: pure fn(Int, Int) -> F64,
 ) -> Bool {
   request.makes_sense(item_count)
-    and tracks.are_measured(request.waypoints.size + 1, item_count, request, distance)
+    and layout.are_measured(request.waypoints.size + 1, item_count, request, distance)
     and keeps_rules(found.chain, item_count, request, distance)
     and reports_jumps(found.chain, distance)
     and reports_larger_jumps(found.chain, distance)
@@ -116,7 +116,7 @@ spec fn keeps_varied_promises(
   request.makes_sense(item_count)
     and variety.makes_sense()
     and variety.groups.size == item_count
-    and tracks.are_measured(request.waypoints.size + 1, item_count, request, distance)
+    and layout.are_measured(request.waypoints.size + 1, item_count, request, distance)
     and keeps_rules(found.chain, item_count, request, distance)
     and stays_varied(found.chain, variety)
     and reports_jumps(found.chain, distance)
@@ -251,7 +251,7 @@ spec fn goes_forward(chain: [Stone], request: Request, distance: pure fn(Int, In
     progress = if stone.item == end {
       some(1.0)
     } else {
-      tracks.progress_between(start, end, stone.item, distance)
+      layout.progress_between(start, end, stone.item, distance)
     }
 
     progress == stone.progress
@@ -291,7 +291,7 @@ spec fn can_swap(
   if not 0 < step < chain.size - 1 { return false }
   stone = chain[step]
   (start, end) = (request.anchor(stone.leg), request.anchor(stone.leg + 1))
-  progress = tracks.progress_between(start, end, item, distance) else return false
+  progress = layout.progress_between(start, end, item, distance) else return false
   swapped = chain.with_item_at(step, Stone { ..stone, item, progress })
   item != stone.item
     and meets_request(swapped, item_count, request)

@@ -157,7 +157,7 @@ fn skip_in(
   // Laying out the track again costs little beside the search along it.
   track = track_for(item_count, request, distance)
   proof forward.knows_track(track, item_count, request, distance)
-  proof swapping.track_is_in_legs(track, item_count, request, distance)
+  proof layout.track_is_in_legs(track, item_count, request, distance)
   proof fillings_are_on_track(settled, skipped, track, item_count, request, variety, distance)
   found = skip_along(
     settled,
@@ -190,7 +190,7 @@ fn skip_along(
   variety: Variety,
   jump: pure fn(Int, Int) -> F64,
 ) -> Plan fails SkipRefusal {
-  proved require request.steps >= 1, swapping.is_in_legs(track)
+  proved require request.steps >= 1, tracks.is_in_legs(track)
   proved require is_measured(track, jump), are_ties_measured(track, jump)
   proved require any positions: List<Int> {
     follows(settled.chain, positions, track, request.steps)

@@ -4,8 +4,8 @@ import ./chains { items_on }
 import ./filling { can_fill, is_filling }
 import ./request { Request }
 import ./search { stays_below }
-import ./swapping { is_in_legs, with_best_substitute }
-import ./track { Stop }
+import ./swapping { with_best_substitute }
+import ./track { Stop, is_in_legs }
 import ./variety { Variety }
 import ./varying { is_varied_along }
 

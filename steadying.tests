@@ -1,5 +1,6 @@
 // Steadies chains that take ties in an order other than the track's.
 
+import ./layout
 import ./request { Request }
 import ./track as tracks
 
@@ -7,7 +8,7 @@ import ./track as tracks
 fn steadied(chain: [(Int, Int)], spares: [(Int, Int)], waypoints: [Int]) -> List<(Int, Int)> {
   points = chain + spares
   request = Request { from: 0, to: chain.size - 1, steps: chain.size - 1, waypoints }
-  track = tracks.lay_out(points.size, request, (a, b) => apart(points[a], points[b]))
+  track = layout.lay_out(points.size, request, (a, b) => apart(points[a], points[b]))
   positions = List.filled_by(chain.size, step => {
     leg = waypoints.count(waypoint => waypoint < step)
     track.find_where(stop => stop.item == step and stop.leg == leg) else panic("it's eligible")

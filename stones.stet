@@ -13,6 +13,7 @@ import ./chains {
 import ./choosing
 import ./filling
 import ./forward { is_forward_chain, is_route, keeps_fixed_order, legs_are_apart, nothing_ties }
+import ./layout
 import ./legs
 import ./request as requests
 import ./search { BadJump, Chain, largest_jump, stays_below, stays_within }
@@ -135,13 +136,13 @@ fn track_for(item_count: Size, request: Request, distance: pure fn(Int, Int) -> 
   }
 
   claim if succeeds {
-    tracks.are_measured(request.waypoints.size + 1, item_count, request, distance)
+    layout.are_measured(request.waypoints.size + 1, item_count, request, distance)
   }
 
   claim if fails refusal { is_justified(refusal, item_count, request, distance) }
 
   request.check(item_count)
-  track = tracks.lay_out(item_count, request, distance)
+  track = layout.lay_out(item_count, request, distance)
   most_steps = tracks.most_steps(track)
   if request.steps > most_steps {
     prove every rival: List<Int> { not is_forward_chain(rival, item_count, request, distance) } by {

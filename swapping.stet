@@ -5,9 +5,8 @@ part proofs/swapping
 import ./advice
 import ./chains { is_chain, is_forward_jump, items_on, visits_anchors }
 import ./legs
-import ./request { Request }
 import ./search { largest_jump }
-import ./track as tracks { Stop }
+import ./track { Stop, is_in_legs }
 import ./variety { Variety }
 import ./varying { is_varied_along }
 

@@ -77,7 +77,7 @@ pub fn plan_varied_by_index(
 
   track = track_for(item_count, request, distance)
   proof forward.knows_track(track, item_count, request, distance)
-  proof swapping.track_is_in_legs(track, item_count, request, distance)
+  proof layout.track_is_in_legs(track, item_count, request, distance)
   proof rivals_are_on_track(track, item_count, request, variety, distance)
   found = plan_varied_from_track(track, item_count, request, variety, distance)
   prove every positions: List<Int> {
@@ -99,7 +99,7 @@ fn plan_varied_from_track(
   variety: Variety,
   distance: pure fn(Int, Int) -> F64,
 ) -> Plan fails Refusal | VarietyRefusal {
-  proved require suits(track, request), swapping.is_in_legs(track)
+  proved require suits(track, request), tracks.is_in_legs(track)
 
   claim if succeeds { is_well_varied(result, track, item_count, request, variety) }
   claim if succeeds { measures_jumps(track, distance) }
@@ -147,7 +147,7 @@ fn plan_varied_along(
   variety: Variety,
   jump: pure fn(Int, Int) -> F64,
 ) -> Plan {
-  proved require suits(track, request), swapping.is_in_legs(track)
+  proved require suits(track, request), tracks.is_in_legs(track)
 
   claim if succeeds { is_well_varied(result, track, item_count, request, variety) }
   claim if succeeds { describes_chain(result, track, request, jump) }

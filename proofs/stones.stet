@@ -183,7 +183,7 @@ proof fn follower_meets_request(
   distance: pure fn(Int, Int) -> F64,
 ) {
   require request.makes_sense(item_count), follows(chain, positions, track, request.steps)
-  require tracks.is_laid_out(track, request.waypoints.size + 1, item_count, request, distance)
+  require layout.is_laid_out(track, request.waypoints.size + 1, item_count, request, distance)
 
   claim meets_request(chain, item_count, request)
   claim goes_forward(chain, request, distance)
@@ -203,7 +203,7 @@ proof fn follower_meets_request(
     if stone.item == end {
       stone.progress == 1.0
     } else {
-      tracks.progress_between(start, end, stone.item, distance) == stone.progress
+      layout.progress_between(start, end, stone.item, distance) == stone.progress
     }
   } by {
     stop_has_progress(positions[step], track, item_count, request, distance)
@@ -229,14 +229,14 @@ proof fn stop_has_progress(
   distance: pure fn(Int, Int) -> F64,
 ) {
   require request.makes_sense(item_count), 0 < at < track.size
-  require tracks.is_laid_out(track, request.waypoints.size + 1, item_count, request, distance)
+  require layout.is_laid_out(track, request.waypoints.size + 1, item_count, request, distance)
 
   spec stop = track[at]
   spec (start, end) = (request.anchor(stop.leg), request.anchor(stop.leg + 1))
   claim if stop.item == end {
     stop.progress == 1.0
   } else {
-    tracks.progress_between(start, end, stop.item, distance) == stop.progress
+    layout.progress_between(start, end, stop.item, distance) == stop.progress
   }
 }
 
@@ -249,7 +249,7 @@ proof fn jump_keeps_leg(
   distance: pure fn(Int, Int) -> F64,
 ) {
   require request.makes_sense(item_count), is_forward_jump(from, to, track)
-  require tracks.is_laid_out(track, request.waypoints.size + 1, item_count, request, distance)
+  require layout.is_laid_out(track, request.waypoints.size + 1, item_count, request, distance)
 
   claim if request.waypoints.has(track[from].item) {
     track[to].leg == track[from].leg + 1
@@ -326,7 +326,7 @@ proof fn spare_can_swap(
   visits_anchors(positions, track, request.steps, request.steps)
   forward.knows_anchors(positions[step], track, item_count, request, distance)
   prove not track[spare].is_anchor
-  prove tracks.belongs(track[spare], item_count, request, distance)
+  prove layout.belongs(track[spare], item_count, request, distance)
   prove chain[step + 1].leg == chain[step].leg
   prove track[spare].leg == chain[step].leg
   prove request.waypoints.has(chain[step - 1].item)
@@ -362,7 +362,7 @@ proof fn swap_goes_forward(
   require goes_forward(chain, request, distance), 0 < step < chain.size - 1
   require not request.waypoints.has(chain[step].item), not request.waypoints.has(new.item)
   require new.leg == chain[step].leg, new.item != end
-  require tracks.progress_between(start, end, new.item, distance) == new.progress
+  require layout.progress_between(start, end, new.item, distance) == new.progress
   require request.waypoints.has(chain[step - 1].item) or chain[step - 1].progress <= new.progress
   require new.progress <= chain[step + 1].progress
 

@@ -2,30 +2,6 @@
 
 part of swapping
 
-// The stops are in order, and each leg ends with an anchor.
-pub spec fn is_in_legs(track: [Stop]) -> Bool {
-  tracks.is_in_order(track) and every later in 0..track.size {
-    every earlier in 0..later {
-      if track[earlier].leg < track[later].leg {
-        any end in earlier..later {
-          track[end].is_anchor and track[end].leg == track[earlier].leg
-        }
-      }
-    }
-  }
-}
-
-pub proof fn track_is_in_legs(
-  track: [Stop],
-  item_count: Int,
-  request: Request,
-  distance: pure fn(Int, Int) -> F64,
-) {
-  require tracks.is_laid_out(track, request.waypoints.size + 1, item_count, request, distance)
-
-  claim is_in_legs(track)
-}
-
 proof fn swap_keeps_chain(step: Int, spare: Int, positions: [Int], track: [Stop]) {
   require is_in_legs(track), is_chain(positions, track, positions.size - 1)
   require 0 <= spare < track.size, advice.is_spare(track[spare].item, step, positions, track)

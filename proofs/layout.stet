@@ -1,6 +1,6 @@
 // Why the track stays well laid out as each leg is added.
 
-part of track
+part of layout
 
 proof fn add_leg(
   track: [Stop],
@@ -70,4 +70,15 @@ proof fn repeats_are_across_legs(
   require is_laid_out(track, request.waypoints.size + 1, item_count, request, distance)
 
   claim repeats_only_across_legs(track)
+}
+
+pub proof fn track_is_in_legs(
+  track: [Stop],
+  item_count: Int,
+  request: Request,
+  distance: pure fn(Int, Int) -> F64,
+) {
+  require is_laid_out(track, request.waypoints.size + 1, item_count, request, distance)
+
+  claim is_in_legs(track)
 }
