@@ -2,7 +2,8 @@
 // item the chain doesn't use, and that isn't skipped.
 
 import ./chains { items_on }
-import ./track { Stop, is_in_order, items_at, position_of, shift_between }
+import ./progress { shift_between }
+import ./track { Stop, is_in_order, items_at, position_of }
 import ./variety { Variety }
 
 pub data Substitute {

@@ -2,12 +2,13 @@
 
 import ./chains { are_ties_measured, is_chain, is_measured, is_ordered_chain }
 import ./legs
+import ./pace { pace_of }
 import ./reordering
 import ./request { Request }
 import ./search { Pace, stays_below, stays_within }
 import ./sharing { Outcome }
 import ./steadying
-import ./track as tracks { Stop, has_ends, has_ties, repeats_only_across_legs }
+import ./track { Stop, has_ends, has_ties, repeats_only_across_legs }
 
 internal fn choose(track: [Stop], request: Request, jump: pure fn(Int, Int) -> F64) -> Outcome {
   proved require request.steps >= 1, has_ends(track), repeats_only_across_legs(track)
@@ -21,7 +22,7 @@ internal fn choose(track: [Stop], request: Request, jump: pure fn(Int, Int) -> F
   claim if fails bad { bad.is_real(track.size, jump) }
   claim terminates
 
-  pace = tracks.pace_of(track, request.steps, jump)
+  pace = pace_of(track, request.steps, jump)
   ordered = choose_in_order(track, request, pace, jump)
   if not has_ties(track) { return ordered }
   reordering.improve(ordered, track, request.sharing_effort, pace, jump)

@@ -4,6 +4,7 @@
 
 import random
 import ./layout
+import ./pace { pace_of }
 import ./tests/spaces { Space, anchor_steps, largest_jump, plan_in, roughness }
 
 fn unsteadied(space: Space, request: Request) -> List<Int> {
@@ -16,7 +17,7 @@ fn unsteadied(space: Space, request: Request) -> List<Int> {
 fn in_fixed_order(space: Space, request: Request) -> (List<Int>, F64) {
   track = layout.lay_out(space.squares.size, request, (from, to) => space.distance(from, to))
   items = track.map(stop => stop.item)
-  pace = tracks.pace_of(track, request.steps, (a, b) => space.distance(items[a], items[b]))
+  pace = pace_of(track, request.steps, (a, b) => space.distance(items[a], items[b]))
   found = choose_in_order(track, request, pace, (a, b) => space.distance(items[a], items[b]))
   (found.chain.positions.map(position => items[position]), found.lower_bound)
 }

@@ -8,9 +8,10 @@ import ./courses { is_whole, roles_on }
 import ./effort { Finding }
 import ./learning { is_varied_chain }
 import ./orders
+import ./pace { pace_of }
 import ./search { Course, stays_below }
 import ./timetable { Timetable }
-import ./track as tracks { Stop, are_tied, items_at, repeats_only_across_legs }
+import ./track { Stop, are_tied, items_at, repeats_only_across_legs }
 import ./variety as varieties { Variety }
 import ./varying { is_varied_along }
 import ./walks { is_chain_of }
@@ -53,7 +54,7 @@ internal fn fill(
   are_vacant = vacancies(items_at(chosen, track), skipped)
   if has_too_few_items(course, timetable, are_vacant, track) { return :impossible }
 
-  pace = tracks.pace_of(track, course.steps, jump)
+  pace = pace_of(track, course.steps, jump)
   var effort = given_effort
   (finding, _) = varying.best_on(course, timetable, 0.0, edit effort, track, variety, pace, jump)
   finding

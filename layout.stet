@@ -2,9 +2,10 @@
 
 part proofs/layout
 
+import ./progress { progress_of }
 import ./request { Refusal, Request }
 import ./search
-import ./track { Stop, has_stop, is_in_legs, is_in_order, progress_of, repeats_only_across_legs }
+import ./track { Stop, has_stop, is_in_legs, is_in_order, repeats_only_across_legs }
 
 internal fn lay_out(
   item_count: Size,

@@ -1,8 +1,8 @@
 // Steadies chains that take ties in an order other than the track's.
 
 import ./layout
+import ./pace { pace_of }
 import ./request { Request }
-import ./track as tracks
 
 // Steadies the chain through these points, which has waypoints at the given steps.
 fn steadied(chain: [(Int, Int)], spares: [(Int, Int)], waypoints: [Int]) -> List<(Int, Int)> {
@@ -17,7 +17,7 @@ fn steadied(chain: [(Int, Int)], spares: [(Int, Int)], waypoints: [Int]) -> List
   expect not positions.is_sorted()
   row = track.map(stop => points[stop.item])
   largest_jump = search.largest_jump(positions, (a, b) => apart(row[a], row[b]))
-  pace = tracks.pace_of(track, request.steps, (a, b) => apart(row[a], row[b]))
+  pace = pace_of(track, request.steps, (a, b) => apart(row[a], row[b]))
   steady(
     Chain { positions, largest_jump },
     [],

@@ -4,6 +4,7 @@ import ./chains { is_chain, items_on }
 import ./courses { roles_on, whole_course }
 import ./effort { Finding, lend }
 import ./learning { Search, is_bound, is_varied_chain, spaced, suits }
+import ./pace { pace_of }
 import ./prices { Prices }
 import ./request { Request }
 import ./search { Course, Pace, Role, largest_jump, stays_below }
@@ -50,7 +51,7 @@ internal fn choose(
   if windows.are_anchors_crowded(track, request.steps, variety) { fail :no_varied_chain }
 
   whole = whole_course(track, request.steps)
-  pace = tracks.pace_of(track, request.steps, jump)
+  pace = pace_of(track, request.steps, jump)
   prove every rival: List<Int> {
     is_varied_along(rival, track, request.steps, variety)
       == is_varied_chain(rival, whole, always_open, track, variety)

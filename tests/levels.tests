@@ -97,3 +97,10 @@ test "legs are paced even if their lengths are too large to add up" {
   found = plan(items, request, (a, b) => F64((a - b).abs()) * 8e307)
   expect found.indexes().map(item => items[item]) == [1, 1, 2, 2, 3, 3, 3, 2, 2, 1, 1]
 }
+
+test "steadiness isn't decided by the rounding that makes items tie" {
+  // Both middles round to one progress, but they're on either side of two thirds of the way.
+  (middle, second) = each((666_666_666, 666_666_666), (666_666_667, 0))
+  expect levels_visited([0, 1_000_000_000, 0, middle, middle], Request { from: 0, to: 1, steps: 3 })
+    == [0, second, middle, 1_000_000_000]
+}
