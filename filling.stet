@@ -4,6 +4,7 @@
 part proofs/filling
 
 import ./chains { is_chain, items_on, visits_anchors }
+import ./choosing_varied { is_varied_along }
 import ./courses { is_whole, roles_on }
 import ./effort { Finding }
 import ./learning { is_varied_chain }
@@ -13,7 +14,6 @@ import ./search { Course, stays_below }
 import ./timetable { Timetable }
 import ./track { Stop, are_tied, items_at, repeats_only_across_legs }
 import ./variety as varieties { Variety }
-import ./varying { is_varied_along }
 import ./walks { is_chain_of }
 
 // Looks for the smoothest filling, and then the evenest and the steadiest.
@@ -56,7 +56,8 @@ internal fn fill(
 
   pace = pace_of(track, course.steps, jump)
   var effort = given_effort
-  (finding, _) = varying.best_on(course, timetable, 0.0, edit effort, track, variety, pace, jump)
+  (finding, _) =
+    choosing_varied.best_on(course, timetable, 0.0, edit effort, track, variety, pace, jump)
   finding
 }
 

@@ -5,6 +5,7 @@
 part proofs/learning
 
 import ./chains { is_forward_jump, items_on, visits_anchors }
+import ./choosing_varied
 import ./courses { is_whole }
 import ./effort { Finding, spend }
 import ./obstacles { Obstacle, all_hold, crowding_out, obstacle_to, shortage }
@@ -14,7 +15,6 @@ import ./search { Course, Pace, cost_of_measuring, measure, stays_below }
 import ./timetable { Timetable }
 import ./track as tracks { Stop, is_tie, last_tied, repeats_only_across_legs }
 import ./variety as varieties { Variety }
-import ./varying
 import ./walks { is_bounded, is_chain_of, may_land }
 import ./windows { Window, are_windows, windows_on }
 
@@ -360,7 +360,7 @@ fn Search.sources(
     prove may_arrive(rival[step], to, at, @limit, @course, @timetable, track, jump)
     prove is_bounded(rival, @limits, @course, jump)
     prove @limits[rival[step]][step] < @limit
-    prove varying.is_varied_along(rival, track, @course.steps, variety)
+    prove choosing_varied.is_varied_along(rival, track, @course.steps, variety)
   }
 
   spend(edit effort, sources.size * (@course.steps + cost_of_measuring))

@@ -207,7 +207,7 @@ spec fn is_justified_skip(
       and items_in(settled.chain).has(item)
       and has_no_filling(items_in(settled.chain), skipped, item_count, request, variety, distance)
     :out_of_filling_effort => true
-    else => skips.is_at_fault(refusal, skipped, request, item_count)
+    else => replacing.is_at_fault(refusal, skipped, request, item_count)
   }
 }
 

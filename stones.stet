@@ -3,7 +3,7 @@
 
 pub module
 
-part promises, varied, skipping, proofs/stones, proofs/varied, proofs/skipping
+part promises, plan_varied, plan_skipping, proofs/stones, proofs/plan_varied, proofs/plan_skipping
 
 import ./advice
 import ./chains {
@@ -11,24 +11,24 @@ import ./chains {
   is_rising, items_on, visits_anchors,
 }
 import ./choosing
+import ./choosing_varied
 import ./filling
 import ./forward { is_forward_chain, is_route, keeps_fixed_order, legs_are_apart, nothing_ties }
 import ./layout
 import ./legs
+import ./replacing
 import ./request as requests
 import ./search { BadJump, Chain, largest_jump, stays_below, stays_within }
 import ./sharing { Outcome }
-import ./skips
 import ./swapping
 import ./track as tracks { Stop }
 import ./variety as varieties
-import ./varying
 
 pub type Request = requests.Request
 pub type Refusal = requests.Refusal
 pub type Variety = varieties.Variety
 pub type VarietyRefusal = varieties.VarietyRefusal
-pub type SkipRefusal = skips.SkipRefusal
+pub type SkipRefusal = replacing.SkipRefusal
 pub type Substitute = advice.Substitute
 pub type Gap = advice.Gap
 

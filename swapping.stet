@@ -4,11 +4,11 @@ part proofs/swapping
 
 import ./advice
 import ./chains { is_chain, is_forward_jump, items_on, visits_anchors }
+import ./choosing_varied { is_varied_along }
 import ./legs
 import ./search { largest_jump }
 import ./track { Stop, is_in_legs }
 import ./variety { Variety }
-import ./varying { is_varied_along }
 
 // Returns the chain with this step's best substitute in its place, if it has any.
 internal fn with_best_substitute(

@@ -4,10 +4,10 @@
 part proofs/windows
 
 import ./chains { is_chain, visits_anchors }
+import ./choosing_varied { is_varied_along }
 import ./orders
 import ./track as tracks { Stop }
 import ./variety { Variety }
-import ./varying { is_varied_along }
 
 // A varied chain can only land on a position from one of these steps to the other.
 pub data Window { earliest: Int, latest: Int }

@@ -111,7 +111,7 @@ fn plan_varied_from_track(
     every rival: List<Int> {
       every theirs: List<Int> {
         if forward.lies_at(rival, theirs, track)
-            and varying.is_varied_along(theirs, track, request.steps, variety) {
+            and choosing_varied.is_varied_along(theirs, track, request.steps, variety) {
           has_jump_of(result.lower_bound, rival, distance)
         }
       }
@@ -155,7 +155,7 @@ fn plan_varied_along(
 
   claim if succeeds {
     every theirs: List<Int> {
-      if varying.is_varied_along(theirs, track, request.steps, variety) {
+      if choosing_varied.is_varied_along(theirs, track, request.steps, variety) {
         has_jump_of(result.lower_bound, theirs, jump)
       }
     }
@@ -175,7 +175,7 @@ fn plan_varied_along(
 
   var positions = free.chain.positions, lower_bound = free.lower_bound
   if not variety.allows(tracks.items_at(positions, track)) {
-    varied = varying.choose(lower_bound, track, request, variety, jump)
+    varied = choosing_varied.choose(lower_bound, track, request, variety, jump)
     (positions, lower_bound) = (varied.positions, varied.lower_bound)
 
     // If the effort ran out, a single swap may still do better.
@@ -184,14 +184,14 @@ fn plan_varied_along(
     }
   }
 
-  prove varying.is_varied_along(positions, track, request.steps, variety)
+  prove choosing_varied.is_varied_along(positions, track, request.steps, variety)
   prove lower_bound >= 0.0
-    and varying.bounds_varied(lower_bound, track, request.steps, variety, jump)
+    and choosing_varied.bounds_varied(lower_bound, track, request.steps, variety, jump)
   chain = Chain { positions, largest_jump: largest_jump(positions, jump) }
   found = describe(chain, lower_bound, [], track, request, variety, jump)
   proof follower_stays_varied(found.chain, chain.positions, track, request.steps, variety)
   prove every theirs: List<Int> {
-    if varying.is_varied_along(theirs, track, request.steps, variety) {
+    if choosing_varied.is_varied_along(theirs, track, request.steps, variety) {
       has_jump_of(lower_bound, theirs, jump)
     }
   } by {

@@ -35,7 +35,7 @@ spec fn has_no_filling_along(
   opaque
 
   every theirs: List<Int> {
-    if varying.is_varied_along(theirs, track, steps, variety) {
+    if choosing_varied.is_varied_along(theirs, track, steps, variety) {
       not filling.fills(items_on(theirs, track), chain, skipped)
     }
   }

@@ -152,7 +152,7 @@ fn skip_in(
   }
 
   if skipped.is_empty() { return settled }
-  skips.check(skipped, request, item_count)
+  replacing.check(skipped, request, item_count)
 
   // Laying out the track again costs little beside the search along it.
   track = track_for(item_count, request, distance)
@@ -223,7 +223,7 @@ fn skip_along(
 
   prove items_on(chosen, track) == items_in(settled.chain)
   proof chains_are_measured(track, request.steps, jump)
-  positions = skips.replace_all(chosen, skipped, request.sharing_effort, track, variety, jump)
+  positions = replacing.replace_all(chosen, skipped, request.sharing_effort, track, variety, jump)
   chain = Chain { positions, largest_jump: largest_jump(positions, jump) }
   found = describe(chain, settled.lower_bound, skipped, track, request, variety, jump)
   proof follower_stays_varied(found.chain, chain.positions, track, request.steps, variety)

@@ -1,13 +1,13 @@
 // Replaces the skipped items in a finished chain, and leaves the rest where they are.
 
 import ./chains { items_on }
+import ./choosing_varied { is_varied_along }
 import ./filling { can_fill, is_filling }
 import ./request { Request }
 import ./search { stays_below }
 import ./swapping { with_best_substitute }
 import ./track { Stop, is_in_legs }
 import ./variety { Variety }
-import ./varying { is_varied_along }
 
 // These aren't cases of Refusal, so that a program that skips nothing needn't match them.
 pub type SkipRefusal =
