@@ -3,8 +3,9 @@
 
 part proofs/chains
 
-import ./search
+import ./search { stays_below }
 import ./track { Stop, has_ends, is_tie }
+import ./variety { Variety }
 
 // These positions go from one end of the track to the other in this many steps. They only go back
 // to a tied stop, pass no anchor by, and repeat no item.
@@ -24,6 +25,11 @@ pub spec fn is_forward_jump(from: Int, to: Int, track: [Stop]) -> Bool {
 // The same as is_chain, but it never goes back.
 pub spec fn is_ordered_chain(positions: [Int], track: [Stop], steps: Int) -> Bool {
   is_ordered(positions, track, steps) and repeats_nothing(positions, track)
+}
+
+// The same as is_chain, but it also keeps the limits on variety.
+pub spec fn is_varied_chain(positions: [Int], track: [Stop], steps: Int, variety: Variety) -> Bool {
+  is_chain(positions, track, steps) and variety.is_varied(items_on(positions, track))
 }
 
 pub spec fn is_ordered(positions: [Int], track: [Stop], steps: Int) -> Bool {
@@ -93,4 +99,41 @@ pub spec fn items_on(positions: [Int], track: [Stop]) -> [Int] {
   }
 
   positions.map(position => if 0 <= position < track.size { track[position].item } else { 0 })
+}
+
+// No chain has a largest jump below the bound, in whatever order it takes ties.
+pub spec fn bounds_chains(
+  bound: F64,
+  track: [Stop],
+  steps: Int,
+  jump: pure fn(Int, Int) -> F64,
+) -> Bool {
+  bound >= 0.0 and every rival: List<Int> {
+    if is_chain(rival, track, steps) { not stays_below(rival, bound, jump) }
+  }
+}
+
+// No ordered chain has a largest jump below the bound.
+pub spec fn bounds_ordered_chains(
+  bound: F64,
+  track: [Stop],
+  steps: Int,
+  jump: pure fn(Int, Int) -> F64,
+) -> Bool {
+  every rival: List<Int> {
+    if is_ordered_chain(rival, track, steps) { not stays_below(rival, bound, jump) }
+  }
+}
+
+// No varied chain has a largest jump below the bound.
+pub spec fn bounds_varied_chains(
+  bound: F64,
+  track: [Stop],
+  steps: Int,
+  variety: Variety,
+  jump: pure fn(Int, Int) -> F64,
+) -> Bool {
+  every rival: List<Int> {
+    if is_varied_chain(rival, track, steps, variety) { not stays_below(rival, bound, jump) }
+  }
 }

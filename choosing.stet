@@ -1,6 +1,8 @@
 // Chooses the chain along a track, by running the searches in turn.
 
-import ./chains { are_ties_measured, is_chain, is_measured, is_ordered_chain }
+import ./chains {
+  are_ties_measured, bounds_chains, bounds_ordered_chains, is_chain, is_measured, is_ordered_chain,
+}
 import ./legs
 import ./pace { pace_of }
 import ./reordering
@@ -80,9 +82,9 @@ pub spec fn is_smoothest(
 ) -> Bool {
   is_described(found, track, steps, jump)
     and are_ties_measured(track, jump)
-    and reordering.is_bound(found.lower_bound, track, steps, jump)
+    and bounds_chains(found.lower_bound, track, steps, jump)
     and if track.all_distinct(stop => stop.item) {
-      bounds_ordered(found.chain.largest_jump, track, steps, jump)
+      bounds_ordered_chains(found.chain.largest_jump, track, steps, jump)
         and (found.lower_bound == found.chain.largest_jump or has_ties(track))
     }
 }
@@ -98,7 +100,7 @@ spec fn is_smoothest_in_order(
   is_described(found, track, steps, jump)
     and is_ordered_chain(found.chain.positions, track, steps)
     and sharing.hold_every_chain(found.sharings, track, steps)
-    and bounds_ordered(found.lower_bound, track, steps, jump)
+    and bounds_ordered_chains(found.lower_bound, track, steps, jump)
     and (found.lower_bound == found.chain.largest_jump or not track.all_distinct(stop => stop.item))
 }
 
@@ -114,15 +116,4 @@ spec fn is_described(
     and not stays_below(found.chain.positions, found.chain.largest_jump, jump)
     and is_measured(track, jump)
     and 0.0 <= found.lower_bound <= found.chain.largest_jump
-}
-
-spec fn bounds_ordered(
-  bound: F64,
-  track: [Stop],
-  steps: Int,
-  jump: pure fn(Int, Int) -> F64,
-) -> Bool {
-  every rival: List<Int> {
-    if is_ordered_chain(rival, track, steps) { not stays_below(rival, bound, jump) }
-  }
 }

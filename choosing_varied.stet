@@ -1,13 +1,13 @@
 // Chooses a varied chain, when the one that would be chosen without limits isn't.
 
-import ./chains { is_chain, items_on }
+import ./chains { bounds_varied_chains, is_varied_chain }
 import ./courses { roles_on, whole_course }
 import ./effort { Finding, lend }
-import ./learning { Search, is_bound, is_varied_chain, spaced, suits }
+import ./learning { Search, bounds_solutions, is_solution, spaced, suits }
 import ./pace { pace_of }
 import ./prices { Prices }
 import ./request { Request }
-import ./search { Course, Pace, Role, largest_jump, stays_below }
+import ./search { Course, Pace, Role, largest_jump }
 import ./steadying
 import ./timetable { Timetable, always_open }
 import ./track as tracks { Stop, has_ends, repeats_only_across_legs }
@@ -32,18 +32,18 @@ internal fn choose(
     variety.makes_sense()
 
   claim if succeeds {
-    is_varied_along(result.positions, track, request.steps, variety)
+    is_varied_chain(result.positions, track, request.steps, variety)
   }
 
   claim if succeeds and floor >= 0.0 { result.lower_bound >= 0.0 }
-  claim if succeeds and bounds_varied(floor, track, request.steps, variety, jump) {
-    bounds_varied(result.lower_bound, track, request.steps, variety, jump)
+  claim if succeeds and bounds_varied_chains(floor, track, request.steps, variety, jump) {
+    bounds_varied_chains(result.lower_bound, track, request.steps, variety, jump)
   }
 
   claim if fails refusal {
     refusal is :out_of_effort
       or (refusal is :no_varied_chain
-        and bounds_varied(F64.infinity(), track, request.steps, variety, jump))
+        and bounds_varied_chains(F64.infinity(), track, request.steps, variety, jump))
   }
 
   claim terminates
@@ -53,8 +53,8 @@ internal fn choose(
   whole = whole_course(track, request.steps)
   pace = pace_of(track, request.steps, jump)
   prove every rival: List<Int> {
-    is_varied_along(rival, track, request.steps, variety)
-      == is_varied_chain(rival, whole, always_open, track, variety)
+    is_varied_chain(rival, track, request.steps, variety)
+      == is_solution(rival, whole, always_open, track, variety)
   }
 
   var effort = request.sharing_effort
@@ -66,10 +66,10 @@ internal fn choose(
     :gave_up => fail :out_of_effort
   }
 
-  prove if bounds_varied(floor, track, request.steps, variety, jump) {
-    bounds_varied(lower_bound, track, request.steps, variety, jump)
+  prove if bounds_varied_chains(floor, track, request.steps, variety, jump) {
+    bounds_varied_chains(lower_bound, track, request.steps, variety, jump)
   } by {
-    prove is_bound(floor, whole, always_open, track, variety, jump)
+    prove bounds_solutions(floor, whole, always_open, track, variety, jump)
   }
 
   // That let each leg jump as far as the whole chain does. If one needn't, the steps are shared out
@@ -77,7 +77,7 @@ internal fn choose(
   while not request.waypoints.is_empty()
       and smooth_legs(edit positions, whole, edit effort, track, variety, pace, jump) {
     decreases effort
-    invariant is_varied_along(positions, track, request.steps, variety)
+    invariant is_varied_chain(positions, track, request.steps, variety)
 
     limits = steadying.largest_by_leg(positions, track, jump)
     even_out(edit positions, whole, always_open, edit effort, track, variety, pace, (from, to) => {
@@ -105,16 +105,16 @@ internal fn best_on(
   proved require suits(course, track, variety)
 
   claim if result.0 is :found(positions) {
-    is_varied_chain(positions, course, timetable, track, variety)
+    is_solution(positions, course, timetable, track, variety)
   }
 
   claim if result.0 is :impossible {
-    is_bound(F64.infinity(), course, timetable, track, variety, jump)
+    bounds_solutions(F64.infinity(), course, timetable, track, variety, jump)
   }
 
   claim if floor >= 0.0 { result.1 >= 0.0 }
-  claim if is_bound(floor, course, timetable, track, variety, jump) {
-    is_bound(result.1, course, timetable, track, variety, jump)
+  claim if bounds_solutions(floor, course, timetable, track, variety, jump) {
+    bounds_solutions(result.1, course, timetable, track, variety, jump)
   }
 
   claim terminates
@@ -145,11 +145,11 @@ fn find_any(
     and identical(search.timetable, (old search).timetable)
     and search.limit == (old search).limit
   claim if result is :found(positions) {
-    is_varied_chain(positions, search.course, search.timetable, track, variety)
+    is_solution(positions, search.course, search.timetable, track, variety)
   }
 
   claim if result is :impossible {
-    is_bound(search.limit, search.course, search.timetable, track, variety, jump)
+    bounds_solutions(search.limit, search.course, search.timetable, track, variety, jump)
   }
 
   claim terminates
@@ -175,9 +175,9 @@ fn smooth_legs(
   jump: pure fn(Int, Int) -> F64,
 ) -> Bool {
   proved require suits(whole, track, variety),
-    is_varied_along(positions, track, whole.steps, variety)
+    is_varied_chain(positions, track, whole.steps, variety)
 
-  claim is_varied_along(positions, track, whole.steps, variety)
+  claim is_varied_chain(positions, track, whole.steps, variety)
   claim effort + (if result { 1 } else { 0 }) <= old effort
   claim terminates
 
@@ -187,7 +187,7 @@ fn smooth_legs(
   var leg = 0, unsettled = legs
   while unsettled > 0 and effort > 0 {
     decreases (effort, unsettled)
-    invariant is_varied_along(positions, track, whole.steps, variety)
+    invariant is_varied_chain(positions, track, whole.steps, variety)
     invariant effort + (if positions != held { 1 } else { 0 }) <= old effort
 
     has_changed = reroute(edit positions, leg, whole, edit effort, track, variety, pace, jump)
@@ -211,9 +211,9 @@ fn reroute(
   jump: pure fn(Int, Int) -> F64,
 ) -> Bool {
   proved require suits(whole, track, variety),
-    is_varied_along(positions, track, whole.steps, variety)
+    is_varied_chain(positions, track, whole.steps, variety)
 
-  claim is_varied_along(positions, track, whole.steps, variety)
+  claim is_varied_chain(positions, track, whole.steps, variety)
   claim effort + (if result { 1 } else { 0 }) <= old effort
   claim terminates
 
@@ -272,14 +272,21 @@ fn lower(
 ) -> F64 {
   proved require search.is_sound(track, variety, jump), search.knows_truly(track, variety, jump)
   proved require search.limit == F64.infinity(),
-    is_varied_along(positions, track, search.course.steps, variety)
+    is_varied_chain(positions, track, search.course.steps, variety)
 
-  claim is_varied_along(positions, track, (old search).course.steps, variety)
+  claim is_varied_chain(positions, track, (old search).course.steps, variety)
   claim positions == old positions
-    or is_varied_chain(positions, (old search).course, (old search).timetable, track, variety)
+    or is_solution(positions, (old search).course, (old search).timetable, track, variety)
   claim if floor >= 0.0 { result >= 0.0 }
-  claim if is_bound(floor, (old search).course, (old search).timetable, track, variety, jump) {
-    is_bound(result, (old search).course, (old search).timetable, track, variety, jump)
+  claim if bounds_solutions(
+    floor,
+    (old search).course,
+    (old search).timetable,
+    track,
+    variety,
+    jump,
+  ) {
+    bounds_solutions(result, (old search).course, (old search).timetable, track, variety, jump)
   }
 
   claim effort + (if positions != old positions { 1 } else { 0 }) <= old effort
@@ -295,8 +302,8 @@ fn lower(
       decreases lent
       invariant search.is_sound(track, variety, jump) and search.knows_truly(track, variety, jump)
       invariant identical(search.course, course) and identical(search.timetable, timetable)
-      invariant is_varied_along(positions, track, course.steps, variety)
-      invariant positions == before or is_varied_chain(positions, course, timetable, track, variety)
+      invariant is_varied_chain(positions, track, course.steps, variety)
+      invariant positions == before or is_solution(positions, course, timetable, track, variety)
       invariant lent + (if positions != before { 1 } else { 0 }) <= given
 
       match search.find(edit lent, track, variety, jump) {
@@ -325,10 +332,10 @@ fn even_out(
   jump: pure fn(Int, Int) -> F64,
 ) {
   proved require suits(course, track, variety),
-    is_varied_along(positions, track, course.steps, variety)
+    is_varied_chain(positions, track, course.steps, variety)
 
-  claim is_varied_along(positions, track, course.steps, variety)
-  claim positions == old positions or is_varied_chain(positions, course, timetable, track, variety)
+  claim is_varied_chain(positions, track, course.steps, variety)
+  claim positions == old positions or is_solution(positions, course, timetable, track, variety)
   claim effort + (if positions != old positions { 1 } else { 0 }) <= old effort
   claim terminates
 
@@ -346,30 +353,12 @@ fn even_out(
       decreases lent
       invariant search.is_sound(track, variety, jump)
       invariant identical(search.course, course) and identical(search.timetable, timetable)
-      invariant is_varied_along(positions, track, course.steps, variety)
-      invariant positions == before or is_varied_chain(positions, course, timetable, track, variety)
+      invariant is_varied_chain(positions, track, course.steps, variety)
+      invariant positions == before or is_solution(positions, course, timetable, track, variety)
       invariant lent + (if positions != before { 1 } else { 0 }) <= given
 
       positions = evener
       search.budget = prices.of_chain(positions, jump)
     }
   })
-}
-
-// The claims are written in these terms.
-
-pub spec fn is_varied_along(positions: [Int], track: [Stop], steps: Int, variety: Variety) -> Bool {
-  is_chain(positions, track, steps) and variety.is_varied(items_on(positions, track))
-}
-
-pub spec fn bounds_varied(
-  bound: F64,
-  track: [Stop],
-  steps: Int,
-  variety: Variety,
-  jump: pure fn(Int, Int) -> F64,
-) -> Bool {
-  every rival: List<Int> {
-    if is_varied_along(rival, track, steps, variety) { not stays_below(rival, bound, jump) }
-  }
 }

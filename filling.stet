@@ -3,11 +3,10 @@
 
 part proofs/filling
 
-import ./chains { is_chain, items_on, visits_anchors }
-import ./choosing_varied { is_varied_along }
+import ./chains { is_chain, is_varied_chain, items_on, visits_anchors }
 import ./courses { is_whole, roles_on }
 import ./effort { Finding }
-import ./learning { is_varied_chain }
+import ./learning { is_solution }
 import ./orders
 import ./pace { pace_of }
 import ./search { Course, stays_below }
@@ -15,6 +14,7 @@ import ./timetable { Timetable }
 import ./track { Stop, are_tied, items_at, repeats_only_across_legs }
 import ./variety as varieties { Variety }
 import ./walks { is_chain_of }
+import ./choosing_varied
 
 // Looks for the smoothest filling, and then the evenest and the steadiest.
 internal fn fill(
@@ -46,7 +46,7 @@ internal fn fill(
   timetable = Timetable { shut }
   prove every rival: List<Int> {
     is_filling(rival, chosen, skipped, track, variety)
-      == is_varied_chain(rival, course, timetable, track, variety)
+      == is_solution(rival, course, timetable, track, variety)
   } by {
     fillings_are_on_course(rival, course, timetable, chosen, skipped, track, variety, loose)
   }
@@ -163,7 +163,7 @@ pub spec fn can_fill(chosen: [Int], skipped: [Int], track: [Stop], variety: Vari
   chosen.size >= 2
     and repeats_only_across_legs(track)
     and variety.makes_sense()
-    and is_varied_along(chosen, track, chosen.size - 1, variety)
+    and is_varied_chain(chosen, track, chosen.size - 1, variety)
     and keeps_anchors(skipped, track)
 }
 
@@ -178,7 +178,7 @@ pub spec fn is_filling(
   track: [Stop],
   variety: Variety,
 ) -> Bool {
-  is_varied_along(positions, track, chosen.size - 1, variety)
+  is_varied_chain(positions, track, chosen.size - 1, variety)
     and fills(items_on(positions, track), items_on(chosen, track), skipped)
 }
 

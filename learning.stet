@@ -4,8 +4,7 @@
 
 part proofs/learning
 
-import ./chains { is_forward_jump, items_on, visits_anchors }
-import ./choosing_varied
+import ./chains { is_forward_jump, is_varied_chain, items_on, visits_anchors }
 import ./courses { is_whole }
 import ./effort { Finding, spend }
 import ./obstacles { Obstacle, all_hold, crowding_out, obstacle_to, shortage }
@@ -77,7 +76,7 @@ internal fn Search.new(
   limits =
     walks.limits_of(course, timetable, limit, track, (a, b) => spaced(a, b, track, variety, jump))
   prove every rival: List<Int> {
-    if is_varied_chain(rival, course, timetable, track, variety) {
+    if is_solution(rival, course, timetable, track, variety) {
       is_bounded(rival, limits, course, jump)
     }
   } by {
@@ -115,14 +114,14 @@ internal fn Search.find(
   claim @is_sound(track, variety, jump) and effort <= old effort
   claim identical(self, Search { ..old self, lessons: @lessons, contested: @contested })
   claim if result is :found(positions) {
-    is_varied_chain(positions, @course, @timetable, track, variety)
+    is_solution(positions, @course, @timetable, track, variety)
       and stays_below(positions, @limit, jump)
       and effort < old effort
   }
 
   claim if (old self).knows_truly(track, variety, jump) { @knows_truly(track, variety, jump) }
   claim if (old self).knows_truly(track, variety, jump) and result is :impossible {
-    is_bound(@limit, @course, @timetable, track, variety, jump)
+    bounds_solutions(@limit, @course, @timetable, track, variety, jump)
   }
 
   claim terminates
@@ -236,7 +235,7 @@ fn Search.land(
   anchors = @anchors.filter(anchor => anchor < position).map(anchor => track[anchor].item)
   if crowding_out(anchors, rest, variety) is some(obstacle) {
     prove every rival: List<Int> {
-      if is_varied_chain(rival, @course, @timetable, track, variety) {
+      if is_solution(rival, @course, @timetable, track, variety) {
         not meets(rival, position, at, [obstacle], at, track, variety)
       }
     } by {
@@ -262,7 +261,7 @@ fn Search.land(
 
     blamed = shortage(needed, stops, rest, variety) else continue
     prove every rival: List<Int> {
-      if is_varied_chain(rival, @course, @timetable, track, variety) {
+      if is_solution(rival, @course, @timetable, track, variety) {
         not meets(rival, position, at, blamed, at, track, variety)
       }
     } by {
@@ -360,7 +359,7 @@ fn Search.sources(
     prove may_arrive(rival[step], to, at, @limit, @course, @timetable, track, jump)
     prove is_bounded(rival, @limits, @course, jump)
     prove @limits[rival[step]][step] < @limit
-    prove choosing_varied.is_varied_along(rival, track, @course.steps, variety)
+    prove is_varied_chain(rival, track, @course.steps, variety)
   }
 
   spend(edit effort, sources.size * (@course.steps + cost_of_measuring))
@@ -479,7 +478,8 @@ pub spec fn suits(course: Course, track: [Stop], variety: Variety) -> Bool {
     and variety.makes_sense()
 }
 
-pub spec fn is_varied_chain(
+// A solution is a varied chain that keeps to the course and the timetable.
+pub spec fn is_solution(
   positions: [Int],
   course: Course,
   timetable: Timetable,
@@ -491,8 +491,8 @@ pub spec fn is_varied_chain(
     and variety.is_varied(items_on(positions, track))
 }
 
-// No varied chain beats this.
-pub spec fn is_bound(
+// No solution has a largest jump below the bound.
+pub spec fn bounds_solutions(
   bound: F64,
   course: Course,
   timetable: Timetable,
@@ -501,9 +501,7 @@ pub spec fn is_bound(
   jump: pure fn(Int, Int) -> F64,
 ) -> Bool {
   every rival: List<Int> {
-    if is_varied_chain(rival, course, timetable, track, variety) {
-      not stays_below(rival, bound, jump)
-    }
+    if is_solution(rival, course, timetable, track, variety) { not stays_below(rival, bound, jump) }
   }
 }
 

@@ -111,7 +111,7 @@ fn plan_varied_from_track(
     every rival: List<Int> {
       every theirs: List<Int> {
         if forward.lies_at(rival, theirs, track)
-            and choosing_varied.is_varied_along(theirs, track, request.steps, variety) {
+            and is_varied_chain(theirs, track, request.steps, variety) {
           has_jump_of(result.lower_bound, rival, distance)
         }
       }
@@ -155,7 +155,7 @@ fn plan_varied_along(
 
   claim if succeeds {
     every theirs: List<Int> {
-      if choosing_varied.is_varied_along(theirs, track, request.steps, variety) {
+      if is_varied_chain(theirs, track, request.steps, variety) {
         has_jump_of(result.lower_bound, theirs, jump)
       }
     }
@@ -184,14 +184,14 @@ fn plan_varied_along(
     }
   }
 
-  prove choosing_varied.is_varied_along(positions, track, request.steps, variety)
+  prove is_varied_chain(positions, track, request.steps, variety)
   prove lower_bound >= 0.0
-    and choosing_varied.bounds_varied(lower_bound, track, request.steps, variety, jump)
+    and bounds_varied_chains(lower_bound, track, request.steps, variety, jump)
   chain = Chain { positions, largest_jump: largest_jump(positions, jump) }
   found = describe(chain, lower_bound, [], track, request, variety, jump)
   proof follower_stays_varied(found.chain, chain.positions, track, request.steps, variety)
   prove every theirs: List<Int> {
-    if choosing_varied.is_varied_along(theirs, track, request.steps, variety) {
+    if is_varied_chain(theirs, track, request.steps, variety) {
       has_jump_of(lower_bound, theirs, jump)
     }
   } by {

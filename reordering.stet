@@ -2,7 +2,7 @@
 // the track's own order, and leaves that alone unless another order does better.
 
 import ./backtracking { Attempt }
-import ./chains { are_ties_measured, is_chain }
+import ./chains { are_ties_measured, bounds_chains, is_chain }
 import ./effort { Share, lend }
 import ./legs
 import ./search { BadJump, Chain, Pace, largest_jump, stays_below }
@@ -23,7 +23,7 @@ internal fn improve(
   proved require repeats_only_across_legs(track), can_improve(ordered, track, jump)
 
   claim if succeeds { is_no_worse(result.chain, ordered.chain, track, jump) }
-  claim if succeeds { is_bound(result.lower_bound, track, steps, jump) }
+  claim if succeeds { bounds_chains(result.lower_bound, track, steps, jump) }
   claim if succeeds { are_ties_measured(track, jump) }
   claim if fails bad { bad.is_real(track.size, jump) }
   claim terminates
@@ -86,7 +86,7 @@ fn beat_whole(
   proved require can_improve(ordered, track, jump)
 
   claim if result.chain is some(chain) { is_below(chain, ordered.lower_bound, track, steps, jump) }
-  claim is_bound(result.lower_bound, track, steps, jump)
+  claim bounds_chains(result.lower_bound, track, steps, jump)
   claim effort <= old effort
 
   var best = Attempt { chain: none, lower_bound: ordered.lower_bound }, limit = ordered.lower_bound
@@ -208,18 +208,6 @@ pub spec fn is_no_worse(
   chain.largest_jump <= before.largest_jump
     and (identical(chain, before)
       or steadying.is_finished(chain, before.positions.size, track, jump))
-}
-
-// No chain beats this, in whatever order it takes ties.
-pub spec fn is_bound(
-  bound: F64,
-  track: [Stop],
-  steps: Int,
-  jump: pure fn(Int, Int) -> F64,
-) -> Bool {
-  bound >= 0.0 and every rival: List<Int> {
-    if is_chain(rival, track, steps) { not stays_below(rival, bound, jump) }
-  }
 }
 
 spec fn is_below(

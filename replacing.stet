@@ -1,7 +1,6 @@
 // Replaces the skipped items in a finished chain, and leaves the rest where they are.
 
-import ./chains { items_on }
-import ./choosing_varied { is_varied_along }
+import ./chains { is_varied_chain, items_on }
 import ./filling { can_fill, is_filling }
 import ./request { Request }
 import ./search { stays_below }
@@ -84,10 +83,10 @@ fn replace_in_turn(
   variety: Variety,
   jump: pure fn(Int, Int) -> F64,
 ) -> List<Int> fails SkipRefusal {
-  proved require is_in_legs(track), is_varied_along(chosen, track, chosen.size - 1, variety)
+  proved require is_in_legs(track), is_varied_chain(chosen, track, chosen.size - 1, variety)
 
   claim if succeeds {
-    is_varied_along(result, track, chosen.size - 1, variety)
+    is_varied_chain(result, track, chosen.size - 1, variety)
       and is_replaced(result, chosen.size, chosen, skipped, track)
   }
 
@@ -97,7 +96,7 @@ fn replace_in_turn(
 
   var positions = copy chosen
   for step, position in chosen {
-    invariant is_varied_along(positions, track, chosen.size - 1, variety)
+    invariant is_varied_chain(positions, track, chosen.size - 1, variety)
     invariant is_replaced(positions, step, chosen, skipped, track)
 
     item = track[position].item

@@ -7,8 +7,8 @@ part promises, plan_varied, plan_skipping, proofs/stones, proofs/plan_varied, pr
 
 import ./advice
 import ./chains {
-  are_ties_measured, is_chain, is_forward, is_forward_jump, is_measured, is_ordered_chain,
-  is_rising, items_on, visits_anchors,
+  are_ties_measured, bounds_varied_chains, is_chain, is_forward, is_forward_jump, is_measured,
+  is_ordered_chain, is_rising, is_varied_chain, items_on, visits_anchors,
 }
 import ./choosing
 import ./choosing_varied

@@ -3,8 +3,7 @@
 part proofs/swapping
 
 import ./advice
-import ./chains { is_chain, is_forward_jump, items_on, visits_anchors }
-import ./choosing_varied { is_varied_along }
+import ./chains { is_chain, is_forward_jump, is_varied_chain, items_on, visits_anchors }
 import ./legs
 import ./search { largest_jump }
 import ./track { Stop, is_in_legs }
@@ -19,10 +18,10 @@ internal fn with_best_substitute(
   variety: Variety,
   jump: pure fn(Int, Int) -> F64,
 ) -> List<Int>? {
-  proved require is_in_legs(track), is_varied_along(positions, track, positions.size - 1, variety)
+  proved require is_in_legs(track), is_varied_chain(positions, track, positions.size - 1, variety)
 
   claim if result is some(swapped) {
-    is_varied_along(swapped, track, positions.size - 1, variety)
+    is_varied_chain(swapped, track, positions.size - 1, variety)
       and 0 <= step < positions.size
       and swapped == positions.with_item_at(step, swapped[step])
       and not skipped.has(track[swapped[step]].item)
@@ -45,14 +44,14 @@ internal fn lower(
 ) {
   spec steps = (old positions).size - 1
 
-  proved require is_in_legs(track), is_varied_along(positions, track, steps, variety)
+  proved require is_in_legs(track), is_varied_chain(positions, track, steps, variety)
 
-  claim is_varied_along(positions, track, steps, variety)
+  claim is_varied_chain(positions, track, steps, variety)
   claim terminates
 
   while lowered_once(positions, track, variety, jump) is some(lowered) {
     decreases legs.order_of(largest_jump(positions, jump))
-    invariant is_varied_along(positions, track, steps, variety)
+    invariant is_varied_chain(positions, track, steps, variety)
 
     positions = lowered
   }
@@ -65,9 +64,9 @@ fn lowered_once(
   variety: Variety,
   jump: pure fn(Int, Int) -> F64,
 ) -> List<Int>? {
-  proved require is_in_legs(track), is_varied_along(positions, track, positions.size - 1, variety)
+  proved require is_in_legs(track), is_varied_chain(positions, track, positions.size - 1, variety)
 
-  claim if result is some(swapped) { is_varied_along(swapped, track, positions.size - 1, variety) }
+  claim if result is some(swapped) { is_varied_chain(swapped, track, positions.size - 1, variety) }
   claim if result is some(swapped) { largest_jump(swapped, jump) < largest_jump(positions, jump) }
 
   largest = largest_jump(positions, jump)

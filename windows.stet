@@ -3,8 +3,7 @@
 
 part proofs/windows
 
-import ./chains { is_chain, visits_anchors }
-import ./choosing_varied { is_varied_along }
+import ./chains { is_chain, is_varied_chain, visits_anchors }
 import ./orders
 import ./track as tracks { Stop }
 import ./variety { Variety }
@@ -25,14 +24,14 @@ pub fn windows_on(track: [Stop], steps: Size, variety: Variety) -> List<Window> 
 // Says whether there are too few steps, or too few stops, to keep the anchors apart.
 pub fn are_anchors_crowded(track: [Stop], steps: Size, variety: Variety) -> Bool {
   claim if result {
-    every rival: List<Int> { not is_varied_along(rival, track, steps, variety) }
+    every rival: List<Int> { not is_varied_chain(rival, track, steps, variety) }
   }
 
   anchors = tracks.anchors_on(track)
   for last in anchors {
     for first in anchors {
       if first < last and last - first < fewest_steps(first, last, track, steps, variety) {
-        prove every rival: List<Int> { not is_varied_along(rival, track, steps, variety) } by {
+        prove every rival: List<Int> { not is_varied_chain(rival, track, steps, variety) } by {
           anchors_have_stops_between(first, last, rival, track, steps, variety)
         }
 
@@ -48,7 +47,7 @@ pub fn are_anchors_crowded(track: [Stop], steps: Size, variety: Variety) -> Bool
 // Returns a step for each position, before which no varied chain lands there.
 fn earliest_steps(track: [Stop], steps: Size, variety: Variety) -> List<Int> {
   claim result.size == track.size and every rival: List<Int> {
-    if is_varied_along(rival, track, steps, variety) {
+    if is_varied_chain(rival, track, steps, variety) {
       every step, position in rival { result[position] <= step }
     }
   }
@@ -75,7 +74,7 @@ fn earliest_steps(track: [Stop], steps: Size, variety: Variety) -> List<Int> {
 // Returns a step for each position, after which no varied chain lands there.
 fn latest_steps(track: [Stop], steps: Size, variety: Variety) -> List<Int> {
   claim result.size == track.size and every rival: List<Int> {
-    if is_varied_along(rival, track, steps, variety) {
+    if is_varied_chain(rival, track, steps, variety) {
       every step, position in rival { step <= result[position] }
     }
   }
@@ -109,7 +108,7 @@ fn fewest_steps(a: Int, b: Int, track: [Stop], steps: Size, variety: Variety) ->
 
 pub spec fn are_windows(windows: [Window], track: [Stop], steps: Int, variety: Variety) -> Bool {
   windows.size == track.size and every rival: List<Int> {
-    if is_varied_along(rival, track, steps, variety) {
+    if is_varied_chain(rival, track, steps, variety) {
       every step, position in rival { windows[position].has(step) }
     }
   }

@@ -134,10 +134,10 @@ proof fn fillings_are_on_course(
   }
 
   claim if is_filling(rival, chosen, skipped, track, variety) {
-    is_varied_chain(rival, course, timetable, track, variety)
+    is_solution(rival, course, timetable, track, variety)
   }
 
-  claim if is_varied_chain(rival, course, timetable, track, variety) {
+  claim if is_solution(rival, course, timetable, track, variety) {
     is_filling(rival, chosen, skipped, track, variety)
   }
 
@@ -147,7 +147,7 @@ proof fn fillings_are_on_course(
     }
   }
 
-  if is_varied_chain(rival, course, timetable, track, variety) {
+  if is_solution(rival, course, timetable, track, variety) {
     prove every step in 1..course.steps { not timetable.shut[rival[step]][step] }
   }
 }

@@ -12,7 +12,7 @@ spec fn is_rival(
   variety: Variety,
   jump: pure fn(Int, Int) -> F64,
 ) -> Bool {
-  is_varied_chain(rival, course, timetable, track, variety) and stays_below(rival, limit, jump)
+  is_solution(rival, course, timetable, track, variety) and stays_below(rival, limit, jump)
 }
 
 // No varied chain beats the limits, and they only let one set out from the start.
@@ -32,7 +32,7 @@ spec fn are_bounds(
         and every bound in row { bound >= 0.0 }
     })
     and every rival: List<Int> {
-      if is_varied_chain(rival, course, timetable, track, variety) {
+      if is_solution(rival, course, timetable, track, variety) {
         is_bounded(rival, limits, course, jump)
       }
     }
@@ -190,7 +190,7 @@ proof fn spacing_keeps_bounds(
   variety: Variety,
   jump: pure fn(Int, Int) -> F64,
 ) {
-  require is_varied_chain(rival, course, timetable, track, variety), is_whole(course, track)
+  require is_solution(rival, course, timetable, track, variety), is_whole(course, track)
 
   claim if is_bounded(rival, limits, course, (a, b) => spaced(a, b, track, variety, jump)) {
     is_bounded(rival, limits, course, jump)
@@ -208,7 +208,7 @@ proof fn rival_is_sound(
   track: [Stop],
   variety: Variety,
 ) {
-  require is_varied_chain(rival, course, timetable, track, variety), is_whole(course, track)
+  require is_solution(rival, course, timetable, track, variety), is_whole(course, track)
 
   claim obstacles.is_sound(items_on(rival, track), variety)
 }
@@ -268,7 +268,7 @@ proof fn excuse_is_true(
 
   prove every rival: List<Int> {
     every obstacle in lesson.obstacles {
-      if is_varied_chain(rival, search.course, search.timetable, track, variety)
+      if is_solution(rival, search.course, search.timetable, track, variety)
           and 0 <= step < rival.size
           and obstacle.bars(items_on(rival, track)[step], variety) {
         not obstacle.holds(items_on(rival, track), step + 1, variety)

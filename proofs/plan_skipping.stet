@@ -35,7 +35,7 @@ spec fn has_no_filling_along(
   opaque
 
   every theirs: List<Int> {
-    if choosing_varied.is_varied_along(theirs, track, steps, variety) {
+    if is_varied_chain(theirs, track, steps, variety) {
       not filling.fills(items_on(theirs, track), chain, skipped)
     }
   }

@@ -27,7 +27,7 @@ spec fn is_justified_along(
 ) -> Bool {
   match refusal {
     :no_varied_chain => every theirs: List<Int> {
-      not choosing_varied.is_varied_along(theirs, track, request.steps, variety)
+      not is_varied_chain(theirs, track, request.steps, variety)
     }
     :out_of_effort => true
     else => variety.is_at_fault(refusal, request, item_count)
@@ -81,7 +81,7 @@ proof fn rivals_are_on_track(
     if variety.is_varied(rival) and is_forward_chain(rival, item_count, request, distance) {
       any theirs: List<Int> {
         forward.lies_at(rival, theirs, track)
-          and choosing_varied.is_varied_along(theirs, track, request.steps, variety)
+          and is_varied_chain(theirs, track, request.steps, variety)
       }
     }
   } by {

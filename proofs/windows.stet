@@ -11,7 +11,7 @@ spec fn is_earliest(
 ) -> Bool {
   every rival: List<Int> {
     every step in 0..rival.size {
-      if is_varied_along(rival, track, steps, variety) and rival[step] == position {
+      if is_varied_chain(rival, track, steps, variety) and rival[step] == position {
         earliest <= step
       }
     }
@@ -21,7 +21,7 @@ spec fn is_earliest(
 spec fn is_latest(latest: Int, position: Int, track: [Stop], steps: Int, variety: Variety) -> Bool {
   every rival: List<Int> {
     every step in 0..rival.size {
-      if is_varied_along(rival, track, steps, variety) and rival[step] == position {
+      if is_varied_chain(rival, track, steps, variety) and rival[step] == position {
         step <= latest
       }
     }
@@ -37,7 +37,7 @@ proof fn has_left_anchor(
   steps: Size,
   variety: Variety,
 ) {
-  require is_varied_along(rival, track, steps, variety), 0 <= step <= steps
+  require is_varied_chain(rival, track, steps, variety), 0 <= step <= steps
   require 0 <= anchor < rival[step], track[anchor].is_anchor
 
   claim any earlier in 0..step {
@@ -64,7 +64,7 @@ proof fn follows_anchor(
 
   prove every rival: List<Int> {
     every step in 0..rival.size {
-      if is_varied_along(rival, track, steps, variety) and rival[step] == position { later <= step }
+      if is_varied_chain(rival, track, steps, variety) and rival[step] == position { later <= step }
     }
   } by {
     has_left_anchor(anchor, step, rival, track, steps, variety)
@@ -80,7 +80,7 @@ proof fn will_reach_anchor(
   steps: Size,
   variety: Variety,
 ) {
-  require is_varied_along(rival, track, steps, variety), 0 <= step <= steps
+  require is_varied_chain(rival, track, steps, variety), 0 <= step <= steps
   require rival[step] < anchor < track.size, track[anchor].is_anchor
 
   claim any later in step + 1..steps + 1 {
@@ -110,7 +110,7 @@ proof fn precedes_anchor(
 
   prove every rival: List<Int> {
     every step in 0..rival.size {
-      if is_varied_along(rival, track, steps, variety) and rival[step] == position {
+      if is_varied_chain(rival, track, steps, variety) and rival[step] == position {
         step <= sooner
       }
     }
@@ -143,7 +143,7 @@ proof fn anchors_have_stops_between(
   steps: Size,
   variety: Variety,
 ) {
-  require is_varied_along(rival, track, steps, variety)
+  require is_varied_chain(rival, track, steps, variety)
   require 0 <= first < last < track.size, track[first].is_anchor, track[last].is_anchor
 
   claim last - first >= fewest_steps(first, last, track, steps, variety)
