@@ -55,7 +55,7 @@ pub fn substitutes(
   }
 
   items = items_at(positions, track)
-  taken = taken_by(items, skipped)
+  taken = unavailable_items(items, skipped)
   List.filled_by(positions.size, step => {
     substitutes_at(step, positions, items, taken, track, limit, variety, jump)
   })
@@ -81,13 +81,22 @@ internal fn best_substitute(
   }
 
   items = items_at(positions, track)
-  ranked = substitutes_at(step, positions, items, taken_by(items, skipped), track, 1, variety, jump)
+  ranked = substitutes_at(
+    step,
+    positions,
+    items,
+    unavailable_items(items, skipped),
+    track,
+    1,
+    variety,
+    jump,
+  )
   best = try ranked.first()
   position_of(best.item, track[positions[step + 1]].leg, track)
 }
 
 // Returns the items that aren't spare.
-fn taken_by(chain: [Int], skipped: [Int]) -> Set<Int> {
+fn unavailable_items(chain: [Int], skipped: [Int]) -> Set<Int> {
   var taken = Set.of(chain)
   taken.extend(skipped)
   taken
@@ -164,7 +173,7 @@ pub fn widest_gap(
   }
 
   items = items_at(positions, track)
-  taken = taken_by(items, skipped)
+  taken = unavailable_items(items, skipped)
   spares = List.filled_by(track.size, at => at).filter(at => not taken.has(track[at].item))
   gaps = List.filled_by(positions.size - 1, after => {
     (from, to) = (positions[after], positions[after + 1])

@@ -3,7 +3,7 @@
 import ./chains { bounds_varied_chains, is_varied_chain }
 import ./courses { roles_on, whole_course }
 import ./effort { Finding, lend }
-import ./learning { Search, bounds_solutions, is_solution, spaced, suits }
+import ./learning { Search, bounds_solutions, is_solution, spaced, can_search }
 import ./pace { pace_of }
 import ./prices { Prices }
 import ./request { Request }
@@ -102,7 +102,7 @@ internal fn best_on(
   pace: Pace,
   jump: pure fn(Int, Int) -> F64,
 ) -> (Finding, F64) {
-  proved require suits(course, track, variety)
+  proved require can_search(course, track, variety)
 
   claim if result.0 is :found(positions) {
     is_solution(positions, course, timetable, track, variety)
@@ -124,7 +124,8 @@ internal fn best_on(
   :found(first) = finding else return (finding, floor)
 
   var positions = first
-  lower_bound = lower(edit positions, floor, edit search, edit effort, track, variety, jump)
+  lower_bound =
+    lower_by_search(edit positions, floor, edit search, edit effort, track, variety, jump)
   even_out(edit positions, course, timetable, edit effort, track, variety, pace, jump)
   (:found(positions), lower_bound)
 }
@@ -174,7 +175,7 @@ fn smooth_legs(
   pace: Pace,
   jump: pure fn(Int, Int) -> F64,
 ) -> Bool {
-  proved require suits(whole, track, variety),
+  proved require can_search(whole, track, variety),
     is_varied_chain(positions, track, whole.steps, variety)
 
   claim is_varied_chain(positions, track, whole.steps, variety)
@@ -210,7 +211,7 @@ fn reroute(
   pace: Pace,
   jump: pure fn(Int, Int) -> F64,
 ) -> Bool {
-  proved require suits(whole, track, variety),
+  proved require can_search(whole, track, variety),
     is_varied_chain(positions, track, whole.steps, variety)
 
   claim is_varied_chain(positions, track, whole.steps, variety)
@@ -223,7 +224,7 @@ fn reroute(
     on_leg(from, to, leg, held, track, jump)
   })
 
-  _ = lower(edit positions, 0.0, edit search, edit effort, track, variety, (from, to) => {
+  _ = lower_by_search(edit positions, 0.0, edit search, edit effort, track, variety, (from, to) => {
     on_leg(from, to, leg, held, track, jump)
   })
 
@@ -261,7 +262,7 @@ fn on_leg(
 
 // Lowers a chain's largest jump as far as the floor, with up to half of the effort. Returns a lower
 // bound, which the chain meets unless that ran out.
-fn lower(
+fn lower_by_search(
   edit positions: List<Int>,
   floor: F64,
   edit search: Search,
@@ -331,7 +332,7 @@ fn even_out(
   pace: Pace,
   jump: pure fn(Int, Int) -> F64,
 ) {
-  proved require suits(course, track, variety),
+  proved require can_search(course, track, variety),
     is_varied_chain(positions, track, course.steps, variety)
 
   claim is_varied_chain(positions, track, course.steps, variety)

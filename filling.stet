@@ -164,10 +164,10 @@ pub spec fn can_fill(chosen: [Int], skipped: [Int], track: [Stop], variety: Vari
     and repeats_only_across_legs(track)
     and variety.makes_sense()
     and is_varied_chain(chosen, track, chosen.size - 1, variety)
-    and keeps_anchors(skipped, track)
+    and skips_no_anchor(skipped, track)
 }
 
-pub spec fn keeps_anchors(skipped: [Int], track: [Stop]) -> Bool {
+pub spec fn skips_no_anchor(skipped: [Int], track: [Stop]) -> Bool {
   every stop in track { not (stop.is_anchor and skipped.has(stop.item)) }
 }
 

@@ -66,7 +66,7 @@ internal fn Search.new(
   pace: Pace,
   jump: pure fn(Int, Int) -> F64,
 ) -> Search {
-  proved require suits(course, track, variety), limit >= 0.0
+  proved require can_search(course, track, variety), limit >= 0.0
 
   claim result.is_sound(track, variety, jump) and result.knows_truly(track, variety, jump)
   claim identical(result.course, course) and identical(result.timetable, timetable)
@@ -471,7 +471,7 @@ fn last_repeat(items: [Int]) -> Int? {
 
 // The claims are written in these terms.
 
-pub spec fn suits(course: Course, track: [Stop], variety: Variety) -> Bool {
+pub spec fn can_search(course: Course, track: [Stop], variety: Variety) -> Bool {
   is_whole(course, track)
     and course.steps >= 1
     and repeats_only_across_legs(track)
@@ -511,7 +511,7 @@ pub spec fn Search.is_sound(
   variety: Variety,
   jump: pure fn(Int, Int) -> F64,
 ) -> Bool {
-  suits(@course, track, variety)
+  can_search(@course, track, variety)
     and @limit >= 0.0
     and are_anchors(@anchors, track)
     and are_windows(@windows, track, @course.steps, variety)

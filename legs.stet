@@ -214,7 +214,7 @@ fn best_in_own_order(
   claim if fails bad { bad.is_real(track.size, jump) }
   claim terminates
 
-  order = orders.taken_by(leg, track)
+  order = orders.own_order(leg, track)
   found = best_chain(course, pace, (from, to) => jump(order[from], order[to])) catch bad {
     fail orders.restore_bad(bad, order)
   }

@@ -12,7 +12,7 @@ import ./track { Stop, is_tie, repeats_only_across_legs }
 
 // Returns the track's order, except that the chain's own stops trade places to come as it takes
 // them. In that order, the chain is at its own positions, sorted.
-internal fn taken_by(positions: [Int], track: [Stop]) -> List<Int> {
+internal fn own_order(positions: [Int], track: [Stop]) -> List<Int> {
   proved require moves_forward(positions, track), repeats_nothing(positions, track)
 
   claim is_order(result, track)

@@ -197,7 +197,7 @@ fn skip_along(
   }
 
   proved require variety.makes_sense(), variety.is_varied(items_in(settled.chain))
-  proved require tracks.repeats_only_across_legs(track), filling.keeps_anchors(skipped, track)
+  proved require tracks.repeats_only_across_legs(track), filling.skips_no_anchor(skipped, track)
 
   claim if succeeds {
     describes_chain(result, track, request, jump) and reports_largest_jump(result)

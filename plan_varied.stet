@@ -99,7 +99,7 @@ fn plan_varied_from_track(
   variety: Variety,
   distance: pure fn(Int, Int) -> F64,
 ) -> Plan fails Refusal | VarietyRefusal {
-  proved require suits(track, request), tracks.is_in_legs(track)
+  proved require can_plan_along(track, request), tracks.is_in_legs(track)
 
   claim if succeeds { is_well_varied(result, track, item_count, request, variety) }
   claim if succeeds { measures_jumps(track, distance) }
@@ -147,7 +147,7 @@ fn plan_varied_along(
   variety: Variety,
   jump: pure fn(Int, Int) -> F64,
 ) -> Plan {
-  proved require suits(track, request), tracks.is_in_legs(track)
+  proved require can_plan_along(track, request), tracks.is_in_legs(track)
 
   claim if succeeds { is_well_varied(result, track, item_count, request, variety) }
   claim if succeeds { describes_chain(result, track, request, jump) }
@@ -180,7 +180,7 @@ fn plan_varied_along(
 
     // If the effort ran out, a single swap may still do better.
     if lower_bound < largest_jump(positions, jump) {
-      swapping.lower(edit positions, track, variety, jump)
+      swapping.lower_by_swaps(edit positions, track, variety, jump)
     }
   }
 

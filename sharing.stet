@@ -6,7 +6,7 @@ part proofs/sharing
 import ./chains {
   is_chain, is_measured, is_ordered, is_ordered_chain, is_same_item, repeats_nothing,
 }
-import ./courses { whole_course }
+import ./courses { is_whole, whole_course }
 import ./search { Chain, Course, Pace, best_chain, cost_of_measuring, stays_below, stays_within }
 import ./track { Stop, has_ends, repeats_only_across_legs }
 
@@ -62,7 +62,7 @@ internal fn share_out(
 
   whole = whole_course(track, steps)
   ideal = solve(whole, pace, jump)
-  prove keeps_anchors(whole, track, steps)
+  prove is_sharing(whole, track, steps)
   prove every rival: List<Int> {
     if is_ordered_chain(rival, track, steps) { whole.allows(rival) }
   }
@@ -89,7 +89,7 @@ internal fn share_out(
       and stays_within(best.positions, best.largest_jump, jump)
     invariant best.largest_jump >= 0.0
     invariant every open in branches {
-      keeps_anchors(open.course, track, steps) and is_bounded(open, jump)
+      is_sharing(open.course, track, steps) and is_bounded(open, jump)
     }
 
     invariant every rival: List<Int> {
@@ -98,7 +98,7 @@ internal fn share_out(
       }
     }
 
-    invariant every course in ruled_out { keeps_anchors(course, track, steps) }
+    invariant every course in ruled_out { is_sharing(course, track, steps) }
     invariant every rival: List<Int> {
       if is_chain(rival, track, steps) { is_held(rival, ruled_out) or is_pending(rival, branches) }
     }
@@ -214,7 +214,7 @@ fn settle_greedily(
   pace: Pace?,
   jump: pure fn(Int, Int) -> F64,
 ) -> Chain {
-  proved require repeats_only_across_legs(track), keeps_anchors(whole, track, whole.steps)
+  proved require repeats_only_across_legs(track), is_sharing(whole, track, whole.steps)
   proved require is_ordered(ideal.positions, track, whole.steps),
     stays_within(ideal.positions, ideal.largest_jump, jump),
     ideal.largest_jump >= 0.0
@@ -232,7 +232,7 @@ fn settle_greedily(
   var course = whole, chain = ideal
   loop {
     decreases open_count(course)
-    invariant keeps_anchors(course, track, whole.steps)
+    invariant is_sharing(course, track, whole.steps)
     invariant is_open(chain.positions, course)
     invariant is_ordered(chain.positions, track, whole.steps)
       and stays_within(chain.positions, chain.largest_jump, jump)
@@ -242,7 +242,7 @@ fn settle_greedily(
     if contests.is_empty() { return chain }
     spec before = course
     for at, contest in contests {
-      invariant keeps_anchors(course, track, whole.steps)
+      invariant is_sharing(course, track, whole.steps)
       invariant if at == 0 {
         course.roles == before.roles
       } else {
@@ -256,7 +256,7 @@ fn settle_greedily(
       spec earlier = course
       spec closed = if keeper == contest.keeper { contest.loser } else { contest.keeper }
       for position, stop in track {
-        invariant keeps_anchors(course, track, whole.steps)
+        invariant is_sharing(course, track, whole.steps)
         invariant open_count(course) <= open_count(earlier)
         invariant every later in position..track.size {
           course.roles[later] == earlier.roles[later]
@@ -332,7 +332,7 @@ fn need(positions: [Int], step: Int, jump: pure fn(Int, Int) -> F64) -> F64 {
 // The claims are written in these terms.
 
 pub spec fn hold_every_chain(sharings: [Course], track: [Stop], steps: Int) -> Bool {
-  (every course in sharings { keeps_anchors(course, track, steps) }) and every rival: List<Int> {
+  (every course in sharings { is_sharing(course, track, steps) }) and every rival: List<Int> {
     if is_chain(rival, track, steps) { is_held(rival, sharings) }
   }
 }

@@ -85,7 +85,7 @@ fn share_again(
 
   claim if fails bad { bad.is_real(track.size, jump) }
 
-  order = orders.taken_by(positions, track)
+  order = orders.own_order(positions, track)
   arranged = orders.arrange(track, order)
   shared = sharing.share_steadily(
     positions.sorted(),
@@ -194,7 +194,7 @@ fn best_within_legs(
   claim if fails bad { bad.is_real(track.size, jump) }
 
   limits = largest_by_leg(positions, track, jump)
-  order = orders.taken_by(positions, track)
+  order = orders.own_order(positions, track)
   arranged = orders.arrange(track, order)
   best = sharing.uncontested_ideal(
     arranged,

@@ -158,7 +158,7 @@ fn track_for(item_count: Size, request: Request, distance: pure fn(Int, Int) -> 
 // The claims here say what plan_along's do, in terms of items.
 fn plan_from_track(track: [Stop], request: Request, distance: pure fn(Int, Int) -> F64) -> Plan
     fails Refusal {
-  proved require suits(track, request)
+  proved require can_plan_along(track, request)
 
   claim if succeeds { is_well_formed(result, track, request) }
   claim if succeeds {
@@ -211,7 +211,7 @@ fn plan_from_track(track: [Stop], request: Request, distance: pure fn(Int, Int) 
 
 // From here on, jumps are between positions on the track.
 fn plan_along(track: [Stop], request: Request, jump: pure fn(Int, Int) -> F64) -> Plan {
-  proved require suits(track, request)
+  proved require can_plan_along(track, request)
 
   claim if succeeds { is_well_formed(result, track, request) }
   claim if succeeds { describes_chain(result, track, request, jump) }

@@ -36,7 +36,7 @@ internal fn with_best_substitute(
 }
 
 // Swaps in substitutes for as long as one lowers the chain's largest jump. That costs no effort.
-internal fn lower(
+internal fn lower_by_swaps(
   edit positions: List<Int>,
   track: [Stop],
   variety: Variety,

@@ -62,7 +62,7 @@ spec fn is_table(
 proof fn held_stop_stays(step: Int, rival: [Int], chosen: [Int], skipped: [Int], track: [Stop]) {
   spec steps = chosen.size - 1
 
-  require repeats_only_across_legs(track), keeps_anchors(skipped, track)
+  require repeats_only_across_legs(track), skips_no_anchor(skipped, track)
   require is_chain(chosen, track, steps), is_chain(rival, track, steps)
   require fills(items_on(rival, track), items_on(chosen, track), skipped)
   require 0 <= step <= steps, not skipped.has(track[chosen[step]].item)

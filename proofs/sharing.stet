@@ -2,14 +2,9 @@
 
 part of sharing
 
-// The course runs along the whole track, and requires just its anchors.
-spec fn keeps_anchors(course: Course, track: [Stop], steps: Int) -> Bool {
-  course.roles.size == track.size
-    and course.start == 0
-    and course.end == track.size - 1
-    and course.steps == steps
-    and track[course.end].is_anchor
-    and every position, stop in track { (course.roles[position] is :required) == stop.is_anchor }
+// A sharing is a course along the whole track, which may have some of its stops closed.
+spec fn is_sharing(course: Course, track: [Stop], steps: Int) -> Bool {
+  is_whole(course, track) and course.steps == steps
 }
 
 // Both stops are in the chain, and have the same item.
@@ -49,7 +44,7 @@ spec fn is_pending(rival: [Int], branches: [Branch]) -> Bool {
 }
 
 proof fn allowed_is_ordered(course: Course, track: [Stop], steps: Int, positions: [Int]) {
-  require keeps_anchors(course, track, steps), course.allows(positions)
+  require is_sharing(course, track, steps), course.allows(positions)
 
   claim is_ordered(positions, track, steps) and is_open(positions, course)
   claim every later in 0..positions.size {
@@ -68,9 +63,9 @@ proof fn split_covers(
   steps: Int,
 ) {
   require contest.keeper != contest.loser, is_same_item(contest.keeper, contest.loser, track)
-  require keeps_anchors(branch.course, track, steps),
-    keeps_anchors(first.course, track, steps),
-    keeps_anchors(second.course, track, steps)
+  require is_sharing(branch.course, track, steps),
+    is_sharing(first.course, track, steps),
+    is_sharing(second.course, track, steps)
   require first.course.roles == branch.course.roles.with_item_at(contest.keeper, :closed)
   require second.course.roles == branch.course.roles.with_item_at(contest.loser, :closed)
 

@@ -3,7 +3,7 @@
 part of stones
 
 // This is what the search needs to know of a track that's laid out for this request.
-spec fn suits(track: [Stop], request: Request) -> Bool {
+spec fn can_plan_along(track: [Stop], request: Request) -> Bool {
   request.steps >= 1
     and tracks.has_ends(track)
     and tracks.repeats_only_across_legs(track)
@@ -378,7 +378,7 @@ proof fn no_rival_is_better(
 ) {
   spec ours = chosen.chain.positions
 
-  require suits(track, request)
+  require can_plan_along(track, request)
   require choosing.is_smoothest(chosen, track, request.steps, jump)
   require request.waypoints.is_empty() or legs.has_best_legs(ours, ours.size, track, jump)
   require follows(found.chain, ours, track, request.steps), found.lower_bound == chosen.lower_bound
