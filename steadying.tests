@@ -3,6 +3,7 @@
 import ./layout
 import ./pace { pace_of }
 import ./request { Request }
+import ./tests/measures { square_between }
 
 // Steadies the chain through these points, which has waypoints at the given steps.
 fn steadied(chain: [(Int, Int)], spares: [(Int, Int)], waypoints: [Int]) -> List<(Int, Int)> {
@@ -27,9 +28,7 @@ fn steadied(chain: [(Int, Int)], spares: [(Int, Int)], waypoints: [Int]) -> List
   ).positions.map(position => row[position])
 }
 
-fn apart(a: (Int, Int), b: (Int, Int)) -> F64 {
-  F64((a.0 - b.0).pow(2) + (a.1 - b.1).pow(2)).sqrt()
-}
+fn apart(a: (Int, Int), b: (Int, Int)) -> F64 { F64(square_between(a, b)).sqrt() }
 
 // In the track's order, (6, 1) comes before (6, -2).
 const detour: List<(Int, Int)> = [

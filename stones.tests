@@ -1,14 +1,4 @@
-fn on_line(values: [Int], request: Request) -> Plan {
-  plan(values, request, (a, b) => F64((a - b).abs()))
-}
-
-fn in_plane(points: [(Int, Int)], request: Request) -> Plan {
-  plan(points, request, (a, b) => F64(a.0 - b.0).hypot(F64(a.1 - b.1)))
-}
-
-fn values_visited(values: [Int], request: Request) -> List<Int> {
-  on_line(values, request).indexes().map(item => values[item])
-}
+import ./tests/measures { difference, in_plane, on_line, values_visited }
 
 test "a chain is made from unsorted items" {
   found = on_line([70, 0, 100, 45, 10, 30, 95], Request { from: 1, to: 2, steps: 3 })
@@ -255,7 +245,7 @@ test "a bad distance is refused, and its items are named" {
   bad = each(-1.0, F64.nan(), F64.infinity())
   (from, to) = each((3, 0), (3, 1), (2, 0), (2, 1))
   expect plan_by_index(4, Request { from: 3, to: 0, steps: 2 }, (a, b) => {
-    if (a, b) == (from, to) { bad } else { F64((values[a] - values[b]).abs()) }
+    if (a, b) == (from, to) { bad } else { difference(values[a], values[b]) }
   }) fails :bad_distance(a, b) and (a, b) == (from, to)
 }
 
@@ -274,7 +264,7 @@ test "an excluded item is never measured" {
   request = Request { from: 0, to: 1, steps: 6, waypoints: each([], [8]), excluded: [4] }
   found = plan([0, 9, 2, 3, 4, 5, 6, 7, 10], request, (a, b) => {
     if a == 4 or b == 4 { panic("an excluded item was measured") }
-    F64((a - b).abs())
+    difference(a, b)
   })
 
   expect not found.indexes().has(4)

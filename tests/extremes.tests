@@ -2,9 +2,10 @@
 
 import random
 import stones {
-  Plan, Refusal, Request, SkipRefusal, Variety, VarietyRefusal, plan, plan_by_index,
+  Plan, Refusal, Request, SkipRefusal, Variety, VarietyRefusal, plan_by_index,
   plan_skipping_by_index, plan_varied_by_index,
 }
+import ./measures { on_line }
 import ./spaces { groups_of, is_varied }
 
 fn expect_sound(found: Plan, request: Request) {
@@ -181,7 +182,7 @@ fn as_distance(size: F64) -> F64 {
 test "the one even chain is found among a thousand items" {
   var values = List.filled_by(1_001, i => i), rng = random.new(1)
   rng.shuffle(edit values[1..1_000])
-  found = plan(values, Request { from: 0, to: 1_000, steps: 40 }, (a, b) => F64((a - b).abs()))
+  found = on_line(values, Request { from: 0, to: 1_000, steps: 40 })
   expect found.indexes().map(item => values[item]) == List.filled_by(41, step => 25 * step)
 }
 
@@ -195,7 +196,7 @@ test "a chain can zigzag through every item" {
     sharing_effort: 50_000_000,
   }
 
-  expect_sound(plan(values, request, (a, b) => F64((a - b).abs())), request)
+  expect_sound(on_line(values, request), request)
 }
 
 test "no substitute is smoother than its song, in playlists that rise and come back down" {
@@ -203,7 +204,7 @@ test "no substitute is smoother than its song, in playlists that rise and come b
     var rng = random.new(u64(seed))
     songs = List.filled_by(80, _ => rng.below(1_000)).sorted()
     request = Request { from: 0, to: 1, steps: 16, waypoints: [79], sharing_effort: 0 }
-    found = plan(songs, request, (a, b) => F64((a - b).abs()))
+    found = on_line(songs, request)
     expect_sound(found, request)
 
     // On a line, an item that makes a smaller jump with its neighbors also makes a smaller sum.

@@ -1,8 +1,7 @@
 // Shows the limits that README.md gives. On a line, an item is named by its number.
 
 import stones { Gap, Plan, Refusal, Request, plan, plan_skipping }
-
-fn difference(a: Int, b: Int) -> F64 { F64((a - b).abs()) }
+import ./measures { difference, square_between }
 
 fn chain_of(found: Plan, values: [Int]) -> List<Int> { found.indexes().map(item => values[item]) }
 
@@ -30,8 +29,6 @@ test "with decimal measures, the last bit of a jump can decide the gap" {
   expect tenths.indexes() == [0, 1, 2, 4]
   expect (tenths.gap.from, tenths.gap.to, tenths.gap.spare_items) == (2, 4, 1)
 }
-
-fn square_between(a: (Int, Int), b: (Int, Int)) -> Int { (a.0 - b.0).pow(2) + (a.1 - b.1).pow(2) }
 
 test "a distance that's worked out in F32 can lose an item that's level with an end" {
   (points, request) = ([(1, 3), (1, 5), (5, 3)], Request { from: 0, to: 2, steps: 2 })

@@ -2,12 +2,12 @@
 
 import random
 import stones { Gap, Plan, Request, Variety }
+import ./measures { ample_effort }
 import ./spaces {
   Space, anchor_steps, anchors_of, eligible, groups_of, is_varied, jumps_of, largest_jump, plan_in,
   roughness, rows_of, unsteadiness,
 }
 
-const ample_effort = 1_000_000_000
 const no_limits = Variety { groups: [] }
 
 // Returns the chains of every length that take each leg's items in the order of its row.

@@ -1,11 +1,10 @@
 // Plans on a line that skip some items. An item is named by its number.
 
 import stones { Plan, Refusal, Request, SkipRefusal, plan, plan_skipping }
+import ./measures { difference }
 
 const tempos: List<Int> = [0, 10, 13, 20, 22, 26, 30, 37, 40, 43, 50]
 const five_steps = Request { from: 0, to: 10, steps: 5 }
-
-fn difference(a: Int, b: Int) -> F64 { F64((a - b).abs()) }
 
 fn index_of(value: Int, values: [Int]) -> Int { values.find(value) else panic("it's listed") }
 

@@ -6,6 +6,7 @@ import stones {
   Plan, Request, SkipRefusal, Variety, plan_skipping_by_index, plan_varied_by_index,
   plan_varied_skipping_by_index,
 }
+import ./measures { ample_effort }
 import ./model {
   Column, Coordinate, Point, Square, WaypointCount, expect_described, expect_forward, expect_gap,
   expect_substitutes, is_better, line, plane, ranked_substitutes,
@@ -13,8 +14,6 @@ import ./model {
 import ./spaces {
   Space, anchors_of, groups_of, is_varied, largest_jump, plan_in, roughness, rows_of,
 }
-
-const ample_effort = 1_000_000_000
 
 // Once the chain is chosen, a skipped item is as good as excluded.
 fn excluding(request: Request, skipped: [Int]) -> Request {

@@ -3,6 +3,7 @@
 
 import random
 import stones { Plan, Request, Variety, VarietyRefusal, plan_varied }
+import ./measures { difference }
 
 data Drawn { values: List<Int>, groups: List<Int?>, request: Request }
 
@@ -28,9 +29,7 @@ fn draw(edit rng: random.Rng) -> Drawn {
 }
 
 fn Drawn.plan(self, spacing: Int = 0, cap: Int? = none) -> Plan {
-  plan_varied(@values, @request, Variety { groups: @groups, spacing, cap }, (a, b) => {
-    F64((a - b).abs())
-  })
+  plan_varied(@values, @request, Variety { groups: @groups, spacing, cap }, difference)
 }
 
 test "a wide spacing is settled, and is no rougher than cap 1" {

@@ -2,12 +2,7 @@
 
 import random
 import stones { Plan, Request, plan, plan_skipping }
-
-type Point = (Int, Int)
-
-fn in_plane(points: [Point], request: Request) -> Plan {
-  plan(points, request, (a, b) => F64(a.0 - b.0).hypot(F64(a.1 - b.1)))
-}
+import ./measures { Point, in_plane, on_line }
 
 fn visited(found: Plan, points: [Point]) -> List<Point> {
   found.indexes().map(item => points[item])
@@ -98,7 +93,7 @@ test "a course that has to share a scarce level is settled with little effort" {
   // There are far too many ways to order the duplicates, and none of them helps.
   levels = List.filled_by(80, item => [1, 2, 4, 5][item % 4]) + [3]
   request = Request { from: 0, to: 4, steps: 30, waypoints: [3], sharing_effort: 10_000_000 }
-  expect_settled(plan(levels, request, (a, b) => F64((a - b).abs())), "2.00")
+  expect_settled(on_line(levels, request), "2.00")
 }
 
 test "items that are exactly level tie, though their distances are rounded" {

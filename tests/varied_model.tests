@@ -3,6 +3,7 @@
 
 import random
 import stones { Plan, Refusal, Request, Variety, VarietyRefusal, plan_varied_by_index }
+import ./measures { ample_effort }
 import ./model {
   Column, Coordinate, Point, Square, WaypointCount, expect_described, expect_forward, expect_gap,
   expect_substitutes, has_smaller_leg, is_better, line, plane,
@@ -11,8 +12,6 @@ import ./spaces {
   Space, anchor_steps, anchors_of, eligible, groups_of, is_varied, largest_jump,
   lowering_substitutes, plan_in, roughness, rows_of,
 }
-
-const ample_effort = 1_000_000_000
 
 // Returns the varied forward chains of every length.
 fn every_chain(space: Space, request: Request, variety: Variety) -> List<List<Int>> {

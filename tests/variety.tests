@@ -6,6 +6,7 @@ import stones {
   Plan, Refusal, Request, SkipRefusal, Variety, VarietyRefusal, plan, plan_skipping, plan_varied,
   plan_varied_skipping,
 }
+import ./measures { difference }
 import ./spaces { groups_of, is_varied, lowering_substitutes }
 
 data Row { names: List<Text>, values: List<Int>, groups: List<Int?> }
@@ -20,8 +21,6 @@ fn row_of(listed: Str) -> Row {
 }
 
 const letters = ascii_set("ABCDEF")
-
-fn difference(a: Int, b: Int) -> F64 { F64((a - b).abs()) }
 
 fn Row.request(self, steps: Int) -> Request { Request { from: 0, to: @values.size - 1, steps } }
 
