@@ -5,7 +5,7 @@
 import random
 import ./layout
 import ./pace { pace_of }
-import ./tests/spaces { Space, anchor_steps, largest_jump, plan_in, roughness }
+import ./tests/spaces { Space, anchor_steps, largest_jump, plan_in, plane, roughness }
 
 fn unsteadied(space: Space, request: Request) -> List<Int> {
   track = layout.lay_out(space.squares.size, request, (from, to) => space.distance(from, to))
@@ -40,12 +40,6 @@ fn expect_paid_for(space: Space, request: Request, chain: [Int], before: [Int]) 
   if roughness(space, chain) > roughness(space, before) {
     (ours, theirs) = (largest_jumps(space, request, chain), largest_jumps(space, request, before))
     expect any leg in 0..ours.size { ours[leg] < theirs[leg] }
-  }
-}
-
-fn plane(points: [(Int, Int)]) -> Space {
-  Space {
-    squares: points.map(from => points.map(to => (from.0 - to.0).pow(2) + (from.1 - to.1).pow(2))),
   }
 }
 

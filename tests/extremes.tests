@@ -5,6 +5,7 @@ import stones {
   Plan, Refusal, Request, SkipRefusal, Variety, VarietyRefusal, plan_by_index,
   plan_skipping_by_index, plan_varied_by_index,
 }
+import ./drawn_spaces { WaypointCount, waypoints_of }
 import ./measures { on_line }
 import ./spaces { groups_of, is_varied }
 
@@ -30,10 +31,8 @@ table Magnitude | size: F64 {
   most          | 1.7976931348623157e308
 }
 
-type WaypointCount = Int where 0 <= it <= 3
-
 test "any table of distances gives a chain" (sizes: [[Magnitude; 8]; 8], count: WaypointCount) {
-  waypoints = List.filled_by(count, at => 2 + at)
+  waypoints = waypoints_of(count)
   for steps in count + 1..=8 {
     request = Request { from: 0, to: 1, steps, waypoints }
     found = plan_by_index(8, request, (from, to) => sizes[from][to].size) catch refusal {
@@ -52,7 +51,7 @@ test "any table of distances and any limits give a varied chain, or a refusal" (
   limits: (Int, Int?),
   sharing_effort: Size,
 ) {
-  waypoints = List.filled_by(count, at => 2 + at)
+  waypoints = waypoints_of(count)
   (spacing, cap) = each(limits, (1, limits.1), (0, some(1)))
   variety = Variety { groups: groups.list(), spacing, cap }
   for steps in count + 1..=8 {
@@ -76,7 +75,7 @@ test "any table of distances gives a chain without a skipped item, or a refusal"
   sizes: [[Magnitude; 8]; 8],
   count: WaypointCount,
 ) {
-  waypoints = List.filled_by(count, at => 2 + at)
+  waypoints = waypoints_of(count)
   for steps in count + 2..8 {
     request = Request { from: 0, to: 1, steps, waypoints }
     settled = plan_by_index(

@@ -2,10 +2,10 @@
 // the formula for progress and the order of ties as given. These tests know neither.
 
 import stones { Gap, Plan, Request, plan }
+import ./drawn_spaces { WaypointCount, waypoints_of }
 import ./spaces { anchors_of }
 
 type Level = Int where 0 <= it <= 9
-type WaypointCount = Int where 0 <= it <= 2
 
 // How large it feels to go up a level, and to go down one.
 type Weight = Int where 1 <= it <= 6
@@ -31,7 +31,7 @@ fn plans_through(levels: [Int], slope: Slope, waypoint_count: WaypointCount) -> 
 }
 
 fn route(waypoint_count: WaypointCount) -> Request {
-  waypoints = List.filled_by(waypoint_count, at => 2 + at)
+  waypoints = waypoints_of(waypoint_count)
   Request { from: 0, to: 1, steps: waypoint_count + 1, waypoints, max_substitutes: 99 }
 }
 

@@ -4,7 +4,7 @@
 import random
 import stones { Request }
 import ./spaces {
-  Space, anchor_steps, anchors_of, jumps_of, largest_jump, plan_in, roughness, rows_of,
+  Space, anchor_steps, anchors_of, jumps_of, largest_jump, plan_in, plane, roughness, rows_of,
   unsteadiness,
 }
 
@@ -118,8 +118,7 @@ fn expect_best_route(space: Space, edit rng: random.Rng) {
 test "long chains in a plane have the best legs" (seed: u64) {
   var rng = random.new(seed)
   points = List.filled_by(item_count, _ => (rng.below(16), rng.below(16)))
-  squares = points.map(from => points.map(to => (from.0 - to.0).pow(2) + (from.1 - to.1).pow(2)))
-  expect_best_route(Space { squares }, edit rng)
+  expect_best_route(plane(points), edit rng)
 }
 
 test "long graded courses have the best legs, however hard it is to go up" (seed: u64) {

@@ -2,10 +2,14 @@
 
 import random
 import stones { Gap, Plan, Request, Variety }
+import ./drawn_spaces {
+  Column, Coordinate, GridPoint, Square, WaypointCount, graded, in_columns, overlapping, scattered,
+  without_geometry,
+}
 import ./measures { ample_effort }
 import ./spaces {
   Space, anchor_steps, anchors_of, eligible, groups_of, is_varied, jumps_of, largest_jump, plan_in,
-  roughness, rows_of, unsteadiness,
+  plane, roughness, rows_of, unsteadiness,
 }
 
 const no_limits = Variety { groups: [] }
@@ -332,24 +336,13 @@ fn has_smoothest_legs(space: Space, request: Request, chain: [Int]) -> Bool {
   true
 }
 
-pub type Coordinate = Int where 0 <= it <= 5
-pub data Point { x: Coordinate, y: Coordinate }
-
-fn dot(origin: Point, a: Point, b: Point) -> Int {
+fn dot(origin: GridPoint, a: GridPoint, b: GridPoint) -> Int {
   (a.x - origin.x) * (b.x - origin.x) + (a.y - origin.y) * (b.y - origin.y)
 }
 
-pub fn plane(points: [Point]) -> Space {
-  Space { squares: points.map(from => points.map(to => dot(from, to, to))) }
+test "in a plane, the model's progress is where a point's shadow falls" (points: [GridPoint; 3]) {
+  expect scattered(points).along(0, 1, 2) == 2 * dot(points[0], points[1], points[2])
 }
-
-pub fn line(levels: [Coordinate]) -> Space { plane(levels.map(x => Point { x, y: 0 })) }
-
-test "in a plane, the model's progress is where a point's shadow falls" (points: [Point; 3]) {
-  expect plane(points).along(0, 1, 2) == 2 * dot(points[0], points[1], points[2])
-}
-
-pub type WaypointCount = Int where 0 <= it <= 3
 
 // Goes from item 0 to item 1, by way of the next few. The items are then numbered afresh, so that
 // any of them may be an endpoint, a waypoint or excluded.
@@ -372,51 +365,43 @@ fn expect_route(space: Space, waypoint_count: WaypointCount, excluded: [Int], se
 }
 
 test "it agrees with the model" (
-  points: [Point; 9],
+  points: [GridPoint; 9],
   count: WaypointCount,
   excludes: Bool,
   seed: u64,
 ) {
-  expect_route(plane(points), count, if excludes { [6] } else { [] }, seed)
+  expect_route(scattered(points), count, if excludes { [6] } else { [] }, seed)
 }
 
 // In 5 steps, reordering the first leg leads to a chain that's in the fixed order after all. A
 // steadier one with the same jumps is given up, as its first leg could be smaller.
 test "it agrees with the model when a lowered leg gives up a step" {
   points = [(3, 5), (5, 1), (3, 2), (2, 3), (2, 0), (0, 0), (3, 0), (0, 0), (3, 3)].list()
-  expect_route(plane(points.map(((x, y)) => Point { x, y })), 1, [], 0)
+  expect_route(plane(points), 1, [], 0)
 }
 
-// With its anchors in opposite corners, nearly every item is eligible for every leg.
 test "it agrees with the model when legs overlap" (
-  others: [Point; 6],
+  others: [GridPoint; 6],
   count: WaypointCount,
   seed: u64,
 ) {
-  corners: List<Point> = [Point { x: 0, y: 0 }, Point { x: 5, y: 5 }, Point { x: 5, y: 4 }]
-  expect_route(plane(corners + [Point { x: 1, y: 0 }] + others.list()), count, [], seed)
+  expect_route(overlapping(others), count, [], seed)
 }
 
-pub type Column = Int where 1 <= it <= 3
-
-// The first legs go straight across three columns and back, so nearly every item ties with another.
 test "it agrees with the model when different items tie" (
   others: [(Column, Coordinate); 6],
   count: WaypointCount,
   seed: u64,
 ) {
-  (near, far) = (Point { x: 0, y: 2 }, Point { x: 4, y: 2 })
-  anchors: List<Point> = if count == 0 { [near, far] } else { [near, near, far] }
-  expect_route(plane(anchors + others.list().map(((x, y)) => Point { x, y })), count, [], seed)
+  expect_route(in_columns(others, count), count, [], seed)
 }
 
-// On a line, items share levels and every jump is a whole number, so steadiness often decides.
 test "it agrees with the model on graded items" (
   levels: [Coordinate; 9],
   count: WaypointCount,
   seed: u64,
 ) {
-  expect_route(line(levels), count, [], seed)
+  expect_route(graded(levels), count, [], seed)
 }
 
 // The route never turns back and no item is level with a waypoint, so legs only compete for steps.
@@ -426,7 +411,7 @@ test "it agrees with the model when legs are apart" (
   seed: u64,
 ) {
   anchors: List<Coordinate> = [0, 5, turn]
-  expect_route(line(anchors + levels.list().filter(level => level != turn)), 1, [], seed)
+  expect_route(graded(anchors + levels.list().filter(level => level != turn)), 1, [], seed)
 }
 
 test "it agrees with the model when going up feels twice as large as going down" (
@@ -440,18 +425,10 @@ test "it agrees with the model when going up feels twice as large as going down"
   expect_route(Space { squares }, count, [], seed)
 }
 
-pub type Square = Int where 0 <= it <= 16
-
-// These distances differ by direction, and a way round is often shorter than the direct one. Legs
-// are made longer than the rest, so that most items are eligible for them.
 test "it agrees with the model on distances that follow no geometry" (
   drawn: [[Square; 9]; 9],
   count: WaypointCount,
   seed: u64,
 ) {
-  squares = List.filled_by(9, from => List.filled_by(9, to => {
-    drawn[from][to] + if max(from, to) < 2 + count { 9 } else { 0 }
-  }))
-
-  expect_route(Space { squares }, count, [8], seed)
+  expect_route(without_geometry(drawn, count), count, [8], seed)
 }

@@ -6,10 +6,13 @@ import stones {
   Plan, Request, SkipRefusal, Variety, plan_skipping_by_index, plan_varied_by_index,
   plan_varied_skipping_by_index,
 }
+import ./drawn_spaces {
+  Column, Coordinate, GridPoint, Square, WaypointCount, graded_end_to_end, in_columns, overlapping,
+  scattered, waypoints_of, without_geometry,
+}
 import ./measures { ample_effort }
 import ./model {
-  Column, Coordinate, Point, Square, WaypointCount, expect_described, expect_forward, expect_gap,
-  expect_substitutes, is_better, line, plane, ranked_substitutes,
+  expect_described, expect_forward, expect_gap, expect_substitutes, is_better, ranked_substitutes,
 }
 import ./spaces {
   Space, anchors_of, groups_of, is_varied, largest_jump, plan_in, roughness, rows_of,
@@ -183,7 +186,7 @@ fn expect_like_model(space: Space, waypoint_count: WaypointCount, seed: u64) {
       from: 0,
       to: 1,
       steps: waypoint_count + 1 + chosen_count,
-      waypoints: List.filled_by(waypoint_count, at => 2 + at),
+      waypoints: waypoints_of(waypoint_count),
       excluded: if rng.below(4) == 0 { [6] } else { [] },
       max_substitutes: rng.below(4),
       sharing_effort: [0, rng.below(5_000), 100_000, ample_effort][rng.below(4)],
@@ -194,17 +197,16 @@ fn expect_like_model(space: Space, waypoint_count: WaypointCount, seed: u64) {
   }
 }
 
-test "it agrees with the model" (points: [Point; 14], count: WaypointCount, seed: u64) {
-  expect_like_model(plane(points), count, seed)
+test "it agrees with the model" (points: [GridPoint; 14], count: WaypointCount, seed: u64) {
+  expect_like_model(scattered(points), count, seed)
 }
 
 test "it agrees with the model when legs overlap" (
-  others: [Point; 10],
+  others: [GridPoint; 10],
   count: WaypointCount,
   seed: u64,
 ) {
-  corners: List<Point> = [Point { x: 0, y: 0 }, Point { x: 5, y: 5 }, Point { x: 5, y: 4 }]
-  expect_like_model(plane(corners + [Point { x: 1, y: 0 }] + others.list()), count, seed)
+  expect_like_model(overlapping(others), count, seed)
 }
 
 test "it agrees with the model when different items tie" (
@@ -212,9 +214,7 @@ test "it agrees with the model when different items tie" (
   count: WaypointCount,
   seed: u64,
 ) {
-  (near, far) = (Point { x: 0, y: 2 }, Point { x: 4, y: 2 })
-  anchors: List<Point> = if count == 0 { [near, far] } else { [near, near, far] }
-  expect_like_model(plane(anchors + others.list().map(((x, y)) => Point { x, y })), count, seed)
+  expect_like_model(in_columns(others, count), count, seed)
 }
 
 test "it agrees with the model on graded items" (
@@ -222,8 +222,7 @@ test "it agrees with the model on graded items" (
   count: WaypointCount,
   seed: u64,
 ) {
-  ends: List<Coordinate> = [0, 5]
-  expect_like_model(line(ends + levels.list()), count, seed)
+  expect_like_model(graded_end_to_end(levels), count, seed)
 }
 
 test "it agrees with the model on distances that follow no geometry" (
@@ -231,9 +230,5 @@ test "it agrees with the model on distances that follow no geometry" (
   count: WaypointCount,
   seed: u64,
 ) {
-  squares = List.filled_by(12, from => List.filled_by(12, to => {
-    drawn[from][to] + if max(from, to) < 2 + count { 9 } else { 0 }
-  }))
-
-  expect_like_model(Space { squares }, count, seed)
+  expect_like_model(without_geometry(drawn, count), count, seed)
 }

@@ -2,9 +2,14 @@
 // number, so ties are common and a model can work out progress exactly.
 
 import stones { Plan, Request, Variety, plan_by_index }
+import ./measures { Point, square_between }
 
 // Holds the square of the distance from each item to each other one.
 pub data Space { squares: List<List<Int>> }
+
+pub fn plane(points: [Point]) -> Space {
+  Space { squares: points.map(from => points.map(to => square_between(from, to))) }
+}
 
 pub fn Space.distance(self, from: Int, to: Int) -> F64 { F64(@squares[from][to]).sqrt() }
 

@@ -3,14 +3,17 @@
 
 import random
 import stones { Plan, Refusal, Request, Variety, VarietyRefusal, plan_varied_by_index }
+import ./drawn_spaces {
+  Column, Coordinate, GridPoint, Square, WaypointCount, graded_end_to_end, in_columns, overlapping,
+  scattered, waypoints_of, without_geometry,
+}
 import ./measures { ample_effort }
 import ./model {
-  Column, Coordinate, Point, Square, WaypointCount, expect_described, expect_forward, expect_gap,
-  expect_substitutes, has_smaller_leg, is_better, line, plane,
+  expect_described, expect_forward, expect_gap, expect_substitutes, has_smaller_leg, is_better,
 }
 import ./spaces {
   Space, anchor_steps, anchors_of, eligible, groups_of, is_varied, largest_jump,
-  lowering_substitutes, plan_in, roughness, rows_of,
+  lowering_substitutes, plan_in, plane, roughness, rows_of,
 }
 
 // Returns the varied forward chains of every length.
@@ -175,7 +178,7 @@ fn expect_like_model(space: Space, waypoint_count: WaypointCount, seed: u64) {
     from: 0,
     to: 1,
     steps: 0,
-    waypoints: List.filled_by(waypoint_count, at => 2 + at),
+    waypoints: waypoints_of(waypoint_count),
     excluded: if rng.below(4) == 0 { [6] } else { [] },
     max_substitutes: 1 + rng.below(3),
   }
@@ -189,17 +192,16 @@ fn expect_like_model(space: Space, waypoint_count: WaypointCount, seed: u64) {
   }
 }
 
-test "it agrees with the model" (points: [Point; 9], count: WaypointCount, seed: u64) {
-  expect_like_model(plane(points), count, seed)
+test "it agrees with the model" (points: [GridPoint; 9], count: WaypointCount, seed: u64) {
+  expect_like_model(scattered(points), count, seed)
 }
 
 test "it agrees with the model when legs overlap" (
-  others: [Point; 6],
+  others: [GridPoint; 6],
   count: WaypointCount,
   seed: u64,
 ) {
-  corners: List<Point> = [Point { x: 0, y: 0 }, Point { x: 5, y: 5 }, Point { x: 5, y: 4 }]
-  expect_like_model(plane(corners + [Point { x: 1, y: 0 }] + others.list()), count, seed)
+  expect_like_model(overlapping(others), count, seed)
 }
 
 test "it agrees with the model when different items tie" (
@@ -207,9 +209,7 @@ test "it agrees with the model when different items tie" (
   count: WaypointCount,
   seed: u64,
 ) {
-  (near, far) = (Point { x: 0, y: 2 }, Point { x: 4, y: 2 })
-  anchors: List<Point> = if count == 0 { [near, far] } else { [near, near, far] }
-  expect_like_model(plane(anchors + others.list().map(((x, y)) => Point { x, y })), count, seed)
+  expect_like_model(in_columns(others, count), count, seed)
 }
 
 test "it agrees with the model on graded items" (
@@ -217,8 +217,7 @@ test "it agrees with the model on graded items" (
   count: WaypointCount,
   seed: u64,
 ) {
-  ends: List<Coordinate> = [0, 5]
-  expect_like_model(line(ends + levels.list()), count, seed)
+  expect_like_model(graded_end_to_end(levels), count, seed)
 }
 
 test "it agrees with the model on distances that follow no geometry" (
@@ -226,11 +225,7 @@ test "it agrees with the model on distances that follow no geometry" (
   count: WaypointCount,
   seed: u64,
 ) {
-  squares = List.filled_by(9, from => List.filled_by(9, to => {
-    drawn[from][to] + if max(from, to) < 2 + count { 9 } else { 0 }
-  }))
-
-  expect_like_model(Space { squares }, count, seed)
+  expect_like_model(without_geometry(drawn, count), count, seed)
 }
 
 // Returns the least sum of squares of any varied chain in the fixed order whose squares are within
@@ -261,10 +256,7 @@ fn least_roughness(space: Space, request: Request, variety: Variety, limit: Int)
 test "no chain in the fixed order is smoother or evener, among 30 items" {
   var rng = random.new(319 + each(0..12))  // The last of these has no varied chain.
   points = [(0, 15), (30, 15)] + List.filled_by(28, _ => (rng.below(31), rng.below(31)))
-  space = Space {
-    squares: points.map(a => points.map(b => (a.0 - b.0).pow(2) + (a.1 - b.1).pow(2))),
-  }
-
+  space = plane(points)
   request = Request { from: 0, to: 1, steps: 9 }
   variety = Variety {
     groups: points.map(_ => some(rng.below(4))),
