@@ -4,6 +4,7 @@
 part proofs/filling
 
 import ./chains { is_chain, is_varied_chain, items_on, visits_anchors }
+import ./choosing_varied
 import ./courses { is_whole, roles_on }
 import ./effort { Finding }
 import ./learning { is_solution }
@@ -14,7 +15,6 @@ import ./timetable { Timetable }
 import ./track { Stop, are_tied, items_at, repeats_only_across_legs }
 import ./variety as varieties { Variety }
 import ./walks { is_chain_of }
-import ./choosing_varied
 
 // Looks for the smoothest filling, and then the evenest and the steadiest.
 internal fn fill(

@@ -6,14 +6,14 @@ import stones {
   Plan, Request, SkipRefusal, Variety, plan_skipping_by_index, plan_varied_by_index,
   plan_varied_skipping_by_index,
 }
+import ./checks {
+  expect_described, expect_forward, expect_gap, expect_substitutes, is_better, ranked_substitutes,
+}
 import ./drawn_spaces {
   Column, Coordinate, GridPoint, Square, WaypointCount, graded_end_to_end, in_columns, overlapping,
   scattered, waypoints_of, without_geometry,
 }
 import ./measures { ample_effort }
-import ./model {
-  expect_described, expect_forward, expect_gap, expect_substitutes, is_better, ranked_substitutes,
-}
 import ./spaces {
   Space, anchors_of, groups_of, is_varied, largest_jump, plan_in, roughness, rows_of,
 }

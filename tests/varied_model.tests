@@ -3,14 +3,14 @@
 
 import random
 import stones { Plan, Refusal, Request, Variety, VarietyRefusal, plan_varied_by_index }
+import ./checks {
+  expect_described, expect_forward, expect_gap, expect_substitutes, has_smaller_leg, is_better,
+}
 import ./drawn_spaces {
   Column, Coordinate, GridPoint, Square, WaypointCount, graded_end_to_end, in_columns, overlapping,
   scattered, waypoints_of, without_geometry,
 }
 import ./measures { ample_effort }
-import ./model {
-  expect_described, expect_forward, expect_gap, expect_substitutes, has_smaller_leg, is_better,
-}
 import ./spaces {
   Space, anchor_steps, anchors_of, eligible, groups_of, is_varied, largest_jump,
   lowering_substitutes, plan_in, plane, roughness, rows_of,
