@@ -1,21 +1,19 @@
 // Shows the limits that README.md gives. On a line, an item is named by its number.
 
-import stones { Gap, Plan, Refusal, Request, plan, plan_skipping }
-import ./measures { difference, square_between }
-
-fn chain_of(found: Plan, values: [Int]) -> List<Int> { found.indexes().map(item => values[item]) }
+import stones { Gap, Refusal, Request, plan, plan_skipping }
+import ./measures { difference, square_between, values_in }
 
 test "skipping one more item can move an earlier replacement" {
   values: List<Int> = [0, 4, 10, 15, 20, 28, 30]
   request = Request { from: 0, to: 6, steps: 3 }
-  expect chain_of(plan(values, request, difference), values) == [0, 10, 20, 30]
+  expect values_in(plan(values, request, difference), values) == [0, 10, 20, 30]
 
   without_20 = plan_skipping(values, request, [4], difference)
-  expect chain_of(without_20, values) == [0, 10, 15, 30]
+  expect values_in(without_20, values) == [0, 10, 15, 30]
   expect without_20.largest_jump == 15.0 and without_20.lower_bound == 10.0
 
   without_both = plan_skipping(values, request, [2, 4], difference)
-  expect chain_of(without_both, values) == [0, 15, 28, 30]
+  expect values_in(without_both, values) == [0, 15, 28, 30]
   expect without_both.largest_jump == 15.0 and without_both.lower_bound == 10.0
 }
 
@@ -43,9 +41,9 @@ fn leveling_off(a: Int, b: Int) -> F64 { (1.0 + difference(a, b)).ln() }
 test "a distance that levels off lets in an item that's behind the start" {
   values: List<Int> = [100, 20, 105, 110]
   short = plan(values, Request { from: 0, to: 3, steps: 2 }, leveling_off)
-  expect chain_of(short, values) == [100, 105, 110]
+  expect values_in(short, values) == [100, 105, 110]
   expect short.chain[1].substitutes.map(other => values[other.item]) == [20]
 
   long = plan(values, Request { from: 0, to: 3, steps: 3 }, leveling_off)
-  expect chain_of(long, values) == [100, 20, 105, 110] and long.largest_jump.to_fixed(2) == "4.45"
+  expect values_in(long, values) == [100, 20, 105, 110] and long.largest_jump.to_fixed(2) == "4.45"
 }

@@ -19,6 +19,10 @@ pub fn in_plane(points: [Point], request: Request) -> Plan {
 }
 
 // Returns the values that a chain on a line visits.
+pub fn values_in(found: Plan, values: [Int]) -> List<Int> {
+  found.indexes().map(item => values[item])
+}
+
 pub fn values_visited(values: [Int], request: Request) -> List<Int> {
-  on_line(values, request).indexes().map(item => values[item])
+  values_in(on_line(values, request), values)
 }

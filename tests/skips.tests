@@ -1,7 +1,7 @@
 // Plans on a line that skip some items. An item is named by its number.
 
 import stones { Plan, Refusal, Request, SkipRefusal, plan, plan_skipping }
-import ./measures { difference }
+import ./measures { difference, values_in }
 
 const tempos: List<Int> = [0, 10, 13, 20, 22, 26, 30, 37, 40, 43, 50]
 const five_steps = Request { from: 0, to: 10, steps: 5 }
@@ -14,9 +14,7 @@ fn skip(skipped: [Int], values: [Int] = tempos, request: Request = five_steps) -
   found
 }
 
-fn chain_of(found: Plan, values: [Int] = tempos) -> List<Int> {
-  found.indexes().map(item => values[item])
-}
+fn chain_of(found: Plan, values: [Int] = tempos) -> List<Int> { values_in(found, values) }
 
 fn substitutes_at(step: Int, found: Plan, values: [Int] = tempos) -> List<Int> {
   found.chain[step].substitutes.map(other => values[other.item])

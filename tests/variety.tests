@@ -1,32 +1,10 @@
-// Plans on a line with limits on variety. An item is written as its number and its group's letter,
-// if it has one, where A is group 1.
+// Plans on a line with limits on variety. rows.tests says how the items are written.
 
 import random
-import stones {
-  Plan, Refusal, Request, SkipRefusal, Variety, VarietyRefusal, plan, plan_skipping, plan_varied,
-  plan_varied_skipping,
-}
+import stones { Plan, Refusal, Request, Variety, VarietyRefusal, plan, plan_varied }
 import ./measures { difference }
+import ./rows { Row, row_of, tempos }
 import ./spaces { groups_of, is_varied, lowering_substitutes }
-
-data Row { names: List<Text>, values: List<Int>, groups: List<Int?> }
-
-fn row_of(listed: Str) -> Row {
-  names: List<Text> = listed.words().map(name => name)
-  Row {
-    names,
-    values: names.map(name => name.trim_chars(letters).to_int() else panic("it has a number")),
-    groups: names.map(name => name.find_in(letters).map(at => Int(name[at] - 'A') + 1)),
-  }
-}
-
-const letters = ascii_set("ABCDEF")
-
-fn Row.request(self, steps: Int) -> Request { Request { from: 0, to: @values.size - 1, steps } }
-
-fn Row.plan(self, request: Request, spacing: Int = 0, cap: Int? = none) -> Plan {
-  plan_varied(@values, request, Variety { groups: @groups, spacing, cap }, difference)
-}
 
 // Returns the chain, with each item's substitutes after it.
 fn Row.show(self, found: Plan) -> Text {
@@ -39,12 +17,6 @@ fn Row.show(self, found: Plan) -> Text {
     .join(" ")
 }
 
-fn Row.show_gap(self, found: Plan) -> Text {
-  gap = found.gap
-  "{@names[gap.from]} to {@names[gap.to]} bars {gap.barred} with {gap.spare_items} spare"
-}
-
-const tempos = "60A 70A 73B 80B 84C 90C 92A 100D"
 const mostly_a = "0A 9B 10A 20A 22C 29 30A 40A"
 
 test "groups change nothing while the limits are off" {
@@ -329,61 +301,4 @@ test "a refusal says what's wrong with the limits" {
   expect "{VarietyRefusal.wrong_group_count(8)}" == "the groups don't match the 8 items"
   expect "{VarietyRefusal.over_cap(2)}"
     == "the endpoints and waypoints have more of group 2 than the cap"
-}
-
-fn Row.skip(self, names: Str, steps: Int, spacing: Int = 0, cap: Int? = none) -> Plan {
-  skipped =
-    names.words().map(name => @names.find_where(own => own == name) else panic("it's listed"))
-  variety = Variety { groups: @groups, spacing, cap }
-  plan_varied_skipping(@values, @request(steps), variety, skipped, difference)
-}
-
-fn Row.values_in(self, found: Plan) -> List<Int> { found.indexes().map(item => @values[item]) }
-
-test "a skipped item's replacement keeps the chain varied" {
-  row = row_of("0A 10B 18B 20C 23C 25E 30D 40A")
-  expect row.skip("", 4, spacing: 1) == row.plan(row.request(4), spacing: 1)
-  expect row.values_in(row.skip("", 4, spacing: 1)) == [0, 10, 20, 30, 40]
-
-  found = row.skip("20C", 4, spacing: 1)
-  expect row.values_in(found) == [0, 10, 23, 30, 40] and found.lower_bound == 10.0
-  expect found.chain[2].substitutes.map(other => row.names[other.item]) == ["25E"]
-  expect row.show_gap(found) == "10B to 23C bars [2, 3] with 0 spare"
-
-  free = plan_skipping(row.values, row.request(4), [3], difference)
-  expect row.values_in(free) == [0, 10, 18, 30, 40] and free.lower_bound == 10.0
-  expect row.skip("20C", 4) == free
-  expect row.skip("20C 23C 25E", 4, spacing: 1) fails SkipRefusal.no_substitute(3)
-}
-
-test "two replacements don't break a limit between them" {
-  row = row_of("0 10 11A 20 29A 30 33 40")
-  expect row.values_in(row.skip("10 30", 4)) == [0, 11, 20, 29, 40]
-  expect row.values_in(row.skip("10 30", 4, cap: 1)) == [0, 11, 20, 33, 40]
-  expect row.values_in(row.skip("10 30", 4, spacing: 2)) == [0, 11, 20, 33, 40]
-}
-
-test "a skipped item counts toward the limits until it's replaced" {
-  later = row_of("0 7 10 11A 20 30A 33 40")
-  expect later.values_in(later.skip("10 30A", 4, cap: 1)) == [0, 7, 20, 33, 40]
-
-  earlier = row_of("0 7 10A 20 29A 30 33 40")
-  expect earlier.values_in(earlier.skip("10A 30", 4, cap: 1)) == [0, 7, 20, 29, 40]
-}
-
-test "skipped items don't count toward the limits when their positions are filled together" {
-  row = row_of("0A 10B 11D 20C 30D 33E 40F")
-  expect row.values_in(row.skip("", 4, cap: 1)) == [0, 10, 20, 30, 40]
-
-  found = row.skip("10B 30D", 4, cap: 1)
-  expect row.values_in(found) == [0, 11, 20, 33, 40]
-  expect found.largest_jump == 13.0 and found.lower_bound == 10.0
-  expect row.skip("10B", 4, cap: 1) fails SkipRefusal.no_substitute(1)
-}
-
-test "refusals about limits come before those about skips" {
-  row = row_of(tempos)
-  expect row.skip("60A", 4, spacing: -1) fails VarietyRefusal.negative_spacing
-  expect row.skip("60A", 4, spacing: 3) fails VarietyRefusal.no_varied_chain
-  expect row.skip("60A", 4, spacing: 2) fails SkipRefusal.required_item(0)
 }
