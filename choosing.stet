@@ -1,4 +1,5 @@
-// Chooses the chain along a track, by running the searches in turn.
+// Chooses the chain along a track, as if there were no limits on variety and no skips. AGENTS.md
+// lists all the searches, in the order that they run.
 
 import ./chains {
   are_ties_measured, bounds_chains, bounds_ordered_chains, is_chain, is_measured, is_ordered_chain,

@@ -8,11 +8,14 @@ pub data Request {
   excluded: List<Int> = [],
   max_substitutes: Size = 3,  // This is for each position.
 
-  // Limits the search for the best way to share items that several legs want, where one try costs
-  // steps + 50 for each pair of items on a leg. The search for the best order of tied items gets as
-  // much again, and pays steps + 50 for each jump that it considers. With a cheap distance, each
-  // search takes under a second. The search for a varied chain gets as much again too, and may take
-  // two. So does the search for a filling, if skipped items can't be replaced in turn.
+  // Despite its name, this limits four searches, and each gets the whole of it:
+  // - sharing out the items that several legs want
+  // - finding the best order of tied items
+  // - finding a varied chain
+  // - finding a filling, if skipped items can't be replaced in turn
+  //
+  // A search pays about steps + 50 for each jump that it considers. With the default and a cheap
+  // distance, the first two take under a second each, and the last two may take two seconds each.
   sharing_effort: Size = 1_000_000_000,
 }
 

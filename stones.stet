@@ -58,8 +58,9 @@ pub data Plan {
 // Returns the smoothest chain that meets the request.
 //
 // distance(a, b) is how large it feels to go from a to b. It has to be finite and not negative, but
-// needn't be the same in both directions. It's called a few times for each pair of eligible items,
-// and more often for items with equal progress.
+// needn't be the same in both directions. Its answers aren't kept, so each pair of eligible items
+// may be measured several times, more often if they tie, and far more often if legs want the same
+// items. Put a costly distance in a table first, and call plan_by_index.
 pub fn plan<T>(items: [T], request: Request, distance: pure fn(T, T) -> F64) -> Plan fails Refusal {
   // The claims about substitutes and each leg are on plan_by_index.
   claim if succeeds { meets_request(result.chain, items.size, request) }
