@@ -1,5 +1,5 @@
 #!/bin/sh
-# Plans README.md's drawn songs with wide spacings. At most 1 request in 50 may do worse than it does
+# Plans drawn songs with wide spacings. At most 1 request in 50 may do worse than it does
 # with cap 1, whose chains keep any spacing. Run this from the project's top.
 #
 # The program is kept in here, as `stet prove` would otherwise prove the package again for it.
