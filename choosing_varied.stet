@@ -3,7 +3,7 @@
 import ./chains { bounds_varied_chains, is_varied_chain }
 import ./courses { roles_on, whole_course }
 import ./effort { Finding, lend }
-import ./learning { Search, bounds_solutions, is_solution, spaced, can_search }
+import ./learning { Search, bounds_solutions, can_search, is_solution, spaced }
 import ./pace { pace_of }
 import ./prices { Prices }
 import ./request { Request }

@@ -13,8 +13,8 @@ copy=$(cd "$1" && pwd)
 cd "$(dirname "$0")"
 cp package.stet "$copy"
 
-# Spec functions go too, so they have to come out of the lists of names that are imported.
-specs=$(sed -n 's/^pub spec fn \([a-z_]*\)(.*/\1/p' ./*.stet proofs/*.stet | tr '\n' ' ')
+# Spec functions and lemmas go too, so they have to come out of the lists of imported names.
+specs=$(sed -En 's/^pub (spec|proof) fn ([a-z_]*)\(.*/\2/p' ./*.stet proofs/*.stet | tr '\n' ' ')
 
 for file in *.stet proofs/*.stet; do
   case $file in package.stet | proved.stet) continue ;; esac
