@@ -62,7 +62,12 @@ internal fn fill(
 }
 
 // A step is vacant if its item is skipped.
-fn vacancies(items: [Int], skipped: [Int]) -> List<Bool> { items.map(item => skipped.has(item)) }
+fn vacancies(items: [Int], skipped: [Int]) -> List<Bool> {
+  claim result.size == items.size
+    and every step, item in items { result[step] == skipped.has(item) }
+
+  items.map(item => skipped.has(item))
+}
 
 // Returns a table whose [position][step] says whether the items that stay keep a filling from
 // landing there. The loose limits exempt the skipped items.

@@ -177,6 +177,7 @@ fn skip_in(
   }
 
   prove keeps_rules(found.chain, item_count, request, distance)
+  proof jumps_are_reported(found, track, request, distance)
   prove reports_jumps(found.chain, distance)
   prove reports_larger_jumps(found.chain, distance)
   found

@@ -4,7 +4,8 @@
 part proofs/sharing
 
 import ./chains {
-  is_chain, is_measured, is_ordered, is_ordered_chain, is_same_item, repeats_nothing,
+  is_chain, is_measured, is_ordered, is_ordered_chain, is_ordered_jump, is_same_item,
+  repeats_nothing,
 }
 import ./courses { is_whole, whole_course }
 import ./search { Chain, Course, Pace, best_chain, cost_of_measuring, stays_below, stays_within }
@@ -63,6 +64,14 @@ internal fn share_out(
   whole = whole_course(track, steps)
   ideal = solve(whole, pace, jump)
   prove is_sharing(whole, track, steps)
+  prove is_measured(track, jump) by {
+    prove every to in 0..track.size {
+      every from in 0..to {
+        if is_ordered_jump(from, to, track) { whole.allows_jump(from, to) }
+      }
+    }
+  }
+
   prove every rival: List<Int> {
     if is_ordered_chain(rival, track, steps) { whole.allows(rival) }
   }

@@ -65,3 +65,20 @@ proof fn fillings_are_on_track(
     }
   }
 }
+
+// The jumps between a plan's stops are the distances between its items.
+proof fn jumps_are_reported(
+  found: Plan,
+  track: [Stop],
+  request: Request,
+  distance: pure fn(Int, Int) -> F64,
+) {
+  claim if describes_chain(
+    found,
+    track,
+    request,
+    (from, to) => distance(track[from].item, track[to].item),
+  ) {
+    reports_jumps(found.chain, distance) and reports_larger_jumps(found.chain, distance)
+  }
+}
