@@ -210,11 +210,7 @@ fn skip_along(
 
   claim if succeeds { stays_varied(result.chain, variety) }
   claim if fails refusal {
-    refusal is :out_of_filling_effort
-      or (refusal is :no_substitute(item)
-        and skipped.has(item)
-        and items_in(settled.chain).has(item)
-        and has_no_filling_along(items_in(settled.chain), skipped, track, request.steps, variety))
+    is_blocked_along(refusal, items_in(settled.chain), skipped, track, request.steps, variety)
   }
 
   chosen = settled.chain.map(stone => tracks.position_of(stone.item, stone.leg, track))

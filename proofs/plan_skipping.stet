@@ -41,6 +41,22 @@ spec fn has_no_filling_along(
   }
 }
 
+// This says what is_justified_skip does, of a refusal that comes from replacing the skipped items.
+spec fn is_blocked_along(
+  refusal: SkipRefusal,
+  chain: [Int],
+  skipped: [Int],
+  track: [Stop],
+  steps: Int,
+  variety: Variety,
+) -> Bool {
+  refusal is :out_of_filling_effort
+    or (refusal is :no_substitute(item)
+      and skipped.has(item)
+      and chain.has(item)
+      and has_no_filling_along(chain, skipped, track, steps, variety))
+}
+
 proof fn fillings_are_on_track(
   settled: Plan,
   skipped: [Int],
@@ -56,6 +72,12 @@ proof fn fillings_are_on_track(
 
   claim if has_no_filling_along(chain, skipped, track, request.steps, variety) {
     has_no_filling(chain, skipped, item_count, request, variety, distance)
+  }
+
+  claim every refusal: SkipRefusal {
+    if is_blocked_along(refusal, chain, skipped, track, request.steps, variety) {
+      is_justified_skip(refusal, settled, skipped, item_count, request, variety, distance)
+    }
   }
 
   rivals_are_on_track(track, item_count, request, variety, distance)
