@@ -52,9 +52,6 @@ pub proof fn has_room_among_fewer(
 
   claim loose.has_room(chain[step], fewer[..step], fewer[step + 1..])
 
-  prove has_fewer_groups(fewer, loose, chain, strict)
-  prove loose.listed_group(chain[step]) == strict.listed_group(chain[step])
-
   if strict.listed_group(chain[step]) is some(group) {
     // Neither side has gained any of the item's group.
     fewer_have_no_more(fewer[..step], loose, chain[..step], strict, group)
